@@ -1,0 +1,22 @@
+# Notes
+
+## Open questions about the spec
+- **Is an outline filled?** The spec doesn't say. It's solid unless the caller says otherwise, so a
+  shape that starts wholly inside another is "already touching". A hold's wall is `:hollow`.
+- **How large is too large?** A coordinate may be from -500,000,000 to 500,000,000. That's about the
+  most for which a quadratic's coefficients fit one word, and its discriminant two.
+- **How close is the safe time?** It's the last multiple of 1/2^30 that's strictly before the
+  contact. For shapes that already touch there's no such time, so it's 0, like the contact.
+- **Are shapes that touch at the start, and then part, in contact?** Yes, at time zero, as the spec
+  says. So a planner can't ask this package to slide cargo along a wall that it already rests on.
+
+## Rules that must always hold
+1. No contact is missed, even one that only grazes, slides in along an edge or comes at the very
+   end of the move.
+2. A contact that's reported is real and is the first, and the features that it names touch then.
+3. Contacts at the same moment compare equal, and any others compare in their true order, however
+   close they are.
+4. The safe time is never later than the first contact. Unless the shapes start out touching, they
+   are apart until then, and at that time.
+5. Shapes that already touch are reported at time zero.
+6. Coordinates that are too large are refused, and all others get an exact answer, with no overflow.

@@ -1,0 +1,3 @@
+// Decides exactly when moving points, edges and outlines first touch.
+
+pub module
