@@ -110,3 +110,51 @@ pub fn Root.estimate(self) -> F64 {
     -2.0 * F64(@of.c) / (radical + F64(@of.b))
   }
 }
+
+// What the claims mean by the sign of whole + times √radicand. Since x |x| rises with x, it keeps
+// the order of the two terms, and it has no square root.
+pub spec fn surd_sign(whole: Int, times: Int, radicand: Int) -> Int {
+  signum(whole * max(whole, -whole) + times * max(times, -times) * radicand)
+}
+
+pub spec fn signum(n: Int) -> Int {
+  if n < 0 { -1 } else if n == 0 { 0 } else { 1 }
+}
+
+// The sign of the root minus numerator / denominator, for a positive denominator.
+pub spec fn Root.order(self, numerator: Int, denominator: Int) -> Int {
+  Quadratic { a, b, c } = @of
+  surd_sign(-b * denominator - 2 * a * numerator, @side.sign * denominator, b * b - 4 * a * c)
+}
+
+// The signs of the quadratic and of its slope at n / d tell which side of the root that is.
+pub proof fn Root.order_by_signs(self, n: Int, d: Int) {
+  spec value = @of.a * n * n + @of.b * n * d + @of.c * d * d
+  spec slope = 2 * @of.a * n + @of.b * d
+
+  require d > 0
+
+  claim @order(n, d) == -@place(signum(value), signum(slope))
+
+  spec discriminant = @of.b * @of.b - 4 * @of.a * @of.c
+  prove slope * slope - d * d * discriminant == 4 * @of.a * value
+  prove signum(4 * @of.a * value) == signum(value)
+  sign_by_squares(-slope, @side.sign * d, discriminant)
+}
+
+// Two terms of opposite signs add up to the sign of the one whose square is larger.
+proof fn sign_by_squares(whole: Int, times: Int, radicand: Int) {
+  spec radical_sign = if radicand == 0 { 0 } else { signum(times) }
+  spec by_squares = signum(whole * whole - times * times * radicand)
+
+  require radicand >= 0
+
+  claim if whole == 0 { surd_sign(whole, times, radicand) == radical_sign }
+  claim if whole > 0 {
+    surd_sign(whole, times, radicand) == if times < 0 { by_squares } else { 1 }
+  }
+
+  claim if whole < 0 {
+    surd_sign(whole, times, radicand) == if times > 0 { -by_squares } else { -1 }
+  }
+}

@@ -1,0 +1,113 @@
+// Exact times within a move, which runs from 0 to 1. Each one knows the two ticks that it lies
+// between, and those cheap bounds settle most questions without any wide product.
+
+must only panic explicitly
+
+import ./roots { Quadratic, Root, Side, max_coefficient }
+import ./wide { sign }
+
+// This is the finest grid on which a quadratic's value fits an i128 with room to spare. No corner
+// moves as much as one unit along an axis in a tick.
+pub const ticks_per_move = 1 << 30
+
+pub type Tick = Int where 0 <= it <= ticks_per_move
+
+pub data Fraction { numerator: Int, denominator: Int } where denominator > 0
+
+Fraction is Shown {
+  fn text(self) -> Text {
+    if @denominator == 1 { "{@numerator}" } else { "{@numerator}/{@denominator}" }
+  }
+}
+
+// The tick is the first one that isn't before the root.
+pub type Time { root: Root, tick: Tick }
+  claim @order(@tick, ticks_per_move) <= 0
+  claim if @tick == 0 { @order(0, 1) == 0 } else { @order(@tick - 1, ticks_per_move) > 0 }
+
+// Two times are equal if they're the same number, whichever quadratics they came from.
+Time is Equal {
+  fn equals(self, other: Time) -> Bool { @compare(other) == 0 }
+}
+
+// Returns numerator / denominator, or none if that's outside the move or too large to hold.
+pub fn Time.of(numerator: Int, denominator: Int) -> Time? {
+  if not (0 <= numerator <= denominator and 0 < denominator <= max_coefficient) { return none }
+  time_of(Root.of_fraction(numerator, denominator), ticks_per_move)
+}
+
+pub fn Time.zero() -> Time { Time { root: Root.of_fraction(0, 1), tick: 0 } }
+
+pub fn Time.is_zero(self) -> Bool { @tick == 0 }
+
+// Returns -1, 0 or 1 as this time is before, at or after the other.
+pub fn Time.compare(self, other: Time) -> Int {
+  if @tick != other.tick { return (@tick - other.tick).sign() }
+  @root.compare(other.root)
+}
+
+// The last multiple of 1/2^30 that's strictly before this time, or 0 if this time is 0. The
+// fraction isn't reduced, so its denominator is always 2^30.
+pub fn Time.safe_time(self) -> Fraction {
+  claim result.denominator == 1 << 30 and result.numerator >= 0
+  claim @order(result.numerator, result.denominator) == if @order(0, 1) == 0 { 0 } else { 1 }
+  claim @order(result.numerator + 1, result.denominator) <= 0
+
+  Fraction { numerator: if @tick == 0 { 0 } else { @tick - 1 }, denominator: ticks_per_move }
+}
+
+// The sign of this time minus numerator / denominator, by the school formula for a root.
+pub spec fn Time.order(self, numerator: Int, denominator: Int) -> Int {
+  @root.order(numerator, denominator)
+}
+
+// The first tick that isn't before the time.
+pub fn deadline(time: Time) -> Tick { time.tick }
+
+// Returns the quadratic's first root from 0 to the limit that passes a test.
+pub inline fn first_root(quadratic: Quadratic, limit: Tick, accepts: fn(Time) -> Bool) -> Time? {
+  for side in Side.all {
+    root = try quadratic.root(side)
+    if time_of(root, limit) is some(time) and accepts(time) { return time }
+  }
+
+  none
+}
+
+// The sign of a quadratic at a time.
+pub fn sign_at(quadratic: Quadratic, time: Time) -> Int {
+  // The slope is at most 2 |a| + |b|, which limits how far the value can move within a tick.
+  value = scaled_value(quadratic, time.tick)
+  drift = (2 * i128(quadratic.a.abs()) + quadratic.b.abs()) * ticks_per_move
+  if value > drift { 1 } else if value < -drift { -1 } else { time.root.sign_of(quadratic) }
+}
+
+// Returns none unless the root is from 0 to the limit.
+fn time_of(root: Root, limit: Tick) -> Time? {
+  claim (result is not none) == (root.order(0, 1) >= 0 and root.order(limit, ticks_per_move) <= 0)
+  claim if result is some(time) { time.root == root }
+
+  if place_tick(0, root) > 0 or place_tick(limit, root) < 0 { return none }
+
+  // The float is only a guess, which is off by a tick at most. Exact tests correct it.
+  var tick: Tick = (root.estimate() * F64(ticks_per_move)).ceil().to_int_clamped(0, limit)
+  while place_tick(tick, root) < 0 { tick += 1 }
+  while tick > 0 and place_tick(tick - 1, root) >= 0 { tick -= 1 }
+  Time { root, tick }
+}
+
+// Returns -1, 0 or 1 as the tick is before, at or after the root.
+fn place_tick(tick: Tick, root: Root) -> Int {
+  claim result == -root.order(tick, ticks_per_move)
+
+  proof root.order_by_signs(tick, ticks_per_move)
+  slope = i128(root.of.a) * (2 * tick) + i128(root.of.b) * ticks_per_move
+  root.place(sign(scaled_value(root.of, tick)), sign(slope))
+}
+
+// A quadratic's value at a tick, times 2^60.
+fn scaled_value(quadratic: Quadratic, tick: Tick) -> i128 {
+  i128(quadratic.a) * (tick * tick)
+    + i128(quadratic.b) * (tick * ticks_per_move)
+    + i128(quadratic.c) * (ticks_per_move * ticks_per_move)
+}
