@@ -3,6 +3,7 @@
 
 must only panic explicitly
 
+import ./forms { ExactForm, Fraction, exact_form }
 import ./roots { Quadratic, Root, Side, max_coefficient }
 import ./wide { sign }
 
@@ -12,14 +13,6 @@ pub const ticks_per_move = 1 << 30
 
 pub type Tick = Int where 0 <= it <= ticks_per_move
 
-pub data Fraction { numerator: Int, denominator: Int } where denominator > 0
-
-Fraction is Shown {
-  fn text(self) -> Text {
-    if @denominator == 1 { "{@numerator}" } else { "{@numerator}/{@denominator}" }
-  }
-}
-
 // The tick is the first one that isn't before the root.
 pub type Time { root: Root, tick: Tick }
   claim @order(@tick, ticks_per_move) <= 0
@@ -28,6 +21,10 @@ pub type Time { root: Root, tick: Tick }
 // Two times are equal if they're the same number, whichever quadratics they came from.
 Time is Equal {
   fn equals(self, other: Time) -> Bool { @compare(other) == 0 }
+}
+
+Time is Shown {
+  fn text(self) -> Text { "{@exact()}" }
 }
 
 // Returns numerator / denominator, or none if that's outside the move or too large to hold.
@@ -54,6 +51,13 @@ pub fn Time.safe_time(self) -> Fraction {
   claim @order(result.numerator + 1, result.denominator) <= 0
 
   Fraction { numerator: if @tick == 0 { 0 } else { @tick - 1 }, denominator: ticks_per_move }
+}
+
+pub fn Time.exact(self) -> ExactForm { exact_form(@root) }
+
+// A close float, for showing to people. It may be on either side of the time, so don't move by it.
+pub fn Time.to_float(self) -> F64 {
+  if @tick == 0 { 0.0 } else { min(@root.estimate(), 1.0) }
 }
 
 // The sign of this time minus numerator / denominator, by the school formula for a root.

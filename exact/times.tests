@@ -69,3 +69,8 @@ test "cheap bounds never change an answer" (seed: u64, is_small: Bool) {
     expect time.compare(other) == time.root.compare(other.root)
   }
 }
+
+test "a time is shown exactly, or as a float" {
+  expect "{at(4, 6)} {earliest(1, 1, -1)}" == "2/3 (-1 + √5)/2"
+  expect at(1, 4).to_float() == 0.25 and earliest(1, 1, 0).to_float().bits() == 0
+}

@@ -1,0 +1,44 @@
+import ./roots { Coefficient, Constant, Side, max_coefficient, max_constant }
+
+fn form_of(a: Coefficient, b: Coefficient, c: Constant, side: Side) -> ExactForm {
+  exact_form(Quadratic { a, b, c }.root(side) else panic("it has that root"))
+}
+
+fn written(a: Coefficient, b: Coefficient, c: Constant, side: Side) -> Text {
+  "{form_of(a, b, c, side)}"
+}
+
+test written {
+  0, 6, -4, :smaller   => "2/3"
+  5, -5, 0, :smaller   => "0"
+  5, -5, 0, :larger    => "1"
+  9, -6, 1, :smaller   => "1/3"
+  6, 0, -3, :larger    => "√8/4"
+  1, 1, -1, :larger    => "(-1 + √5)/2"
+  -7, 21, -7, :smaller => "(3 - √5)/2"
+}
+
+test "the largest discriminants are written out" {
+  expect written(max_coefficient, max_coefficient, 1 - max_constant, :larger)
+    == "(-8000000000000000000 + √127999999999999999968000000000000000000)/16000000000000000000"
+  expect written(max_coefficient, 1 - max_coefficient, 0, :larger)
+    == "7999999999999999999/8000000000000000000"
+}
+
+type Part = Int where 1 <= it <= 1_000_000_000
+
+test "a quadratic that has factors gives fractions in lowest terms" (
+  n: Part,
+  d: Part,
+  p: Part,
+  q: Part,
+) {
+  // This is (d t - n) (q t + p).
+  common = n.gcd(d)
+  expect form_of(d * q, d * p - n * q, -n * p, :larger)
+    == :fraction(Fraction { numerator: n / common, denominator: d / common })
+}
+
+test "a common factor doesn't change the form" (a: Part, b: i16, c: Part, factor: Part) {
+  expect form_of(-a * factor, -Int(b) * factor, c * factor, :larger) == form_of(a, b, -c, :larger)
+}
