@@ -39,6 +39,11 @@ pub fn Surd.scaled(self, n: Integer) -> Surd {
   Surd { ..self, whole: @whole.mul(n), times: @times.mul(n) }
 }
 
+// Both have to have the same radicand, and the same denominator.
+pub fn Surd.sub(self, other: Surd) -> Surd {
+  Surd { ..self, whole: @whole.sub(other.whole), times: @times.sub(other.times) }
+}
+
 // Both have to have the same radicand.
 pub fn Surd.mul(self, other: Surd) -> Surd {
   Surd {

@@ -1,0 +1,49 @@
+// Points that move steadily between whole positions, and the check that keeps them in range.
+
+must only panic explicitly
+
+// An offset between two points is then at most 10^9, and a quadratic that's made of offsets has
+// coefficients of at most 8 × 10^18, which is nearly all that an Int holds.
+pub const max_coordinate = 500_000_000
+
+pub type Coordinate = Int where -max_coordinate <= it <= max_coordinate
+
+pub data Point { x: Int, y: Int }
+
+// A point that's known to be in range.
+pub data Position { x: Coordinate, y: Coordinate }
+
+// A point that's at `from` at time 0 and at `to` at time 1, and moves in a straight line.
+pub data Motion { from: Position, to: Position }
+
+pub type Refusal = too_large(Point)
+
+Refusal is Shown {
+  fn text(self) -> Text {
+    match self {
+      :too_large(point) => "({point.x}, {point.y}) has a coordinate beyond ±{max_coordinate}"
+    }
+  }
+}
+
+pub fn Motion.new(from: Point, to: Point) -> Motion fails Refusal {
+  claim succeeds == (is_in_range(from) and is_in_range(to))
+  claim if succeeds { result.goes(from, to) }
+
+  Motion { from: checked(from), to: checked(to) }
+}
+
+fn checked(point: Point) -> Position fails Refusal {
+  Position {
+    x: Coordinate.of(point.x) else fail :too_large(point),
+    y: Coordinate.of(point.y) else fail :too_large(point),
+  }
+}
+
+pub spec fn is_in_range(point: Point) -> Bool {
+  -500_000_000 <= point.x <= 500_000_000 and -500_000_000 <= point.y <= 500_000_000
+}
+
+pub spec fn Motion.goes(self, from: Point, to: Point) -> Bool {
+  @from.x == from.x and @from.y == from.y and @to.x == to.x and @to.y == to.y
+}

@@ -1,0 +1,70 @@
+// A slow and plain model of touching, in big integers. It uses the package's data, and none of its
+// code.
+
+import big { Integer }
+import ../geometry/motions { Motion }
+import ./surds { Surd, integer, ratio, roots_of }
+
+// start + speed t
+data Line { start: Integer, speed: Integer }
+
+fn line(first: Int, last: Int) -> Line {
+  Line { start: integer(first), speed: integer(last - first) }
+}
+
+fn Line.at(self, t: Surd) -> Surd { t.scaled(@speed).plus(@start) }
+
+// How far q is from p along each axis.
+fn gaps(p: Motion, q: Motion) -> (Line, Line) {
+  (line(q.from.x - p.from.x, q.to.x - p.to.x), line(q.from.y - p.from.y, q.to.y - p.to.y))
+}
+
+pub fn start_of_move() -> Surd { ratio(integer(0), integer(1)) }
+
+// Which side of the line from start to end the point is on.
+fn side(point: Motion, start: Motion, end: Motion, t: Surd) -> Int {
+  (edge_x, edge_y) = gaps(start, end)
+  (point_x, point_y) = gaps(start, point)
+  edge_x.at(t).mul(point_y.at(t)).sub(edge_y.at(t).mul(point_x.at(t))).sign()
+}
+
+pub fn is_on_edge(point: Motion, start: Motion, end: Motion, t: Surd) -> Bool {
+  (start_x, start_y) = gaps(point, start)
+  (end_x, end_y) = gaps(point, end)
+  start_x.at(t).sign() * end_x.at(t).sign() <= 0
+    and start_y.at(t).sign() * end_y.at(t).sign() <= 0
+    and side(point, start, end, t) == 0
+}
+
+// A point can only arrive on an edge as it reaches its line, or comes level with one of its ends.
+pub fn first_meeting(point: Motion, start: Motion, end: Motion) -> Surd? {
+  (edge_x, edge_y) = gaps(start, end)
+  (start_x, start_y) = gaps(start, point)
+  (end_x, end_y) = gaps(end, point)
+  var candidates = roots_of(
+    edge_x.speed.mul(start_y.speed).sub(edge_y.speed.mul(start_x.speed)),
+    edge_x.speed.mul(start_y.start)
+      .add(edge_x.start.mul(start_y.speed))
+      .sub(edge_y.speed.mul(start_x.start))
+      .sub(edge_y.start.mul(start_x.speed)),
+    edge_x.start.mul(start_y.start).sub(edge_y.start.mul(start_x.start)),
+  )
+
+  candidates.push(start_of_move())
+  for gap in [start_x, start_y, end_x, end_y] {
+    candidates.append(roots_of(integer(0), gap.speed, gap.start))
+  }
+
+  earliest(candidates.filter(t => {
+    t.sign() >= 0 and t.plus(integer(-1)).sign() <= 0 and is_on_edge(point, start, end, t)
+  }))
+}
+
+fn earliest(times: [Surd]) -> Surd? {
+  var best = try times.first()
+  for t in times[1..] {
+    if t.compare(best) < 0 { best = t }
+  }
+
+  best
+}
