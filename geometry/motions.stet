@@ -16,12 +16,14 @@ pub data Position { x: Coordinate, y: Coordinate }
 // A point that's at `from` at time 0 and at `to` at time 1, and moves in a straight line.
 pub data Motion { from: Position, to: Position }
 
-pub type Refusal = too_large(Point)
+pub type Refusal = too_large(Point) | no_corners | corner_counts_differ
 
 Refusal is Shown {
   fn text(self) -> Text {
     match self {
       :too_large(point) => "({point.x}, {point.y}) has a coordinate beyond ±{max_coordinate}"
+      :no_corners => "an outline needs at least one corner"
+      :corner_counts_differ => "an outline needs as many corners after a move as before it"
     }
   }
 }

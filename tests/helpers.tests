@@ -2,7 +2,7 @@
 
 import random
 import ../exact/times { Time }
-import ../geometry/motions { Motion, Position, max_coordinate }
+import ../geometry/motions { Motion, Point, Position, max_coordinate }
 import ./surds { Surd, integer, ratio }
 
 pub fn moving(x: Int, y: Int, to_x: Int, to_y: Int) -> Motion {
@@ -10,6 +10,8 @@ pub fn moving(x: Int, y: Int, to_x: Int, to_y: Int) -> Motion {
 }
 
 pub fn still(x: Int, y: Int) -> Motion { moving(x, y, x, y) }
+
+pub fn points(pairs: [(Int, Int)]) -> List<Point> { pairs.map(((x, y)) => Point { x, y }) }
 
 pub fn surd_of(time: Time) -> Surd {
   match time.exact() {

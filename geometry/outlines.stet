@@ -1,0 +1,58 @@
+// An outline whose corners all move, each from one whole position to another.
+
+must only panic explicitly
+
+import ./motions { Motion, Point, Refusal, is_in_range }
+
+// A solid or hollow outline has an edge from its last corner back to its first, and a path doesn't.
+// Only a solid one includes the area inside it.
+pub type Form = solid | hollow | path
+
+// A part of an outline. Edge i runs from corner i to the next, and doesn't include either of them.
+pub type Feature = corner(Int) | edge(Int) | interior
+
+// The chain has the corners, and then the end of the last edge. A path's last edge leads from its
+// last corner to itself, so in every form each corner starts exactly one edge.
+pub type Outline { pub readonly form: Form, chain: List<Motion> } where chain.size >= 2
+
+// Corner i moves from from[i] to to[i]. The corners may go either way around, and may repeat.
+pub fn Outline.new(from: [Point], to: [Point], form: Form = :solid) -> Outline fails Refusal {
+  claim succeeds
+    == (from.size > 0
+      and from.size == to.size
+      and every i in 0..from.size { is_in_range(from[i]) and is_in_range(to[i]) })
+
+  if from.size != to.size { fail :corner_counts_differ }
+  if from.is_empty() { fail :no_corners }
+
+  var chain = List<Motion>()
+  chain.reserve(from.size + 1)
+  for i, point in from { chain.push(Motion(point, to[i])) }
+  chain.push(chain[if form is :path { from.size - 1 } else { 0 }])
+  Outline { form, chain }
+}
+
+// An outline that stays where it is.
+pub fn Outline.still(corners: [Point], form: Form = :solid) -> Outline fails Refusal {
+  Outline(corners, corners, form)
+}
+
+pub fn Outline.corner_count(self) -> Size { @chain.size - 1 }
+
+// The motions of an edge's start and end.
+pub fn ends_of(outline: Outline, edge: Size) -> (Motion, Motion) {
+  require edge < outline.corner_count()
+
+  (outline.chain[edge], outline.chain[edge + 1])
+}
+
+// The corner at which an edge ends.
+pub fn corner_after(outline: Outline, edge: Size) -> Int {
+  if edge + 1 < outline.corner_count() {
+    edge + 1
+  } else if outline.form is :path {
+    edge
+  } else {
+    0
+  }
+}
