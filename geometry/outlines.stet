@@ -2,6 +2,7 @@
 
 must only panic explicitly
 
+import ./bounds { Bounds }
 import ./motions { Motion, Point, Refusal, is_in_range }
 
 // A solid or hollow outline has an edge from its last corner back to its first, and a path doesn't.
@@ -13,7 +14,11 @@ pub type Feature = corner(Int) | edge(Int) | interior
 
 // The chain has the corners, and then the end of the last edge. A path's last edge leads from its
 // last corner to itself, so in every form each corner starts exactly one edge.
-pub type Outline { pub readonly form: Form, chain: List<Motion> } where chain.size >= 2
+//
+// The tree has a box around each run of edges. It's stored like a heap: node 0 is the root, node i
+// has the children 2i + 1 and 2i + 2, and the leaves come last, with one edge each.
+pub type Outline { pub readonly form: Form, chain: List<Motion>, tree: List<Bounds> }
+  where chain.size >= 2 and tree.size == 2 * chain.size - 3
 
 // Corner i moves from from[i] to to[i]. The corners may go either way around, and may repeat.
 pub fn Outline.new(from: [Point], to: [Point], form: Form = :solid) -> Outline fails Refusal {
@@ -29,7 +34,21 @@ pub fn Outline.new(from: [Point], to: [Point], form: Form = :solid) -> Outline f
   chain.reserve(from.size + 1)
   for i, point in from { chain.push(Motion(point, to[i])) }
   chain.push(chain[if form is :path { from.size - 1 } else { 0 }])
-  Outline { form, chain }
+  Outline { form, tree: tree_of(chain), chain }
+}
+
+fn tree_of(chain: [Motion]) -> List<Bounds> {
+  require chain.size >= 2
+  claim result.size == 2 * chain.size - 3
+
+  first_leaf = chain.size - 2
+  var tree = List.filled(2 * first_leaf + 1, Bounds.around(chain[0], chain[1]))
+  for edge in 1..=first_leaf {
+    tree[first_leaf + edge] = Bounds.around(chain[edge], chain[edge + 1])
+  }
+
+  for node in reverse 0..first_leaf { tree[node] = tree[2 * node + 1].union(tree[2 * node + 2]) }
+  tree
 }
 
 // An outline that stays where it is.
@@ -55,4 +74,17 @@ pub fn corner_after(outline: Outline, edge: Size) -> Int {
   } else {
     0
   }
+}
+
+pub fn has_node(outline: Outline, node: Int) -> Bool { 0 <= node < 2 * outline.corner_count() - 1 }
+
+pub fn bounds_of(outline: Outline, node: Size) -> Bounds {
+  require has_node(outline, node)
+
+  outline.tree[node]
+}
+
+// Returns none unless the node is a leaf.
+pub fn edge_of(outline: Outline, node: Size) -> Size? {
+  Size.of(node - (outline.corner_count() - 1))
 }

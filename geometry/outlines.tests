@@ -26,3 +26,27 @@ test "the last edge closes an outline, unless it's a path" {
   expect ends_of(path, 2) == (moving(0, 4, 1, 4), moving(0, 4, 1, 4))
   expect corner_after(path, 2) == 2
 }
+
+// The edges beneath a node, each of which has to be within its box.
+fn edges_beneath(outline: Outline, node: Size) -> List<Size> {
+  edges: List<Size> = if edge_of(outline, node) is some(edge) {
+    [edge]
+  } else {
+    edges_beneath(outline, 2 * node + 1) + edges_beneath(outline, 2 * node + 2)
+  }
+
+  box = bounds_of(outline, node)
+  for edge in edges {
+    (start, end) = ends_of(outline, edge)
+    expect box.union(Bounds.around(start, end)) == box
+  }
+
+  edges
+}
+
+test "the tree has each edge once, inside every box above it" {
+  count = each(1..20)
+  from = List.filled_by(count, i => Point { x: i * 7 % 11, y: i * i % 13 })
+  outline = Outline(from, from.reversed(), each(Form.all))
+  expect edges_beneath(outline, 0).sorted() == List.filled_by(count, i => Size(i))
+}

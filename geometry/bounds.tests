@@ -1,0 +1,44 @@
+import random
+import ../tests/helpers { moving, random_motion, still }
+
+fn square(x: Int, y: Int, to_x: Int, to_y: Int) -> Bounds {
+  Bounds.around(moving(x, y, to_x, to_y), moving(x + 2, y + 2, to_x + 2, to_y + 2))
+}
+
+test "boxes that brush corners for an instant are found, at that instant" {
+  entry = square(0, 0, 0, 0).entry(square(0, 4, 4, 0)) else panic("they meet")
+  expect entry.is_within(ticks_per_move / 2) and not entry.is_within(ticks_per_move / 2 - 1)
+  expect square(0, 0, 0, 0).entry(square(0, 5, 5, 0)) is none
+}
+
+test "boxes that travel together never meet, though they cover the same ground" {
+  expect square(0, 0, 100, 0).entry(square(3, 0, 103, 0)) is none
+}
+
+test "a union holds both of its parts" {
+  expect square(0, 0, 0, 0).union(square(5, -1, 5, -1)) == Bounds.around(still(0, 2), still(7, -1))
+}
+
+// Where a side is after some of 840 steps, times 840. A gap on the tiny grid changes by at most 8,
+// so it can only close or open at a whole step.
+fn at_step(from: Side, to: Side, step: Int) -> Int { Int(from) * (840 - step) + Int(to) * step }
+
+fn is_clear_of(a: Bounds, b: Bounds, step: Int) -> Bool {
+  at_step(a.from.right, a.to.right, step) < at_step(b.from.left, b.to.left, step)
+    or at_step(a.from.top, a.to.top, step) < at_step(b.from.bottom, b.to.bottom, step)
+}
+
+test "the entry is the first step at which the boxes overlap" (seed: u64) {
+  var rng = random.new(seed)
+  for _ in 0..10 {
+    a = Bounds.around(random_motion(edit rng, :tiny), random_motion(edit rng, :tiny))
+    b = Bounds.around(random_motion(edit rng, :tiny), random_motion(edit rng, :tiny))
+    var step = 0
+    while step <= 840 and (is_clear_of(a, b, step) or is_clear_of(b, a, step)) { step += 1 }
+    if a.entry(b) is some(entry) {
+      expect entry.distance * 840 == step * entry.speed
+    } else {
+      expect step == 841
+    }
+  }
+}
