@@ -1,3 +1,49 @@
 // Decides exactly when moving points, edges and outlines first touch.
+//
+// A move runs from time 0 to time 1, and includes both. Each corner goes in a straight line, at a
+// steady speed, from one whole position to another.
 
 pub module
+
+must only panic explicitly
+
+import ./exact/forms
+import ./exact/times
+import ./geometry/edges
+import ./geometry/motions
+import ./geometry/outlines
+import ./geometry/search
+
+// A coordinate that's further from 0 than this is refused.
+pub const max_coordinate = motions.max_coordinate
+
+pub type Point = motions.Point
+pub type Motion = motions.Motion
+pub type Refusal = motions.Refusal
+
+// What a Motion's ends are read as. Callers give Points, which are checked.
+pub type Position = motions.Position
+pub type Coordinate = motions.Coordinate
+
+pub type Outline = outlines.Outline
+pub type Form = outlines.Form
+pub type Feature = outlines.Feature
+
+pub type Contact = search.Contact
+pub type Touch = search.Touch
+
+pub type Time = times.Time
+pub type ExactForm = forms.ExactForm
+pub type Fraction = forms.Fraction
+pub type Surd = forms.Surd
+
+// The first time that a point is on the edge from start to end, or none if it never is. The edge
+// includes its ends.
+pub fn point_meets_edge(point: Motion, start: Motion, end: Motion) -> Time? {
+  edges.first_meeting(point, start, end, times.ticks_per_move)
+}
+
+// The first contact between two outlines, or none if they're apart for the whole move.
+pub fn first_contact(first: Outline, second: Outline) -> Contact? {
+  search.first_contact(first, second)
+}

@@ -44,6 +44,23 @@ pub fn first_meeting(point: Motion, start: Motion, end: Motion, limit: Tick) -> 
   if beyond.c <= 0 { Time.zero() } else { first_root(beyond, limit, _ => true) }
 }
 
+// Whether two points are in the same place at a time.
+pub fn coincide(p: Motion, q: Motion, time: Time) -> Bool {
+  between = arm(p, q)
+  sign_at(dot_product(between, between), time) == 0
+}
+
+// Whether the edge from a to b crosses the edge from c to d, at a point that's an end of neither.
+pub fn edges_cross(a: Position, b: Position, c: Position, d: Position) -> Bool {
+  side_of(c, a, b) * side_of(d, a, b) < 0 and side_of(a, c, d) * side_of(b, c, d) < 0
+}
+
+// Returns 1 if the point is to the left of the line from start to end, -1 if it's to the right, and
+// 0 if it's on it.
+pub fn side_of(point: Position, start: Position, end: Position) -> Int {
+  cross(offset(point, start), offset(point, end)).sign()
+}
+
 fn offset(from: Position, to: Position) -> Offset { Offset { x: to.x - from.x, y: to.y - from.y } }
 
 fn arm(base: Motion, tip: Motion) -> Arm {

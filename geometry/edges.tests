@@ -2,6 +2,7 @@ import random
 import ../exact/times { ticks_per_move }
 import ../tests/helpers { Grid, is_same_time, moving, random_motion, still }
 import ../tests/model
+import ./motions { Point }
 
 fn meeting(point: Motion, start: Motion, end: Motion) -> Text {
   time = first_meeting(point, start, end, ticks_per_move) else return "never"
@@ -62,12 +63,12 @@ test "meetings agree with the model" (seed: u64, grid: Grid) {
 
 test "meetings agree with the model in each corner of the range" {
   set_time_limit(120s)
-  corners = [(-1, -1), (-1, 1), (1, -1), (1, 1)].map(((x, y)) => Position {
+  corners = [(-1, -1), (-1, 1), (1, -1), (1, 1)].map(((x, y)) => Point {
     x: x * max_coordinate,
     y: y * max_coordinate,
   })
 
-  motions = corners.flat_map(from => corners.map(to => Motion { from, to }))
+  motions = corners.flat_map(from => corners.map(to => Motion(from, to)))
   for point in motions {
     for start in motions {
       for end in motions {

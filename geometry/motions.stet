@@ -14,7 +14,7 @@ pub data Point { x: Int, y: Int }
 pub data Position { x: Coordinate, y: Coordinate }
 
 // A point that's at `from` at time 0 and at `to` at time 1, and moves in a straight line.
-pub data Motion { from: Position, to: Position }
+pub type Motion { pub readonly from: Position, pub readonly to: Position }
 
 pub type Refusal = too_large(Point) | no_corners | corner_counts_differ
 

@@ -2,11 +2,11 @@
 
 import random
 import ../exact/times { Time }
-import ../geometry/motions { Motion, Point, Position, max_coordinate }
+import ../geometry/motions { Motion, Point, max_coordinate }
 import ./surds { Surd, integer, ratio }
 
 pub fn moving(x: Int, y: Int, to_x: Int, to_y: Int) -> Motion {
-  Motion { from: Position { x, y }, to: Position { x: to_x, y: to_y } }
+  Motion(Point { x, y }, Point { x: to_x, y: to_y })
 }
 
 pub fn still(x: Int, y: Int) -> Motion { moving(x, y, x, y) }

@@ -3,6 +3,7 @@
 
 import big { Integer }
 import ../geometry/motions { Motion }
+import ../geometry/outlines { Form }
 import ./surds { Surd, integer, ratio, roots_of }
 
 // start + speed t
@@ -58,6 +59,43 @@ pub fn first_meeting(point: Motion, start: Motion, end: Motion) -> Surd? {
   earliest(candidates.filter(t => {
     t.sign() >= 0 and t.plus(integer(-1)).sign() <= 0 and is_on_edge(point, start, end, t)
   }))
+}
+
+pub data Shape { corners: List<Motion>, form: Form }
+
+// A lone corner counts as an edge of no length.
+pub fn Shape.edges(self) -> List<(Motion, Motion)> {
+  count = @corners.size
+  edge_count = if @form is :path and count > 1 { count - 1 } else { count }
+  List.filled_by(edge_count, i => (@corners[i], @corners[(i + 1) % count]))
+}
+
+pub fn edges_cross(one: (Motion, Motion), other: (Motion, Motion), t: Surd) -> Bool {
+  (a, b) = one
+  (c, d) = other
+  side(a, c, d, t) * side(b, c, d, t) < 0 and side(c, a, b, t) * side(d, a, b, t) < 0
+}
+
+fn Shape.has_corner_on(self, other: Shape, t: Surd) -> Bool {
+  @corners.any(corner => other.edges().any(((start, end)) => is_on_edge(corner, start, end, t)))
+}
+
+// Looks at one moment alone, and so needs no roots.
+pub fn are_touching(a: Shape, b: Shape, t: Surd) -> Bool {
+  a.has_corner_on(b, t)
+    or b.has_corner_on(a, t)
+    or a.edges().any(one => b.edges().any(other => edges_cross(one, other, t)))
+}
+
+fn Shape.corner_meetings(self, other: Shape) -> List<Surd> {
+  @corners.flat_map(
+    corner => other.edges().filter_map(((start, end)) => first_meeting(corner, start, end))
+  )
+}
+
+pub fn first_contact(a: Shape, b: Shape) -> Surd? {
+  if are_touching(a, b, start_of_move()) { return start_of_move() }
+  earliest(a.corner_meetings(b) + b.corner_meetings(a))
 }
 
 fn earliest(times: [Surd]) -> Surd? {

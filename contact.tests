@@ -1,0 +1,64 @@
+import ./tests/helpers { points }
+
+// The corners go counterclockwise from the bottom left, so the edges are the bottom, the right, the
+// top and the left.
+fn box(x: Int, y: Int, size: Int) -> List<Point> {
+  points([(x, y), (x + size, y), (x + size, y + size), (x, y + size)])
+}
+
+fn described(found: Contact?) -> Text {
+  contact = found else return "clear"
+  "{contact.touch.first} and {contact.touch.second} at {contact.time}"
+}
+
+// A small diamond moves near a box from (0, 0) to (10, 10).
+fn diamond_near_box(x: Int, y: Int, to_x: Int, to_y: Int) -> Text {
+  diamond = Outline(
+    points([(x, y - 1), (x + 1, y), (x, y + 1), (x - 1, y)]),
+    points([(to_x, to_y - 1), (to_x + 1, to_y), (to_x, to_y + 1), (to_x - 1, to_y)]),
+  )
+
+  described(first_contact(diamond, Outline.still(box(0, 0, 10))))
+}
+
+test diamond_near_box {
+  -4, 5, 5, 5          => "corner(1) and edge(3) at 1/3"
+  -4, 5, -1, 5         => "corner(1) and edge(3) at 1"
+  -4, 5, -2, 5         => "clear"
+  5, 20, 5, -1_000_000 => "corner(0) and edge(2) at 3/333340"
+  12, 12, 9, 9         => "edge(3) and corner(2) at 1/2"
+  -4, 11, 20, 11       => "corner(0) and corner(3) at 1/6"
+  -4, 12, 20, 12       => "clear"
+  -1, 5, -9, 5         => "corner(1) and edge(3) at 0"
+}
+
+test "edges that already cross are reported at time zero" {
+  across = Outline(points([(-5, 0), (5, 0)]), points([(-5, 90), (5, 90)]), :path)
+  upright = Outline.still(points([(0, -5), (0, 5)]), :path)
+  contact = first_contact(across, upright) else panic("they cross")
+  expect described(contact) == "edge(0) and edge(0) at 0" and contact.safe_time.numerator == 0
+}
+
+test "a path has no closing edge, and its last corner counts" {
+  cup = points([(0, 10), (0, 0), (10, 0), (10, 10)])
+  drop = Outline(points([(5, 20)]), points([(5, 0)]))
+  expect described(first_contact(drop, Outline.still(cup, :path))) == "corner(0) and edge(1) at 1"
+  expect described(first_contact(drop, Outline.still(cup, :hollow)))
+    == "corner(0) and edge(3) at 1/2"
+
+  lid = Outline(points([(9, 20), (11, 20)]), points([(9, 0), (11, 0)]), :path)
+  expect described(first_contact(lid, Outline.still(cup, :path))) == "edge(0) and corner(3) at 1/2"
+}
+
+test "contacts at the same irrational time are equal" {
+  origin = Point { x: 0, y: 0 }
+  found = [1, 200_000_000].map(n => {
+    point_meets_edge(
+      Motion(Point { x: 0, y: n }, Point { x: n, y: 0 }),
+      Motion(origin, origin),
+      Motion(Point { x: 2 * n, y: 0 }, Point { x: 2 * n, y: 2 * n }),
+    ) else panic("they meet")
+  })
+
+  expect found[0] == found[1] and "{found[1]}" == "(-1 + √5)/2"
+}

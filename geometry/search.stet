@@ -1,0 +1,118 @@
+// Searches two outlines' trees for their first contact.
+//
+// Edges that start apart can only come to touch when an end of one meets the other. So it's enough
+// to try corners against edges, and to look for edges that cross at the very start.
+
+must only panic explicitly
+
+import ../exact/forms { Fraction }
+import ../exact/times { Tick, Time, deadline, ticks_per_move }
+import ./bounds { Crossing }
+import ./edges { coincide, edges_cross, first_meeting }
+import ./motions { Motion }
+import ./outlines { Feature, Outline, bounds_of, corner_after, edge_of, ends_of, has_node }
+
+// The parts of the first and second outlines that touch.
+pub data Touch { first: Feature, second: Feature }
+
+pub data Contact {
+  time: Time,
+  // The last multiple of 1/2^30 that's strictly before the time, or 0 if the time is 0.
+  safe_time: Fraction,
+  // If several pairs of features touch at that time, this is one of them.
+  touch: Touch,
+}
+
+// Nothing that happens after the limit is of interest.
+type Search { limit: Tick, best: Contact? = none }
+
+// A node from each tree.
+data Pair { first: Size, second: Size }
+
+pub fn first_contact(first: Outline, second: Outline) -> Contact? {
+  var search = Search { limit: ticks_per_move }
+  roots = Pair { first: 0, second: 0 }
+  if search.is_worth_visiting(entry_of(first, second, roots)) { search.visit(first, second, roots) }
+  search.best
+}
+
+// allow(deep-input): each call goes one level down a balanced tree.
+fn Search.visit(edit self, first: Outline, second: Outline, pair: Pair) {
+  require has_node(first, pair.first), has_node(second, pair.second)
+  decreases 2 * (first.corner_count() + second.corner_count()) - pair.first - pair.second
+
+  first_edge = edge_of(first, pair.first)
+  second_edge = edge_of(second, pair.second)
+  if first_edge is some(i) and second_edge is some(j) {
+    @try_edges(first, i, second, j)
+    return
+  }
+
+  // Splitting the larger box keeps the two alike in size, which is when they rule out the most.
+  is_larger = bounds_of(first, pair.first).extent() >= bounds_of(second, pair.second).extent()
+  var near = pair, far = pair
+  if second_edge is not none or (first_edge is none and is_larger) {
+    (near.first, far.first) = (2 * pair.first + 1, 2 * pair.first + 2)
+  } else {
+    (near.second, far.second) = (2 * pair.second + 1, 2 * pair.second + 2)
+  }
+
+  // The half that's reached sooner goes first, since a contact there may rule out the other.
+  var near_entry = entry_of(first, second, near), far_entry = entry_of(first, second, far)
+  if near_entry is some(one) and far_entry is some(other) and other.is_before(one) {
+    (near, far, near_entry, far_entry) = (far, near, far_entry, near_entry)
+  }
+
+  if @is_worth_visiting(near_entry) { @visit(first, second, near) }
+  if @is_worth_visiting(far_entry) { @visit(first, second, far) }
+}
+
+fn entry_of(first: Outline, second: Outline, pair: Pair) -> Crossing? {
+  require has_node(first, pair.first), has_node(second, pair.second)
+
+  bounds_of(first, pair.first).entry(bounds_of(second, pair.second))
+}
+
+fn Search.is_worth_visiting(self, entry: Crossing?) -> Bool {
+  is_settled = @best is some(best) and best.time.is_zero()
+  entry is some(crossing) and crossing.is_within(@limit) and not is_settled
+}
+
+// Each edge answers for the corner that it starts at, so every corner is tried against every edge.
+fn Search.try_edges(edit self, first: Outline, i: Size, second: Outline, j: Size) {
+  require i < first.corner_count(), j < second.corner_count()
+
+  (a, b) = ends_of(first, i)
+  (c, d) = ends_of(second, j)
+  if edges_cross(a.from, b.from, c.from, d.from) {
+    @record(Time.zero(), Touch { first: :edge(i), second: :edge(j) })
+    return
+  }
+
+  if first_meeting(a, c, d, @limit) is some(time) and @wants(time) {
+    @record(time, Touch { first: :corner(i), second: feature_at(a, second, j, time) })
+  }
+
+  if first_meeting(c, a, b, @limit) is some(time) and @wants(time) {
+    @record(time, Touch { first: feature_at(c, first, i, time), second: :corner(j) })
+  }
+}
+
+// Names the place where a point is on an edge.
+fn feature_at(point: Motion, outline: Outline, edge: Size, time: Time) -> Feature {
+  require edge < outline.corner_count()
+
+  (start, end) = ends_of(outline, edge)
+  if coincide(point, start, time) { return :corner(edge) }
+  if coincide(point, end, time) { :corner(corner_after(outline, edge)) } else { :edge(edge) }
+}
+
+fn Search.wants(self, time: Time) -> Bool {
+  best = @best else return true
+  time.compare(best.time) < 0
+}
+
+fn Search.record(edit self, time: Time, touch: Touch) {
+  @best = Contact { time, safe_time: time.safe_time(), touch }
+  @limit = deadline(time)
+}

@@ -1,0 +1,81 @@
+// Tries random outlines against the model, and against snapshots of the move.
+
+import random
+import ../contact { Feature, Form, Outline, Point, Time, Touch, first_contact }
+import ../geometry/motions { Motion }
+import ./helpers { Grid, is_same_time, random_motion, surd_of }
+import ./model { Shape }
+import ./surds { Surd, integer, ratio }
+
+fn outline_of(shape: Shape) -> Outline {
+  from = shape.corners.map(corner => Point { x: corner.from.x, y: corner.from.y })
+  to = shape.corners.map(corner => Point { x: corner.to.x, y: corner.to.y })
+  Outline(from, to, shape.form)
+}
+
+fn random_shape(edit rng: random.Rng, grid: Grid) -> Shape {
+  var corners = List<Motion>()
+  for _ in 0..rng.between(1, 6) { corners.push(random_motion(edit rng, grid)) }
+  Shape { corners, form: Form.all[rng.below(3)] }
+}
+
+// Most random shapes start out touching, so this usually tries again until they don't.
+fn random_pair(edit rng: random.Rng, grid: Grid) -> (Shape, Shape) {
+  loop {
+    a = random_shape(edit rng, grid)
+    b = random_shape(edit rng, grid)
+    if rng.chance(0.2) or not model.are_touching(a, b, model.start_of_move()) { return (a, b) }
+  }
+}
+
+fn is_true_touch(touch: Touch, a: Shape, b: Shape, t: Surd) -> Bool {
+  match (touch.first, touch.second) {
+    (:corner(i), feature) => is_at(a.corners[i], b, feature, t)
+    (feature, :corner(j)) => is_at(b.corners[j], a, feature, t)
+    (:edge(i), :edge(j)) => model.edges_cross(a.edges()[i], b.edges()[j], t)
+    else => false
+  }
+}
+
+fn is_at(point: Motion, shape: Shape, feature: Feature, t: Surd) -> Bool {
+  match feature {
+    :corner(i) => model.is_on_edge(point, shape.corners[i], shape.corners[i], t)
+    :edge(i) => {
+      (start, end) = shape.edges()[i]
+      model.is_on_edge(point, start, end, t)
+        and not model.is_on_edge(point, start, start, t)
+        and not model.is_on_edge(point, end, end, t)
+    }
+    :interior => false
+  }
+}
+
+test "the first contact is the model's, and its features touch then" (seed: u64, grid: Grid) {
+  var rng = random.new(seed)
+  for _ in 0..4 {
+    (a, b) = random_pair(edit rng, grid)
+    found = first_contact(outline_of(a), outline_of(b))
+    expect is_same_time(found?.time, model.first_contact(a, b))
+    expect first_contact(outline_of(b), outline_of(a))?.time == found?.time
+    if found is some(contact) {
+      expect is_true_touch(contact.touch, a, b, surd_of(contact.time))
+    }
+  }
+}
+
+test "no snapshot shows cargo touching on its way to the safe time" (seed: u64, grid: Grid) {
+  var rng = random.new(seed)
+  (a, b) = random_pair(edit rng, grid)
+  found = first_contact(outline_of(a), outline_of(b))
+  for step in 0..=24 {
+    if model.are_touching(a, b, ratio(integer(step), integer(24))) {
+      expect found is some(contact)
+        and contact.time.compare(Time.of(step, 24) else panic("it's in the move")) <= 0
+    }
+  }
+
+  contact = found else return
+  safe = ratio(integer(contact.safe_time.numerator), integer(contact.safe_time.denominator))
+  expect safe.compare(surd_of(contact.time)) <= 0
+  expect model.are_touching(a, b, safe) == contact.time.is_zero()
+}
