@@ -39,6 +39,20 @@ test "edges that already cross are reported at time zero" {
   expect described(contact) == "edge(0) and edge(0) at 0" and contact.safe_time.numerator == 0
 }
 
+test "a shape inside a solid one already touches it, and is free inside a hollow one" {
+  crate = Outline(box(4, 4, 2), box(12, 5, 2))
+  solid = Outline.still(each(box(0, 0, 10), box(0, 0, 10).reversed()))
+  expect described(first_contact(crate, solid)) == "corner(0) and interior at 0"
+  expect described(first_contact(solid, crate)) == "interior and corner(0) at 0"
+  expect first_contact(crate, Outline.still(box(0, 0, 10), :hollow))?.time == Time.of(1, 2)
+}
+
+test "a notch isn't inside, even level with the corners" {
+  notched = Outline.still(points([(0, 0), (9, 0), (9, 9), (6, 9), (5, 4), (4, 9), (0, 9)]))
+  expect first_contact(Outline.still(points([(5, each(5..11))])), notched) is none
+  expect first_contact(Outline.still(points([(2, 4)])), notched)?.touch.second == :interior
+}
+
 test "a path has no closing edge, and its last corner counts" {
   cup = points([(0, 10), (0, 0), (10, 0), (10, 10)])
   drop = Outline(points([(5, 20)]), points([(5, 0)]))

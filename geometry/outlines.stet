@@ -3,10 +3,11 @@
 must only panic explicitly
 
 import ./bounds { Bounds }
-import ./motions { Motion, Point, Refusal, is_in_range }
+import ./edges { side_of }
+import ./motions { Motion, Point, Position, Refusal, is_in_range }
 
 // A solid or hollow outline has an edge from its last corner back to its first, and a path doesn't.
-// Only a solid one includes the area inside it.
+// Only a solid one includes the area inside it, which is all that it winds around.
 pub type Form = solid | hollow | path
 
 // A part of an outline. Edge i runs from corner i to the next, and doesn't include either of them.
@@ -87,4 +88,33 @@ pub fn bounds_of(outline: Outline, node: Size) -> Bounds {
 // Returns none unless the node is a leaf.
 pub fn edge_of(outline: Outline, node: Size) -> Size? {
   Size.of(node - (outline.corner_count() - 1))
+}
+
+// Whether a solid outline has a point inside it at the start. For a point on an edge, it may say
+// either.
+pub fn encloses(outline: Outline, point: Position) -> Bool {
+  outline.form is :solid
+    and outline.tree[0].from.left <= point.x
+    and winding(outline, 0, point) != 0
+}
+
+// Counts the edges beneath a node that pass to the right of the point: 1 for each that goes up, and
+// -1 for each that goes down. An edge includes only its lower end, so a corner isn't counted twice.
+// allow(deep-input): each call goes one level down a balanced tree.
+fn winding(outline: Outline, node: Size, point: Position) -> Int {
+  require has_node(outline, node)
+  decreases outline.tree.size - node
+
+  box = outline.tree[node].from
+  if not (box.bottom <= point.y < box.top and point.x <= box.right) { return 0 }
+
+  edge = edge_of(outline, node) else {
+    left = winding(outline, 2 * node + 1, point)
+    right = winding(outline, 2 * node + 2, point)
+    return left.checked_add(right) else panic("each edge adds at most 1")
+  }
+
+  (start, end) = ends_of(outline, edge)
+  direction = if start.from.y < end.from.y { 1 } else { -1 }
+  if side_of(point, start.from, end.from) == direction { direction } else { 0 }
 }

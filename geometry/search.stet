@@ -1,7 +1,8 @@
 // Searches two outlines' trees for their first contact.
 //
 // Edges that start apart can only come to touch when an end of one meets the other. So it's enough
-// to try corners against edges, and to look for edges that cross at the very start.
+// to try corners against edges, and to look at the very start for edges that cross, or for one
+// outline inside the other.
 
 must only panic explicitly
 
@@ -10,7 +11,9 @@ import ../exact/times { Tick, Time, deadline, ticks_per_move }
 import ./bounds { Crossing }
 import ./edges { coincide, edges_cross, first_meeting }
 import ./motions { Motion }
-import ./outlines { Feature, Outline, bounds_of, corner_after, edge_of, ends_of, has_node }
+import ./outlines {
+  Feature, Outline, bounds_of, corner_after, edge_of, encloses, ends_of, has_node,
+}
 
 // The parts of the first and second outlines that touch.
 pub data Touch { first: Feature, second: Feature }
@@ -30,10 +33,26 @@ type Search { limit: Tick, best: Contact? = none }
 data Pair { first: Size, second: Size }
 
 pub fn first_contact(first: Outline, second: Outline) -> Contact? {
-  var search = Search { limit: ticks_per_move }
+  nested = nesting(first, second)
+  var search = Search { limit: if nested is none { ticks_per_move } else { 0 } }
   roots = Pair { first: 0, second: 0 }
   if search.is_worth_visiting(entry_of(first, second, roots)) { search.visit(first, second, roots) }
+  if search.best is none and nested is some(touch) { search.record(Time.zero(), touch) }
   search.best
+}
+
+// If no edges touch, an outline is wholly inside the other or wholly outside it, so one corner
+// tells which. If some do touch, the search finds them, and this answer isn't used.
+fn nesting(first: Outline, second: Outline) -> Touch? {
+  if encloses(second, ends_of(first, 0).0.from) {
+    return Touch { first: :corner(0), second: :interior }
+  }
+
+  if encloses(first, ends_of(second, 0).0.from) {
+    return Touch { first: :interior, second: :corner(0) }
+  }
+
+  none
 }
 
 // allow(deep-input): each call goes one level down a balanced tree.

@@ -76,8 +76,24 @@ pub fn edges_cross(one: (Motion, Motion), other: (Motion, Motion), t: Surd) -> B
   side(a, c, d, t) * side(b, c, d, t) < 0 and side(c, a, b, t) * side(d, a, b, t) < 0
 }
 
+// Counts how often the edges wind around the point, by where they pass above it.
+pub fn Shape.encloses(self, point: Motion, t: Surd) -> Bool {
+  var turns = 0
+  for (start, end) in @edges() {
+    starts_right = gaps(point, start).0.at(t).sign() > 0
+    ends_right = gaps(point, end).0.at(t).sign() > 0
+    if starts_right and not ends_right and side(point, start, end, t) > 0 { turns += 1 }
+    if ends_right and not starts_right and side(point, start, end, t) < 0 { turns -= 1 }
+  }
+
+  @form is :solid and turns != 0
+}
+
 fn Shape.has_corner_on(self, other: Shape, t: Surd) -> Bool {
-  @corners.any(corner => other.edges().any(((start, end)) => is_on_edge(corner, start, end, t)))
+  @corners.any(corner => {
+    other.encloses(corner, t)
+      or other.edges().any(((start, end)) => is_on_edge(corner, start, end, t))
+  })
 }
 
 // Looks at one moment alone, and so needs no roots.

@@ -46,7 +46,8 @@ fn is_at(point: Motion, shape: Shape, feature: Feature, t: Surd) -> Bool {
         and not model.is_on_edge(point, start, start, t)
         and not model.is_on_edge(point, end, end, t)
     }
-    :interior => false
+    :interior => shape.encloses(point, t)
+      and not shape.edges().any(((start, end)) => model.is_on_edge(point, start, end, t))
   }
 }
 
@@ -78,4 +79,17 @@ test "no snapshot shows cargo touching on its way to the safe time" (seed: u64, 
   safe = ratio(integer(contact.safe_time.numerator), integer(contact.safe_time.denominator))
   expect safe.compare(surd_of(contact.time)) <= 0
   expect model.are_touching(a, b, safe) == contact.time.is_zero()
+}
+
+test "a point starts inside a tangled outline just when the model says so" (seed: u64, grid: Grid) {
+  var rng = random.new(seed)
+  shape = Shape { ..random_shape(edit rng, grid), form: :solid }
+  for _ in 0..10 {
+    point = Shape { corners: [random_motion(edit rng, grid)], form: :path }
+    found = first_contact(outline_of(point), outline_of(shape))
+    expect (found?.time == Time.zero()) == model.are_touching(point, shape, model.start_of_move())
+    if found is some(contact) {
+      expect is_true_touch(contact.touch, point, shape, surd_of(contact.time))
+    }
+  }
 }
