@@ -47,3 +47,10 @@ pub fn point_meets_edge(point: Motion, start: Motion, end: Motion) -> Time? {
 pub fn first_contact(first: Outline, second: Outline) -> Contact? {
   search.first_contact(first, second)
 }
+
+// Every pair of features that touch at the first contact, in order around the first outline and
+// then the second. Edges that lie along each other are reported by the corners that end the
+// overlap. An interior is only reported if no edges touch.
+pub fn first_touches(first: Outline, second: Outline) -> List<Touch> {
+  search.first_touches(first, second)
+}

@@ -76,3 +76,17 @@ test "contacts at the same irrational time are equal" {
 
   expect found[0] == found[1] and "{found[1]}" == "(-1 + √5)/2"
 }
+
+// A box of size 4 drops onto one from (0, 0) to (10, 10).
+fn landing_at(x: Int) -> Text {
+  touches = first_touches(Outline(box(x, 11, 4), box(x, 8, 4)), Outline.still(box(0, 0, 10)))
+  touches.map(touch => "{touch.first} on {touch.second}").join(", ")
+}
+
+test landing_at {
+  3  => "corner(0) on edge(2), corner(1) on edge(2)"
+  0  => "corner(0) on corner(3), corner(1) on edge(2)"
+  8  => "corner(0) on edge(2), edge(0) on corner(2)"
+  10 => "corner(0) on corner(2)"
+  11 => ""
+}

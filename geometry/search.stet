@@ -26,19 +26,49 @@ pub data Contact {
   touch: Touch,
 }
 
-// Nothing that happens after the limit is of interest.
-type Search { limit: Tick, best: Contact? = none }
+type Search {
+  // Nothing that happens after this is of interest.
+  limit: Tick = ticks_per_move,
+  best: Contact? = none,
+  // If the caller wants them, all the touches found at the best time. Some are found twice or more.
+  ties: List<Touch>? = none,
+}
 
 // A node from each tree.
 data Pair { first: Size, second: Size }
 
 pub fn first_contact(first: Outline, second: Outline) -> Contact? {
-  nested = nesting(first, second)
-  var search = Search { limit: if nested is none { ticks_per_move } else { 0 } }
-  roots = Pair { first: 0, second: 0 }
-  if search.is_worth_visiting(entry_of(first, second, roots)) { search.visit(first, second, roots) }
-  if search.best is none and nested is some(touch) { search.record(Time.zero(), touch) }
+  var search = Search {}
+  search.run(first, second)
   search.best
+}
+
+pub fn first_touches(first: Outline, second: Outline) -> List<Touch> {
+  var search = Search { ties: [] }
+  search.run(first, second)
+
+  var touches = take search.ties else panic("a search keeps its list")
+  touches.sort_by(touch => (rank(touch.first), rank(touch.second)))
+  touches.dedup()
+  touches
+}
+
+// A feature's place on the way around its outline.
+fn rank(feature: Feature) -> (Int, Int) {
+  match feature {
+    :corner(i) => (i, 0)
+    :edge(i) => (i, 1)
+    :interior => (-1, 0)
+  }
+}
+
+fn Search.run(edit self, first: Outline, second: Outline) {
+  nested = nesting(first, second)
+  if nested is not none { @limit = 0 }
+
+  roots = Pair { first: 0, second: 0 }
+  if @is_worth_visiting(entry_of(first, second, roots)) { @visit(first, second, roots) }
+  if @best is none and nested is some(touch) { @record(Time.zero(), touch) }
 }
 
 // If no edges touch, an outline is wholly inside the other or wholly outside it, so one corner
@@ -93,7 +123,7 @@ fn entry_of(first: Outline, second: Outline, pair: Pair) -> Crossing? {
 }
 
 fn Search.is_worth_visiting(self, entry: Crossing?) -> Bool {
-  is_settled = @best is some(best) and best.time.is_zero()
+  is_settled = @ties is none and @best is some(best) and best.time.is_zero()
   entry is some(crossing) and crossing.is_within(@limit) and not is_settled
 }
 
@@ -128,10 +158,16 @@ fn feature_at(point: Motion, outline: Outline, edge: Size, time: Time) -> Featur
 
 fn Search.wants(self, time: Time) -> Bool {
   best = @best else return true
-  time.compare(best.time) < 0
+  order = time.compare(best.time)
+  order < 0 or (order == 0 and @ties is not none)
 }
 
 fn Search.record(edit self, time: Time, touch: Touch) {
+  if edit @ties is some(ties) {
+    if @best?.time != time { ties.clear() }
+    ties.push(touch)
+  }
+
   @best = Contact { time, safe_time: time.safe_time(), touch }
   @limit = deadline(time)
 }

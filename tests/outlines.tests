@@ -1,7 +1,7 @@
 // Tries random outlines against the model, and against snapshots of the move.
 
 import random
-import ../contact { Feature, Form, Outline, Point, Time, Touch, first_contact }
+import ../contact { Feature, Form, Outline, Point, Time, Touch, first_contact, first_touches }
 import ../geometry/motions { Motion }
 import ./helpers { Grid, is_same_time, random_motion, surd_of }
 import ./model { Shape }
@@ -91,5 +91,34 @@ test "a point starts inside a tangled outline just when the model says so" (seed
     if found is some(contact) {
       expect is_true_touch(contact.touch, point, shape, surd_of(contact.time))
     }
+  }
+}
+
+// The corners and edges, in order around the shape.
+fn features_of(shape: Shape) -> List<Feature> {
+  var features = List<Feature>()
+  for i in 0..shape.corners.size {
+    features.push(:corner(i))
+    if i < shape.edges().size { features.push(:edge(i)) }
+  }
+
+  features
+}
+
+test "the touches are just the pairs of features that touch" (seed: u64, grid: Grid) {
+  var rng = random.new(seed)
+  (a, b) = random_pair(edit rng, grid)
+  touches = first_touches(outline_of(a), outline_of(b))
+  t = model.first_contact(a, b) else {
+    expect touches.is_empty()
+    return
+  }
+
+  pairs = features_of(a).flat_map(first => features_of(b).map(second => Touch { first, second }))
+  expected = pairs.filter(touch => is_true_touch(touch, a, b, t))
+  if expected.is_empty() {
+    expect touches.size == 1 and is_true_touch(touches[0], a, b, t)
+  } else {
+    expect touches == expected
   }
 }
