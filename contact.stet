@@ -54,3 +54,10 @@ pub fn first_contact(first: Outline, second: Outline) -> Contact? {
 pub fn first_touches(first: Outline, second: Outline) -> List<Touch> {
   search.first_touches(first, second)
 }
+
+// The position in the list of the obstacle that the mover meets first, and that contact. Of several
+// that it meets at once, it's the earliest in the list. Obstacles may move too, and may touch each
+// other.
+pub fn first_obstacle(mover: Outline, obstacles: [Outline]) -> (Size, Contact)? {
+  search.first_obstacle(mover, obstacles)
+}

@@ -90,3 +90,23 @@ test landing_at {
   10 => "corner(0) on corner(2)"
   11 => ""
 }
+
+test "the first obstacle is the one met soonest, or the first listed of a tie" {
+  mover = Outline(box(0, 0, 4), box(30, 0, 4))
+  obstacles =
+    [box(20, 0, 4), box(10, 9, 4), box(14, 4, 4), box(14, -4, 4)].map(b => Outline.still(b))
+  (index, contact) = first_obstacle(mover, obstacles) else panic("the way is blocked")
+  expect index == 2 and described(contact) == "corner(2) and corner(0) at 1/3"
+  expect first_obstacle(mover, obstacles[1..2]) is none and first_obstacle(mover, []) is none
+}
+
+test "obstacles that are met within one tick are still put in order" {
+  // These are met at 1/999,999,999 and at 1/1,000,000,000.
+  far = max_coordinate
+  mover = Outline(points([(-far, 0)]), points([(far - 1, 0)]))
+  later = Outline.still(points([(1 - far, 0)]))
+  sooner = Outline(points([(1 - far, 0)]), points([(-far, 0)]))
+  expect first_contact(mover, later)?.safe_time == first_contact(mover, sooner)?.safe_time
+  expect first_obstacle(mover, [later, sooner]) is some((1, _))
+  expect first_obstacle(mover, [sooner, later]) is some((0, _))
+}

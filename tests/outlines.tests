@@ -1,7 +1,9 @@
 // Tries random outlines against the model, and against snapshots of the move.
 
 import random
-import ../contact { Feature, Form, Outline, Point, Time, Touch, first_contact, first_touches }
+import ../contact {
+  Feature, Form, Outline, Point, Time, Touch, first_contact, first_obstacle, first_touches,
+}
 import ../geometry/motions { Motion }
 import ./helpers { Grid, is_same_time, random_motion, surd_of }
 import ./model { Shape }
@@ -121,4 +123,20 @@ test "the touches are just the pairs of features that touch" (seed: u64, grid: G
   } else {
     expect touches == expected
   }
+}
+
+test "the first obstacle is the one with the least contact time" (seed: u64, grid: Grid) {
+  var rng = random.new(seed)
+  mover = outline_of(Shape { corners: [random_motion(edit rng, grid)], form: :path })
+  var obstacles = List<Outline>()
+  for _ in 0..5 { obstacles.push(outline_of(random_shape(edit rng, grid))) }
+
+  times = obstacles.map(obstacle => first_contact(mover, obstacle)?.time)
+  (index, contact) = first_obstacle(mover, obstacles) else {
+    expect times.all(time => time is none)
+    return
+  }
+
+  expect times.find(contact.time) == index
+  expect not times.any(time => time is some(t) and t.compare(contact.time) < 0)
 }
