@@ -1,0 +1,102 @@
+// Times the package on small moves, on large outlines, and on the moves that suit it least.
+
+import contact { Motion, Outline, Point, max_coordinate }
+import math { tau }
+import random
+
+const radius = 100_000_000
+
+fn random_point(edit rng: random.Rng, reach: Int) -> Point {
+  Point { x: rng.between(-reach, reach), y: rng.between(-reach, reach) }
+}
+
+fn random_motion(edit rng: random.Rng) -> Motion {
+  Motion(random_point(edit rng, max_coordinate), random_point(edit rng, max_coordinate))
+}
+
+fn polygon(corners: Size, center: Point, turns: F64) -> List<Point> {
+  List.filled_by(corners, i => {
+    angle = tau * (turns + F64(i) / F64(corners))
+    Point {
+      x: center.x + Int(angle.cos() * F64(radius)),
+      y: center.y + Int(angle.sin() * F64(radius)),
+    }
+  })
+}
+
+// Each polygon turns a little as it heads for the origin, and about half of them meet one there.
+fn approaches(edit rng: random.Rng, corners: Size, count: Size) -> List<Outline> {
+  var movers = List<Outline>()
+  for _ in 0..count {
+    from = Point { x: -3 * radius, y: rng.between(-3 * radius, 3 * radius) }
+    to = Point { x: -radius, y: rng.between(-4 * radius, 4 * radius) }
+    movers.push(Outline(polygon(corners, from, 0.0), polygon(corners, to, rng.float() / 10.0)))
+  }
+
+  movers
+}
+
+// A straight path with the given slope, which is 0 or 1.
+fn rail(corners: Size, x: Int, y: Int, slope: Int) -> List<Point> {
+  List.filled_by(corners, i => Point { x: x + 1000 * i, y: y + 1000 * i * slope })
+}
+
+// Runs the calls for a fifth of a second, and prints the mean time of one and how many found
+// contact.
+fn report<E>(title: Str, calls: Size, call: fn(Int) -> Bool fails E) fails E {
+  start = Clock.monotonic()
+  var rounds = 0, hits = 0
+  while rounds == 0 or Clock.monotonic() - start < 200ms {
+    for i in 0..calls { hits += Int(call(i)) }
+    rounds += 1
+  }
+
+  nanoseconds = (Clock.monotonic() - start).micros() * 1000 / (rounds * calls)
+  Console.print(
+    "{title.pad_end(44)}{nanoseconds.with_commas().pad_start(14)} ns  {hits / rounds} of {calls}"
+  )
+}
+
+fn time_points(edit rng: random.Rng) {
+  var motions = List<Motion>()
+  for _ in 0..60_000 { motions.push(random_motion(edit rng)) }
+  report("a point and an edge", motions.size / 3, i => {
+    contact.point_meets_edge(motions[3 * i], motions[3 * i + 1], motions[3 * i + 2]) is not none
+  })
+}
+
+fn time_polygons(edit rng: random.Rng, corners: Size) {
+  points = polygon(corners, Point { x: 0, y: 0 }, 0.0)
+  target = Outline.still(points)
+  movers = approaches(edit rng, corners, (100_000 / corners).clamp(10, 5000))
+  report(
+    "making an outline of {corners} corners",
+    movers.size,
+    _ => Outline.still(points).corner_count() > 0,
+  )
+  report("two outlines of {corners} corners", movers.size, i => {
+    contact.first_contact(movers[i], target) is not none
+  })
+}
+
+fn time_hard_cases() {
+  floor = Outline.still(rail(100_000, 0, 0, 0), :path)
+  landing = Outline(rail(100_000, 500, 1, 0), rail(100_000, 500, -2, 0), :path)
+  report("200,000 touches at once", 1, _ => not contact.first_touches(landing, floor).is_empty())
+
+  // Boxes are no help here, since each edge passes through those of half the others.
+  ramp = Outline.still(rail(2000, 0, 0, 1), :path)
+  sliding = Outline(rail(2000, 0, 1, 1), rail(2000, 2_000_000, 2_000_001, 1), :path)
+  report(
+    "2000 edges skimming 2000 on a slope",
+    1,
+    _ => contact.first_contact(sliding, ramp) is not none,
+  )
+}
+
+fn main() {
+  var rng = random.new(1)
+  time_points(edit rng)
+  for corners in [4, 32, 1000, 100_000] { time_polygons(edit rng, corners) }
+  time_hard_cases()
+}
