@@ -9,10 +9,12 @@ import ../exact/times { Tick, ticks_per_move }
 import ./motions { Motion, Position, max_coordinate }
 
 // A coordinate in half the space, so that a node of a tree takes 32 bytes.
-type Side = i32 where -max_coordinate <= it <= max_coordinate
+type Reach = i32 where -max_coordinate <= it <= max_coordinate
 type Gap = Int where -2 * max_coordinate <= it <= 2 * max_coordinate
 
-pub data Rectangle { left: Side, bottom: Side, right: Side, top: Side }
+// How far it reaches right, up, left and down, so the last two are negated coordinates. That makes
+// a union one vector instruction.
+pub type Rectangle { reaches: [Reach; 4] }
 pub data Bounds { from: Rectangle, to: Rectangle }
 
 // The time at which a gap closes or opens: distance / speed.
@@ -21,16 +23,16 @@ pub type Crossing { distance: Distance, speed: Speed }
 type Distance = Int where 0 <= it <= 2 * max_coordinate
 type Speed = Int where 0 < it <= 4 * max_coordinate
 
-pub fn Bounds.around(start: Motion, end: Motion) -> Bounds {
+pub inline fn Bounds.around(start: Motion, end: Motion) -> Bounds {
   Bounds { from: rectangle(start.from, end.from), to: rectangle(start.to, end.to) }
 }
 
-pub fn Bounds.union(self, other: Bounds) -> Bounds {
+pub inline fn Bounds.union(self, other: Bounds) -> Bounds {
   Bounds { from: @from.union(other.from), to: @to.union(other.to) }
 }
 
 // The width plus the height, at the start.
-pub fn Bounds.extent(self) -> Int { Int(@from.right) - @from.left + @from.top - @from.bottom }
+pub fn Bounds.extent(self) -> Int { @from.right() - @from.left() + @from.top() - @from.bottom() }
 
 // The first time at which two boxes share a point, or none if they never do.
 pub fn Bounds.entry(self, other: Bounds) -> Crossing? {
@@ -61,25 +63,24 @@ pub fn Crossing.is_within(self, limit: Tick) -> Bool {
   @distance * ticks_per_move <= limit * @speed
 }
 
-fn rectangle(p: Position, q: Position) -> Rectangle {
+pub fn Rectangle.right(self) -> Int { @reaches[0] }
+pub fn Rectangle.top(self) -> Int { @reaches[1] }
+pub fn Rectangle.left(self) -> Int { -@reaches[2] }
+pub fn Rectangle.bottom(self) -> Int { -@reaches[3] }
+
+inline fn rectangle(p: Position, q: Position) -> Rectangle {
   Rectangle {
-    left: i32(min(p.x, q.x)),
-    bottom: i32(min(p.y, q.y)),
-    right: i32(max(p.x, q.x)),
-    top: i32(max(p.y, q.y)),
+    reaches: [i32(max(p.x, q.x)), i32(max(p.y, q.y)), i32(-min(p.x, q.x)), i32(-min(p.y, q.y))],
   }
 }
 
-fn Rectangle.union(self, other: Rectangle) -> Rectangle {
-  Rectangle {
-    left: min(@left, other.left),
-    bottom: min(@bottom, other.bottom),
-    right: max(@right, other.right),
-    top: max(@top, other.top),
-  }
+inline fn Rectangle.union(self, other: Rectangle) -> Rectangle {
+  var reaches = @reaches
+  for k in 0..4 { reaches[k] = max(@reaches[k], other.reaches[k]) }
+  Rectangle { reaches }
 }
 
 // Two rectangles are apart if any of these is positive.
 fn gaps(a: Rectangle, b: Rectangle) -> [Gap; 4] {
-  [Int(a.left) - b.right, Int(b.left) - a.right, Int(a.bottom) - b.top, Int(b.bottom) - a.top]
+  [a.left() - b.right(), b.left() - a.right(), a.bottom() - b.top(), b.bottom() - a.top()]
 }

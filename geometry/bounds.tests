@@ -21,11 +21,11 @@ test "a union holds both of its parts" {
 
 // Where a side is after some of 840 steps, times 840. A gap on the tiny grid changes by at most 8,
 // so it can only close or open at a whole step.
-fn at_step(from: Side, to: Side, step: Int) -> Int { Int(from) * (840 - step) + Int(to) * step }
+fn at_step(from: Int, to: Int, step: Int) -> Int { from * (840 - step) + to * step }
 
 fn is_clear_of(a: Bounds, b: Bounds, step: Int) -> Bool {
-  at_step(a.from.right, a.to.right, step) < at_step(b.from.left, b.to.left, step)
-    or at_step(a.from.top, a.to.top, step) < at_step(b.from.bottom, b.to.bottom, step)
+  at_step(a.from.right(), a.to.right(), step) < at_step(b.from.left(), b.to.left(), step)
+    or at_step(a.from.top(), a.to.top(), step) < at_step(b.from.bottom(), b.to.bottom(), step)
 }
 
 test "the entry is the first step at which the boxes overlap" (seed: u64) {

@@ -18,24 +18,25 @@ data Offset { x: Distance, y: Distance }
 // An offset at the start of the move, and at its end.
 data Arm { from: Offset, to: Offset }
 
+// first (1 - t)² + mixed t (1 - t) + last t². During the move, that's a weighted mean of first,
+// mixed / 2 and last.
+data Blend { first: Constant, mixed: Mixed, last: Constant }
+
 // The first time, up to the limit, at which the point is on the edge from start to end. The edge
 // includes its ends, and may shrink to a point.
 pub fn first_meeting(point: Motion, start: Motion, end: Motion, limit: Tick) -> Time? {
   u = arm(point, start)
   v = arm(point, end)
-  at_first = cross(u.from, v.from)
-  mixed = cross(u.from, v.to) + cross(u.to, v.from)
-  at_last = cross(u.to, v.to)
 
-  // The cross product is always a weighted mean of at_first, mixed / 2 and at_last. Most points
-  // stay on one side of the edge's line, and get no further than this.
-  if (at_first > 0 and mixed >= 0 and at_last > 0)
-      or (at_first < 0 and mixed <= 0 and at_last < 0) {
-    return none
-  }
+  // Most points stay on one side of the edge's line, or beyond its ends, and get no further than
+  // this.
+  crosses = cross_product(u, v)
+  if crosses.is_surely_positive() | crosses.is_surely_negative() { return none }
+  dots = dot_product(u, v)
+  if dots.is_surely_positive() { return none }
 
-  side = blend(at_first, mixed, at_last)
-  beyond = dot_product(u, v)
+  side = crosses.quadratic()
+  beyond = dots.quadratic()
   if not side.is_zero() {
     return first_root(side, limit, time => sign_at(beyond, time) <= 0)
   }
@@ -47,7 +48,7 @@ pub fn first_meeting(point: Motion, start: Motion, end: Motion, limit: Tick) -> 
 // Whether two points are in the same place at a time.
 pub fn coincide(p: Motion, q: Motion, time: Time) -> Bool {
   between = arm(p, q)
-  sign_at(dot_product(between, between), time) == 0
+  sign_at(dot_product(between, between).quadratic(), time) == 0
 }
 
 // Whether the edge from a to b crosses the edge from c to d, at a point that's an end of neither.
@@ -71,11 +72,20 @@ fn cross(u: Offset, v: Offset) -> Constant { u.x * v.y - u.y * v.x }
 
 fn dot(u: Offset, v: Offset) -> Constant { u.x * v.x + u.y * v.y }
 
-fn dot_product(u: Arm, v: Arm) -> Quadratic {
-  blend(dot(u.from, v.from), dot(u.from, v.to) + dot(u.to, v.from), dot(u.to, v.to))
+fn cross_product(u: Arm, v: Arm) -> Blend {
+  mixed = cross(u.from, v.to) + cross(u.to, v.from)
+  Blend { first: cross(u.from, v.from), mixed, last: cross(u.to, v.to) }
 }
 
-// at_first (1 - t)² + mixed t (1 - t) + at_last t²
-fn blend(at_first: Constant, mixed: Mixed, at_last: Constant) -> Quadratic {
-  Quadratic { a: at_first - mixed + at_last, b: mixed - 2 * at_first, c: at_first }
+fn dot_product(u: Arm, v: Arm) -> Blend {
+  mixed = dot(u.from, v.to) + dot(u.to, v.from)
+  Blend { first: dot(u.from, v.from), mixed, last: dot(u.to, v.to) }
+}
+
+// These two are cheap tests with no branches. A false answer only means that they can't tell.
+fn Blend.is_surely_positive(self) -> Bool { (@first > 0) & (@mixed >= 0) & (@last > 0) }
+fn Blend.is_surely_negative(self) -> Bool { (@first < 0) & (@mixed <= 0) & (@last < 0) }
+
+fn Blend.quadratic(self) -> Quadratic {
+  Quadratic { a: @first - @mixed + @last, b: @mixed - 2 * @first, c: @first }
 }

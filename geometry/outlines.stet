@@ -38,7 +38,7 @@ pub fn Outline.new(from: [Point], to: [Point], form: Form = :solid) -> Outline f
   Outline { form, tree: tree_of(chain), chain }
 }
 
-fn tree_of(chain: [Motion]) -> List<Bounds> {
+simd fn tree_of(chain: [Motion]) -> List<Bounds> {
   require chain.size >= 2
   claim result.size == 2 * chain.size - 3
 
@@ -94,7 +94,7 @@ pub fn edge_of(outline: Outline, node: Size) -> Size? {
 // either.
 pub fn encloses(outline: Outline, point: Position) -> Bool {
   outline.form is :solid
-    and outline.tree[0].from.left <= point.x
+    and outline.tree[0].from.left() <= point.x
     and winding(outline, 0, point) != 0
 }
 
@@ -106,7 +106,7 @@ fn winding(outline: Outline, node: Size, point: Position) -> Int {
   decreases outline.tree.size - node
 
   box = outline.tree[node].from
-  if not (box.bottom <= point.y < box.top and point.x <= box.right) { return 0 }
+  if not (box.bottom() <= point.y < box.top() and point.x <= box.right()) { return 0 }
 
   edge = edge_of(outline, node) else {
     left = winding(outline, 2 * node + 1, point)
