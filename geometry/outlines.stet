@@ -28,6 +28,8 @@ pub fn Outline.new(from: [Point], to: [Point], form: Form = :solid) -> Outline f
       and from.size == to.size
       and every i in 0..from.size { is_in_range(from[i]) and is_in_range(to[i]) })
 
+  claim if succeeds { result.form == form and result.has_corners(from, to) }
+
   if from.size != to.size { fail :corner_counts_differ }
   if from.is_empty() { fail :no_corners }
 
@@ -54,7 +56,15 @@ simd fn tree_of(chain: [Motion]) -> List<Bounds> {
 
 // An outline that stays where it is.
 pub fn Outline.still(corners: [Point], form: Form = :solid) -> Outline fails Refusal {
+  claim succeeds == (corners.size > 0 and every corner in corners { is_in_range(corner) })
+
   Outline(corners, corners, form)
+}
+
+pub spec fn Outline.has_corners(self, from: [Point], to: [Point]) -> Bool {
+  @chain.size == from.size + 1
+    and to.size == from.size
+    and every i in 0..from.size { @chain[i].goes(from[i], to[i]) }
 }
 
 pub fn Outline.corner_count(self) -> Size { @chain.size - 1 }

@@ -18,13 +18,20 @@ import ./outlines {
 // The parts of the first and second outlines that touch.
 pub data Touch { first: Feature, second: Feature }
 
-pub data Contact {
-  time: Time,
+pub type Contact {
+  pub readonly time: Time,
   // The last multiple of 1/2^30 that's strictly before the time, or 0 if the time is 0.
-  safe_time: Fraction,
+  pub readonly safe_time: Fraction,
   // If several pairs of features touch at that time, this is one of them.
-  touch: Touch,
+  pub readonly touch: Touch,
 }
+  // Stopping at the safe time never goes past the contact, and stops short of it if it can.
+  claim @safe_time.numerator >= 0 and @time.order(@safe_time.numerator, @safe_time.denominator) >= 0
+  claim if @time.order(0, 1) != 0 {
+    @time.order(@safe_time.numerator, @safe_time.denominator) > 0
+  }
+  // It gives up no more than 1/2^30 of the move.
+  claim @safe_time.denominator == 1 << 30 and @time.order(@safe_time.numerator + 1, 1 << 30) <= 0
 
 type Search {
   // Nothing that happens after this is of interest.

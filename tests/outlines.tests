@@ -3,9 +3,10 @@
 import random
 import ../contact {
   Feature, Form, Outline, Point, Time, Touch, first_contact, first_obstacle, first_touches,
+  point_meets_edge,
 }
 import ../geometry/motions { Motion }
-import ./helpers { Grid, is_same_time, random_motion, surd_of }
+import ./helpers { Grid, is_same_time, moving, random_motion, surd_of }
 import ./model { Shape }
 import ./surds { Surd, integer, ratio }
 
@@ -139,4 +140,32 @@ test "the first obstacle is the one with the least contact time" (seed: u64, gri
 
   expect times.find(contact.time) == index
   expect not times.any(time => time is some(t) and t.compare(contact.time) < 0)
+}
+
+// A tangled outline in a tall strip, which moves sideways by the shift.
+fn tall_shape(edit rng: random.Rng, left: Int, shift: Int) -> Shape {
+  var corners = List<Motion>()
+  for i in 0..rng.between(20, 70) {
+    x = left + rng.below(20)
+    corners.push(moving(x, 3 * i, x + shift + rng.below(5), 3 * i + rng.between(-9, 9)))
+  }
+
+  Shape { corners, form: Form.all[rng.below(3)] }
+}
+
+test "deep trees find what trying every corner against every edge does" (seed: u64) {
+  var rng = random.new(seed)
+  a = tall_shape(edit rng, 0, rng.below(30))
+  b = tall_shape(edit rng, 25, 0)
+  var best: Time? = none
+  for (one, other) in [(a, b), (b, a)] {
+    for (start, end) in other.edges() {
+      for corner in one.corners {
+        time = point_meets_edge(corner, start, end) else continue
+        if best is none or (best is some(earlier) and time.compare(earlier) < 0) { best = time }
+      }
+    }
+  }
+
+  expect first_contact(outline_of(a), outline_of(b))?.time == best
 }
