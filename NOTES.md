@@ -20,3 +20,13 @@
    are apart until then, and at that time.
 5. Shapes that already touch are reported at time zero.
 6. Coordinates that are too large are refused, and all others get an exact answer, with no overflow.
+
+## Other rules
+- A solid outline that crosses itself includes every area that it winds around, even twice.
+- Of several touches at once, `first_contact` may name any, and names the same one on every run.
+- Of several obstacles that are met at once, `first_obstacle` names the earliest in the list.
+- An interior is only named if no edges touch, and then with corner 0 of the inner outline.
+- Two edges are only named together if they cross at time zero. Edges that lie along each other are
+  named by their corners.
+- An outline is never tested against itself, and obstacles aren't tested against each other.
+- `Time.of` gives none for a fraction outside 0 to 1, or a denominator outside 1 to 8 × 10^18.
