@@ -57,6 +57,7 @@ simd fn tree_of(chain: [Motion]) -> List<Bounds> {
 // An outline that stays where it is.
 pub fn Outline.still(corners: [Point], form: Form = :solid) -> Outline fails Refusal {
   claim succeeds == (corners.size > 0 and every corner in corners { is_in_range(corner) })
+  claim if succeeds { result.form == form and result.has_corners(corners, corners) }
 
   Outline(corners, corners, form)
 }
