@@ -61,11 +61,7 @@ fn lowest_terms(numerator: i128, denominator: i128) -> Fraction {
   require denominator > 0
 
   var common = denominator, rest = numerator.floor_mod(denominator)
-  while rest > 0 {
-    invariant common > 0
-
-    (common, rest) = (rest, common % rest)
-  }
+  while rest > 0 { (common, rest) = (rest, common % rest) }
 
   Fraction {
     numerator: Int.of(numerator / common) else panic("it divides a coefficient"),

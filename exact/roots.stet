@@ -137,6 +137,8 @@ pub proof fn Root.order_by_signs(self, n: Int, d: Int) {
   claim @order(n, d) == -@place(signum(value), signum(slope))
 
   spec discriminant = @of.b * @of.b - 4 * @of.a * @of.c
+
+  // This is completing the square, which turns a comparison of squares into the sign of the value.
   prove slope * slope - d * d * discriminant == 4 * @of.a * value
   prove signum(4 * @of.a * value) == signum(value)
   sign_by_squares(-slope, @side.sign * d, discriminant)
