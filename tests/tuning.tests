@@ -1,0 +1,153 @@
+// Compares the package's answers with the plain search's.
+
+import math { tau }
+import random
+import ../bench/hold { Hold, Trial }
+import ../contact {
+  Contact, Form, Outline, Point, first_contact, first_obstacle, first_touches, max_coordinate,
+}
+import ./helpers { Grid, coordinate }
+import ./plain
+
+data Move { from: List<Point>, to: List<Point>, form: Form }
+
+// Times that are equal may round differently if they come from different quadratics.
+fn is_same(found: Contact?, expected: plain.Contact?) -> Bool {
+  contact = found else return expected is none
+  expected is some(other)
+    and contact.time == other.time
+    and contact.time.to_float() == other.time.to_float()
+    and contact.safe_time == other.time.safe_time()
+    and contact.touch == other.touch
+}
+
+fn check_pair(a: Move, b: Move) {
+  (first, second) = (Outline(a.from, a.to, a.form), Outline(b.from, b.to, b.form))
+  plain_first = plain.Outline(a.from, a.to, a.form)
+  plain_second = plain.Outline(b.from, b.to, b.form)
+  expect is_same(first_contact(first, second), plain.first_contact(plain_first, plain_second))
+  expect is_same(first_contact(second, first), plain.first_contact(plain_second, plain_first))
+  expect first_touches(first, second) == plain.first_touches(plain_first, plain_second)
+}
+
+// Returns which obstacle is met.
+fn check_obstacles(move: Move, obstacles: [Outline], plain_obstacles: [plain.Outline]) -> Size? {
+  found = first_obstacle(Outline(move.from, move.to, move.form), obstacles)
+  expected = plain.first_obstacle(plain.Outline(move.from, move.to, move.form), plain_obstacles)
+  expect found?.0 == expected?.0 and is_same(found?.1, expected?.1)
+  found?.0
+}
+
+test "a planner's moves get the plain answers" {
+  set_time_limit(120s)
+  var rng = random.new(1), trial = Trial { from: [], to: [] }
+  stowed = Hold(edit rng, 400)
+  moves =
+    stowed.pieces.map(piece => Move { from: piece.corners, to: piece.corners, form: piece.form })
+  plain_obstacles = moves.map(move => plain.Outline(move.from, move.to, move.form))
+  for _ in 0..300 {
+    stowed.random_start(edit rng).random_move(edit rng, edit trial)
+    move = Move { from: trial.from, to: trial.to, form: :solid }
+    index = check_obstacles(move, stowed.obstacles, plain_obstacles) else continue
+    check_pair(move, moves[index])
+  }
+}
+
+fn scattered(edit rng: random.Rng, grid: Grid) -> Move {
+  var move = Move { from: [], to: [], form: Form.all[rng.below(3)] }
+  for _ in 0..rng.between(1, if rng.chance(0.7) { 3 } else { 9 }) {
+    from = Point { x: coordinate(edit rng, grid), y: coordinate(edit rng, grid) }
+    to = Point { x: coordinate(edit rng, grid), y: coordinate(edit rng, grid) }
+    move.from.push(from)
+    move.to.push(if rng.chance(0.25) { from } else { to })
+  }
+
+  move
+}
+
+test "outlines whose corners go anywhere get the plain answers" (seed: u64, grid: Grid) {
+  var rng = random.new(seed)
+  for _ in 0..30 {
+    check_pair(scattered(edit rng, grid), scattered(edit rng, grid))
+  }
+}
+
+// Shapes are drawn on a coarse grid, where they graze and tie. It's then scaled and shifted as far
+// as the limits, where floats can't hold its points, and each point may be nudged by one unit.
+data Scene { reach: Int, scale: Int, origin: Int, nudge: Int }
+
+fn Scene.new(edit rng: random.Rng, reach: Int) -> Scene {
+  room = max_coordinate - 1
+  scale = [1, 1, 1001, 65_537, room / (reach + 30)][rng.below(5)]
+  origin = (room - scale * (reach + 30)) * rng.between(-1, 1)
+  Scene { reach, scale, origin, nudge: Int(scale > 1 and rng.chance(0.5)) }
+}
+
+fn Scene.point(self, edit rng: random.Rng, x: Int, y: Int) -> Point {
+  Point {
+    x: @origin + @scale * x + rng.between(-@nudge, @nudge),
+    y: @origin + @scale * y + rng.between(-@nudge, @nudge),
+  }
+}
+
+// A box, a ring or a star, which stays still, slides, turns or changes shape.
+fn Scene.move(self, edit rng: random.Rng, max_corners: Int) -> Move {
+  count = if rng.chance(0.4) { 4 } else { rng.between(1, max_corners) }
+  (x, y) = (rng.between(-@reach, @reach), rng.between(-@reach, @reach))
+  to_x = if rng.chance(0.5) { x } else { rng.between(-@reach, @reach) }
+  to_y = if rng.chance(0.5) { y } else { rng.between(-@reach, @reach) }
+  size = rng.between(1, if rng.chance(0.1) { 28 } else { 9 })
+  dents = if rng.chance(0.3) { size } else { 0 }
+  turn = if rng.chance(0.25) { rng.float() - 0.5 } else { 0.0 }
+  wobble = Int(rng.chance(0.15))
+
+  var move = Move { from: [], to: [], form: Form.all[rng.below(3)] }
+  for i in 0..count {
+    angle = tau * (F64(i) + 0.5) / F64(count)
+    radius = F64(size - rng.between(0, dents))
+    (dx, dy) = on_circle(radius, angle)
+    (to_dx, to_dy) = on_circle(radius, angle + turn)
+    move.from.push(@point(edit rng, x + dx, y + dy))
+    move.to.push(@point(edit rng, to_x + to_dx + rng.between(-wobble, wobble), to_y + to_dy))
+  }
+
+  move
+}
+
+fn on_circle(radius: F64, angle: F64) -> (Int, Int) {
+  (Int((radius * angle.cos()).round()), Int((radius * angle.sin()).round()))
+}
+
+test "outlines of many sizes, at any scale, get the plain answers" (seed: u64) {
+  var rng = random.new(seed)
+  for max_corners in [8, 8, 8, 8, 20, 20, 20, 70, 150] {
+    scene = Scene(edit rng, 14)
+    check_pair(scene.move(edit rng, max_corners), scene.move(edit rng, max_corners))
+  }
+}
+
+test "outlines of thousands of corners get the plain answers" {
+  set_time_limit(120s)
+  var rng = random.new(1)
+  for _ in 0..12 {
+    scene = Scene(edit rng, 14)
+    check_pair(scene.move(edit rng, 2500), scene.move(edit rng, 40))
+  }
+}
+
+test "lists of obstacles, short and long, get the plain answers" (seed: u64) {
+  var rng = random.new(seed), obstacles = List<Outline>(), plain_obstacles = List<plain.Outline>()
+  count = rng.below([4, 20, 80, 1200][rng.below(4)])
+  scene = Scene(edit rng, 20 + count / rng.between(1, 5))
+  is_still = rng.chance(0.5)
+  for _ in 0..count {
+    move = scene.move(edit rng, 9)
+    to = if is_still { move.from } else { move.to }
+    obstacles.push(Outline(move.from, to, move.form))
+    plain_obstacles.push(plain.Outline(move.from, to, move.form))
+  }
+
+  for _ in 0..4 {
+    _ = check_obstacles(scene.move(edit rng, 9), obstacles, plain_obstacles)
+  }
+}
