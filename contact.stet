@@ -11,6 +11,7 @@ import ./exact/forms
 import ./exact/times
 import ./geometry/edges
 import ./geometry/motions
+import ./geometry/obstacles as choice
 import ./geometry/outlines
 import ./geometry/search
 
@@ -45,7 +46,7 @@ pub fn point_meets_edge(point: Motion, start: Motion, end: Motion) -> Time? {
 
 // The first contact between two outlines, or none if they're apart for the whole move.
 pub fn first_contact(first: Outline, second: Outline) -> Contact? {
-  search.first_contact(first, second)
+  search.first_contact_until(first, second, times.ticks_per_move)
 }
 
 // Every pair of features that touch at the first contact, in order around the first outline and
@@ -59,5 +60,5 @@ pub fn first_touches(first: Outline, second: Outline) -> List<Touch> {
 // that it meets at once, it's the earliest in the list. Obstacles may move too, and may touch each
 // other.
 pub fn first_obstacle(mover: Outline, obstacles: [Outline]) -> (Size, Contact)? {
-  search.first_obstacle(mover, obstacles)
+  choice.first_obstacle(mover, obstacles)
 }

@@ -7,6 +7,7 @@ must only panic explicitly
 
 import ../exact/times { Tick, ticks_per_move }
 import ./motions { Motion, Position, max_coordinate }
+import ./rows { greater, lesser, slack, too_late }
 
 // A coordinate in half the space, so that a node of a tree takes 32 bytes.
 type Reach = i32 where -max_coordinate <= it <= max_coordinate
@@ -16,6 +17,22 @@ type Gap = Int where -2 * max_coordinate <= it <= 2 * max_coordinate
 // a union one vector instruction.
 pub type Rectangle { reaches: [Reach; 4] }
 pub data Bounds { from: Rectangle, to: Rectangle }
+
+// How far each side of a box moves outward in a whole move, in the order of its reaches.
+pub type Speeds { sides: [Stride; 4] }
+
+type Stride = i32 where -2 * max_coordinate <= it <= 2 * max_coordinate
+
+// A moving box, made ready for finding when it enters many others.
+pub type Approach {
+  // Its reaches, in the order of the sides that they face.
+  facing: [Reach; 4],
+  // A gap times the first is the time at which it closes. For a side that moves away, a gap times
+  // the second is the time at which it opens, and for any other the third is too late to matter.
+  closing: [F32; 4],
+  opening: [F32; 4],
+  lasting: [F32; 4],
+}
 
 // The time at which a gap closes or opens: distance / speed.
 pub type Crossing { distance: Distance, speed: Speed }
@@ -74,7 +91,7 @@ inline fn rectangle(p: Position, q: Position) -> Rectangle {
   }
 }
 
-inline fn Rectangle.union(self, other: Rectangle) -> Rectangle {
+pub inline fn Rectangle.union(self, other: Rectangle) -> Rectangle {
   var reaches = @reaches
   for k in 0..4 { reaches[k] = max(@reaches[k], other.reaches[k]) }
   Rectangle { reaches }
@@ -83,4 +100,51 @@ inline fn Rectangle.union(self, other: Rectangle) -> Rectangle {
 // Two rectangles are apart if any of these is positive.
 fn gaps(a: Rectangle, b: Rectangle) -> [Gap; 4] {
   [a.left() - b.right(), b.left() - a.right(), a.bottom() - b.top(), b.bottom() - a.top()]
+}
+
+pub inline fn Rectangle.meets(self, other: Rectangle) -> Bool {
+  (@reaches[0] >= -other.reaches[2])
+    & (@reaches[1] >= -other.reaches[3])
+    & (@reaches[2] >= -other.reaches[0])
+    & (@reaches[3] >= -other.reaches[1])
+}
+
+pub inline fn Rectangle.holds(self, other: Rectangle) -> Bool {
+  (@reaches[0] >= other.reaches[0])
+    & (@reaches[1] >= other.reaches[1])
+    & (@reaches[2] >= other.reaches[2])
+    & (@reaches[3] >= other.reaches[3])
+}
+
+pub inline fn Rectangle.speeds_to(self, end: Rectangle) -> Speeds {
+  var sides: [Stride; 4] = [0; 4]
+  for k in 0..4 { sides[k] = end.reaches[k] - @reaches[k] }
+  Speeds { sides }
+}
+
+pub inline fn Approach.new(start: Rectangle, speeds: Speeds) -> Approach {
+  var facing = start.reaches, closing = [F32(0); 4], opening = [F32(0); 4], lasting = [F32(0); 4]
+  for k in 0..4 {
+    // A side that stays put counts as too slow to close a gap of one unit.
+    speed = F32(speeds.sides[k ^ 2])
+    pace = 1.0 / if speed == 0.0 { 0.5 } else { speed }
+    facing[k] = start.reaches[k ^ 2]
+    closing[k] = greater(pace, 0.0) * (1.0 - slack)
+    opening[k] = lesser(pace, 0.0)
+    lasting[k] = if pace > 0.0 { too_late } else { 0.0 }
+  }
+
+  Approach { facing, closing, opening, lasting }
+}
+
+// A time that isn't after the first at which the moving box meets a still one.
+pub inline fn Approach.entry(self, other: Rectangle) -> F32 {
+  var entry: F32 = 0.0, exit = too_late
+  for k in 0..4 {
+    gap = F32(-@facing[k] - other.reaches[k])
+    entry = greater(gap * @closing[k], entry)
+    exit = lesser(gap * @opening[k] + @lasting[k], exit)
+  }
+
+  if entry <= exit { entry } else { too_late }
 }

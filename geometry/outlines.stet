@@ -2,7 +2,7 @@
 
 must only panic explicitly
 
-import ./bounds { Bounds }
+import ./bounds { Bounds, Rectangle, Speeds }
 import ./edges { side_of }
 import ./motions { Motion, Point, Position, Refusal, is_in_range }
 
@@ -18,8 +18,15 @@ pub type Feature = corner(Int) | edge(Int) | interior
 //
 // The tree has a box around each run of edges. It's stored like a heap: node 0 is the root, node i
 // has the children 2i + 1 and 2i + 2, and the leaves come last, with one edge each.
-pub type Outline { pub readonly form: Form, chain: List<Motion>, tree: List<Bounds> }
-  where chain.size >= 2 and tree.size == 2 * chain.size - 3
+pub type Outline {
+  // A box around all the ground that it covers.
+  internal sweep: Rectangle,
+  internal start: Rectangle,
+  internal speeds: Speeds,
+  pub readonly form: Form,
+  chain: List<Motion>,
+  tree: List<Bounds>,
+} where chain.size >= 2 and tree.size == 2 * chain.size - 3
 
 // Corner i moves from from[i] to to[i]. The corners may go either way around, and may repeat.
 pub fn Outline.new(from: [Point], to: [Point], form: Form = :solid) -> Outline fails Refusal {
@@ -37,7 +44,9 @@ pub fn Outline.new(from: [Point], to: [Point], form: Form = :solid) -> Outline f
   chain.reserve(from.size + 1)
   for i, point in from { chain.push(Motion(point, to[i])) }
   chain.push(chain[if form is :path { from.size - 1 } else { 0 }])
-  Outline { form, tree: tree_of(chain), chain }
+  tree = tree_of(chain)
+  Bounds { from: start, to: end } = tree[0]
+  Outline { sweep: start.union(end), start, speeds: start.speeds_to(end), form, tree, chain }
 }
 
 simd fn tree_of(chain: [Motion]) -> List<Bounds> {

@@ -44,26 +44,10 @@ type Search {
 // A node from each tree.
 data Pair { first: Size, second: Size }
 
-pub fn first_contact(first: Outline, second: Outline) -> Contact? {
-  var search = Search {}
+pub fn first_contact_until(first: Outline, second: Outline, limit: Tick) -> Contact? {
+  var search = Search { limit }
   search.run(first, second)
   search.best
-}
-
-pub fn first_obstacle(mover: Outline, obstacles: [Outline]) -> (Size, Contact)? {
-  var best: (Size, Contact)? = none, limit: Tick = ticks_per_move
-  for index, obstacle in obstacles {
-    var search = Search { limit }
-    search.run(mover, obstacle)
-    contact = search.best else continue
-    if best is some((_, earlier)) and earlier.time.compare(contact.time) <= 0 { continue }
-
-    best = (index, contact)
-    limit = search.limit
-    if contact.time.is_zero() { break }
-  }
-
-  best
 }
 
 pub fn first_touches(first: Outline, second: Outline) -> List<Touch> {

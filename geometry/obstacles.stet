@@ -1,0 +1,132 @@
+// Finds the first of many obstacles, by searching only those near the mover's way, nearest first.
+
+must only panic explicitly
+
+import masks
+import ../exact/times { Tick, deadline, ticks_per_move }
+import ./bounds { Approach, Rectangle }
+import ./outlines { Outline }
+import ./rows { first_key, is_within, key_after, key_of, no_key, row, row_size, slot_of }
+import ./search { Contact, first_contact_until }
+
+// A list is taken in pieces, so that the scratch space fits on the stack.
+const piece_size = 512
+const round_size = 64
+
+// The positions in a piece of the obstacles that are near the mover's way. What follows them is
+// scratch, which holds other positions in the piece.
+type Shortlist { positions: [u16; piece_size + round_size], size: Size } where size <= piece_size
+
+type Best { found: (Size, Contact)? = none, limit: Tick = ticks_per_move }
+
+// The positions of the bits that are set in each byte, and then zeros.
+const set_bits: [[u16; 8]; 256] = list_set_bits()
+
+fn list_set_bits() -> [[u16; 8]; 256] {
+  var lists = [[u16(0); 8]; 256]
+  for byte in 0..256 {
+    var rest = u64(byte)
+    for k in 0..8 {
+      if rest != 0 { lists[byte][k] = u16(masks.first_set_bit(rest)) }
+      rest = masks.clear_first_set_bit(rest)
+    }
+  }
+
+  lists
+}
+
+pub simd fn first_obstacle(mover: Outline, obstacles: [Outline]) -> (Size, Contact)? {
+  var best = Best {}
+  approach = Approach(mover.start, mover.speeds)
+  for start in 0..obstacles.size by piece_size {
+    piece = obstacles[start..min(start + piece_size, obstacles.size)]
+    var near = Shortlist { positions: [0; piece_size + round_size], size: 0 }
+    near.choose(piece, mover.sweep)
+    for done in 0..near.size by round_size {
+      positions = near.positions[done..done + round_size]
+      count = min(near.size - done, round_size)
+
+      // An obstacle whose box is all around the mover, as a wall's is, may be met at any time. It's
+      // searched last, when the others have cut the move short.
+      var keys = [no_key; round_size], surrounding: u64 = 0
+      for at in 0..count by row_size {
+        sweeps = row(mover.sweep, k => listed(piece, positions[at + k]).sweep)
+        around = masks.bitmask_x16(k => (at + k < count) & sweeps[k].holds(mover.start))
+        surrounding |= u64(around) << at
+        for k in 0..row_size {
+          key = key_of(approach.entry(sweeps[k]), at + k)
+          keys[at + k] = if (at + k < count) & (not sweeps[k].holds(mover.start)) {
+            key
+          } else {
+            no_key
+          }
+        }
+      }
+
+      var key = first_key(keys)
+      for _ in 0..count {
+        if not is_within(key, best.limit) { break }
+        position = positions[slot_of(key)]
+        best.consider(mover, listed(piece, position), start + position)
+        key = key_after(keys, key)
+      }
+
+      while surrounding != 0 {
+        position = positions[masks.first_set_bit(surrounding)]
+        best.consider(mover, listed(piece, position), start + position)
+        surrounding = masks.clear_first_set_bit(surrounding)
+      }
+    }
+
+    if best.limit == 0 { break }
+  }
+
+  best.found
+}
+
+inline fn listed(piece: [Outline], position: u16) -> read Outline {
+  piece.get(position) else panic("a shortlist holds positions in its piece")
+}
+
+// This is most of the work for a long list, and has no branch that depends on an obstacle.
+inline fn Shortlist.choose(edit self, piece: [Outline], sweep: Rectangle) {
+  require piece.size <= piece_size
+
+  var size: Size = 0, at: Size = 0
+  while at + row_size <= piece.size {
+    invariant size <= at
+
+    group = piece[at..at + row_size]
+    meeting = masks.bitmask_x16(k => group[k].sweep.meets(sweep))
+    for half in 0..2 {
+      byte = u8.wrap(meeting >> (8 * half))
+      for k in 0..8 {
+        @positions[size + k] = set_bits[byte][k] +% u16(at + 8 * half)
+      }
+
+      size += byte.count_ones()
+    }
+
+    at += row_size
+  }
+
+  for position in at..piece.size {
+    invariant size <= position
+
+    @positions[size] = u16(position)
+    size += Int(piece[position].sweep.meets(sweep))
+  }
+
+  @size = size
+}
+
+fn Best.consider(edit self, mover: Outline, obstacle: Outline, index: Size) {
+  contact = first_contact_until(mover, obstacle, @limit) else return
+  if @found is some((earlier_index, earlier))
+      and (earlier.time.compare(contact.time), earlier_index) < (0, index) {
+    return
+  }
+
+  @found = (index, contact)
+  @limit = deadline(contact.time)
+}

@@ -1,0 +1,64 @@
+// Rows of 16 numbers, which are worked on as vectors, and floats that bound a time from below.
+//
+// A float never decides a contact. It only rules out what's surely too late or never happens, and
+// says what to try first.
+
+must only panic explicitly
+
+import masks { Lane16 }
+import ../exact/times { Tick, ticks_per_move }
+
+pub const row_size = 16
+
+// An F32 operation is off by at most 2^-24 of its result, so this covers a chain of 16 of them.
+pub const slack: F32 = 1.0 / 1_048_576.0
+
+// A time that's after the end of any move.
+pub const too_late: F32 = 2.0
+
+// Something to try, which can't be met before a certain time. It's that time as a float's bits,
+// which sort as the float does, with the last six replaced by the number of the thing.
+pub type Key = u32
+pub type Slot = Int where 0 <= it < 64
+
+pub const no_key: Key = u32.max_value()
+
+pub inline fn row<T: Copy>(zero: T, item: fn(Lane16) -> T) -> [T; row_size] {
+  var items = [zero; row_size]
+  for k in 0..row_size { items[k] = item(k) }
+  items
+}
+
+// The time can't be negative, even -0.
+pub inline fn key_of(time: F32, slot: Slot) -> Key { (time.bits() & ~u32(63)) | u32(slot) }
+
+pub inline fn slot_of(key: Key) -> Slot { Int(key & 63) }
+
+// A float that isn't before the tick.
+pub inline fn horizon(limit: Tick) -> F32 { F32(limit) * ((1.0 + slack) / F32(ticks_per_move)) }
+
+pub inline fn is_within(key: Key, limit: Tick) -> Bool { key <= key_of(horizon(limit), 63) }
+
+pub inline fn first_key<n>(keys: [Key; n]) -> Key {
+  var least = no_key
+  for k in 0..n { least = min(least, keys[k]) }
+  least
+}
+
+pub inline fn key_after<n>(keys: [Key; n], last: Key) -> Key {
+  var least = no_key
+  for k in 0..n {
+    least = min(least, if keys[k] > last { keys[k] } else { no_key })
+  }
+
+  least
+}
+
+// Each of these is one instruction, where min and max also have to look for NaNs and -0.
+pub inline fn lesser(a: F32, b: F32) -> F32 {
+  if a < b { a } else { b }
+}
+
+pub inline fn greater(a: F32, b: F32) -> F32 {
+  if a > b { a } else { b }
+}
