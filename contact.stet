@@ -10,6 +10,7 @@ must only panic explicitly
 import ./exact/forms
 import ./exact/times
 import ./geometry/edges
+import ./geometry/hits
 import ./geometry/motions
 import ./geometry/obstacles as choice
 import ./geometry/outlines
@@ -31,7 +32,7 @@ pub type Form = outlines.Form
 pub type Feature = outlines.Feature
 
 pub type Contact = search.Contact
-pub type Touch = search.Touch
+pub type Touch = hits.Touch
 
 pub type Time = times.Time
 pub type ExactForm = forms.ExactForm
@@ -46,7 +47,7 @@ pub fn point_meets_edge(point: Motion, start: Motion, end: Motion) -> Time? {
 
 // The first contact between two outlines, or none if they're apart for the whole move.
 pub fn first_contact(first: Outline, second: Outline) -> Contact? {
-  search.first_contact_until(first, second, times.ticks_per_move)
+  search.first_contact(first, second)
 }
 
 // Every pair of features that touch at the first contact, in order around the first outline and

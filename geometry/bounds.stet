@@ -48,9 +48,6 @@ pub inline fn Bounds.union(self, other: Bounds) -> Bounds {
   Bounds { from: @from.union(other.from), to: @to.union(other.to) }
 }
 
-// The width plus the height, at the start.
-pub fn Bounds.extent(self) -> Int { @from.right() - @from.left() + @from.top() - @from.bottom() }
-
 // The first time at which two boxes share a point, or none if they never do.
 pub fn Bounds.entry(self, other: Bounds) -> Crossing? {
   before = gaps(@from, other.from)
@@ -79,6 +76,9 @@ pub fn Crossing.is_before(self, other: Crossing) -> Bool {
 pub fn Crossing.is_within(self, limit: Tick) -> Bool {
   @distance * ticks_per_move <= limit * @speed
 }
+
+// The width plus the height.
+pub fn Rectangle.extent(self) -> Int { @right() - @left() + @top() - @bottom() }
 
 pub fn Rectangle.right(self) -> Int { @reaches[0] }
 pub fn Rectangle.top(self) -> Int { @reaches[1] }

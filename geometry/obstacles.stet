@@ -3,11 +3,10 @@
 must only panic explicitly
 
 import masks
-import ../exact/times { Tick, deadline, ticks_per_move }
 import ./bounds { Approach, Rectangle }
 import ./outlines { Outline }
 import ./rows { first_key, is_within, key_after, key_of, no_key, row, row_size, slot_of }
-import ./search { Contact, first_contact_until }
+import ./search { Contact, Search }
 
 // A list is taken in pieces, so that the scratch space fits on the stack.
 const piece_size = 512
@@ -16,8 +15,6 @@ const round_size = 64
 // The positions in a piece of the obstacles that are near the mover's way. What follows them is
 // scratch, which holds other positions in the piece.
 type Shortlist { positions: [u16; piece_size + round_size], size: Size } where size <= piece_size
-
-type Best { found: (Size, Contact)? = none, limit: Tick = ticks_per_move }
 
 // The positions of the bits that are set in each byte, and then zeros.
 const set_bits: [[u16; 8]; 256] = list_set_bits()
@@ -36,7 +33,7 @@ fn list_set_bits() -> [[u16; 8]; 256] {
 }
 
 pub simd fn first_obstacle(mover: Outline, obstacles: [Outline]) -> (Size, Contact)? {
-  var best = Best {}
+  var search = Search()
   approach = Approach(mover.start, mover.speeds)
   for start in 0..obstacles.size by piece_size {
     piece = obstacles[start..min(start + piece_size, obstacles.size)]
@@ -65,23 +62,25 @@ pub simd fn first_obstacle(mover: Outline, obstacles: [Outline]) -> (Size, Conta
 
       var key = first_key(keys)
       for _ in 0..count {
-        if not is_within(key, best.limit) { break }
+        if not is_within(key, search.limit) { break }
         position = positions[slot_of(key)]
-        best.consider(mover, listed(piece, position), start + position)
+        search.try_obstacle(mover, listed(piece, position), start + position)
         key = key_after(keys, key)
       }
 
       while surrounding != 0 {
         position = positions[masks.first_set_bit(surrounding)]
-        best.consider(mover, listed(piece, position), start + position)
+        search.try_obstacle(mover, listed(piece, position), start + position)
         surrounding = masks.clear_first_set_bit(surrounding)
       }
     }
 
-    if best.limit == 0 { break }
+    if search.limit == 0 { break }
   }
 
-  best.found
+  index = try search.best_index()
+  obstacle = obstacles.get(index) else panic("the search was given its index")
+  (index, try search.contact(mover, obstacle))
 }
 
 inline fn listed(piece: [Outline], position: u16) -> read Outline {
@@ -118,15 +117,4 @@ inline fn Shortlist.choose(edit self, piece: [Outline], sweep: Rectangle) {
   }
 
   @size = size
-}
-
-fn Best.consider(edit self, mover: Outline, obstacle: Outline, index: Size) {
-  contact = first_contact_until(mover, obstacle, @limit) else return
-  if @found is some((earlier_index, earlier))
-      and (earlier.time.compare(contact.time), earlier_index) < (0, index) {
-    return
-  }
-
-  @found = (index, contact)
-  @limit = deadline(contact.time)
 }

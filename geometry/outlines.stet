@@ -97,6 +97,22 @@ pub fn corner_after(outline: Outline, edge: Size) -> Int {
   }
 }
 
+// The box around some edges in a row, which may go on from the last edge to the first.
+pub fn box_at_start(outline: Outline, start: Size, count: Size) -> Rectangle {
+  bounds_of_run(outline, start, count).from
+}
+
+pub fn box_at_end(outline: Outline, start: Size, count: Size) -> Rectangle {
+  bounds_of_run(outline, start, count).to
+}
+
+fn bounds_of_run(outline: Outline, start: Size, count: Size) -> Bounds {
+  leaves = outline.tree[outline.corner_count() - 1..]
+  var bounds = leaves[start]
+  for i in 1..count { bounds = bounds.union(leaves[(start + i) % leaves.size]) }
+  bounds
+}
+
 pub fn has_node(outline: Outline, node: Int) -> Bool { 0 <= node < 2 * outline.corner_count() - 1 }
 
 pub fn bounds_of(outline: Outline, node: Size) -> Bounds {

@@ -9,14 +9,9 @@ must only panic explicitly
 import ../exact/forms { Fraction }
 import ../exact/times { Tick, Time, deadline, ticks_per_move }
 import ./bounds { Crossing }
-import ./edges { coincide, edges_cross, first_meeting }
-import ./motions { Motion }
-import ./outlines {
-  Feature, Outline, bounds_of, corner_after, edge_of, encloses, ends_of, has_node,
-}
-
-// The parts of the first and second outlines that touch.
-pub data Touch { first: Feature, second: Feature }
+import ./hits { Hit, Touch, Way }
+import ./outlines { Feature, Outline, bounds_of, edge_of, encloses, ends_of, has_node }
+import ./ties { first_at_start, first_of_ties }
 
 pub type Contact {
   pub readonly time: Time,
@@ -33,28 +28,40 @@ pub type Contact {
   // It gives up no more than 1/2^30 of the move.
   claim @safe_time.denominator == 1 << 30 and @time.order(@safe_time.numerator + 1, 1 << 30) <= 0
 
-type Search {
+// Looks for the first contact between one outline and any of several obstacles.
+pub type Search {
   // Nothing that happens after this is of interest.
-  limit: Tick = ticks_per_move,
-  best: Contact? = none,
-  // If the caller wants them, all the touches found at the best time. Some are found twice or more.
-  ties: List<Touch>? = none,
+  pub readonly limit: Tick = ticks_per_move,
+  // The obstacle that's being searched.
+  index: Size = 0,
+  best: Best? = none,
+  // If the best obstacle has several hits at the best time, all of them.
+  ties: List<Hit> = [],
+  // Without this, one hit at time zero is enough.
+  needs_every_tie: Bool = false,
 }
+
+// It has no hit if one outline starts inside the other.
+data Best { index: Size, time: Time, hit: Hit? }
 
 // A node from each tree.
 data Pair { first: Size, second: Size }
 
-pub fn first_contact_until(first: Outline, second: Outline, limit: Tick) -> Contact? {
-  var search = Search { limit }
-  search.run(first, second)
-  search.best
+pub fn Search.new() -> Search { Search {} }
+
+pub fn first_contact(first: Outline, second: Outline) -> Contact? {
+  var search = Search {}
+  search.try_obstacle(first, second, 0)
+  search.contact(first, second)
 }
 
 pub fn first_touches(first: Outline, second: Outline) -> List<Touch> {
-  var search = Search { ties: [] }
-  search.run(first, second)
+  var search = Search { needs_every_tie: true }
+  search.try_obstacle(first, second, 0)
+  best = search.best else return []
+  if search.ties.is_empty() { return [touch_of(best.hit, first, second, best.time)] }
 
-  var touches = take search.ties else panic("a search keeps its list")
+  var touches = search.ties.map(hit => hit.touch(first, second, best.time))
   touches.sort_by(touch => (rank(touch.first), rank(touch.second)))
   touches.dedup()
   touches
@@ -69,13 +76,46 @@ fn rank(feature: Feature) -> (Int, Int) {
   }
 }
 
-fn Search.run(edit self, first: Outline, second: Outline) {
-  nested = nesting(first, second)
-  if nested is not none { @limit = 0 }
+pub fn Search.try_obstacle(edit self, first: Outline, second: Outline, index: Size) {
+  @index = index
+  if @is_settled() { return }
 
+  is_nested = nesting(first, second) is not none
+  if is_nested and not @needs_every_tie {
+    @record(Time.zero(), none)
+    return
+  }
+
+  if is_nested { @limit = 0 }
   roots = Pair { first: 0, second: 0 }
   if @is_worth_visiting(entry_of(first, second, roots)) { @visit(first, second, roots) }
-  if @best is none and nested is some(touch) { @record(Time.zero(), touch) }
+  if is_nested and @best is none { @record(Time.zero(), none) }
+}
+
+pub fn Search.best_index(self) -> Size? { @best?.index }
+
+// The contact with the best obstacle, which the caller passes back in.
+pub fn Search.contact(edit self, first: Outline, second: Outline) -> Contact? {
+  Best { time: found, hit: found_hit, .. } = try @best
+  var time = found, hit = found_hit
+  if time.is_zero() {
+    hit = first_at_start(first, second)
+  } else if not @ties.is_empty() {
+    // An equal time from another quadratic may round to another float, so it's this hit's own.
+    chosen = first_of_ties(first, second, edit @ties)
+    if chosen != hit {
+      time = chosen.time(first, second, @limit) else panic("it's a tie")
+    }
+
+    hit = chosen
+  }
+
+  Contact { time, safe_time: time.safe_time(), touch: touch_of(hit, first, second, time) }
+}
+
+fn touch_of(found: Hit?, first: Outline, second: Outline, time: Time) -> Touch {
+  hit = found else return nesting(first, second) else panic("with no hit, one is inside the other")
+  hit.touch(first, second, time)
 }
 
 // If no edges touch, an outline is wholly inside the other or wholly outside it, so one corner
@@ -100,12 +140,17 @@ fn Search.visit(edit self, first: Outline, second: Outline, pair: Pair) {
   first_edge = edge_of(first, pair.first)
   second_edge = edge_of(second, pair.second)
   if first_edge is some(i) and second_edge is some(j) {
-    @try_edges(first, i, second, j)
+    for way in Way.all {
+      hit = Hit { first: i, second: j, way }
+      if hit.time(first, second, @limit) is some(time) { @record(time, hit) }
+    }
+
     return
   }
 
   // Splitting the larger box keeps the two alike in size, which is when they rule out the most.
-  is_larger = bounds_of(first, pair.first).extent() >= bounds_of(second, pair.second).extent()
+  is_larger =
+    bounds_of(first, pair.first).from.extent() >= bounds_of(second, pair.second).from.extent()
   var near = pair, far = pair
   if second_edge is not none or (first_edge is none and is_larger) {
     (near.first, far.first) = (2 * pair.first + 1, 2 * pair.first + 2)
@@ -130,51 +175,26 @@ fn entry_of(first: Outline, second: Outline, pair: Pair) -> Crossing? {
 }
 
 fn Search.is_worth_visiting(self, entry: Crossing?) -> Bool {
-  is_settled = @ties is none and @best is some(best) and best.time.is_zero()
-  entry is some(crossing) and crossing.is_within(@limit) and not is_settled
+  entry is some(crossing) and crossing.is_within(@limit) and not @is_settled()
 }
 
-// Each edge answers for the corner that it starts at, so every corner is tried against every edge.
-fn Search.try_edges(edit self, first: Outline, i: Size, second: Outline, j: Size) {
-  require i < first.corner_count(), j < second.corner_count()
-
-  (a, b) = ends_of(first, i)
-  (c, d) = ends_of(second, j)
-  if edges_cross(a.from, b.from, c.from, d.from) {
-    @record(Time.zero(), Touch { first: :edge(i), second: :edge(j) })
-    return
-  }
-
-  if first_meeting(a, c, d, @limit) is some(time) and @wants(time) {
-    @record(time, Touch { first: :corner(i), second: feature_at(a, second, j, time) })
-  }
-
-  if first_meeting(c, a, b, @limit) is some(time) and @wants(time) {
-    @record(time, Touch { first: feature_at(c, first, i, time), second: :corner(j) })
-  }
+// Whether nothing about this obstacle could change the answer.
+fn Search.is_settled(self) -> Bool {
+  @limit == 0 and not @needs_every_tie and @best is some(best) and best.index <= @index
 }
 
-// Names the place where a point is on an edge.
-fn feature_at(point: Motion, outline: Outline, edge: Size, time: Time) -> Feature {
-  require edge < outline.corner_count()
-
-  (start, end) = ends_of(outline, edge)
-  if coincide(point, start, time) { return :corner(edge) }
-  if coincide(point, end, time) { :corner(corner_after(outline, edge)) } else { :edge(edge) }
-}
-
-fn Search.wants(self, time: Time) -> Bool {
-  best = @best else return true
-  order = time.compare(best.time)
-  order < 0 or (order == 0 and @ties is not none)
-}
-
-fn Search.record(edit self, time: Time, touch: Touch) {
-  if edit @ties is some(ties) {
-    if @best?.time != time { ties.clear() }
-    ties.push(touch)
+fn Search.record(edit self, time: Time, hit: Hit?) {
+  if @best is some(best) {
+    order = time.compare(best.time)
+    if order > 0 or (order == 0 and @index > best.index) { return }
+    if order == 0 and @index == best.index {
+      if @ties.is_empty() and best.hit is some(earlier) { @ties.push(earlier) }
+      if hit is some(later) { @ties.push(later) }
+      return
+    }
   }
 
-  @best = Contact { time, safe_time: time.safe_time(), touch }
+  @best = Best { index: @index, time, hit }
+  @ties.clear()
   @limit = deadline(time)
 }
