@@ -5,43 +5,40 @@
 
 must only panic explicitly
 
-import ../exact/times { Tick, ticks_per_move }
-import ./motions { Motion, Position, max_coordinate }
+import ./motions { Corner, max_coordinate }
 import ./rows { greater, lesser, slack, too_late }
 
-// A coordinate in half the space, so that a node of a tree takes 32 bytes.
-type Reach = i32 where -max_coordinate <= it <= max_coordinate
-type Gap = Int where -2 * max_coordinate <= it <= 2 * max_coordinate
+// A coordinate in half the space, so that a node of a tree takes 32 bytes. An empty box has the
+// least of these on every side.
+type Reach = i32 where -max_coordinate - 1 <= it <= max_coordinate
+type Gap = Int where -max_gap <= it <= max_gap
+
+const max_gap = 2 * max_coordinate + 2
 
 // How far it reaches right, up, left and down, so the last two are negated coordinates. That makes
 // a union one vector instruction.
 pub type Rectangle { reaches: [Reach; 4] }
 pub data Bounds { from: Rectangle, to: Rectangle }
 
-// How far each side of a box moves outward in a whole move, in the order of its reaches.
-pub type Speeds { sides: [Stride; 4] }
-
-type Stride = i32 where -2 * max_coordinate <= it <= 2 * max_coordinate
-
-// A moving box, made ready for finding when it enters many others.
-pub type Approach {
-  // Its reaches, in the order of the sides that they face.
-  facing: [Reach; 4],
-  // A gap times the first is the time at which it closes. For a side that moves away, a gap times
-  // the second is the time at which it opens, and for any other the third is too late to matter.
-  closing: [F32; 4],
-  opening: [F32; 4],
-  lasting: [F32; 4],
-}
-
 // The time at which a gap closes or opens: distance / speed.
 pub type Crossing { distance: Distance, speed: Speed }
 
-type Distance = Int where 0 <= it <= 2 * max_coordinate
-type Speed = Int where 0 < it <= 4 * max_coordinate
+type Distance = Int where 0 <= it <= max_gap
+type Speed = Int where 0 < it <= 2 * max_gap
 
-pub inline fn Bounds.around(start: Motion, end: Motion) -> Bounds {
-  Bounds { from: rectangle(start.from, end.from), to: rectangle(start.to, end.to) }
+pub inline fn Bounds.of(corner: Corner) -> Bounds {
+  [x, y, to_x, to_y] = corner.at
+  Bounds {
+    from: Rectangle { reaches: [x, y, -x, -y] },
+    to: Rectangle { reaches: [to_x, to_y, -to_x, -to_y] },
+  }
+}
+
+pub inline fn Bounds.still(box: Rectangle) -> Bounds { Bounds { from: box, to: box } }
+
+// A box that nothing ever meets.
+pub inline fn Bounds.empty() -> Bounds {
+  Bounds.still(Rectangle { reaches: [-max_coordinate - 1; 4] })
 }
 
 pub inline fn Bounds.union(self, other: Bounds) -> Bounds {
@@ -69,12 +66,27 @@ pub fn Bounds.entry(self, other: Bounds) -> Crossing? {
   if exit.is_before(entry) { none } else { entry }
 }
 
-pub fn Crossing.is_before(self, other: Crossing) -> Bool {
-  @distance * other.speed < other.distance * @speed
+// A float that isn't after their entry. It has no branches, so it runs on many boxes at once.
+pub inline fn Bounds.earliest_entry(self, other: Bounds) -> F32 {
+  var entry: F32 = 0.0, exit = too_late
+  for k in 0..4 {
+    gap = -@from.reaches[k ^ 2] - other.from.reaches[k]
+    speed = F32(
+      (@to.reaches[k ^ 2] - @from.reaches[k ^ 2]) + (other.to.reaches[k] - other.from.reaches[k])
+    )
+
+    // A gap that stays the same counts as closing too slowly to matter.
+    time = F32(gap) / if speed == 0.0 { 0.5 } else { speed }
+    entry = greater(if speed < 0.0 { 0.0 } else { time }, entry)
+    exit = lesser(if speed < 0.0 { time } else { too_late }, exit)
+  }
+
+  earliest = entry * (1.0 - slack)
+  if earliest <= exit { earliest } else { too_late }
 }
 
-pub fn Crossing.is_within(self, limit: Tick) -> Bool {
-  @distance * ticks_per_move <= limit * @speed
+pub fn Crossing.is_before(self, other: Crossing) -> Bool {
+  @distance * other.speed < other.distance * @speed
 }
 
 // The width plus the height.
@@ -84,12 +96,6 @@ pub fn Rectangle.right(self) -> Int { @reaches[0] }
 pub fn Rectangle.top(self) -> Int { @reaches[1] }
 pub fn Rectangle.left(self) -> Int { -@reaches[2] }
 pub fn Rectangle.bottom(self) -> Int { -@reaches[3] }
-
-inline fn rectangle(p: Position, q: Position) -> Rectangle {
-  Rectangle {
-    reaches: [i32(max(p.x, q.x)), i32(max(p.y, q.y)), i32(-min(p.x, q.x)), i32(-min(p.y, q.y))],
-  }
-}
 
 pub inline fn Rectangle.union(self, other: Rectangle) -> Rectangle {
   var reaches = @reaches
@@ -114,37 +120,4 @@ pub inline fn Rectangle.holds(self, other: Rectangle) -> Bool {
     & (@reaches[1] >= other.reaches[1])
     & (@reaches[2] >= other.reaches[2])
     & (@reaches[3] >= other.reaches[3])
-}
-
-pub inline fn Rectangle.speeds_to(self, end: Rectangle) -> Speeds {
-  var sides: [Stride; 4] = [0; 4]
-  for k in 0..4 { sides[k] = end.reaches[k] - @reaches[k] }
-  Speeds { sides }
-}
-
-pub inline fn Approach.new(start: Rectangle, speeds: Speeds) -> Approach {
-  var facing = start.reaches, closing = [F32(0); 4], opening = [F32(0); 4], lasting = [F32(0); 4]
-  for k in 0..4 {
-    // A side that stays put counts as too slow to close a gap of one unit.
-    speed = F32(speeds.sides[k ^ 2])
-    pace = 1.0 / if speed == 0.0 { 0.5 } else { speed }
-    facing[k] = start.reaches[k ^ 2]
-    closing[k] = greater(pace, 0.0) * (1.0 - slack)
-    opening[k] = lesser(pace, 0.0)
-    lasting[k] = if pace > 0.0 { too_late } else { 0.0 }
-  }
-
-  Approach { facing, closing, opening, lasting }
-}
-
-// A time that isn't after the first at which the moving box meets a still one.
-pub inline fn Approach.entry(self, other: Rectangle) -> F32 {
-  var entry: F32 = 0.0, exit = too_late
-  for k in 0..4 {
-    gap = F32(-@facing[k] - other.reaches[k])
-    entry = greater(gap * @closing[k], entry)
-    exit = lesser(gap * @opening[k] + @lasting[k], exit)
-  }
-
-  if entry <= exit { entry } else { too_late }
 }

@@ -1,13 +1,16 @@
 import random
-import ../tests/helpers { moving, random_motion, still }
+import ../tests/helpers { Grid, moving, random_motion, still }
+import ./motions { Motion }
+
+fn around(p: Motion, q: Motion) -> Bounds { Bounds.of(Corner.of(p)).union(Bounds.of(Corner.of(q))) }
 
 fn square(x: Int, y: Int, to_x: Int, to_y: Int) -> Bounds {
-  Bounds.around(moving(x, y, to_x, to_y), moving(x + 2, y + 2, to_x + 2, to_y + 2))
+  around(moving(x, y, to_x, to_y), moving(x + 2, y + 2, to_x + 2, to_y + 2))
 }
 
 test "boxes that brush corners for an instant are found, at that instant" {
   entry = square(0, 0, 0, 0).entry(square(0, 4, 4, 0)) else panic("they meet")
-  expect entry.is_within(ticks_per_move / 2) and not entry.is_within(ticks_per_move / 2 - 1)
+  expect 2 * entry.distance == entry.speed
   expect square(0, 0, 0, 0).entry(square(0, 5, 5, 0)) is none
 }
 
@@ -16,7 +19,7 @@ test "boxes that travel together never meet, though they cover the same ground" 
 }
 
 test "a union holds both of its parts" {
-  expect square(0, 0, 0, 0).union(square(5, -1, 5, -1)) == Bounds.around(still(0, 2), still(7, -1))
+  expect square(0, 0, 0, 0).union(square(5, -1, 5, -1)) == around(still(0, 2), still(7, -1))
 }
 
 // Where a side is after some of 840 steps, times 840. A gap on the tiny grid changes by at most 8,
@@ -31,8 +34,8 @@ fn is_clear_of(a: Bounds, b: Bounds, step: Int) -> Bool {
 test "the entry is the first step at which the boxes overlap" (seed: u64) {
   var rng = random.new(seed)
   for _ in 0..10 {
-    a = Bounds.around(random_motion(edit rng, :tiny), random_motion(edit rng, :tiny))
-    b = Bounds.around(random_motion(edit rng, :tiny), random_motion(edit rng, :tiny))
+    a = around(random_motion(edit rng, :tiny), random_motion(edit rng, :tiny))
+    b = around(random_motion(edit rng, :tiny), random_motion(edit rng, :tiny))
     var step = 0
     while step <= 840 and (is_clear_of(a, b, step) or is_clear_of(b, a, step)) { step += 1 }
     if a.entry(b) is some(entry) {
@@ -41,4 +44,24 @@ test "the entry is the first step at which the boxes overlap" (seed: u64) {
       expect step == 841
     }
   }
+}
+
+test "the earliest entry is just before the exact one" (seed: u64, grid: Grid) {
+  var rng = random.new(seed)
+  for _ in 0..50 {
+    a = around(random_motion(edit rng, grid), random_motion(edit rng, grid))
+    b = around(random_motion(edit rng, grid), random_motion(edit rng, grid))
+    earliest = F64(a.earliest_entry(b))
+    if a.entry(b) is some(entry) {
+      exact = F64(entry.distance) / F64(entry.speed)
+      expect exact * 0.99999 <= earliest <= exact
+    } else if grid is :tiny {
+      expect earliest > 1.0
+    }
+  }
+}
+
+test "nothing meets an empty box" {
+  far = max_coordinate
+  expect around(still(-far, -far), still(far, far)).earliest_entry(Bounds.empty()) > 1.5
 }

@@ -16,6 +16,11 @@ pub data Position { x: Coordinate, y: Coordinate }
 // A point that's at `from` at time 0 and at `to` at time 1, and moves in a straight line.
 pub type Motion { pub readonly from: Position, pub readonly to: Position }
 
+// A motion in half the space: x and y at time 0, and then at time 1.
+pub data Corner { at: [SmallCoordinate; 4] }
+
+type SmallCoordinate = i32 where -max_coordinate <= it <= max_coordinate
+
 pub type Refusal = too_large(Point) | no_corners | corner_counts_differ
 
 Refusal is Shown {
@@ -33,6 +38,14 @@ pub fn Motion.new(from: Point, to: Point) -> Motion fails Refusal {
   claim if succeeds { result.goes(from, to) }
 
   Motion { from: checked(from), to: checked(to) }
+}
+
+pub inline fn Corner.of(motion: Motion) -> Corner {
+  Corner { at: [i32(motion.from.x), i32(motion.from.y), i32(motion.to.x), i32(motion.to.y)] }
+}
+
+pub inline fn Corner.motion(self) -> Motion {
+  Motion { from: Position { x: @at[0], y: @at[1] }, to: Position { x: @at[2], y: @at[3] } }
 }
 
 fn checked(point: Point) -> Position fails Refusal {

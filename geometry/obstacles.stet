@@ -3,7 +3,7 @@
 must only panic explicitly
 
 import masks
-import ./bounds { Approach, Rectangle }
+import ./bounds { Bounds, Rectangle }
 import ./outlines { Outline }
 import ./rows { first_key, is_within, key_after, key_of, no_key, row, row_size, slot_of }
 import ./search { Contact, Search }
@@ -34,7 +34,6 @@ fn list_set_bits() -> [[u16; 8]; 256] {
 
 pub simd fn first_obstacle(mover: Outline, obstacles: [Outline]) -> (Size, Contact)? {
   var search = Search()
-  approach = Approach(mover.start, mover.speeds)
   for start in 0..obstacles.size by piece_size {
     piece = obstacles[start..min(start + piece_size, obstacles.size)]
     var near = Shortlist { positions: [0; piece_size + round_size], size: 0 }
@@ -48,11 +47,11 @@ pub simd fn first_obstacle(mover: Outline, obstacles: [Outline]) -> (Size, Conta
       var keys = [no_key; round_size], surrounding: u64 = 0
       for at in 0..count by row_size {
         sweeps = row(mover.sweep, k => listed(piece, positions[at + k]).sweep)
-        around = masks.bitmask_x16(k => (at + k < count) & sweeps[k].holds(mover.start))
+        around = masks.bitmask_x16(k => (at + k < count) & sweeps[k].holds(mover.bounds.from))
         surrounding |= u64(around) << at
         for k in 0..row_size {
-          key = key_of(approach.entry(sweeps[k]), at + k)
-          keys[at + k] = if (at + k < count) & (not sweeps[k].holds(mover.start)) {
+          key = key_of(mover.bounds.earliest_entry(Bounds.still(sweeps[k])), at + k)
+          keys[at + k] = if (at + k < count) & (not sweeps[k].holds(mover.bounds.from)) {
             key
           } else {
             no_key

@@ -1,3 +1,4 @@
+import random
 import ./motions { max_coordinate }
 import ../tests/helpers { moving, points }
 
@@ -27,26 +28,52 @@ test "the last edge closes an outline, unless it's a path" {
   expect corner_after(path, 2) == 2
 }
 
-// The edges beneath a node, each of which has to be within its box.
-fn edges_beneath(outline: Outline, node: Size) -> List<Size> {
-  edges: List<Size> = if edge_of(outline, node) is some(edge) {
-    [edge]
-  } else {
-    edges_beneath(outline, 2 * node + 1) + edges_beneath(outline, 2 * node + 2)
-  }
-
-  box = bounds_of(outline, node)
+fn plain_bounds(outline: Outline, edges: [Size]) -> Bounds {
+  var bounds = Bounds.empty()
   for edge in edges {
     (start, end) = ends_of(outline, edge)
-    expect box.union(Bounds.around(start, end)) == box
+    bounds = bounds.union(Bounds.of(Corner.of(start))).union(Bounds.of(Corner.of(end)))
   }
 
+  bounds
+}
+
+// The edges beneath a node, whose box has to be the one around them.
+fn edges_beneath(outline: Outline, node: Node, bounds: Bounds) -> List<Size> {
+  var edges = List<Size>()
+  if node.height == 0 {
+    for edge in leaf_size * node.index..min(leaf_size * (node.index + 1), outline.count) {
+      edges.push(edge)
+    }
+  } else {
+    for slot, child in children_of(outline, node) {
+      if child == Bounds.empty() { continue }
+      edges.append(edges_beneath(outline, node.child(slot, outline.count), child))
+    }
+  }
+
+  expect bounds == plain_bounds(outline, edges)
   edges
 }
 
+fn tangle(count: Size, form: Form) -> Outline {
+  from = List.filled_by(count, i => Point { x: i * 7919 % 10_007, y: i * i % 10_009 })
+  Outline(from, from.reversed(), form)
+}
+
 test "the tree has each edge once, inside every box above it" {
-  count = each(1..20)
-  from = List.filled_by(count, i => Point { x: i * 7 % 11, y: i * i % 13 })
-  outline = Outline(from, from.reversed(), each(Form.all))
-  expect edges_beneath(outline, 0).sorted() == List.filled_by(count, i => Size(i))
+  count = each(List.filled_by(40, i => i + 1) + [255, 256, 257, 2048, 2049])
+  outline = tangle(count, each(Form.all))
+  expect edges_beneath(outline, root_of(outline), outline.bounds)
+    == List.filled_by(count, i => Size(i))
+}
+
+test "a run's box is the one around its edges" (seed: u64, form: Form) {
+  var rng = random.new(seed)
+  size = [rng.between(1, 40), rng.between(1, 600), 32, 256][rng.below(4)]
+  outline = tangle(size, form)
+  for (start, count) in [(0, size), (rng.below(size), rng.between(1, size))] {
+    edges = List.filled_by(count, i => Size((start + i) % size))
+    expect bounds_of_run(outline, start, count) == plain_bounds(outline, edges)
+  }
 }

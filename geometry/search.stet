@@ -6,11 +6,15 @@
 
 must only panic explicitly
 
+import masks
 import ../exact/forms { Fraction }
 import ../exact/times { Tick, Time, deadline, ticks_per_move }
-import ./bounds { Crossing }
-import ./hits { Hit, Touch, Way }
-import ./outlines { Feature, Outline, bounds_of, edge_of, encloses, ends_of, has_node }
+import ./bounds { Bounds }
+import ./hits { Hit, Touch }
+import ./outlines { Feature, Outline, children_of, encloses, ends_of, leaf_of, root_of }
+import ./rows { first_key, horizon, is_within, key_after, key_of, no_key, row_size, slot_of }
+import ./tiles { meeting_keys, possible_crossings, real_lanes }
+import ./trees { Node, group_size, leaf_size }
 import ./ties { first_at_start, first_of_ties }
 
 pub type Contact {
@@ -44,12 +48,11 @@ pub type Search {
 // It has no hit if one outline starts inside the other.
 data Best { index: Size, time: Time, hit: Hit? }
 
-// A node from each tree.
-data Pair { first: Size, second: Size }
-
 pub fn Search.new() -> Search { Search {} }
 
 pub fn first_contact(first: Outline, second: Outline) -> Contact? {
+  if first.bounds.earliest_entry(second.bounds) > 1.0 { return none }
+
   var search = Search {}
   search.try_obstacle(first, second, 0)
   search.contact(first, second)
@@ -76,7 +79,7 @@ fn rank(feature: Feature) -> (Int, Int) {
   }
 }
 
-pub fn Search.try_obstacle(edit self, first: Outline, second: Outline, index: Size) {
+pub simd fn Search.try_obstacle(edit self, first: Outline, second: Outline, index: Size) {
   @index = index
   if @is_settled() { return }
 
@@ -87,8 +90,7 @@ pub fn Search.try_obstacle(edit self, first: Outline, second: Outline, index: Si
   }
 
   if is_nested { @limit = 0 }
-  roots = Pair { first: 0, second: 0 }
-  if @is_worth_visiting(entry_of(first, second, roots)) { @visit(first, second, roots) }
+  @visit(first, root_of(first), first.bounds, second, root_of(second), second.bounds)
   if is_nested and @best is none { @record(Time.zero(), none) }
 }
 
@@ -120,62 +122,95 @@ fn touch_of(found: Hit?, first: Outline, second: Outline, time: Time) -> Touch {
 
 // If no edges touch, an outline is wholly inside the other or wholly outside it, so one corner
 // tells which. If some do touch, the search finds them, and this answer isn't used.
-fn nesting(first: Outline, second: Outline) -> Touch? {
-  if encloses(second, ends_of(first, 0).0.from) {
-    return Touch { first: :corner(0), second: :interior }
-  }
+inline fn nesting(first: Outline, second: Outline) -> Touch? {
+  if is_inside(first, second) { return Touch { first: :corner(0), second: :interior } }
+  if is_inside(second, first) { Touch { first: :interior, second: :corner(0) } } else { none }
+}
 
-  if encloses(first, ends_of(second, 0).0.from) {
-    return Touch { first: :interior, second: :corner(0) }
-  }
-
-  none
+inline fn is_inside(inner: Outline, outer: Outline) -> Bool {
+  ((outer.form is :solid) & outer.bounds.from.holds(inner.bounds.from))
+    and encloses(outer, ends_of(inner, 0).0.from)
 }
 
 // allow(deep-input): each call goes one level down a balanced tree.
-fn Search.visit(edit self, first: Outline, second: Outline, pair: Pair) {
-  require has_node(first, pair.first), has_node(second, pair.second)
-  decreases 2 * (first.corner_count() + second.corner_count()) - pair.first - pair.second
+simd fn Search.visit(
+  edit self,
+  first: Outline,
+  a: Node,
+  a_bounds: Bounds,
+  second: Outline,
+  b: Node,
+  b_bounds: Bounds,
+) {
+  decreases a.height + b.height
 
-  first_edge = edge_of(first, pair.first)
-  second_edge = edge_of(second, pair.second)
-  if first_edge is some(i) and second_edge is some(j) {
-    for way in Way.all {
-      hit = Hit { first: i, second: j, way }
-      if hit.time(first, second, @limit) is some(time) { @record(time, hit) }
-    }
-
+  if a.height + b.height == 0 {
+    @try_leaves(first, a, second, b, a_bounds.from.meets(b_bounds.from))
     return
   }
 
   // Splitting the larger box keeps the two alike in size, which is when they rule out the most.
-  is_larger =
-    bounds_of(first, pair.first).from.extent() >= bounds_of(second, pair.second).from.extent()
-  var near = pair, far = pair
-  if second_edge is not none or (first_edge is none and is_larger) {
-    (near.first, far.first) = (2 * pair.first + 1, 2 * pair.first + 2)
-  } else {
-    (near.second, far.second) = (2 * pair.second + 1, 2 * pair.second + 2)
-  }
+  is_larger = a_bounds.from.extent() >= b_bounds.from.extent()
+  splits_first = (b.height == 0) | ((a.height > 0) & is_larger)
+  children = if splits_first { children_of(first, a) } else { children_of(second, b) }
+  other = if splits_first { b_bounds } else { a_bounds }
+  var keys = [no_key; group_size]
+  for k in 0..group_size { keys[k] = key_of(other.earliest_entry(children[k]), k) }
 
-  // The half that's reached sooner goes first, since a contact there may rule out the other.
-  var near_entry = entry_of(first, second, near), far_entry = entry_of(first, second, far)
-  if near_entry is some(one) and far_entry is some(other) and other.is_before(one) {
-    (near, far, near_entry, far_entry) = (far, near, far_entry, near_entry)
-  }
+  // The child that's reached soonest goes first, since a contact there may rule out the others.
+  var key = first_key(keys)
+  for _ in 0..group_size {
+    if not is_within(key, @limit) or @is_settled() { break }
+    slot = slot_of(key) % group_size
+    if splits_first {
+      @visit(first, a.child(slot, first.corner_count()), children[slot], second, b, b_bounds)
+    } else {
+      @visit(first, a, a_bounds, second, b.child(slot, second.corner_count()), children[slot])
+    }
 
-  if @is_worth_visiting(near_entry) { @visit(first, second, near) }
-  if @is_worth_visiting(far_entry) { @visit(first, second, far) }
+    key = key_after(keys, key)
+  }
 }
 
-fn entry_of(first: Outline, second: Outline, pair: Pair) -> Crossing? {
-  require has_node(first, pair.first), has_node(second, pair.second)
+simd fn Search.try_leaves(
+  edit self,
+  first: Outline,
+  a: Node,
+  second: Outline,
+  b: Node,
+  may_cross: Bool,
+) {
+  (i, j) = (leaf_size * a.index, leaf_size * b.index)
+  real = real_lanes(first.corner_count() - i, second.corner_count() - j)
+  if may_cross {
+    var lanes = u64(possible_crossings(leaf_of(first, a), leaf_of(second, b)) & real)
+    while lanes != 0 {
+      lane = masks.first_set_bit(lanes)
+      @try_hit(first, second, Hit { first: i + lane / 4, second: j + lane % 4, way: :crossing })
+      lanes = masks.clear_first_set_bit(lanes)
+    }
+  }
 
-  bounds_of(first, pair.first).entry(bounds_of(second, pair.second))
+  // The soonest is nearly always a real hit, and then rules out all but its ties.
+  keys = meeting_keys(leaf_of(first, a), leaf_of(second, b), horizon(@limit))
+  soonest = first_key(keys)
+  if not is_within(soonest, @limit) { return }
+
+  var slot = slot_of(soonest), slots = real | (real << row_size)
+  loop {
+    if ((slots >> slot) & 1) == 1 {
+      way: hits.Way = if slot < row_size { :first_corner } else { :second_corner }
+      @try_hit(first, second, Hit { first: i + slot / 4 % 4, second: j + slot % 4, way })
+    }
+
+    slots &= ~(u32(1) << slot) & masks.bitmask_x32(k => is_within(keys[k], @limit))
+    if slots == 0 { break }
+    slot = masks.first_set_bit(slots)
+  }
 }
 
-fn Search.is_worth_visiting(self, entry: Crossing?) -> Bool {
-  entry is some(crossing) and crossing.is_within(@limit) and not @is_settled()
+inline fn Search.try_hit(edit self, first: Outline, second: Outline, hit: Hit) {
+  if hit.time(first, second, @limit) is some(time) { @record(time, hit) }
 }
 
 // Whether nothing about this obstacle could change the answer.

@@ -7,13 +7,12 @@
 
 must only panic explicitly
 
-import ./bounds { Bounds, Rectangle }
+import ./bounds { Bounds }
 import ./hits { Hit, Way }
-import ./outlines { Outline, box_at_end, box_at_start }
+import ./outlines { Outline, bounds_of_run }
 
-// Some edges in a row, which may go on from an outline's last edge to its first, and their box at
-// the start.
-data Run { start: Size, count: Size, box: Rectangle }
+// Some edges in a row, which may go on from an outline's last edge to its first.
+data Run { start: Size, count: Size, bounds: Bounds }
 
 pub fn first_of_ties(first: Outline, second: Outline, edit ties: List<Hit>) -> Hit {
   var a = Run.whole(first), b = Run.whole(second)
@@ -21,9 +20,9 @@ pub fn first_of_ties(first: Outline, second: Outline, edit ties: List<Hit>) -> H
     decreases a.count + b.count
 
     if a.is_split_before(b) {
-      a = a.narrowed(first, b, second, edit ties, hit => hit.first)
+      a = a.narrowed(first, b, edit ties, hit => hit.first)
     } else {
-      b = b.narrowed(second, a, first, edit ties, hit => hit.second)
+      b = b.narrowed(second, a, edit ties, hit => hit.second)
     }
   }
 
@@ -40,7 +39,7 @@ pub fn first_at_start(first: Outline, second: Outline) -> Hit? {
 fn first_between(first: Outline, a: Run, second: Outline, b: Run) -> Hit? {
   decreases a.count + b.count
 
-  if not a.box.meets(b.box) { return none }
+  if not a.bounds.from.meets(b.bounds.from) { return none }
   if a.count <= 1 and b.count <= 1 {
     for way in Way.all {
       hit = Hit { first: a.start, second: b.start, way }
@@ -60,7 +59,7 @@ fn first_between(first: Outline, a: Run, second: Outline, b: Run) -> Hit? {
 }
 
 fn Run.is_split_before(self, other: Run) -> Bool {
-  other.count <= 1 or (@count > 1 and @box.extent() >= other.box.extent())
+  other.count <= 1 or (@count > 1 and @bounds.from.extent() >= other.bounds.from.extent())
 }
 
 // Returns the half that the rule keeps, and drops the ties in the other.
@@ -68,7 +67,6 @@ inline fn Run.narrowed(
   self,
   outline: Outline,
   other: Run,
-  other_outline: Outline,
   edit ties: List<Hit>,
   edge_of: fn(Hit) -> Size,
 ) -> Run {
@@ -77,9 +75,8 @@ inline fn Run.narrowed(
   if in_first == 0 { return @second_half(outline) }
 
   (one, two) = (@first_half(outline), @second_half(outline))
-  target = other.bounds(other_outline)
-  one_entry = one.bounds(outline).entry(target) else panic("it has a hit in it")
-  two_entry = two.bounds(outline).entry(target) else panic("it has a hit in it")
+  one_entry = one.bounds.entry(other.bounds) else panic("it has a hit in it")
+  two_entry = two.bounds.entry(other.bounds) else panic("it has a hit in it")
   keeps_first = not two_entry.is_before(one_entry)
   ties.retain(hit => @is_in_first_half(outline, edge_of(hit)) == keeps_first)
   if keeps_first { one } else { two }
@@ -89,7 +86,7 @@ inline fn Run.narrowed(
 // hold the outline's last edges.
 fn Run.whole(outline: Outline) -> Run {
   count = outline.corner_count()
-  Run { start: (1 << (count - 1).bit_width()) - count, count, box: outline.start }
+  Run { start: (1 << (count - 1).bit_width()) - count, count, bounds: outline.bounds }
 }
 
 fn Run.first_half_count(self) -> Size {
@@ -113,9 +110,5 @@ fn Run.second_half(self, outline: Outline) -> Run {
 }
 
 fn run_of(outline: Outline, start: Size, count: Size) -> Run {
-  Run { start, count, box: box_at_start(outline, start, count) }
-}
-
-fn Run.bounds(self, outline: Outline) -> Bounds {
-  Bounds { from: @box, to: box_at_end(outline, @start, @count) }
+  Run { start, count, bounds: bounds_of_run(outline, start, count) }
 }

@@ -1,0 +1,125 @@
+// A tree of moving boxes around an outline's edges. A leaf is four edges in a row, and any other
+// node has a group of eight children, which are tested all at once.
+
+must only panic explicitly
+
+import ./bounds { Bounds }
+import ./motions { Corner }
+
+pub const leaf_size = 4
+pub const group_size = 8
+
+// The last group of a level is filled up with empty boxes.
+pub type Group = [Bounds; group_size]
+
+// A node is the index-th at its height, and a leaf's height is 0. The groups of each height are
+// kept together, lowest first, and `below` is where those of this node's children begin.
+pub data Node { height: Height, index: Size, below: Size }
+
+type Height = Int where 0 <= it <= 19
+
+// The corners of a leaf's edges, which end with the next leaf's first.
+pub type Leaf = [Corner]
+
+pub fn leaf_count(edges: Size) -> Size { (edges + leaf_size - 1) / leaf_size }
+
+// How many groups hold the nodes at a height.
+fn group_count(edges: Size, height: Int) -> Size { ((edges - 1) >> (5 + 3 * height)) + 1 }
+
+// The root is a leaf if there's only one, and then there are no groups.
+pub fn root_of(edges: Size, groups: [Group]) -> Node {
+  Node { height: (edges - 1).bit_width() / 3, index: 0, below: max(groups.size - 1, 0) }
+}
+
+pub inline fn Node.children(self, groups: [Group]) -> read Group {
+  groups.get(@below + @index) else panic("a node that isn't a leaf has a group")
+}
+
+pub inline fn Node.child(self, slot: Size, edges: Size) -> Node {
+  below = if @height > 1 { @below - group_count(edges, @height - 2) } else { 0 }
+  Node { height: @height - 1, index: group_size * @index + slot, below }
+}
+
+pub inline fn leaf_of(chain: [Corner], index: Size) -> Leaf {
+  chain.slice(leaf_size * index, leaf_size * (index + 1) + 1) else panic("a chain fills its leaves")
+}
+
+pub inline fn bounds_of_leaf(leaf: Leaf) -> Bounds {
+  require leaf.size == leaf_size + 1
+
+  var bounds = Bounds.of(leaf[0])
+  for k in 1..=leaf_size { bounds = bounds.union(Bounds.of(leaf[k])) }
+  bounds
+}
+
+inline fn bounds_of_group(group: Group) -> Bounds {
+  var bounds = group[0]
+  for k in 1..group_size { bounds = bounds.union(group[k]) }
+  bounds
+}
+
+// Returns the groups, and the root's box.
+pub simd fn tree_of(chain: [Corner], edges: Size) -> (List<Group>, Bounds) {
+  if edges <= leaf_size { return ([], bounds_of_leaf(leaf_of(chain, 0))) }
+
+  height = root_of(edges, []).height
+  var total = 0
+  for level in 0..height { total += group_count(edges, level) }
+
+  var groups = List.filled(total, [Bounds.empty(); group_size])
+  for leaf in 0..leaf_count(edges) {
+    groups[leaf / group_size][leaf % group_size] = bounds_of_leaf(leaf_of(chain, leaf))
+  }
+
+  var below = 0
+  for level in 1..height {
+    count = group_count(edges, level - 1)
+    for node in 0..count {
+      bounds = bounds_of_group(groups[below + node])
+      groups[below + count + node / group_size][node % group_size] = bounds
+    }
+
+    below += count
+  }
+
+  root = bounds_of_group(groups[below])
+  (groups, root)
+}
+
+// The box around the edges from start up to end.
+pub inline fn bounds_of_edges(
+  chain: [Corner],
+  groups: [Group],
+  edges: Size,
+  start: Size,
+  end: Size,
+) -> Bounds {
+  var bounds = Bounds.of(chain[end])
+  if end - start < 4 * leaf_size {
+    for corner in chain[start..end] { bounds = bounds.union(Bounds.of(corner)) }
+    return bounds
+  }
+
+  // A leaf's worth at each end covers the edges that don't fill a leaf.
+  bounds = bounds_of_leaf(chain[start..start + leaf_size + 1])
+    .union(bounds_of_leaf(chain[end - leaf_size..end + 1]))
+
+  // At each height, this takes the nodes that don't fill a group, and leaves the rest to the next.
+  var low = leaf_count(start), high = end / leaf_size, below = 0
+  for height in 0..root_of(edges, groups).height {
+    inner_low = min(low.round_up(group_size), high)
+    inner_high = max(high - high % group_size, inner_low)
+    for node in low..inner_low { bounds = bounds.union(node_at(groups, below, node)) }
+    for node in inner_high..high { bounds = bounds.union(node_at(groups, below, node)) }
+    if inner_low == inner_high { return bounds }
+
+    (low, high) = (inner_low / group_size, inner_high / group_size)
+    below += group_count(edges, height)
+  }
+
+  bounds.union(bounds_of_group(groups[groups.size - 1]))
+}
+
+inline fn node_at(groups: [Group], below: Size, node: Size) -> Bounds {
+  groups[below + node / group_size][node % group_size]
+}
