@@ -50,7 +50,16 @@ pub fn Root.of_fraction(numerator: Coefficient, denominator: Coefficient) -> Roo
 
 // Returns -1, 0 or 1 as this root is less than, equal to or greater than the other.
 pub fn Root.compare(self, other: Root) -> Int {
+  if @of.c == 0 and other.of.c == 0 {
+    return sign(cross(@numerator(), @of.a, other.numerator(), other.of.a))
+  }
+
   other.place(@sign_of(other.of), @sign_of_slope(other.of))
+}
+
+// With no constant term, the roots are 0 and -b / a, so this one is its numerator over a.
+fn Root.numerator(self) -> Coefficient {
+  if @side is :larger { max(-@of.b, 0) } else { min(-@of.b, 0) }
 }
 
 // Says whether a number is below (-1), at (0) or above (1) this root, given the signs of the

@@ -4,7 +4,7 @@
 must only panic explicitly
 
 import ./forms { ExactForm, Fraction, exact_form }
-import ./roots { Quadratic, Root, Side, max_coefficient }
+import ./roots { Coefficient, Quadratic, Root, Side, max_coefficient }
 import ./wide { sign }
 
 // This is the finest grid on which a quadratic's value fits an i128 with room to spare. No corner
@@ -30,7 +30,15 @@ Time is Shown {
 // Returns numerator / denominator, or none if that's outside the move or too large to hold.
 pub fn Time.of(numerator: Int, denominator: Int) -> Time? {
   if not (0 <= numerator <= denominator and 0 < denominator <= max_coefficient) { return none }
-  time_of(Root.of_fraction(numerator, denominator), ticks_per_move)
+  fraction_time(numerator, denominator)
+}
+
+// A fraction's tick takes just one division.
+pub inline fn fraction_time(numerator: Coefficient, denominator: Coefficient) -> Time {
+  require 0 <= numerator <= denominator, denominator > 0
+
+  tick = (i128(numerator) * ticks_per_move + denominator - 1) / denominator
+  Time { root: Root.of_fraction(numerator, denominator), tick: Int(tick) }
 }
 
 pub fn Time.zero() -> Time { Time { root: Root.of_fraction(0, 1), tick: 0 } }

@@ -7,7 +7,7 @@
 must only panic explicitly
 
 import ../exact/roots { Constant, Quadratic, max_constant }
-import ../exact/times { Tick, Time, first_root, sign_at }
+import ../exact/times { Tick, Time, deadline, first_root, fraction_time, sign_at, ticks_per_move }
 import ./motions { Motion, Position, max_coordinate }
 
 type Distance = Int where -2 * max_coordinate <= it <= 2 * max_coordinate
@@ -24,10 +24,27 @@ data Blend { first: Constant, mixed: Mixed, last: Constant }
 
 // The first time, up to the limit, at which the point is on the edge from start to end. The edge
 // includes its ends, and may shrink to a point.
-pub fn first_meeting(point: Motion, start: Motion, end: Motion, limit: Tick) -> Time? {
+pub inline fn first_meeting(point: Motion, start: Motion, end: Motion, limit: Tick) -> Time? {
   u = arm(point, start)
-  v = arm(point, end)
+  edge = arm(start, end)
+  rate = cross(u.to, edge.from) - cross(u.from, edge.from)
+  if (edge.from.x != edge.to.x) | (edge.from.y != edge.to.y) | (rate == 0) {
+    return first_meeting_by_roots(u, arm(point, end), limit)
+  }
 
+  // The edge only slides, so the point comes to its line at a steady rate. The time at which it
+  // gets there, and how far along the edge that is, are both fractions with the rate below the bar.
+  flip = if rate < 0 { 1 } else { -1 }
+  distance = flip * cross(u.from, edge.from)
+  along = flip * cross(u.to, u.from)
+  whole = rate.abs()
+  if not (0 <= distance <= whole and 0 <= along <= whole) { return none }
+
+  time = fraction_time(distance, whole)
+  if deadline(time) <= limit { time } else { none }
+}
+
+fn first_meeting_by_roots(u: Arm, v: Arm, limit: Tick) -> Time? {
   // Most points stay on one side of the edge's line, or beyond its ends, and get no further than
   // this.
   crosses = cross_product(u, v)
@@ -46,9 +63,16 @@ pub fn first_meeting(point: Motion, start: Motion, end: Motion, limit: Tick) -> 
 }
 
 // Whether two points are in the same place at a time.
-pub fn coincide(p: Motion, q: Motion, time: Time) -> Bool {
+pub inline fn coincide(p: Motion, q: Motion, time: Time) -> Bool {
   between = arm(p, q)
-  sign_at(dot_product(between, between).quadratic(), time) == 0
+  (is_near_zero(between.from.x, between.to.x, deadline(time))
+      & is_near_zero(between.from.y, between.to.y, deadline(time)))
+    and sign_at(dot_product(between, between).quadratic(), time) == 0
+}
+
+// Whether a distance that changes steadily is zero within a tick of this one.
+fn is_near_zero(from: Distance, to: Distance, tick: Tick) -> Bool {
+  (from * ticks_per_move + (to - from) * tick).abs() <= (to - from).abs()
 }
 
 // Whether the edge from a to b crosses the edge from c to d, at a point that's an end of neither.

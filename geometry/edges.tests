@@ -1,5 +1,4 @@
 import random
-import ../exact/times { ticks_per_move }
 import ../tests/helpers { Grid, is_same_time, moving, random_motion, still }
 import ../tests/model
 import ./motions { Point }
@@ -76,5 +75,19 @@ test "meetings agree with the model in each corner of the range" {
         expect is_same_time(found, model.first_meeting(point, start, end))
       }
     }
+  }
+}
+
+test "meetings with an edge that only slides agree with the model" (seed: u64, grid: Grid) {
+  var rng = random.new(seed)
+  for _ in 0..40 {
+    point = random_motion(edit rng, grid)
+    one = random_motion(edit rng, grid)
+    other = random_motion(edit rng, grid)
+    (x, y) = (other.to.x - other.from.x, other.to.y - other.from.y)
+    start = moving(one.from.x, one.from.y, one.from.x + x, one.from.y + y) catch _ { continue }
+    end = moving(one.to.x, one.to.y, one.to.x + x, one.to.y + y) catch _ { continue }
+    found = first_meeting(point, start, end, ticks_per_move)
+    expect is_same_time(found, model.first_meeting(point, start, end))
   }
 }
