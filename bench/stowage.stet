@@ -7,6 +7,7 @@ import random
 import ./hold { Hold, Start, Trial }
 
 const trials_per_round = 1_000_000
+const stretch_size = 10_000
 const batch_size = 50
 
 type Planner { longest: Time = Time.zero(), contacts: Int = 0, digest: u64 = 0 }
@@ -23,6 +24,27 @@ fn Planner.try_move(edit self, trial: Trial, obstacles: [Outline]) {
   if @contacts % 10 == 0 {
     for touch in contact.first_touches(mover, obstacles[index]) { @note_touch(touch) }
   }
+}
+
+// Returns the time that the package took.
+fn Planner.try_stretch(
+  edit self,
+  edit rng: random.Rng,
+  starts: [Start],
+  obstacles: [Outline],
+) -> Duration {
+  var batch = List.filled(batch_size, Trial { from: [], to: [] }), spent = 0ms
+  for _ in 0..stretch_size / batch_size {
+    for edit trial in batch {
+      starts[rng.below(starts.size)].random_move(edit rng, edit trial)
+    }
+
+    began = Clock.monotonic()
+    for trial in batch { @try_move(trial, obstacles) }
+    spent += Clock.monotonic() - began
+  }
+
+  spent
 }
 
 fn Planner.note(edit self, n: Int) { @digest = (@digest ^ u64.wrap(n)) *% 0x100_0000_01b3 }
@@ -47,19 +69,15 @@ fn main() {
   var starts = List<Start>()
   for _ in 0..5000 { starts.push(stowed.random_start(edit rng)) }
 
-  var planner = Planner {}, spent = 0ms
-  var batch = List.filled(batch_size, Trial { from: [], to: [] })
-  for _ in 0..rounds * trials_per_round / batch_size {
-    for edit trial in batch {
-      starts[rng.below(starts.size)].random_move(edit rng, edit trial)
-    }
-
-    began = Clock.monotonic()
-    for trial in batch { planner.try_move(trial, stowed.obstacles) }
-    spent += Clock.monotonic() - began
+  // The machine's other work comes and goes, so the best stretch varies less than the mean.
+  var planner = Planner {}, stretches = List<Duration>()
+  for _ in 0..rounds * trials_per_round / stretch_size {
+    stretches.push(planner.try_stretch(edit rng, starts, stowed.obstacles))
   }
 
   Console.print("{planner.contacts} contacts, the latest at {planner.longest}")
   Console.print("digest {planner.digest}")
-  Log.line("{spent.micros() * 1000 / (rounds * trials_per_round)} ns a trial")
+  mean = stretches.sum(spent => spent.micros()) * 1000 / (rounds * trials_per_round)
+  best = (stretches.min() else 0ms).micros() * 1000 / stretch_size
+  Log.line("{mean} ns a trial, and {best} ns at best")
 }
