@@ -11,7 +11,10 @@ import ./rows { greater, lesser, slack, too_late }
 // A coordinate in half the space, so that a node of a tree takes 32 bytes. An empty box has the
 // least of these on every side.
 type Reach = i32 where -max_coordinate - 1 <= it <= max_coordinate
+type Limit = i32 where -max_coordinate <= it <= max_coordinate + 1
 type Gap = Int where -max_gap <= it <= max_gap
+
+type Lane8 = Int where 0 <= it < 8
 
 const max_gap = 2 * max_coordinate + 2
 
@@ -19,6 +22,17 @@ const max_gap = 2 * max_coordinate + 2
 // a union one vector instruction.
 pub type Rectangle { reaches: [Reach; 4] }
 pub data Bounds { from: Rectangle, to: Rectangle }
+
+// A moving box, made ready for finding when it enters many still ones, with no division.
+pub type Approach {
+  // Where its sides are, as reaches of the sides that would just meet them.
+  sides: [Limit; 4],
+  // A gap times the first is the time at which it closes. For a side that moves away, a gap times
+  // the second is the time at which it opens, and for any other the third is too late to matter.
+  closing: [F32; 4],
+  opening: [F32; 4],
+  lasting: [F32; 4],
+}
 
 // The time at which a gap closes or opens: distance / speed.
 pub type Crossing { distance: Distance, speed: Speed }
@@ -68,21 +82,25 @@ pub fn Bounds.entry(self, other: Bounds) -> Crossing? {
 
 // A float that isn't after their entry. It has no branches, so it runs on many boxes at once.
 pub inline fn Bounds.earliest_entry(self, other: Bounds) -> F32 {
-  var entry: F32 = 0.0, exit = too_late
+  var entry: F32 = 0.0, times = [F32(0); 4], is_opening = [false; 4]
   for k in 0..4 {
     gap = -@from.reaches[k ^ 2] - other.from.reaches[k]
-    speed = F32(
+    speed =
       (@to.reaches[k ^ 2] - @from.reaches[k ^ 2]) + (other.to.reaches[k] - other.from.reaches[k])
-    )
 
-    // A gap that stays the same counts as closing too slowly to matter.
-    time = F32(gap) / if speed == 0.0 { 0.5 } else { speed }
-    entry = greater(if speed < 0.0 { 0.0 } else { time }, entry)
-    exit = lesser(if speed < 0.0 { time } else { too_late }, exit)
+    // If a gap stays the same, its time is infinite, or if it's 0, a NaN that's passed over.
+    times[k] = F32(gap) / F32(speed)
+    is_opening[k] = speed < 0
+    entry = greater(if is_opening[k] { 0.0 } else { times[k] }, entry)
   }
 
   earliest = entry * (1.0 - slack)
-  if earliest <= exit { earliest } else { too_late }
+  var has_parted = false
+  for k in 0..4 {
+    has_parted = has_parted | (is_opening[k] & (times[k] < earliest))
+  }
+
+  earliest + if has_parted { too_late } else { 0.0 }
 }
 
 pub fn Crossing.is_before(self, other: Crossing) -> Bool {
@@ -120,4 +138,57 @@ pub inline fn Rectangle.holds(self, other: Rectangle) -> Bool {
     & (@reaches[1] >= other.reaches[1])
     & (@reaches[2] >= other.reaches[2])
     & (@reaches[3] >= other.reaches[3])
+}
+
+// A bit for each of eight boxes that meets this one. Their gaps are narrowed to bytes, which keeps
+// their signs, so that one instruction tests all four of each.
+pub inline fn Rectangle.meets_each(self, box_at: fn(Lane8) -> read Rectangle) -> u8 {
+  var overlaps = [i32(0); 32], bytes = [u8(0); 32], words = [u32(0); 8], bits: u8 = 0
+  for k in 0..32 {
+    overlaps[k] = box_at(k / 4).reaches[k % 4] + @reaches[(k % 4) ^ 2]
+  }
+
+  for k in 0..32 { bytes[k] = u8.wrap(i8(overlaps[k].clamp(-128, 127))) }
+  for k in 0..8 {
+    words[k] = u32(bytes[4 * k])
+      | (u32(bytes[4 * k + 1]) << 8)
+      | (u32(bytes[4 * k + 2]) << 16)
+      | (u32(bytes[4 * k + 3]) << 24)
+  }
+
+  for k in 0..8 {
+    bits |= if (words[k] & 0x8080_8080) == 0 { u8(1) << k } else { 0 }
+  }
+
+  bits
+}
+
+pub inline fn Approach.new(bounds: Bounds) -> Approach {
+  var sides: [Limit; 4] = [0; 4]
+  var closing = [F32(0); 4]
+  var opening = [F32(0); 4]
+  var lasting = [F32(0); 4]
+  for k in 0..4 {
+    // A side that stays put counts as too slow to close a gap of one unit.
+    speed = F32(bounds.to.reaches[k ^ 2] - bounds.from.reaches[k ^ 2])
+    pace = 1.0 / (speed + if speed == 0.0 { 0.5 } else { 0.0 })
+    sides[k] = -bounds.from.reaches[k ^ 2]
+    closing[k] = greater(pace, 0.0) * (1.0 - slack)
+    opening[k] = lesser(pace, 0.0)
+    lasting[k] = if pace > 0.0 { too_late } else { 0.0 }
+  }
+
+  Approach { sides, closing, opening, lasting }
+}
+
+// A float that isn't after the moving box's entry into a still one.
+pub inline fn Approach.earliest_entry(self, other: Rectangle) -> F32 {
+  var entry: F32 = 0.0, exit = too_late
+  for k in 0..4 {
+    gap = F32(@sides[k] - other.reaches[k])
+    entry = greater(gap * @closing[k], entry)
+    exit = lesser(gap * @opening[k] + @lasting[k], exit)
+  }
+
+  entry + if entry > exit { too_late } else { 0.0 }
 }

@@ -65,3 +65,28 @@ test "nothing meets an empty box" {
   far = max_coordinate
   expect around(still(-far, -far), still(far, far)).earliest_entry(Bounds.empty()) > 1.5
 }
+
+test "an approach to a still box is just before its exact entry" (seed: u64, grid: Grid) {
+  var rng = random.new(seed)
+  for _ in 0..50 {
+    a = around(random_motion(edit rng, grid), random_motion(edit rng, grid))
+    b = around(random_motion(edit rng, grid), random_motion(edit rng, grid)).from
+    earliest = F64(Approach(a).earliest_entry(b))
+    if a.entry(Bounds.still(b)) is some(entry) {
+      exact = F64(entry.distance) / F64(entry.speed)
+      expect exact * 0.99999 <= earliest <= exact
+    } else if grid is :tiny {
+      expect earliest > 1.0
+    }
+  }
+}
+
+test "eight boxes are tested as each one is" (seed: u64, grid: Grid) {
+  var rng = random.new(seed), boxes = List<Rectangle>()
+  for _ in 0..9 {
+    boxes.push(around(random_motion(edit rng, grid), random_motion(edit rng, grid)).to)
+  }
+
+  bits = boxes[8].meets_each(k => boxes[k])
+  for k in 0..8 { expect (((bits >> k) & 1) == 1) == boxes[8].meets(boxes[k]) }
+}

@@ -3,7 +3,7 @@
 must only panic explicitly
 
 import masks
-import ./bounds { Bounds, Rectangle }
+import ./bounds { Approach, Rectangle }
 import ./outlines { Outline }
 import ./rows { first_key, is_within, key_after, key_of, no_key, row, row_size, slot_of }
 import ./search { Contact, Search }
@@ -34,6 +34,7 @@ fn list_set_bits() -> [[u16; 8]; 256] {
 
 pub simd fn first_obstacle(mover: Outline, obstacles: [Outline]) -> (Size, Contact)? {
   var search = Search()
+  approach = Approach(mover.bounds)
   for start in 0..obstacles.size by piece_size {
     piece = obstacles[start..min(start + piece_size, obstacles.size)]
     var near = Shortlist { positions: [0; piece_size + round_size], size: 0 }
@@ -47,18 +48,16 @@ pub simd fn first_obstacle(mover: Outline, obstacles: [Outline]) -> (Size, Conta
       var keys = [no_key; round_size], surrounding: u64 = 0
       for at in 0..count by row_size {
         sweeps = row(mover.sweep, k => listed(piece, positions[at + k]).sweep)
-        around = masks.bitmask_x16(k => (at + k < count) & sweeps[k].holds(mover.bounds.from))
+        around = masks.bitmask_x16(k => sweeps[k].holds(mover.bounds.from))
         surrounding |= u64(around) << at
         for k in 0..row_size {
-          key = key_of(mover.bounds.earliest_entry(Bounds.still(sweeps[k])), at + k)
-          keys[at + k] = if (at + k < count) & (not sweeps[k].holds(mover.bounds.from)) {
-            key
-          } else {
-            no_key
-          }
+          is_left_out = (i32(k) >= i32(count - at)) | sweeps[k].holds(mover.bounds.from)
+          key = key_of(approach.earliest_entry(sweeps[k]), at + k)
+          keys[at + k] = key | if is_left_out { no_key } else { 0 }
         }
       }
 
+      surrounding &= u64.max_value() >> (round_size - count)
       var key = first_key(keys)
       for _ in 0..count {
         if not is_within(key, search.limit) { break }
@@ -90,22 +89,20 @@ inline fn listed(piece: [Outline], position: u16) -> read Outline {
 inline fn Shortlist.choose(edit self, piece: [Outline], sweep: Rectangle) {
   require piece.size <= piece_size
 
-  var size: Size = 0, at: Size = 0
-  while at + row_size <= piece.size {
-    invariant size <= at
+  var meetings = [u8(0); piece_size / 8]
+  for i in 0..piece.size / 8 {
+    group = piece[8 * i..8 * i + 8]
+    meetings[i] = sweep.meets_each(k => group[k].sweep)
+  }
 
-    group = piece[at..at + row_size]
-    meeting = masks.bitmask_x16(k => group[k].sweep.meets(sweep))
-    for half in 0..2 {
-      byte = u8.wrap(meeting >> (8 * half))
-      for k in 0..8 {
-        @positions[size + k] = set_bits[byte][k] +% u16(at + 8 * half)
-      }
+  var size: Size = 0, base = [u16(0); 8]
+  at = piece.size / 8 * 8
+  for i in 0..piece.size / 8 {
+    invariant size <= 8 * i
 
-      size += byte.count_ones()
-    }
-
-    at += row_size
+    for k in 0..8 { @positions[size + k] = base[k] +% set_bits[meetings[i]][k] }
+    for k in 0..8 { base[k] +%= 8 }
+    size += meetings[i].count_ones()
   }
 
   for position in at..piece.size {

@@ -16,8 +16,8 @@ pub const slack: F32 = 1.0 / 1_048_576.0
 // A time that's after the end of any move.
 pub const too_late: F32 = 2.0
 
-// Something to try, which can't be met before a certain time. It's that time as a float's bits,
-// which sort as the float does, with the last six replaced by the number of the thing.
+// Something to try, which can't be met before a certain tick. It's that tick, with its last six
+// bits replaced by the number of the thing.
 pub type Key = u32
 pub type Slot = Int where 0 <= it < 64
 
@@ -29,15 +29,16 @@ pub inline fn row<T: Copy>(zero: T, item: fn(Lane16) -> T) -> [T; row_size] {
   items
 }
 
-// The time can't be negative, even -0.
-pub inline fn key_of(time: F32, slot: Slot) -> Key { (time.bits() & ~u32(63)) | u32(slot) }
+pub inline fn key_of(time: F32, slot: Slot) -> Key {
+  (u32((time * F32(ticks_per_move / 64)).to_int_clamped(0, ticks_per_move / 32)) << 6) | u32(slot)
+}
 
 pub inline fn slot_of(key: Key) -> Slot { Int(key & 63) }
 
 // A float that isn't before the tick.
 pub inline fn horizon(limit: Tick) -> F32 { F32(limit) * ((1.0 + slack) / F32(ticks_per_move)) }
 
-pub inline fn is_within(key: Key, limit: Tick) -> Bool { key <= key_of(horizon(limit), 63) }
+pub inline fn is_within(key: Key, limit: Tick) -> Bool { key <= (u32(limit) | 63) }
 
 pub inline fn first_key<n>(keys: [Key; n]) -> Key {
   var least = no_key
@@ -45,13 +46,11 @@ pub inline fn first_key<n>(keys: [Key; n]) -> Key {
   least
 }
 
+// Keys up to the last one wrap around to the end, so after the greatest comes the least.
 pub inline fn key_after<n>(keys: [Key; n], last: Key) -> Key {
   var least = no_key
-  for k in 0..n {
-    least = min(least, if keys[k] > last { keys[k] } else { no_key })
-  }
-
-  least
+  for k in 0..n { least = min(least, keys[k] -% (last +% 1)) }
+  least +% last +% 1
 }
 
 // Each of these is one instruction, where min and max also have to look for NaNs and -0.
