@@ -80,27 +80,32 @@ pub fn Bounds.entry(self, other: Bounds) -> Crossing? {
   if exit.is_before(entry) { none } else { entry }
 }
 
-// A float that isn't after their entry. It has no branches, so it runs on many boxes at once.
-pub inline fn Bounds.earliest_entry(self, other: Bounds) -> F32 {
-  var entry: F32 = 0.0, times = [F32(0); 4], is_opening = [false; 4]
-  for k in 0..4 {
-    gap = -@from.reaches[k ^ 2] - other.from.reaches[k]
-    speed =
-      (@to.reaches[k ^ 2] - @from.reaches[k ^ 2]) + (other.to.reaches[k] - other.from.reaches[k])
+// For each of some boxes, a float that isn't after this one's entry into it.
+pub inline fn Bounds.earliest_entries<n>(self, others: [Bounds; n]) -> [F32; n] {
+  var closes = [F32(0); 4 * n], opens = [F32(0); 4 * n], entries = [F32(0); n]
+  for k in 0..4 * n {
+    before = others[k / 4].from.reaches[k % 4] + @from.reaches[(k % 4) ^ 2]
+    after = others[k / 4].to.reaches[k % 4] + @to.reaches[(k % 4) ^ 2]
 
-    // If a gap stays the same, its time is infinite, or if it's 0, a NaN that's passed over.
-    times[k] = F32(gap) / F32(speed)
-    is_opening[k] = speed < 0
-    entry = greater(if is_opening[k] { 0.0 } else { times[k] }, entry)
+    // A gap that stays the same counts as closing too slowly to matter.
+    speed = F32(before - after) - 1e-9
+    time = F32(before) / speed
+    closes[k] = if after < before { 0.0 } else { time }
+    opens[k] = time + if after < before { 0.0 } else { 1e30 }
   }
 
-  earliest = entry * (1.0 - slack)
-  var has_parted = false
-  for k in 0..4 {
-    has_parted = has_parted | (is_opening[k] & (times[k] < earliest))
+  for k in 0..n {
+    entry = greater(
+      greater(closes[4 * k], closes[4 * k + 1]),
+      greater(closes[4 * k + 2], closes[4 * k + 3]),
+    )
+    exit =
+      lesser(lesser(opens[4 * k], opens[4 * k + 1]), lesser(opens[4 * k + 2], opens[4 * k + 3]))
+    earliest = greater(entry * (1.0 - slack), 0.0)
+    entries[k] = earliest + if exit < earliest { too_late } else { 0.0 }
   }
 
-  earliest + if has_parted { too_late } else { 0.0 }
+  entries
 }
 
 pub fn Crossing.is_before(self, other: Crossing) -> Bool {

@@ -51,7 +51,7 @@ test "the earliest entry is just before the exact one" (seed: u64, grid: Grid) {
   for _ in 0..50 {
     a = around(random_motion(edit rng, grid), random_motion(edit rng, grid))
     b = around(random_motion(edit rng, grid), random_motion(edit rng, grid))
-    earliest = F64(a.earliest_entry(b))
+    earliest = F64(a.earliest_entries([b])[0])
     if a.entry(b) is some(entry) {
       exact = F64(entry.distance) / F64(entry.speed)
       expect exact * 0.99999 <= earliest <= exact
@@ -63,7 +63,7 @@ test "the earliest entry is just before the exact one" (seed: u64, grid: Grid) {
 
 test "nothing meets an empty box" {
   far = max_coordinate
-  expect around(still(-far, -far), still(far, far)).earliest_entry(Bounds.empty()) > 1.5
+  expect around(still(-far, -far), still(far, far)).earliest_entries([Bounds.empty()])[0] > 1.5
 }
 
 test "an approach to a still box is just before its exact entry" (seed: u64, grid: Grid) {

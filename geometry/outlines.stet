@@ -105,9 +105,7 @@ pub inline fn children_of(outline: Outline, node: Node) -> read Group {
   node.children(outline.groups)
 }
 
-pub inline fn leaf_of(outline: Outline, node: Node) -> Leaf {
-  trees.leaf_of(outline.chain, node.index)
-}
+pub inline fn leaf_of(outline: Outline, index: Size) -> Leaf { trees.leaf_of(outline.chain, index) }
 
 // Whether a solid outline has a point inside it at the start. For a point on an edge, it may say
 // either.
@@ -123,7 +121,7 @@ fn winding(outline: Outline, node: Node, point: Position) -> Int {
 
   var turns = 0
   if node.height == 0 {
-    leaf = leaf_of(outline, node)
+    leaf = leaf_of(outline, node.index)
     for k in 0..leaf_size {
       (start, end) = (leaf[k].motion().from, leaf[k + 1].motion().from)
       direction = Int(start.y <= point.y) - Int(end.y <= point.y)

@@ -13,7 +13,7 @@ import ./bounds { Bounds }
 import ./hits { Hit, Touch }
 import ./outlines { Feature, Outline, children_of, encloses, ends_of, leaf_of, root_of }
 import ./rows { first_key, horizon, is_within, key_after, key_of, no_key, row_size, slot_of }
-import ./tiles { meeting_keys, possible_crossings, real_lanes }
+import ./tiles { Meetings, Tile, real_lanes }
 import ./trees { Node, group_size, leaf_size }
 import ./ties { first_at_start, first_of_ties }
 
@@ -51,7 +51,7 @@ data Best { index: Size, time: Time, hit: Hit? }
 pub fn Search.new() -> Search { Search {} }
 
 pub fn first_contact(first: Outline, second: Outline) -> Contact? {
-  if first.bounds.earliest_entry(second.bounds) > 1.0 { return none }
+  if first.bounds.earliest_entries([second.bounds])[0] > 1.0 { return none }
 
   var search = Search {}
   search.try_obstacle(first, second, 0)
@@ -90,7 +90,8 @@ pub simd fn Search.try_obstacle(edit self, first: Outline, second: Outline, inde
   }
 
   if is_nested { @limit = 0 }
-  @visit(first, root_of(first), first.bounds, second, root_of(second), second.bounds)
+  may_cross = first.bounds.from.meets(second.bounds.from)
+  @visit(first, root_of(first), first.bounds, second, root_of(second), second.bounds, may_cross)
   if is_nested and @best is none { @record(Time.zero(), none) }
 }
 
@@ -132,8 +133,25 @@ inline fn is_inside(inner: Outline, outer: Outline) -> Bool {
     and encloses(outer, ends_of(inner, 0).0.from)
 }
 
+inline fn Search.visit(
+  edit self,
+  first: Outline,
+  a: Node,
+  a_bounds: Bounds,
+  second: Outline,
+  b: Node,
+  b_bounds: Bounds,
+  may_cross: Bool,
+) {
+  if a.height + b.height == 0 {
+    @try_leaves(first, a.index, second, b.index, may_cross)
+  } else {
+    @split(first, a, a_bounds, second, b, b_bounds)
+  }
+}
+
 // allow(deep-input): each call goes one level down a balanced tree.
-simd fn Search.visit(
+simd fn Search.split(
   edit self,
   first: Outline,
   a: Node,
@@ -144,28 +162,35 @@ simd fn Search.visit(
 ) {
   decreases a.height + b.height
 
-  if a.height + b.height == 0 {
-    @try_leaves(first, a, second, b, a_bounds.from.meets(b_bounds.from))
-    return
-  }
-
   // Splitting the larger box keeps the two alike in size, which is when they rule out the most.
   is_larger = a_bounds.from.extent() >= b_bounds.from.extent()
   splits_first = (b.height == 0) | ((a.height > 0) & is_larger)
   children = if splits_first { children_of(first, a) } else { children_of(second, b) }
   other = if splits_first { b_bounds } else { a_bounds }
   var keys = [no_key; group_size]
-  for k in 0..group_size { keys[k] = key_of(other.earliest_entry(children[k]), k) }
+  entries = other.earliest_entries(children)
+  for k in 0..group_size { keys[k] = key_of(entries[k], k) }
 
   // The child that's reached soonest goes first, since a contact there may rule out the others.
   var key = first_key(keys)
   for _ in 0..group_size {
     if not is_within(key, @limit) or @is_settled() { break }
     slot = slot_of(key) % group_size
+    may_cross = is_within(key, 0)
     if splits_first {
-      @visit(first, a.child(slot, first.corner_count()), children[slot], second, b, b_bounds)
+      child = a.child(slot, first.corner_count())
+      if child.height + b.height == 0 {
+        @try_leaves(first, child.index, second, b.index, may_cross)
+      } else {
+        @split(first, child, children[slot], second, b, b_bounds)
+      }
     } else {
-      @visit(first, a, a_bounds, second, b.child(slot, second.corner_count()), children[slot])
+      child = b.child(slot, second.corner_count())
+      if a.height + child.height == 0 {
+        @try_leaves(first, a.index, second, child.index, may_cross)
+      } else {
+        @split(first, a, a_bounds, second, child, children[slot])
+      }
     }
 
     key = key_after(keys, key)
@@ -175,15 +200,15 @@ simd fn Search.visit(
 simd fn Search.try_leaves(
   edit self,
   first: Outline,
-  a: Node,
+  a: Size,
   second: Outline,
-  b: Node,
+  b: Size,
   may_cross: Bool,
 ) {
-  (i, j) = (leaf_size * a.index, leaf_size * b.index)
+  (i, j) = (leaf_size * a, leaf_size * b)
   real = real_lanes(first.corner_count() - i, second.corner_count() - j)
   if may_cross {
-    var lanes = u64(possible_crossings(leaf_of(first, a), leaf_of(second, b)) & real)
+    var lanes = u64(Tile(leaf_of(first, a), leaf_of(second, b)).possible_crossings() & real)
     while lanes != 0 {
       lane = masks.first_set_bit(lanes)
       @try_hit(first, second, Hit { first: i + lane / 4, second: j + lane % 4, way: :crossing })
@@ -192,12 +217,13 @@ simd fn Search.try_leaves(
   }
 
   // The soonest is nearly always a real hit, and then rules out all but its ties.
-  keys = meeting_keys(leaf_of(first, a), leaf_of(second, b), horizon(@limit))
-  soonest = first_key(keys)
-  if not is_within(soonest, @limit) { return }
+  Meetings { possible, keys } =
+    Tile(leaf_of(first, a), leaf_of(second, b)).meetings(horizon(@limit))
+  var slots = possible & (real | (real << row_size))
+  if slots == 0 { return }
 
-  var slot = slot_of(soonest), slots = real | (real << row_size)
-  loop {
+  var slot = slot_of(first_key(keys)) % 32
+  for _ in 0..keys.size {
     if ((slots >> slot) & 1) == 1 {
       way: hits.Way = if slot < row_size { :first_corner } else { :second_corner }
       @try_hit(first, second, Hit { first: i + slot / 4 % 4, second: j + slot % 4, way })

@@ -3,68 +3,61 @@
 // edge k % 4 of the second.
 //
 // Offsets are taken in integers, and only then rounded, so each is off by at most 2^-24 of itself.
-// What's made of their products is then off by at most 8 × 2^-24 of the product of their sizes, and
-// every test allows twice that.
+// A sum of their products is then off by at most 10 × 2^-24 of the product of their sizes, and
+// every test allows 16 × 2^-24.
 
 must only panic explicitly
 
-import masks
-import ./rows { Key, greater, key_of, lesser, row, row_size, slack, too_late }
+import masks { Lane16, bitmask_x16 }
+import ./rows { Key, greater, key_of, no_key, row, row_size, slack }
 import ./trees { Leaf, leaf_size }
 
-// The keys of the first leaf's corners, and then those of the second's.
-pub const key_count = 2 * row_size
+pub type Tile {
+  // In each lane, the offset from the start of the first edge to the start of the second.
+  x: Row,
+  y: Row,
+  speed_x: Row,
+  speed_y: Row,
+  // The first leaf's edges point backward, so that the same offset serves both leaves' corners.
+  first: Edges,
+  second: Edges,
+  // Whether no edge turns or stretches.
+  is_rigid: Bool,
+}
+
+// The first leaf's corners against the second's edges, and then the other way around. Each has a
+// key, and a bit that's set if it may happen.
+pub data Meetings { possible: u32, keys: [Key; 2 * row_size] }
+
+type Row = [F32; row_size]
+
+// Edge i has its x and y at 4i and 4i + 1, which is where a leaf has them.
+data Edges { from: Row, speeds: Row }
 
 data Vector { x: F32, y: F32 }
 
 // An offset that's `from + speed t` at time t.
 data Arm { from: Vector, speed: Vector }
 
-// For each corner and each edge of the other leaf, a time that isn't after their first meeting, if
-// that's by the horizon.
-pub inline fn meeting_keys(first: Leaf, second: Leaf, horizon: F32) -> [Key; key_count] {
+pub inline fn Tile.new(first: Leaf, second: Leaf) -> Tile {
   require first.size == leaf_size + 1, second.size == leaf_size + 1
 
   a = row(i32(0), k => first[k / 4].at[k % 4])
   b = row(i32(0), k => first[k / 4 + 1].at[k % 4])
   c = row(i32(0), k => second[k / 4].at[k % 4])
   d = row(i32(0), k => second[k / 4 + 1].at[k % 4])
+  [x, y, to_x, to_y] = [offsets(a, c, 0), offsets(a, c, 1), offsets(a, c, 2), offsets(a, c, 3)]
   ba = row(i32(0), k => a[k] - b[k])
   cd = row(i32(0), k => d[k] - c[k])
-
-  var keys = [Key(0); key_count]
-  for k in 0..row_size {
-    (i, j) = (k / 4 * 4, k % 4 * 4)
-    between = arm(c[j] - a[i], c[j + 1] - a[i + 1], c[j + 2] - a[i + 2], c[j + 3] - a[i + 3])
-    first_edge = arm(ba[i], ba[i + 1], ba[i + 2], ba[i + 3])
-    second_edge = arm(cd[j], cd[j + 1], cd[j + 2], cd[j + 3])
-    keys[k] = key_of(earliest_meeting(between, second_edge, horizon), k)
-    keys[row_size + k] = key_of(earliest_meeting(between, first_edge, horizon), row_size + k)
+  Tile {
+    x: rounded(k => x[k]),
+    y: rounded(k => y[k]),
+    speed_x: rounded(k => to_x[k] - x[k]),
+    speed_y: rounded(k => to_y[k] - y[k]),
+    first: Edges { from: rounded(k => ba[k]), speeds: rounded(k => ba[k ^ 2] - ba[k]) },
+    second: Edges { from: rounded(k => cd[k]), speeds: rounded(k => cd[k ^ 2] - cd[k]) },
+    is_rigid: bitmask_x16(k => (ba[k] == ba[k ^ 2]) & (cd[k] == cd[k ^ 2])) == 0xffff,
   }
-
-  keys
-}
-
-// A bit for each pair of edges that may cross at the start.
-pub inline fn possible_crossings(first: Leaf, second: Leaf) -> u16 {
-  require first.size == leaf_size + 1, second.size == leaf_size + 1
-
-  a = row(i32(0), k => first[k / 4].at[k % 4])
-  b = row(i32(0), k => first[k / 4 + 1].at[k % 4])
-  c = row(i32(0), k => second[k / 4].at[k % 4])
-  d = row(i32(0), k => second[k / 4 + 1].at[k % 4])
-  masks.bitmask_x16(k => {
-    (i, j) = (k / 4 * 4, k % 4 * 4)
-    between = vector(c[j] - a[i], c[j + 1] - a[i + 1])
-    first_edge = vector(b[i] - a[i], b[i + 1] - a[i + 1])
-    second_edge = vector(d[j] - c[j], d[j + 1] - c[j + 1])
-    size = between.size() + first_edge.size() + second_edge.size()
-    turn = second_edge.cross(first_edge)
-    one = between.cross(second_edge)
-    other = between.cross(first_edge)
-    may_span_zero(one, one + turn, one, size * second_edge.size())
-      & may_span_zero(other, other + turn, other, size * first_edge.size())
-  })
 }
 
 // A bit for each lane whose edges are real, if the leaves have just so many.
@@ -75,38 +68,80 @@ pub inline fn real_lanes(first_edges: Int, second_edges: Int) -> u32 {
   (columns * 0x1111) & ((u32(1) << (4 * min(first_edges, leaf_size))) - 1)
 }
 
-// The point is on the edge when `to_start + s edge` is zero, for some s from 0 to 1.
-inline fn earliest_meeting(to_start: Arm, edge: Arm, horizon: F32) -> F32 {
+// A bit for each pair of edges that may cross at the start.
+pub inline fn Tile.possible_crossings(self) -> u16 {
+  bitmask_x16(k => {
+    (between, first, second) = (@between(k).from, @first.at(k / 4).from, @second.at(k % 4).from)
+    doubt = slack * (between.size() + first.size() + second.size())
+    turn = first.cross(second)
+    (miss(between.cross(second), turn) <= doubt * second.size())
+      & (miss(between.cross(first), -turn) <= doubt * first.size())
+  })
+}
+
+// The corners that may meet edges by the horizon.
+pub inline fn Tile.meetings(self, horizon: F32) -> Meetings {
+  // With a literal for is_rigid, the terms that are zero drop out of the code.
+  if @is_rigid { @meetings_if(true, horizon) } else { @meetings_if(false, horizon) }
+}
+
+inline fn Tile.meetings_if(self, is_rigid: Bool, horizon: F32) -> Meetings {
+  var times = [F32(0); 2 * row_size], misses = [F32(0); 2 * row_size], keys = [no_key; 2 * row_size]
+  for k in 0..row_size {
+    (times[k], misses[k]) = meeting(@between(k), @second.at(k % 4), is_rigid, horizon)
+    other = row_size + k
+    (times[other], misses[other]) = meeting(@between(k), @first.at(k / 4), is_rigid, horizon)
+  }
+
+  for k in 0..keys.size {
+    keys[k] = key_of(times[k], k) | if misses[k] <= 0.0 { 0 } else { no_key }
+  }
+
+  firsts = bitmask_x16(k => misses[k] <= 0.0)
+  seconds = bitmask_x16(k => misses[row_size + k] <= 0.0)
+  Meetings { possible: u32(firsts) | (u32(seconds) << row_size), keys }
+}
+
+// Returns a time that isn't after a point's first meeting with an edge, and a number that's only
+// positive if they don't meet by the horizon. They meet when `to_start + s edge` is zero, for some
+// s from 0 to 1.
+inline fn meeting(to_start: Arm, edge: Arm, is_rigid: Bool, horizon: F32) -> (F32, F32) {
   // Then their cross product, a t² + b t + c, is zero. It can't get there faster than this rate.
   across = to_start.speed.cross(edge.from)
   a = to_start.speed.cross(edge.speed)
-  b = across + to_start.from.cross(edge.speed)
+  b = if is_rigid { across } else { across + to_start.from.cross(edge.speed) }
   c = to_start.from.cross(edge.from)
-  (toward_a, toward_b) = if c < 0.0 { (a, b) } else { (-a, -b) }
-  rate = toward_b + greater(toward_a, 0.0) * horizon
-  doubt = slack * to_start.size() * edge.size()
-  time = greater(c.abs() - doubt, 0.0) / greater(rate, 0.5)
+  (inward_a, inward_b) = if c < 0.0 { (a, b) } else { (-a, -b) }
+  rate = greater(if is_rigid { inward_b } else { inward_b + greater(inward_a, 0.0) * horizon }, 0.5)
+  edge_size = if is_rigid { edge.from.size() } else { edge.size() }
+  distance = c.abs() - slack * to_start.size() * edge_size
 
   // And the edge's ends aren't both to one side of the way that the point is going.
-  start_side = to_start.speed.cross(to_start.from)
-  end_side = start_side + across
-  size = to_start.speed.size() * (to_start.from.size() + edge.size())
-  if may_span_zero(start_side, end_side + a * time, end_side + a * horizon, size) {
-    time
-  } else {
-    too_late
-  }
+  doubt = slack * to_start.speed.size() * (to_start.from.size() + edge_size)
+  leeway = if is_rigid { doubt } else { doubt + a.abs() * horizon }
+  sideways = miss(to_start.speed.cross(to_start.from), across) - leeway
+  (distance / rate, greater(sideways, distance - rate * horizon))
 }
 
-// The numbers are made of products that add up to no more than the size.
-inline fn may_span_zero(p: F32, q: F32, r: F32, size: F32) -> Bool {
-  (lesser(p, lesser(q, r)) <= slack * size) & (greater(p, greater(q, r)) >= -slack * size)
+// How far zero is outside the span from start to start + length.
+inline fn miss(start: F32, length: F32) -> F32 {
+  (start + 0.5 * length).abs() - (0.5 * length).abs()
 }
 
-inline fn vector(x: i32, y: i32) -> Vector { Vector { x: F32(x), y: F32(y) } }
+// One of the four numbers in the offset from each of the first corners to each of the second.
+inline fn offsets(first: [i32; row_size], second: [i32; row_size], part: Int) -> [i32; row_size] {
+  row(i32(0), k => second[k % 4 * 4 + part] - first[k / 4 * 4 + part])
+}
 
-inline fn arm(x: i32, y: i32, to_x: i32, to_y: i32) -> Arm {
-  Arm { from: vector(x, y), speed: vector(to_x - x, to_y - y) }
+inline fn rounded(number: fn(Lane16) -> i32) -> Row { row(F32(0), k => F32(number(k))) }
+
+inline fn Tile.between(self, k: Lane16) -> Arm {
+  Arm { from: Vector { x: @x[k], y: @y[k] }, speed: Vector { x: @speed_x[k], y: @speed_y[k] } }
+}
+
+inline fn Edges.at(self, edge: Int) -> Arm {
+  from = Vector { x: @from[4 * edge], y: @from[4 * edge + 1] }
+  Arm { from, speed: Vector { x: @speeds[4 * edge], y: @speeds[4 * edge + 1] } }
 }
 
 inline fn Vector.cross(self, other: Vector) -> F32 { @x * other.y - @y * other.x }
