@@ -40,11 +40,15 @@ pub type Crossing { distance: Distance, speed: Speed }
 type Distance = Int where 0 <= it <= max_gap
 type Speed = Int where 0 < it <= 2 * max_gap
 
-pub inline fn Bounds.of(corner: Corner) -> Bounds {
-  [x, y, to_x, to_y] = corner.at
+pub inline fn Bounds.of(corner: Corner) -> Bounds { Bounds.spanning(corner, corner) }
+
+// The box with these as its bottom left and top right corners.
+pub inline fn Bounds.spanning(least: Corner, greatest: Corner) -> Bounds {
+  var negated = least.at
+  for k in 0..4 { negated[k] = -least.at[k] }
   Bounds {
-    from: Rectangle { reaches: [x, y, -x, -y] },
-    to: Rectangle { reaches: [to_x, to_y, -to_x, -to_y] },
+    from: Rectangle { reaches: [greatest.at[0], greatest.at[1], negated[0], negated[1]] },
+    to: Rectangle { reaches: [greatest.at[2], greatest.at[3], negated[2], negated[3]] },
   }
 }
 
@@ -58,6 +62,8 @@ pub inline fn Bounds.empty() -> Bounds {
 pub inline fn Bounds.union(self, other: Bounds) -> Bounds {
   Bounds { from: @from.union(other.from), to: @to.union(other.to) }
 }
+
+pub inline fn Bounds.sweep(self) -> Rectangle { @from.union(@to) }
 
 // The first time at which two boxes share a point, or none if they never do.
 pub fn Bounds.entry(self, other: Bounds) -> Crossing? {

@@ -40,6 +40,37 @@ pub fn Motion.new(from: Point, to: Point) -> Motion fails Refusal {
   Motion { from: checked(from), to: checked(to) }
 }
 
+// Checks and converts four corners at once.
+pub inline fn four_corners(from: [Point], to: [Point], index: fn(Int) -> Int) -> [Corner; 4]
+    fails Refusal {
+  var starts = [0; 8], ends = [0; 8]
+  for k in 0..4 {
+    (starts[2 * k], starts[2 * k + 1]) = (from[index(k)].x, from[index(k)].y)
+    (ends[2 * k], ends[2 * k + 1]) = (to[index(k)].x, to[index(k)].y)
+  }
+
+  var is_far = false
+  for k in 0..8 {
+    is_far = is_far | is_too_large(starts[k]) | is_too_large(ends[k])
+  }
+
+  if is_far {
+    for k in 0..4 { _ = Motion(from[index(k)], to[index(k)]) }
+    panic("one of them is refused")
+  }
+
+  var corners = [Corner { at: [0; 4] }; 4]
+  for k in 0..4 {
+    corners[k] = Corner {
+      at: [i32(starts[2 * k]), i32(starts[2 * k + 1]), i32(ends[2 * k]), i32(ends[2 * k + 1])],
+    }
+  }
+
+  corners
+}
+
+inline fn is_too_large(n: Int) -> Bool { (n < -max_coordinate) | (n > max_coordinate) }
+
 pub inline fn Corner.of(motion: Motion) -> Corner {
   Corner { at: [i32(motion.from.x), i32(motion.from.y), i32(motion.to.x), i32(motion.to.y)] }
 }

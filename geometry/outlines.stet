@@ -4,8 +4,8 @@ must only panic explicitly
 
 import ./bounds { Bounds, Rectangle }
 import ./edges { side_of }
-import ./motions { Corner, Motion, Point, Position, Refusal, is_in_range }
-import ./trees { Group, Leaf, Node, leaf_count, leaf_size, tree_of }
+import ./motions { Corner, Motion, Point, Position, Refusal, four_corners, is_in_range }
+import ./trees { Group, Leaf, Node, bounds_of_leaf, leaf_count, leaf_size, tree_of }
 
 // A solid or hollow outline has an edge from its last corner back to its first, and a path doesn't.
 // Only a solid one includes the area inside it, which is all that it winds around.
@@ -14,21 +14,22 @@ pub type Form = solid | hollow | path
 // A part of an outline. Edge i runs from corner i to the next, and doesn't include either of them.
 pub type Feature = corner(Int) | edge(Int) | interior
 
-// The chain has the corners, and then the end of the last edge, which is repeated to fill the last
-// leaf. A path's last edge leads from its last corner to itself, so in every form each corner
-// starts exactly one edge.
 pub type Outline {
   // A box around all the ground that it covers.
   internal sweep: Rectangle,
   internal bounds: Bounds,
   pub readonly form: Form,
   count: Size,
-  chain: List<Corner>,
-  groups: List<Group>,
-} where 0 < count < chain.size
+  body: Body,
+}
+
+// The chain has the corners, and then the end of the last edge, which is repeated to fill the last
+// leaf. A path's last edge leads from its last corner to itself, so in every form each corner
+// starts exactly one edge. An outline with just one leaf needs no tree, and allocates nothing.
+type Body = leaf([Corner; leaf_size + 1]) | tree(List<Corner>, List<Group>)
 
 // Corner i moves from from[i] to to[i]. The corners may go either way around, and may repeat.
-pub fn Outline.new(from: [Point], to: [Point], form: Form = :solid) -> Outline fails Refusal {
+pub simd fn Outline.new(from: [Point], to: [Point], form: Form = :solid) -> Outline fails Refusal {
   claim succeeds
     == (from.size > 0
       and from.size == to.size
@@ -39,15 +40,41 @@ pub fn Outline.new(from: [Point], to: [Point], form: Form = :solid) -> Outline f
   if from.size != to.size { fail :corner_counts_differ }
   if from.is_empty() { fail :no_corners }
 
+  count = from.size
+  last = if form is :path { count - 1 } else { 0 }
+  if count <= leaf_size {
+    [a, b, c, d] = four_corners(from, to, k => if k < count { k } else { last })
+    leaf = [a, b, c, d, if form is :path { d } else { a }]
+    bounds = bounds_of_leaf(leaf)
+    return Outline { sweep: bounds.sweep(), bounds, form, count, body: :leaf(leaf) }
+  }
+
   var chain = List<Corner>()
-  chain.reserve_exact(leaf_size * leaf_count(from.size) + 1)
-  for i, point in from { chain.push(Corner.of(Motion(point, to[i]))) }
-  chain.grow_to(
-    leaf_size * leaf_count(from.size) + 1,
-    chain[if form is :path { from.size - 1 } else { 0 }],
-  )
-  (groups, bounds) = tree_of(chain, from.size)
-  Outline { sweep: bounds.from.union(bounds.to), bounds, form, count: from.size, chain, groups }
+  full = (count - 1) / leaf_size * leaf_size
+  chain.reserve_exact(full + leaf_size + 1)
+  for i in 0..full by leaf_size {
+    for corner in four_corners(from[i..i + 4], to[i..i + 4], k => k) { chain.push(corner) }
+  }
+
+  rest = four_corners(from, to, k => if full + k < count { full + k } else { last })
+  for corner in rest { chain.push(corner) }
+  chain.push(chain[last])
+  (groups, bounds) = tree_of(chain, count)
+  Outline { sweep: bounds.sweep(), bounds, form, count, body: :tree(chain, groups) }
+}
+
+inline fn Outline.chain(self) -> [Corner] {
+  match @body {
+    :leaf(corners) => corners[..]
+    :tree(chain, _) => chain[..]
+  }
+}
+
+inline fn Outline.groups(self) -> [Group] {
+  match @body {
+    :leaf(_) => []
+    :tree(_, groups) => groups[..]
+  }
 }
 
 // An outline that stays where it is.
@@ -61,7 +88,7 @@ pub fn Outline.still(corners: [Point], form: Form = :solid) -> Outline fails Ref
 pub spec fn Outline.has_corners(self, from: [Point], to: [Point]) -> Bool {
   @count == from.size
     and to.size == from.size
-    and every i in 0..from.size { @chain[i].motion().goes(from[i], to[i]) }
+    and every i in 0..from.size { @chain()[i].motion().goes(from[i], to[i]) }
 }
 
 pub fn Outline.corner_count(self) -> Size { @count }
@@ -70,7 +97,7 @@ pub fn Outline.corner_count(self) -> Size { @count }
 pub fn ends_of(outline: Outline, edge: Size) -> (Motion, Motion) {
   require edge < outline.corner_count()
 
-  (outline.chain[edge].motion(), outline.chain[edge + 1].motion())
+  (outline.chain()[edge].motion(), outline.chain()[edge + 1].motion())
 }
 
 // The corner at which an edge ends.
@@ -96,16 +123,18 @@ pub simd fn bounds_of_run(outline: Outline, start: Size, count: Size) -> Bounds 
 }
 
 inline fn Outline.bounds_of_edges(self, start: Size, end: Size) -> Bounds {
-  trees.bounds_of_edges(@chain, @groups, @count, start, end)
+  trees.bounds_of_edges(@chain(), @groups(), @count, start, end)
 }
 
-pub inline fn root_of(outline: Outline) -> Node { trees.root_of(outline.count, outline.groups) }
+pub inline fn root_of(outline: Outline) -> Node { trees.root_of(outline.count, outline.groups()) }
 
 pub inline fn children_of(outline: Outline, node: Node) -> read Group {
-  node.children(outline.groups)
+  node.children(outline.groups())
 }
 
-pub inline fn leaf_of(outline: Outline, index: Size) -> Leaf { trees.leaf_of(outline.chain, index) }
+pub inline fn leaf_of(outline: Outline, index: Size) -> Leaf {
+  trees.leaf_of(outline.chain(), index)
+}
 
 // Whether a solid outline has a point inside it at the start. For a point on an edge, it may say
 // either.

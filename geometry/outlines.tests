@@ -77,3 +77,15 @@ test "a run's box is the one around its edges" (seed: u64, form: Form) {
     expect bounds_of_run(outline, start, count) == plain_bounds(outline, edges)
   }
 }
+
+test "the first corner that's out of range is the one named, wherever it is" {
+  count = each(1..14)
+  at = each(0..count)
+  good = List.filled_by(count, i => Point { x: i, y: -max_coordinate })
+  far = each(max_coordinate + 1, -max_coordinate - 1, 1 << 32, Int.min_value(), Int.max_value())
+  var bad = copy good, later = copy good
+  bad[at] = each(Point { x: far, y: 0 }, Point { x: 0, y: far })
+  for i in at + 1..count { later[i].y = Int.max_value() - i }
+  expect Outline(bad, later) fails :too_large(point) and point == bad[at]
+  expect Outline(later, bad, :path) fails :too_large(point) and point == bad[at]
+}

@@ -47,9 +47,15 @@ pub inline fn leaf_of(chain: [Corner], index: Size) -> Leaf {
 pub inline fn bounds_of_leaf(leaf: Leaf) -> Bounds {
   require leaf.size == leaf_size + 1
 
-  var bounds = Bounds.of(leaf[0])
-  for k in 1..=leaf_size { bounds = bounds.union(Bounds.of(leaf[k])) }
-  bounds
+  var least = leaf[0], greatest = leaf[0]
+  for corner in leaf[1..leaf_size + 1] {
+    for k in 0..4 {
+      least.at[k] = min(least.at[k], corner.at[k])
+      greatest.at[k] = max(greatest.at[k], corner.at[k])
+    }
+  }
+
+  Bounds.spanning(least, greatest)
 }
 
 inline fn bounds_of_group(group: Group) -> Bounds {
@@ -60,7 +66,7 @@ inline fn bounds_of_group(group: Group) -> Bounds {
 
 // Returns the groups, and the root's box.
 pub simd fn tree_of(chain: [Corner], edges: Size) -> (List<Group>, Bounds) {
-  if edges <= leaf_size { return ([], bounds_of_leaf(leaf_of(chain, 0))) }
+  require edges > leaf_size
 
   height = root_of(edges, []).height
   var total = 0
