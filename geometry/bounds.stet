@@ -144,6 +144,32 @@ pub inline fn Rectangle.meets(self, other: Rectangle) -> Bool {
     & (@reaches[3] >= -other.reaches[1])
 }
 
+// What's left of this box when the side that costs the least is moved in, to be clear of another.
+pub fn Rectangle.clear_of(self, other: Rectangle) -> Rectangle {
+  if not @meets(other) { return self }
+
+  var best = Bounds.empty().from, best_area = 0
+  for k in 0..4 {
+    var rest = self
+    rest.reaches[k] = max(-other.reaches[k ^ 2], -max_coordinate) - 1
+    area = max(rest.right() - rest.left(), 0) * max(rest.top() - rest.bottom(), 0)
+    if area > best_area { (best, best_area) = (rest, area) }
+  }
+
+  best
+}
+
+// Whether a moving box surely stays within this one until the horizon.
+pub inline fn Rectangle.holds_until(self, moving: Bounds, horizon: F32) -> Bool {
+  var does = true
+  for k in 0..4 {
+    speed = max(moving.to.reaches[k] - moving.from.reaches[k], 0)
+    does = does & (F32(@reaches[k] - moving.from.reaches[k]) >= F32(speed) * horizon)
+  }
+
+  does
+}
+
 pub inline fn Rectangle.holds(self, other: Rectangle) -> Bool {
   (@reaches[0] >= other.reaches[0])
     & (@reaches[1] >= other.reaches[1])

@@ -5,7 +5,7 @@ must only panic explicitly
 import ./bounds { Bounds, Rectangle }
 import ./edges { side_of }
 import ./motions { Corner, Motion, Point, Position, Refusal, four_corners, is_in_range }
-import ./trees { Group, Leaf, Node, bounds_of_leaf, leaf_count, leaf_size, tree_of }
+import ./trees { Group, Leaf, Node, bounds_of_leaf, clearing_in, leaf_size, tree_of }
 
 // A solid or hollow outline has an edge from its last corner back to its first, and a path doesn't.
 // Only a solid one includes the area inside it, which is all that it winds around.
@@ -26,7 +26,11 @@ pub type Outline {
 // The chain has the corners, and then the end of the last edge, which is repeated to fill the last
 // leaf. A path's last edge leads from its last corner to itself, so in every form each corner
 // starts exactly one edge. An outline with just one leaf needs no tree, and allocates nothing.
-type Body = leaf([Corner; leaf_size + 1]) | tree(List<Corner>, List<Group>)
+type Body = leaf([Corner; leaf_size + 1]) | tree(Tree)
+
+// The clearing is a box that no edge ever enters. Only a hollow outline looks for one, since it's
+// the one that others move about inside.
+data Tree { chain: List<Corner>, groups: List<Group>, clearing: Rectangle }
 
 // Corner i moves from from[i] to to[i]. The corners may go either way around, and may repeat.
 pub simd fn Outline.new(from: [Point], to: [Point], form: Form = :solid) -> Outline fails Refusal {
@@ -60,20 +64,32 @@ pub simd fn Outline.new(from: [Point], to: [Point], form: Form = :solid) -> Outl
   for corner in rest { chain.push(corner) }
   chain.push(chain[last])
   (groups, bounds) = tree_of(chain, count)
-  Outline { sweep: bounds.sweep(), bounds, form, count, body: :tree(chain, groups) }
+  clearing = if form is :hollow {
+    clearing_in(bounds.from, groups, count)
+  } else {
+    Bounds.empty().from
+  }
+
+  Outline {
+    sweep: bounds.sweep(),
+    bounds,
+    form,
+    count,
+    body: :tree(Tree { chain, groups, clearing }),
+  }
 }
 
 inline fn Outline.chain(self) -> [Corner] {
   match @body {
     :leaf(corners) => corners[..]
-    :tree(chain, _) => chain[..]
+    :tree(tree) => tree.chain[..]
   }
 }
 
 inline fn Outline.groups(self) -> [Group] {
   match @body {
     :leaf(_) => []
-    :tree(_, groups) => groups[..]
+    :tree(tree) => tree.groups[..]
   }
 }
 
@@ -124,6 +140,12 @@ pub simd fn bounds_of_run(outline: Outline, start: Size, count: Size) -> Bounds 
 
 inline fn Outline.bounds_of_edges(self, start: Size, end: Size) -> Bounds {
   trees.bounds_of_edges(@chain(), @groups(), @count, start, end)
+}
+
+// Whether a moving box surely stays clear of the edges until the horizon, by staying in the
+// clearing.
+pub inline fn has_room_for(outline: Outline, moving: Bounds, horizon: F32) -> Bool {
+  outline.body is :tree(tree) and tree.clearing.holds_until(moving, horizon)
 }
 
 pub inline fn root_of(outline: Outline) -> Node { trees.root_of(outline.count, outline.groups()) }

@@ -1,3 +1,4 @@
+import math { tau }
 import random
 import ./motions { max_coordinate }
 import ../tests/helpers { moving, points }
@@ -88,4 +89,31 @@ test "the first corner that's out of range is the one named, wherever it is" {
   for i in at + 1..count { later[i].y = Int.max_value() - i }
   expect Outline(bad, later) fails :too_large(point) and point == bad[at]
   expect Outline(later, bad, :path) fails :too_large(point) and point == bad[at]
+}
+
+test "no edge ever enters the clearing" (seed: u64) {
+  var rng = random.new(seed), from = List<Point>(), to = List<Point>()
+  count = rng.between(5, 200)
+  radius = F64([30, 10_000, max_coordinate - 9][rng.below(3)])
+  for i in 0..count {
+    angle = tau * F64(i) / F64(count)
+    (x, y) = (Int(radius * angle.cos()), Int(radius * angle.sin()))
+    from.push(Point { x, y })
+    to.push(Point { x: x + rng.between(-2, 2), y: y + rng.between(-2, 2) })
+  }
+
+  outline = Outline(from, to, :hollow)
+  :tree(tree) = outline.body else panic("it has more than one leaf")
+  for edge in 0..count {
+    expect not tree.clearing.meets(plain_bounds(outline, [edge]).sweep())
+  }
+}
+
+test "a box has room in a hold until it gets to the wall" {
+  side = List.filled_by(20, i => Point { x: 100 * i, y: 0 })
+  corners = side + side.map(p => Point { x: 1900 - p.x, y: 1000 })
+  hold = Outline.still(corners, :hollow)
+  rising = Bounds.of(Corner.of(moving(900, 500, 900, 1500)))
+  expect has_room_for(hold, rising, 0.49) and not has_room_for(hold, rising, 0.5)
+  expect not has_room_for(Outline.still(corners), rising, 0.0)
 }

@@ -11,7 +11,9 @@ import ../exact/forms { Fraction }
 import ../exact/times { Tick, Time, deadline, ticks_per_move }
 import ./bounds { Bounds }
 import ./hits { Hit, Touch }
-import ./outlines { Feature, Outline, children_of, encloses, ends_of, leaf_of, root_of }
+import ./outlines {
+  Feature, Outline, children_of, encloses, ends_of, has_room_for, leaf_of, root_of,
+}
 import ./rows { first_key, horizon, is_within, key_after, key_of, no_key, row_size, slot_of }
 import ./tiles { Meetings, Tile, real_lanes }
 import ./trees { Node, group_size, leaf_size }
@@ -81,7 +83,7 @@ fn rank(feature: Feature) -> (Int, Int) {
 
 pub simd fn Search.try_obstacle(edit self, first: Outline, second: Outline, index: Size) {
   @index = index
-  if @is_settled() { return }
+  if @is_settled() or has_room_for(second, first.bounds, horizon(@limit)) { return }
 
   is_nested = nesting(first, second) is not none
   if is_nested and not @needs_every_tie {

@@ -3,7 +3,7 @@
 
 must only panic explicitly
 
-import ./bounds { Bounds }
+import ./bounds { Bounds, Rectangle }
 import ./motions { Corner }
 
 pub const leaf_size = 4
@@ -90,6 +90,16 @@ pub simd fn tree_of(chain: [Corner], edges: Size) -> (List<Group>, Bounds) {
 
   root = bounds_of_group(groups[below])
   (groups, root)
+}
+
+// A part of the box that no leaf ever enters. It's large if the edges keep to the box's rim.
+pub fn clearing_in(box: Rectangle, groups: [Group], edges: Size) -> Rectangle {
+  var clearing = box
+  for group in groups.first_items(group_count(edges, 0)) {
+    for leaf in group { clearing = clearing.clear_of(leaf.sweep()) }
+  }
+
+  clearing
 }
 
 // The box around the edges from start up to end.
