@@ -110,3 +110,25 @@ test "obstacles that are met within one tick are still put in order" {
   expect first_obstacle(mover, [later, sooner]) is some((1, _))
   expect first_obstacle(mover, [sooner, later]) is some((0, _))
 }
+
+test "the earliest listed of a tie is found anywhere in a long list of obstacles in the way" {
+  mover = Outline(box(0, 0, 4), box(20_000, 0, 4))
+  first = each(0, 7, 8, 63, 64, 511, 512, 1098)
+  nearest = each(box(10, 1, 4), box(2, 1, 4), box(-9, -9, 20))
+  var obstacles = List<Outline>()
+  for i in 0..1100 {
+    obstacles.push(
+      Outline.still(if i == first or i == 1099 { nearest } else { box(15_000 - i, 0, 4) })
+    )
+  }
+
+  expect first_obstacle(mover, obstacles)?.0 == first
+}
+
+test "an interior is only listed if no edges touch" {
+  solid = Outline.still(box(0, 0, 10))
+  expect first_touches(Outline(box(4, 4, 2), box(12, 4, 2)), solid)
+    == [Touch { first: :corner(0), second: :interior }]
+  expect first_touches(Outline.still(points([(4, 4), (4, 10)])), solid)
+    == [Touch { first: :corner(1), second: :edge(2) }]
+}

@@ -84,6 +84,13 @@ fn time_hard_cases() {
   landing = Outline(rail(100_000, 500, 1, 0), rail(100_000, 500, -2, 0), :path)
   report("200,000 touches at once", 1, _ => not contact.first_touches(landing, floor).is_empty())
 
+  crate = Outline(square(49_151_995, 20), square(49_151_995, -20))
+  report(
+    "a flat landing on 100,000 edges",
+    100,
+    _ => contact.first_contact(crate, floor) is not none,
+  )
+
   // Boxes are no help here, since each edge passes through those of half the others.
   ramp = Outline.still(rail(2000, 0, 0, 1), :path)
   sliding = Outline(rail(2000, 0, 1, 1), rail(2000, 2_000_000, 2_000_001, 1), :path)
@@ -94,9 +101,45 @@ fn time_hard_cases() {
   )
 }
 
+fn time_starts(corners: Size) {
+  target = Outline.still(polygon(corners, Point { x: 0, y: 0 }, 0.0))
+  crossing = Outline.still(polygon(corners, Point { x: radius, y: radius / 3 }, 0.1))
+  inside = Outline.still([Point { x: 1, y: 2 }])
+  report("crossing at the start, {corners} corners", 100, _ => {
+    contact.first_contact(crossing, target) is not none
+  })
+
+  report(
+    "a point inside {corners} corners",
+    100,
+    _ => contact.first_contact(inside, target) is not none,
+  )
+}
+
+fn square(x: Int, y: Int) -> List<Point> {
+  [Point { x, y }, Point { x: x + 10, y }, Point { x: x + 10, y: y + 10 }, Point { x, y: y + 10 }]
+}
+
+// The obstacles stand in a line ahead of the mover, the furthest first, or else run away with it.
+fn time_obstacles(count: Size) {
+  mover = Outline(square(0, 0), square(radius, 0))
+  for shift in [0, radius] {
+    var obstacles = List<Outline>()
+    for i in reverse 1..=count {
+      obstacles.push(Outline(square(20 * i, 3), square(20 * i + shift, 3)))
+    }
+
+    report("obstacles {if shift == 0 { "in the way" } else { "in convoy" }}: {count}", 10, _ => {
+      contact.first_obstacle(mover, obstacles) is not none
+    })
+  }
+}
+
 fn main() {
   var rng = random.new(1)
   time_points(edit rng)
   for corners in [4, 32, 1000, 100_000] { time_polygons(edit rng, corners) }
+  for corners in [4, 32, 100_000] { time_starts(corners) }
+  for count in [1, 10, 100_000] { time_obstacles(count) }
   time_hard_cases()
 }

@@ -8,8 +8,13 @@ import ./outlines { Outline }
 import ./rows { first_key, is_within, key_after, key_of, no_key, row, row_size, slot_of }
 import ./search { Contact, Search }
 
+// So few obstacles aren't worth putting in order.
+const few = 2
+
 // A list is taken in pieces, so that the scratch space fits on the stack.
 const piece_size = 512
+
+// This many obstacles are put in order at once, which is all that keys can number.
 const round_size = 64
 
 // The positions in a piece of the obstacles that are near the mover's way. What follows them is
@@ -32,8 +37,20 @@ fn list_set_bits() -> [[u16; 8]; 256] {
   lists
 }
 
-pub simd fn first_obstacle(mover: Outline, obstacles: [Outline]) -> (Size, Contact)? {
+pub fn first_obstacle(mover: Outline, obstacles: [Outline]) -> (Size, Contact)? {
   var search = Search()
+  if obstacles.size <= few {
+    for index, obstacle in obstacles { search.try_obstacle(mover, obstacle, index) }
+  } else {
+    try_many(edit search, mover, obstacles)
+  }
+
+  index = try search.best_index()
+  obstacle = obstacles.get(index) else panic("the search was given its index")
+  (index, try search.contact(mover, obstacle))
+}
+
+simd fn try_many(edit search: Search, mover: Outline, obstacles: [Outline]) {
   approach = Approach(mover.bounds)
   for start in 0..obstacles.size by piece_size {
     piece = obstacles[start..min(start + piece_size, obstacles.size)]
@@ -42,43 +59,67 @@ pub simd fn first_obstacle(mover: Outline, obstacles: [Outline]) -> (Size, Conta
     for done in 0..near.size by round_size {
       positions = near.positions[done..done + round_size]
       count = min(near.size - done, round_size)
-
-      // An obstacle whose box is all around the mover, as a wall's is, may be met at any time. It's
-      // searched last, when the others have cut the move short.
-      var keys = [no_key; round_size], surrounding: u64 = 0
-      for at in 0..count by row_size {
-        sweeps = row(mover.sweep, k => listed(piece, positions[at + k]).sweep)
-        around = masks.bitmask_x16(k => sweeps[k].holds(mover.bounds.from))
-        surrounding |= u64(around) << at
-        for k in 0..row_size {
-          is_left_out = (i32(k) >= i32(count - at)) | sweeps[k].holds(mover.bounds.from)
-          key = key_of(approach.earliest_entry(sweeps[k]), at + k)
-          keys[at + k] = key | if is_left_out { no_key } else { 0 }
-        }
-      }
-
-      surrounding &= u64.max_value() >> (round_size - count)
-      var key = first_key(keys)
-      for _ in 0..count {
-        if not is_within(key, search.limit) { break }
-        position = positions[slot_of(key)]
-        search.try_obstacle(mover, listed(piece, position), start + position)
-        key = key_after(keys, key)
-      }
-
-      while surrounding != 0 {
-        position = positions[masks.first_set_bit(surrounding)]
-        search.try_obstacle(mover, listed(piece, position), start + position)
-        surrounding = masks.clear_first_set_bit(surrounding)
-      }
+      try_round(piece, positions, count, mover, approach, edit search, start)
     }
 
     if search.limit == 0 { break }
   }
+}
 
-  index = try search.best_index()
-  obstacle = obstacles.get(index) else panic("the search was given its index")
-  (index, try search.contact(mover, obstacle))
+// Tries the obstacles at the first few positions, in the order that the mover reaches their boxes.
+inline fn try_round(
+  piece: [Outline],
+  positions: [u16],
+  count: Size,
+  mover: Outline,
+  approach: Approach,
+  edit search: Search,
+  start: Size,
+) {
+  require positions.size == round_size, 0 < count <= round_size
+
+  // An obstacle whose box is all around the mover, as a wall's is, may be met at any time. It's
+  // searched last, when the others have cut the move short.
+  var keys = [no_key; round_size], surrounding: u64 = 0
+  for at in 0..count by row_size {
+    sweeps = row(mover.sweep, k => listed(piece, positions[at + k]).sweep)
+    around = masks.bitmask_x16(k => sweeps[k].holds(mover.bounds.from))
+    surrounding |= u64(around) << at
+    for k in 0..row_size {
+      is_left_out = (i32(k) >= i32(count - at)) | sweeps[k].holds(mover.bounds.from)
+      key = key_of(approach.earliest_entry(sweeps[k]), at + k)
+      keys[at + k] = key | if is_left_out { no_key } else { 0 }
+    }
+  }
+
+  var key = first_key(keys)
+  for _ in 0..count {
+    if not is_within(key, search.limit) { break }
+    try_listed(edit search, mover, piece, positions[slot_of(key)], start)
+    key = key_after(keys, key)
+  }
+
+  surrounding &= u64.max_value() >> (round_size - count)
+  while surrounding != 0 {
+    try_listed(edit search, mover, piece, positions[masks.first_set_bit(surrounding)], start)
+    surrounding = masks.clear_first_set_bit(surrounding)
+  }
+}
+
+// A moving obstacle may be gone from the ground that it covers by the time the mover gets there.
+inline fn try_listed(
+  edit search: Search,
+  mover: Outline,
+  piece: [Outline],
+  position: u16,
+  start: Size,
+) {
+  obstacle = listed(piece, position)
+  if obstacle.bounds.from == obstacle.bounds.to {
+    search.try_near_obstacle(mover, obstacle, start + position)
+  } else {
+    search.try_obstacle(mover, obstacle, start + position)
+  }
 }
 
 inline fn listed(piece: [Outline], position: u16) -> read Outline {

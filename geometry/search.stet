@@ -41,20 +41,20 @@ pub type Search {
   // The obstacle that's being searched.
   index: Size = 0,
   best: Best? = none,
-  // If the best obstacle has several hits at the best time, all of them.
+  // All the best obstacle's hits at the best time, or none if the best cause is the only one.
   ties: List<Hit> = [],
   // Without this, one hit at time zero is enough.
   needs_every_tie: Bool = false,
 }
 
-// It has no hit if one outline starts inside the other.
-data Best { index: Size, time: Time, hit: Hit? }
+data Best { index: Size, time: Time, cause: Cause }
+
+// Edges touch, or else one outline starts inside the other.
+type Cause = edges(Hit) | nested(Touch)
 
 pub fn Search.new() -> Search { Search {} }
 
 pub fn first_contact(first: Outline, second: Outline) -> Contact? {
-  if first.bounds.earliest_entries([second.bounds])[0] > 1.0 { return none }
-
   var search = Search {}
   search.try_obstacle(first, second, 0)
   search.contact(first, second)
@@ -64,7 +64,7 @@ pub fn first_touches(first: Outline, second: Outline) -> List<Touch> {
   var search = Search { needs_every_tie: true }
   search.try_obstacle(first, second, 0)
   best = search.best else return []
-  if search.ties.is_empty() { return [touch_of(best.hit, first, second, best.time)] }
+  if search.ties.is_empty() { return [best.cause.touch(first, second, best.time)] }
 
   var touches = search.ties.map(hit => hit.touch(first, second, best.time))
   touches.sort_by(touch => (rank(touch.first), rank(touch.second)))
@@ -81,46 +81,57 @@ fn rank(feature: Feature) -> (Int, Int) {
   }
 }
 
-pub simd fn Search.try_obstacle(edit self, first: Outline, second: Outline, index: Size) {
+pub inline fn Search.try_obstacle(edit self, first: Outline, second: Outline, index: Size) {
+  if is_within(key_of(first.bounds.earliest_entries([second.bounds])[0], 0), @limit) {
+    @try_near_obstacle(first, second, index)
+  }
+}
+
+// The same, for a caller that has already found that their boxes may meet by the limit.
+pub simd fn Search.try_near_obstacle(edit self, first: Outline, second: Outline, index: Size) {
   @index = index
   if @is_settled() or has_room_for(second, first.bounds, horizon(@limit)) { return }
 
-  is_nested = nesting(first, second) is not none
-  if is_nested and not @needs_every_tie {
-    @record(Time.zero(), none)
-    return
+  nested = nesting(first, second)
+  if nested is some(touch) {
+    @record(Time.zero(), :nested(touch))
+    if @is_settled() { return }
   }
 
-  if is_nested { @limit = 0 }
-  may_cross = first.bounds.from.meets(second.bounds.from)
-  @visit(first, root_of(first), first.bounds, second, root_of(second), second.bounds, may_cross)
-  if is_nested and @best is none { @record(Time.zero(), none) }
+  (a, b) = (root_of(first), root_of(second))
+  if a.height + b.height == 0 {
+    @try_leaves(first, 0, second, 0, may_cross: first.bounds.from.meets(second.bounds.from))
+  } else {
+    @split(first, a, first.bounds, second, b, second.bounds)
+  }
 }
 
 pub fn Search.best_index(self) -> Size? { @best?.index }
 
 // The contact with the best obstacle, which the caller passes back in.
-pub fn Search.contact(edit self, first: Outline, second: Outline) -> Contact? {
-  Best { time: found, hit: found_hit, .. } = try @best
-  var time = found, hit = found_hit
+pub inline fn Search.contact(edit self, first: Outline, second: Outline) -> Contact? {
+  best = try @best
+  var time = best.time, cause = best.cause
   if time.is_zero() {
-    hit = first_at_start(first, second)
+    if first_at_start(first, second) is some(hit) { cause = :edges(hit) }
   } else if not @ties.is_empty() {
     // An equal time from another quadratic may round to another float, so it's this hit's own.
-    chosen = first_of_ties(first, second, edit @ties)
-    if chosen != hit {
-      time = chosen.time(first, second, @limit) else panic("it's a tie")
+    hit = first_of_ties(first, second, edit @ties)
+    if cause != :edges(hit) {
+      time = hit.time(first, second, @limit) else panic("it's a tie")
     }
 
-    hit = chosen
+    cause = :edges(hit)
   }
 
-  Contact { time, safe_time: time.safe_time(), touch: touch_of(hit, first, second, time) }
+  Contact { time, safe_time: time.safe_time(), touch: cause.touch(first, second, time) }
 }
 
-fn touch_of(found: Hit?, first: Outline, second: Outline, time: Time) -> Touch {
-  hit = found else return nesting(first, second) else panic("with no hit, one is inside the other")
-  hit.touch(first, second, time)
+fn Cause.touch(self, first: Outline, second: Outline, time: Time) -> Touch {
+  match self {
+    :edges(hit) => hit.touch(first, second, time)
+    :nested(touch) => touch
+  }
 }
 
 // If no edges touch, an outline is wholly inside the other or wholly outside it, so one corner
@@ -135,23 +146,7 @@ inline fn is_inside(inner: Outline, outer: Outline) -> Bool {
     and encloses(outer, ends_of(inner, 0).0.from)
 }
 
-inline fn Search.visit(
-  edit self,
-  first: Outline,
-  a: Node,
-  a_bounds: Bounds,
-  second: Outline,
-  b: Node,
-  b_bounds: Bounds,
-  may_cross: Bool,
-) {
-  if a.height + b.height == 0 {
-    @try_leaves(first, a.index, second, b.index, may_cross)
-  } else {
-    @split(first, a, a_bounds, second, b, b_bounds)
-  }
-}
-
+// Searches beneath two nodes, which aren't both leaves.
 // allow(deep-input): each call goes one level down a balanced tree.
 simd fn Search.split(
   edit self,
@@ -238,7 +233,7 @@ simd fn Search.try_leaves(
 }
 
 inline fn Search.try_hit(edit self, first: Outline, second: Outline, hit: Hit) {
-  if hit.time(first, second, @limit) is some(time) { @record(time, hit) }
+  if hit.time(first, second, @limit) is some(time) { @record(time, :edges(hit)) }
 }
 
 // Whether nothing about this obstacle could change the answer.
@@ -246,18 +241,18 @@ fn Search.is_settled(self) -> Bool {
   @limit == 0 and not @needs_every_tie and @best is some(best) and best.index <= @index
 }
 
-fn Search.record(edit self, time: Time, hit: Hit?) {
+fn Search.record(edit self, time: Time, cause: Cause) {
   if @best is some(best) {
     order = time.compare(best.time)
     if order > 0 or (order == 0 and @index > best.index) { return }
     if order == 0 and @index == best.index {
-      if @ties.is_empty() and best.hit is some(earlier) { @ties.push(earlier) }
-      if hit is some(later) { @ties.push(later) }
+      if @ties.is_empty() and best.cause is :edges(earlier) { @ties.push(earlier) }
+      if cause is :edges(later) { @ties.push(later) }
       return
     }
   }
 
-  @best = Best { index: @index, time, hit }
+  @best = Best { index: @index, time, cause }
   @ties.clear()
   @limit = deadline(time)
 }
