@@ -151,7 +151,7 @@ pub fn Rectangle.clear_of(self, other: Rectangle) -> Rectangle {
   var best = Bounds.empty().from, best_area = 0
   for k in 0..4 {
     var rest = self
-    rest.reaches[k] = max(-other.reaches[k ^ 2], -max_coordinate) - 1
+    rest.reaches[k] = -other.reaches[k ^ 2] - 1
     area = max(rest.right() - rest.left(), 0) * max(rest.top() - rest.bottom(), 0)
     if area > best_area { (best, best_area) = (rest, area) }
   }

@@ -1,8 +1,8 @@
 import random
-import ../tests/helpers { Grid, moving, random_motion, still }
+import ../tests/helpers { corner_of, Grid, moving, random_motion, still }
 import ./motions { Motion }
 
-fn around(p: Motion, q: Motion) -> Bounds { Bounds.of(Corner.of(p)).union(Bounds.of(Corner.of(q))) }
+fn around(p: Motion, q: Motion) -> Bounds { Bounds.of(corner_of(p)).union(Bounds.of(corner_of(q))) }
 
 fn square(x: Int, y: Int, to_x: Int, to_y: Int) -> Bounds {
   around(moving(x, y, to_x, to_y), moving(x + 2, y + 2, to_x + 2, to_y + 2))

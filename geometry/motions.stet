@@ -19,7 +19,7 @@ pub type Motion { pub readonly from: Position, pub readonly to: Position }
 // A motion in half the space: x and y at time 0, and then at time 1.
 pub data Corner { at: [SmallCoordinate; 4] }
 
-type SmallCoordinate = i32 where -max_coordinate <= it <= max_coordinate
+pub type SmallCoordinate = i32 where -max_coordinate <= it <= max_coordinate
 
 pub type Refusal = too_large(Point) | no_corners | corner_counts_differ
 
@@ -40,23 +40,31 @@ pub fn Motion.new(from: Point, to: Point) -> Motion fails Refusal {
   Motion { from: checked(from), to: checked(to) }
 }
 
-// Checks and converts four corners at once.
-pub inline fn four_corners(from: [Point], to: [Point], index: fn(Int) -> Int) -> [Corner; 4]
+// Checks and converts four corners at once, from the one at the start. If the lists run out, the
+// filler stands in for the rest.
+pub inline fn four_corners(from: [Point], to: [Point], start: Size, filler: Size) -> [Corner; 4]
     fails Refusal {
+  require from.size == to.size, filler < from.size
+
   var starts = [0; 8], ends = [0; 8]
   for k in 0..4 {
-    (starts[2 * k], starts[2 * k + 1]) = (from[index(k)].x, from[index(k)].y)
-    (ends[2 * k], ends[2 * k + 1]) = (to[index(k)].x, to[index(k)].y)
+    i = if start + k < from.size { start + k } else { filler }
+    (starts[2 * k], starts[2 * k + 1]) = (from[i].x, from[i].y)
+    (ends[2 * k], ends[2 * k + 1]) = (to[i].x, to[i].y)
   }
 
   var is_far = false
   for k in 0..8 {
+    invariant is_far == any j in 0..k { is_too_large(starts[j]) or is_too_large(ends[j]) }
+
     is_far = is_far | is_too_large(starts[k]) | is_too_large(ends[k])
   }
 
   if is_far {
-    for k in 0..4 { _ = Motion(from[index(k)], to[index(k)]) }
-    panic("one of them is refused")
+    // The first that's refused is the one to name.
+    for i in start..min(start + 4, from.size) { _ = Motion(from[i], to[i]) }
+    _ = Motion(from[filler], to[filler])
+    never
   }
 
   var corners = [Corner { at: [0; 4] }; 4]
@@ -70,10 +78,6 @@ pub inline fn four_corners(from: [Point], to: [Point], index: fn(Int) -> Int) ->
 }
 
 inline fn is_too_large(n: Int) -> Bool { (n < -max_coordinate) | (n > max_coordinate) }
-
-pub inline fn Corner.of(motion: Motion) -> Corner {
-  Corner { at: [i32(motion.from.x), i32(motion.from.y), i32(motion.to.x), i32(motion.to.y)] }
-}
 
 pub inline fn Corner.motion(self) -> Motion {
   Motion { from: Position { x: @at[0], y: @at[1] }, to: Position { x: @at[2], y: @at[3] } }

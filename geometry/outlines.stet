@@ -5,7 +5,7 @@ must only panic explicitly
 import ./bounds { Bounds, Rectangle }
 import ./edges { side_of }
 import ./motions { Corner, Motion, Point, Position, Refusal, four_corners, is_in_range }
-import ./trees { Group, Leaf, Node, bounds_of_leaf, clearing_in, leaf_size, tree_of }
+import ./trees { Count, Group, Leaf, Node, bounds_of_leaf, clearing_in, leaf_size, tree_of }
 
 // A solid or hollow outline has an edge from its last corner back to its first, and a path doesn't.
 // Only a solid one includes the area inside it, which is all that it winds around.
@@ -19,7 +19,7 @@ pub type Outline {
   internal sweep: Rectangle,
   internal bounds: Bounds,
   pub readonly form: Form,
-  count: Size,
+  count: Count,
   body: Body,
 }
 
@@ -47,7 +47,7 @@ pub simd fn Outline.new(from: [Point], to: [Point], form: Form = :solid) -> Outl
   count = from.size
   last = if form is :path { count - 1 } else { 0 }
   if count <= leaf_size {
-    [a, b, c, d] = four_corners(from, to, k => if k < count { k } else { last })
+    [a, b, c, d] = four_corners(from, to, 0, last)
     leaf = [a, b, c, d, if form is :path { d } else { a }]
     bounds = bounds_of_leaf(leaf)
     return Outline { sweep: bounds.sweep(), bounds, form, count, body: :leaf(leaf) }
@@ -56,12 +56,15 @@ pub simd fn Outline.new(from: [Point], to: [Point], form: Form = :solid) -> Outl
   var chain = List<Corner>()
   full = (count - 1) / leaf_size * leaf_size
   chain.reserve_exact(full + leaf_size + 1)
-  for i in 0..full by leaf_size {
-    for corner in four_corners(from[i..i + 4], to[i..i + 4], k => k) { chain.push(corner) }
+  for leaf in 0..full / leaf_size {
+    invariant chain.size == leaf_size * leaf
+    invariant every k in 0..chain.size { chain[k].motion().goes(from[k], to[k]) }
+
+    i = leaf_size * leaf
+    for corner in four_corners(from[i..i + 4], to[i..i + 4], 0, 0) { chain.push(corner) }
   }
 
-  rest = four_corners(from, to, k => if full + k < count { full + k } else { last })
-  for corner in rest { chain.push(corner) }
+  for corner in four_corners(from, to, full, last) { chain.push(corner) }
   chain.push(chain[last])
   (groups, bounds) = tree_of(chain, count)
   clearing = if form is :hollow {
@@ -111,9 +114,8 @@ pub fn Outline.corner_count(self) -> Size { @count }
 
 // The motions of an edge's start and end.
 pub fn ends_of(outline: Outline, edge: Size) -> (Motion, Motion) {
-  require edge < outline.corner_count()
-
-  (outline.chain()[edge].motion(), outline.chain()[edge + 1].motion())
+  ends = outline.chain().slice(edge, edge + 2) else panic("an edge is in the chain")
+  (ends[0].motion(), ends[1].motion())
 }
 
 // The corner at which an edge ends.

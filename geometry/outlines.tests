@@ -1,7 +1,7 @@
 import math { tau }
 import random
 import ./motions { max_coordinate }
-import ../tests/helpers { moving, points }
+import ../tests/helpers { corner_of, moving, points }
 
 test "an outline needs the same corners, and at least one, at each end of its move" {
   expect Outline([], []) fails :no_corners
@@ -33,7 +33,7 @@ fn plain_bounds(outline: Outline, edges: [Size]) -> Bounds {
   var bounds = Bounds.empty()
   for edge in edges {
     (start, end) = ends_of(outline, edge)
-    bounds = bounds.union(Bounds.of(Corner.of(start))).union(Bounds.of(Corner.of(end)))
+    bounds = bounds.union(Bounds.of(corner_of(start))).union(Bounds.of(corner_of(end)))
   }
 
   bounds
@@ -113,7 +113,7 @@ test "a box has room in a hold until it gets to the wall" {
   side = List.filled_by(20, i => Point { x: 100 * i, y: 0 })
   corners = side + side.map(p => Point { x: 1900 - p.x, y: 1000 })
   hold = Outline.still(corners, :hollow)
-  rising = Bounds.of(Corner.of(moving(900, 500, 900, 1500)))
+  rising = Bounds.of(corner_of(moving(900, 500, 900, 1500)))
   expect has_room_for(hold, rising, 0.49) and not has_room_for(hold, rising, 0.5)
   expect not has_room_for(Outline.still(corners), rising, 0.0)
 }

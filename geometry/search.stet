@@ -157,6 +157,7 @@ simd fn Search.split(
   b: Node,
   b_bounds: Bounds,
 ) {
+  require a.height + b.height > 0
   decreases a.height + b.height
 
   // Splitting the larger box keeps the two alike in size, which is when they rule out the most.

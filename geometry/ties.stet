@@ -35,7 +35,6 @@ pub fn first_at_start(first: Outline, second: Outline) -> Hit? {
   first_between(first, Run.whole(first), second, Run.whole(second))
 }
 
-// allow(deep-input): each call halves a run.
 fn first_between(first: Outline, a: Run, second: Outline, b: Run) -> Hit? {
   decreases a.count + b.count
 
@@ -50,6 +49,7 @@ fn first_between(first: Outline, a: Run, second: Outline, b: Run) -> Hit? {
   }
 
   if a.is_split_before(b) {
+    // allow(deep-input): each call halves a run.
     first_between(first, a.first_half(first), second, b)
       else first_between(first, a.second_half(first), second, b)
   } else {
@@ -70,6 +70,8 @@ inline fn Run.narrowed(
   edit ties: List<Hit>,
   edge_of: fn(Hit) -> Size,
 ) -> Run {
+  require @count > 1
+
   in_first = ties.count(hit => @is_in_first_half(outline, edge_of(hit)))
   if in_first == ties.size { return @first_half(outline) }
   if in_first == 0 { return @second_half(outline) }
@@ -98,15 +100,24 @@ fn Run.first_half_count(self) -> Size {
 }
 
 fn Run.is_in_first_half(self, outline: Outline, edge: Size) -> Bool {
+  require @count > 1
+
   edge - @start + (if edge < @start { outline.corner_count() } else { 0 }) < @first_half_count()
 }
 
-fn Run.first_half(self, outline: Outline) -> Run { run_of(outline, @start, @first_half_count()) }
+fn Run.first_half(self, outline: Outline) -> Run {
+  require @count > 1
+  claim result.count < @count
+
+  run_of(outline, @start, @first_half_count())
+}
 
 fn Run.second_half(self, outline: Outline) -> Run {
-  start = @start + @first_half_count()
-  wrapped = start - if start >= outline.corner_count() { outline.corner_count() } else { 0 }
-  run_of(outline, wrapped, @count - @first_half_count())
+  require @count > 1
+  claim result.count < @count
+
+  start = (@start + @first_half_count()) % outline.corner_count()
+  run_of(outline, start, @count - @first_half_count())
 }
 
 fn run_of(outline: Outline, start: Size, count: Size) -> Run {

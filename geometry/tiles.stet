@@ -9,6 +9,7 @@
 must only panic explicitly
 
 import masks { Lane16, bitmask_x16 }
+import ./motions { SmallCoordinate }
 import ./rows { Key, greater, key_of, no_key, row, row_size, slack }
 import ./trees { Leaf, leaf_size }
 
@@ -29,6 +30,7 @@ pub type Tile {
 // key, and a bit that's set if it may happen.
 pub data Meetings { possible: u32, keys: [Key; 2 * row_size] }
 
+type Corners = [SmallCoordinate; row_size]
 type Row = [F32; row_size]
 
 // Edge i has its x and y at 4i and 4i + 1, which is where a leaf has them.
@@ -42,10 +44,11 @@ data Arm { from: Vector, speed: Vector }
 pub inline fn Tile.new(first: Leaf, second: Leaf) -> Tile {
   require first.size == leaf_size + 1, second.size == leaf_size + 1
 
-  a = row(i32(0), k => first[k / 4].at[k % 4])
-  b = row(i32(0), k => first[k / 4 + 1].at[k % 4])
-  c = row(i32(0), k => second[k / 4].at[k % 4])
-  d = row(i32(0), k => second[k / 4 + 1].at[k % 4])
+  origin: SmallCoordinate = 0
+  a: Corners = row(origin, k => first[k / 4].at[k % 4])
+  b: Corners = row(origin, k => first[k / 4 + 1].at[k % 4])
+  c: Corners = row(origin, k => second[k / 4].at[k % 4])
+  d: Corners = row(origin, k => second[k / 4 + 1].at[k % 4])
   [x, y, to_x, to_y] = [offsets(a, c, 0), offsets(a, c, 1), offsets(a, c, 2), offsets(a, c, 3)]
   ba = row(i32(0), k => a[k] - b[k])
   cd = row(i32(0), k => d[k] - c[k])
@@ -62,7 +65,7 @@ pub inline fn Tile.new(first: Leaf, second: Leaf) -> Tile {
 
 // A bit for each lane whose edges are real, if the leaves have just so many.
 pub inline fn real_lanes(first_edges: Int, second_edges: Int) -> u32 {
-  require first_edges >= 0, second_edges >= 0
+  if first_edges < 0 or second_edges < 0 { panic("a node is in its tree") }
 
   columns = (u32(1) << min(second_edges, leaf_size)) - 1
   (columns * 0x1111) & ((u32(1) << (4 * min(first_edges, leaf_size))) - 1)
@@ -129,8 +132,15 @@ inline fn miss(start: F32, length: F32) -> F32 {
 }
 
 // One of the four numbers in the offset from each of the first corners to each of the second.
-inline fn offsets(first: [i32; row_size], second: [i32; row_size], part: Int) -> [i32; row_size] {
-  row(i32(0), k => second[k % 4 * 4 + part] - first[k / 4 * 4 + part])
+inline fn offsets(first: Corners, second: Corners, part: Int) -> [i32; row_size] {
+  require 0 <= part < 4
+
+  var differences = [i32(0); row_size]
+  for k in 0..row_size {
+    differences[k] = second[k % 4 * 4 + part] - first[k / 4 * 4 + part]
+  }
+
+  differences
 }
 
 inline fn rounded(number: fn(Lane16) -> i32) -> Row { row(F32(0), k => F32(number(k))) }

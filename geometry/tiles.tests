@@ -1,13 +1,13 @@
 import random
 import ../exact/times { deadline, ticks_per_move }
-import ../tests/helpers { Grid, moving, random_motion }
+import ../tests/helpers { corner_of, Grid, moving, random_motion }
 import ../tests/plain
 import ./edges { edges_cross }
-import ./motions { Corner, Motion, max_coordinate }
+import ./motions { Motion, max_coordinate }
 import ./rows { horizon, is_within }
 
 fn tile_of(first: [Motion], second: [Motion]) -> Tile {
-  Tile(first.map(motion => Corner.of(motion)), second.map(motion => Corner.of(motion)))
+  Tile(first.map(motion => corner_of(motion)), second.map(motion => corner_of(motion)))
 }
 
 // Nothing may be ruled out, even by a horizon that's the very tick at which it happens.

@@ -16,6 +16,8 @@ pub type Group = [Bounds; group_size]
 // kept together, lowest first, and `below` is where those of this node's children begin.
 pub data Node { height: Height, index: Size, below: Size }
 
+pub type Count = Size where it > 0
+
 type Height = Int where 0 <= it <= 19
 
 // The corners of a leaf's edges, which end with the next leaf's first.
@@ -24,20 +26,29 @@ pub type Leaf = [Corner]
 pub fn leaf_count(edges: Size) -> Size { (edges + leaf_size - 1) / leaf_size }
 
 // How many groups hold the nodes at a height.
-fn group_count(edges: Size, height: Int) -> Size { ((edges - 1) >> (5 + 3 * height)) + 1 }
+fn group_count(edges: Count, height: Height) -> Size { ((edges - 1) >> (5 + 3 * height)) + 1 }
 
 // The root is a leaf if there's only one, and then there are no groups.
-pub fn root_of(edges: Size, groups: [Group]) -> Node {
+pub fn root_of(edges: Count, groups: [Group]) -> Node {
   Node { height: (edges - 1).bit_width() / 3, index: 0, below: max(groups.size - 1, 0) }
 }
 
 pub inline fn Node.children(self, groups: [Group]) -> read Group {
-  groups.get(@below + @index) else panic("a node that isn't a leaf has a group")
+  groups[group_at(groups, @below + @index)]
 }
 
-pub inline fn Node.child(self, slot: Size, edges: Size) -> Node {
+pub inline fn Node.child(self, slot: Size, edges: Count) -> Node {
+  require @height > 0
+
   below = if @height > 1 { @below - group_count(edges, @height - 2) } else { 0 }
-  Node { height: @height - 1, index: group_size * @index + slot, below }
+  Node { height: @height - 1, index: place(group_size * @index + slot), below: place(below) }
+}
+
+// These two check what follows from the sizes of the levels, which isn't proved.
+inline fn place(n: Int) -> Size { Size.of(n) else panic("a node is in its tree") }
+
+inline fn group_at(groups: [Group], n: Int) -> Size {
+  if 0 <= n < groups.size { n } else { panic("a node is in its tree") }
 }
 
 pub inline fn leaf_of(chain: [Corner], index: Size) -> Leaf {
@@ -65,7 +76,7 @@ inline fn bounds_of_group(group: Group) -> Bounds {
 }
 
 // Returns the groups, and the root's box.
-pub simd fn tree_of(chain: [Corner], edges: Size) -> (List<Group>, Bounds) {
+pub simd fn tree_of(chain: [Corner], edges: Count) -> (List<Group>, Bounds) {
   require edges > leaf_size
 
   height = root_of(edges, []).height
@@ -82,7 +93,7 @@ pub simd fn tree_of(chain: [Corner], edges: Size) -> (List<Group>, Bounds) {
     count = group_count(edges, level - 1)
     for node in 0..count {
       bounds = bounds_of_group(groups[below + node])
-      groups[below + count + node / group_size][node % group_size] = bounds
+      groups[group_at(groups, below + count + node / group_size)][node % group_size] = bounds
     }
 
     below += count
@@ -93,7 +104,7 @@ pub simd fn tree_of(chain: [Corner], edges: Size) -> (List<Group>, Bounds) {
 }
 
 // A part of the box that no leaf ever enters. It's large if the edges keep to the box's rim.
-pub fn clearing_in(box: Rectangle, groups: [Group], edges: Size) -> Rectangle {
+pub fn clearing_in(box: Rectangle, groups: [Group], edges: Count) -> Rectangle {
   var clearing = box
   for group in groups.first_items(group_count(edges, 0)) {
     for leaf in group { clearing = clearing.clear_of(leaf.sweep()) }
@@ -106,10 +117,12 @@ pub fn clearing_in(box: Rectangle, groups: [Group], edges: Size) -> Rectangle {
 pub inline fn bounds_of_edges(
   chain: [Corner],
   groups: [Group],
-  edges: Size,
+  edges: Count,
   start: Size,
   end: Size,
 ) -> Bounds {
+  if not (start <= end < chain.size) { panic("a run's edges are in the chain") }
+
   var bounds = Bounds.of(chain[end])
   if end - start < 4 * leaf_size {
     for corner in chain[start..end] { bounds = bounds.union(Bounds.of(corner)) }
@@ -121,7 +134,7 @@ pub inline fn bounds_of_edges(
     .union(bounds_of_leaf(chain[end - leaf_size..end + 1]))
 
   // At each height, this takes the nodes that don't fill a group, and leaves the rest to the next.
-  var low = leaf_count(start), high = end / leaf_size, below = 0
+  var low = leaf_count(start), high = end / leaf_size, below: Size = 0
   for height in 0..root_of(edges, groups).height {
     inner_low = min(low.round_up(group_size), high)
     inner_high = max(high - high % group_size, inner_low)
@@ -130,12 +143,12 @@ pub inline fn bounds_of_edges(
     if inner_low == inner_high { return bounds }
 
     (low, high) = (inner_low / group_size, inner_high / group_size)
-    below += group_count(edges, height)
+    below = place(below + group_count(edges, height))
   }
 
-  bounds.union(bounds_of_group(groups[groups.size - 1]))
+  bounds.union(bounds_of_group(groups[group_at(groups, groups.size - 1)]))
 }
 
 inline fn node_at(groups: [Group], below: Size, node: Size) -> Bounds {
-  groups[below + node / group_size][node % group_size]
+  groups[group_at(groups, below + node / group_size)][node % group_size]
 }

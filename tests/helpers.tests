@@ -2,7 +2,7 @@
 
 import random
 import ../exact/times { Time }
-import ../geometry/motions { Motion, Point, max_coordinate }
+import ../geometry/motions { Corner, Motion, Point, max_coordinate }
 import ./surds { Surd, integer, ratio }
 
 pub fn moving(x: Int, y: Int, to_x: Int, to_y: Int) -> Motion {
@@ -10,6 +10,10 @@ pub fn moving(x: Int, y: Int, to_x: Int, to_y: Int) -> Motion {
 }
 
 pub fn still(x: Int, y: Int) -> Motion { moving(x, y, x, y) }
+
+pub fn corner_of(motion: Motion) -> Corner {
+  Corner { at: [i32(motion.from.x), i32(motion.from.y), i32(motion.to.x), i32(motion.to.y)] }
+}
 
 pub fn points(pairs: [(Int, Int)]) -> List<Point> { pairs.map(((x, y)) => Point { x, y }) }
 
