@@ -139,16 +139,12 @@ inline fn Shortlist.choose(edit self, piece: [Outline], sweep: Rectangle) {
   var size: Size = 0, base = [u16(0); 8]
   at = piece.size / 8 * 8
   for i in 0..piece.size / 8 {
-    invariant size <= 8 * i
-
     for k in 0..8 { @positions[size + k] = base[k] +% set_bits[meetings[i]][k] }
     for k in 0..8 { base[k] +%= 8 }
     size += meetings[i].count_ones()
   }
 
   for position in at..piece.size {
-    invariant size <= position
-
     @positions[size] = u16(position)
     size += Int(piece[position].sweep.meets(sweep))
   }

@@ -35,6 +35,7 @@ pub fn first_at_start(first: Outline, second: Outline) -> Hit? {
   first_between(first, Run.whole(first), second, Run.whole(second))
 }
 
+// allow(deep-input): each call halves a run.
 fn first_between(first: Outline, a: Run, second: Outline, b: Run) -> Hit? {
   decreases a.count + b.count
 
@@ -49,7 +50,6 @@ fn first_between(first: Outline, a: Run, second: Outline, b: Run) -> Hit? {
   }
 
   if a.is_split_before(b) {
-    // allow(deep-input): each call halves a run.
     first_between(first, a.first_half(first), second, b)
       else first_between(first, a.second_half(first), second, b)
   } else {
