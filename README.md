@@ -60,9 +60,10 @@ demo/main.stet plans a crate's moves in a hold. Build it with `stet build demo/m
 - A contact's safe time is never later than its time, is strictly earlier unless that's 0, and is
   within 1/2^30 of it. That the time is the first contact is only tested.
 - Products of up to 256 bits are compared correctly.
-- No arithmetic overflows, and no index is out of range. Four facts are checked at run time instead:
-  that the two parts of a reduced fraction and a count of windings each fit an Int, and that a search
-  keeps its list of touches. So is the depth of the stack, as a tree is searched.
+- No arithmetic overflows, and no index is out of range, apart from these facts, which are checked
+  at run time: that the two parts of a reduced fraction and a count of windings each fit an Int,
+  that a node, a leaf or an edge is within its outline and an obstacle within its list, that the
+  touch chosen from a tie is one of the tie, and that the stack is deep enough to search a tree.
 
 ## What's only tested
 That no contact is missed, that the one reported is the first, that its features touch, that shapes
@@ -71,18 +72,31 @@ package with a slow model in big integers (tests/), on tiny grids where grazes a
 on those grids stretched to the limits and nudged by one unit, and across the whole range. They also
 look at snapshots of each move, which need no roots. test/largest.stet runs a million corners.
 
+Floats rule out most of what can't touch, and the allowance for their rounding is argued in
+geometry/tiles.stet and tested, but not proved. tests/plain.tests keeps a plain search that does
+without them, and every answer is compared with its answer, down to which touch is named.
+
 ## Speed
-Moving boxes rule out most pairs of edges, and signs rule out most of the rest. Each time lies
-between two known multiples of 1/2^30, so wide products are only needed for ties and near ties. A
-float guesses those multiples, and integers check them. These are from bench/main.stet, on one core:
+`first_obstacle` passes over the obstacles' boxes in vectors, and searches the few that are in the
+way, nearest first. So give it the whole list, and don't call `first_contact` on each. Within a
+search, moving boxes rule out most edges, and floats rule out most of the rest, 32 tests at a time.
+Integers decide what's left. Each time lies between two known multiples of 1/2^30, so wide products
+are only needed for ties and near ties.
+
+These are from bench/stowage.stet and bench/main.stet, on one core:
 
 | Job | Time |
 |-|-|
-| A point and an edge | 80 ns |
-| Making an outline | 10 to 15 ns a corner |
-| Two outlines of 4, 32, 1000 or 100,000 corners | 0.5 µs, 2 µs, 8 µs or 0.2 ms |
-| Listing 200,000 touches that happen at once | 70 ms |
-| 2000 edges that skim along 2000 others, on a slope | 150 ms |
+| A planner's trial move: making an outline, and finding the first of 401 obstacles | 0.7 µs |
+| A point and an edge | 60 ns |
+| Making an outline | 2 to 3 ns a corner |
+| Two outlines of 4, 32, 1000 or 100,000 corners | 0.15 µs, 0.6 µs, 2 µs or 60 µs |
+| Two outlines of 4 or 100,000 corners that cross at the start | 0.2 µs or 3 µs |
+| Listing 200,000 touches that happen at once | 13 ms |
+| 2000 edges that skim along 2000 others, on a slope | 70 ms |
 
 The last is the worst kind of move. Boxes don't help with it, so its time grows with the product of
 the two outlines' sizes.
+
+An outline takes 152 bytes. One with more than four corners also allocates about 25 bytes a corner,
+and at least 400.

@@ -1,4 +1,4 @@
-// Rows of 16 numbers, which are worked on as vectors, and floats that bound a time from below.
+// Rows of 16 numbers, which are worked on as vectors, and keys that put a search in order.
 //
 // A float never decides a contact. It only rules out what's surely too late or never happens, and
 // says what to try first.
