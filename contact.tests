@@ -132,3 +132,13 @@ test "an interior is only listed if no edges touch" {
   expect first_touches(Outline.still(points([(4, 4), (4, 10)])), solid)
     == [Touch { first: :corner(1), second: :edge(2) }]
 }
+
+test "a frame that grows to the limits never meets what's inside it" {
+  frame = Outline(
+    box(-100, -100, 200),
+    box(-max_coordinate, -max_coordinate, 2 * max_coordinate),
+    :hollow,
+  )
+  inside = Outline.still(List.filled_by(each(5, 33), i => Point { x: i, y: i % 2 }))
+  expect first_contact(frame, inside) is none and first_contact(inside, frame) is none
+}

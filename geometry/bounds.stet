@@ -10,13 +10,15 @@ import ./rows { greater, lesser, slack, too_late }
 
 // A coordinate in half the space, so that a node of a tree takes 32 bytes. An empty box has the
 // least of these on every side.
-type Reach = i32 where -max_coordinate - 1 <= it <= max_coordinate
-type Limit = i32 where -max_coordinate <= it <= max_coordinate + 1
+type Reach = i32 where -empty_distance <= it <= max_coordinate
+type Limit = i32 where -max_coordinate <= it <= empty_distance
 type Gap = Int where -max_gap <= it <= max_gap
 
 type Lane8 = Int where 0 <= it < 8
 
-const max_gap = 2 * max_coordinate + 2
+// An empty box's sides are so far out of range that no float's rounding can bring a box to them.
+const empty_distance = max_coordinate + max_coordinate / 100
+const max_gap = 2 * empty_distance
 
 // How far it reaches right, up, left and down, so the last two are negated coordinates. That makes
 // a union one vector instruction.
@@ -55,9 +57,7 @@ pub inline fn Bounds.spanning(least: Corner, greatest: Corner) -> Bounds {
 pub inline fn Bounds.still(box: Rectangle) -> Bounds { Bounds { from: box, to: box } }
 
 // A box that nothing ever meets.
-pub inline fn Bounds.empty() -> Bounds {
-  Bounds.still(Rectangle { reaches: [-max_coordinate - 1; 4] })
-}
+pub inline fn Bounds.empty() -> Bounds { Bounds.still(Rectangle { reaches: [-empty_distance; 4] }) }
 
 pub inline fn Bounds.union(self, other: Bounds) -> Bounds {
   Bounds { from: @from.union(other.from), to: @to.union(other.to) }
@@ -151,7 +151,7 @@ pub fn Rectangle.clear_of(self, other: Rectangle) -> Rectangle {
   var best = Bounds.empty().from, best_area = 0
   for k in 0..4 {
     var rest = self
-    rest.reaches[k] = -other.reaches[k ^ 2] - 1
+    rest.reaches[k] = min(@reaches[k], -other.reaches[k ^ 2] - 1)
     area = max(rest.right() - rest.left(), 0) * max(rest.top() - rest.bottom(), 0)
     if area > best_area { (best, best_area) = (rest, area) }
   }

@@ -61,8 +61,11 @@ test "the earliest entry is just before the exact one" (seed: u64, grid: Grid) {
   }
 }
 
-test "nothing meets an empty box" {
+test "nothing meets an empty box, even as it grows to the limits" {
   far = max_coordinate
+  start = each(-far, 0, far)
+  growing = around(moving(start, start, -far, -far), moving(start, start, far, far))
+  expect growing.earliest_entries([Bounds.empty()])[0] > 1.001
   expect around(still(-far, -far), still(far, far)).earliest_entries([Bounds.empty()])[0] > 1.5
 }
 
