@@ -15,6 +15,7 @@ import ./geometry/motions
 import ./geometry/obstacles as choice
 import ./geometry/outlines
 import ./geometry/search
+import ./exact/instants
 
 // A coordinate that's further from 0 than this is refused.
 pub const max_coordinate = motions.max_coordinate
@@ -38,6 +39,10 @@ pub type Time = times.Time
 pub type ExactForm = forms.ExactForm
 pub type Fraction = forms.Fraction
 pub type Surd = forms.Surd
+
+// These are only for claims. An instant is any number that can be written with one square root.
+pub type Instant = instants.Instant
+pub type Polynomial = instants.Polynomial
 
 // The first time that a point is on the edge from start to end, or none if it never is. The edge
 // includes its ends.

@@ -48,11 +48,13 @@ pub spec fn Instant.sign_of(self, f: Polynomial) -> Int {
 }
 
 // Times over², the polynomial's value is the first of these plus the second times √radicand.
-spec fn Instant.whole_of(self, f: Polynomial) -> Int {
+pub spec fn Instant.whole_of(self, f: Polynomial) -> Int {
   f.a * (@whole * @whole + @times * @times * @radicand) + f.b * @whole * @over + f.c * @over * @over
 }
 
-spec fn Instant.times_of(self, f: Polynomial) -> Int { (2 * f.a * @whole + f.b * @over) * @times }
+pub spec fn Instant.times_of(self, f: Polynomial) -> Int {
+  (2 * f.a * @whole + f.b * @over) * @times
+}
 
 // The sign of this instant minus numerator / denominator, for a positive denominator.
 pub spec fn Instant.order(self, numerator: Int, denominator: Int) -> Int {

@@ -3,6 +3,12 @@
 
 must only panic explicitly
 
+part proofs/roots
+
+import ./instants { Instant, Polynomial, line }
+import ./signs {
+  adds_up, product_sign, sign_by_squares, signs_multiply, signum, surd_scales, surd_sign,
+}
 import ./wide { compare_products, sign }
 
 // These limits keep a discriminant, and each cross product of two quadratics, within an i128.
@@ -43,17 +49,24 @@ pub fn Quadratic.root(self, side: Side) -> Root? {
 
 pub fn Root.of_fraction(numerator: Coefficient, denominator: Coefficient) -> Root {
   require denominator > 0
+  claim result.instant().order(numerator, denominator) == 0
 
   side: Side = if numerator < 0 { :smaller } else { :larger }
-  Root { of: Quadratic { a: denominator, b: -numerator, c: 0 }, side }
+  root = Root { of: Quadratic { a: denominator, b: -numerator, c: 0 }, side }
+  proof root.is_fraction()
+  root
 }
 
 // Returns -1, 0 or 1 as this root is less than, equal to or greater than the other.
 pub fn Root.compare(self, other: Root) -> Int {
+  claim @instant().compares_as(other.instant(), result)
+
   if @of.c == 0 and other.of.c == 0 {
+    proof @compares_as_fraction(other)
     return sign(cross(@numerator(), @of.a, other.numerator(), other.of.a))
   }
 
+  proof other.places(@instant())
   other.place(@sign_of(other.of), @sign_of_slope(other.of))
 }
 
@@ -73,6 +86,9 @@ pub fn Root.place(self, value_sign: Int, slope_sign: Int) -> Int {
 // The sign of another quadratic at this root.
 pub fn Root.sign_of(self, other: Quadratic) -> Int {
   claim -1 <= result <= 1
+  claim result == @instant().sign_of(other.polynomial())
+
+  proof @sign_by_crosses(other)
 
   // Taking away a multiple of our own quadratic, which is 0 here, leaves the line ab t + ac. At the
   // root, that has the sign of (2a ac - b ab) ± ab √discriminant.
@@ -91,6 +107,9 @@ pub fn Root.sign_of(self, other: Quadratic) -> Int {
 
 // The sign of another quadratic's slope at this root, which is that of ab ± other.a √discriminant.
 fn Root.sign_of_slope(self, other: Quadratic) -> Int {
+  claim result == @instant().sign_of(other.polynomial().slope())
+
+  proof @slope_by_crosses(other)
   ab = cross(@of.a, @of.b, other.a, other.b)
   discriminant = @of.discriminant()
   sign_of_sum(sign(ab), @side.sign * sign(other.a) * sign(discriminant), () => {
@@ -120,52 +139,10 @@ pub fn Root.estimate(self) -> F64 {
   }
 }
 
-// What the claims mean by the sign of whole + times √radicand. Since x |x| rises with x, it keeps
-// the order of the two terms, and it has no square root.
-pub spec fn surd_sign(whole: Int, times: Int, radicand: Int) -> Int {
-  signum(whole * max(whole, -whole) + times * max(times, -times) * radicand)
-}
+pub spec fn Quadratic.polynomial(self) -> Polynomial { Polynomial { a: @a, b: @b, c: @c } }
 
-pub spec fn signum(n: Int) -> Int {
-  if n < 0 { -1 } else if n == 0 { 0 } else { 1 }
-}
-
-// The sign of the root minus numerator / denominator, for a positive denominator.
-pub spec fn Root.order(self, numerator: Int, denominator: Int) -> Int {
+// The root as a number, by the school formula.
+pub spec fn Root.instant(self) -> Instant {
   Quadratic { a, b, c } = @of
-  surd_sign(-b * denominator - 2 * a * numerator, @side.sign * denominator, b * b - 4 * a * c)
-}
-
-// The signs of the quadratic and of its slope at n / d tell which side of the root that is.
-pub proof fn Root.order_by_signs(self, n: Int, d: Int) {
-  spec value = @of.a * n * n + @of.b * n * d + @of.c * d * d
-  spec slope = 2 * @of.a * n + @of.b * d
-
-  require d > 0
-
-  claim @order(n, d) == -@place(signum(value), signum(slope))
-
-  spec discriminant = @of.b * @of.b - 4 * @of.a * @of.c
-
-  // This is completing the square, which turns a comparison of squares into the sign of the value.
-  prove slope * slope - d * d * discriminant == 4 * @of.a * value
-  prove signum(4 * @of.a * value) == signum(value)
-  sign_by_squares(-slope, @side.sign * d, discriminant)
-}
-
-// Two terms of opposite signs add up to the sign of the one whose square is larger.
-proof fn sign_by_squares(whole: Int, times: Int, radicand: Int) {
-  spec radical_sign = if radicand == 0 { 0 } else { signum(times) }
-  spec by_squares = signum(whole * whole - times * times * radicand)
-
-  require radicand >= 0
-
-  claim if whole == 0 { surd_sign(whole, times, radicand) == radical_sign }
-  claim if whole > 0 {
-    surd_sign(whole, times, radicand) == if times < 0 { by_squares } else { 1 }
-  }
-
-  claim if whole < 0 {
-    surd_sign(whole, times, radicand) == if times > 0 { -by_squares } else { -1 }
-  }
+  Instant { whole: -b, times: @side.sign, radicand: b * b - 4 * a * c, over: 2 * a }
 }

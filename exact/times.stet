@@ -4,7 +4,9 @@
 must only panic explicitly
 
 import ./forms { ExactForm, Fraction, exact_form }
+import ./instants { Instant, Polynomial, line }
 import ./roots { Coefficient, Quadratic, Root, Side, max_coefficient }
+import ./signs { signum }
 import ./wide { sign }
 
 // This is the finest grid on which a quadratic's value fits an i128 with room to spare. No corner
@@ -20,7 +22,11 @@ pub type Time { root: Root, tick: Tick }
 
 // Two times are equal if they're the same number, whichever quadratics they came from.
 Time is Equal {
-  fn equals(self, other: Time) -> Bool { @compare(other) == 0 }
+  fn equals(self, other: Time) -> Bool {
+    claim result == @instant().is_same(other.instant())
+
+    @compare(other) == 0
+  }
 }
 
 Time is Shown {
@@ -29,6 +35,10 @@ Time is Shown {
 
 // Returns numerator / denominator, or none if that's outside the move or too large to hold.
 pub fn Time.of(numerator: Int, denominator: Int) -> Time? {
+  claim (result is not none)
+    == (0 <= numerator <= denominator and 0 < denominator <= 8_000_000_000_000_000_000)
+  claim if result is some(time) { time.order(numerator, denominator) == 0 }
+
   if not (0 <= numerator <= denominator and 0 < denominator <= max_coefficient) { return none }
   fraction_time(numerator, denominator)
 }
@@ -36,18 +46,48 @@ pub fn Time.of(numerator: Int, denominator: Int) -> Time? {
 // A fraction's tick takes just one division.
 pub inline fn fraction_time(numerator: Coefficient, denominator: Coefficient) -> Time {
   require 0 <= numerator <= denominator, denominator > 0
+  claim result.order(numerator, denominator) == 0
 
   tick = (i128(numerator) * ticks_per_move + denominator - 1) / denominator
-  Time { root: Root.of_fraction(numerator, denominator), tick: Int(tick) }
+  root = Root.of_fraction(numerator, denominator)
+  proof {
+    root.instant().passes(numerator, denominator, tick, ticks_per_move)
+    root.instant().passes(numerator, denominator, tick - 1, ticks_per_move)
+    root.instant().passes(numerator, denominator, 0, 1)
+  }
+
+  Time { root, tick: Int(tick) }
 }
 
-pub fn Time.zero() -> Time { Time { root: Root.of_fraction(0, 1), tick: 0 } }
+pub fn Time.zero() -> Time {
+  claim result.order(0, 1) == 0
 
-pub fn Time.is_zero(self) -> Bool { @tick == 0 }
+  root = Root.of_fraction(0, 1)
+  proof root.instant().passes(0, 1, 0, ticks_per_move)
+  Time { root, tick: 0 }
+}
+
+pub fn Time.is_zero(self) -> Bool {
+  claim result == (@order(0, 1) == 0)
+
+  proof @has_tick()
+  @tick == 0
+}
 
 // Returns -1, 0 or 1 as this time is before, at or after the other.
 pub fn Time.compare(self, other: Time) -> Int {
-  if @tick != other.tick { return (@tick - other.tick).sign() }
+  claim @instant().compares_as(other.instant(), result)
+
+  proof {
+    @orders_by_tick(other.tick)
+    other.orders_by_tick(@tick)
+  }
+
+  if @tick != other.tick {
+    proof @instant().compares_at(other.instant(), min(@tick, other.tick), ticks_per_move)
+    return (@tick - other.tick).sign()
+  }
+
   @root.compare(other.root)
 }
 
@@ -57,6 +97,11 @@ pub fn Time.safe_time(self) -> Fraction {
   claim result.denominator == 1 << 30 and result.numerator >= 0
   claim @order(result.numerator, result.denominator) == if @order(0, 1) == 0 { 0 } else { 1 }
   claim @order(result.numerator + 1, result.denominator) <= 0
+
+  proof {
+    @has_tick()
+    @orders_by_tick(1)
+  }
 
   Fraction { numerator: if @tick == 0 { 0 } else { @tick - 1 }, denominator: ticks_per_move }
 }
@@ -68,9 +113,39 @@ pub fn Time.to_float(self) -> F64 {
   if @tick == 0 { 0.0 } else { min(@root.estimate(), 1.0) }
 }
 
-// The sign of this time minus numerator / denominator, by the school formula for a root.
+// The time as a number, by the school formula for a root.
+pub spec fn Time.instant(self) -> Instant { @root.instant() }
+
+// The sign of this time minus numerator / denominator.
 pub spec fn Time.order(self, numerator: Int, denominator: Int) -> Int {
-  @root.order(numerator, denominator)
+  @instant().order(numerator, denominator)
+}
+
+// A time is within the move, and only time zero has the tick 0.
+pub proof fn Time.has_tick(self) {
+  claim @order(0, 1) == signum(@tick) and @order(0, ticks_per_move) == signum(@tick)
+  claim @order(1, 1) <= 0
+  claim @order(@tick - 1, ticks_per_move) > 0
+
+  @instant().passes(0, 1, 0, ticks_per_move)
+  @instant().passes(0, 1, -1, ticks_per_move)
+  @instant().passes(@tick - 1, ticks_per_move, 0, 1)
+  @instant().passes(@tick, ticks_per_move, 1, 1)
+  @instant().passes(@tick, ticks_per_move, 1, ticks_per_move)
+}
+
+// A time is by a tick just if its own tick is.
+pub proof fn Time.orders_by_tick(self, tick: Int) {
+  claim (@order(tick, ticks_per_move) <= 0) == (@tick <= tick)
+
+  @has_tick()
+  @instant().passes(@tick, ticks_per_move, tick, ticks_per_move)
+  @instant().passes(@tick - 1, ticks_per_move, tick, ticks_per_move)
+}
+
+// Whether an instant is from 0 to the limit.
+pub spec fn is_up_to(t: Instant, limit: Int) -> Bool {
+  t.order(0, 1) >= 0 and t.order(limit, ticks_per_move) <= 0
 }
 
 // The first tick that isn't before the time.
@@ -88,17 +163,59 @@ pub inline fn first_root(quadratic: Quadratic, limit: Tick, accepts: fn(Time) ->
 
 // The sign of a quadratic at a time.
 pub fn sign_at(quadratic: Quadratic, time: Time) -> Int {
+  claim result == time.instant().sign_of(quadratic.polynomial())
+
+  proof time.drifts(quadratic)
+
   // The slope is at most 2 |a| + |b|, which limits how far the value can move within a tick.
   value = scaled_value(quadratic, time.tick)
   drift = (2 * i128(quadratic.a.abs()) + quadratic.b.abs()) * ticks_per_move
   if value > drift { 1 } else if value < -drift { -1 } else { time.root.sign_of(quadratic) }
 }
 
+proof fn Time.drifts(self, quadratic: Quadratic) {
+  spec f = quadratic.polynomial()
+  spec value = f.a * @tick * @tick + (f.b * @tick + f.c * ticks_per_move) * ticks_per_move
+  spec drift = (2 * max(f.a, -f.a) + max(f.b, -f.b)) * ticks_per_move
+
+  claim if value > drift or value < -drift { @instant().sign_of(f) == signum(value) }
+
+  @has_tick()
+  if value > drift { stays_positive(@instant(), f, @tick) }
+  if value < -drift {
+    stays_positive(@instant(), f.scaled(-1), @tick)
+    @instant().scales(f, -1)
+  }
+}
+
+proof fn stays_positive(t: Instant, f: Polynomial, tick: Tick) {
+  spec value = f.a * tick * tick + (f.b * tick + f.c * ticks_per_move) * ticks_per_move
+  spec drift = (2 * max(f.a, -f.a) + max(f.b, -f.b)) * ticks_per_move
+
+  require is_up_to(t, tick), t.order(tick - 1, ticks_per_move) > 0, value > drift
+
+  claim t.sign_of(f) > 0
+
+  // The value falls by the time that's left until the tick, times the mean slope over that time.
+  left = line(-ticks_per_move, tick)
+  mean = line(f.a * ticks_per_move, f.a * tick + f.b * ticks_per_move)
+  spare = line(0, drift).minus(mean)
+  t.scales(line(ticks_per_move, -tick), -1)
+  t.passes(tick, ticks_per_move, 1, 1)
+  prove -max(f.a, -f.a) * ticks_per_move <= f.a * tick <= max(f.a, -f.a) * ticks_per_move
+  t.stays_above(spare)
+  t.multiplies(left, spare)
+  fall = left.times(spare).plus(line(ticks_per_move, 1 - tick).scaled(drift))
+  t.combines(1, fall, 1, left.times(spare), drift, line(ticks_per_move, 1 - tick))
+  t.shifts(ticks_per_move * ticks_per_move, f, 1, fall, value - drift)
+}
+
 // Returns none unless the root is from 0 to the limit.
 fn time_of(root: Root, limit: Tick) -> Time? {
-  claim (result is not none) == (root.order(0, 1) >= 0 and root.order(limit, ticks_per_move) <= 0)
-  claim if result is some(time) { time.root == root }
+  claim (result is not none) == is_up_to(root.instant(), limit)
+  claim if result is some(time) { time.root == root and time.tick <= limit }
 
+  proof root.instant().passes(0, 1, 0, ticks_per_move)
   if place_tick(0, root) > 0 or place_tick(limit, root) < 0 { return none }
 
   // The float is only a guess, which is off by a tick at most. Exact tests correct it.
@@ -110,7 +227,7 @@ fn time_of(root: Root, limit: Tick) -> Time? {
 
 // Returns -1, 0 or 1 as the tick is before, at or after the root.
 fn place_tick(tick: Tick, root: Root) -> Int {
-  claim result == -root.order(tick, ticks_per_move)
+  claim result == -root.instant().order(tick, ticks_per_move)
 
   proof root.order_by_signs(tick, ticks_per_move)
   slope = i128(root.of.a) * (2 * tick) + i128(root.of.b) * ticks_per_move

@@ -107,6 +107,16 @@ pub proof fn Instant.passes(self, n: Int, d: Int, m: Int, e: Int) {
   @shifts(d, line(e, -m), e, line(d, -n), n * e - m * d)
 }
 
+// During the move, a line is between its values at the two ends.
+pub proof fn Instant.stays_above(self, f: Polynomial) {
+  require f.a == 0, @order(0, 1) >= 0, @order(1, 1) <= 0
+
+  claim @sign_of(f) >= min(signum(f.c), signum(f.b + f.c))
+
+  @shifts(1, f, f.b, line(1, 0), f.c)
+  @shifts(1, f, f.b, line(1, -1), f.b + f.c)
+}
+
 pub proof fn Instant.is_by_at(self, other: Instant, n: Int, d: Int) {
   require d > 0
 
