@@ -3,6 +3,8 @@
 
 must only panic explicitly
 
+part proofs/times
+
 import ./forms { ExactForm, Fraction, exact_form }
 import ./instants { Instant, Polynomial, line }
 import ./roots { Coefficient, Quadratic, Root, Side, max_coefficient }
@@ -121,28 +123,6 @@ pub spec fn Time.order(self, numerator: Int, denominator: Int) -> Int {
   @instant().order(numerator, denominator)
 }
 
-// A time is within the move, and only time zero has the tick 0.
-pub proof fn Time.has_tick(self) {
-  claim @order(0, 1) == signum(@tick) and @order(0, ticks_per_move) == signum(@tick)
-  claim @order(1, 1) <= 0
-  claim @order(@tick - 1, ticks_per_move) > 0
-
-  @instant().passes(0, 1, 0, ticks_per_move)
-  @instant().passes(0, 1, -1, ticks_per_move)
-  @instant().passes(@tick - 1, ticks_per_move, 0, 1)
-  @instant().passes(@tick, ticks_per_move, 1, 1)
-  @instant().passes(@tick, ticks_per_move, 1, ticks_per_move)
-}
-
-// A time is by a tick just if its own tick is.
-pub proof fn Time.orders_by_tick(self, tick: Int) {
-  claim (@order(tick, ticks_per_move) <= 0) == (@tick <= tick)
-
-  @has_tick()
-  @instant().passes(@tick, ticks_per_move, tick, ticks_per_move)
-  @instant().passes(@tick - 1, ticks_per_move, tick, ticks_per_move)
-}
-
 // Whether an instant is from 0 to the limit.
 pub spec fn is_up_to(t: Instant, limit: Int) -> Bool {
   t.order(0, 1) >= 0 and t.order(limit, ticks_per_move) <= 0
@@ -153,6 +133,27 @@ pub fn deadline(time: Time) -> Tick { time.tick }
 
 // Returns the quadratic's first root from 0 to the limit that passes a test.
 pub inline fn first_root(quadratic: Quadratic, limit: Tick, accepts: fn(Time) -> Bool) -> Time? {
+  claim if result is some(time) {
+    time.instant().sign_of(quadratic.polynomial()) == 0 and time.tick <= limit and accepts(time)
+  } by {
+    quadratic.is_zero_at_root(:smaller)
+    quadratic.is_zero_at_root(:larger)
+  }
+
+  claim every t: Instant {
+    if not quadratic.is_zero()
+        and t.sign_of(quadratic.polynomial()) == 0
+        and is_up_to(t, limit)
+        and (every same: Time {
+          if same.instant().is_same(t) { accepts(same) }
+        }) {
+      result is some(time) and time.instant().is_by(t)
+    }
+  } by {
+    quadratic.has_no_other_roots(t)
+    roots_share_range(quadratic, t, limit)
+  }
+
   for side in Side.all {
     root = try quadratic.root(side)
     if time_of(root, limit) is some(time) and accepts(time) { return time }
@@ -171,43 +172,6 @@ pub fn sign_at(quadratic: Quadratic, time: Time) -> Int {
   value = scaled_value(quadratic, time.tick)
   drift = (2 * i128(quadratic.a.abs()) + quadratic.b.abs()) * ticks_per_move
   if value > drift { 1 } else if value < -drift { -1 } else { time.root.sign_of(quadratic) }
-}
-
-proof fn Time.drifts(self, quadratic: Quadratic) {
-  spec f = quadratic.polynomial()
-  spec value = f.a * @tick * @tick + (f.b * @tick + f.c * ticks_per_move) * ticks_per_move
-  spec drift = (2 * max(f.a, -f.a) + max(f.b, -f.b)) * ticks_per_move
-
-  claim if value > drift or value < -drift { @instant().sign_of(f) == signum(value) }
-
-  @has_tick()
-  if value > drift { stays_positive(@instant(), f, @tick) }
-  if value < -drift {
-    stays_positive(@instant(), f.scaled(-1), @tick)
-    @instant().scales(f, -1)
-  }
-}
-
-proof fn stays_positive(t: Instant, f: Polynomial, tick: Tick) {
-  spec value = f.a * tick * tick + (f.b * tick + f.c * ticks_per_move) * ticks_per_move
-  spec drift = (2 * max(f.a, -f.a) + max(f.b, -f.b)) * ticks_per_move
-
-  require is_up_to(t, tick), t.order(tick - 1, ticks_per_move) > 0, value > drift
-
-  claim t.sign_of(f) > 0
-
-  // The value falls by the time that's left until the tick, times the mean slope over that time.
-  left = line(-ticks_per_move, tick)
-  mean = line(f.a * ticks_per_move, f.a * tick + f.b * ticks_per_move)
-  spare = line(0, drift).minus(mean)
-  t.scales(line(ticks_per_move, -tick), -1)
-  t.passes(tick, ticks_per_move, 1, 1)
-  prove -max(f.a, -f.a) * ticks_per_move <= f.a * tick <= max(f.a, -f.a) * ticks_per_move
-  t.stays_above(spare)
-  t.multiplies(left, spare)
-  fall = left.times(spare).plus(line(ticks_per_move, 1 - tick).scaled(drift))
-  t.combines(1, fall, 1, left.times(spare), drift, line(ticks_per_move, 1 - tick))
-  t.shifts(ticks_per_move * ticks_per_move, f, 1, fall, value - drift)
 }
 
 // Returns none unless the root is from 0 to the limit.

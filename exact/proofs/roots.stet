@@ -175,3 +175,88 @@ proof fn Root.slope_by_crosses(self, other: Quadratic) {
   surd_scales(ab, @side.sign * other.a, radicand, 2)
   surd_by_terms(ab, @side, other.a, radicand)
 }
+
+pub proof fn Quadratic.is_zero_at_root(self, side: Side) {
+  claim if @root(side) is some(root) { root.instant().sign_of(@polynomial()) == 0 }
+
+  if @root(side) is some(root) {
+    root.is_root()
+    root.instant().scales(@polynomial(), -1)
+  }
+}
+
+// Wherever a quadratic is zero, that's one of its roots, and the smaller one isn't after it.
+pub proof fn Quadratic.has_no_other_roots(self, t: Instant) {
+  require not @is_zero(), t.sign_of(@polynomial()) == 0
+
+  claim @root(:smaller) is some(smaller)
+    and smaller.instant().is_by(t)
+    and (t.is_by(smaller.instant())
+      or (@root(:larger) is some(larger) and larger.instant().is_same(t)))
+
+  t.constant(@c)
+  t.scales(@polynomial(), -1)
+  @completes_square(t)
+  prove @root(:smaller) is not none
+  if @root(:smaller) is some(smaller) {
+    if @a == 0 {
+      (n, d) = if @b > 0 { (-@c, @b) } else { (@c, -@b) }
+      t.compares_at(smaller.instant(), n, d)
+    } else {
+      smaller.places(t)
+      t.scales(@polynomial().slope(), -1)
+      if @root(:larger) is some(larger) { larger.places(t) }
+    }
+  }
+}
+
+// The slope's square is the discriminant plus 4a times the value.
+proof fn Quadratic.completes_square(self, t: Instant) {
+  spec f = @polynomial()
+
+  claim adds_up(
+    product_sign(signum(@a), t.sign_of(f)),
+    signum(@b * @b - 4 * @a * @c),
+    Int(t.sign_of(f.slope()) != 0),
+  )
+
+  t.multiplies(f.slope(), f.slope())
+  t.shifts(1, f.slope().times(f.slope()), 4 * @a, f, @b * @b - 4 * @a * @c)
+}
+
+// The side on which a quadratic falls through zero.
+pub spec fn Quadratic.falling_side(self) -> Side {
+  if @a < 0 { :larger } else { :smaller }
+}
+
+// A quadratic that starts above zero, and is no longer above it, has had a root on the way.
+pub proof fn Quadratic.falls_through_zero(self, t: Instant) {
+  require @c > 0, t.order(0, 1) >= 0, t.sign_of(@polynomial()) <= 0
+
+  claim @root(@falling_side()) is some(root)
+    and root.instant().order(0, 1) >= 0
+    and root.instant().is_by(t)
+
+  // It has fallen, so its mean slope is negative.
+  f = @polynomial()
+  mean = line(@a, @b)
+  t.multiplies(line(1, 0), mean)
+  t.shifts(1, f, 1, line(1, 0).times(mean), @c)
+  t.shifts(1, mean, @a, line(1, 0), @b)
+  t.combines(1, f.slope(), 1, mean, @a, line(1, 0))
+  t.scales(f, -1)
+  t.scales(f.slope(), -1)
+  @completes_square(t)
+  signs_multiply(@a, @c)
+  prove @b * @b >= 0
+  prove @root(@falling_side()) is not none
+  if @root(@falling_side()) is some(root) {
+    if @a == 0 {
+      root.instant().passes(@c, -@b, 0, 1)
+      root.instant().is_by_across(t, @c, -@b)
+    } else {
+      root.places(t)
+      root.order_by_signs(0, 1)
+    }
+  }
+}
