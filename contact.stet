@@ -15,6 +15,7 @@ import ./geometry/motions
 import ./geometry/obstacles as choice
 import ./geometry/outlines
 import ./geometry/search
+import ./geometry/touching { is_found_by, is_in_move, is_on_edge }
 import ./exact/instants
 
 // A coordinate that's further from 0 than this is refused.
@@ -47,6 +48,13 @@ pub type Polynomial = instants.Polynomial
 // The first time that a point is on the edge from start to end, or none if it never is. The edge
 // includes its ends.
 pub fn point_meets_edge(point: Motion, start: Motion, end: Motion) -> Time? {
+  claim if result is some(time) { is_on_edge(point, start, end, time.instant()) }
+  claim every t: Instant {
+    if is_in_move(t) and is_on_edge(point, start, end, t) { is_found_by(result, t) }
+  } by {
+    t.passes(1, 1, times.ticks_per_move, times.ticks_per_move)
+  }
+
   edges.first_meeting(point, start, end, times.ticks_per_move)
 }
 

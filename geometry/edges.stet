@@ -6,9 +6,16 @@
 
 must only panic explicitly
 
+part proofs/edges
+
+import ../exact/instants { Instant, Polynomial, line }
+import ../exact/signs { product_sign, signs_multiply }
 import ../exact/roots { Constant, Quadratic, max_constant }
-import ../exact/times { Tick, Time, deadline, first_root, fraction_time, sign_at, ticks_per_move }
+import ../exact/times {
+  Tick, Time, deadline, first_root, fraction_time, is_up_to, sign_at, ticks_per_move,
+}
 import ./motions { Motion, Position, max_coordinate }
+import ./touching { are_crossed, are_together, gap_x, gap_y, is_found_by, is_on_edge, leftness }
 
 type Distance = Int where -2 * max_coordinate <= it <= 2 * max_coordinate
 type Mixed = Int where -2 * max_constant <= it <= 2 * max_constant
@@ -25,10 +32,24 @@ data Blend { first: Constant, mixed: Mixed, last: Constant }
 // The first time, up to the limit, at which the point is on the edge from start to end. The edge
 // includes its ends, and may shrink to a point.
 pub inline fn first_meeting(point: Motion, start: Motion, end: Motion, limit: Tick) -> Time? {
+  claim if result is some(time) {
+    is_on_edge(point, start, end, time.instant()) and deadline(time) <= limit
+  }
+
+  claim every t: Instant {
+    if is_up_to(t, limit) and is_on_edge(point, start, end, t) { is_found_by(result, t) }
+  }
+
   u = arm(point, start)
   edge = arm(start, end)
   rate = cross(u.to, edge.from) - cross(u.from, edge.from)
   if (edge.from.x != edge.to.x) | (edge.from.y != edge.to.y) | (rate == 0) {
+    prove every t: Instant {
+      is_on_edge(point, start, end, t) == are_opposed(u, arm(point, end), t)
+    } by {
+      opposed_is_on_edge(point, start, end, t)
+    }
+
     return first_meeting_by_roots(u, arm(point, end), limit)
   }
 
@@ -38,13 +59,59 @@ pub inline fn first_meeting(point: Motion, start: Motion, end: Motion, limit: Ti
   distance = flip * cross(u.from, edge.from)
   along = flip * cross(u.to, u.from)
   whole = rate.abs()
+  prove every t: Instant {
+    is_on_edge(point, start, end, t) == (t.order(distance, whole) == 0 and 0 <= along <= whole)
+  } by {
+    meets_sliding_edge(point, start, end, distance, along, whole, t)
+  }
+
+  prove every t: Instant {
+    if is_up_to(t, limit) and t.order(distance, whole) == 0 { 0 <= distance <= whole }
+  } by {
+    t.passes(limit, ticks_per_move, 1, 1)
+    t.passes(distance, whole, 0, 1)
+    t.passes(distance, whole, 1, 1)
+  }
+
   if not (0 <= distance <= whole and 0 <= along <= whole) { return none }
 
   time = fraction_time(distance, whole)
+  prove every t: Instant {
+    if is_up_to(t, limit) and t.order(distance, whole) == 0 {
+      time.instant().is_by(t) and deadline(time) <= limit
+    }
+  } by {
+    time.instant().is_by_across(t, distance, whole)
+    time.instant().is_by_at(t, limit, ticks_per_move)
+    time.orders_by_tick(limit)
+  }
+
   if deadline(time) <= limit { time } else { none }
 }
 
 fn first_meeting_by_roots(u: Arm, v: Arm, limit: Tick) -> Time? {
+  claim if result is some(time) {
+    are_opposed(u, v, time.instant()) and deadline(time) <= limit
+  }
+
+  claim every t: Instant {
+    if is_up_to(t, limit) and are_opposed(u, v, t) { is_found_by(result, t) }
+  }
+
+  prove every t: Instant {
+    if is_up_to(t, limit) and are_opposed(u, v, t) {
+      not cross_product(u, v).is_surely_positive()
+        and not cross_product(u, v).is_surely_negative()
+        and not dot_product(u, v).is_surely_positive()
+    }
+  } by {
+    t.passes(limit, ticks_per_move, 1, 1)
+    prove cross_product(u, v).quadratic().polynomial() == crossed(u, v)
+    prove dot_product(u, v).quadratic().polynomial() == dotted(u, v)
+    cross_product(u, v).keeps_its_sign(t)
+    dot_product(u, v).keeps_its_sign(t)
+  }
+
   // Most points stay on one side of the edge's line, or beyond its ends, and get no further than
   // this.
   crosses = cross_product(u, v)
@@ -54,16 +121,54 @@ fn first_meeting_by_roots(u: Arm, v: Arm, limit: Tick) -> Time? {
 
   side = crosses.quadratic()
   beyond = dots.quadratic()
+  prove side.polynomial() == crossed(u, v) and beyond.polynomial() == dotted(u, v)
   if not side.is_zero() {
+    prove every t: Instant { is_alike_at_times(t, dotted(u, v)) } by {
+      alike_at_times(t, dotted(u, v))
+    }
+
     return first_root(side, limit, time => sign_at(beyond, time) <= 0)
   }
 
   // The point slides along the line, so it's on the edge already, or gets there by one of its ends.
-  if beyond.c <= 0 { Time.zero() } else { first_root(beyond, limit, _ => true) }
+  prove every t: Instant { t.sign_of(crossed(u, v)) == 0 } by { t.constant(0) }
+  if beyond.c <= 0 {
+    zero = Time.zero()
+    proof {
+      zero.has_tick()
+      zero.instant().starts_with(dotted(u, v))
+    }
+
+    prove every t: Instant {
+      if is_up_to(t, limit) { zero.instant().is_by(t) }
+    } by {
+      zero.instant().is_by_across(t, 0, 1)
+    }
+
+    return zero
+  }
+
+  found = first_root(beyond, limit, _ => true)
+  prove every t: Instant {
+    if is_up_to(t, limit) and are_opposed(u, v, t) { is_found_by(found, t) }
+  } by {
+    beyond.falls_through_zero(t)
+    beyond.is_zero_at_root(beyond.falling_side())
+    if beyond.root(beyond.falling_side()) is some(root) {
+      root.instant().is_by_at(t, limit, ticks_per_move)
+      prove is_found_by(found, root.instant())
+      if found is some(time) { time.instant().is_by_through(root.instant(), t) }
+    }
+  }
+
+  found
 }
 
 // Whether two points are in the same place at a time.
 pub inline fn coincide(p: Motion, q: Motion, time: Time) -> Bool {
+  claim result == are_together(p, q, time.instant())
+
+  proof together_by_length(p, q, time)
   between = arm(p, q)
   (is_near_zero(between.from.x, between.to.x, deadline(time))
       & is_near_zero(between.from.y, between.to.y, deadline(time)))

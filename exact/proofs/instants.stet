@@ -107,6 +107,15 @@ pub proof fn Instant.passes(self, n: Int, d: Int, m: Int, e: Int) {
   @shifts(d, line(e, -m), e, line(d, -n), n * e - m * d)
 }
 
+pub proof fn Instant.starts_with(self, f: Polynomial) {
+  require @order(0, 1) == 0
+
+  claim @sign_of(f) == signum(f.c)
+
+  @multiplies(line(1, 0), line(f.a, f.b))
+  @shifts(1, f, 1, line(1, 0).times(line(f.a, f.b)), f.c)
+}
+
 // During the move, a line is between its values at the two ends.
 pub proof fn Instant.stays_above(self, f: Polynomial) {
   require f.a == 0, @order(0, 1) >= 0, @order(1, 1) <= 0

@@ -1,0 +1,46 @@
+// What the claims mean by touching. None of this is built, and it shares nothing with the code.
+
+import ../exact/instants { Instant, Polynomial, line }
+import ../exact/signs { product_sign }
+import ../exact/times { Time }
+import ./motions { Motion }
+
+pub spec fn is_in_move(t: Instant) -> Bool { t.order(0, 1) >= 0 and t.order(1, 1) <= 0 }
+
+// How far the second point is to the right of the first, and how far above it, at each time.
+pub spec fn gap_x(from: Motion, to: Motion) -> Polynomial {
+  line((to.to.x - from.to.x) - (to.from.x - from.from.x), to.from.x - from.from.x)
+}
+
+pub spec fn gap_y(from: Motion, to: Motion) -> Polynomial {
+  line((to.to.y - from.to.y) - (to.from.y - from.from.y), to.from.y - from.from.y)
+}
+
+// This is positive while the point is to the left of the line from start to end, and zero on it.
+pub spec fn leftness(point: Motion, start: Motion, end: Motion) -> Polynomial {
+  gap_x(start, end).times(gap_y(start, point)).minus(gap_y(start, end).times(gap_x(start, point)))
+}
+
+// The point is on the edge's line, and between its ends along each axis.
+pub spec fn is_on_edge(point: Motion, start: Motion, end: Motion, t: Instant) -> Bool {
+  opaque
+
+  t.sign_of(leftness(point, start, end)) == 0
+    and product_sign(t.sign_of(gap_x(point, start)), t.sign_of(gap_x(point, end))) <= 0
+    and product_sign(t.sign_of(gap_y(point, start)), t.sign_of(gap_y(point, end))) <= 0
+}
+
+pub spec fn are_together(p: Motion, q: Motion, t: Instant) -> Bool {
+  t.sign_of(gap_x(p, q)) == 0 and t.sign_of(gap_y(p, q)) == 0
+}
+
+// Each edge has its ends on opposite sides of the other's line.
+pub spec fn are_crossed(a: Motion, b: Motion, c: Motion, d: Motion, t: Instant) -> Bool {
+  product_sign(t.sign_of(leftness(c, a, b)), t.sign_of(leftness(d, a, b))) < 0
+    and product_sign(t.sign_of(leftness(a, c, d)), t.sign_of(leftness(b, c, d))) < 0
+}
+
+// Whether something was found at this instant or before it.
+pub spec fn is_found_by(found: Time?, t: Instant) -> Bool {
+  found is some(time) and time.instant().is_by(t)
+}
