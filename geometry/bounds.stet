@@ -5,8 +5,13 @@
 
 must only panic explicitly
 
-import ./motions { Corner, max_coordinate }
+part proofs/bounds
+
+import ../exact/instants { Instant, Polynomial, line }
+import ../exact/signs { product_sign, signs_multiply, signum }
+import ./motions { Corner, Motion, Position, max_coordinate }
 import ./rows { greater, lesser, slack, too_late }
+import ./touching { are_crossed, gap_x, gap_y, is_in_move, is_on_edge, leftness }
 
 // A coordinate in half the space, so that a node of a tree takes 32 bytes. An empty box has the
 // least of these on every side.
@@ -42,7 +47,11 @@ pub type Crossing { distance: Distance, speed: Speed }
 type Distance = Int where 0 <= it <= max_gap
 type Speed = Int where 0 < it <= 2 * max_gap
 
-pub inline fn Bounds.of(corner: Corner) -> Bounds { Bounds.spanning(corner, corner) }
+pub inline fn Bounds.of(corner: Corner) -> Bounds {
+  claim result.has(corner.motion())
+
+  Bounds.spanning(corner, corner)
+}
 
 // The box with these as its bottom left and top right corners.
 pub inline fn Bounds.spanning(least: Corner, greatest: Corner) -> Bounds {
@@ -60,6 +69,8 @@ pub inline fn Bounds.still(box: Rectangle) -> Bounds { Bounds { from: box, to: b
 pub inline fn Bounds.empty() -> Bounds { Bounds.still(Rectangle { reaches: [-empty_distance; 4] }) }
 
 pub inline fn Bounds.union(self, other: Bounds) -> Bounds {
+  claim result.includes(self) and result.includes(other)
+
   Bounds { from: @from.union(other.from), to: @to.union(other.to) }
 }
 
@@ -67,12 +78,28 @@ pub inline fn Bounds.sweep(self) -> Rectangle { @from.union(@to) }
 
 // The first time at which two boxes share a point, or none if they never do.
 pub fn Bounds.entry(self, other: Bounds) -> Crossing? {
+  claim every t: Instant {
+    if is_in_move(t) and @meets_at(other, t) {
+      result is some(found) and t.order(found.distance, found.speed) >= 0
+    }
+  }
+
   before = gaps(@from, other.from)
   after = gaps(@to, other.to)
 
   // The boxes overlap from when the last gap closes until the first one opens.
   var entry = Crossing { distance: 0, speed: 1 }, exit = Crossing { distance: 1, speed: 1 }
   for i in 0..4 {
+    invariant every t: Instant {
+      if is_in_move(t) and @meets_at(other, t) { is_from_to(t, entry, exit) }
+    }
+
+    prove every t: Instant {
+      if is_in_move(t) and @meets_at(other, t) { is_in_span(t, before[i], after[i]) }
+    } by {
+      @side_has_span(other, i, t)
+    }
+
     if before[i] > 0 {
       if after[i] > 0 { return none }
       closes = Crossing { distance: before[i], speed: before[i] - after[i] }
@@ -81,6 +108,12 @@ pub fn Bounds.entry(self, other: Bounds) -> Crossing? {
       opens = Crossing { distance: -before[i], speed: after[i] - before[i] }
       if opens.is_before(exit) { exit = opens }
     }
+  }
+
+  prove every t: Instant {
+    if is_from_to(t, entry, exit) { not exit.is_before(entry) }
+  } by {
+    t.passes(entry.distance, entry.speed, exit.distance, exit.speed)
   }
 
   if exit.is_before(entry) { none } else { entry }
@@ -138,6 +171,8 @@ fn gaps(a: Rectangle, b: Rectangle) -> [Gap; 4] {
 }
 
 pub inline fn Rectangle.meets(self, other: Rectangle) -> Bool {
+  claim result == @shares_a_point(other)
+
   (@reaches[0] >= -other.reaches[2])
     & (@reaches[1] >= -other.reaches[3])
     & (@reaches[2] >= -other.reaches[0])
@@ -146,10 +181,14 @@ pub inline fn Rectangle.meets(self, other: Rectangle) -> Bool {
 
 // What's left of this box when the side that costs the least is moved in, to be clear of another.
 pub fn Rectangle.clear_of(self, other: Rectangle) -> Rectangle {
+  claim @includes(result) and not result.shares_a_point(other)
+
   if not @meets(other) { return self }
 
   var best = Bounds.empty().from, best_area = 0
   for k in 0..4 {
+    invariant @includes(best) and not best.shares_a_point(other)
+
     var rest = self
     rest.reaches[k] = min(@reaches[k], -other.reaches[k ^ 2] - 1)
     area = max(rest.right() - rest.left(), 0) * max(rest.top() - rest.bottom(), 0)
@@ -171,6 +210,8 @@ pub inline fn Rectangle.holds_until(self, moving: Bounds, horizon: F32) -> Bool 
 }
 
 pub inline fn Rectangle.holds(self, other: Rectangle) -> Bool {
+  claim result == @includes(other)
+
   (@reaches[0] >= other.reaches[0])
     & (@reaches[1] >= other.reaches[1])
     & (@reaches[2] >= other.reaches[2])
@@ -180,6 +221,8 @@ pub inline fn Rectangle.holds(self, other: Rectangle) -> Bool {
 // A bit for each of eight boxes that meets this one. Their gaps are narrowed to bytes, which keeps
 // their signs, so that one instruction tests all four of each.
 pub inline fn Rectangle.meets_each(self, box_at: fn(Lane8) -> read Rectangle) -> u8 {
+  claim every k in 0..8 { has_bit(result, k) == @shares_a_point(box_at(k)) }
+
   var overlaps = [i32(0); 32], bytes = [u8(0); 32], words = [u32(0); 8], bits: u8 = 0
   for k in 0..32 {
     overlaps[k] = box_at(k / 4).reaches[k % 4] + @reaches[(k % 4) ^ 2]
@@ -229,3 +272,77 @@ pub inline fn Approach.earliest_entry(self, other: Rectangle) -> F32 {
 
   entry + if entry > exit { too_late } else { 0.0 }
 }
+
+// The rest is what the claims mean by a box's holding or meeting something.
+
+pub spec fn Rectangle.has(self, point: Position) -> Bool {
+  @left() <= point.x <= @right() and @bottom() <= point.y <= @top()
+}
+
+pub spec fn Rectangle.includes(self, other: Rectangle) -> Bool {
+  @left() <= other.left()
+    and other.right() <= @right()
+    and @bottom() <= other.bottom()
+    and other.top() <= @top()
+}
+
+pub spec fn Rectangle.shares_a_point(self, other: Rectangle) -> Bool {
+  @left() <= other.right()
+    and other.left() <= @right()
+    and @bottom() <= other.top()
+    and other.bottom() <= @top()
+}
+
+pub spec fn Bounds.has(self, point: Motion) -> Bool { @from.has(point.from) and @to.has(point.to) }
+
+pub spec fn Bounds.includes(self, other: Bounds) -> Bool {
+  @from.includes(other.from) and @to.includes(other.to)
+}
+
+pub spec fn Bounds.has_at(self, point: Motion, t: Instant) -> Bool {
+  t.sign_of(@room(point, 0)) >= 0
+    and t.sign_of(@room(point, 1)) >= 0
+    and t.sign_of(@room(point, 2)) >= 0
+    and t.sign_of(@room(point, 3)) >= 0
+}
+
+pub spec fn Bounds.meets_at(self, other: Bounds, t: Instant) -> Bool {
+  opaque
+
+  t.sign_of(@overlap(other, 0)) >= 0
+    and t.sign_of(@overlap(other, 1)) >= 0
+    and t.sign_of(@overlap(other, 2)) >= 0
+    and t.sign_of(@overlap(other, 3)) >= 0
+}
+
+// How far a side is beyond a point, at each time.
+spec fn Bounds.room(self, point: Motion, side: Int) -> Polynomial {
+  require 0 <= side < 4
+
+  steady(
+    @from.reaches[side] - reach_of(point.from, side),
+    @to.reaches[side] - reach_of(point.to, side),
+  )
+}
+
+spec fn reach_of(point: Position, side: Int) -> Int {
+  match side {
+    0 => point.x
+    1 => point.y
+    2 => -point.x
+    else => -point.y
+  }
+}
+
+// How far a side is beyond the side of the other box that faces it, at each time.
+spec fn Bounds.overlap(self, other: Bounds, side: Int) -> Polynomial {
+  require 0 <= side < 4
+
+  facing = if side < 2 { side + 2 } else { side - 2 }
+  steady(
+    @from.reaches[side] + other.from.reaches[facing],
+    @to.reaches[side] + other.to.reaches[facing],
+  )
+}
+
+spec fn steady(from: Int, to: Int) -> Polynomial { line(to - from, from) }

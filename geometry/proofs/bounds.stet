@@ -1,0 +1,203 @@
+// Proofs that boxes meet whenever the edges in them touch.
+
+part of bounds
+
+// A box that holds an edge's ends at both ends of the move holds all of it, all the way.
+pub proof fn Bounds.holds_edge(self, point: Motion, start: Motion, end: Motion, t: Instant) {
+  require @has(start), @has(end), is_in_move(t), is_on_edge(point, start, end, t)
+
+  claim @has_at(point, t)
+
+  unfold is_on_edge(point, start, end, t)
+  @has_all_the_way(start, t)
+  @has_all_the_way(end, t)
+  t.adds(@room(start, 0), gap_x(point, start), @room(point, 0))
+  t.adds(@room(end, 0), gap_x(point, end), @room(point, 0))
+  t.adds(@room(start, 1), gap_y(point, start), @room(point, 1))
+  t.adds(@room(end, 1), gap_y(point, end), @room(point, 1))
+  t.combines(1, @room(point, 2), 1, @room(start, 2), -1, gap_x(point, start))
+  t.combines(1, @room(point, 2), 1, @room(end, 2), -1, gap_x(point, end))
+  t.combines(1, @room(point, 3), 1, @room(start, 3), -1, gap_y(point, start))
+  t.combines(1, @room(point, 3), 1, @room(end, 3), -1, gap_y(point, end))
+}
+
+proof fn Bounds.has_all_the_way(self, point: Motion, t: Instant) {
+  require @has(point), is_in_move(t)
+
+  claim @has_at(point, t)
+
+  t.stays_above(@room(point, 0))
+  t.stays_above(@room(point, 1))
+  t.stays_above(@room(point, 2))
+  t.stays_above(@room(point, 3))
+}
+
+// So if a corner in this box is on an edge in the other, the boxes meet.
+pub proof fn Bounds.meets_at_corner(
+  self,
+  other: Bounds,
+  point: Motion,
+  start: Motion,
+  end: Motion,
+  t: Instant,
+) {
+  require @has(point), other.has(start), other.has(end)
+  require is_in_move(t), is_on_edge(point, start, end, t)
+
+  claim @meets_at(other, t) and other.meets_at(self, t)
+
+  @has_all_the_way(point, t)
+  other.holds_edge(point, start, end, t)
+  t.adds(@room(point, 0), other.room(point, 2), @overlap(other, 0))
+  t.adds(@room(point, 1), other.room(point, 3), @overlap(other, 1))
+  t.adds(@room(point, 2), other.room(point, 0), @overlap(other, 2))
+  t.adds(@room(point, 3), other.room(point, 1), @overlap(other, 3))
+  unfold @meets_at(other, t)
+  @meets_both_ways(other, t)
+}
+
+pub proof fn Bounds.meets_both_ways(self, other: Bounds, t: Instant) {
+  claim @meets_at(other, t) == other.meets_at(self, t)
+
+  unfold @meets_at(other, t)
+  unfold other.meets_at(self, t)
+  prove @overlap(other, 0) == other.overlap(self, 2)
+    and @overlap(other, 2) == other.overlap(self, 0)
+  prove @overlap(other, 1) == other.overlap(self, 3)
+    and @overlap(other, 3) == other.overlap(self, 1)
+}
+
+// The same goes for two edges that cross at the start.
+pub proof fn Bounds.meets_at_crossing(
+  self,
+  other: Bounds,
+  a: Motion,
+  b: Motion,
+  c: Motion,
+  d: Motion,
+  t: Instant,
+) {
+  require @has(a), @has(b), other.has(c), other.has(d)
+  require t.order(0, 1) == 0, are_crossed(a, b, c, d, t)
+
+  claim @meets_at(other, t)
+
+  t.starts_with(leftness(a, c, d))
+  t.starts_with(leftness(b, c, d))
+  t.starts_with(leftness(c, a, b))
+  t.starts_with(leftness(d, a, b))
+
+  // The point where they cross is a weighted mean of either edge's ends.
+  (p, q) = (leftness(a, c, d).c, leftness(b, c, d).c)
+  (r, s) = (leftness(c, a, b).c, leftness(d, a, b).c)
+  prove p - q == s - r
+  prove p * b.from.x - q * a.from.x == s * c.from.x - r * d.from.x
+  prove p * b.from.y - q * a.from.y == s * c.from.y - r * d.from.y
+  means_overlap(p, q, r, s, a.from.x, b.from.x, c.from.x, d.from.x)
+  means_overlap(p, q, r, s, a.from.y, b.from.y, c.from.y, d.from.y)
+  @meets_at_start(other, t)
+}
+
+proof fn means_overlap(p: Int, q: Int, r: Int, s: Int, a: Int, b: Int, c: Int, d: Int) {
+  require product_sign(signum(p), signum(q)) < 0, product_sign(signum(r), signum(s)) < 0
+  require p - q == s - r, p * b - q * a == s * c - r * d
+
+  claim max(a, b) >= min(c, d) and max(c, d) >= min(a, b)
+
+  prove p * (b - c) - q * (a - c) == -r * (d - c)
+  prove p * (b - d) - q * (a - d) == s * (c - d)
+
+  signs_multiply(p, b - c)
+  signs_multiply(q, a - c)
+  signs_multiply(r, d - c)
+  signs_multiply(p, b - d)
+  signs_multiply(q, a - d)
+  signs_multiply(s, c - d)
+}
+
+pub proof fn Bounds.meets_at_start(self, other: Bounds, t: Instant) {
+  require t.order(0, 1) == 0
+
+  claim @meets_at(other, t) == @from.shares_a_point(other.from)
+
+  unfold @meets_at(other, t)
+  t.starts_with(@overlap(other, 0))
+  t.starts_with(@overlap(other, 1))
+  t.starts_with(@overlap(other, 2))
+  t.starts_with(@overlap(other, 3))
+}
+
+// Boxes that meet still do if they're made larger.
+pub proof fn Bounds.meets_within(self, other: Bounds, outer: Bounds, t: Instant) {
+  require is_in_move(t), @meets_at(other, t), outer.includes(other)
+
+  claim @meets_at(outer, t)
+
+  unfold @meets_at(other, t)
+  unfold @meets_at(outer, t)
+  rises(@overlap(other, 0), @overlap(outer, 0), t)
+  rises(@overlap(other, 1), @overlap(outer, 1), t)
+  rises(@overlap(other, 2), @overlap(outer, 2), t)
+  rises(@overlap(other, 3), @overlap(outer, 3), t)
+}
+
+proof fn rises(low: Polynomial, high: Polynomial, t: Instant) {
+  require is_in_move(t), low.a == 0, high.a == 0, low.c <= high.c, low.b + low.c <= high.b + high.c
+
+  claim t.sign_of(low) <= t.sign_of(high)
+
+  t.stays_above(high.minus(low))
+  t.adds(low, high.minus(low), high)
+}
+
+// And so does the ground that they cover.
+pub proof fn Bounds.sweeps_meet(self, other: Bounds, t: Instant) {
+  require is_in_move(t), @meets_at(other, t)
+
+  claim @meets_at(Bounds.still(other.sweep()), t)
+  claim @sweep().shares_a_point(other.sweep())
+
+  (ground, other_ground) = (Bounds.still(@sweep()), Bounds.still(other.sweep()))
+  @meets_within(other, other_ground, t)
+  @meets_both_ways(other_ground, t)
+  other_ground.meets_within(self, ground, t)
+  unfold other_ground.meets_at(ground, t)
+  t.constant(other_ground.overlap(ground, 0).c)
+  t.constant(other_ground.overlap(ground, 1).c)
+  t.constant(other_ground.overlap(ground, 2).c)
+  t.constant(other_ground.overlap(ground, 3).c)
+}
+
+// Whether an instant is from when a gap closes until it opens, given its size at each end.
+spec fn is_in_span(t: Instant, first: Int, last: Int) -> Bool {
+  (first <= 0 or (last <= 0 and t.order(first, first - last) >= 0))
+    and (last <= 0 or t.order(-first, last - first) <= 0)
+}
+
+proof fn overlap_has_span(overlap: Polynomial, t: Instant) {
+  spec (before, after) = (-overlap.c, -overlap.b - overlap.c)
+
+  require overlap.a == 0, is_in_move(t), t.sign_of(overlap) >= 0
+
+  claim is_in_span(t, before, after)
+
+  t.scales(overlap, -1)
+  t.stays_above(overlap.scaled(-1))
+}
+
+// Whether an instant is from one crossing to the other.
+spec fn is_from_to(t: Instant, entry: Crossing, exit: Crossing) -> Bool {
+  t.order(entry.distance, entry.speed) >= 0 and t.order(exit.distance, exit.speed) <= 0
+}
+
+proof fn Bounds.side_has_span(self, other: Bounds, i: Int, t: Instant) {
+  spec (before, after) = (gaps(@from, other.from)[i], gaps(@to, other.to)[i])
+
+  require 0 <= i < 4, is_in_move(t), @meets_at(other, t)
+
+  claim is_in_span(t, before, after)
+
+  unfold @meets_at(other, t)
+  overlap_has_span(@overlap(other, [2, 0, 3, 1][i]), t)
+  cases i
+}
