@@ -5,18 +5,20 @@
 
 must only panic explicitly
 
-part proofs/bounds
+part proofs/bounds, proofs/entries
 
 import ../exact/instants { Instant, Polynomial, line }
 import ../exact/signs { product_sign, signs_multiply, signum }
+import ../exact/times { Tick, is_up_to, ticks_per_move }
 import ./motions { Corner, Motion, Position, max_coordinate }
-import ./rows { greater, lesser, slack, too_late }
+import ./rows { greater, is_early, is_late, lesser, slack, too_late }
 import ./touching { are_crossed, gap_x, gap_y, is_in_move, is_on_edge, leftness }
 
 // A coordinate in half the space, so that a node of a tree takes 32 bytes. An empty box has the
 // least of these on every side.
 type Reach = i32 where -empty_distance <= it <= max_coordinate
 type Limit = i32 where -max_coordinate <= it <= empty_distance
+type Overlap = i32 where -max_gap <= it <= 2 * max_coordinate
 type Gap = Int where -max_gap <= it <= max_gap
 
 type Lane8 = Int where 0 <= it < 8
@@ -121,30 +123,54 @@ pub fn Bounds.entry(self, other: Bounds) -> Crossing? {
 
 // For each of some boxes, a float that isn't after this one's entry into it.
 pub inline fn Bounds.earliest_entries<n>(self, others: [Bounds; n]) -> [F32; n] {
+  claim every k in 0..n { identical(result[k], @earliest_entry(others[k])) }
+
   var closes = [F32(0); 4 * n], opens = [F32(0); 4 * n], entries = [F32(0); n]
   for k in 0..4 * n {
-    before = others[k / 4].from.reaches[k % 4] + @from.reaches[(k % 4) ^ 2]
-    after = others[k / 4].to.reaches[k % 4] + @to.reaches[(k % 4) ^ 2]
+    invariant every j in 0..k {
+      identical((closes[j], opens[j]), @times_of(others[j / 4], j % 4))
+    }
 
-    // A gap that stays the same counts as closing too slowly to matter.
-    speed = F32(before - after) - 1e-9
-    time = F32(before) / speed
-    closes[k] = if after < before { 0.0 } else { time }
-    opens[k] = time + if after < before { 0.0 } else { 1e30 }
+    before = overlap_of(@from, others[k / 4].from, k % 4)
+    after = overlap_of(@to, others[k / 4].to, k % 4)
+    (closes[k], opens[k]) = side_times(before, after)
   }
 
   for k in 0..n {
+    invariant every j in 0..k { identical(entries[j], @earliest_entry(others[j])) }
+
     entry = greater(
       greater(closes[4 * k], closes[4 * k + 1]),
       greater(closes[4 * k + 2], closes[4 * k + 3]),
     )
     exit =
       lesser(lesser(opens[4 * k], opens[4 * k + 1]), lesser(opens[4 * k + 2], opens[4 * k + 3]))
-    earliest = greater(entry * (1.0 - slack), 0.0)
-    entries[k] = earliest + if exit < earliest { too_late } else { 0.0 }
+    proof unfold @earliest_entry(others[k])
+    entries[k] = entry_between(entry, exit)
   }
 
   entries
+}
+
+// How far one of the other box's sides is beyond the side of the box that faces it.
+inline fn overlap_of(box: Rectangle, other: Rectangle, side: Int) -> Overlap {
+  require 0 <= side < 4
+
+  other.reaches[side] + box.reaches[side ^ 2]
+}
+
+// About when the gap between two sides closes, and when it opens.
+inline fn side_times(before: Overlap, after: Overlap) -> (F32, F32) {
+  // A gap that stays the same counts as closing too slowly to matter.
+  speed = F32(before - after) - 1e-9
+  time = F32(before) / speed
+  (if after < before { 0.0 } else { time }, time + if after < before { 0.0 } else { 1e30 })
+}
+
+// The boxes overlap from when the last gap closes until the first one opens.
+inline fn entry_between(closes: F32, opens: F32) -> F32 {
+  earliest = greater(closes * (1.0 - slack), 0.0)
+  earliest + if opens < earliest { too_late } else { 0.0 }
 }
 
 pub fn Crossing.is_before(self, other: Crossing) -> Bool {

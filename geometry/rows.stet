@@ -30,17 +30,35 @@ pub inline fn row<T: Copy>(zero: T, item: fn(Lane16) -> T) -> [T; row_size] {
 }
 
 pub inline fn key_of(time: F32, slot: Slot) -> Key {
-  (u32((time * F32(ticks_per_move / 64)).to_int_clamped(0, ticks_per_move / 32)) << 6) | u32(slot)
+  claim result == 64 * coarse_tick(time) + slot
+
+  (u32(coarse_tick(time)) << 6) | u32(slot)
 }
 
-pub inline fn slot_of(key: Key) -> Slot { Int(key & 63) }
+// A time's tick without its last six bits. No time counts as later than 2.
+inline fn coarse_tick(time: F32) -> Int {
+  (time * F32(ticks_per_move / 64)).to_int_clamped(0, ticks_per_move / 32)
+}
+
+pub inline fn slot_of(key: Key) -> Slot {
+  claim result == key % 64
+
+  Int(key & 63)
+}
 
 // A float that isn't before the tick.
 pub inline fn horizon(limit: Tick) -> F32 { F32(limit) * ((1.0 + slack) / F32(ticks_per_move)) }
 
-pub inline fn is_within(key: Key, limit: Tick) -> Bool { key <= (u32(limit) | 63) }
+pub inline fn is_within(key: Key, limit: Tick) -> Bool {
+  claim result == (key / 64 <= limit / 64)
+
+  key <= (u32(limit) | 63)
+}
 
 pub inline fn first_key<n>(keys: [Key; n]) -> Key {
+  claim every k in 0..n { result <= keys[k] }
+  claim result == no_key or any k in 0..n { keys[k] == result }
+
   var least = no_key
   for k in 0..n { least = min(least, keys[k]) }
   least
@@ -48,8 +66,20 @@ pub inline fn first_key<n>(keys: [Key; n]) -> Key {
 
 // Keys up to the last one wrap around to the end, so after the greatest comes the least.
 pub inline fn key_after<n>(keys: [Key; n], last: Key) -> Key {
+  claim every k in 0..n {
+    if keys[k] > last { last < result <= keys[k] }
+  }
+
+  claim result == last or any k in 0..n { keys[k] == result }
+
   var least = no_key
-  for k in 0..n { least = min(least, keys[k] -% (last +% 1)) }
+  for k in 0..n {
+    invariant every j in 0..k { least <= keys[j] -% (last +% 1) }
+    invariant least == no_key or any j in 0..k { least == keys[j] -% (last +% 1) }
+
+    least = min(least, keys[k] -% (last +% 1))
+  }
+
   least +% last +% 1
 }
 
@@ -60,4 +90,30 @@ pub inline fn lesser(a: F32, b: F32) -> F32 {
 
 pub inline fn greater(a: F32, b: F32) -> F32 {
   if a > b { a } else { b }
+}
+
+// Whether a float isn't after a tick, with room to spare for making a key of it.
+pub spec fn is_early(time: F32, tick: Tick) -> Bool {
+  opaque
+
+  time.abs() <= 1e21 and F64(time) * F64(ticks_per_move) <= F64(tick) * 0.99999993 + 0.5
+}
+
+pub spec fn is_late(time: F32) -> Bool { 1.001 <= time <= 1e21 }
+
+pub proof fn early_key_is_within(time: F32, slot: Slot, limit: Tick) {
+  require is_early(time, limit)
+
+  claim is_within(key_of(time, slot), limit)
+
+  unfold is_early(time, limit)
+  prove coarse_tick(time) * 64 <= limit
+}
+
+pub proof fn late_key_is_beyond(time: F32, slot: Slot, limit: Tick) {
+  require is_late(time)
+
+  claim not is_within(key_of(time, slot), limit)
+
+  prove coarse_tick(time) * 64 > ticks_per_move
 }
