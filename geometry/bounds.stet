@@ -11,7 +11,7 @@ import ../exact/instants { Instant, Polynomial, line }
 import ../exact/signs { product_sign, signs_multiply, signum }
 import ../exact/times { Tick, is_up_to, ticks_per_move }
 import ./motions { Corner, Motion, Position, max_coordinate }
-import ./rows { greater, is_early, is_late, lesser, slack, too_late }
+import ./rows { greater, horizon, is_early, is_late, lesser, slack, too_late }
 import ./touching { are_crossed, gap_x, gap_y, is_in_move, is_on_edge, leftness }
 
 // A coordinate in half the space, so that a node of a tree takes 32 bytes. An empty box has the
@@ -21,6 +21,8 @@ type Limit = i32 where -max_coordinate <= it <= empty_distance
 type Overlap = i32 where -max_gap <= it <= 2 * max_coordinate
 type Gap = Int where -max_gap <= it <= max_gap
 
+// Right, up, left or down.
+type Side = Int where 0 <= it < 4
 type Lane8 = Int where 0 <= it < 8
 
 // An empty box's sides are so far out of range that no float's rounding can bring a box to them.
@@ -153,9 +155,7 @@ pub inline fn Bounds.earliest_entries<n>(self, others: [Bounds; n]) -> [F32; n] 
 }
 
 // How far one of the other box's sides is beyond the side of the box that faces it.
-inline fn overlap_of(box: Rectangle, other: Rectangle, side: Int) -> Overlap {
-  require 0 <= side < 4
-
+inline fn overlap_of(box: Rectangle, other: Rectangle, side: Side) -> Overlap {
   other.reaches[side] + box.reaches[side ^ 2]
 }
 
@@ -224,12 +224,22 @@ pub fn Rectangle.clear_of(self, other: Rectangle) -> Rectangle {
   best
 }
 
-// Whether a moving box surely stays within this one until the horizon.
-pub inline fn Rectangle.holds_until(self, moving: Bounds, horizon: F32) -> Bool {
+// Whether a moving box surely stays within this one until the limit.
+pub inline fn Rectangle.holds_until(self, moving: Bounds, limit: Tick) -> Bool {
+  claim if result {
+    every side in 0..4 { @has_room(moving, side, limit) }
+  }
+
   var does = true
   for k in 0..4 {
+    invariant if does {
+      every side in 0..k { @has_room(moving, side, limit) }
+    }
+
+    room = @reaches[k] - moving.from.reaches[k]
     speed = max(moving.to.reaches[k] - moving.from.reaches[k], 0)
-    does = does & (F32(@reaches[k] - moving.from.reaches[k]) >= F32(speed) * horizon)
+    proof room_is_enough(room, speed, limit)
+    does = does & (F32(room) >= F32(speed) * horizon(limit))
   }
 
   does
@@ -270,33 +280,45 @@ pub inline fn Rectangle.meets_each(self, box_at: fn(Lane8) -> read Rectangle) ->
 }
 
 pub inline fn Approach.new(bounds: Bounds) -> Approach {
+  claim result.is_of(bounds) by { unfold result.is_of(bounds) }
+
   var sides: [Limit; 4] = [0; 4]
   var closing = [F32(0); 4]
   var opening = [F32(0); 4]
   var lasting = [F32(0); 4]
   for k in 0..4 {
-    // A side that stays put counts as too slow to close a gap of one unit.
-    speed = F32(bounds.to.reaches[k ^ 2] - bounds.from.reaches[k ^ 2])
-    pace = 1.0 / (speed + if speed == 0.0 { 0.5 } else { 0.0 })
     sides[k] = -bounds.from.reaches[k ^ 2]
-    closing[k] = greater(pace, 0.0) * (1.0 - slack)
-    opening[k] = lesser(pace, 0.0)
-    lasting[k] = if pace > 0.0 { too_late } else { 0.0 }
+    (closing[k], opening[k], lasting[k]) =
+      paces(bounds.to.reaches[k ^ 2] - bounds.from.reaches[k ^ 2])
   }
 
   Approach { sides, closing, opening, lasting }
+}
+
+// An approach's three floats for a side that moves outward at this speed.
+inline fn paces(speed: i32) -> (F32, F32, F32) {
+  // A side that stays put counts as too slow to close a gap of one unit.
+  pace = 1.0 / (F32(speed) + if F32(speed) == 0.0 { 0.5 } else { 0.0 })
+  (greater(pace, 0.0) * (1.0 - slack), lesser(pace, 0.0), if pace > 0.0 { too_late } else { 0.0 })
 }
 
 // A float that isn't after the moving box's entry into a still one.
 pub inline fn Approach.earliest_entry(self, other: Rectangle) -> F32 {
   var entry: F32 = 0.0, exit = too_late
   for k in 0..4 {
-    gap = F32(@sides[k] - other.reaches[k])
-    entry = greater(gap * @closing[k], entry)
-    exit = lesser(gap * @opening[k] + @lasting[k], exit)
+    entry = greater(@closes(other, k), entry)
+    exit = lesser(@opens(other, k), exit)
   }
 
   entry + if entry > exit { too_late } else { 0.0 }
+}
+
+inline fn Approach.closes(self, other: Rectangle, side: Side) -> F32 {
+  F32(@sides[side] - other.reaches[side]) * @closing[side]
+}
+
+inline fn Approach.opens(self, other: Rectangle, side: Side) -> F32 {
+  F32(@sides[side] - other.reaches[side]) * @opening[side] + @lasting[side]
 }
 
 // The rest is what the claims mean by a box's holding or meeting something.
@@ -342,16 +364,14 @@ pub spec fn Bounds.meets_at(self, other: Bounds, t: Instant) -> Bool {
 }
 
 // How far a side is beyond a point, at each time.
-spec fn Bounds.room(self, point: Motion, side: Int) -> Polynomial {
-  require 0 <= side < 4
-
+spec fn Bounds.room(self, point: Motion, side: Side) -> Polynomial {
   steady(
     @from.reaches[side] - reach_of(point.from, side),
     @to.reaches[side] - reach_of(point.to, side),
   )
 }
 
-spec fn reach_of(point: Position, side: Int) -> Int {
+spec fn reach_of(point: Position, side: Side) -> Int {
   match side {
     0 => point.x
     1 => point.y
@@ -361,9 +381,7 @@ spec fn reach_of(point: Position, side: Int) -> Int {
 }
 
 // How far a side is beyond the side of the other box that faces it, at each time.
-spec fn Bounds.overlap(self, other: Bounds, side: Int) -> Polynomial {
-  require 0 <= side < 4
-
+spec fn Bounds.overlap(self, other: Bounds, side: Side) -> Polynomial {
   facing = if side < 2 { side + 2 } else { side - 2 }
   steady(
     @from.reaches[side] + other.from.reaches[facing],
@@ -372,3 +390,21 @@ spec fn Bounds.overlap(self, other: Bounds, side: Int) -> Polynomial {
 }
 
 spec fn steady(from: Int, to: Int) -> Polynomial { line(to - from, from) }
+
+// Whether a side of the moving box is still within this one's at the limit.
+spec fn Rectangle.has_room(self, moving: Bounds, side: Side, limit: Tick) -> Bool {
+  (from, to) = (moving.from.reaches[side], moving.to.reaches[side])
+  (@reaches[side] - from) * ticks_per_move >= max(to - from, 0) * limit
+}
+
+pub spec fn Approach.is_of(self, bounds: Bounds) -> Bool {
+  opaque
+
+  @has_side(bounds, 0) and @has_side(bounds, 1) and @has_side(bounds, 2) and @has_side(bounds, 3)
+}
+
+spec fn Approach.has_side(self, bounds: Bounds, side: Side) -> Bool {
+  speed = bounds.to.reaches[side ^ 2] - bounds.from.reaches[side ^ 2]
+  @sides[side] == -bounds.from.reaches[side ^ 2]
+    and identical((@closing[side], @opening[side], @lasting[side]), paces(speed))
+}

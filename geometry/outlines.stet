@@ -2,6 +2,7 @@
 
 must only panic explicitly
 
+import ../exact/times { Tick }
 import ./bounds { Bounds, Rectangle }
 import ./edges { side_of }
 import ./motions { Corner, Motion, Point, Position, Refusal, four_corners, is_in_range }
@@ -144,10 +145,10 @@ inline fn Outline.bounds_of_edges(self, start: Size, end: Size) -> Bounds {
   trees.bounds_of_edges(@chain(), @groups(), @count, start, end)
 }
 
-// Whether a moving box surely stays clear of the edges until the horizon, by staying in the
+// Whether a moving box surely stays clear of the edges until the limit, by staying in the
 // clearing.
-pub inline fn has_room_for(outline: Outline, moving: Bounds, horizon: F32) -> Bool {
-  outline.body is :tree(tree) and tree.clearing.holds_until(moving, horizon)
+pub inline fn has_room_for(outline: Outline, moving: Bounds, limit: Tick) -> Bool {
+  outline.body is :tree(tree) and tree.clearing.holds_until(moving, limit)
 }
 
 pub inline fn root_of(outline: Outline) -> Node { trees.root_of(outline.count, outline.groups()) }

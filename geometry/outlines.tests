@@ -1,5 +1,6 @@
 import math { tau }
 import random
+import ../exact/times { ticks_per_move }
 import ./motions { max_coordinate }
 import ../tests/helpers { corner_of, moving, points }
 
@@ -114,6 +115,7 @@ test "a box has room in a hold until it gets to the wall" {
   corners = side + side.map(p => Point { x: 1900 - p.x, y: 1000 })
   hold = Outline.still(corners, :hollow)
   rising = Bounds.of(corner_of(moving(900, 500, 900, 1500)))
-  expect has_room_for(hold, rising, 0.49) and not has_room_for(hold, rising, 0.5)
-  expect not has_room_for(Outline.still(corners), rising, 0.0)
+  expect has_room_for(hold, rising, ticks_per_move * 49 / 100)
+  expect not has_room_for(hold, rising, ticks_per_move / 2)
+  expect not has_room_for(Outline.still(corners), rising, 0)
 }

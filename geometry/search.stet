@@ -90,7 +90,7 @@ pub inline fn Search.try_obstacle(edit self, first: Outline, second: Outline, in
 // The same, for a caller that has already found that their boxes may meet by the limit.
 pub simd fn Search.try_near_obstacle(edit self, first: Outline, second: Outline, index: Size) {
   @index = index
-  if @is_settled() or has_room_for(second, first.bounds, horizon(@limit)) { return }
+  if @is_settled() or has_room_for(second, first.bounds, @limit) { return }
 
   nested = nesting(first, second)
   if nested is some(touch) {

@@ -15,9 +15,7 @@ pub spec fn Bounds.earliest_entry(self, other: Bounds) -> F32 {
   )
 }
 
-spec fn Bounds.times_of(self, other: Bounds, side: Int) -> (F32, F32) {
-  require 0 <= side < 4
-
+spec fn Bounds.times_of(self, other: Bounds, side: Side) -> (F32, F32) {
   side_times(overlap_of(@from, other.from, side), overlap_of(@to, other.to, side))
 }
 
@@ -35,7 +33,7 @@ pub proof fn Bounds.entry_is_early(self, other: Bounds, t: Instant, limit: Tick)
   @sides_are_early(other, closing, opening, t, limit)
 }
 
-spec fn greatest_of(a: F32, b: F32, c: F32, d: F32) -> Int {
+spec fn greatest_of(a: F32, b: F32, c: F32, d: F32) -> Side {
   if greater(a, b) > greater(c, d) {
     if a > b { 0 } else { 1 }
   } else if c > d {
@@ -45,7 +43,7 @@ spec fn greatest_of(a: F32, b: F32, c: F32, d: F32) -> Int {
   }
 }
 
-spec fn least_of(a: F32, b: F32, c: F32, d: F32) -> Int {
+spec fn least_of(a: F32, b: F32, c: F32, d: F32) -> Side {
   if lesser(a, b) < lesser(c, d) {
     if a < b { 0 } else { 1 }
   } else if c < d {
@@ -55,8 +53,8 @@ spec fn least_of(a: F32, b: F32, c: F32, d: F32) -> Int {
   }
 }
 
-proof fn Bounds.sides_are_early(self, other: Bounds, i: Int, j: Int, t: Instant, limit: Tick) {
-  require 0 <= i < 4, 0 <= j < 4, is_up_to(t, limit), @meets_at(other, t)
+proof fn Bounds.sides_are_early(self, other: Bounds, i: Side, j: Side, t: Instant, limit: Tick) {
+  require is_up_to(t, limit), @meets_at(other, t)
 
   claim is_early(entry_between(@times_of(other, i).0, @times_of(other, j).1), limit)
 
@@ -65,11 +63,14 @@ proof fn Bounds.sides_are_early(self, other: Bounds, i: Int, j: Int, t: Instant,
   @side_overlaps(other, i, t)
   @side_overlaps(other, j, t)
   closes_in_time(p, q, r, s, t, limit)
-  times_are_early(p, q, r, s, limit)
+  closing_is_early(p, q)
+  opening_is_late(r, s)
+  earliest = greater(side_times(p, q).0 * (1.0 - slack), 0.0)
+  times_are_early(earliest, side_times(r, s).1, p, q, r, s, limit)
 }
 
-proof fn Bounds.side_overlaps(self, other: Bounds, side: Int, t: Instant) {
-  require 0 <= side < 4, @meets_at(other, t)
+proof fn Bounds.side_overlaps(self, other: Bounds, side: Side, t: Instant) {
+  require @meets_at(other, t)
 
   claim t.sign_of(steady(overlap_of(@from, other.from, side), overlap_of(@to, other.to, side))) >= 0
 
@@ -102,25 +103,37 @@ proof fn closes_in_time(p: Int, q: Int, r: Int, s: Int, t: Instant, limit: Tick)
   }
 }
 
-proof fn times_are_early(p: Overlap, q: Overlap, r: Overlap, s: Overlap, limit: Tick) {
-  require is_closed_in_time(p, q, r, s, limit)
+// Whether a float is a little before an overlap's gap closes, and whether it's about when it opens.
+spec fn is_closing(time: F32, p: Overlap, q: Overlap) -> Bool {
+  if p >= 0 { time == 0.0 } else { q < 0 or is_short_of(time, -p, q - p) }
+}
 
-  claim is_early(entry_between(side_times(p, q).0, side_times(r, s).1), limit)
+spec fn is_opening(time: F32, r: Overlap, s: Overlap) -> Bool {
+  if s >= r { time >= 2.0 } else if r > 0 { is_about(time, r, r - s) } else { r < 0 or time == 0.0 }
+}
 
-  earliest = greater(side_times(p, q).0 * (1.0 - slack), 0.0)
-  exit = side_times(r, s).1
-  closing_is_early(p, q)
-  opening_is_late(r, s)
+proof fn times_are_early(
+  earliest: F32,
+  exit: F32,
+  p: Overlap,
+  q: Overlap,
+  r: Overlap,
+  s: Overlap,
+  limit: Tick,
+) {
+  require is_closed_in_time(p, q, r, s, limit), is_closing(earliest, p, q), is_opening(exit, r, s)
+
+  claim earliest <= exit and earliest <= too_late and is_early(earliest + 0.0, limit)
+
   if p < 0 {
     fraction_is_early(earliest, -p, q - p, limit)
     if s < r and r > 0 { fractions_keep_order(earliest, -p, q - p, exit, r, r - s) }
     if s < r { signs_multiply(-p, r - s) }
   }
 
-  prove earliest <= exit
-  prove entry_between(side_times(p, q).0, exit) == earliest
+  prove earliest + 0.0 == earliest
   unfold is_early(earliest, limit)
-  unfold is_early(entry_between(side_times(p, q).0, exit), limit)
+  unfold is_early(earliest + 0.0, limit)
 }
 
 // A gap, or the change in one over the move.
@@ -140,8 +153,7 @@ spec fn is_about(time: F32, distance: Length, speed: Length) -> Bool {
 proof fn closing_is_early(p: Overlap, q: Overlap) {
   spec earliest = greater(side_times(p, q).0 * (1.0 - slack), 0.0)
 
-  claim if p >= 0 { earliest == 0.0 }
-  claim if p < 0 and q >= 0 { is_short_of(earliest, -p, q - p) }
+  claim is_closing(earliest, p, q)
 
   time_is_close(p, q)
   if p >= 0 { stays_at_most_zero(side_times(p, q).0) }
@@ -154,11 +166,7 @@ proof fn stays_at_most_zero(time: F32) {
 }
 
 proof fn opening_is_late(r: Overlap, s: Overlap) {
-  spec exit = side_times(r, s).1
-
-  claim if s >= r { exit >= 2.0 }
-  claim if s < r and r == 0 { exit == 0.0 }
-  claim if s < r and r > 0 { is_about(exit, r, r - s) }
+  claim is_opening(side_times(r, s).1, r, s)
 
   time_is_close(r, s)
 }
@@ -277,4 +285,155 @@ proof fn entry_is_late(entry: F32, exit: F32) {
   require are_too_late((entry, exit))
 
   claim is_late(entry_between(entry, exit))
+}
+
+// The same goes for an approach to a still box.
+pub proof fn Approach.entry_is_early(
+  self,
+  bounds: Bounds,
+  other: Rectangle,
+  t: Instant,
+  limit: Tick,
+) {
+  require @is_of(bounds), is_up_to(t, limit), bounds.meets_at(Bounds.still(other), t)
+
+  claim is_early(@earliest_entry(other), limit)
+
+  unfold @is_of(bounds)
+  (a, b, c, d) = (@closes(other, 0), @closes(other, 1), @closes(other, 2), @closes(other, 3))
+  entry = greater(d, greater(c, greater(b, greater(a, 0.0))))
+  exit = lesser(
+    @opens(other, 3),
+    lesser(@opens(other, 2), lesser(@opens(other, 1), lesser(@opens(other, 0), too_late))),
+  )
+  prove every i in 0..4 { @is_side_early(other, i, limit) } by {
+    @sides_are_early(bounds, other, i, 0, t, limit)
+    @sides_are_early(bounds, other, i, 1, t, limit)
+    @sides_are_early(bounds, other, i, 2, t, limit)
+    @sides_are_early(bounds, other, i, 3, t, limit)
+  }
+
+  prove @is_side_early(other, 0, limit) and @is_side_early(other, 1, limit)
+  prove @is_side_early(other, 2, limit) and @is_side_early(other, 3, limit)
+  prove any i in 0..4 { identical(entry, greater(@closes(other, i), 0.0)) }
+  prove entry <= exit and is_early(entry + 0.0, limit)
+  prove identical(@earliest_entry(other), entry + if entry > exit { too_late } else { 0.0 })
+}
+
+spec fn Approach.is_side_early(self, other: Rectangle, side: Side, limit: Tick) -> Bool {
+  entry = greater(@closes(other, side), 0.0)
+  is_early(entry + 0.0, limit)
+    and entry <= too_late
+    and entry <= @opens(other, 0)
+    and entry <= @opens(other, 1)
+    and entry <= @opens(other, 2)
+    and entry <= @opens(other, 3)
+}
+
+proof fn Approach.sides_are_early(
+  self,
+  bounds: Bounds,
+  other: Rectangle,
+  i: Side,
+  j: Side,
+  t: Instant,
+  limit: Tick,
+) {
+  spec entry = greater(@closes(other, i), 0.0)
+
+  require @has_side(bounds, i), @has_side(bounds, j)
+  require is_up_to(t, limit), bounds.meets_at(Bounds.still(other), t)
+
+  claim entry <= @opens(other, j) and entry <= too_late and is_early(entry + 0.0, limit)
+
+  (p, q) = (overlap_of(bounds.from, other, i), overlap_of(bounds.to, other, i))
+  (r, s) = (overlap_of(bounds.from, other, j), overlap_of(bounds.to, other, j))
+  bounds.side_overlaps(Bounds.still(other), i, t)
+  bounds.side_overlaps(Bounds.still(other), j, t)
+  closes_in_time(p, q, r, s, t, limit)
+  @side_is_close(bounds, other, i)
+  @side_is_close(bounds, other, j)
+  times_are_early(entry, @opens(other, j), p, q, r, s, limit)
+}
+
+proof fn Approach.side_is_close(self, bounds: Bounds, other: Rectangle, side: Side) {
+  spec (p, q) = (overlap_of(bounds.from, other, side), overlap_of(bounds.to, other, side))
+
+  require @has_side(bounds, side)
+
+  claim is_closing(greater(@closes(other, side), 0.0), p, q)
+  claim is_opening(@opens(other, side), p, q)
+
+  gap = @sides[side] - other.reaches[side]
+  speed = bounds.to.reaches[side ^ 2] - bounds.from.reaches[side ^ 2]
+  prove gap == -p and speed == q - p
+  paced_times_are_close(gap, speed)
+}
+
+proof fn paced_times_are_close(gap: i32, speed: i32) {
+  spec (closing, opening, lasting) = (paces(speed).0, paces(speed).1, paces(speed).2)
+  spec (closes, opens) = (F32(gap) * closing, F32(gap) * opening + lasting)
+
+  require -2_100_000_000 <= gap <= 2_100_000_000, -2_100_000_000 <= speed <= 2_100_000_000
+
+  claim if gap <= 0 { closes <= 0.0 }
+  claim if gap >= 1 and speed >= 1 { closes > 0.0 and is_short_of(closes, gap, speed) }
+  claim if speed >= 0 { opens >= 2.0 }
+  claim if speed <= -1 and gap == 0 { opens == 0.0 }
+  claim if speed <= -1 and gap <= -1 { is_about(opens, -gap, -speed) }
+
+  if speed >= 1 {
+    prove F32(speed) >= 0.9
+    prove F32(speed) + 0.0 == F32(speed)
+    prove 1e-10 <= 1.0 / F32(speed) <= 1.1
+    prove opening == 0.0 and lasting == 2.0 and closing == 1.0 / F32(speed) * (1.0 - slack)
+  } else if speed <= -1 {
+    prove F32(speed) <= -0.9
+    prove F32(speed) + 0.0 == F32(speed)
+    prove -1.1 <= 1.0 / F32(speed) <= -1e-10
+    prove closing == 0.0 and lasting == 0.0 and opening == 1.0 / F32(speed)
+  } else {
+    prove 1.0 <= closing <= 2.1 and opening == 0.0 and lasting == 2.0
+  }
+}
+
+// A box that stays within a rectangle meets nothing that keeps clear of it.
+pub proof fn Rectangle.shelters(self, moving: Bounds, other: Bounds, t: Instant, limit: Tick) {
+  require @holds_until(moving, limit), is_up_to(t, limit), moving.meets_at(other, t)
+
+  claim @shares_a_point(other.sweep())
+
+  ground = Bounds.still(other.sweep())
+  t.passes(limit, ticks_per_move, 1, 1)
+  moving.sweeps_meet(other, t)
+  unfold moving.meets_at(ground, t)
+  @side_shelters(moving, ground.from, 0, t, limit)
+  @side_shelters(moving, ground.from, 1, t, limit)
+  @side_shelters(moving, ground.from, 2, t, limit)
+  @side_shelters(moving, ground.from, 3, t, limit)
+}
+
+proof fn Rectangle.side_shelters(
+  self,
+  moving: Bounds,
+  other: Rectangle,
+  side: Side,
+  t: Instant,
+  limit: Tick,
+) {
+  spec overlap = moving.overlap(Bounds.still(other), side)
+
+  require @has_room(moving, side, limit), is_up_to(t, limit), t.sign_of(overlap) >= 0
+
+  claim Bounds.still(self).overlap(Bounds.still(other), side).c >= 0
+
+  t.shifts(1, overlap, overlap.b, line(1, 0), overlap.c)
+  reached = overlap.c * ticks_per_move + overlap.b * limit
+  t.shifts(ticks_per_move, overlap, overlap.b, line(ticks_per_move, -limit), reached)
+}
+
+proof fn room_is_enough(room: i32, speed: i32, limit: Tick) {
+  require speed >= 0
+
+  claim if F32(room) >= F32(speed) * horizon(limit) { room * ticks_per_move >= speed * limit }
 }
