@@ -14,7 +14,7 @@ import ./hits { Hit, Touch }
 import ./outlines {
   Feature, Outline, children_of, encloses, ends_of, has_room_for, leaf_of, root_of,
 }
-import ./rows { first_key, horizon, is_within, key_after, key_of, no_key, row_size, slot_of }
+import ./rows { first_key, is_within, key_after, key_of, no_key, row_size, slot_of }
 import ./tiles { Meetings, Tile, real_lanes }
 import ./trees { Node, group_size, leaf_size }
 import ./ties { first_at_start, first_of_ties }
@@ -215,8 +215,7 @@ simd fn Search.try_leaves(
   }
 
   // The soonest is nearly always a real hit, and then rules out all but its ties.
-  Meetings { possible, keys } =
-    Tile(leaf_of(first, a), leaf_of(second, b)).meetings(horizon(@limit))
+  Meetings { possible, keys } = Tile(leaf_of(first, a), leaf_of(second, b)).meetings(@limit)
   var slots = possible & (real | (real << row_size))
   if slots == 0 { return }
 

@@ -4,13 +4,22 @@
 //
 // Offsets are taken in integers, and only then rounded, so each is off by at most 2^-24 of itself.
 // A sum of their products is then off by at most 10 × 2^-24 of the product of their sizes, and
-// every test allows 16 × 2^-24.
+// every test allows 16 × 2^-24. The three parts in proofs/ show that this is enough.
 
 must only panic explicitly
 
-import masks { Lane16, bitmask_x16 }
-import ./motions { SmallCoordinate }
-import ./rows { Key, greater, key_of, no_key, row, row_size, slack }
+part proofs/rounding, proofs/margins, proofs/tiles
+
+import masks { Lane16, Lane32, bitmask_x16 }
+import ../exact/instants { Instant, Polynomial, line }
+import ../exact/signs { product_sign, signs_multiply, signum }
+import ../exact/times { Tick, is_up_to, ticks_per_move }
+import ./motions { Motion, SmallCoordinate }
+import ./rows {
+  Key, early_key_is_within, is_within, greater, horizon, is_early, key_of, no_key, row, row_size,
+  slack,
+}
+import ./touching { are_crossed, gap_x, gap_y, is_on_edge, leftness }
 import ./trees { Leaf, leaf_size }
 
 pub type Tile {
@@ -30,6 +39,7 @@ pub type Tile {
 // key, and a bit that's set if it may happen.
 pub data Meetings { possible: u32, keys: [Key; 2 * row_size] }
 
+type Lane4 = Int where 0 <= it < leaf_size
 type Corners = [SmallCoordinate; row_size]
 type Row = [F32; row_size]
 
@@ -43,6 +53,7 @@ data Arm { from: Vector, speed: Vector }
 
 pub inline fn Tile.new(first: Leaf, second: Leaf) -> Tile {
   require first.size == leaf_size + 1, second.size == leaf_size + 1
+  claim result.is_of(first, second) by { unfold result.is_of(first, second) }
 
   origin: SmallCoordinate = 0
   a: Corners = row(origin, k => first[k / 4].at[k % 4])
@@ -65,6 +76,10 @@ pub inline fn Tile.new(first: Leaf, second: Leaf) -> Tile {
 
 // A bit for each lane whose edges are real, if the leaves have just so many.
 pub inline fn real_lanes(first_edges: Int, second_edges: Int) -> u32 {
+  claim every k in 0..32 {
+    has_bit(result, k) == (k / 4 < min(first_edges, 4) and k % 4 < second_edges)
+  }
+
   if first_edges < 0 or second_edges < 0 { panic("a node is in its tree") }
 
   columns = (u32(1) << min(second_edges, leaf_size)) - 1
@@ -73,30 +88,56 @@ pub inline fn real_lanes(first_edges: Int, second_edges: Int) -> u32 {
 
 // A bit for each pair of edges that may cross at the start.
 pub inline fn Tile.possible_crossings(self) -> u16 {
-  bitmask_x16(k => {
-    (between, first, second) = (@between(k).from, @first.at(k / 4).from, @second.at(k % 4).from)
-    doubt = slack * (between.size() + first.size() + second.size())
-    turn = first.cross(second)
-    (miss(between.cross(second), turn) <= doubt * second.size())
-      & (miss(between.cross(first), -turn) <= doubt * first.size())
-  })
+  claim every k in 0..row_size { has_bit(result, k) == @may_cross(k) }
+
+  bitmask_x16(k => @may_cross(k))
 }
 
-// The corners that may meet edges by the horizon.
-pub inline fn Tile.meetings(self, horizon: F32) -> Meetings {
+inline fn Tile.may_cross(self, k: Lane16) -> Bool {
+  may_cross(@between(k).from, @first.at(k / 4).from, @second.at(k % 4).from)
+}
+
+inline fn may_cross(between: Vector, first: Vector, second: Vector) -> Bool {
+  doubt = slack * (between.size() + first.size() + second.size())
+  turn = first.cross(second)
+  (miss(between.cross(second), turn) <= doubt * second.size())
+    & (miss(between.cross(first), -turn) <= doubt * first.size())
+}
+
+// The corners that may meet edges by the limit.
+pub inline fn Tile.meetings(self, limit: Tick) -> Meetings {
+  claim every k in 0..32 { result.has_slot(k, @meeting_in(k, @is_rigid, limit)) }
+
   // With a literal for is_rigid, the terms that are zero drop out of the code.
-  if @is_rigid { @meetings_if(true, horizon) } else { @meetings_if(false, horizon) }
+  if @is_rigid { @meetings_if(true, limit) } else { @meetings_if(false, limit) }
 }
 
-inline fn Tile.meetings_if(self, is_rigid: Bool, horizon: F32) -> Meetings {
+inline fn Tile.meetings_if(self, is_rigid: Bool, limit: Tick) -> Meetings {
+  claim every k in 0..32 { result.has_slot(k, @meeting_in(k, is_rigid, limit)) }
+
   var times = [F32(0); 2 * row_size], misses = [F32(0); 2 * row_size], keys = [no_key; 2 * row_size]
   for k in 0..row_size {
-    (times[k], misses[k]) = meeting(@between(k), @second.at(k % 4), is_rigid, horizon)
+    invariant every j in 0..32 {
+      if j % 16 < k {
+        identical((times[j], misses[j]), @meeting_in(j, is_rigid, limit))
+      }
+    }
+
+    proof {
+      unfold @meeting_in(k, is_rigid, limit)
+      unfold @meeting_in(row_size + k, is_rigid, limit)
+    }
+
+    (times[k], misses[k]) = meeting(@between(k), @second.at(k % 4), is_rigid, limit)
     other = row_size + k
-    (times[other], misses[other]) = meeting(@between(k), @first.at(k / 4), is_rigid, horizon)
+    (times[other], misses[other]) = meeting(@between(k), @first.at(k / 4), is_rigid, limit)
   }
 
   for k in 0..keys.size {
+    invariant every j in 0..k {
+      if misses[j] <= 0.0 { keys[j] == key_of(times[j], j) }
+    }
+
     keys[k] = key_of(times[k], k) | if misses[k] <= 0.0 { 0 } else { no_key }
   }
 
@@ -106,24 +147,32 @@ inline fn Tile.meetings_if(self, is_rigid: Bool, horizon: F32) -> Meetings {
 }
 
 // Returns a time that isn't after a point's first meeting with an edge, and a number that's only
-// positive if they don't meet by the horizon. They meet when `to_start + s edge` is zero, for some
+// positive if they don't meet by the limit. They meet when `to_start + s edge` is zero, for some
 // s from 0 to 1.
-inline fn meeting(to_start: Arm, edge: Arm, is_rigid: Bool, horizon: F32) -> (F32, F32) {
-  // Then their cross product, a t² + b t + c, is zero. It can't get there faster than this rate.
+inline fn meeting(to_start: Arm, edge: Arm, is_rigid: Bool, limit: Tick) -> (F32, F32) {
+  (distance, rate) = approach(to_start, edge, is_rigid, limit)
+  missed = greater(sideways(to_start, edge, is_rigid, limit), distance - rate * horizon(limit))
+  (distance / rate, missed)
+}
+
+// At a meeting their cross product, a t² + b t + c, is zero. It has at least this distance to go,
+// and can't get there faster than this rate.
+inline fn approach(to_start: Arm, edge: Arm, is_rigid: Bool, limit: Tick) -> (F32, F32) {
   across = to_start.speed.cross(edge.from)
   a = to_start.speed.cross(edge.speed)
   b = if is_rigid { across } else { across + to_start.from.cross(edge.speed) }
   c = to_start.from.cross(edge.from)
   (inward_a, inward_b) = if c < 0.0 { (a, b) } else { (-a, -b) }
-  rate = greater(if is_rigid { inward_b } else { inward_b + greater(inward_a, 0.0) * horizon }, 0.5)
-  edge_size = if is_rigid { edge.from.size() } else { edge.size() }
-  distance = c.abs() - slack * to_start.size() * edge_size
+  rate = if is_rigid { inward_b } else { inward_b + greater(inward_a, 0.0) * horizon(limit) }
+  (c.abs() - slack * to_start.size() * edge.size_if(is_rigid), greater(rate, 0.5))
+}
 
-  // And the edge's ends aren't both to one side of the way that the point is going.
-  doubt = slack * to_start.speed.size() * (to_start.from.size() + edge_size)
-  leeway = if is_rigid { doubt } else { doubt + a.abs() * horizon }
-  sideways = miss(to_start.speed.cross(to_start.from), across) - leeway
-  (distance / rate, greater(sideways, distance - rate * horizon))
+// This is only positive if the edge's ends stay to one side of the way that the point is going.
+inline fn sideways(to_start: Arm, edge: Arm, is_rigid: Bool, limit: Tick) -> F32 {
+  Arm { from, speed } = to_start
+  doubt = slack * speed.size() * (from.size() + edge.size_if(is_rigid))
+  leeway = if is_rigid { doubt } else { doubt + speed.cross(edge.speed).abs() * horizon(limit) }
+  miss(speed.cross(from), speed.cross(edge.from)) - leeway
 }
 
 // How far zero is outside the span from start to start + length.
@@ -149,7 +198,7 @@ inline fn Tile.between(self, k: Lane16) -> Arm {
   Arm { from: Vector { x: @x[k], y: @y[k] }, speed: Vector { x: @speed_x[k], y: @speed_y[k] } }
 }
 
-inline fn Edges.at(self, edge: Int) -> Arm {
+inline fn Edges.at(self, edge: Lane4) -> Arm {
   from = Vector { x: @from[4 * edge], y: @from[4 * edge + 1] }
   Arm { from, speed: Vector { x: @speeds[4 * edge], y: @speeds[4 * edge + 1] } }
 }
@@ -157,3 +206,7 @@ inline fn Edges.at(self, edge: Int) -> Arm {
 inline fn Vector.cross(self, other: Vector) -> F32 { @x * other.y - @y * other.x }
 inline fn Vector.size(self) -> F32 { @x.abs() + @y.abs() }
 inline fn Arm.size(self) -> F32 { @from.size() + @speed.size() }
+
+inline fn Arm.size_if(self, is_rigid: Bool) -> F32 {
+  if is_rigid { @from.size() } else { @size() }
+}

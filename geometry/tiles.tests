@@ -4,13 +4,13 @@ import ../tests/helpers { corner_of, Grid, moving, random_motion }
 import ../tests/plain
 import ./edges { edges_cross }
 import ./motions { Motion, max_coordinate }
-import ./rows { horizon, is_within }
+import ./rows { is_within }
 
 fn tile_of(first: [Motion], second: [Motion]) -> Tile {
   Tile(first.map(motion => corner_of(motion)), second.map(motion => corner_of(motion)))
 }
 
-// Nothing may be ruled out, even by a horizon that's the very tick at which it happens.
+// Nothing may be ruled out, even by a limit that's the very tick at which it happens.
 fn check_tile(first: [Motion], second: [Motion]) {
   tile = tile_of(first, second)
   for lane in 0..row_size {
@@ -22,7 +22,7 @@ fn check_tile(first: [Motion], second: [Motion]) {
     for (slot, point, start, end) in [(lane, a, c, d), (row_size + lane, c, a, b)] {
       time = plain.first_meeting(point, start, end, ticks_per_move) else continue
       for limit in [deadline(time), ticks_per_move] {
-        found = tile.meetings(horizon(limit))
+        found = tile.meetings(limit)
         expect ((found.possible >> slot) & 1) == 1 and is_within(found.keys[slot], deadline(time))
       }
     }
@@ -70,5 +70,5 @@ test "floats leave only the real hits of one box landing on another" {
   falling = square.map(((x, y)) => moving(x + 3, y + 20, x + 3, y + 5))
   tile = tile_of(falling, square.map(((x, y)) => moving(2 * x, y, 2 * x, y)))
   expect tile.possible_crossings() == 0
-  expect tile.meetings(1.0).possible == (1 << 2) | (1 << 6)
+  expect tile.meetings(ticks_per_move).possible == (1 << 2) | (1 << 6)
 }
