@@ -3,6 +3,8 @@
 
 must only panic explicitly
 
+part proofs/trees
+
 import ./bounds { Bounds, Rectangle }
 import ./motions { Corner }
 
@@ -26,7 +28,12 @@ pub type Leaf = [Corner]
 pub fn leaf_count(edges: Size) -> Size { (edges + leaf_size - 1) / leaf_size }
 
 // How many groups hold the nodes at a height.
-fn group_count(edges: Count, height: Height) -> Size { ((edges - 1) >> (5 + 3 * height)) + 1 }
+fn group_count(edges: Count, height: Height) -> Size {
+  claim result == node_count(edges, height + 1)
+
+  proof ancestor_is_shift(edges - 1, height + 1)
+  ((edges - 1) >> (5 + 3 * height)) + 1
+}
 
 // The root is a leaf if there's only one, and then there are no groups.
 pub fn root_of(edges: Count, groups: [Group]) -> Node {
@@ -57,6 +64,7 @@ pub inline fn leaf_of(chain: [Corner], index: Size) -> Leaf {
 
 pub inline fn bounds_of_leaf(leaf: Leaf) -> Bounds {
   require leaf.size == leaf_size + 1
+  claim every k in 0..leaf_size + 1 { result.has(leaf[k].motion()) }
 
   var least = leaf[0], greatest = leaf[0]
   for corner in leaf[1..leaf_size + 1] {
@@ -78,25 +86,61 @@ inline fn bounds_of_group(group: Group) -> Bounds {
 // Returns the groups, and the root's box.
 pub simd fn tree_of(chain: [Corner], edges: Count) -> (List<Group>, Bounds) {
   require edges > leaf_size
+  proved require fills_leaves(chain, edges)
+  claim is_tree(chain, result.0, edges) and result.1 == node_box(chain, edges, height_of(edges), 0)
 
   height = root_of(edges, []).height
+  proof root_is_alone(edges)
   var total = 0
-  for level in 0..height { total += group_count(edges, level) }
+  for level in 0..height {
+    invariant total == level_start(edges, level)
+
+    proof levels_are_few(edges, level + 1)
+    total += group_count(edges, level)
+  }
 
   var groups = List.filled(total, [Bounds.empty(); group_size])
+  proof levels_rise(edges, 1, height)
   for leaf in 0..leaf_count(edges) {
+    invariant groups.size == total and is_filled_to(chain, groups, edges, leaf)
+
+    proof {
+      stores_node(chain, edges, 0, leaf / group_size, leaf % group_size)
+      unfold node_box(chain, edges, 0, leaf)
+    }
+
     groups[leaf / group_size][leaf % group_size] = bounds_of_leaf(leaf_of(chain, leaf))
   }
 
+  proof finishes_level(chain, groups, edges, 0)
   var below = 0
   for level in 1..height {
+    invariant groups.size == total and below == level_start(edges, level - 1)
+    invariant is_filled_to(chain, groups, edges, group_size * level_start(edges, level))
+
     count = group_count(edges, level - 1)
+    proof levels_rise(edges, level + 1, height)
     for node in 0..count {
+      spec filled = group_size * (below + count) + node
+
+      invariant groups.size == total and is_filled_to(chain, groups, edges, filled)
+
+      proof {
+        unites_group(chain, groups, edges, filled, level, node)
+        stores_node(chain, edges, level, node / group_size, node % group_size)
+      }
+
       bounds = bounds_of_group(groups[below + node])
-      groups[group_at(groups, below + count + node / group_size)][node % group_size] = bounds
+      groups[below + count + node / group_size][node % group_size] = bounds
     }
 
+    proof finishes_level(chain, groups, edges, level)
     below += count
+  }
+
+  proof {
+    unites_group(chain, groups, edges, group_size * total, height, 0)
+    unfold is_tree(chain, groups, edges)
   }
 
   root = bounds_of_group(groups[below])
