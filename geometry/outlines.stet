@@ -2,11 +2,17 @@
 
 must only panic explicitly
 
-import ../exact/times { Tick }
+part proofs/outlines
+
+import ../exact/instants { Instant }
+import ../exact/times { Tick, is_up_to }
 import ./bounds { Bounds, Rectangle }
 import ./edges { side_of }
 import ./motions { Corner, Motion, Point, Position, Refusal, four_corners, is_in_range }
-import ./trees { Count, Group, Leaf, Node, bounds_of_leaf, clearing_in, leaf_size, tree_of }
+import ./trees {
+  Count, Group, Leaf, Node, ancestor, bounds_of_leaf, clearing_in, clears_groups, group_size,
+  has_root, height_of, is_tree, leaf_size, node_box, node_count, root_is_alone, tree_of,
+}
 
 // A solid or hollow outline has an edge from its last corner back to its first, and a path doesn't.
 // Only a solid one includes the area inside it, which is all that it winds around.
@@ -17,12 +23,18 @@ pub type Feature = corner(Int) | edge(Int) | interior
 
 pub type Outline {
   // A box around all the ground that it covers.
-  internal sweep: Rectangle,
-  internal bounds: Bounds,
+  internal readonly sweep: Rectangle,
+  internal readonly bounds: Bounds,
   pub readonly form: Form,
   count: Count,
   body: Body,
 }
+  // The chain and the tree have the sizes that the count calls for, and every box is the right one.
+  claim is_closed(@body.chain(), @count, @form) and is_tree(@body.chain(), @body.groups(), @count)
+  claim @bounds == node_box(@body.chain(), @count, height_of(@count), 0)
+    and @sweep == @bounds.sweep()
+  // No edge ever enters the clearing.
+  claim if @body is :tree(tree) { is_clear(tree.clearing, tree.chain, @count) }
 
 // The chain has the corners, and then the end of the last edge, which is repeated to fill the last
 // leaf. A path's last edge leads from its last corner to itself, so in every form each corner
@@ -51,6 +63,7 @@ pub simd fn Outline.new(from: [Point], to: [Point], form: Form = :solid) -> Outl
     [a, b, c, d] = four_corners(from, to, 0, last)
     leaf = [a, b, c, d, if form is :path { d } else { a }]
     bounds = bounds_of_leaf(leaf)
+    proof trees.lone_leaf_is_tree(leaf, count)
     return Outline { sweep: bounds.sweep(), bounds, form, count, body: :leaf(leaf) }
   }
 
@@ -74,6 +87,7 @@ pub simd fn Outline.new(from: [Point], to: [Point], form: Form = :solid) -> Outl
     Bounds.empty().from
   }
 
+  proof clears_leaves(clearing, chain, groups, count)
   Outline {
     sweep: bounds.sweep(),
     bounds,
@@ -83,15 +97,18 @@ pub simd fn Outline.new(from: [Point], to: [Point], form: Form = :solid) -> Outl
   }
 }
 
-inline fn Outline.chain(self) -> [Corner] {
-  match @body {
+inline fn Outline.chain(self) -> [Corner] { @body.chain() }
+inline fn Outline.groups(self) -> [Group] { @body.groups() }
+
+inline fn Body.chain(self) -> [Corner] {
+  match self {
     :leaf(corners) => corners[..]
     :tree(tree) => tree.chain[..]
   }
 }
 
-inline fn Outline.groups(self) -> [Group] {
-  match @body {
+inline fn Body.groups(self) -> [Group] {
+  match self {
     :leaf(_) => []
     :tree(tree) => tree.groups[..]
   }
@@ -108,8 +125,20 @@ pub fn Outline.still(corners: [Point], form: Form = :solid) -> Outline fails Ref
 pub spec fn Outline.has_corners(self, from: [Point], to: [Point]) -> Bool {
   @count == from.size
     and to.size == from.size
-    and every i in 0..from.size { @chain()[i].motion().goes(from[i], to[i]) }
+    and every i in 0..from.size { @corner(i).goes(from[i], to[i]) }
 }
+
+// How a corner moves. A number that isn't a corner's stands for nothing in particular.
+pub spec fn Outline.corner(self, i: Int) -> Motion {
+  (@chain().get(i) else Corner { at: [0; 4] }).motion()
+}
+
+// The corner at which an edge ends, and how it moves. A path's last edge is just its last corner.
+pub spec fn Outline.after(self, edge: Int) -> Int {
+  if @form is :path { min(edge + 1, @count - 1) } else if edge + 1 == @count { 0 } else { edge + 1 }
+}
+
+pub spec fn Outline.edge_end(self, edge: Int) -> Motion { @corner(@after(edge)) }
 
 pub fn Outline.corner_count(self) -> Size { @count }
 

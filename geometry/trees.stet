@@ -149,12 +149,28 @@ pub simd fn tree_of(chain: [Corner], edges: Count) -> (List<Group>, Bounds) {
 
 // A part of the box that no leaf ever enters. It's large if the edges keep to the box's rim.
 pub fn clearing_in(box: Rectangle, groups: [Group], edges: Count) -> Rectangle {
+  claim clears_groups(result, groups, node_count(edges, 1))
+
   var clearing = box
-  for group in groups.first_items(group_count(edges, 0)) {
-    for leaf in group { clearing = clearing.clear_of(leaf.sweep()) }
+  for at, group in groups.first_items(group_count(edges, 0)) {
+    invariant clears_groups(clearing, groups, at)
+
+    for slot, leaf in group {
+      invariant clears_groups(clearing, groups, at)
+      invariant every k in 0..slot { not clearing.shares_a_point(group[k].sweep()) }
+
+      clearing = clearing.clear_of(leaf.sweep())
+    }
   }
 
   clearing
+}
+
+// Whether a box is clear of all those in the first few groups, for the whole move.
+pub spec fn clears_groups(clearing: Rectangle, groups: [Group], count: Int) -> Bool {
+  every at in 0..min(count, groups.size) {
+    every slot in 0..group_size { not clearing.shares_a_point(groups[at][slot].sweep()) }
+  }
 }
 
 // The box around the edges from start up to end.

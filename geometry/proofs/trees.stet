@@ -236,7 +236,7 @@ proof fn finishes_level(chain: [Corner], groups: [Group], edges: Count, height: 
   }
 }
 
-proof fn finds_node(
+pub proof fn finds_node(
   chain: [Corner],
   groups: [Group],
   edges: Count,

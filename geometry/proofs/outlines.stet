@@ -1,0 +1,89 @@
+// What holds for every outline, and the facts about its tree that a search needs.
+
+part of outlines
+
+// The chain goes on with the end of the last edge.
+spec fn is_closed(chain: [Corner], count: Count, form: Form) -> Bool {
+  last = if form is :path { count - 1 } else { 0 }
+  count < chain.size and every k in count..chain.size { chain[k].motion() == chain[last].motion() }
+}
+
+spec fn is_clear(clearing: Rectangle, chain: [Corner], count: Count) -> Bool {
+  opaque
+
+  every leaf in 0..node_count(count, 0) {
+    not clearing.shares_a_point(node_box(chain, count, 0, leaf).sweep())
+  }
+}
+
+proof fn clears_leaves(clearing: Rectangle, chain: [Corner], groups: [Group], count: Count) {
+  require is_tree(chain, groups, count), count > leaf_size
+  require clearing == Bounds.empty().from or clears_groups(clearing, groups, node_count(count, 1))
+
+  claim is_clear(clearing, chain, count)
+
+  root_is_alone(count)
+  prove every leaf in 0..node_count(count, 0) {
+    not clearing.shares_a_point(node_box(chain, count, 0, leaf).sweep())
+  } by {
+    trees.finds_node(chain, groups, count, 0, leaf / group_size, leaf % group_size)
+  }
+
+  unfold is_clear(clearing, chain, count)
+}
+
+// Whether a node is in the tree, and has this box.
+internal spec fn Outline.has_node(self, node: Node, bounds: Bounds) -> Bool {
+  node.is_in(@count) and bounds == @box_of(node.height, node.index)
+}
+
+internal spec fn Outline.box_of(self, height: Int, index: Int) -> Bounds {
+  node_box(@chain(), @count, height, index)
+}
+
+proof fn Outline.has_edge_in_chain(self, edge: Int) {
+  require 0 <= edge < @count
+
+  claim edge + 1 < @chain().size
+  claim @corner(edge) == @chain()[edge].motion() and @edge_end(edge) == @chain()[edge + 1].motion()
+}
+
+// Every box above an edge holds both of its ends.
+internal proof fn Outline.holds_edge(self, height: Int, edge: Int) {
+  spec box = @box_of(height, ancestor(edge, height))
+
+  require 0 <= edge < @count, height >= 0
+
+  claim box.has(@corner(edge)) and box.has(@edge_end(edge))
+  claim ancestor(edge, height) < node_count(@count, height)
+
+  has_root(@chain(), @groups(), @count)
+  @has_edge_in_chain(edge)
+  trees.ancestor_is_real(edge, @count, height)
+  trees.box_holds_edge(@chain(), @count, height, edge)
+}
+
+// So the outline's own box holds every edge.
+internal proof fn Outline.bounds_hold_edge(self, edge: Int) {
+  require 0 <= edge < @count
+
+  claim @bounds.has(@corner(edge)) and @bounds.has(@edge_end(edge))
+  claim ancestor(edge, height_of(@count)) == 0
+
+  root_is_alone(@count)
+  @holds_edge(height_of(@count), edge)
+}
+
+// No edge ever enters the clearing, so a box that stays in there meets no leaf's box.
+internal proof fn Outline.leaves_room(self, moving: Bounds, edge: Int, t: Instant, limit: Tick) {
+  require has_room_for(self, moving, limit), 0 <= edge < @count, is_up_to(t, limit)
+
+  claim not moving.meets_at(@box_of(0, edge / leaf_size), t)
+
+  box = @box_of(0, edge / leaf_size)
+  if @body is :tree(tree) and moving.meets_at(box, t) {
+    unfold is_clear(tree.clearing, tree.chain, @count)
+    prove not tree.clearing.shares_a_point(box.sweep())
+    tree.clearing.shelters(moving, box, t, limit)
+  }
+}
