@@ -140,16 +140,31 @@ pub spec fn Outline.after(self, edge: Int) -> Int {
 
 pub spec fn Outline.edge_end(self, edge: Int) -> Motion { @corner(@after(edge)) }
 
+// How many edges on from the start this one is, going on from the last edge to the first.
+internal spec fn Outline.steps(self, start: Int, edge: Int) -> Int {
+  edge - start + if edge < start { @count } else { 0 }
+}
+
+internal spec fn Outline.is_edge_in(self, edge: Int, bounds: Bounds) -> Bool {
+  bounds.has(@corner(edge)) and bounds.has(@edge_end(edge))
+}
+
 pub fn Outline.corner_count(self) -> Size { @count }
 
 // The motions of an edge's start and end.
 pub fn ends_of(outline: Outline, edge: Size) -> (Motion, Motion) {
-  ends = outline.chain().slice(edge, edge + 2) else panic("an edge is in the chain")
+  proved require edge < outline.count
+  claim result == (outline.corner(edge), outline.edge_end(edge))
+
+  proof outline.has_edge_in_chain(edge)
+  ends = outline.chain()[edge..edge + 2]
   (ends[0].motion(), ends[1].motion())
 }
 
 // The corner at which an edge ends.
 pub fn corner_after(outline: Outline, edge: Size) -> Int {
+  claim if edge < outline.count { result == outline.after(edge) }
+
   if edge + 1 < outline.corner_count() {
     edge + 1
   } else if outline.form is :path {
@@ -161,6 +176,13 @@ pub fn corner_after(outline: Outline, edge: Size) -> Int {
 
 // The box around some edges in a row, which may go on from the last edge to the first.
 pub simd fn bounds_of_run(outline: Outline, start: Size, count: Size) -> Bounds {
+  proved require start < outline.count, count <= outline.count
+  claim every edge in 0..outline.count {
+    if outline.steps(start, edge) < count { outline.is_edge_in(edge, result) }
+  } by {
+    outline.has_edge_in_chain(edge)
+  }
+
   end = start + count
   bounds = outline.bounds_of_edges(start, min(end, outline.count))
   if end <= outline.count {
@@ -171,6 +193,8 @@ pub simd fn bounds_of_run(outline: Outline, start: Size, count: Size) -> Bounds 
 }
 
 inline fn Outline.bounds_of_edges(self, start: Size, end: Size) -> Bounds {
+  proved require start <= end <= @count
+
   trees.bounds_of_edges(@chain(), @groups(), @count, start, end)
 }
 

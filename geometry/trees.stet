@@ -181,11 +181,19 @@ pub inline fn bounds_of_edges(
   start: Size,
   end: Size,
 ) -> Bounds {
-  if not (start <= end < chain.size) { panic("a run's edges are in the chain") }
+  proved require is_tree(chain, groups, edges), start <= end <= edges
+  claim every k in start..end + 1 { result.has(chain[k].motion()) }
 
+  proof has_root(chain, groups, edges)
   var bounds = Bounds.of(chain[end])
   if end - start < 4 * leaf_size {
-    for corner in chain[start..end] { bounds = bounds.union(Bounds.of(corner)) }
+    for done, corner in chain[start..end] {
+      invariant bounds.has(chain[end].motion())
+      invariant every k in start..start + done { bounds.has(chain[k].motion()) }
+
+      bounds = bounds.union(Bounds.of(corner))
+    }
+
     return bounds
   }
 
@@ -195,20 +203,55 @@ pub inline fn bounds_of_edges(
 
   // At each height, this takes the nodes that don't fill a group, and leaves the rest to the next.
   var low = leaf_count(start), high = end / leaf_size, below: Size = 0
+  proof holds_ends(chain, start, end)
   for height in 0..root_of(edges, groups).height {
+    invariant below == level_start(edges, height) and 0 <= low <= high <= node_count(edges, height)
+    invariant holds_all_but(bounds, chain, start, end, height, low, high)
+
     inner_low = min(low.round_up(group_size), high)
     inner_high = max(high - high % group_size, inner_low)
-    for node in low..inner_low { bounds = bounds.union(node_at(groups, below, node)) }
-    for node in inner_high..high { bounds = bounds.union(node_at(groups, below, node)) }
+    spec before = bounds
+    prove every node in low..high { is_stored(chain, groups, edges, height, node) } by {
+      finds_node(chain, groups, edges, height, node / group_size, node % group_size)
+    }
+
+    for node in low..inner_low {
+      invariant bounds.includes(before) and includes_nodes(bounds, chain, edges, height, low, node)
+
+      prove is_stored(chain, groups, edges, height, node)
+      bounds = bounds.union(node_at(groups, below, node))
+    }
+
+    for node in inner_high..high {
+      invariant bounds.includes(before)
+        and includes_nodes(bounds, chain, edges, height, low, inner_low)
+      invariant includes_nodes(bounds, chain, edges, height, inner_high, node)
+
+      prove is_stored(chain, groups, edges, height, node)
+      bounds = bounds.union(node_at(groups, below, node))
+    }
+
+    proof narrows(
+      before,
+      bounds,
+      chain,
+      edges,
+      start,
+      end,
+      height,
+      (low, inner_low, inner_high, high),
+    )
     if inner_low == inner_high { return bounds }
 
+    proof levels_are_few(edges, height + 1)
     (low, high) = (inner_low / group_size, inner_high / group_size)
-    below = place(below + group_count(edges, height))
+    below += group_count(edges, height)
   }
 
-  bounds.union(bounds_of_group(groups[group_at(groups, groups.size - 1)]))
+  proof root_holds_all(chain, groups, edges)
+  bounds.union(bounds_of_group(groups[groups.size - 1]))
 }
 
 inline fn node_at(groups: [Group], below: Size, node: Size) -> Bounds {
-  groups[group_at(groups, below + node / group_size)][node % group_size]
+  groups[below + node / group_size][node % group_size]
 }

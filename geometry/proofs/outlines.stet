@@ -54,7 +54,7 @@ internal proof fn Outline.holds_edge(self, height: Int, edge: Int) {
 
   require 0 <= edge < @count, height >= 0
 
-  claim box.has(@corner(edge)) and box.has(@edge_end(edge))
+  claim @is_edge_in(edge, box)
   claim ancestor(edge, height) < node_count(@count, height)
 
   has_root(@chain(), @groups(), @count)
@@ -67,7 +67,7 @@ internal proof fn Outline.holds_edge(self, height: Int, edge: Int) {
 internal proof fn Outline.bounds_hold_edge(self, edge: Int) {
   require 0 <= edge < @count
 
-  claim @bounds.has(@corner(edge)) and @bounds.has(@edge_end(edge))
+  claim @is_edge_in(edge, @bounds)
   claim ancestor(edge, height_of(@count)) == 0
 
   root_is_alone(@count)

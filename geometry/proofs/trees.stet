@@ -330,3 +330,98 @@ proof fn box_holds_child(chain: [Corner], edges: Count, height: Int, index: Int,
   unfold node_box(chain, edges, height, index)
   cases slot
 }
+
+// Whether a box holds the corners from start to end, but for those that start an edge beneath the
+// nodes from low up to high.
+spec fn holds_all_but(
+  bounds: Bounds,
+  chain: [Corner],
+  start: Size,
+  end: Size,
+  height: Int,
+  low: Int,
+  high: Int,
+) -> Bool {
+  end < chain.size and every k in start..end + 1 {
+    bounds.has(chain[k].motion()) or (k < end and low <= ancestor(k, height) < high)
+  }
+}
+
+spec fn includes_nodes(
+  bounds: Bounds,
+  chain: [Corner],
+  edges: Count,
+  height: Int,
+  low: Int,
+  high: Int,
+) -> Bool {
+  every node in low..high { bounds.includes(node_box(chain, edges, height, node)) }
+}
+
+spec fn is_stored(chain: [Corner], groups: [Group], edges: Count, height: Int, node: Int) -> Bool {
+  at = level_start(edges, height) + node / group_size
+  node >= 0
+    and at < groups.size
+    and groups[at][node % group_size] == node_box(chain, edges, height, node)
+}
+
+proof fn holds_ends(chain: [Corner], start: Size, end: Size) {
+  spec (first, last) = (chain[start..start + leaf_size + 1], chain[end - leaf_size..end + 1])
+  spec bounds = bounds_of_leaf(first).union(bounds_of_leaf(last))
+
+  require start + 4 * leaf_size <= end < chain.size
+
+  claim holds_all_but(bounds, chain, start, end, 0, leaf_count(start), end / leaf_size)
+
+  prove every k in start..start + leaf_size + 1 { bounds.has(chain[k].motion()) } by {
+    prove bounds_of_leaf(first).has(first[k - start].motion())
+  }
+
+  prove every k in end - leaf_size..end + 1 { bounds.has(chain[k].motion()) } by {
+    prove bounds_of_leaf(last).has(last[k - end + leaf_size].motion())
+  }
+}
+
+// Taking in the nodes at each end of a span leaves just those in its middle.
+proof fn narrows(
+  before: Bounds,
+  after: Bounds,
+  chain: [Corner],
+  edges: Count,
+  start: Size,
+  end: Size,
+  height: Int,
+  span: (Int, Int, Int, Int),
+) {
+  require fills_leaves(chain, edges), end <= edges, height >= 0, after.includes(before)
+  require holds_all_but(before, chain, start, end, height, span.0, span.3)
+  require includes_nodes(after, chain, edges, height, span.0, span.1)
+  require includes_nodes(after, chain, edges, height, span.2, span.3)
+
+  claim holds_all_but(after, chain, start, end, height, span.1, span.2)
+
+  prove every k in start..end + 1 {
+    after.has(chain[k].motion()) or (k < end and span.1 <= ancestor(k, height) < span.2)
+  } by {
+    if k < end { box_holds_edge(chain, edges, height, k) }
+  }
+}
+
+proof fn root_holds_all(chain: [Corner], groups: [Group], edges: Count) {
+  require is_tree(chain, groups, edges), edges > leaf_size
+
+  claim groups.size > 0 and edges < chain.size
+  claim every k in 0..edges {
+    bounds_of_group(groups[groups.size - 1]).has(chain[k].motion())
+  }
+
+  unfold is_tree(chain, groups, edges)
+  root_is_alone(edges)
+  unites_group(chain, groups, edges, group_size * groups.size, height_of(edges), 0)
+  prove every k in 0..edges {
+    node_box(chain, edges, height_of(edges), 0).has(chain[k].motion())
+  } by {
+    ancestor_is_real(k, edges, height_of(edges))
+    box_holds_edge(chain, edges, height_of(edges), k)
+  }
+}
