@@ -4,10 +4,17 @@
 
 must only panic explicitly
 
-import ../exact/times { Tick, Time }
+part proofs/hits
+
+import ../exact/instants { Instant, line }
+import ../exact/times { Tick, Time, deadline, is_up_to, ticks_per_move }
+import ./bounds { Bounds }
 import ./edges { coincide, edges_cross, first_meeting }
 import ./motions { Motion }
 import ./outlines { Feature, Outline, corner_after, ends_of }
+import ./touching {
+  are_crossed, are_together, gap_x, gap_y, is_found_by, is_in_move, is_on_edge, leftness,
+}
 
 // The parts of the first and second outlines that touch.
 pub data Touch { first: Feature, second: Feature }
@@ -18,8 +25,73 @@ pub type Way = crossing | first_corner | second_corner
 // An edge of each outline, and a way in which they may touch.
 pub data Hit { first: Size, second: Size, way: Way }
 
+// Whether the edges touch in that way at an instant of the move.
+pub spec fn Hit.happens(self, first: Outline, second: Outline, t: Instant) -> Bool {
+  opaque
+
+  claim if result { @is_in(first, second) and is_in_move(t) }
+
+  (a, b) = (first.corner(@first), first.edge_end(@first))
+  (c, d) = (second.corner(@second), second.edge_end(@second))
+  @is_in(first, second) and is_in_move(t) and match @way {
+    :crossing => t.order(0, 1) == 0 and are_crossed(a, b, c, d, t)
+    :first_corner => is_on_edge(a, c, d, t)
+    :second_corner => is_on_edge(c, a, b, t)
+  }
+}
+
+pub spec fn Hit.is_in(self, first: Outline, second: Outline) -> Bool {
+  @first < first.corner_count() and @second < second.corner_count()
+}
+
+// Whether a touch names a corner and the corner or edge that it's at, or two edges that cross at
+// the start.
+pub spec fn Touch.is_of_edges(self, first: Outline, second: Outline, t: Instant) -> Bool {
+  match (@first, @second) {
+    (:corner(i), :corner(j)) =>
+      first.has(i) and second.has(j) and are_together(first.corner(i), second.corner(j), t)
+    (:corner(i), :edge(j)) => first.has(i) and is_within_edge(first.corner(i), second, j, t)
+    (:edge(i), :corner(j)) => second.has(j) and is_within_edge(second.corner(j), first, i, t)
+    (:edge(i), :edge(j)) => first.has(i)
+      and second.has(j)
+      and t.order(0, 1) == 0
+      and are_crossed(first.corner(i), first.edge_end(i), second.corner(j), second.edge_end(j), t)
+    else => false
+  }
+}
+
+// Whether a point is on an edge, and at neither of its ends.
+spec fn is_within_edge(point: Motion, outline: Outline, edge: Int, t: Instant) -> Bool {
+  (start, end) = (outline.corner(edge), outline.edge_end(edge))
+  outline.has(edge)
+    and is_on_edge(point, start, end, t)
+    and not are_together(point, start, t)
+    and not are_together(point, end, t)
+}
+
 // The first time, up to the limit, at which they do.
 pub fn Hit.time(self, first: Outline, second: Outline, limit: Tick) -> Time? {
+  proved require @is_in(first, second)
+  claim if result is some(time) {
+    @happens(first, second, time.instant()) and deadline(time) <= limit
+  } by {
+    if result is some(time) {
+      time.has_tick()
+      unfold @happens(first, second, time.instant())
+      if @way is :crossing { @crosses_at_start(first, second, time.instant()) }
+    }
+  }
+
+  claim every t: Instant {
+    if is_up_to(t, limit) and @happens(first, second, t) { is_found_by(result, t) }
+  } by {
+    unfold @happens(first, second, t)
+    if @way is :crossing {
+      @crosses_at_start(first, second, t)
+      if result is some(time) { time.instant().is_by_across(t, 0, 1) }
+    }
+  }
+
   (a, b) = ends_of(first, @first)
   (c, d) = ends_of(second, @second)
   match @way {
@@ -31,6 +103,15 @@ pub fn Hit.time(self, first: Outline, second: Outline, limit: Tick) -> Time? {
 
 // What touches at the hit's time.
 pub fn Hit.touch(self, first: Outline, second: Outline, time: Time) -> Touch {
+  proved require @happens(first, second, time.instant())
+  claim result.is_of_edges(first, second, time.instant())
+
+  proof {
+    unfold @happens(first, second, time.instant())
+    together_both_ways(first.corner(@first), second.corner(@second), time.instant())
+    together_both_ways(first.edge_end(@first), second.corner(@second), time.instant())
+  }
+
   match @way {
     :crossing => Touch { first: :edge(@first), second: :edge(@second) }
     :first_corner => Touch {
@@ -46,6 +127,8 @@ pub fn Hit.touch(self, first: Outline, second: Outline, time: Time) -> Touch {
 
 // Names the place where a point is on an edge.
 fn feature_at(point: Motion, outline: Outline, edge: Size, time: Time) -> Feature {
+  proved require edge < outline.corner_count()
+
   (start, end) = ends_of(outline, edge)
   if coincide(point, start, time) { return :corner(edge) }
   if coincide(point, end, time) { :corner(corner_after(outline, edge)) } else { :edge(edge) }

@@ -128,6 +128,9 @@ pub spec fn Outline.has_corners(self, from: [Point], to: [Point]) -> Bool {
     and every i in 0..from.size { @corner(i).goes(from[i], to[i]) }
 }
 
+// Whether it has a corner, and so an edge, with this number.
+pub spec fn Outline.has(self, i: Int) -> Bool { 0 <= i < @count }
+
 // How a corner moves. A number that isn't a corner's stands for nothing in particular.
 pub spec fn Outline.corner(self, i: Int) -> Motion {
   (@chain().get(i) else Corner { at: [0; 4] }).motion()
