@@ -116,7 +116,7 @@ pub inline fn Search.contact(edit self, first: Outline, second: Outline) -> Cont
     if first_at_start(first, second) is some(hit) { cause = :edges(hit) }
   } else if not @ties.is_empty() {
     // An equal time from another quadratic may round to another float, so it's this hit's own.
-    hit = first_of_ties(first, second, edit @ties)
+    hit = first_of_ties(first, second, edit @ties, proof_only(time))
     if cause != :edges(hit) {
       time = hit.time(first, second, @limit) else panic("it's a tie")
     }

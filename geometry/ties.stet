@@ -7,42 +7,87 @@
 
 must only panic explicitly
 
+import ../exact/instants { Instant }
+import ../exact/times { Time, ticks_per_move }
 import ./bounds { Bounds }
 import ./hits { Hit, Way }
 import ./outlines { Outline, bounds_of_run }
+import ./touching { is_in_move }
 
 // Some edges in a row, which may go on from an outline's last edge to its first.
 data Run { start: Size, count: Size, bounds: Bounds }
 
-pub fn first_of_ties(first: Outline, second: Outline, edit ties: List<Hit>) -> Hit {
+// All the ties happen at the given time.
+pub fn first_of_ties(
+  first: Outline,
+  second: Outline,
+  edit ties: List<Hit>,
+  time: ProofOnly<Time>,
+) -> Hit {
+  proved require ties.size > 0 and every hit in ties { hit.happens(first, second, time.instant()) }
+  claim result.happens(first, second, time.instant())
+
   var a = Run.whole(first), b = Run.whole(second)
   while ties.size > 1 and (a.count > 1 or b.count > 1) {
+    invariant ties.size > 0 and a.is_in(first) and b.is_in(second)
+    invariant every hit in ties {
+      hit.happens(first, second, time.instant())
+        and a.has(first, hit.first)
+        and b.has(second, hit.second)
+    }
+
     decreases a.count + b.count
 
     if a.is_split_before(b) {
-      a = a.narrowed(first, b, edit ties, hit => hit.first)
+      prove every hit in ties { a.leads_to(first, hit.first, b.bounds, time.instant()) } by {
+        halves_meet(hit, first, a, second, b, time.instant())
+      }
+
+      a = a.narrowed(first, b, edit ties, time, hit => hit.first)
     } else {
-      b = b.narrowed(second, a, edit ties, hit => hit.second)
+      prove every hit in ties { b.leads_to(second, hit.second, a.bounds, time.instant()) } by {
+        halves_meet(hit, first, a, second, b, time.instant())
+      }
+
+      b = b.narrowed(second, a, edit ties, time, hit => hit.second)
     }
   }
 
-  ties.min_by(hit => Int(hit.way)) else panic("the half that's kept has a tie in it")
+  ties.min_by(hit => Int(hit.way)) else never
 }
 
 // The same choice among the hits at time zero. Outlines that cross can have a vast number of those,
 // so this looks for the first without listing them.
 pub fn first_at_start(first: Outline, second: Outline) -> Hit? {
+  claim if result is some(hit) { hit.happens(first, second, Time.zero().instant()) }
+  claim every hit: Hit {
+    if hit.happens(first, second, Time.zero().instant()) { result is not none }
+  }
+
   first_between(first, Run.whole(first), second, Run.whole(second))
 }
 
 // allow(deep-input): each call halves a run.
 fn first_between(first: Outline, a: Run, second: Outline, b: Run) -> Hit? {
+  spec zero = Time.zero().instant()
+
+  proved require a.is_in(first), b.is_in(second)
   decreases a.count + b.count
+  claim if result is some(hit) { hit.happens(first, second, zero) }
+  claim every hit: Hit {
+    if hit.happens(first, second, zero) and a.has(first, hit.first) and b.has(second, hit.second) {
+      result is not none
+    }
+  } by {
+    runs_meet(hit, first, a, second, b, zero)
+    a.bounds.meets_at_start(b.bounds, zero)
+  }
 
   if not a.bounds.from.meets(b.bounds.from) { return none }
   if a.count <= 1 and b.count <= 1 {
     for way in Way.all {
       hit = Hit { first: a.start, second: b.start, way }
+      proof is_at_start(hit, first, second)
       if hit.time(first, second, 0) is not none { return hit }
     }
 
@@ -68,17 +113,26 @@ inline fn Run.narrowed(
   outline: Outline,
   other: Run,
   edit ties: List<Hit>,
+  time: ProofOnly<Time>,
   edge_of: fn(Hit) -> Size,
 ) -> Run {
   require @count > 1
+  proved require @is_in(outline), ties.size > 0
+  proved require every hit in ties {
+    @leads_to(outline, edge_of(hit), other.bounds, time.instant())
+  }
+
+  claim result.is_in(outline) and result.count < @count and ties.size > 0
+  claim every hit in ties { (old ties).has(hit) and result.has(outline, edge_of(hit)) }
 
   in_first = ties.count(hit => @is_in_first_half(outline, edge_of(hit)))
   if in_first == ties.size { return @first_half(outline) }
   if in_first == 0 { return @second_half(outline) }
 
+  // Each half has a hit in it, so its box meets the other run's.
   (one, two) = (@first_half(outline), @second_half(outline))
-  one_entry = one.bounds.entry(other.bounds) else panic("it has a hit in it")
-  two_entry = two.bounds.entry(other.bounds) else panic("it has a hit in it")
+  one_entry = one.bounds.entry(other.bounds) else never
+  two_entry = two.bounds.entry(other.bounds) else never
   keeps_first = not two_entry.is_before(one_entry)
   ties.retain(hit => @is_in_first_half(outline, edge_of(hit)) == keeps_first)
   if keeps_first { one } else { two }
@@ -87,7 +141,13 @@ inline fn Run.narrowed(
 // The halves are those of a heap with an edge in each leaf. Its deepest leaves come first, and they
 // hold the outline's last edges.
 fn Run.whole(outline: Outline) -> Run {
+  claim result.is_in(outline) and result.count == outline.corner_count()
+
   count = outline.corner_count()
+  prove every edge in 0..count { outline.is_edge_in(edge, outline.bounds) } by {
+    outline.bounds_hold_edge(edge)
+  }
+
   Run { start: (1 << (count - 1).bit_width()) - count, count, bounds: outline.bounds }
 }
 
@@ -107,19 +167,93 @@ fn Run.is_in_first_half(self, outline: Outline, edge: Size) -> Bool {
 
 fn Run.first_half(self, outline: Outline) -> Run {
   require @count > 1
+  proved require @is_in(outline)
   claim result.count < @count
+  claim result.is_in(outline) and result.start == @start and result.count == @first_half_count()
 
   run_of(outline, @start, @first_half_count())
 }
 
 fn Run.second_half(self, outline: Outline) -> Run {
+  spec next = @start + @first_half_count()
+
   require @count > 1
+  proved require @is_in(outline)
   claim result.count < @count
+  claim result.is_in(outline) and result.count == @count - @first_half_count()
+  claim result.start
+    == if next < outline.corner_count() { next } else { next - outline.corner_count() }
 
   start = (@start + @first_half_count()) % outline.corner_count()
   run_of(outline, start, @count - @first_half_count())
 }
 
 fn run_of(outline: Outline, start: Size, count: Size) -> Run {
+  proved require start < outline.corner_count(), 0 < count <= outline.corner_count()
+  claim result.is_in(outline) and result.start == start and result.count == count
+
   Run { start, count, bounds: bounds_of_run(outline, start, count) }
+}
+
+spec fn Run.has(self, outline: Outline, edge: Int) -> Bool {
+  outline.has(edge) and outline.steps(@start, edge) < @count
+}
+
+// Whether its edges are the outline's, and its box holds them.
+spec fn Run.is_in(self, outline: Outline) -> Bool {
+  outline.has(@start)
+    and 0 < @count <= outline.corner_count()
+    and every edge in 0..outline.corner_count() {
+      if @has(outline, edge) { outline.is_edge_in(edge, @bounds) }
+    }
+}
+
+// Whether it has an edge, and any box around that edge meets the other box at this instant.
+spec fn Run.leads_to(self, outline: Outline, edge: Int, other: Bounds, t: Instant) -> Bool {
+  @has(outline, edge) and is_in_move(t) and every box: Bounds {
+    if outline.is_edge_in(edge, box) { box.meets_at(other, t) }
+  }
+}
+
+proof fn halves_meet(hit: Hit, first: Outline, a: Run, second: Outline, b: Run, t: Instant) {
+  require hit.happens(first, second, t), a.is_in(first), b.is_in(second)
+  require a.has(first, hit.first), b.has(second, hit.second)
+
+  claim a.leads_to(first, hit.first, b.bounds, t) and b.leads_to(second, hit.second, a.bounds, t)
+
+  prove every box: Bounds {
+    if first.is_edge_in(hit.first, box) { box.meets_at(b.bounds, t) }
+  } by {
+    hit.joins_boxes(first, box, second, b.bounds, t)
+  }
+
+  prove every box: Bounds {
+    if second.is_edge_in(hit.second, box) { box.meets_at(a.bounds, t) }
+  } by {
+    hit.joins_boxes(first, a.bounds, second, box, t)
+  }
+}
+
+proof fn runs_meet(hit: Hit, first: Outline, a: Run, second: Outline, b: Run, t: Instant) {
+  require hit.happens(first, second, t), a.is_in(first), b.is_in(second)
+  require a.has(first, hit.first), b.has(second, hit.second)
+
+  claim a.bounds.meets_at(b.bounds, t)
+
+  hit.joins_boxes(first, a.bounds, second, b.bounds, t)
+}
+
+proof fn is_at_start(hit: Hit, first: Outline, second: Outline) {
+  spec zero = Time.zero().instant()
+
+  require hit.is_in(first, second)
+
+  claim (hit.time(first, second, 0) is not none) == hit.happens(first, second, zero)
+
+  zero.passes(0, 1, 0, ticks_per_move)
+  if hit.time(first, second, 0) is some(time) {
+    time.has_tick()
+    time.instant().compares_at(zero, 0, 1)
+    hit.happens_alike(first, second, time.instant(), zero)
+  }
 }
