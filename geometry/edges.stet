@@ -9,13 +9,15 @@ must only panic explicitly
 part proofs/edges
 
 import ../exact/instants { Instant, Polynomial, line }
-import ../exact/signs { product_sign, signs_multiply }
+import ../exact/signs { product_sign, signs_multiply, signum }
 import ../exact/roots { Constant, Quadratic, max_constant }
 import ../exact/times {
   Tick, Time, deadline, first_root, fraction_time, is_up_to, sign_at, ticks_per_move,
 }
 import ./motions { Motion, Position, max_coordinate }
-import ./touching { are_crossed, are_together, gap_x, gap_y, is_found_by, is_on_edge, leftness }
+import ./touching {
+  are_crossed, are_together, gap_x, gap_y, is_found_by, is_on_edge, leftness, leftness_of,
+}
 
 type Distance = Int where -2 * max_coordinate <= it <= 2 * max_coordinate
 type Mixed = Int where -2 * max_constant <= it <= 2 * max_constant
@@ -188,6 +190,8 @@ pub fn edges_cross(a: Position, b: Position, c: Position, d: Position) -> Bool {
 // Returns 1 if the point is to the left of the line from start to end, -1 if it's to the right, and
 // 0 if it's on it.
 pub fn side_of(point: Position, start: Position, end: Position) -> Int {
+  claim result == signum(leftness_of(point, start, end))
+
   cross(offset(point, start), offset(point, end)).sign()
 }
 

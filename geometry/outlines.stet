@@ -2,16 +2,18 @@
 
 must only panic explicitly
 
-part proofs/outlines
+part proofs/outlines, proofs/windings
 
 import ../exact/instants { Instant }
+import ../exact/signs { signs_multiply }
 import ../exact/times { Tick, is_up_to }
 import ./bounds { Bounds, Rectangle }
 import ./edges { side_of }
 import ./motions { Corner, Motion, Point, Position, Refusal, four_corners, is_in_range }
+import ./touching { leftness_of, turn }
 import ./trees {
-  Count, Group, Leaf, Node, ancestor, bounds_of_leaf, clearing_in, clears_groups, group_size,
-  has_root, height_of, is_tree, leaf_size, node_box, node_count, root_is_alone, tree_of,
+  Count, Group, Leaf, Node, ancestor, bounds_of_leaf, clearing_in, clears_groups, first_edge,
+  group_size, has_root, height_of, is_tree, leaf_size, node_box, node_count, root_is_alone, tree_of,
 }
 
 // A solid or hollow outline has an edge from its last corner back to its first, and a path doesn't.
@@ -207,32 +209,62 @@ pub inline fn has_room_for(outline: Outline, moving: Bounds, limit: Tick) -> Boo
   outline.body is :tree(tree) and tree.clearing.holds_until(moving, limit)
 }
 
-pub inline fn root_of(outline: Outline) -> Node { trees.root_of(outline.count, outline.groups()) }
+pub inline fn root_of(outline: Outline) -> Node {
+  claim outline.has_node(result, outline.bounds)
+    and result.height == height_of(outline.count)
+    and result.index == 0
+
+  proof has_root(outline.chain(), outline.groups(), outline.count)
+  trees.root_of(outline.count, outline.groups())
+}
 
 pub inline fn children_of(outline: Outline, node: Node) -> read Group {
+  proved require node.is_in(outline.count), node.height > 0
+
+  proof outline.has_children(node)
   node.children(outline.groups())
 }
 
 pub inline fn leaf_of(outline: Outline, index: Size) -> Leaf {
+  proved require leaf_size * index < outline.count
+
+  proof has_root(outline.chain(), outline.groups(), outline.count)
   trees.leaf_of(outline.chain(), index)
 }
 
 // Whether a solid outline has a point inside it at the start. For a point on an edge, it may say
 // either.
 pub fn encloses(outline: Outline, point: Position) -> Bool {
+  claim result == outline.surrounds(point)
+
+  proof outline.turns_at_root(point)
   outline.form is :solid and winding(outline, root_of(outline), point) != 0
 }
+
+pub spec fn Outline.surrounds(self, point: Position) -> Bool {
+  @form is :solid and @winding(point) != 0
+}
+
+// How often its edges wind around a point at the start, found by adding up every edge's turn.
+pub spec fn Outline.winding(self, point: Position) -> Int { @turns_before(point, @count) }
 
 // Counts the edges beneath a node that pass to the right of the point: 1 for each that goes up, and
 // -1 for each that goes down. An edge includes only its lower end, so a corner isn't counted twice.
 // allow(deep-input): each call goes one level down a balanced tree.
 fn winding(outline: Outline, node: Node, point: Position) -> Int {
+  proved require node.is_in(outline.count)
   decreases node.height
+  claim result == outline.turns_beneath(point, node.height, node.index, node.index + 1)
 
+  spec before = outline.turns_before(point, first_edge(node.height, node.index))
+  proof outline.turns_are_few(point, first_edge(node.height, node.index))
   var turns = 0
   if node.height == 0 {
     leaf = leaf_of(outline, node.index)
     for k in 0..leaf_size {
+      invariant before + turns == outline.turns_before(point, leaf_size * node.index + k)
+
+      proof outline.turn_in_chain(point, leaf_size * node.index + k)
       (start, end) = (leaf[k].motion().from, leaf[k + 1].motion().from)
       direction = Int(start.y <= point.y) - Int(end.y <= point.y)
       if direction != 0 and side_of(point, start, end) == direction { turns += direction }
@@ -241,11 +273,21 @@ fn winding(outline: Outline, node: Node, point: Position) -> Int {
     return turns
   }
 
+  proof outline.has_children(node)
   for slot, child in children_of(outline, node) {
+    spec index = group_size * node.index + slot
+
+    invariant before + turns == outline.turns_before(point, first_edge(node.height - 1, index))
+
+    proof {
+      outline.skips_node(point, node.height - 1, index)
+      outline.turns_are_few(point, first_edge(node.height - 1, index + 1))
+      outline.is_node_or_empty(node.height - 1, index)
+    }
+
     box = child.from
     if box.bottom() <= point.y < box.top() and point.x <= box.right() {
-      beneath = winding(outline, node.child(slot, outline.count), point)
-      turns = turns.checked_add(beneath) else panic("each edge adds at most 1")
+      turns += winding(outline, node.child(slot, outline.count), point)
     }
   }
 

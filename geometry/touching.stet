@@ -3,7 +3,7 @@
 import ../exact/instants { Instant, Polynomial, line }
 import ../exact/signs { product_sign }
 import ../exact/times { Time }
-import ./motions { Motion }
+import ./motions { Motion, Position }
 
 pub spec fn is_in_move(t: Instant) -> Bool { t.order(0, 1) >= 0 and t.order(1, 1) <= 0 }
 
@@ -43,4 +43,16 @@ pub spec fn are_crossed(a: Motion, b: Motion, c: Motion, d: Motion, t: Instant) 
 // Whether something was found at this instant or before it.
 pub spec fn is_found_by(found: Time?, t: Instant) -> Bool {
   found is some(time) and time.instant().is_by(t)
+}
+
+// The same as leftness, for points that stay where they are.
+pub spec fn leftness_of(point: Position, start: Position, end: Position) -> Int {
+  (end.x - start.x) * (point.y - start.y) - (end.y - start.y) * (point.x - start.x)
+}
+
+// This is 1 if an edge goes up past the right of the point, -1 if it goes down past it, and
+// otherwise 0. An edge includes only its lower end, so a corner isn't counted twice.
+pub spec fn turn(point: Position, start: Position, end: Position) -> Int {
+  if start.y <= point.y < end.y and leftness_of(point, start, end) > 0 { return 1 }
+  if end.y <= point.y < start.y and leftness_of(point, start, end) < 0 { -1 } else { 0 }
 }

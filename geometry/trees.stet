@@ -40,26 +40,21 @@ pub fn root_of(edges: Count, groups: [Group]) -> Node {
   Node { height: (edges - 1).bit_width() / 3, index: 0, below: max(groups.size - 1, 0) }
 }
 
-pub inline fn Node.children(self, groups: [Group]) -> read Group {
-  groups[group_at(groups, @below + @index)]
-}
+pub inline fn Node.children(self, groups: [Group]) -> read Group { groups[@below + @index] }
 
 pub inline fn Node.child(self, slot: Size, edges: Count) -> Node {
   require @height > 0
+  proved require @is_in(edges), group_size * @index + slot < node_count(edges, @height - 1)
+  claim result.is_in(edges)
+    and result.height == @height - 1
+    and result.index == group_size * @index + slot
 
   below = if @height > 1 { @below - group_count(edges, @height - 2) } else { 0 }
-  Node { height: @height - 1, index: place(group_size * @index + slot), below: place(below) }
-}
-
-// These two check what follows from the sizes of the levels, which isn't proved.
-inline fn place(n: Int) -> Size { Size.of(n) else panic("a node is in its tree") }
-
-inline fn group_at(groups: [Group], n: Int) -> Size {
-  if 0 <= n < groups.size { n } else { panic("a node is in its tree") }
+  Node { height: @height - 1, index: group_size * @index + slot, below }
 }
 
 pub inline fn leaf_of(chain: [Corner], index: Size) -> Leaf {
-  chain.slice(leaf_size * index, leaf_size * (index + 1) + 1) else panic("a chain fills its leaves")
+  chain[leaf_size * index..leaf_size * (index + 1) + 1]
 }
 
 pub inline fn bounds_of_leaf(leaf: Leaf) -> Bounds {

@@ -41,6 +41,21 @@ internal spec fn Outline.box_of(self, height: Int, index: Int) -> Bounds {
   node_box(@chain(), @count, height, index)
 }
 
+internal proof fn Outline.has_children(self, node: Node) {
+  require node.is_in(@count), node.height > 0
+
+  claim node.below + node.index < @groups().size
+  claim node.has_children(@groups()[node.below + node.index], @chain(), @count)
+
+  node.finds_children(@chain(), @groups(), @count)
+}
+
+internal proof fn Outline.is_node_or_empty(self, height: Int, index: Int) {
+  claim 0 <= index < node_count(@count, height) or @box_of(height, index) == Bounds.empty()
+
+  unfold node_box(@chain(), @count, height, index)
+}
+
 proof fn Outline.has_edge_in_chain(self, edge: Int) {
   require 0 <= edge < @count
 

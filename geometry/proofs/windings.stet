@@ -1,0 +1,107 @@
+// Proofs about how often an outline winds around a point at the start.
+
+part of outlines
+
+// What the first few edges add to the winding.
+spec fn Outline.turns_before(self, point: Position, edges: Int) -> Int {
+  decreases max(edges, 0)
+
+  if edges <= 0 { 0 } else { @turns_before(point, edges - 1) + @turn_of(point, edges - 1) }
+}
+
+spec fn Outline.turn_of(self, point: Position, edge: Int) -> Int {
+  opaque
+
+  claim -1 <= result <= 1 and (@has(edge) or result == 0)
+
+  if @has(edge) { turn(point, @corner(edge).from, @edge_end(edge).from) } else { 0 }
+}
+
+// What the edges beneath some nodes add.
+spec fn Outline.turns_beneath(self, point: Position, height: Int, low: Int, high: Int) -> Int {
+  @turns_before(point, first_edge(height, high)) - @turns_before(point, first_edge(height, low))
+}
+
+proof fn Outline.turns_are_few(self, point: Position, edges: Int) {
+  decreases max(edges, 0)
+
+  claim -min(max(edges, 0), @count) <= @turns_before(point, edges) <= min(max(edges, 0), @count)
+  claim if edges >= @count { @turns_before(point, edges) == @turns_before(point, @count) }
+
+  if edges > 0 { @turns_are_few(point, edges - 1) }
+}
+
+proof fn Outline.skips_edges(self, point: Position, low: Int, high: Int) {
+  require 0 <= low <= high, every edge in low..high { @turn_of(point, edge) == 0 }
+  decreases high - low
+
+  claim @turns_before(point, high) == @turns_before(point, low)
+
+  if low < high { @skips_edges(point, low, high - 1) }
+}
+
+spec fn may_turn(box: Rectangle, point: Position) -> Bool {
+  box.bottom() <= point.y < box.top() and point.x <= box.right()
+}
+
+// An edge that passes a point's level does so between its two ends.
+proof fn turn_by_box(box: Rectangle, point: Position, start: Position, end: Position) {
+  require box.has(start), box.has(end)
+
+  claim may_turn(box, point) or turn(point, start, end) == 0
+  claim if point.x < box.left() {
+    turn(point, start, end) == Int(start.y <= point.y) - Int(end.y <= point.y)
+  }
+
+  prove leftness_of(point, start, end)
+    == (start.x - point.x) * (end.y - point.y) - (start.y - point.y) * (end.x - point.x)
+
+  signs_multiply(start.x - point.x, end.y - point.y)
+  signs_multiply(start.y - point.y, end.x - point.x)
+}
+
+proof fn Outline.skips_node(self, point: Position, height: Int, index: Int) {
+  require height >= 0, index >= 0
+
+  claim may_turn(@box_of(height, index).from, point)
+    or @turns_beneath(point, height, index, index + 1) == 0
+
+  (low, high, box) =
+    (first_edge(height, index), first_edge(height, index + 1), @box_of(height, index).from)
+  if not may_turn(box, point) {
+    prove every edge in low..high { @turn_of(point, edge) == 0 } by {
+      trees.ancestor_by_edges(edge, height, index)
+      trees.ancestor_by_edges(edge, height, index + 1)
+      if @has(edge) {
+        @holds_edge(height, edge)
+        turn_by_box(box, point, @corner(edge).from, @edge_end(edge).from)
+        unfold @turn_of(point, edge)
+      }
+    }
+
+    trees.ancestor_by_edges(high, height, index)
+    trees.ancestor_by_edges(high, height, index + 1)
+    @skips_edges(point, low, high)
+  }
+}
+
+proof fn Outline.turn_in_chain(self, point: Position, edge: Int) {
+  require 0 <= edge, edge + 1 < @chain().size
+
+  claim @turn_of(point, edge)
+    == turn(point, @chain()[edge].motion().from, @chain()[edge + 1].motion().from)
+
+  unfold @turn_of(point, edge)
+  if edge < @count { @has_edge_in_chain(edge) }
+}
+
+proof fn Outline.turns_at_root(self, point: Position) {
+  claim @turns_beneath(point, height_of(@count), 0, 1) == @winding(point)
+
+  height = height_of(@count)
+  @bounds_hold_edge(0)
+  @bounds_hold_edge(@count - 1)
+  trees.ancestor_by_edges(0, height, 0)
+  trees.ancestor_by_edges(@count - 1, height, 1)
+  @turns_are_few(point, first_edge(height, 1))
+}
