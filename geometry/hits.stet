@@ -60,6 +60,15 @@ pub spec fn Touch.is_of_edges(self, first: Outline, second: Outline, t: Instant)
   }
 }
 
+// Whether it names a corner that starts inside the other outline, which is solid.
+pub spec fn Touch.is_of_interior(self, first: Outline, second: Outline) -> Bool {
+  match (@first, @second) {
+    (:corner(i), :interior) => first.has(i) and second.surrounds(first.corner(i).from)
+    (:interior, :corner(j)) => second.has(j) and first.surrounds(second.corner(j).from)
+    else => false
+  }
+}
+
 // Whether a point is on an edge, and at neither of its ends.
 spec fn is_within_edge(point: Motion, outline: Outline, edge: Int, t: Instant) -> Bool {
   (start, end) = (outline.corner(edge), outline.edge_end(edge))

@@ -11,9 +11,8 @@ import ../exact/forms { Fraction }
 import ../exact/times { Tick, Time, deadline, ticks_per_move }
 import ./bounds { Bounds }
 import ./hits { Hit, Touch }
-import ./outlines {
-  Feature, Outline, children_of, encloses, ends_of, has_room_for, leaf_of, root_of,
-}
+import ./nesting { nesting }
+import ./outlines { Feature, Outline, children_of, has_room_for, leaf_of, root_of }
 import ./rows { first_key, is_within, key_after, key_of, no_key, row_size, slot_of }
 import ./tiles { Meetings, Tile, real_lanes }
 import ./trees { Node, group_size, leaf_size }
@@ -132,18 +131,6 @@ fn Cause.touch(self, first: Outline, second: Outline, time: Time) -> Touch {
     :edges(hit) => hit.touch(first, second, time)
     :nested(touch) => touch
   }
-}
-
-// If no edges touch, an outline is wholly inside the other or wholly outside it, so one corner
-// tells which. If some do touch, the search finds them, and this answer isn't used.
-inline fn nesting(first: Outline, second: Outline) -> Touch? {
-  if is_inside(first, second) { return Touch { first: :corner(0), second: :interior } }
-  if is_inside(second, first) { Touch { first: :interior, second: :corner(0) } } else { none }
-}
-
-inline fn is_inside(inner: Outline, outer: Outline) -> Bool {
-  ((outer.form is :solid) & outer.bounds.from.holds(inner.bounds.from))
-    and encloses(outer, ends_of(inner, 0).0.from)
 }
 
 // Searches beneath two nodes, which aren't both leaves.

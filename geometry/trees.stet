@@ -40,7 +40,11 @@ pub fn root_of(edges: Count, groups: [Group]) -> Node {
   Node { height: (edges - 1).bit_width() / 3, index: 0, below: max(groups.size - 1, 0) }
 }
 
-pub inline fn Node.children(self, groups: [Group]) -> read Group { groups[@below + @index] }
+pub inline fn Node.children(self, groups: [Group]) -> read Group {
+  proved require @below + @index < groups.size
+
+  groups[@below + @index]
+}
 
 pub inline fn Node.child(self, slot: Size, edges: Count) -> Node {
   require @height > 0
@@ -54,12 +58,17 @@ pub inline fn Node.child(self, slot: Size, edges: Count) -> Node {
 }
 
 pub inline fn leaf_of(chain: [Corner], index: Size) -> Leaf {
+  proved require leaf_size * (index + 1) < chain.size
+
   chain[leaf_size * index..leaf_size * (index + 1) + 1]
 }
 
 pub inline fn bounds_of_leaf(leaf: Leaf) -> Bounds {
   require leaf.size == leaf_size + 1
   claim every k in 0..leaf_size + 1 { result.has(leaf[k].motion()) }
+  claim every box: Rectangle {
+    if every k in 0..leaf_size + 1 { box.has(leaf[k].motion().from) } { box.includes(result.from) }
+  }
 
   var least = leaf[0], greatest = leaf[0]
   for corner in leaf[1..leaf_size + 1] {

@@ -102,3 +102,16 @@ internal proof fn Outline.leaves_room(self, moving: Bounds, edge: Int, t: Instan
     tree.clearing.shelters(moving, box, t, limit)
   }
 }
+
+// The outline's box is no larger than it has to be.
+internal proof fn Outline.has_least_box(self, box: Rectangle) {
+  require every i in 0..@count { box.has(@corner(i).from) }
+
+  claim box.includes(@bounds.from)
+
+  prove every k in 0..@chain().size { box.has(@chain()[k].motion().from) } by {
+    prove box.has(@corner(if k < @count { k } else { @after(@count - 1) }).from)
+  }
+
+  trees.box_is_least(@chain(), @count, height_of(@count), 0, box)
+}

@@ -425,3 +425,23 @@ proof fn root_holds_all(chain: [Corner], groups: [Group], edges: Count) {
     box_holds_edge(chain, edges, height_of(edges), k)
   }
 }
+
+pub proof fn box_is_least(chain: [Corner], edges: Count, height: Int, index: Int, box: Rectangle) {
+  require every k in 0..chain.size { box.has(chain[k].motion().from) }
+  decreases max(height, 0)
+
+  claim box.includes(node_box(chain, edges, height, index).from)
+
+  unfold node_box(chain, edges, height, index)
+  if height > 0 {
+    prove every child in group_size * index..group_size * (index + 1) {
+      box.includes(node_box(chain, edges, height - 1, child).from)
+    } by {
+      box_is_least(chain, edges, height - 1, child, box)
+    }
+  } else if fills_leaves(chain, edges) and 0 <= index < node_count(edges, height) {
+    leaf = chain[leaf_size * index..leaf_size * index + 5]
+    prove every k in 0..5 { box.has(leaf[k].motion().from) }
+    prove box.includes(bounds_of_leaf(leaf).from)
+  }
+}

@@ -3,13 +3,13 @@
 part of outlines
 
 // What the first few edges add to the winding.
-spec fn Outline.turns_before(self, point: Position, edges: Int) -> Int {
+internal spec fn Outline.turns_before(self, point: Position, edges: Int) -> Int {
   decreases max(edges, 0)
 
   if edges <= 0 { 0 } else { @turns_before(point, edges - 1) + @turn_of(point, edges - 1) }
 }
 
-spec fn Outline.turn_of(self, point: Position, edge: Int) -> Int {
+internal spec fn Outline.turn_of(self, point: Position, edge: Int) -> Int {
   opaque
 
   claim -1 <= result <= 1 and (@has(edge) or result == 0)
@@ -104,4 +104,33 @@ proof fn Outline.turns_at_root(self, point: Position) {
   trees.ancestor_by_edges(0, height, 0)
   trees.ancestor_by_edges(@count - 1, height, 1)
   @turns_are_few(point, first_edge(height, 1))
+}
+
+// A solid outline only winds around points that are in its box.
+internal proof fn Outline.winds_within_box(self, point: Position) {
+  require @surrounds(point)
+
+  claim @bounds.from.has(point)
+
+  @turns_at_root(point)
+  @skips_node(point, height_of(@count), 0)
+  if point.x < @bounds.from.left() { @turns_cancel(point, @count) }
+}
+
+// From the left of the box, every edge that passes the point's level counts.
+proof fn Outline.turns_cancel(self, point: Position, edges: Int) {
+  spec reached = if edges == 0 { @corner(0) } else { @edge_end(edges - 1) }
+
+  require point.x < @bounds.from.left(), 0 <= edges <= @count
+  decreases edges
+
+  claim @turns_before(point, edges)
+    == Int(@corner(0).from.y <= point.y) - Int(reached.from.y <= point.y)
+
+  if edges > 0 {
+    @turns_cancel(point, edges - 1)
+    @bounds_hold_edge(edges - 1)
+    unfold @turn_of(point, edges - 1)
+    turn_by_box(@bounds.from, point, @corner(edges - 1).from, reached.from)
+  }
 }
