@@ -38,7 +38,7 @@ fn list_set_bits() -> [[u16; 8]; 256] {
 }
 
 pub fn first_obstacle(mover: Outline, obstacles: [Outline]) -> (Size, Contact)? {
-  var search = Search()
+  var search = Search(proof_only(mover), proof_only(obstacles))
   if obstacles.size <= few {
     for index, obstacle in obstacles { search.try_obstacle(mover, obstacle, index) }
   } else {

@@ -36,7 +36,10 @@ pub type Outline {
   claim @bounds == node_box(@body.chain(), @count, height_of(@count), 0)
     and @sweep == @bounds.sweep()
   // No edge ever enters the clearing.
-  claim if @body is :tree(tree) { is_clear(tree.clearing, tree.chain, @count) }
+  claim if @body is :tree(tree) {
+    is_clear(tree.clearing, tree.chain, @count)
+      and (@form is :hollow or tree.clearing == Bounds.empty().from)
+  }
 
 // The chain has the corners, and then the end of the last edge, which is repeated to fill the last
 // leaf. A path's last edge leads from its last corner to itself, so in every form each corner

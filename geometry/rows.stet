@@ -119,3 +119,39 @@ pub proof fn late_key_is_beyond(time: F32, slot: Slot, limit: Tick) {
 
   prove coarse_tick(time) * 64 > ticks_per_move
 }
+
+// How many of the first few keys are below a number. A search that takes its keys in order has
+// taken them all when this is all of them.
+spec fn count_below(keys: [Key], count: Int, bound: Int) -> Int {
+  require count <= keys.size
+  decreases max(count, 0)
+  claim 0 <= result <= max(count, 0)
+  claim (result >= count) == every k in 0..count { keys[k] < bound }
+
+  if count <= 0 {
+    0
+  } else {
+    count_below(keys, count - 1, bound) + Int(keys[count - 1] < bound)
+  }
+}
+
+// Whether a key is the next to take, when so many have been taken and all below a bound are done.
+pub spec fn is_next(keys: [Key], count: Int, taken: Int, done: Int, key: Key) -> Bool {
+  require 0 <= count <= keys.size
+
+  count_below(keys, count, done) >= taken
+    and (key == no_key or any k in 0..keys.size { keys[k] == key })
+    and every k in 0..keys.size {
+      if keys[k] >= done { done <= key <= keys[k] }
+    }
+}
+
+pub proof fn count_rises(keys: [Key], count: Int, bound: Int, higher: Int, at: Int) {
+  require 0 <= count <= keys.size, bound <= higher
+  decreases count
+
+  claim count_below(keys, count, higher)
+    >= count_below(keys, count, bound) + Int(0 <= at < count and bound <= keys[at] < higher)
+
+  if count > 0 { count_rises(keys, count - 1, bound, higher, at) }
+}

@@ -6,16 +6,23 @@
 
 must only panic explicitly
 
+part proofs/search
+
 import masks
 import ../exact/forms { Fraction }
-import ../exact/times { Tick, Time, deadline, ticks_per_move }
+import ../exact/instants { Instant }
+import ../exact/times { Tick, Time, deadline, is_up_to, ticks_per_move }
 import ./bounds { Bounds }
 import ./hits { Hit, Touch }
-import ./nesting { nesting }
+import ./nesting { are_nested, nested_boxes_meet, nesting }
 import ./outlines { Feature, Outline, children_of, has_room_for, leaf_of, root_of }
-import ./rows { first_key, is_within, key_after, key_of, no_key, row_size, slot_of }
-import ./tiles { Meetings, Tile, real_lanes }
-import ./trees { Node, group_size, leaf_size }
+import ./rows {
+  Key, Slot, count_rises, is_next, early_key_is_within, late_key_is_beyond, first_key, is_within,
+  key_after, key_of, no_key, row_size, slot_of,
+}
+import ./tiles { Meetings, Tile, is_meeting, real_lanes }
+import ./touching { is_in_move }
+import ./trees { Node, ancestor, group_size, leaf_size, node_count }
 import ./ties { first_at_start, first_of_ties }
 
 pub type Contact {
@@ -44,23 +51,42 @@ pub type Search {
   ties: List<Hit> = [],
   // Without this, one hit at time zero is enough.
   needs_every_tie: Bool = false,
+  mover: ProofOnly<Outline>,
+  obstacles: ProofOnly<List<Outline>>,
 }
+  claim @limit == if @best is some(best) { deadline(best.time) } else { ticks_per_move }
+  // The best and its ties really happen.
+  claim @best is not none or @ties.is_empty()
+  claim if @best is some(best) {
+    best.index < @obstacles.size
+      and best.cause.is_true(@mover, @obstacles[best.index], best.time.instant())
+      and every hit in @ties {
+        hit.happens(@mover, @obstacles[best.index], best.time.instant())
+      }
+  }
 
 data Best { index: Size, time: Time, cause: Cause }
 
 // Edges touch, or else one outline starts inside the other.
 type Cause = edges(Hit) | nested(Touch)
 
-pub fn Search.new() -> Search { Search {} }
+pub fn Search.new(mover: ProofOnly<Outline>, obstacles: ProofOnly<List<Outline>>) -> Search {
+  Search { mover, obstacles }
+}
 
 pub fn first_contact(first: Outline, second: Outline) -> Contact? {
-  var search = Search {}
+  var search = Search(proof_only(first), proof_only([second]))
   search.try_obstacle(first, second, 0)
   search.contact(first, second)
 }
 
 pub fn first_touches(first: Outline, second: Outline) -> List<Touch> {
-  var search = Search { needs_every_tie: true }
+  var search = Search {
+    needs_every_tie: true,
+    mover: proof_only(first),
+    obstacles: proof_only([second]),
+  }
+
   search.try_obstacle(first, second, 0)
   best = search.best else return []
   if search.ties.is_empty() { return [best.cause.touch(first, second, best.time)] }
@@ -81,6 +107,19 @@ fn rank(feature: Feature) -> (Int, Int) {
 }
 
 pub inline fn Search.try_obstacle(edit self, first: Outline, second: Outline, index: Size) {
+  proved require @is_for(first, second, index)
+  claim @follows_with(old self, index) and @has_tried(index)
+
+  prove every event: Event {
+    if event.happens(first, second) and not @has_seen(event) {
+      is_within(key_of(first.bounds.earliest_entry(second.bounds), 0), @limit)
+    }
+  } by {
+    event.joins_bounds(first, second)
+    @is_still_open(event)
+    entry_makes_key(first.bounds, second.bounds, 0, event.at)
+  }
+
   if is_within(key_of(first.bounds.earliest_entries([second.bounds])[0], 0), @limit) {
     @try_near_obstacle(first, second, index)
   }
@@ -88,16 +127,55 @@ pub inline fn Search.try_obstacle(edit self, first: Outline, second: Outline, in
 
 // The same, for a caller that has already found that their boxes may meet by the limit.
 pub simd fn Search.try_near_obstacle(edit self, first: Outline, second: Outline, index: Size) {
+  proved require @is_for(first, second, index)
+  claim @follows_with(old self, index) and @has_tried(index)
+
   @index = index
+  prove every event: Event { @has_seen(event) == (old self).has_seen(event) } by {
+    unfold @has_seen(event)
+    unfold (old self).has_seen(event)
+  }
+
+  prove every event: Event {
+    if event.index == index and event.happens(first, second) and not @has_seen(event) {
+      not @is_settled() and not has_room_for(second, first.bounds, @limit)
+    }
+  } by {
+    event.joins_bounds(first, second)
+    @is_still_open(event)
+    event.needs_no_room(first, second, @limit)
+  }
+
   if @is_settled() or has_room_for(second, first.bounds, @limit) { return }
 
   nested = nesting(first, second)
   if nested is some(touch) {
     @record(Time.zero(), :nested(touch))
+    prove every event: Event {
+      if event.index == index
+          and event.happens(first, second)
+          and (event.hit is none or @is_settled()) {
+        @has_seen(event)
+      }
+    } by {
+      event.joins_bounds(first, second)
+      @is_still_open(event)
+      Time.zero().instant().is_by_across(event.at, 0, 1)
+    }
+
     if @is_settled() { return }
   }
 
   (a, b) = (root_of(first), root_of(second))
+  prove every event: Event {
+    if event.index == index and event.happens(first, second) and event.hit is not none {
+      event.is_beneath(index, first, a, second, b)
+        and (not event.is_crossing() or first.bounds.from.meets(second.bounds.from))
+    }
+  } by {
+    event.starts_at_roots(first, second)
+  }
+
   if a.height + b.height == 0 {
     @try_leaves(first, 0, second, 0, may_cross: first.bounds.from.meets(second.bounds.from))
   } else {
@@ -109,6 +187,8 @@ pub fn Search.best_index(self) -> Size? { @best?.index }
 
 // The contact with the best obstacle, which the caller passes back in.
 pub inline fn Search.contact(edit self, first: Outline, second: Outline) -> Contact? {
+  proved require if @best_index() is some(index) { @is_for(first, second, index) }
+
   best = try @best
   var time = best.time, cause = best.cause
   if time.is_zero() {
@@ -127,6 +207,8 @@ pub inline fn Search.contact(edit self, first: Outline, second: Outline) -> Cont
 }
 
 fn Cause.touch(self, first: Outline, second: Outline, time: Time) -> Touch {
+  proved require @is_true(first, second, time.instant())
+
   match self {
     :edges(hit) => hit.touch(first, second, time)
     :nested(touch) => touch
@@ -145,7 +227,14 @@ simd fn Search.split(
   b_bounds: Bounds,
 ) {
   require a.height + b.height > 0
+  proved require @is_for(first, second, @index),
+    first.has_node(a, a_bounds),
+    second.has_node(b, b_bounds)
   decreases a.height + b.height
+  claim @goes_on_from(old self)
+  claim every event: Event {
+    if event.is_beneath(@index, first, a, second, b) { @has_seen(event) }
+  }
 
   // Splitting the larger box keeps the two alike in size, which is when they rule out the most.
   is_larger = a_bounds.from.extent() >= b_bounds.from.extent()
@@ -156,12 +245,52 @@ simd fn Search.split(
   entries = other.earliest_entries(children)
   for k in 0..group_size { keys[k] = key_of(entries[k], k) }
 
+  spec (outline, node) = if splits_first { (first, a) } else { (second, b) }
+  proof outline.has_children(node)
+  prove every k in 0..group_size { children[k] == child_box(outline, node, k) }
+  prove every k in 0..group_size { keys[k] == key_of(other.earliest_entry(children[k]), k) }
+  prove every event: Event {
+    if event.is_beneath(@index, first, a, second, b) {
+      is_key_for(keys[event.child_slot(splits_first, a, b)], event.at)
+    }
+  } by {
+    event.has_child_key(first, a, second, b, splits_first)
+  }
+
   // The child that's reached soonest goes first, since a contact there may rule out the others.
   var key = first_key(keys)
-  for _ in 0..group_size {
+  spec var done = 0
+  for _taken in 0..group_size {
+    invariant @goes_on_from(old self) and is_next(keys, group_size, _taken, done, key)
+    invariant every event: Event {
+      if event.is_beneath(@index, first, a, second, b)
+          and keys[event.child_slot(splits_first, a, b)] < done {
+        @has_seen(event)
+      }
+    }
+
+    prove every event: Event {
+      if event.is_beneath(@index, first, a, second, b) and not @has_seen(event) {
+        is_within(key, @limit) and not @is_settled()
+      }
+    } by {
+      @is_still_open(event)
+    }
+
     if not is_within(key, @limit) or @is_settled() { break }
     slot = slot_of(key) % group_size
     may_cross = is_within(key, 0)
+    prove keys[slot] == key
+    proof child_is_real(outline, node, slot, other, @limit)
+    prove every event: Event {
+      if event.is_beneath(@index, first, a, second, b)
+          and event.child_slot(splits_first, a, b) == slot {
+        may_cross or not event.is_crossing()
+      }
+    } by {
+      event.crosses_at_start(first, second)
+    }
+
     if splits_first {
       child = a.child(slot, first.corner_count())
       if child.height + b.height == 0 {
@@ -178,6 +307,8 @@ simd fn Search.split(
       }
     }
 
+    proof count_rises(keys, group_size, done, max(done, key + 1), slot)
+    spec done = max(done, key + 1)
     key = key_after(keys, key)
   }
 }
@@ -190,11 +321,40 @@ simd fn Search.try_leaves(
   b: Size,
   may_cross: Bool,
 ) {
+  proved require @is_for(first, second, @index)
+  proved require leaf_size * a < first.corner_count(), leaf_size * b < second.corner_count()
+  claim @goes_on_from(old self)
+  claim every event: Event {
+    if event.is_between(@index, first, a, second, b) and (may_cross or not event.is_crossing()) {
+      @has_seen(event)
+    }
+  }
+
   (i, j) = (leaf_size * a, leaf_size * b)
   real = real_lanes(first.corner_count() - i, second.corner_count() - j)
   if may_cross {
     var lanes = u64(Tile(leaf_of(first, a), leaf_of(second, b)).possible_crossings() & real)
+    prove every event: Event {
+      if event.is_between(@index, first, a, second, b) and event.is_crossing() {
+        has_bit(lanes, event.tile_slot())
+      }
+    } by {
+      event.crosses_at_start(first, second)
+      event.is_in_tile(first, a, second, b, 0)
+    }
+
     while lanes != 0 {
+      invariant @goes_on_from(old self)
+      invariant every k in 0..64 {
+        if has_bit(lanes, k) { k < row_size and has_bit(real, k) }
+      }
+
+      invariant every event: Event {
+        if event.is_between(@index, first, a, second, b) and event.is_crossing() {
+          has_bit(lanes, event.tile_slot()) or @has_seen(event)
+        }
+      }
+
       lane = masks.first_set_bit(lanes)
       @try_hit(first, second, Hit { first: i + lane / 4, second: j + lane % 4, way: :crossing })
       lanes = masks.clear_first_set_bit(lanes)
@@ -204,13 +364,51 @@ simd fn Search.try_leaves(
   // The soonest is nearly always a real hit, and then rules out all but its ties.
   Meetings { possible, keys } = Tile(leaf_of(first, a), leaf_of(second, b)).meetings(@limit)
   var slots = possible & (real | (real << row_size))
+  prove every event: Event {
+    if event.is_between(@index, first, a, second, b)
+        and not event.is_crossing()
+        and not @has_seen(event) {
+      has_bit(slots, event.tile_slot()) and is_key_for(keys[event.tile_slot()], event.at)
+    }
+  } by {
+    @is_still_open(event)
+    event.is_in_tile(first, a, second, b, @limit)
+  }
+
   if slots == 0 { return }
 
   var slot = slot_of(first_key(keys)) % 32
-  for _ in 0..keys.size {
+  loop {
+    invariant @goes_on_from(old self) and 0 <= slot < 32
+    invariant every k in 0..32 {
+      if has_bit(slots, k) { has_bit(real, k % row_size) }
+    }
+
+    invariant every event: Event {
+      if event.is_between(@index, first, a, second, b) and not @has_seen(event) {
+        if event.is_crossing() {
+          not may_cross
+        } else {
+          has_bit(slots, event.tile_slot()) and is_key_for(keys[event.tile_slot()], event.at)
+        }
+      }
+    }
+
+    decreases 2 * Int(slots) + Int(not has_bit(slots, slot))
+
     if ((slots >> slot) & 1) == 1 {
       way: hits.Way = if slot < row_size { :first_corner } else { :second_corner }
       @try_hit(first, second, Hit { first: i + slot / 4 % 4, second: j + slot % 4, way })
+    }
+
+    prove every event: Event {
+      if event.is_between(@index, first, a, second, b)
+          and not event.is_crossing()
+          and not @has_seen(event) {
+        event.tile_slot() != slot and is_within(keys[event.tile_slot()], @limit)
+      }
+    } by {
+      @is_still_open(event)
     }
 
     slots &= ~(u32(1) << slot) & masks.bitmask_x32(k => is_within(keys[k], @limit))
@@ -220,6 +418,16 @@ simd fn Search.try_leaves(
 }
 
 inline fn Search.try_hit(edit self, first: Outline, second: Outline, hit: Hit) {
+  proved require @is_for(first, second, @index), hit.is_in(first, second)
+  claim @goes_on_from(old self)
+  claim every event: Event {
+    if event.index == @index and event.hit == hit and hit.happens(first, second, event.at) {
+      @has_seen(event)
+    }
+  } by {
+    (old self).is_still_open(event)
+  }
+
   if hit.time(first, second, @limit) is some(time) { @record(time, :edges(hit)) }
 }
 
@@ -229,10 +437,25 @@ fn Search.is_settled(self) -> Bool {
 }
 
 fn Search.record(edit self, time: Time, cause: Cause) {
+  proved require @index < @obstacles.size, cause.is_true(@mover, @obstacles[@index], time.instant())
+  claim every event: Event {
+    if (old self).has_seen(event) or event.is_covered_by(@index, time, cause) { @has_seen(event) }
+  } by {
+    unfold (old self).has_seen(event)
+    unfold @has_seen(event)
+    event.orders_times(time, old @best)
+  }
+
+  claim @goes_on_from(old self)
+
   if @best is some(best) {
     order = time.compare(best.time)
     if order > 0 or (order == 0 and @index > best.index) { return }
     if order == 0 and @index == best.index {
+      proof if cause is :edges(hit) {
+        hit.happens_alike(@mover, @obstacles[@index], time.instant(), best.time.instant())
+      }
+
       if @ties.is_empty() and best.cause is :edges(earlier) { @ties.push(earlier) }
       if cause is :edges(later) { @ties.push(later) }
       return

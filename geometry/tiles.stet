@@ -75,12 +75,10 @@ pub inline fn Tile.new(first: Leaf, second: Leaf) -> Tile {
 }
 
 // A bit for each lane whose edges are real, if the leaves have just so many.
-pub inline fn real_lanes(first_edges: Int, second_edges: Int) -> u32 {
+pub inline fn real_lanes(first_edges: Size, second_edges: Size) -> u32 {
   claim every k in 0..32 {
     has_bit(result, k) == (k / 4 < min(first_edges, 4) and k % 4 < second_edges)
   }
-
-  if first_edges < 0 or second_edges < 0 { panic("a node is in its tree") }
 
   columns = (u32(1) << min(second_edges, leaf_size)) - 1
   (columns * 0x1111) & ((u32(1) << (4 * min(first_edges, leaf_size))) - 1)

@@ -413,6 +413,16 @@ pub proof fn Rectangle.shelters(self, moving: Bounds, other: Bounds, t: Instant,
   @side_shelters(moving, ground.from, 3, t, limit)
 }
 
+pub proof fn Rectangle.holds_at_start(self, moving: Bounds, limit: Tick) {
+  require @holds_until(moving, limit)
+
+  claim @includes(moving.from)
+
+  prove every side in 0..4 { @reaches[side] >= moving.from.reaches[side] } by {
+    prove @has_room(moving, side, limit)
+  }
+}
+
 proof fn Rectangle.side_shelters(
   self,
   moving: Bounds,

@@ -115,3 +115,23 @@ internal proof fn Outline.has_least_box(self, box: Rectangle) {
 
   trees.box_is_least(@chain(), @count, height_of(@count), 0, box)
 }
+
+// Only a hollow outline has a clearing.
+internal proof fn Outline.has_room_if_hollow(self, moving: Bounds, point: Motion, limit: Tick) {
+  require has_room_for(self, moving, limit), moving.has(point)
+
+  claim @form is :hollow
+
+  if @body is :tree(tree) { tree.clearing.holds_at_start(moving, limit) }
+}
+
+internal proof fn Outline.has_edge_in_leaf(self, edge: Size) {
+  require edge < @count
+
+  claim leaf_of(self, edge / leaf_size).size == leaf_size + 1
+  claim leaf_of(self, edge / leaf_size)[edge % leaf_size].motion() == @corner(edge)
+  claim leaf_of(self, edge / leaf_size)[edge % leaf_size + 1].motion() == @edge_end(edge)
+
+  has_root(@chain(), @groups(), @count)
+  @has_edge_in_chain(edge)
+}

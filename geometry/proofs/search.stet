@@ -1,0 +1,335 @@
+// What a search has to account for, and proofs that what it passes over can't matter.
+
+part of search
+
+// A hit that may happen with one of the obstacles. With no hit, it's that the outlines start
+// nested.
+pub spec data Event { index: Int, hit: Hit?, at: Instant }
+
+pub spec fn Event.happens(self, first: Outline, second: Outline) -> Bool {
+  hit = @hit else return @at.order(0, 1) == 0 and are_nested(first, second)
+  hit.happens(first, second, @at)
+}
+
+// Whether nothing would be gained by finding an event: the best is earlier, or is at the same time
+// with an obstacle that's listed sooner, or already stands for it.
+pub spec fn Search.has_seen(self, event: Event) -> Bool {
+  opaque
+
+  best = @best else return false
+  best.time.instant().is_by(event.at)
+    and (not event.at.is_by(best.time.instant())
+      or best.index < event.index
+      or (best.index == event.index and (not @needs_every_tie or @lists(event.hit))))
+}
+
+spec fn Search.lists(self, found: Hit?) -> Bool {
+  hit = found else return true
+  @ties.has(hit) or (@ties.is_empty() and @best is some(best) and best.cause == :edges(hit))
+}
+
+// Whether it has seen all that happens with one of the obstacles.
+pub spec fn Search.has_tried(self, index: Int) -> Bool {
+  0 <= index < @obstacles.size and every event: Event {
+    if event.index == index and event.happens(@mover, @obstacles[index]) { @has_seen(event) }
+  }
+}
+
+// Whether this is the same search as before, and has forgotten nothing.
+pub spec fn Search.follows(self, before: Search) -> Bool {
+  identical(@mover, before.mover)
+    and identical(@obstacles, before.obstacles)
+    and @needs_every_tie == before.needs_every_tie
+    and every event: Event {
+      if before.has_seen(event) { @has_seen(event) }
+    }
+}
+
+// The same, for a step that only looks at one obstacle.
+pub spec fn Search.follows_with(self, before: Search, index: Size) -> Bool {
+  @follows(before) and (@best_index() == before.best_index() or @best_index() == index)
+}
+
+spec fn Search.goes_on_from(self, before: Search) -> Bool {
+  @index == before.index and @follows_with(before, @index)
+}
+
+pub spec fn Search.is_for(self, first: Outline, second: Outline, index: Int) -> Bool {
+  0 <= index < @obstacles.size and identical(first, @mover) and identical(second, @obstacles[index])
+}
+
+spec fn Cause.is_true(self, first: Outline, second: Outline, t: Instant) -> Bool {
+  match self {
+    :edges(hit) => hit.happens(first, second, t)
+    :nested(touch) => touch.is_of_interior(first, second) and t.order(0, 1) == 0
+  }
+}
+
+// An event that it hasn't seen can't be after the limit.
+pub proof fn Search.is_still_open(self, event: Event) {
+  require is_in_move(event.at)
+
+  claim @has_seen(event) or is_up_to(event.at, @limit)
+  claim if @is_settled() and event.index == @index { @has_seen(event) }
+  claim if @limit == 0 and @best_index() is some(index) and index < event.index { @has_seen(event) }
+  claim @limit > 0 or @best_index() is not none
+
+  t = event.at
+  unfold @has_seen(event)
+  t.passes(1, 1, ticks_per_move, ticks_per_move)
+  if @best is some(best) {
+    best.time.has_tick()
+    if t.order(@limit, ticks_per_move) > 0 {
+      best.time.instant().compares_at(t, @limit, ticks_per_move)
+    }
+
+    if @limit == 0 { best.time.instant().is_by_across(t, 0, 1) }
+  }
+}
+
+pub proof fn Event.joins_bounds(self, first: Outline, second: Outline) {
+  require @happens(first, second)
+
+  claim is_in_move(@at) and first.bounds.meets_at(second.bounds, @at)
+
+  if @hit is some(hit) {
+    first.bounds_hold_edge(hit.first)
+    second.bounds_hold_edge(hit.second)
+    hit.joins_boxes(first, first.bounds, second, second.bounds, @at)
+  } else {
+    @at.passes(0, 1, 1, 1)
+    nested_boxes_meet(first, second, @at)
+  }
+}
+
+// Nothing happens by the limit to a mover that has room.
+proof fn Event.needs_no_room(self, first: Outline, second: Outline, limit: Tick) {
+  require @happens(first, second), is_up_to(@at, limit)
+
+  claim not has_room_for(second, first.bounds, limit)
+
+  if has_room_for(second, first.bounds, limit) {
+    if @hit is some(hit) {
+      first.bounds_hold_edge(hit.first)
+      second.holds_edge(0, hit.second)
+      hit.joins_boxes(first, first.bounds, second, second.box_of(0, hit.second / leaf_size), @at)
+      second.leaves_room(first.bounds, hit.second, @at, limit)
+    } else {
+      first.bounds_hold_edge(0)
+      second.has_room_if_hollow(first.bounds, first.corner(0), limit)
+      nested_boxes_meet(first, second, @at)
+      second.leaves_room(first.bounds, 0, @at, limit)
+    }
+  }
+}
+
+// Whether an event is a hit that happens beneath two nodes of the obstacle that's being searched.
+spec fn Event.is_beneath(
+  self,
+  index: Int,
+  first: Outline,
+  a: Node,
+  second: Outline,
+  b: Node,
+) -> Bool {
+  @index == index
+    and @hit is some(hit)
+    and hit.happens(first, second, @at)
+    and ancestor(hit.first, a.height) == a.index
+    and ancestor(hit.second, b.height) == b.index
+}
+
+// Which child it's beneath, of the node that's split.
+spec fn Event.child_slot(self, splits_first: Bool, a: Node, b: Node) -> Int {
+  claim 0 <= result < group_size
+
+  hit = @hit else return 0
+  if splits_first {
+    ancestor(hit.first, a.height - 1) % group_size
+  } else {
+    ancestor(hit.second, b.height - 1) % group_size
+  }
+}
+
+// Whether a key is within every limit that the instant is.
+pub spec fn is_key_for(key: Key, t: Instant) -> Bool {
+  every tick: Tick {
+    if is_up_to(t, tick) { is_within(key, tick) }
+  }
+}
+
+pub proof fn entry_makes_key(box: Bounds, other: Bounds, slot: Slot, t: Instant) {
+  require box.meets_at(other, t)
+
+  claim is_key_for(key_of(box.earliest_entry(other), slot), t)
+
+  prove every tick: Tick {
+    if is_up_to(t, tick) { is_within(key_of(box.earliest_entry(other), slot), tick) }
+  } by {
+    box.entry_is_early(other, t, tick)
+    early_key_is_within(box.earliest_entry(other), slot, tick)
+  }
+}
+
+proof fn Event.has_child_key(
+  self,
+  first: Outline,
+  a: Node,
+  second: Outline,
+  b: Node,
+  splits_first: Bool,
+) {
+  spec slot = @child_slot(splits_first, a, b)
+  spec other = if splits_first {
+    second.box_of(b.height, b.index)
+  } else {
+    first.box_of(a.height, a.index)
+  }
+
+  spec child = if splits_first { child_box(first, a, slot) } else { child_box(second, b, slot) }
+
+  require @is_beneath(@index, first, a, second, b),
+    if splits_first { a.height > 0 } else { b.height > 0 }
+
+  claim is_key_for(key_of(other.earliest_entry(child), slot), @at)
+
+  if @hit is some(hit) {
+    first.holds_edge(a.height - Int(splits_first), hit.first)
+    second.holds_edge(b.height - Int(not splits_first), hit.second)
+    if splits_first {
+      hit.joins_boxes(first, child, second, other, @at)
+    } else {
+      hit.joins_boxes(first, other, second, child, @at)
+    }
+
+    entry_makes_key(other, child, slot, @at)
+  }
+}
+
+spec fn child_box(outline: Outline, node: Node, slot: Int) -> Bounds {
+  outline.box_of(node.height - 1, group_size * node.index + slot)
+}
+
+// The key of an empty slot is beyond any limit.
+proof fn child_is_real(outline: Outline, node: Node, slot: Slot, other: Bounds, limit: Tick) {
+  require is_within(key_of(other.earliest_entry(child_box(outline, node, slot)), slot), limit)
+
+  claim group_size * node.index + slot < node_count(outline.corner_count(), node.height - 1)
+
+  outline.is_node_or_empty(node.height - 1, group_size * node.index + slot)
+  other.never_enters_empty()
+  late_key_is_beyond(other.earliest_entry(Bounds.empty()), slot, limit)
+}
+
+// Whether an event is a hit that happens between two leaves of the obstacle that's being searched.
+spec fn Event.is_between(
+  self,
+  index: Int,
+  first: Outline,
+  a: Int,
+  second: Outline,
+  b: Int,
+) -> Bool {
+  @index == index
+    and @hit is some(hit)
+    and hit.happens(first, second, @at)
+    and hit.first / leaf_size == a
+    and hit.second / leaf_size == b
+}
+
+spec fn Event.is_crossing(self) -> Bool { @hit is some(hit) and hit.way is :crossing }
+
+// Its place in a tile.
+spec fn Event.tile_slot(self) -> Int {
+  claim 0 <= result < 32
+
+  hit = @hit else return 0
+  hit.first % leaf_size * 4
+    + hit.second % leaf_size
+    + if hit.way is :second_corner { row_size } else { 0 }
+}
+
+proof fn Event.crosses_at_start(self, first: Outline, second: Outline) {
+  require @happens(first, second)
+
+  claim if @is_crossing() { is_up_to(@at, 0) }
+
+  if @hit is some(hit) { unfold hit.happens(first, second, @at) }
+  @at.passes(0, 1, 0, ticks_per_move)
+}
+
+proof fn Event.is_in_tile(self, first: Outline, a: Size, second: Outline, b: Size, limit: Tick) {
+  spec tile = Tile(leaf_of(first, a), leaf_of(second, b))
+
+  require @is_between(@index, first, a, second, b), is_up_to(@at, limit)
+
+  claim if @is_crossing() { has_bit(tile.possible_crossings(), @tile_slot()) }
+  claim if not @is_crossing() {
+    has_bit(tile.meetings(limit).possible, @tile_slot())
+      and is_key_for(tile.meetings(limit).keys[@tile_slot()], @at)
+  }
+
+  (one, other, slot) = (leaf_of(first, a), leaf_of(second, b), @tile_slot())
+  if @hit is some(hit) {
+    unfold hit.happens(first, second, @at)
+    first.has_edge_in_leaf(hit.first)
+    second.has_edge_in_leaf(hit.second)
+    prove slot / 4 % 4 == hit.first % 4 and slot % 4 == hit.second % 4
+    if hit.way is :crossing {
+      tile.keeps_crossing(one, other, slot, @at)
+    } else {
+      prove is_meeting(one, other, slot, @at)
+      tile.keeps_meeting(one, other, slot, @at, limit, limit)
+      prove every tick: Tick {
+        if is_up_to(@at, tick) { is_within(tile.meetings(limit).keys[slot], tick) }
+      } by {
+        tile.keeps_meeting(one, other, slot, @at, min(tick, limit), limit)
+      }
+    }
+  }
+}
+
+proof fn Event.starts_at_roots(self, first: Outline, second: Outline) {
+  require @happens(first, second), @hit is not none
+
+  claim @is_beneath(@index, first, root_of(first), second, root_of(second))
+  claim if @is_crossing() { first.bounds.from.shares_a_point(second.bounds.from) }
+
+  @joins_bounds(first, second)
+  if @hit is some(hit) {
+    first.bounds_hold_edge(hit.first)
+    second.bounds_hold_edge(hit.second)
+    unfold hit.happens(first, second, @at)
+    if @is_crossing() { first.bounds.meets_at_start(second.bounds, @at) }
+  }
+}
+
+// Whether a search has listed an event, once it records this cause at this time.
+spec fn Event.is_covered_by(self, index: Int, time: Time, cause: Cause) -> Bool {
+  @index == index and time.instant().is_by(@at) and if @hit is some(hit) { cause == :edges(hit) }
+}
+
+proof fn Event.orders_times(self, time: Time, best: Best?) {
+  claim if best is some(Best { time: other, .. }) {
+    is_in_order(time.instant(), other.instant(), @at)
+      and is_in_order(other.instant(), time.instant(), @at)
+      and is_in_order(other.instant(), @at, time.instant())
+      and is_in_order(time.instant(), @at, other.instant())
+      and is_in_order(@at, time.instant(), other.instant())
+      and is_in_order(@at, other.instant(), time.instant())
+  }
+
+  if best is some(Best { time: other, .. }) {
+    (t, u) = (time.instant(), other.instant())
+    t.is_by_through(u, @at)
+    u.is_by_through(t, @at)
+    u.is_by_through(@at, t)
+    t.is_by_through(@at, u)
+    @at.is_by_through(t, u)
+    @at.is_by_through(u, t)
+  }
+}
+
+spec fn is_in_order(first: Instant, middle: Instant, last: Instant) -> Bool {
+  if first.is_by(middle) and middle.is_by(last) { first.is_by(last) }
+}
