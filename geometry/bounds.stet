@@ -23,7 +23,7 @@ type Gap = Int where -max_gap <= it <= max_gap
 
 // Right, up, left or down.
 type Side = Int where 0 <= it < 4
-type Lane8 = Int where 0 <= it < 8
+pub type Lane8 = Int where 0 <= it < 8
 
 // An empty box's sides are so far out of range that no float's rounding can bring a box to them.
 const empty_distance = max_coordinate + max_coordinate / 100

@@ -2,11 +2,16 @@
 
 must only panic explicitly
 
+part proofs/obstacles
+
 import masks
-import ./bounds { Approach, Rectangle }
+import ./bounds { Approach, Lane8, Rectangle }
 import ./outlines { Outline }
-import ./rows { first_key, is_within, key_after, key_of, no_key, row, row_size, slot_of }
-import ./search { Contact, Search }
+import ./rows {
+  Key, Slot, count_rises, early_key_is_within, is_next, first_key, is_within, key_after, key_of,
+  no_key, row, row_size, slot_of,
+}
+import ./search { Contact, Event, Search }
 
 // So few obstacles aren't worth putting in order.
 const few = 2
@@ -21,11 +26,13 @@ const round_size = 64
 // scratch, which holds other positions in the piece.
 type Shortlist { positions: [u16; piece_size + round_size], size: Size } where size <= piece_size
 
-// The positions of the bits that are set in each byte, and then zeros.
-const set_bits: [[u16; 8]; 256] = list_set_bits()
+type Bit = u16 where it < 8
 
-fn list_set_bits() -> [[u16; 8]; 256] {
-  var lists = [[u16(0); 8]; 256]
+// The positions of the bits that are set in each byte, and then zeros.
+const set_bits: [[Bit; 8]; 256] = list_set_bits()
+
+fn list_set_bits() -> [[Bit; 8]; 256] {
+  var lists: [[Bit; 8]; 256] = [[0; 8]; 256]
   for byte in 0..256 {
     var rest = u64(byte)
     for k in 0..8 {
@@ -40,26 +47,55 @@ fn list_set_bits() -> [[u16; 8]; 256] {
 pub fn first_obstacle(mover: Outline, obstacles: [Outline]) -> (Size, Contact)? {
   var search = Search(proof_only(mover), proof_only(obstacles))
   if obstacles.size <= few {
-    for index, obstacle in obstacles { search.try_obstacle(mover, obstacle, index) }
+    for index, obstacle in obstacles {
+      invariant search.is_among(mover, obstacles)
+        and every done in 0..index { search.has_tried(done) }
+
+      search.try_obstacle(mover, obstacle, index)
+    }
   } else {
     try_many(edit search, mover, obstacles)
   }
 
   index = try search.best_index()
-  obstacle = obstacles.get(index) else panic("the search was given its index")
-  (index, try search.contact(mover, obstacle))
+  (index, try search.contact(mover, obstacles[index]))
 }
 
 simd fn try_many(edit search: Search, mover: Outline, obstacles: [Outline]) {
+  proved require search.is_among(mover, obstacles), search.best_index() is none
+  claim search.follows(old search) and every index in 0..obstacles.size { search.has_tried(index) }
+
   approach = Approach(mover.bounds)
   for start in 0..obstacles.size by piece_size {
+    invariant search.follows(old search) and is_best_below(search, start)
+    invariant every index in 0..start { search.has_tried(index) }
+
     piece = obstacles[start..min(start + piece_size, obstacles.size)]
     var near = Shortlist { positions: [0; piece_size + round_size], size: 0 }
     near.choose(piece, mover.sweep)
+    prove is_piece(search, mover, piece, start)
     for done in 0..near.size by round_size {
+      invariant search.follows(old search) and is_best_below(search, start + piece.size)
+      invariant every index in 0..start { search.has_tried(index) }
+      invariant every k in 0..done { search.has_tried(start + near.positions[k]) }
+
       positions = near.positions[done..done + round_size]
       count = min(near.size - done, round_size)
       try_round(piece, positions, count, mover, approach, edit search, start)
+      prove every k in done..done + count { search.has_tried(start + near.positions[k]) } by {
+        prove positions[k - done] == near.positions[k]
+      }
+    }
+
+    prove every index in start..start + piece.size { search.has_tried(index) } by {
+      prove near.lists(index - start) or not mover.sweep.shares_a_point(piece[index - start].sweep)
+      far_is_tried(search, mover, piece[index - start], index)
+    }
+
+    prove if search.limit == 0 {
+      every index in start + piece.size..obstacles.size { search.has_tried(index) }
+    } by {
+      rest_are_tried(search, mover, obstacles, start + piece.size)
     }
 
     if search.limit == 0 { break }
@@ -77,15 +113,33 @@ inline fn try_round(
   start: Size,
 ) {
   require positions.size == round_size, 0 < count <= round_size
+  proved require is_piece(search, mover, piece, start), is_best_below(search, start + piece.size)
+  proved require approach.is_of(mover.bounds),
+    every k in 0..round_size { positions[k] < piece.size }
+  claim search.follows(old search) and is_best_below(search, start + piece.size)
+  claim every k in 0..count { search.has_tried(start + positions[k]) }
 
   // An obstacle whose box is all around the mover, as a wall's is, may be met at any time. It's
   // searched last, when the others have cut the move short.
   var keys = [no_key; round_size], surrounding: u64 = 0
   for at in 0..count by row_size {
+    invariant has_slots(keys, count)
+    invariant every k in 0..at {
+      has_bit(surrounding, k)
+        or keys[k] == key_of(approach.earliest_entry(piece[positions[k]].sweep), k)
+    }
+
     sweeps = row(mover.sweep, k => listed(piece, positions[at + k]).sweep)
     around = masks.bitmask_x16(k => sweeps[k].holds(mover.bounds.from))
     surrounding |= u64(around) << at
+    prove every k in at..at + row_size { has_bit(surrounding, k) or not has_bit(around, k - at) }
     for k in 0..row_size {
+      invariant has_slots(keys, count)
+      invariant every j in 0..min(at + k, count) {
+        has_bit(surrounding, j)
+          or keys[j] == key_of(approach.earliest_entry(piece[positions[j]].sweep), j)
+      }
+
       is_left_out = (i32(k) >= i32(count - at)) | sweeps[k].holds(mover.bounds.from)
       key = key_of(approach.earliest_entry(sweeps[k]), at + k)
       keys[at + k] = key | if is_left_out { no_key } else { 0 }
@@ -93,14 +147,40 @@ inline fn try_round(
   }
 
   var key = first_key(keys)
-  for _ in 0..count {
-    if not is_within(key, search.limit) { break }
+  spec var done = 0
+  for _taken in 0..count {
+    invariant search.follows(old search) and is_best_below(search, start + piece.size)
+    invariant is_next(keys, count, _taken, done, key)
+    invariant every k in 0..count {
+      if keys[k] < done { search.has_tried(start + positions[k]) }
+    }
+
+    if not is_within(key, search.limit) {
+      prove every k in 0..count {
+        has_bit(surrounding, k) or search.has_tried(start + positions[k])
+      } by {
+        if keys[k] >= done {
+          late_is_tried(search, mover, approach, piece[positions[k]], start + positions[k], k)
+        }
+      }
+
+      break
+    }
+
+    prove slot_of(key) < count and keys[slot_of(key)] == key
     try_listed(edit search, mover, piece, positions[slot_of(key)], start)
+    proof count_rises(keys, count, done, max(done, key + 1), slot_of(key))
+    spec done = max(done, key + 1)
     key = key_after(keys, key)
   }
 
   surrounding &= u64.max_value() >> (round_size - count)
   while surrounding != 0 {
+    invariant search.follows(old search) and is_best_below(search, start + piece.size)
+    invariant every k in 0..count {
+      has_bit(surrounding, k) or search.has_tried(start + positions[k])
+    }
+
     try_listed(edit search, mover, piece, positions[masks.first_set_bit(surrounding)], start)
     surrounding = masks.clear_first_set_bit(surrounding)
   }
@@ -114,6 +194,9 @@ inline fn try_listed(
   position: u16,
   start: Size,
 ) {
+  proved require is_piece(search, mover, piece, start), position < piece.size
+  claim search.follows_with(old search, start + position) and search.has_tried(start + position)
+
   obstacle = listed(piece, position)
   if obstacle.bounds.from == obstacle.bounds.to {
     search.try_near_obstacle(mover, obstacle, start + position)
@@ -123,15 +206,26 @@ inline fn try_listed(
 }
 
 inline fn listed(piece: [Outline], position: u16) -> read Outline {
-  piece.get(position) else panic("a shortlist holds positions in its piece")
+  proved require position < piece.size
+
+  piece[position]
 }
 
 // This is most of the work for a long list, and has no branch that depends on an obstacle.
 inline fn Shortlist.choose(edit self, piece: [Outline], sweep: Rectangle) {
   require piece.size <= piece_size
+  proved require @is_within(piece.size)
+  claim @is_within(piece.size)
+  claim every position in 0..piece.size {
+    if sweep.shares_a_point(piece[position].sweep) { @lists(position) }
+  }
 
   var meetings = [u8(0); piece_size / 8]
   for i in 0..piece.size / 8 {
+    invariant every position in 0..8 * i {
+      has_bit(meetings[position / 8], position % 8) == sweep.shares_a_point(piece[position].sweep)
+    }
+
     group = piece[8 * i..8 * i + 8]
     meetings[i] = sweep.meets_each(k => group[k].sweep)
   }
@@ -139,12 +233,31 @@ inline fn Shortlist.choose(edit self, piece: [Outline], sweep: Rectangle) {
   var size: Size = 0, base = [u16(0); 8]
   at = piece.size / 8 * 8
   for i in 0..piece.size / 8 {
+    invariant size <= 8 * i and @is_within(piece.size) and every k in 0..8 { base[k] == 8 * i }
+    invariant every position in 0..8 * i {
+      if has_bit(meetings[position / 8], position % 8) { is_listed(@positions, size, position) }
+    }
+
     for k in 0..8 { @positions[size + k] = base[k] +% set_bits[meetings[i]][k] }
     for k in 0..8 { base[k] +%= 8 }
+    prove every position in 8 * i..8 * i + 8 {
+      if has_bit(meetings[i], position % 8) {
+        is_listed(@positions, size + meetings[i].count_ones(), position)
+      }
+    } by {
+      bit_is_listed(meetings[i], position % 8)
+      prove @positions[size + bits_below(meetings[i], position % 8)] == position
+    }
+
     size += meetings[i].count_ones()
   }
 
   for position in at..piece.size {
+    invariant size <= position and @is_within(piece.size)
+    invariant every done in 0..position {
+      if sweep.shares_a_point(piece[done].sweep) { is_listed(@positions, size, done) }
+    }
+
     @positions[size] = u16(position)
     size += Int(piece[position].sweep.meets(sweep))
   }

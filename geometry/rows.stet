@@ -24,8 +24,6 @@ pub type Slot = Int where 0 <= it < 64
 pub const no_key: Key = u32.max_value()
 
 pub inline fn row<T: Copy>(zero: T, item: fn(Lane16) -> T) -> [T; row_size] {
-  claim every k in 0..row_size { identical(result[k], item(k)) }
-
   var items = [zero; row_size]
   for k in 0..row_size { items[k] = item(k) }
   items

@@ -71,6 +71,10 @@ data Best { index: Size, time: Time, cause: Cause }
 type Cause = edges(Hit) | nested(Touch)
 
 pub fn Search.new(mover: ProofOnly<Outline>, obstacles: ProofOnly<List<Outline>>) -> Search {
+  claim result.is_among(mover, obstacles)
+    and result.best_index() is none
+    and not result.needs_every_tie
+
   Search { mover, obstacles }
 }
 

@@ -54,6 +54,10 @@ spec fn Search.goes_on_from(self, before: Search) -> Bool {
   @index == before.index and @follows_with(before, @index)
 }
 
+pub spec fn Search.is_among(self, mover: Outline, obstacles: [Outline]) -> Bool {
+  identical(mover, @mover) and identical(obstacles, @obstacles)
+}
+
 pub spec fn Search.is_for(self, first: Outline, second: Outline, index: Int) -> Bool {
   0 <= index < @obstacles.size and identical(first, @mover) and identical(second, @obstacles[index])
 }
