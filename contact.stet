@@ -60,6 +60,16 @@ pub fn point_meets_edge(point: Motion, start: Motion, end: Motion) -> Time? {
 
 // The first contact between two outlines, or none if they're apart for the whole move.
 pub fn first_contact(first: Outline, second: Outline) -> Contact? {
+  // The contact is real, and the features that it names touch then.
+  claim if result is some(contact) { contact.is_real(first, second) }
+
+  // No touch is missed, or comes before the contact, or before its safe time.
+  claim every touch: Touch {
+    every t: Instant {
+      if touch.is_true(first, second, t) { search.is_met_by(result, t) }
+    }
+  }
+
   search.first_contact(first, second)
 }
 
@@ -74,5 +84,13 @@ pub fn first_touches(first: Outline, second: Outline) -> List<Touch> {
 // that it meets at once, it's the earliest in the list. Obstacles may move too, and may touch each
 // other.
 pub fn first_obstacle(mover: Outline, obstacles: [Outline]) -> (Size, Contact)? {
+  claim if result is some((index, contact)) {
+    index < obstacles.size and contact.is_real(mover, obstacles[index])
+  }
+
+  claim every index in 0..obstacles.size {
+    choice.comes_first(result, mover, obstacles[index], index)
+  }
+
   choice.first_obstacle(mover, obstacles)
 }

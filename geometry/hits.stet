@@ -44,6 +44,12 @@ pub spec fn Hit.is_in(self, first: Outline, second: Outline) -> Bool {
   @first < first.corner_count() and @second < second.corner_count()
 }
 
+// Whether the features touch at an instant of the move.
+pub spec fn Touch.is_true(self, first: Outline, second: Outline, t: Instant) -> Bool {
+  is_in_move(t)
+    and (@is_of_edges(first, second, t) or (t.order(0, 1) == 0 and @is_of_interior(first, second)))
+}
+
 // Whether a touch names a corner and the corner or edge that it's at, or two edges that cross at
 // the start.
 pub spec fn Touch.is_of_edges(self, first: Outline, second: Outline, t: Instant) -> Bool {
@@ -114,6 +120,9 @@ pub fn Hit.time(self, first: Outline, second: Outline, limit: Tick) -> Time? {
 pub fn Hit.touch(self, first: Outline, second: Outline, time: Time) -> Touch {
   proved require @happens(first, second, time.instant())
   claim result.is_of_edges(first, second, time.instant())
+  claim every touch: Touch {
+    if touch.is_of_edges(first, second, time.instant()) and touch.hit() == self { result == touch }
+  }
 
   proof {
     unfold @happens(first, second, time.instant())

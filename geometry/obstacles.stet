@@ -5,13 +5,15 @@ must only panic explicitly
 part proofs/obstacles
 
 import masks
+import ../exact/instants { Instant }
 import ./bounds { Approach, Lane8, Rectangle }
+import ./hits { Touch }
 import ./outlines { Outline }
 import ./rows {
   Key, Slot, count_rises, early_key_is_within, is_next, first_key, is_within, key_after, key_of,
   no_key, row, row_size, slot_of,
 }
-import ./search { Contact, Event, Search }
+import ./search { Contact, Event, Search, is_met_by }
 
 // So few obstacles aren't worth putting in order.
 const few = 2
@@ -45,6 +47,12 @@ fn list_set_bits() -> [[Bit; 8]; 256] {
 }
 
 pub fn first_obstacle(mover: Outline, obstacles: [Outline]) -> (Size, Contact)? {
+  claim if result is some((index, contact)) {
+    index < obstacles.size and contact.is_real(mover, obstacles[index])
+  }
+
+  claim every index in 0..obstacles.size { comes_first(result, mover, obstacles[index], index) }
+
   var search = Search(proof_only(mover), proof_only(obstacles))
   if obstacles.size <= few {
     for index, obstacle in obstacles {
@@ -57,8 +65,44 @@ pub fn first_obstacle(mover: Outline, obstacles: [Outline]) -> (Size, Contact)? 
     try_many(edit search, mover, obstacles)
   }
 
-  index = try search.best_index()
-  (index, try search.contact(mover, obstacles[index]))
+  spec searched = search
+  index = search.best_index() else {
+    prove every other in 0..obstacles.size {
+      comes_first(none, mover, obstacles[other], other)
+    } by {
+      searched.comes_first(mover, obstacles[other], other, none)
+    }
+
+    return none
+  }
+
+  contact = search.contact(mover, obstacles[index]) else never
+  prove every other in 0..obstacles.size {
+    comes_first((index, contact), mover, obstacles[other], other)
+  } by {
+    searched.comes_first(mover, obstacles[other], other, contact)
+  }
+
+  (index, contact)
+}
+
+// Whether the contact that was found is no later than any touch with the obstacle at an index, and
+// is strictly earlier if that obstacle is listed before its own.
+pub spec fn comes_first(
+  found: (Size, Contact)?,
+  mover: Outline,
+  obstacle: Outline,
+  index: Int,
+) -> Bool {
+  every touch: Touch {
+    every t: Instant {
+      if touch.is_true(mover, obstacle, t) {
+        found is some((met, contact))
+          and is_met_by(contact, t)
+          and (met <= index or not t.is_by(contact.time.instant()))
+      }
+    }
+  }
 }
 
 simd fn try_many(edit search: Search, mover: Outline, obstacles: [Outline]) {

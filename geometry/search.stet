@@ -14,7 +14,7 @@ import ../exact/instants { Instant }
 import ../exact/times { Tick, Time, deadline, is_up_to, ticks_per_move }
 import ./bounds { Bounds }
 import ./hits { Hit, Touch }
-import ./nesting { are_nested, nested_boxes_meet, nesting }
+import ./nesting { are_nested, nested_boxes_meet, nested_or_hit, nesting }
 import ./outlines { Feature, Outline, children_of, has_room_for, leaf_of, root_of }
 import ./rows {
   Key, Slot, count_rises, is_next, early_key_is_within, late_key_is_beyond, first_key, is_within,
@@ -39,6 +39,23 @@ pub type Contact {
   }
   // It gives up no more than 1/2^30 of the move.
   claim @safe_time.denominator == 1 << 30 and @time.order(@safe_time.numerator + 1, 1 << 30) <= 0
+
+// Whether a contact's features touch at its time. It may only name an interior if no edges touch.
+pub spec fn Contact.is_real(self, first: Outline, second: Outline) -> Bool {
+  t = @time.instant()
+  @touch.is_true(first, second, t)
+    and (@touch.is_of_edges(first, second, t)
+      or every touch: Touch { not touch.is_of_edges(first, second, t) })
+}
+
+// Whether a contact was found that's no later than an instant. Its safe time is then earlier than
+// the instant, unless the contact is at time zero, as it is if the instant is.
+pub spec fn is_met_by(found: Contact?, t: Instant) -> Bool {
+  contact = found else return false
+  past_safe = t.order(contact.safe_time.numerator, contact.safe_time.denominator)
+  contact.time.instant().is_by(t)
+    and if contact.time.is_zero() { past_safe >= 0 } else { past_safe > 0 and t.order(0, 1) > 0 }
+}
 
 // Looks for the first contact between one outline and any of several obstacles.
 pub type Search {
@@ -79,9 +96,19 @@ pub fn Search.new(mover: ProofOnly<Outline>, obstacles: ProofOnly<List<Outline>>
 }
 
 pub fn first_contact(first: Outline, second: Outline) -> Contact? {
+  claim if result is some(contact) { contact.is_real(first, second) }
+  claim every touch: Touch {
+    every t: Instant {
+      if touch.is_true(first, second, t) { is_met_by(result, t) }
+    }
+  }
+
   var search = Search(proof_only(first), proof_only([second]))
   search.try_obstacle(first, second, 0)
-  search.contact(first, second)
+  spec searched = search
+  found = search.contact(first, second)
+  proof searched.comes_first(first, second, 0, found)
+  found
 }
 
 pub fn first_touches(first: Outline, second: Outline) -> List<Touch> {
@@ -192,17 +219,24 @@ pub fn Search.best_index(self) -> Size? { @best?.index }
 // The contact with the best obstacle, which the caller passes back in.
 pub inline fn Search.contact(edit self, first: Outline, second: Outline) -> Contact? {
   proved require if @best_index() is some(index) { @is_for(first, second, index) }
+  claim (old self).gives(result)
+  claim if result is some(contact) { contact.is_real(first, second) }
 
   best = try @best
+  proof {
+    best.time.instant().is_by_itself()
+    best.time.has_tick()
+    best.time.orders_by_tick(@limit)
+  }
+
   var time = best.time, cause = best.cause
   if time.is_zero() {
+    proof starts_alike(first, second, time)
     if first_at_start(first, second) is some(hit) { cause = :edges(hit) }
   } else if not @ties.is_empty() {
     // An equal time from another quadratic may round to another float, so it's this hit's own.
     hit = first_of_ties(first, second, edit @ties, proof_only(time))
-    if cause != :edges(hit) {
-      time = hit.time(first, second, @limit) else panic("it's a tie")
-    }
+    if cause != :edges(hit) { time = hit.time(first, second, @limit) else never }
 
     cause = :edges(hit)
   }

@@ -26,6 +26,7 @@ pub fn first_of_ties(
 ) -> Hit {
   proved require ties.size > 0 and every hit in ties { hit.happens(first, second, time.instant()) }
   claim result.happens(first, second, time.instant())
+  claim every hit in ties { hit.happens(first, second, time.instant()) }
 
   var a = Run.whole(first), b = Run.whole(second)
   while ties.size > 1 and (a.count > 1 or b.count > 1) {

@@ -47,6 +47,8 @@ proof fn on_edge_alike(point: Motion, start: Motion, end: Motion, t: Instant, sa
 
   claim t.sign_of(leftness(point, start, end)) == same.sign_of(leftness(point, start, end))
   claim is_on_edge(point, start, end, t) == is_on_edge(point, start, end, same)
+  claim are_together(point, start, t) == are_together(point, start, same)
+  claim are_together(point, end, t) == are_together(point, end, same)
 
   unfold is_on_edge(point, start, end, t)
   unfold is_on_edge(point, start, end, same)
@@ -75,4 +77,73 @@ proof fn together_both_ways(p: Motion, q: Motion, t: Instant) {
 
   t.scales(gap_x(p, q), -1)
   t.scales(gap_y(p, q), -1)
+}
+
+// The hit that answers for a touch between edges.
+internal spec fn Touch.hit(self) -> Hit {
+  way: Way = if @first is :corner(_) {
+    :first_corner
+  } else if @second is :corner(_) {
+    :second_corner
+  } else {
+    :crossing
+  }
+
+  Hit { first: number_of(@first), second: number_of(@second), way }
+}
+
+spec fn number_of(feature: Feature) -> Size {
+  match feature {
+    :corner(i) | :edge(i) => Size.of(i) else 0
+    :interior => 0
+  }
+}
+
+internal proof fn Touch.has_hit(self, first: Outline, second: Outline, t: Instant) {
+  require @is_of_edges(first, second, t), is_in_move(t)
+
+  claim @hit().happens(first, second, t)
+
+  hit = @hit()
+  unfold hit.happens(first, second, t)
+  together_is_on_edge(
+    first.corner(hit.first),
+    second.corner(hit.second),
+    second.edge_end(hit.second),
+    t,
+  )
+}
+
+proof fn together_is_on_edge(point: Motion, start: Motion, end: Motion, t: Instant) {
+  claim if are_together(point, start, t) { is_on_edge(point, start, end, t) }
+
+  (x, y) = (gap_x(start, end), gap_y(start, end))
+  together_both_ways(point, start, t)
+  unfold is_on_edge(point, start, end, t)
+  t.multiplies(x, gap_y(start, point))
+  t.multiplies(y, gap_x(start, point))
+  t.combines(
+    1,
+    leftness(point, start, end),
+    1,
+    x.times(gap_y(start, point)),
+    -1,
+    y.times(gap_x(start, point)),
+  )
+}
+
+internal proof fn Touch.is_alike(self, first: Outline, second: Outline, t: Instant, same: Instant) {
+  require t.is_same(same)
+
+  claim @is_of_edges(first, second, t) == @is_of_edges(first, second, same)
+  claim @is_true(first, second, t) == @is_true(first, second, same)
+
+  (i, j) = (@hit().first, @hit().second)
+  (a, b, c, d) = (first.corner(i), first.edge_end(i), second.corner(j), second.edge_end(j))
+  t.shares_signs(same, line(1, 0))
+  t.shares_signs(same, line(1, -1))
+  t.shares_signs(same, leftness(b, c, d))
+  t.shares_signs(same, leftness(d, a, b))
+  on_edge_alike(a, c, d, t, same)
+  on_edge_alike(c, a, b, t, same)
 }

@@ -337,3 +337,122 @@ proof fn Event.orders_times(self, time: Time, best: Best?) {
 spec fn is_in_order(first: Instant, middle: Instant, last: Instant) -> Bool {
   if first.is_by(middle) and middle.is_by(last) { first.is_by(last) }
 }
+
+// Once an obstacle has been tried, the best is no later than any touch with it, and only ties with
+// one if it's listed no later.
+proof fn Search.beats_touch(
+  self,
+  first: Outline,
+  second: Outline,
+  index: Int,
+  touch: Touch,
+  t: Instant,
+) {
+  require @is_for(first, second, index), @has_tried(index), touch.is_true(first, second, t)
+
+  claim @beats(index, t)
+
+  if touch.is_of_edges(first, second, t) {
+    touch.has_hit(first, second, t)
+    @beats_event(first, second, Event { index, hit: touch.hit(), at: t })
+  } else {
+    nested_or_hit(touch, first, second, t)
+    @beats_event(first, second, Event { index, hit: none, at: t })
+    prove every hit: Hit {
+      if hit.happens(first, second, t) { @beats(index, t) }
+    } by {
+      @beats_event(first, second, Event { index, hit, at: t })
+    }
+  }
+}
+
+spec fn Search.beats(self, index: Int, t: Instant) -> Bool {
+  @best is some(best)
+    and best.time.instant().is_by(t)
+    and (best.index <= index or not t.is_by(best.time.instant()))
+}
+
+proof fn Search.beats_event(self, first: Outline, second: Outline, event: Event) {
+  require @is_for(first, second, event.index), @has_tried(event.index)
+
+  claim if event.happens(first, second) { @beats(event.index, event.at) and @has_seen(event) }
+
+  unfold @has_seen(event)
+}
+
+proof fn starts_alike(first: Outline, second: Outline, time: Time) {
+  spec zero = Time.zero().instant()
+
+  require time.is_zero()
+
+  claim every hit: Hit {
+    if hit.happens(first, second, zero) { hit.happens(first, second, time.instant()) }
+  } by {
+    zero.compares_at(time.instant(), 0, 1)
+    hit.happens_alike(first, second, zero, time.instant())
+  }
+
+  claim every touch: Touch {
+    if touch.is_of_edges(first, second, time.instant()) { touch.hit().happens(first, second, zero) }
+  } by {
+    time.has_tick()
+    zero.compares_at(time.instant(), 0, 1)
+    touch.has_hit(first, second, time.instant())
+    touch.hit().happens_alike(first, second, time.instant(), zero)
+  }
+}
+
+// A contact that's no later than the search's best is no later than any touch.
+pub proof fn Search.comes_first(
+  self,
+  first: Outline,
+  second: Outline,
+  index: Int,
+  found: Contact?,
+) {
+  require @is_for(first, second, index), @has_tried(index), @gives(found)
+
+  claim every touch: Touch {
+    every t: Instant {
+      if touch.is_true(first, second, t) { is_met_by(found, t) and @is_clear_at(found, index, t) }
+    }
+  } by {
+    @comes_before_touch(first, second, index, found, touch)
+  }
+}
+
+// Whether an obstacle that's listed before the best is only touched after the contact.
+spec fn Search.is_clear_at(self, found: Contact?, index: Int, t: Instant) -> Bool {
+  if found is some(contact) and @best_index() is some(best) and index < best {
+    not t.is_by(contact.time.instant())
+  }
+}
+
+pub spec fn Search.gives(self, found: Contact?) -> Bool {
+  best = @best else return found is none
+  found is some(contact) and contact.time.instant().is_by(best.time.instant())
+}
+
+proof fn Search.comes_before_touch(
+  self,
+  first: Outline,
+  second: Outline,
+  index: Int,
+  found: Contact?,
+  touch: Touch,
+) {
+  require @is_for(first, second, index), @has_tried(index), @gives(found)
+
+  claim every t: Instant {
+    if touch.is_true(first, second, t) { is_met_by(found, t) and @is_clear_at(found, index, t) }
+  } by {
+    @beats_touch(first, second, index, touch, t)
+    if found is some(contact) and @best is some(best) {
+      contact.time.instant().is_by_through(best.time.instant(), t)
+      t.is_by_through(contact.time.instant(), best.time.instant())
+      contact.time.instant().is_by_at(t, 0, 1)
+      contact.time.instant().is_by_at(t, contact.safe_time.numerator, contact.safe_time.denominator)
+      contact.time.has_tick()
+    }
+  }
+}
