@@ -77,6 +77,8 @@ pub fn first_contact(first: Outline, second: Outline) -> Contact? {
 // then the second. Edges that lie along each other are reported by the corners that end the
 // overlap. An interior is only reported if no edges touch.
 pub fn first_touches(first: Outline, second: Outline) -> List<Touch> {
+  claim search.are_first_touches(result, first, second)
+
   search.first_touches(first, second)
 }
 

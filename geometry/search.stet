@@ -112,6 +112,8 @@ pub fn first_contact(first: Outline, second: Outline) -> Contact? {
 }
 
 pub fn first_touches(first: Outline, second: Outline) -> List<Touch> {
+  claim are_first_touches(result, first, second)
+
   var search = Search {
     needs_every_tie: true,
     mover: proof_only(first),
@@ -119,13 +121,68 @@ pub fn first_touches(first: Outline, second: Outline) -> List<Touch> {
   }
 
   search.try_obstacle(first, second, 0)
+  proof search.has_first_time(first, second)
   best = search.best else return []
-  if search.ties.is_empty() { return [best.cause.touch(first, second, best.time)] }
+  spec t = best.time.instant()
+  prove every touch: Touch {
+    if touch.is_of_edges(first, second, t) { search.lists(touch.hit()) }
+  } by {
+    search.lists_touch(first, second, touch)
+  }
+
+  proof best.time.has_tick()
+  if search.ties.is_empty() {
+    only = best.cause.touch(first, second, best.time)
+    prove are_touches_at([only], first, second, t)
+    return [only]
+  }
 
   var touches = search.ties.map(hit => hit.touch(first, second, best.time))
-  touches.sort_by(touch => (rank(touch.first), rank(touch.second)))
-  touches.dedup()
+  prove every touch: Touch { touches.has(touch) == touch.is_of_edges(first, second, t) }
+  put_in_order(edit touches)
+  prove are_touches_at(touches, first, second, t)
   touches
+}
+
+fn put_in_order(edit touches: List<Touch>) {
+  claim every touch: Touch { touches.has(touch) == (old touches).has(touch) }
+
+  touches.sort_by(touch => (rank(touch.first), rank(touch.second)))
+  prove every touch: Touch { touches.has(touch) == (old touches).has(touch) }
+  touches.dedup()
+}
+
+// Whether a list has the touches at the first instant that has any, or is empty if there's none.
+pub spec fn are_first_touches(touches: [Touch], first: Outline, second: Outline) -> Bool {
+  if touches.is_empty() { return stay_apart(first, second) }
+  any t: Instant {
+    is_in_move(t)
+      and are_apart_before(first, second, t)
+      and are_touches_at(touches, first, second, t)
+  }
+}
+
+spec fn stay_apart(first: Outline, second: Outline) -> Bool {
+  every touch: Touch {
+    every t: Instant { not touch.is_true(first, second, t) }
+  }
+}
+
+spec fn are_apart_before(first: Outline, second: Outline, end: Instant) -> Bool {
+  every touch: Touch {
+    every t: Instant {
+      if touch.is_true(first, second, t) { end.is_by(t) }
+    }
+  }
+}
+
+// It has just the touches between edges, or if there are none, one that names an interior.
+spec fn are_touches_at(touches: [Touch], first: Outline, second: Outline, t: Instant) -> Bool {
+  if any touch: Touch { touch.is_of_edges(first, second, t) } {
+    every touch: Touch { touches.has(touch) == touch.is_of_edges(first, second, t) }
+  } else {
+    touches.size == 1 and touches[0].is_true(first, second, t)
+  }
 }
 
 // A feature's place on the way around its outline.

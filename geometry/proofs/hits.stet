@@ -47,8 +47,6 @@ proof fn on_edge_alike(point: Motion, start: Motion, end: Motion, t: Instant, sa
 
   claim t.sign_of(leftness(point, start, end)) == same.sign_of(leftness(point, start, end))
   claim is_on_edge(point, start, end, t) == is_on_edge(point, start, end, same)
-  claim are_together(point, start, t) == are_together(point, start, same)
-  claim are_together(point, end, t) == are_together(point, end, same)
 
   unfold is_on_edge(point, start, end, t)
   unfold is_on_edge(point, start, end, same)
@@ -130,20 +128,4 @@ proof fn together_is_on_edge(point: Motion, start: Motion, end: Motion, t: Insta
     -1,
     y.times(gap_x(start, point)),
   )
-}
-
-internal proof fn Touch.is_alike(self, first: Outline, second: Outline, t: Instant, same: Instant) {
-  require t.is_same(same)
-
-  claim @is_of_edges(first, second, t) == @is_of_edges(first, second, same)
-  claim @is_true(first, second, t) == @is_true(first, second, same)
-
-  (i, j) = (@hit().first, @hit().second)
-  (a, b, c, d) = (first.corner(i), first.edge_end(i), second.corner(j), second.edge_end(j))
-  t.shares_signs(same, line(1, 0))
-  t.shares_signs(same, line(1, -1))
-  t.shares_signs(same, leftness(b, c, d))
-  t.shares_signs(same, leftness(d, a, b))
-  on_edge_alike(a, c, d, t, same)
-  on_edge_alike(c, a, b, t, same)
 }

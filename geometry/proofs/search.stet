@@ -456,3 +456,53 @@ proof fn Search.comes_before_touch(
     }
   }
 }
+
+// Once the one obstacle has been tried, no touch is before the best, or there's none at all.
+proof fn Search.has_first_time(self, first: Outline, second: Outline) {
+  require @is_for(first, second, 0), @has_tried(0)
+
+  claim if @best is some(best) {
+    are_apart_before(first, second, best.time.instant())
+  } else {
+    stay_apart(first, second)
+  }
+
+  prove every touch: Touch { @beats_all_of(first, second, touch) } by {
+    @beats_every_instant(first, second, touch)
+  }
+}
+
+spec fn Search.beats_all_of(self, first: Outline, second: Outline, touch: Touch) -> Bool {
+  every t: Instant {
+    if touch.is_true(first, second, t) { @beats(0, t) }
+  }
+}
+
+proof fn Search.beats_every_instant(self, first: Outline, second: Outline, touch: Touch) {
+  require @is_for(first, second, 0), @has_tried(0)
+
+  claim @beats_all_of(first, second, touch)
+
+  prove every t: Instant {
+    if touch.is_true(first, second, t) { @beats(0, t) }
+  } by {
+    @beats_touch(first, second, 0, touch, t)
+  }
+}
+
+proof fn Search.lists_touch(self, first: Outline, second: Outline, touch: Touch) {
+  require @is_for(first, second, 0), @obstacles.size == 1, @has_tried(0), @needs_every_tie
+
+  claim if @best is some(best) and touch.is_of_edges(first, second, best.time.instant()) {
+    @lists(touch.hit())
+  }
+
+  if @best is some(best) and touch.is_of_edges(first, second, best.time.instant()) {
+    event = Event { index: 0, hit: touch.hit(), at: best.time.instant() }
+    best.time.has_tick()
+    event.at.is_by_itself()
+    touch.has_hit(first, second, event.at)
+    @beats_event(first, second, event)
+    unfold @has_seen(event)
+  }
+}
