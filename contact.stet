@@ -5,7 +5,7 @@
 
 pub module
 
-must only panic explicitly
+must not panic
 
 import ./exact/forms
 import ./exact/times
@@ -48,6 +48,7 @@ pub type Polynomial = instants.Polynomial
 // The first time that a point is on the edge from start to end, or none if it never is. The edge
 // includes its ends.
 pub fn point_meets_edge(point: Motion, start: Motion, end: Motion) -> Time? {
+  claim terminates
   claim if result is some(time) { is_on_edge(point, start, end, time.instant()) }
   claim every t: Instant {
     if is_in_move(t) and is_on_edge(point, start, end, t) { is_found_by(result, t) }
@@ -60,6 +61,8 @@ pub fn point_meets_edge(point: Motion, start: Motion, end: Motion) -> Time? {
 
 // The first contact between two outlines, or none if they're apart for the whole move.
 pub fn first_contact(first: Outline, second: Outline) -> Contact? {
+  claim terminates
+
   // The contact is real, and the features that it names touch then.
   claim if result is some(contact) { contact.is_real(first, second) }
 
@@ -77,6 +80,7 @@ pub fn first_contact(first: Outline, second: Outline) -> Contact? {
 // then the second. Edges that lie along each other are reported by the corners that end the
 // overlap. An interior is only reported if no edges touch.
 pub fn first_touches(first: Outline, second: Outline) -> List<Touch> {
+  claim terminates
   claim search.are_first_touches(result, first, second)
 
   search.first_touches(first, second)
@@ -86,6 +90,7 @@ pub fn first_touches(first: Outline, second: Outline) -> List<Touch> {
 // that it meets at once, it's the earliest in the list. Obstacles may move too, and may touch each
 // other.
 pub fn first_obstacle(mover: Outline, obstacles: [Outline]) -> (Size, Contact)? {
+  claim terminates
   claim if result is some((index, contact)) {
     index < obstacles.size and contact.is_real(mover, obstacles[index])
   }

@@ -3,7 +3,11 @@
 
 must only panic explicitly
 
+part proofs/forms
+
+import ./instants { Instant }
 import ./roots { Quadratic, Root }
+import ./signs { signs_multiply }
 
 pub data Fraction { numerator: Int, denominator: Int } where denominator > 0
 
@@ -32,21 +36,41 @@ ExactForm is Shown {
 }
 
 pub fn exact_form(root: Root) -> ExactForm {
+  claim result.is_form_of(root.instant())
+
   // An irrational root has only one quadratic whose coefficients have no common factor.
   Quadratic { a, b, c } = root.of
   common = a.gcd(b).gcd(c)
   reduced = Quadratic { a: a / common, b: b / common, c: c / common }
+  prove common > 0 and root.of.polynomial() == reduced.polynomial().scaled(common)
+  proof root.reduces(reduced, common)
   radicand = reduced.discriminant()
   denominator = 2 * i128(reduced.a)
 
   radical = whole_square_root(radicand)
     else return :surd(Surd { whole: -reduced.b, sign: root.side.sign, radicand, denominator })
 
-  :fraction(lowest_terms(i128(radical) * root.side.sign - reduced.b, denominator))
+  numerator = i128(radical) * root.side.sign - reduced.b
+  proof root.has_whole_radical(reduced, common, radical)
+  fraction = lowest_terms(numerator, denominator, proof_only(reduced))
+  proof root.instant().passes(numerator, denominator, fraction.numerator, fraction.denominator)
+  :fraction(fraction)
+}
+
+// Whether the form stands for this number.
+pub spec fn ExactForm.is_form_of(self, t: Instant) -> Bool {
+  match self {
+    :fraction(fraction) => t.order(fraction.numerator, fraction.denominator) == 0
+    :surd(Surd { whole, sign, radicand, denominator }) => radicand >= 0
+      and denominator > 0
+      and t.is_same(Instant { whole, times: sign, radicand, over: denominator })
+  }
 }
 
 // Returns none unless n is a square.
 fn whole_square_root(n: i128) -> u64? {
+  claim if result is some(found) { found * found == n }
+
   var root: u64 = 0
   for bit in reverse 0..64 {
     larger = root | (u64(1) << bit)
@@ -57,14 +81,21 @@ fn whole_square_root(n: i128) -> u64? {
 }
 
 // In lowest terms, a rational root's parts divide its quadratic's coefficients, so they fit Ints.
-fn lowest_terms(numerator: i128, denominator: i128) -> Fraction {
+fn lowest_terms(numerator: i128, denominator: i128, of: ProofOnly<Quadratic>) -> Fraction {
   require denominator > 0
+  proved require of.a > 0, is_root(of.a, of.b, of.c, numerator, denominator)
+  claim result.numerator * denominator == numerator * result.denominator
 
   var common = denominator, rest = numerator.floor_mod(denominator)
-  while rest > 0 { (common, rest) = (rest, common % rest) }
+  spec var mix = Mix { p: numerator.floor_div(denominator), q: 1, r: 1, s: 0 }
+  while rest > 0 {
+    invariant common > 0 and rest >= 0 and mix.gives(numerator, denominator, common, rest)
 
-  Fraction {
-    numerator: Int.of(numerator / common) else panic("it divides a coefficient"),
-    denominator: Int.of(denominator / common) else panic("it divides a coefficient"),
+    proof mix.steps(numerator, denominator, common, rest)
+    spec mix = mix.after(common / rest)
+    (common, rest) = (rest, common % rest)
   }
+
+  proof mix.ends(of, numerator, denominator, common)
+  Fraction { numerator: Int(numerator / common), denominator: Int(denominator / common) }
 }

@@ -108,7 +108,11 @@ pub fn Time.safe_time(self) -> Fraction {
   Fraction { numerator: if @tick == 0 { 0 } else { @tick - 1 }, denominator: ticks_per_move }
 }
 
-pub fn Time.exact(self) -> ExactForm { exact_form(@root) }
+pub fn Time.exact(self) -> ExactForm {
+  claim result.is_form_of(@instant())
+
+  exact_form(@root)
+}
 
 // A close float, for showing to people. It may be on either side of the time, so don't move by it.
 pub fn Time.to_float(self) -> F64 {

@@ -58,6 +58,7 @@ pub simd fn Outline.new(from: [Point], to: [Point], form: Form = :solid) -> Outl
       and every i in 0..from.size { is_in_range(from[i]) and is_in_range(to[i]) })
 
   claim if succeeds { result.form == form and result.has_corners(from, to) }
+  claim terminates
 
   if from.size != to.size { fail :corner_counts_differ }
   if from.is_empty() { fail :no_corners }

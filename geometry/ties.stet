@@ -73,7 +73,7 @@ fn first_between(first: Outline, a: Run, second: Outline, b: Run) -> Hit? {
   spec zero = Time.zero().instant()
 
   proved require a.is_in(first), b.is_in(second)
-  decreases a.count + b.count
+  decreases a.depth() + b.depth()
   claim if result is some(hit) { hit.happens(first, second, zero) }
   claim every hit: Hit {
     if hit.happens(first, second, zero) and a.has(first, hit.first) and b.has(second, hit.second) {
@@ -152,9 +152,13 @@ fn Run.whole(outline: Outline) -> Run {
   Run { start: (1 << (count - 1).bit_width()) - count, count, bounds: outline.bounds }
 }
 
+// How many times it can be halved.
+fn Run.depth(self) -> Int { max(@count - 1, 0).bit_width() }
+
 fn Run.first_half_count(self) -> Size {
   require @count > 1
   claim 0 < result < @count
+  claim max(result - 1, @count - result - 1).bit_width() < @depth()
 
   full = 1 << ((@count - 1).bit_width() - 1)
   min(full, @count - full / 2)
@@ -169,7 +173,7 @@ fn Run.is_in_first_half(self, outline: Outline, edge: Size) -> Bool {
 fn Run.first_half(self, outline: Outline) -> Run {
   require @count > 1
   proved require @is_in(outline)
-  claim result.count < @count
+  claim result.count < @count and result.depth() < @depth()
   claim result.is_in(outline) and result.start == @start and result.count == @first_half_count()
 
   run_of(outline, @start, @first_half_count())
@@ -180,7 +184,7 @@ fn Run.second_half(self, outline: Outline) -> Run {
 
   require @count > 1
   proved require @is_in(outline)
-  claim result.count < @count
+  claim result.count < @count and result.depth() < @depth()
   claim result.is_in(outline) and result.count == @count - @first_half_count()
   claim result.start
     == if next < outline.corner_count() { next } else { next - outline.corner_count() }

@@ -260,3 +260,41 @@ pub proof fn Quadratic.falls_through_zero(self, t: Instant) {
     }
   }
 }
+
+// Dividing a quadratic by a common factor doesn't move its roots.
+pub proof fn Root.reduces(self, reduced: Quadratic, factor: Int) {
+  spec radicand = reduced.b * reduced.b - 4 * reduced.a * reduced.c
+
+  require factor > 0, @of.polynomial() == reduced.polynomial().scaled(factor)
+
+  claim reduced.a > 0 and radicand >= 0
+  claim @instant()
+    .is_same(Instant { whole: -reduced.b, times: @side.sign, radicand, over: 2 * reduced.a })
+
+  prove @of.b * @of.b - 4 * @of.a * @of.c == factor * factor * radicand
+  signs_multiply(factor * factor, radicand)
+  signs_multiply(factor, reduced.a)
+  @is_root()
+  @instant().scales(reduced.polynomial(), factor)
+  @instant().scales(reduced.polynomial().slope(), factor)
+  Root { of: reduced, side: @side }.places(@instant())
+}
+
+// If the discriminant is a square, the school formula gives a fraction.
+pub proof fn Root.has_whole_radical(self, reduced: Quadratic, factor: Int, radical: Int) {
+  spec (n, d) = (radical * @side.sign - reduced.b, 2 * reduced.a)
+
+  require factor > 0, @of.polynomial() == reduced.polynomial().scaled(factor)
+  require radical >= 0, radical * radical == reduced.b * reduced.b - 4 * reduced.a * reduced.c
+
+  claim reduced.a * n * n + reduced.b * n * d + reduced.c * d * d == 0
+  claim @instant().order(n, d) == 0
+
+  @reduces(reduced, factor)
+  same = Root { of: reduced, side: @side }
+  prove reduced.a * n * n + reduced.b * n * d + reduced.c * d * d == 0 by { cases @side }
+  prove 2 * reduced.a * n + reduced.b * d == d * (radical * @side.sign)
+  signs_multiply(d, radical * @side.sign)
+  same.order_by_signs(n, d)
+  @instant().shares_signs(same.instant(), line(d, -n))
+}
