@@ -8,7 +8,7 @@ must only panic explicitly
 
 part proofs/search
 
-import masks
+import masks { Lane32 }
 import ../exact/forms { Fraction }
 import ../exact/instants { Instant }
 import ../exact/times { Tick, Time, deadline, is_up_to, ticks_per_move }
@@ -473,8 +473,15 @@ simd fn Search.try_leaves(
   if slots == 0 { return }
 
   var slot = slot_of(first_key(keys)) % 32
-  loop {
+  spec soonest = slot
+  for _taken in 0..keys.size {
     invariant @goes_on_from(old self) and 0 <= slot < 32
+    invariant if _taken == 0 {
+      slot == soonest
+    } else {
+      is_slot_after(slots, soonest, _taken, slot)
+    }
+
     invariant every k in 0..32 {
       if has_bit(slots, k) { has_bit(real, k % row_size) }
     }
@@ -488,8 +495,6 @@ simd fn Search.try_leaves(
         }
       }
     }
-
-    decreases 2 * Int(slots) + Int(not has_bit(slots, slot))
 
     if ((slots >> slot) & 1) == 1 {
       way: hits.Way = if slot < row_size { :first_corner } else { :second_corner }

@@ -253,6 +253,14 @@ spec fn Event.tile_slot(self) -> Int {
     + if hit.way is :second_corner { row_size } else { 0 }
 }
 
+// After the soonest, a tile's slots are taken in rising order, so no more than 32 ever are.
+spec fn is_slot_after(slots: u32, soonest: Lane32, taken: Int, slot: Lane32) -> Bool {
+  not has_bit(slots, soonest)
+    and slot != soonest
+    and slot + Int(slot < soonest) >= taken
+    and every k in 0..slot { not has_bit(slots, k) }
+}
+
 proof fn Event.crosses_at_start(self, first: Outline, second: Outline) {
   require @happens(first, second)
 
