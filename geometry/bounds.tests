@@ -93,3 +93,16 @@ test "eight boxes are tested as each one is" (seed: u64, grid: Grid) {
   bits = boxes[8].meets_each(k => boxes[k])
   for k in 0..8 { expect (((bits >> k) & 1) == 1) == boxes[8].meets(boxes[k]) }
 }
+
+test "a box that leaves by the least amount before the limit doesn't stay within" (seed: u64) {
+  var rng = random.new(seed)
+  far = max_coordinate
+  for _ in 0..50 {
+    (speed, limit) = (rng.between(1, 2 * far), rng.between(1, ticks_per_move))
+    mover = Bounds.of(corner_of(moving(-far, 0, speed - far, 0)))
+    reached = (speed * limit).ceil_div(ticks_per_move) - far
+    expect not around(still(-far, 0), still(reached - 1, 0)).from.holds_until(mover, limit)
+    roomy = around(still(-far, 0), still(min(reached + 2000, far), 0)).from
+    expect roomy.holds_until(mover, limit) or reached + 2000 > far
+  }
+}

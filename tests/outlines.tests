@@ -6,7 +6,7 @@ import ../contact {
   point_meets_edge,
 }
 import ../geometry/motions { Motion }
-import ./helpers { Grid, is_same_time, moving, random_motion, surd_of }
+import ./helpers { Grid, is_same_time, moving, random_motion, still, surd_of }
 import ./model { Shape }
 import ./surds { Surd, integer, ratio }
 
@@ -123,6 +123,27 @@ test "the touches are just the pairs of features that touch" (seed: u64, grid: G
     expect touches.size == 1 and is_true_touch(touches[0], a, b, t)
   } else {
     expect touches == expected
+  }
+}
+
+// Random shapes are seldom nested, so this puts a small one in the way of a large and tangled one.
+test "a small shape starts out touching a large one just when the model says so" (seed: u64) {
+  var rng = random.new(seed), corners = List<Motion>()
+  for _ in 0..rng.between(3, 9) {
+    corners.push(still(6 * rng.between(-2, 2), 6 * rng.between(-2, 2)))
+  }
+
+  (large, zero) = (Shape { corners, form: :solid }, model.start_of_move())
+  for _ in 0..5 {
+    (x, y, small) = (rng.between(-8, 8), rng.between(-8, 8), random_shape(edit rng, :tiny))
+    shifted = Shape { ..small, corners: small.corners.map(p => still(x + p.from.x, y + p.from.y)) }
+    for (a, b) in [(shifted, large), (large, shifted)] {
+      touches = first_touches(outline_of(a), outline_of(b))
+      expect touches.is_empty() != model.are_touching(a, b, zero)
+      expect touches.all(touch => is_true_touch(touch, a, b, zero))
+      expect (first_contact(outline_of(a), outline_of(b))?.time == Time.zero())
+        != touches.is_empty()
+    }
   }
 }
 
