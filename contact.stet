@@ -8,6 +8,7 @@ pub module
 must not panic
 
 import ./exact/forms
+import ./exact/instants
 import ./exact/times
 import ./geometry/edges
 import ./geometry/hits
@@ -16,7 +17,6 @@ import ./geometry/obstacles as choice
 import ./geometry/outlines
 import ./geometry/search
 import ./geometry/touching { is_found_by, is_in_move, is_on_edge }
-import ./exact/instants
 
 // A coordinate that's further from 0 than this is refused.
 pub const max_coordinate = motions.max_coordinate
@@ -49,6 +49,8 @@ pub type Polynomial = instants.Polynomial
 // includes its ends.
 pub fn point_meets_edge(point: Motion, start: Motion, end: Motion) -> Time? {
   claim terminates
+
+  // The point is on the edge then, and isn't at any earlier instant.
   claim if result is some(time) { is_on_edge(point, start, end, time.instant()) }
   claim every t: Instant {
     if is_in_move(t) and is_on_edge(point, start, end, t) { is_found_by(result, t) }
@@ -81,6 +83,8 @@ pub fn first_contact(first: Outline, second: Outline) -> Contact? {
 // overlap. An interior is only reported if no edges touch.
 pub fn first_touches(first: Outline, second: Outline) -> List<Touch> {
   claim terminates
+
+  // These are the touches at the first instant that has any, or there's no such instant.
   claim search.are_first_touches(result, first, second)
 
   search.first_touches(first, second)
@@ -91,10 +95,13 @@ pub fn first_touches(first: Outline, second: Outline) -> List<Touch> {
 // other.
 pub fn first_obstacle(mover: Outline, obstacles: [Outline]) -> (Size, Contact)? {
   claim terminates
+
+  // The contact is real, and is with the obstacle that it names.
   claim if result is some((index, contact)) {
     index < obstacles.size and contact.is_real(mover, obstacles[index])
   }
 
+  // No touch with any obstacle is earlier, and none with one that's listed sooner is as early.
   claim every index in 0..obstacles.size {
     choice.comes_first(result, mover, obstacles[index], index)
   }

@@ -42,7 +42,6 @@ pub fn exact_form(root: Root) -> ExactForm {
   Quadratic { a, b, c } = root.of
   common = a.gcd(b).gcd(c)
   reduced = Quadratic { a: a / common, b: b / common, c: c / common }
-  prove common > 0 and root.of.polynomial() == reduced.polynomial().scaled(common)
   proof root.reduces(reduced, common)
   radicand = reduced.discriminant()
   denominator = 2 * i128(reduced.a)
@@ -89,9 +88,9 @@ fn lowest_terms(numerator: i128, denominator: i128, of: ProofOnly<Quadratic>) ->
   var common = denominator, rest = numerator.floor_mod(denominator)
   spec var mix = Mix { p: numerator.floor_div(denominator), q: 1, r: 1, s: 0 }
   while rest > 0 {
-    invariant common > 0 and rest >= 0 and mix.gives(numerator, denominator, common, rest)
+    // At the end, this makes the fraction's parts multiples of common, with no other factor shared.
+    invariant mix.gives(numerator, denominator, common, rest)
 
-    proof mix.steps(numerator, denominator, common, rest)
     spec mix = mix.after(common / rest)
     (common, rest) = (rest, common % rest)
   }

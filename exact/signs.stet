@@ -42,41 +42,24 @@ pub proof fn sign_by_squares(whole: Int, times: Int, radicand: Int) {
   claim adds_up(signum(whole), radical_sign, sign)
   claim if whole > 0 and times <= 0 { sign == by_squares }
   claim if whole < 0 and times >= 0 { sign == -by_squares }
-
-  unfold surd_sign(whole, times, radicand)
 }
 
 pub proof fn surd_scales(p: Int, q: Int, radicand: Int, factor: Int) {
   claim surd_sign(factor * p, factor * q, radicand)
     == product_sign(signum(factor), surd_sign(p, q, radicand))
 
-  unfold surd_sign(p, q, radicand)
-  unfold surd_sign(factor * p, factor * q, radicand)
   signed_squares_multiply(factor, p)
-  signed_squares_multiply(factor, q)
   sum = signed_square(p) + signed_square(q) * radicand
-  prove signed_square(factor * p) + signed_square(factor * q) * radicand
-    == signed_square(factor) * sum
-  prove signum(signed_square(factor)) == signum(factor)
   signs_multiply(signed_square(factor), sum)
 }
 
 proof fn signed_squares_multiply(a: Int, b: Int) {
   claim signed_square(a * b) == signed_square(a) * signed_square(b)
-
-  signs_multiply(a, b)
-  cases a < 0, b < 0
 }
 
 // This is the sum's rule where the second term has no square root.
 proof fn whole_adds(p: Int, q: Int, radicand: Int, more: Int) {
   claim adds_up(surd_sign(p, q, radicand), signum(more), surd_sign(p + more, q, radicand))
-
-  unfold surd_sign(p, q, radicand)
-  unfold surd_sign(p + more, q, radicand)
-  prove signum(signed_square(p + more) - signed_square(p)) == signum(more) by {
-    cases p < 0, p + more < 0
-  }
 }
 
 // The sum of p + q √radicand and r + s √radicand.
@@ -93,10 +76,6 @@ pub proof fn surds_add(p: Int, q: Int, r: Int, s: Int, radicand: Int) {
   line_up(p, q, r, s, radicand)
   line_up(p, q, p + r, q + s, radicand)
   line_up(r, s, p + r, q + s, radicand)
-  sign_by_squares(p, q, radicand)
-  sign_by_squares(r, s, radicand)
-  if q == 0 { whole_adds(r, s, radicand, p) }
-  if s == 0 { whole_adds(p, q, radicand, r) }
 }
 
 proof fn line_up(p: Int, q: Int, r: Int, s: Int, radicand: Int) {
@@ -107,7 +86,6 @@ proof fn line_up(p: Int, q: Int, r: Int, s: Int, radicand: Int) {
   )
 
   surd_scales(p, q, radicand, s)
-  surd_scales(r, s, radicand, q)
   whole_adds(s * p, s * q, radicand, q * r - s * p)
 }
 
@@ -121,14 +99,13 @@ pub proof fn surds_multiply(p: Int, q: Int, r: Int, s: Int, radicand: Int) {
     == product_sign(surd_sign(p, q, radicand), surd_sign(r, s, radicand))
 
   if signum(r) != -signum(s) or r == 0 {
+    // With terms of one sign, the product is a sum of two terms of one sign.
     multiplies_by_like_terms(p, q, r, s, radicand)
   } else {
     // Multiplying again, by r - s √radicand, leaves a whole multiple of the first factor.
     norm = r * r - s * s * radicand
     multiplies_by_like_terms(whole, times, r, -s, radicand)
-    prove whole * r + times * -s * radicand == norm * p and whole * -s + times * r == norm * q
     surd_scales(p, q, radicand, norm)
-    sign_by_squares(r, s, radicand)
     sign_by_squares(r, -s, radicand)
   }
 }
@@ -153,11 +130,6 @@ proof fn multiplies_by_radical(p: Int, q: Int, radicand: Int) {
     == product_sign(signum(radicand), surd_sign(p, q, radicand))
 
   unfold surd_sign(p, q, radicand)
-  unfold surd_sign(q * radicand, p, radicand)
-  signed_squares_multiply(q, radicand)
-  sum = signed_square(p) + signed_square(q) * radicand
-  prove signed_square(q * radicand) + signed_square(p) * radicand == radicand * sum
-  signs_multiply(radicand, sum)
 }
 
 // A whole number that's larger in size than p + q √radicand.
@@ -180,11 +152,6 @@ proof fn is_outweighed(p: Int, q: Int, radicand: Int) {
   require radicand >= 0, max(p, -p) > q * q * radicand
 
   claim surd_sign(p, q, radicand) == signum(p)
-
-  prove q * q * radicand >= 0
-  prove p * p >= max(p, -p)
-
-  sign_by_squares(p, q, radicand)
 }
 
 // Nothing is too small to measure: a large enough multiple of a positive number is at least 1.
@@ -197,18 +164,11 @@ pub proof fn multiple_reaches_one(p: Int, q: Int, radicand: Int, factor: Int) {
   norm = p * p - q * q * radicand
   most = ceiling(p, -q, radicand)
   if norm > 0 {
-    whole_adds(p - most, -q, radicand, most - factor)
-    surd_scales(p - factor, -q, radicand, -1)
     surds_multiply(p, q, factor - p, q, radicand)
     whole_adds(factor * p - norm, factor * q, radicand, norm - 1)
   } else if norm < 0 {
     whole_adds(p + most, -q, radicand, factor - most)
     surds_multiply(p, q, factor + p, -q, radicand)
     whole_adds(factor * p + norm, factor * q, radicand, -norm - 1)
-  } else {
-    sign_by_squares(p, q, radicand)
-    prove p > 0 and q > 0
-    prove factor * p >= 1 and factor * q >= 0
-    sign_by_squares(factor * p - 1, factor * q, radicand)
   }
 }

@@ -65,7 +65,6 @@ pub fn Time.zero() -> Time {
   claim result.order(0, 1) == 0
 
   root = Root.of_fraction(0, 1)
-  proof root.instant().passes(0, 1, 0, ticks_per_move)
   Time { root, tick: 0 }
 }
 
@@ -140,6 +139,7 @@ pub inline fn first_root(quadratic: Quadratic, limit: Tick, accepts: fn(Time) ->
   claim if result is some(time) {
     time.instant().sign_of(quadratic.polynomial()) == 0 and time.tick <= limit and accepts(time)
   } by {
+    // The time is one of these two.
     quadratic.is_zero_at_root(:smaller)
     quadratic.is_zero_at_root(:larger)
   }

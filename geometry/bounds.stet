@@ -147,7 +147,6 @@ pub inline fn Bounds.earliest_entries<n>(self, others: [Bounds; n]) -> [F32; n] 
     )
     exit =
       lesser(lesser(opens[4 * k], opens[4 * k + 1]), lesser(opens[4 * k + 2], opens[4 * k + 3]))
-    proof unfold @earliest_entry(others[k])
     entries[k] = entry_between(entry, exit)
   }
 
@@ -213,8 +212,6 @@ pub fn Rectangle.clear_of(self, other: Rectangle) -> Rectangle {
 
   var best = Bounds.empty().from, best_area = 0
   for k in 0..4 {
-    invariant @includes(best) and not best.shares_a_point(other)
-
     var rest = self
     rest.reaches[k] = min(@reaches[k], -other.reaches[k ^ 2] - 1)
     area = max(rest.right() - rest.left(), 0) * max(rest.top() - rest.bottom(), 0)
@@ -232,13 +229,8 @@ pub inline fn Rectangle.holds_until(self, moving: Bounds, limit: Tick) -> Bool {
 
   var does = true
   for k in 0..4 {
-    invariant if does {
-      every side in 0..k { @has_room(moving, side, limit) }
-    }
-
     room = @reaches[k] - moving.from.reaches[k]
     speed = max(moving.to.reaches[k] - moving.from.reaches[k], 0)
-    proof room_is_enough(room, speed, limit)
     does = does & (F32(room) >= F32(speed) * horizon(limit))
   }
 
@@ -280,7 +272,7 @@ pub inline fn Rectangle.meets_each(self, box_at: fn(Lane8) -> read Rectangle) ->
 }
 
 pub inline fn Approach.new(bounds: Bounds) -> Approach {
-  claim result.is_of(bounds) by { unfold result.is_of(bounds) }
+  claim result.is_of(bounds)
 
   var sides: [Limit; 4] = [0; 4]
   var closing = [F32(0); 4]

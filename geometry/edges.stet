@@ -84,7 +84,6 @@ pub inline fn first_meeting(point: Motion, start: Motion, end: Motion, limit: Ti
     }
   } by {
     time.instant().is_by_across(t, distance, whole)
-    time.instant().is_by_at(t, limit, ticks_per_move)
     time.orders_by_tick(limit)
   }
 
@@ -125,10 +124,6 @@ fn first_meeting_by_roots(u: Arm, v: Arm, limit: Tick) -> Time? {
   beyond = dots.quadratic()
   prove side.polynomial() == crossed(u, v) and beyond.polynomial() == dotted(u, v)
   if not side.is_zero() {
-    prove every t: Instant { is_alike_at_times(t, dotted(u, v)) } by {
-      alike_at_times(t, dotted(u, v))
-    }
-
     return first_root(side, limit, time => sign_at(beyond, time) <= 0)
   }
 
@@ -156,11 +151,7 @@ fn first_meeting_by_roots(u: Arm, v: Arm, limit: Tick) -> Time? {
   } by {
     beyond.falls_through_zero(t)
     beyond.is_zero_at_root(beyond.falling_side())
-    if beyond.root(beyond.falling_side()) is some(root) {
-      root.instant().is_by_at(t, limit, ticks_per_move)
-      prove is_found_by(found, root.instant())
-      if found is some(time) { time.instant().is_by_through(root.instant(), t) }
-    }
+    if beyond.root(beyond.falling_side()) is some(root) { prove is_found_by(found, root.instant()) }
   }
 
   found

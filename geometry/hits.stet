@@ -90,17 +90,12 @@ pub fn Hit.time(self, first: Outline, second: Outline, limit: Tick) -> Time? {
   claim if result is some(time) {
     @happens(first, second, time.instant()) and deadline(time) <= limit
   } by {
-    if result is some(time) {
-      time.has_tick()
-      unfold @happens(first, second, time.instant())
-      if @way is :crossing { @crosses_at_start(first, second, time.instant()) }
-    }
+    if result is some(time) { time.has_tick() }
   }
 
   claim every t: Instant {
     if is_up_to(t, limit) and @happens(first, second, t) { is_found_by(result, t) }
   } by {
-    unfold @happens(first, second, t)
     if @way is :crossing {
       @crosses_at_start(first, second, t)
       if result is some(time) { time.instant().is_by_across(t, 0, 1) }
@@ -125,9 +120,7 @@ pub fn Hit.touch(self, first: Outline, second: Outline, time: Time) -> Touch {
   }
 
   proof {
-    unfold @happens(first, second, time.instant())
     together_both_ways(first.corner(@first), second.corner(@second), time.instant())
-    together_both_ways(first.edge_end(@first), second.corner(@second), time.instant())
   }
 
   match @way {

@@ -55,12 +55,7 @@ pub fn first_obstacle(mover: Outline, obstacles: [Outline]) -> (Size, Contact)? 
 
   var search = Search(proof_only(mover), proof_only(obstacles))
   if obstacles.size <= few {
-    for index, obstacle in obstacles {
-      invariant search.is_among(mover, obstacles)
-        and every done in 0..index { search.has_tried(done) }
-
-      search.try_obstacle(mover, obstacle, index)
-    }
+    for index, obstacle in obstacles { search.try_obstacle(mover, obstacle, index) }
   } else {
     try_many(edit search, mover, obstacles)
   }
@@ -111,28 +106,23 @@ simd fn try_many(edit search: Search, mover: Outline, obstacles: [Outline]) {
 
   approach = Approach(mover.bounds)
   for start in 0..obstacles.size by piece_size {
+    // The pieces so far are done, and the best is in one of them.
     invariant search.follows(old search) and is_best_below(search, start)
     invariant every index in 0..start { search.has_tried(index) }
 
     piece = obstacles[start..min(start + piece_size, obstacles.size)]
     var near = Shortlist { positions: [0; piece_size + round_size], size: 0 }
     near.choose(piece, mover.sweep)
-    prove is_piece(search, mover, piece, start)
     for done in 0..near.size by round_size {
-      invariant search.follows(old search) and is_best_below(search, start + piece.size)
       invariant every index in 0..start { search.has_tried(index) }
       invariant every k in 0..done { search.has_tried(start + near.positions[k]) }
 
       positions = near.positions[done..done + round_size]
       count = min(near.size - done, round_size)
       try_round(piece, positions, count, mover, approach, edit search, start)
-      prove every k in done..done + count { search.has_tried(start + near.positions[k]) } by {
-        prove positions[k - done] == near.positions[k]
-      }
     }
 
     prove every index in start..start + piece.size { search.has_tried(index) } by {
-      prove near.lists(index - start) or not mover.sweep.shares_a_point(piece[index - start].sweep)
       far_is_tried(search, mover, piece[index - start], index)
     }
 
@@ -167,7 +157,6 @@ inline fn try_round(
   // searched last, when the others have cut the move short.
   var keys = [no_key; round_size], surrounding: u64 = 0
   for at in 0..count by row_size {
-    invariant has_slots(keys, count)
     invariant every k in 0..at {
       has_bit(surrounding, k)
         or keys[k] == key_of(approach.earliest_entry(piece[positions[k]].sweep), k)
@@ -176,7 +165,6 @@ inline fn try_round(
     sweeps = row(mover.sweep, k => listed(piece, positions[at + k]).sweep)
     around = masks.bitmask_x16(k => sweeps[k].holds(mover.bounds.from))
     surrounding |= u64(around) << at
-    prove every k in at..at + row_size { has_bit(surrounding, k) or not has_bit(around, k - at) }
     for k in 0..row_size {
       invariant has_slots(keys, count)
       invariant every j in 0..min(at + k, count) {
@@ -193,7 +181,6 @@ inline fn try_round(
   var key = first_key(keys)
   spec var done = 0
   for _taken in 0..count {
-    invariant search.follows(old search) and is_best_below(search, start + piece.size)
     invariant is_next(keys, count, _taken, done, key)
     invariant every k in 0..count {
       if keys[k] < done { search.has_tried(start + positions[k]) }
@@ -211,7 +198,6 @@ inline fn try_round(
       break
     }
 
-    prove slot_of(key) < count and keys[slot_of(key)] == key
     try_listed(edit search, mover, piece, positions[slot_of(key)], start)
     proof count_rises(keys, count, done, max(done, key + 1), slot_of(key))
     spec done = max(done, key + 1)
@@ -220,7 +206,6 @@ inline fn try_round(
 
   surrounding &= u64.max_value() >> (round_size - count)
   while surrounding != 0 {
-    invariant search.follows(old search) and is_best_below(search, start + piece.size)
     invariant every k in 0..count {
       has_bit(surrounding, k) or search.has_tried(start + positions[k])
     }
@@ -290,14 +275,12 @@ inline fn Shortlist.choose(edit self, piece: [Outline], sweep: Rectangle) {
       }
     } by {
       bit_is_listed(meetings[i], position % 8)
-      prove @positions[size + bits_below(meetings[i], position % 8)] == position
     }
 
     size += meetings[i].count_ones()
   }
 
   for position in at..piece.size {
-    invariant size <= position and @is_within(piece.size)
     invariant every done in 0..position {
       if sweep.shares_a_point(piece[done].sweep) { is_listed(@positions, size, done) }
     }

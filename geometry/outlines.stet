@@ -165,7 +165,6 @@ pub fn ends_of(outline: Outline, edge: Size) -> (Motion, Motion) {
   proved require edge < outline.count
   claim result == (outline.corner(edge), outline.edge_end(edge))
 
-  proof outline.has_edge_in_chain(edge)
   ends = outline.chain()[edge..edge + 2]
   (ends[0].motion(), ends[1].motion())
 }
@@ -232,7 +231,6 @@ pub inline fn children_of(outline: Outline, node: Node) -> read Group {
 pub inline fn leaf_of(outline: Outline, index: Size) -> Leaf {
   proved require leaf_size * index < outline.count
 
-  proof has_root(outline.chain(), outline.groups(), outline.count)
   trees.leaf_of(outline.chain(), index)
 }
 

@@ -73,12 +73,7 @@ pub inline fn key_after<n>(keys: [Key; n], last: Key) -> Key {
   claim result == last or any k in 0..n { keys[k] == result }
 
   var least = no_key
-  for k in 0..n {
-    invariant every j in 0..k { least <= keys[j] -% (last +% 1) }
-    invariant least == no_key or any j in 0..k { least == keys[j] -% (last +% 1) }
-
-    least = min(least, keys[k] -% (last +% 1))
-  }
+  for k in 0..n { least = min(least, keys[k] -% (last +% 1)) }
 
   least +% last +% 1
 }
@@ -106,7 +101,6 @@ pub proof fn early_key_is_within(time: F32, slot: Slot, limit: Tick) {
 
   claim is_within(key_of(time, slot), limit)
 
-  unfold is_early(time, limit)
   prove coarse_tick(time) * 64 <= limit
 }
 
@@ -114,8 +108,6 @@ pub proof fn late_key_is_beyond(time: F32, slot: Slot, limit: Tick) {
   require is_late(time)
 
   claim not is_within(key_of(time, slot), limit)
-
-  prove coarse_tick(time) * 64 > ticks_per_move
 }
 
 // How many of the first few keys are below a number. A search that takes its keys in order has

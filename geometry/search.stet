@@ -140,7 +140,6 @@ pub fn first_touches(first: Outline, second: Outline) -> List<Touch> {
   var touches = search.ties.map(hit => hit.touch(first, second, best.time))
   prove every touch: Touch { touches.has(touch) == touch.is_of_edges(first, second, t) }
   put_in_order(edit touches)
-  prove are_touches_at(touches, first, second, t)
   touches
 }
 
@@ -148,7 +147,6 @@ fn put_in_order(edit touches: List<Touch>) {
   claim every touch: Touch { touches.has(touch) == (old touches).has(touch) }
 
   touches.sort_by(touch => (rank(touch.first), rank(touch.second)))
-  prove every touch: Touch { touches.has(touch) == (old touches).has(touch) }
   touches.dedup()
 }
 
@@ -219,17 +217,13 @@ pub simd fn Search.try_near_obstacle(edit self, first: Outline, second: Outline,
   claim @follows_with(old self, index) and @has_tried(index)
 
   @index = index
-  prove every event: Event { @has_seen(event) == (old self).has_seen(event) } by {
-    unfold @has_seen(event)
-    unfold (old self).has_seen(event)
-  }
+  prove every event: Event { @has_seen(event) == (old self).has_seen(event) }
 
   prove every event: Event {
     if event.index == index and event.happens(first, second) and not @has_seen(event) {
       not @is_settled() and not has_room_for(second, first.bounds, @limit)
     }
   } by {
-    event.joins_bounds(first, second)
     @is_still_open(event)
     event.needs_no_room(first, second, @limit)
   }
@@ -246,7 +240,6 @@ pub simd fn Search.try_near_obstacle(edit self, first: Outline, second: Outline,
         @has_seen(event)
       }
     } by {
-      event.joins_bounds(first, second)
       @is_still_open(event)
       Time.zero().instant().is_by_across(event.at, 0, 1)
     }
@@ -280,11 +273,7 @@ pub inline fn Search.contact(edit self, first: Outline, second: Outline) -> Cont
   claim if result is some(contact) { contact.is_real(first, second) }
 
   best = try @best
-  proof {
-    best.time.instant().is_by_itself()
-    best.time.has_tick()
-    best.time.orders_by_tick(@limit)
-  }
+  proof { best.time.has_tick() }
 
   var time = best.time, cause = best.cause
   if time.is_zero() {
@@ -341,7 +330,6 @@ simd fn Search.split(
   for k in 0..group_size { keys[k] = key_of(entries[k], k) }
 
   spec (outline, node) = if splits_first { (first, a) } else { (second, b) }
-  proof outline.has_children(node)
   prove every k in 0..group_size { children[k] == child_box(outline, node, k) }
   prove every k in 0..group_size { keys[k] == key_of(other.earliest_entry(children[k]), k) }
   prove every event: Event {
@@ -434,12 +422,10 @@ simd fn Search.try_leaves(
         has_bit(lanes, event.tile_slot())
       }
     } by {
-      event.crosses_at_start(first, second)
       event.is_in_tile(first, a, second, b, 0)
     }
 
     while lanes != 0 {
-      invariant @goes_on_from(old self)
       invariant every k in 0..64 {
         if has_bit(lanes, k) { k < row_size and has_bit(real, k) }
       }
@@ -541,8 +527,6 @@ fn Search.record(edit self, time: Time, cause: Cause) {
   claim every event: Event {
     if (old self).has_seen(event) or event.is_covered_by(@index, time, cause) { @has_seen(event) }
   } by {
-    unfold (old self).has_seen(event)
-    unfold @has_seen(event)
     event.orders_times(time, old @best)
   }
 

@@ -30,6 +30,7 @@ pub fn first_of_ties(
 
   var a = Run.whole(first), b = Run.whole(second)
   while ties.size > 1 and (a.count > 1 or b.count > 1) {
+    // A tie is always left, and each that is has an edge in both runs.
     invariant ties.size > 0 and a.is_in(first) and b.is_in(second)
     invariant every hit in ties {
       hit.happens(first, second, time.instant())
@@ -255,9 +256,7 @@ proof fn is_at_start(hit: Hit, first: Outline, second: Outline) {
 
   claim (hit.time(first, second, 0) is not none) == hit.happens(first, second, zero)
 
-  zero.passes(0, 1, 0, ticks_per_move)
   if hit.time(first, second, 0) is some(time) {
-    time.has_tick()
     time.instant().compares_at(zero, 0, 1)
     hit.happens_alike(first, second, time.instant(), zero)
   }

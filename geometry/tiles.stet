@@ -53,7 +53,7 @@ data Arm { from: Vector, speed: Vector }
 
 pub inline fn Tile.new(first: Leaf, second: Leaf) -> Tile {
   require first.size == leaf_size + 1, second.size == leaf_size + 1
-  claim result.is_of(first, second) by { unfold result.is_of(first, second) }
+  claim result.is_of(first, second)
 
   origin: SmallCoordinate = 0
   a: Corners = row(origin, k => first[k / 4].at[k % 4])

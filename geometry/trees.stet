@@ -31,7 +31,6 @@ pub fn leaf_count(edges: Size) -> Size { (edges + leaf_size - 1) / leaf_size }
 fn group_count(edges: Count, height: Height) -> Size {
   claim result == node_count(edges, height + 1)
 
-  proof ancestor_is_shift(edges - 1, height + 1)
   ((edges - 1) >> (5 + 3 * height)) + 1
 }
 
@@ -94,12 +93,10 @@ pub simd fn tree_of(chain: [Corner], edges: Count) -> (List<Group>, Bounds) {
   claim is_tree(chain, result.0, edges) and result.1 == node_box(chain, edges, height_of(edges), 0)
 
   height = root_of(edges, []).height
-  proof root_is_alone(edges)
   var total = 0
   for level in 0..height {
     invariant total == level_start(edges, level)
 
-    proof levels_are_few(edges, level + 1)
     total += group_count(edges, level)
   }
 
@@ -120,6 +117,8 @@ pub simd fn tree_of(chain: [Corner], edges: Count) -> (List<Group>, Bounds) {
   var below = 0
   for level in 1..height {
     invariant groups.size == total and below == level_start(edges, level - 1)
+
+    // The levels below this one are finished.
     invariant is_filled_to(chain, groups, edges, group_size * level_start(edges, level))
 
     count = group_count(edges, level - 1)
@@ -144,7 +143,6 @@ pub simd fn tree_of(chain: [Corner], edges: Count) -> (List<Group>, Bounds) {
 
   proof {
     unites_group(chain, groups, edges, group_size * total, height, 0)
-    unfold is_tree(chain, groups, edges)
   }
 
   root = bounds_of_group(groups[below])
@@ -156,11 +154,8 @@ pub fn clearing_in(box: Rectangle, groups: [Group], edges: Count) -> Rectangle {
   claim clears_groups(result, groups, node_count(edges, 1))
 
   var clearing = box
-  for at, group in groups.first_items(group_count(edges, 0)) {
-    invariant clears_groups(clearing, groups, at)
-
+  for group in groups.first_items(group_count(edges, 0)) {
     for slot, leaf in group {
-      invariant clears_groups(clearing, groups, at)
       invariant every k in 0..slot { not clearing.shares_a_point(group[k].sweep()) }
 
       clearing = clearing.clear_of(leaf.sweep())
@@ -188,7 +183,6 @@ pub inline fn bounds_of_edges(
   proved require is_tree(chain, groups, edges), start <= end <= edges
   claim every k in start..end + 1 { result.has(chain[k].motion()) }
 
-  proof has_root(chain, groups, edges)
   var bounds = Bounds.of(chain[end])
   if end - start < 4 * leaf_size {
     for done, corner in chain[start..end] {
@@ -210,6 +204,8 @@ pub inline fn bounds_of_edges(
   proof holds_ends(chain, start, end)
   for height in 0..root_of(edges, groups).height {
     invariant below == level_start(edges, height) and 0 <= low <= high <= node_count(edges, height)
+
+    // All that's left to take in is beneath the nodes from low up to high.
     invariant holds_all_but(bounds, chain, start, end, height, low, high)
 
     inner_low = min(low.round_up(group_size), high)
@@ -222,16 +218,12 @@ pub inline fn bounds_of_edges(
     for node in low..inner_low {
       invariant bounds.includes(before) and includes_nodes(bounds, chain, edges, height, low, node)
 
-      prove is_stored(chain, groups, edges, height, node)
       bounds = bounds.union(node_at(groups, below, node))
     }
 
     for node in inner_high..high {
-      invariant bounds.includes(before)
-        and includes_nodes(bounds, chain, edges, height, low, inner_low)
       invariant includes_nodes(bounds, chain, edges, height, inner_high, node)
 
-      prove is_stored(chain, groups, edges, height, node)
       bounds = bounds.union(node_at(groups, below, node))
     }
 
@@ -247,7 +239,6 @@ pub inline fn bounds_of_edges(
     )
     if inner_low == inner_high { return bounds }
 
-    proof levels_are_few(edges, height + 1)
     (low, high) = (inner_low / group_size, inner_high / group_size)
     below += group_count(edges, height)
   }

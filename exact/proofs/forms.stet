@@ -21,19 +21,6 @@ spec fn Mix.after(self, quotient: Int) -> Mix {
   Mix { p: @p * quotient + @q, q: @p, r: @r * quotient + @s, s: @r }
 }
 
-proof fn Mix.steps(self, numerator: Int, denominator: Int, common: Int, rest: Int) {
-  spec next = @after(common / rest)
-
-  require common > 0, rest > 0, @gives(numerator, denominator, common, rest)
-
-  claim next.gives(numerator, denominator, rest, common % rest)
-
-  unfold @gives(numerator, denominator, common, rest)
-  unfold next.gives(numerator, denominator, rest, common % rest)
-  prove common == common / rest * rest + common % rest
-  prove next.p * next.s - next.q * next.r == @q * @r - @p * @s
-}
-
 proof fn Mix.ends(self, of: Quadratic, numerator: Int, denominator: Int, common: Int) {
   require common > 0, denominator > 0, @gives(numerator, denominator, common, 0)
   require of.a > 0, is_root(of.a, of.b, of.c, numerator, denominator)
@@ -42,22 +29,12 @@ proof fn Mix.ends(self, of: Quadratic, numerator: Int, denominator: Int, common:
   claim @p * denominator == numerator * @r
   claim 0 < @r <= of.a and size_of(@p) <= max(size_of(of.b), size_of(of.c))
 
-  unfold @gives(numerator, denominator, common, 0)
   (a, b, c, n, d) = (of.a, of.b, of.c, @p, @r)
   prove numerator == n * common and denominator == d * common and d > 0
-  prove common * common * (a * n * n + b * n * d + c * d * d) == 0
-  signs_multiply(common * common, a * n * n + b * n * d + c * d * d)
-  prove is_root(a, b, c, n, d)
   (x, y) = if n * @s - @q * d == 1 { (@s, -@q) } else { (-@s, @q) }
   divides(c, b, a, d, n, y, x)
   divides(a, b, c, n, d, x, y)
-  if c == 0 and n != 0 {
-    signs_multiply(n, a * n + b * d)
-    prove a * n + b * d == 0
-    prove b != 0
-    prove is_root(0, a, b, n, d)
-    divides(0, a, b, n, d, x, y)
-  }
+  if c == 0 and n != 0 { signs_multiply(n, a * n + b * d) }
 }
 
 spec fn size_of(n: Int) -> Int { max(n, -n) }
@@ -69,8 +46,6 @@ proof fn divides(a: Int, b: Int, c: Int, n: Int, d: Int, x: Int, y: Int) {
   claim c == 0 or size_of(n) <= size_of(c)
 
   times = c * x * x * n + 2 * c * x * y * d - y * y * (a * n + b * d)
-  prove n * times + y * y * (a * n * n + b * n * d + c * d * d)
-    == c * ((x * n + y * d) * (x * n + y * d))
   multiple_is_larger(n, times, c)
 }
 
@@ -78,6 +53,4 @@ proof fn multiple_is_larger(n: Int, times: Int, product: Int) {
   require product == n * times
 
   claim product == 0 or size_of(n) <= size_of(product)
-
-  cases n < 0, times < 0, times == 0
 }

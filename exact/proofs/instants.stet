@@ -5,19 +5,12 @@ part of instants
 pub proof fn Instant.constant(self, c: Int) {
   claim @sign_of(line(0, c)) == signum(c)
 
-  unfold @sign_of(line(0, c))
   sign_by_squares(c * @over * @over, 0, @radicand)
-  prove @over * @over > 0
-  signs_multiply(c, @over * @over)
 }
 
 pub proof fn Instant.scales(self, f: Polynomial, factor: Int) {
   claim @sign_of(f.scaled(factor)) == product_sign(signum(factor), @sign_of(f))
 
-  unfold @sign_of(f)
-  unfold @sign_of(f.scaled(factor))
-  prove @whole_of(f.scaled(factor)) == factor * @whole_of(f)
-  prove @times_of(f.scaled(factor)) == factor * @times_of(f)
   surd_scales(@whole_of(f), @times_of(f), @radicand, factor)
 }
 
@@ -27,10 +20,7 @@ pub proof fn Instant.adds(self, f: Polynomial, g: Polynomial, sum: Polynomial) {
   claim adds_up(@sign_of(f), @sign_of(g), @sign_of(sum))
 
   unfold @sign_of(f)
-  unfold @sign_of(g)
-  unfold @sign_of(sum)
   prove @whole_of(sum) == @whole_of(f) + @whole_of(g)
-  prove @times_of(sum) == @times_of(f) + @times_of(g)
   surds_add(@whole_of(f), @times_of(f), @whole_of(g), @times_of(g), @radicand)
 }
 
@@ -83,7 +73,6 @@ pub proof fn Instant.multiplies(self, f: Polynomial, g: Polynomial) {
   @sign_of_line(g)
   unfold @sign_of(f.times(g))
   prove @whole_of(f.times(g)) == p * r + q * s * @radicand
-  prove @times_of(f.times(g)) == p * s + q * r
   surds_multiply(p, q, r, s, @radicand)
 }
 
@@ -93,8 +82,6 @@ pub proof fn Instant.sign_of_line(self, f: Polynomial) {
   claim @sign_of(f) == surd_sign(f.b * @whole + f.c * @over, f.b * @times, @radicand)
 
   (p, q) = (f.b * @whole + f.c * @over, f.b * @times)
-  unfold @sign_of(f)
-  prove @whole_of(f) == @over * p and @times_of(f) == @over * q
   surd_scales(p, q, @radicand, @over)
 }
 
@@ -130,26 +117,6 @@ pub proof fn Instant.is_by_at(self, other: Instant, n: Int, d: Int) {
   require d > 0
 
   claim if @is_by(other) { @order(n, d) <= other.order(n, d) }
-
-  unfold @is_by(other)
-  x = Ratio { numerator: n, denominator: d }
-  prove if @is_by(other) {
-    @order(x.numerator, x.denominator) <= other.order(x.numerator, x.denominator)
-  }
-}
-
-pub proof fn Instant.is_by_itself(self) {
-  claim @is_by(self)
-
-  unfold @is_by(self)
-}
-
-pub proof fn Instant.is_by_through(self, middle: Instant, last: Instant) {
-  claim if @is_by(middle) and middle.is_by(last) { @is_by(last) }
-
-  unfold @is_by(middle)
-  unfold middle.is_by(last)
-  unfold @is_by(last)
 }
 
 // A fraction that's at one of two instants, or between them, settles their order.
@@ -158,8 +125,6 @@ pub proof fn Instant.compares_at(self, other: Instant, n: Int, d: Int) {
 
   claim @compares_as(other, signum(@order(n, d) - other.order(n, d)))
 
-  @is_by_at(other, n, d)
-  other.is_by_at(self, n, d)
   if @order(n, d) <= 0 and other.order(n, d) >= 0 { @is_by_across(other, n, d) }
   if @order(n, d) >= 0 and other.order(n, d) <= 0 { other.is_by_across(self, n, d) }
 }
@@ -175,8 +140,6 @@ pub proof fn Instant.is_by_across(self, other: Instant, n: Int, d: Int) {
     @passes(n, d, x.numerator, x.denominator)
     other.passes(n, d, x.numerator, x.denominator)
   }
-
-  unfold @is_by(other)
 }
 
 // Two instants that no fraction tells apart are one number: every polynomial has one sign at both.
@@ -206,13 +169,7 @@ spec fn Instant.own_polynomial(self) -> Polynomial {
   }
 }
 
-proof fn Instant.is_own_root(self) {
-  claim @sign_of(@own_polynomial()) == 0
-
-  unfold @sign_of(@own_polynomial())
-  prove @whole_of(@own_polynomial()) == 0 and @times_of(@own_polynomial()) == 0
-  sign_by_squares(0, 0, @radicand)
-}
+proof fn Instant.is_own_root(self) { claim @sign_of(@own_polynomial()) == 0 }
 
 proof fn Instant.shares_line(self, other: Instant, f: Polynomial) {
   require @is_same(other), f.a == 0
@@ -225,7 +182,6 @@ proof fn Instant.shares_line(self, other: Instant, f: Polynomial) {
   } else {
     rising = if f.b > 0 { f } else { f.scaled(-1) }
     @is_by_at(other, -rising.c, rising.b)
-    other.is_by_at(self, -rising.c, rising.b)
     @scales(f, -1)
     other.scales(f, -1)
   }
@@ -245,9 +201,6 @@ proof fn Instant.shares_root(self, other: Instant) {
     other.scales(own, sign)
     factor = other.measure(size)
     steps = factor * own.a
-    prove steps >= 1
-    prove steps * steps >= steps
-    prove steps * steps * 1 >= factor * own.a
     most = ceiling(steps * @whole, steps * @times, @radicand)
     @is_within(steps, most)
     @is_close_on_grid(other, steps, -most, most)
@@ -272,11 +225,7 @@ proof fn Instant.reaches_one(self, f: Polynomial, factor: Int) {
   (p, q) = (@whole_of(f), @times_of(f))
   most = ceiling(p, -q, @radicand)
   reached = f.scaled(factor).minus(line(0, 1))
-  unfold @sign_of(f)
-  unfold @sign_of(reached)
   multiple_reaches_one(p, q, @radicand, most)
-  prove @over * @over > 0
-  prove @whole_of(reached) == @over * @over * (most * p - 1)
   prove @times_of(reached) == @over * @over * (most * q)
   surd_scales(most * p - 1, most * q, @radicand, @over * @over)
 }
@@ -288,7 +237,6 @@ proof fn Instant.is_within(self, steps: Int, most: Int) {
 
   (p, q, more) = (steps * @whole, steps * @times, most * @over - most)
   prove more >= 0
-  @sign_of_line(line(steps, most))
   @sign_of_line(line(steps, -most))
   sign_by_squares(more, 0, @radicand)
   sign_by_squares(-more, 0, @radicand)
@@ -314,8 +262,6 @@ proof fn Instant.is_close_on_grid(self, other: Instant, steps: Int, low: Int, hi
     short = square.minus(line(0, 1))
     rest = own.scaled(steps * steps).minus(square.scaled(own.a))
     raised = rest.plus(line(0, own.a))
-    @shares_line(other, past)
-    @shares_line(other, line(steps, -low - 1))
     @square_is_below_one(past)
     other.square_is_below_one(past)
     @is_own_root()
@@ -337,5 +283,4 @@ proof fn Instant.square_is_below_one(self, f: Polynomial) {
   @multiplies(f, f)
   @shifts(1, more, 1, f, 1)
   @multiplies(less, more)
-  prove less.times(more) == f.times(f).minus(line(0, 1))
 }

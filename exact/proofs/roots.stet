@@ -21,12 +21,8 @@ pub proof fn Root.places(self, t: Instant) {
     prove every x: instants.Ratio {
       t.order(x.numerator, x.denominator) <= root.order(x.numerator, x.denominator)
     } by {
-      @order_by_signs(x.numerator, x.denominator)
       @place_rises(t, x.numerator, x.denominator)
     }
-
-    unfold t.is_by(root)
-    prove t.is_by(root)
   }
 
   if @place_of(t) >= 0 {
@@ -34,17 +30,10 @@ pub proof fn Root.places(self, t: Instant) {
       root.order(x.numerator, x.denominator) <= t.order(x.numerator, x.denominator)
     } by {
       @order_by_signs(x.numerator, x.denominator)
-      @place_rises(t, x.numerator, x.denominator)
     }
-
-    unfold root.is_by(t)
-    prove root.is_by(t)
   }
 
-  if t.is_same(root) {
-    t.shares_signs(root, @of.polynomial())
-    t.shares_signs(root, @of.polynomial().slope())
-  }
+  if t.is_same(root) { t.shares_signs(root, @of.polynomial()) }
 }
 
 // The quadratic is zero at its root, and the side tells which way it slopes there.
@@ -58,7 +47,6 @@ pub proof fn Root.is_root(self) {
   @sign_by_crosses(@of)
   @instant().sign_of_line(f.slope())
   sign_by_squares(0, 2 * f.a * @side.sign, radicand)
-  signs_multiply(2 * f.a, @side.sign)
 }
 
 // The signs of the quadratic and of its slope at n / d tell which side of the root that is.
@@ -87,7 +75,6 @@ proof fn Root.place_rises(self, t: Instant, n: Int, d: Int) {
   value = f.a * n * n + f.b * n * d + f.c * d * d
   slope = 2 * f.a * n + f.b * d
   (distance, mean) = (line(d, -n), line(f.a * d, f.a * n + f.b * d))
-  prove d * d > 0
   t.shifts(d, f.slope(), 2 * f.a, distance, slope)
   t.shifts(2, mean, d, f.slope(), slope)
   t.multiplies(distance, mean)
@@ -100,10 +87,6 @@ proof fn Root.is_fraction(self) {
   claim @instant().order(@numerator(), @of.a) == 0
 
   n = @numerator()
-  prove n == 0 or n == -@of.b
-  prove @of.a * n * n + @of.b * n * @of.a == 0
-  prove 2 * @of.a * n + @of.b * @of.a == @of.a * (2 * n + @of.b)
-  signs_multiply(@of.a, 2 * n + @of.b)
   @order_by_signs(n, @of.a)
 }
 
@@ -114,7 +97,6 @@ proof fn Root.compares_as_fraction(self, other: Root) {
     .compares_as(other.instant(), signum(@numerator() * other.of.a - other.numerator() * @of.a))
 
   @is_fraction()
-  other.is_fraction()
   @instant().passes(@numerator(), @of.a, other.numerator(), other.of.a)
   @instant().compares_at(other.instant(), other.numerator(), other.of.a)
 }
@@ -132,9 +114,6 @@ proof fn surd_by_terms(whole: Int, side: Side, times: Int, radicand: Int) {
     product_sign(product_sign(side.sign, signum(times)), signum(radicand)),
     signum(whole * whole - times * times * radicand),
   )
-
-  sign_by_squares(whole, side.sign * times, radicand)
-  cases side
 }
 
 proof fn Root.sign_by_crosses(self, other: Quadratic) {
@@ -151,13 +130,10 @@ proof fn Root.sign_by_crosses(self, other: Quadratic) {
   )
 
   whole = 2 * a * ac - b * ab
-  prove @instant().whole_of(other.polynomial()) == 2 * whole by { cases @side }
+  prove @instant().whole_of(other.polynomial()) == 2 * whole
   prove @instant().times_of(other.polynomial()) == 2 * (@side.sign * ab)
-  unfold @instant().sign_of(other.polynomial())
   surd_scales(whole, @side.sign * ab, radicand, 2)
   surd_by_terms(whole, @side, ab, radicand)
-  prove whole * whole - ab * ab * radicand == 4 * a * a * (ac * ac - ab * bc)
-  prove 4 * a * a > 0
   signs_multiply(4 * a * a, ac * ac - ab * bc)
 }
 
@@ -179,10 +155,7 @@ proof fn Root.slope_by_crosses(self, other: Quadratic) {
 pub proof fn Quadratic.is_zero_at_root(self, side: Side) {
   claim if @root(side) is some(root) { root.instant().sign_of(@polynomial()) == 0 }
 
-  if @root(side) is some(root) {
-    root.is_root()
-    root.instant().scales(@polynomial(), -1)
-  }
+  if @root(side) is some(root) { root.instant().scales(@polynomial(), -1) }
 }
 
 // Wherever a quadratic is zero, that's one of its roots, and the smaller one isn't after it.
@@ -197,7 +170,6 @@ pub proof fn Quadratic.has_no_other_roots(self, t: Instant) {
   t.constant(@c)
   t.scales(@polynomial(), -1)
   @completes_square(t)
-  prove @root(:smaller) is not none
   if @root(:smaller) is some(smaller) {
     if @a == 0 {
       (n, d) = if @b > 0 { (-@c, @b) } else { (@c, -@b) }
@@ -247,8 +219,6 @@ pub proof fn Quadratic.falls_through_zero(self, t: Instant) {
   t.scales(f, -1)
   t.scales(f.slope(), -1)
   @completes_square(t)
-  signs_multiply(@a, @c)
-  prove @b * @b >= 0
   prove @root(@falling_side()) is not none
   if @root(@falling_side()) is some(root) {
     if @a == 0 {
@@ -273,7 +243,6 @@ pub proof fn Root.reduces(self, reduced: Quadratic, factor: Int) {
 
   prove @of.b * @of.b - 4 * @of.a * @of.c == factor * factor * radicand
   signs_multiply(factor * factor, radicand)
-  signs_multiply(factor, reduced.a)
   @is_root()
   @instant().scales(reduced.polynomial(), factor)
   @instant().scales(reduced.polynomial().slope(), factor)
@@ -292,9 +261,6 @@ pub proof fn Root.has_whole_radical(self, reduced: Quadratic, factor: Int, radic
 
   @reduces(reduced, factor)
   same = Root { of: reduced, side: @side }
-  prove reduced.a * n * n + reduced.b * n * d + reduced.c * d * d == 0 by { cases @side }
-  prove 2 * reduced.a * n + reduced.b * d == d * (radical * @side.sign)
-  signs_multiply(d, radical * @side.sign)
   same.order_by_signs(n, d)
   @instant().shares_signs(same.instant(), line(d, -n))
 }

@@ -9,10 +9,8 @@ pub proof fn Time.has_tick(self) {
   claim @order(@tick - 1, ticks_per_move) > 0
 
   @instant().passes(0, 1, 0, ticks_per_move)
-  @instant().passes(0, 1, -1, ticks_per_move)
   @instant().passes(@tick - 1, ticks_per_move, 0, 1)
   @instant().passes(@tick, ticks_per_move, 1, 1)
-  @instant().passes(@tick, ticks_per_move, 1, ticks_per_move)
 }
 
 // A time is by a tick just if its own tick is.
@@ -28,11 +26,6 @@ proof fn roots_share_range(quadratic: Quadratic, t: Instant, limit: Tick) {
   claim every side: Side {
     if quadratic.root(side) is some(root) and root.instant().is_same(t) {
       is_up_to(root.instant(), limit) == is_up_to(t, limit)
-    }
-  } by {
-    if quadratic.root(side) is some(root) and root.instant().is_same(t) {
-      t.shares_signs(root.instant(), line(1, 0))
-      t.shares_signs(root.instant(), line(ticks_per_move, -limit))
     }
   }
 }
@@ -66,7 +59,6 @@ proof fn stays_positive(t: Instant, f: Polynomial, tick: Tick) {
   spare = line(0, drift).minus(mean)
   t.scales(line(ticks_per_move, -tick), -1)
   t.passes(tick, ticks_per_move, 1, 1)
-  prove -max(f.a, -f.a) * ticks_per_move <= f.a * tick <= max(f.a, -f.a) * ticks_per_move
   t.stays_above(spare)
   t.multiplies(left, spare)
   fall = left.times(spare).plus(line(ticks_per_move, 1 - tick).scaled(drift))

@@ -8,7 +8,6 @@ pub proof fn Bounds.holds_edge(self, point: Motion, start: Motion, end: Motion, 
 
   claim @has_at(point, t)
 
-  unfold is_on_edge(point, start, end, t)
   @has_all_the_way(start, t)
   @has_all_the_way(end, t)
   t.adds(@room(start, 0), gap_x(point, start), @room(point, 0))
@@ -52,19 +51,6 @@ pub proof fn Bounds.meets_at_corner(
   t.adds(@room(point, 1), other.room(point, 3), @overlap(other, 1))
   t.adds(@room(point, 2), other.room(point, 0), @overlap(other, 2))
   t.adds(@room(point, 3), other.room(point, 1), @overlap(other, 3))
-  unfold @meets_at(other, t)
-  @meets_both_ways(other, t)
-}
-
-pub proof fn Bounds.meets_both_ways(self, other: Bounds, t: Instant) {
-  claim @meets_at(other, t) == other.meets_at(self, t)
-
-  unfold @meets_at(other, t)
-  unfold other.meets_at(self, t)
-  prove @overlap(other, 0) == other.overlap(self, 2)
-    and @overlap(other, 2) == other.overlap(self, 0)
-  prove @overlap(other, 1) == other.overlap(self, 3)
-    and @overlap(other, 3) == other.overlap(self, 1)
 }
 
 // The same goes for two edges that cross at the start.
@@ -85,13 +71,11 @@ pub proof fn Bounds.meets_at_crossing(
   t.starts_with(leftness(a, c, d))
   t.starts_with(leftness(b, c, d))
   t.starts_with(leftness(c, a, b))
-  t.starts_with(leftness(d, a, b))
 
   // The point where they cross is a weighted mean of either edge's ends.
   (p, q) = (leftness(a, c, d).c, leftness(b, c, d).c)
   (r, s) = (leftness(c, a, b).c, leftness(d, a, b).c)
   prove p - q == s - r
-  prove p * b.from.x - q * a.from.x == s * c.from.x - r * d.from.x
   prove p * b.from.y - q * a.from.y == s * c.from.y - r * d.from.y
   means_overlap(p, q, r, s, a.from.x, b.from.x, c.from.x, d.from.x)
   means_overlap(p, q, r, s, a.from.y, b.from.y, c.from.y, d.from.y)
@@ -103,16 +87,6 @@ proof fn means_overlap(p: Int, q: Int, r: Int, s: Int, a: Int, b: Int, c: Int, d
   require p - q == s - r, p * b - q * a == s * c - r * d
 
   claim max(a, b) >= min(c, d) and max(c, d) >= min(a, b)
-
-  prove p * (b - c) - q * (a - c) == -r * (d - c)
-  prove p * (b - d) - q * (a - d) == s * (c - d)
-
-  signs_multiply(p, b - c)
-  signs_multiply(q, a - c)
-  signs_multiply(r, d - c)
-  signs_multiply(p, b - d)
-  signs_multiply(q, a - d)
-  signs_multiply(s, c - d)
 }
 
 pub proof fn Bounds.meets_at_start(self, other: Bounds, t: Instant) {
@@ -120,7 +94,6 @@ pub proof fn Bounds.meets_at_start(self, other: Bounds, t: Instant) {
 
   claim @meets_at(other, t) == @from.shares_a_point(other.from)
 
-  unfold @meets_at(other, t)
   t.starts_with(@overlap(other, 0))
   t.starts_with(@overlap(other, 1))
   t.starts_with(@overlap(other, 2))
@@ -133,8 +106,6 @@ pub proof fn Bounds.meets_within(self, other: Bounds, outer: Bounds, t: Instant)
 
   claim @meets_at(outer, t)
 
-  unfold @meets_at(other, t)
-  unfold @meets_at(outer, t)
   rises(@overlap(other, 0), @overlap(outer, 0), t)
   rises(@overlap(other, 1), @overlap(outer, 1), t)
   rises(@overlap(other, 2), @overlap(outer, 2), t)
@@ -159,9 +130,7 @@ pub proof fn Bounds.sweeps_meet(self, other: Bounds, t: Instant) {
 
   (ground, other_ground) = (Bounds.still(@sweep()), Bounds.still(other.sweep()))
   @meets_within(other, other_ground, t)
-  @meets_both_ways(other_ground, t)
   other_ground.meets_within(self, ground, t)
-  unfold other_ground.meets_at(ground, t)
   t.constant(other_ground.overlap(ground, 0).c)
   t.constant(other_ground.overlap(ground, 1).c)
   t.constant(other_ground.overlap(ground, 2).c)
@@ -197,7 +166,5 @@ proof fn Bounds.side_has_span(self, other: Bounds, i: Int, t: Instant) {
 
   claim is_in_span(t, before, after)
 
-  unfold @meets_at(other, t)
   overlap_has_span(@overlap(other, [2, 0, 3, 1][i]), t)
-  cases i
 }

@@ -17,10 +17,7 @@ proof fn opposed_is_on_edge(point: Motion, start: Motion, end: Motion, t: Instan
 
   claim is_on_edge(point, start, end, t) == are_opposed(u, v, t)
 
-  unfold is_on_edge(point, start, end, t)
   prove leftness(point, start, end) == crossed(u, v)
-  prove gap_x(point, start) == u.x() and gap_y(point, start) == u.y()
-  prove gap_x(point, end) == v.x() and gap_y(point, end) == v.y()
   opposed_by_axes(u.x(), u.y(), v.x(), v.y(), t)
 }
 
@@ -83,13 +80,9 @@ proof fn meets_sliding_edge(
 
   claim is_on_edge(point, start, end, t) == (t.order(distance, whole) == 0 and 0 <= along <= whole)
 
-  unfold is_on_edge(point, start, end, t)
-  prove leftness(point, start, end) == line(whole, -distance).scaled(-flip) by { cases rate < 0 }
+  prove leftness(point, start, end) == line(whole, -distance).scaled(-flip)
   t.scales(line(whole, -distance), -flip)
   if t.order(distance, whole) == 0 {
-    prove edge.from.x != 0 or edge.from.y != 0
-    prove whole * u.from.x + distance * u.x().b == -along * edge.from.x by { cases rate < 0 }
-    prove whole * u.from.y + distance * u.y().b == -along * edge.from.y by { cases rate < 0 }
     is_between_ends(gap_x(point, start), gap_x(point, end), edge.from.x, distance, along, whole, t)
     is_between_ends(gap_y(point, start), gap_y(point, end), edge.from.y, distance, along, whole, t)
   }
@@ -113,8 +106,6 @@ proof fn is_between_ends(
 
   t.shifts(whole, to_start, to_start.b, line(whole, -distance), -along * length)
   t.shifts(whole, to_end, to_start.b, line(whole, -distance), (whole - along) * length)
-  signs_multiply(-along, length)
-  signs_multiply(whole - along, length)
 }
 
 proof fn side_at_start(point: Motion, start: Motion, end: Motion, t: Instant) {
@@ -133,7 +124,6 @@ proof fn zero_is_near(gap: Polynomial, time: Time) {
 
   (t, tick) = (time.instant(), deadline(time))
   value = gap.c * ticks_per_move + gap.b * tick
-  time.orders_by_tick(tick)
   time.orders_by_tick(tick - 1)
   t.shifts(ticks_per_move, gap, gap.b, line(ticks_per_move, -tick), value)
   t.shifts(ticks_per_move, gap, gap.b, line(ticks_per_move, 1 - tick), value - gap.b)
@@ -159,22 +149,6 @@ proof fn together_by_length(p: Motion, q: Motion, time: Time) {
   }
 }
 
-spec fn is_alike_at_times(t: Instant, f: Polynomial) -> Bool {
-  every same: Time {
-    if same.instant().is_same(t) { same.instant().sign_of(f) == t.sign_of(f) }
-  }
-}
-
-proof fn alike_at_times(t: Instant, f: Polynomial) {
-  claim is_alike_at_times(t, f)
-
-  prove every same: Time {
-    if same.instant().is_same(t) { same.instant().sign_of(f) == t.sign_of(f) }
-  } by {
-    same.instant().shares_signs(t, f)
-  }
-}
-
 // Two edges cross at time zero just if their starting positions do.
 pub proof fn crossing_at_start(a: Motion, b: Motion, c: Motion, d: Motion, t: Instant) {
   require t.order(0, 1) == 0
@@ -182,7 +156,4 @@ pub proof fn crossing_at_start(a: Motion, b: Motion, c: Motion, d: Motion, t: In
   claim are_crossed(a, b, c, d, t) == edges_cross(a.from, b.from, c.from, d.from)
 
   side_at_start(c, a, b, t)
-  side_at_start(d, a, b, t)
-  side_at_start(a, c, d, t)
-  side_at_start(b, c, d, t)
 }

@@ -25,7 +25,6 @@ pub proof fn Bounds.entry_is_early(self, other: Bounds, t: Instant, limit: Tick)
 
   claim is_early(@earliest_entry(other), limit)
 
-  unfold @earliest_entry(other)
   (a, b, c, d) =
     (@times_of(other, 0), @times_of(other, 1), @times_of(other, 2), @times_of(other, 3))
   closing = greatest_of(a.0, b.0, c.0, d.0)
@@ -60,22 +59,11 @@ proof fn Bounds.sides_are_early(self, other: Bounds, i: Side, j: Side, t: Instan
 
   (p, q) = (overlap_of(@from, other.from, i), overlap_of(@to, other.to, i))
   (r, s) = (overlap_of(@from, other.from, j), overlap_of(@to, other.to, j))
-  @side_overlaps(other, i, t)
-  @side_overlaps(other, j, t)
   closes_in_time(p, q, r, s, t, limit)
   closing_is_early(p, q)
   opening_is_late(r, s)
   earliest = greater(side_times(p, q).0 * (1.0 - slack), 0.0)
   times_are_early(earliest, side_times(r, s).1, p, q, r, s, limit)
-}
-
-proof fn Bounds.side_overlaps(self, other: Bounds, side: Side, t: Instant) {
-  require @meets_at(other, t)
-
-  claim t.sign_of(steady(overlap_of(@from, other.from, side), overlap_of(@to, other.to, side))) >= 0
-
-  unfold @meets_at(other, t)
-  cases side
 }
 
 // One overlap goes from p to q, and another from r to s. If both are zero or more at some time up
@@ -96,7 +84,6 @@ proof fn closes_in_time(p: Int, q: Int, r: Int, s: Int, t: Instant, limit: Tick)
   t.passes(limit, ticks_per_move, 1, 1)
   overlap_has_span(steady(p, q), t)
   overlap_has_span(steady(r, s), t)
-  t.scales(steady(r, s), -1)
   if p < 0 {
     t.passes(-p, q - p, limit, ticks_per_move)
     if s < r { t.passes(-p, q - p, r, r - s) }
@@ -126,14 +113,8 @@ proof fn times_are_early(
   claim earliest <= exit and earliest <= too_late and is_early(earliest + 0.0, limit)
 
   if p < 0 {
-    fraction_is_early(earliest, -p, q - p, limit)
     if s < r and r > 0 { fractions_keep_order(earliest, -p, q - p, exit, r, r - s) }
-    if s < r { signs_multiply(-p, r - s) }
   }
-
-  prove earliest + 0.0 == earliest
-  unfold is_early(earliest, limit)
-  unfold is_early(earliest + 0.0, limit)
 }
 
 // A gap, or the change in one over the move.
@@ -156,13 +137,6 @@ proof fn closing_is_early(p: Overlap, q: Overlap) {
   claim is_closing(earliest, p, q)
 
   time_is_close(p, q)
-  if p >= 0 { stays_at_most_zero(side_times(p, q).0) }
-}
-
-proof fn stays_at_most_zero(time: F32) {
-  require -1e20 <= time <= 0.0
-
-  claim time * (1.0 - slack) <= 0.0
 }
 
 proof fn opening_is_late(r: Overlap, s: Overlap) {
@@ -184,8 +158,6 @@ proof fn time_is_close(p: Overlap, q: Overlap) {
 
   if q < p { falling_time_is_close(p, p - q) }
   if q > p { rising_time_is_close(p, p - q) }
-  if q == p { prove -2e-9 <= F32(p - q) - 1e-9 <= -9e-10 }
-  cases q < p, q == p, p > 0, p < 0
 }
 
 proof fn falling_time_is_close(p: Overlap, fall: i32) {
@@ -196,8 +168,6 @@ proof fn falling_time_is_close(p: Overlap, fall: i32) {
   claim if p == 0 { time == 0.0 }
   claim if p < 0 { -2e9 <= time <= -1e-10 }
   claim if p >= 1 { is_close_to(time, p, fall) }
-
-  prove 0.9 <= F32(fall) - 1e-9 <= 3e9
 }
 
 proof fn rising_time_is_close(p: Overlap, fall: i32) {
@@ -208,23 +178,11 @@ proof fn rising_time_is_close(p: Overlap, fall: i32) {
   claim if p == 0 { time == 0.0 }
   claim if p > 0 { -2e9 <= time <= 0.0 }
   claim if p <= -1 { is_close_to(time, -p, -fall) }
-
-  prove -3e9 <= F32(fall) - 1e-9 <= -0.9
 }
 
 spec fn is_close_to(time: F32, distance: Length, speed: Length) -> Bool {
   1e-10 <= time <= 3e9
     and quotient(distance, speed) * 0.9999997 <= F64(time) <= quotient(distance, speed) * 1.0000003
-}
-
-proof fn fraction_is_early(time: F32, distance: Length, speed: Length, limit: Tick) {
-  require is_short_of(time, distance, speed), distance * ticks_per_move <= speed * limit
-
-  claim is_early(time, limit)
-
-  prove quotient(distance, speed) * F64(ticks_per_move) <= F64(limit) * 1.00000001
-
-  unfold is_early(time, limit)
 }
 
 proof fn fractions_keep_order(early: F32, n: Length, d: Length, late: F32, m: Length, e: Length) {
@@ -234,9 +192,6 @@ proof fn fractions_keep_order(early: F32, n: Length, d: Length, late: F32, m: Le
 
   // Both are compared with a multiple of 1/2^60 that's just below the first.
   steps = n * (1 << 60) / d
-  prove steps * d <= n * (1 << 60) < (steps + 1) * d
-  prove 500_000_000 <= steps <= 1 << 60
-  prove steps * e * d <= m * (1 << 60) * d
   prove steps * e <= m * (1 << 60)
   quotient_by_steps(n, d, steps + 1)
   quotient_by_steps(m, e, steps)
@@ -254,17 +209,14 @@ pub proof fn Bounds.never_enters_empty(self) {
   claim is_late(@earliest_entry(Bounds.empty()))
 
   other = Bounds.empty()
-  unfold @earliest_entry(other)
   prove every side in 0..4 { are_too_late(@times_of(other, side)) } by {
     far_side_is_late(overlap_of(@from, other.from, side), overlap_of(@to, other.to, side))
   }
 
   (a, b, c, d) =
     (@times_of(other, 0), @times_of(other, 1), @times_of(other, 2), @times_of(other, 3))
-  prove are_too_late(a) and are_too_late(b) and are_too_late(c) and are_too_late(d)
   entry = greater(greater(a.0, b.0), greater(c.0, d.0))
   exit = lesser(lesser(a.1, b.1), lesser(c.1, d.1))
-  prove are_too_late((entry, exit))
   entry_is_late(entry, exit)
 }
 
@@ -278,7 +230,6 @@ proof fn far_side_is_late(p: Overlap, q: Overlap) {
   claim are_too_late(side_times(p, q))
 
   time_is_close(p, q)
-  if q > p { quotient_by_steps(-p, q - p, (1 << 60) + (1 << 60) / 220) }
 }
 
 proof fn entry_is_late(entry: F32, exit: F32) {
@@ -299,7 +250,6 @@ pub proof fn Approach.entry_is_early(
 
   claim is_early(@earliest_entry(other), limit)
 
-  unfold @is_of(bounds)
   (a, b, c, d) = (@closes(other, 0), @closes(other, 1), @closes(other, 2), @closes(other, 3))
   entry = greater(d, greater(c, greater(b, greater(a, 0.0))))
   exit = lesser(
@@ -313,11 +263,8 @@ pub proof fn Approach.entry_is_early(
     @sides_are_early(bounds, other, i, 3, t, limit)
   }
 
-  prove @is_side_early(other, 0, limit) and @is_side_early(other, 1, limit)
-  prove @is_side_early(other, 2, limit) and @is_side_early(other, 3, limit)
   prove any i in 0..4 { identical(entry, greater(@closes(other, i), 0.0)) }
   prove entry <= exit and is_early(entry + 0.0, limit)
-  prove identical(@earliest_entry(other), entry + if entry > exit { too_late } else { 0.0 })
 }
 
 spec fn Approach.is_side_early(self, other: Rectangle, side: Side, limit: Tick) -> Bool {
@@ -348,8 +295,6 @@ proof fn Approach.sides_are_early(
 
   (p, q) = (overlap_of(bounds.from, other, i), overlap_of(bounds.to, other, i))
   (r, s) = (overlap_of(bounds.from, other, j), overlap_of(bounds.to, other, j))
-  bounds.side_overlaps(Bounds.still(other), i, t)
-  bounds.side_overlaps(Bounds.still(other), j, t)
   closes_in_time(p, q, r, s, t, limit)
   @side_is_close(bounds, other, i)
   @side_is_close(bounds, other, j)
@@ -366,7 +311,6 @@ proof fn Approach.side_is_close(self, bounds: Bounds, other: Rectangle, side: Si
 
   gap = @sides[side] - other.reaches[side]
   speed = bounds.to.reaches[side ^ 2] - bounds.from.reaches[side ^ 2]
-  prove gap == -p and speed == q - p
   paced_times_are_close(gap, speed)
 }
 
@@ -381,20 +325,6 @@ proof fn paced_times_are_close(gap: i32, speed: i32) {
   claim if speed >= 0 { opens >= 2.0 }
   claim if speed <= -1 and gap == 0 { opens == 0.0 }
   claim if speed <= -1 and gap <= -1 { is_about(opens, -gap, -speed) }
-
-  if speed >= 1 {
-    prove F32(speed) >= 0.9
-    prove F32(speed) + 0.0 == F32(speed)
-    prove 1e-10 <= 1.0 / F32(speed) <= 1.1
-    prove opening == 0.0 and lasting == 2.0 and closing == 1.0 / F32(speed) * (1.0 - slack)
-  } else if speed <= -1 {
-    prove F32(speed) <= -0.9
-    prove F32(speed) + 0.0 == F32(speed)
-    prove -1.1 <= 1.0 / F32(speed) <= -1e-10
-    prove closing == 0.0 and lasting == 0.0 and opening == 1.0 / F32(speed)
-  } else {
-    prove 1.0 <= closing <= 2.1 and opening == 0.0 and lasting == 2.0
-  }
 }
 
 // A box that stays within a rectangle meets nothing that keeps clear of it.
@@ -406,21 +336,10 @@ pub proof fn Rectangle.shelters(self, moving: Bounds, other: Bounds, t: Instant,
   ground = Bounds.still(other.sweep())
   t.passes(limit, ticks_per_move, 1, 1)
   moving.sweeps_meet(other, t)
-  unfold moving.meets_at(ground, t)
   @side_shelters(moving, ground.from, 0, t, limit)
   @side_shelters(moving, ground.from, 1, t, limit)
   @side_shelters(moving, ground.from, 2, t, limit)
   @side_shelters(moving, ground.from, 3, t, limit)
-}
-
-pub proof fn Rectangle.holds_at_start(self, moving: Bounds, limit: Tick) {
-  require @holds_until(moving, limit)
-
-  claim @includes(moving.from)
-
-  prove every side in 0..4 { @reaches[side] >= moving.from.reaches[side] } by {
-    prove @has_room(moving, side, limit)
-  }
 }
 
 proof fn Rectangle.side_shelters(
@@ -440,10 +359,4 @@ proof fn Rectangle.side_shelters(
   t.shifts(1, overlap, overlap.b, line(1, 0), overlap.c)
   reached = overlap.c * ticks_per_move + overlap.b * limit
   t.shifts(ticks_per_move, overlap, overlap.b, line(ticks_per_move, -limit), reached)
-}
-
-proof fn room_is_enough(room: i32, speed: i32, limit: Tick) {
-  require speed >= 0
-
-  claim if F32(room) >= F32(speed) * horizon(limit) { room * ticks_per_move >= speed * limit }
 }

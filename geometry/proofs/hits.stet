@@ -17,11 +17,9 @@ pub proof fn Hit.joins_boxes(
 
   (p, q) = (first.corner(@first), first.edge_end(@first))
   (r, s) = (second.corner(@second), second.edge_end(@second))
-  unfold @happens(first, second, t)
   if @way is :crossing { a.meets_at_crossing(b, p, q, r, s, t) }
   if @way is :first_corner { a.meets_at_corner(b, p, r, s, t) }
   if @way is :second_corner { b.meets_at_corner(a, r, p, q, t) }
-  a.meets_both_ways(b, t)
 }
 
 // It happens at the same instant, however that's written.
@@ -33,10 +31,7 @@ pub proof fn Hit.happens_alike(self, first: Outline, second: Outline, t: Instant
   (a, b) = (first.corner(@first), first.edge_end(@first))
   (c, d) = (second.corner(@second), second.edge_end(@second))
   unfold @happens(first, second, t)
-  unfold @happens(first, second, same)
-  t.shares_signs(same, line(1, 0))
   t.shares_signs(same, line(1, -1))
-  t.shares_signs(same, leftness(b, c, d))
   t.shares_signs(same, leftness(d, a, b))
   on_edge_alike(a, c, d, t, same)
   on_edge_alike(c, a, b, t, same)
@@ -48,13 +43,7 @@ proof fn on_edge_alike(point: Motion, start: Motion, end: Motion, t: Instant, sa
   claim t.sign_of(leftness(point, start, end)) == same.sign_of(leftness(point, start, end))
   claim is_on_edge(point, start, end, t) == is_on_edge(point, start, end, same)
 
-  unfold is_on_edge(point, start, end, t)
-  unfold is_on_edge(point, start, end, same)
   t.shares_signs(same, leftness(point, start, end))
-  t.shares_signs(same, gap_x(point, start))
-  t.shares_signs(same, gap_x(point, end))
-  t.shares_signs(same, gap_y(point, start))
-  t.shares_signs(same, gap_y(point, end))
 }
 
 proof fn Hit.crosses_at_start(self, first: Outline, second: Outline, t: Instant) {
@@ -70,8 +59,6 @@ proof fn Hit.crosses_at_start(self, first: Outline, second: Outline, t: Instant)
 
 proof fn together_both_ways(p: Motion, q: Motion, t: Instant) {
   claim are_together(p, q, t) == are_together(q, p, t)
-
-  prove gap_x(q, p) == gap_x(p, q).scaled(-1) and gap_y(q, p) == gap_y(p, q).scaled(-1)
 
   t.scales(gap_x(p, q), -1)
   t.scales(gap_y(p, q), -1)
@@ -103,7 +90,6 @@ internal proof fn Touch.has_hit(self, first: Outline, second: Outline, t: Instan
   claim @hit().happens(first, second, t)
 
   hit = @hit()
-  unfold hit.happens(first, second, t)
   together_is_on_edge(
     first.corner(hit.first),
     second.corner(hit.second),
@@ -117,7 +103,6 @@ proof fn together_is_on_edge(point: Motion, start: Motion, end: Motion, t: Insta
 
   (x, y) = (gap_x(start, end), gap_y(start, end))
   together_both_ways(point, start, t)
-  unfold is_on_edge(point, start, end, t)
   t.multiplies(x, gap_y(start, point))
   t.multiplies(y, gap_x(start, point))
   t.combines(

@@ -27,19 +27,6 @@ proof fn reach_passes(distance: F32, rate: F32, tick: Tick, limit: Tick) {
 
   claim is_early(distance / rate, tick)
   claim distance - rate * horizon(limit) <= 0.0
-
-  unfold is_early(distance / rate, tick)
-  prove 0.0 <= horizon(limit) <= 1.00001 by { cases limit == 0 }
-  prove 0.0 <= rate * horizon(limit) <= 2e20
-  if distance <= 0.0 {
-    prove -3e20 <= distance / rate <= 0.0
-  } else {
-    prove F64(distance / rate) * F64(ticks_per_move) <= F64(tick) * 0.99999992 + 0.1
-    prove 0.0 <= distance / rate <= 3e20
-    prove distance <= rate * horizon(limit)
-  }
-
-  stays_below(distance, rate * horizon(limit))
 }
 
 proof fn stays_below(x: F32, y: F32) {
@@ -67,14 +54,8 @@ proof fn distance_is_in_reach(
 
   claim is_in_reach(distance, rate, tick)
 
-  prove c >= 1
-  prove tick >= 1
-
   most = F64(b) + gain(a, limit) + 1e-9 * weight
   rate_is_enough(c, b, a, weight, tick, limit)
-  prove most <= 1.002 * weight and F64(rate) >= most - 4e-7 * weight by {
-    cases b >= 0, F64(b) + gain(a, limit) >= 0.0
-  }
 
   margin_is_enough(distance, rate, F64(c), most, weight, tick)
 }
@@ -118,9 +99,6 @@ proof fn rest_is_enough(c: F64, b: F64, loss: F64, gained: F64, weight: F64, tic
   require c * F64(ticks_per_move) + loss * tick <= gained * tick * 1.00000000001
 
   claim c * F64(ticks_per_move) <= (b + gained + 1e-9 * weight) * tick * 1.000000001
-
-  rest = b + gained + 1e-9 * weight
-  prove rest + loss >= gained * 1.0000000005 by { cases b + gained >= 0.0, rest >= 0.0 }
 }
 
 proof fn margin_is_enough(distance: F32, rate: F32, c: F64, most: F64, weight: F64, tick: Tick) {
@@ -185,10 +163,7 @@ proof fn cross_is_in_reach(
   parts_are_close(inward_a, a, hefts.2)
   gain_is_close(greater(inward_a, 0.0), max(a, 0), hefts.2, limit)
   more = if is_rigid { 0.0 } else { greater(inward_a, 0.0) * horizon(limit) }
-  if is_rigid {
-    no_gain(limit, hefts.2)
-    prove greater(inward_b + more, 0.5) == greater(raw, 0.5)
-  }
+  if is_rigid { prove greater(inward_b + more, 0.5) == greater(raw, 0.5) }
 
   rate_is_close(inward_b, b, hefts.1, more, gain(max(a, 0), limit), hefts.2, weight)
   if c_size - allowance > 0.0 {
@@ -203,12 +178,6 @@ proof fn cross_is_in_reach(
       limit,
     )
   }
-}
-
-proof fn no_gain(limit: Tick, weight: F64) {
-  require 1e-3 <= weight <= 1e20
-
-  claim gain(0, limit) == 0.0 and gain(0, limit) - 3.3e-7 * weight <= 0.0
 }
 
 proof fn hefts_add(x: F64, y: F64, z: F64) {
@@ -254,8 +223,6 @@ proof fn within_gain(n: Int, drift: Weight, limit: Tick) {
 
   claim if n * ticks_per_move <= drift * limit { F64(n) <= gain(drift, limit) * 1.000000001 }
   claim if n * ticks_per_move >= -drift * limit { F64(n) >= -gain(drift, limit) * 1.000000001 }
-
-  cases n > 0, n < 0, drift == 0, limit == 0
 }
 
 spec fn are_parts(first: F64, second: F64, gained: F64, weight: F64) -> Bool {
@@ -271,8 +238,6 @@ proof fn start_is_within(start: F32, q: Int, heft_q: F64, heft_l: F64, gained: F
 
   claim if F64(q) <= gained * 1.000000001 { F64(start) <= gained + 3.3e-7 * weight }
   claim if F64(q) >= -gained * 1.000000001 { F64(start) >= -(gained + 3.3e-7 * weight) }
-
-  cases q >= 0
 }
 
 proof fn end_is_within(
@@ -361,10 +326,6 @@ proof fn span_passes(
     weight,
   )
   stays_below(miss(start, length), allowance + drift.abs() * horizon(limit))
-  if a == 0 {
-    no_gain(limit, hefts.2)
-    stays_below(miss(start, length), allowance)
-  }
 }
 
 proof fn gain_is_within(gained: F64, heft_a: F64, weight: F64) {

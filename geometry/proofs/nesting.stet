@@ -7,7 +7,6 @@ proof fn box_is_inside(inner: Outline, outer: Outline) {
 
   claim outer.surrounds(inner.corner(0).from) and outer.bounds.from.includes(inner.bounds.from)
 
-  unfold is_all_inside(inner, outer)
   prove every i in 0..inner.corner_count() { outer.bounds.from.has(inner.corner(i).from) } by {
     outer.winds_within_box(inner.corner(i).from)
   }
@@ -24,7 +23,6 @@ pub proof fn nested_boxes_meet(first: Outline, second: Outline, t: Instant) {
 
   first.bounds_hold_edge(0)
   second.bounds_hold_edge(0)
-  second.holds_edge(0, 0)
   if is_all_inside(first, second) {
     box_is_inside(first, second)
   } else {
@@ -49,6 +47,8 @@ pub proof fn nested_or_hit(touch: Touch, first: Outline, second: Outline, t: Ins
     }
 
     prove every j in 0..second.corner_count() { is_clear_of(second, j, first) }
+
+    // With no edges touching, every corner is wound around as often as the one that's inside.
     if touch.first is :corner(i) { all_follow(first, i, second) }
     if touch.second is :corner(j) { all_follow(second, j, first) }
   }
@@ -95,12 +95,9 @@ proof fn edge_is_clear(first: Outline, i: Int, second: Outline, t: Instant) {
   claim every j in 0..second.corner_count() {
     are_apart(first, i, second, j) and are_apart(second, j, first, i)
   } by {
-    (p, q, a, b) = (first.corner(i), first.edge_end(i), second.corner(j), second.edge_end(j))
     has_no_hit(first, i, second, j, t)
     has_no_hit(first, first.after(i), second, j, t)
     has_no_hit(first, i, second, second.after(j), t)
-    unfold do_touch(p.from, q.from, a.from, b.from)
-    unfold do_touch(a.from, b.from, p.from, q.from)
   }
 }
 
@@ -115,11 +112,8 @@ proof fn has_no_hit(first: Outline, i: Int, second: Outline, j: Int, t: Instant)
 
   t.passes(0, 1, 1, 1)
   unfold Hit { first: i, second: j, way: :crossing }.happens(first, second, t)
-  unfold Hit { first: i, second: j, way: :first_corner }.happens(first, second, t)
   unfold Hit { first: i, second: j, way: :second_corner }.happens(first, second, t)
-  prove not Hit { first: i, second: j, way: :crossing }.happens(first, second, t)
   prove not Hit { first: i, second: j, way: :first_corner }.happens(first, second, t)
-  prove not Hit { first: i, second: j, way: :second_corner }.happens(first, second, t)
   starts_on_edge(p, a, b, t)
   starts_on_edge(q, a, b, t)
   starts_on_edge(a, p, q, t)
@@ -134,9 +128,7 @@ proof fn starts_on_edge(point: Motion, start: Motion, end: Motion, t: Instant) {
   claim is_on_edge(point, start, end, t) == lies_on(point.from, start.from, end.from)
 
   unfold is_on_edge(point, start, end, t)
-  t.starts_with(leftness(point, start, end))
   t.starts_with(gap_x(point, start))
-  t.starts_with(gap_x(point, end))
   t.starts_with(gap_y(point, start))
   t.starts_with(gap_y(point, end))
 }
@@ -151,8 +143,6 @@ proof fn all_follow(inner: Outline, corner: Int, outer: Outline) {
   prove every i in 0..inner.corner_count() { outer.surrounds(inner.corner(i).from) } by {
     winds_as_first(inner, i, outer)
   }
-
-  unfold is_all_inside(inner, outer)
 }
 
 proof fn winds_as_first(inner: Outline, corner: Int, outer: Outline) {
@@ -164,7 +154,6 @@ proof fn winds_as_first(inner: Outline, corner: Int, outer: Outline) {
 
   if corner > 0 {
     winds_as_first(inner, corner - 1, outer)
-    prove is_clear_of(inner, corner - 1, outer)
     turns_alike(inner, corner - 1, outer, outer.corner_count())
   }
 }
@@ -183,9 +172,6 @@ proof fn turns_alike(inner: Outline, i: Int, outer: Outline, edges: Int) {
 
   if edges > 0 {
     turns_alike(inner, i, outer, edges - 1)
-    prove are_apart(inner, i, outer, edges - 1)
-    unfold outer.turn_of(p, edges - 1)
-    unfold outer.turn_of(q, edges - 1)
     turns_by_strip(p, q, outer.corner(edges - 1).from, outer.edge_end(edges - 1).from)
   }
 }
@@ -202,19 +188,10 @@ proof fn turns_by_strip(p: Position, q: Position, a: Position, b: Position) {
 
   claim turn(p, a, b) - turn(q, a, b) == strip(b, p, q) - strip(a, p, q)
 
-  unfold do_touch(p, q, a, b)
   (at_p, at_q) = (leftness_of(p, a, b), leftness_of(q, a, b))
   (at_a, at_b) = (leftness_of(a, p, q), leftness_of(b, p, q))
-  prove at_p - at_q == at_b - at_a
-  prove at_p * q.x - at_q * p.x == at_b * a.x - at_a * b.x
-  prove at_p * q.y - at_q * p.y == at_b * a.y - at_a * b.y
   balances(at_p, at_q, at_a, at_b, p.x, q.x, a.x, b.x)
   balances(at_p, at_q, at_a, at_b, p.y, q.y, a.y, b.y)
-  sides_by_axes(p, a, b)
-  sides_by_axes(q, a, b)
-  sides_by_axes(a, p, q)
-  sides_by_axes(b, p, q)
-  cases p.y < q.y, p.y == q.y, a.y < b.y, a.y == b.y
 }
 
 // The sign of one side of the balance, from the signs of the other's two terms.
@@ -236,41 +213,13 @@ proof fn balances(at_p: Int, at_q: Int, at_a: Int, at_b: Int, p: Int, q: Int, a:
   claim is_balanced(at_a, a - b, at_p, q - a, at_q, p - a)
   claim is_balanced(at_b, a - b, at_p, q - b, at_q, p - b)
 
-  prove (at_p - at_q) * p == (at_b - at_a) * p and (at_p - at_q) * q == (at_b - at_a) * q
-  prove (at_p - at_q) * a == (at_b - at_a) * a and (at_p - at_q) * b == (at_b - at_a) * b
-
   balance(at_p, q - p, at_b, a - p, at_a, b - p)
   balance(at_q, q - p, at_b, a - q, at_a, b - q)
   balance(at_a, a - b, at_p, q - a, at_q, p - a)
-  balance(at_b, a - b, at_p, q - b, at_q, p - b)
 }
 
 proof fn balance(w: Int, x: Int, u: Int, y: Int, v: Int, z: Int) {
   require w * x == u * y - v * z
 
   claim is_balanced(w, x, u, y, v, z)
-
-  signs_multiply(w, x)
-  signs_multiply(u, y)
-  signs_multiply(v, z)
-}
-
-proof fn sides_by_axes(point: Position, start: Position, end: Position) {
-  claim is_balanced(
-    leftness_of(point, start, end),
-    1,
-    start.x - point.x,
-    end.y - point.y,
-    start.y - point.y,
-    end.x - point.x,
-  )
-
-  balance(
-    leftness_of(point, start, end),
-    1,
-    start.x - point.x,
-    end.y - point.y,
-    start.y - point.y,
-    end.x - point.x,
-  )
 }

@@ -18,8 +18,6 @@ proof fn bit_is_listed(byte: u8, bit: Lane8) {
   require has_bit(byte, bit)
 
   claim bits_below(byte, bit) < byte.count_ones() and set_bits[byte][bits_below(byte, bit)] == bit
-
-  cases byte
 }
 
 // Whether these are the search's obstacles from the start on.

@@ -22,14 +22,11 @@ proof fn clears_leaves(clearing: Rectangle, chain: [Corner], groups: [Group], co
 
   claim is_clear(clearing, chain, count)
 
-  root_is_alone(count)
   prove every leaf in 0..node_count(count, 0) {
     not clearing.shares_a_point(node_box(chain, count, 0, leaf).sweep())
   } by {
     trees.finds_node(chain, groups, count, 0, leaf / group_size, leaf % group_size)
   }
-
-  unfold is_clear(clearing, chain, count)
 }
 
 // Whether a node is in the tree, and has this box.
@@ -52,8 +49,6 @@ internal proof fn Outline.has_children(self, node: Node) {
 
 internal proof fn Outline.is_node_or_empty(self, height: Int, index: Int) {
   claim 0 <= index < node_count(@count, height) or @box_of(height, index) == Bounds.empty()
-
-  unfold node_box(@chain(), @count, height, index)
 }
 
 proof fn Outline.has_edge_in_chain(self, edge: Int) {
@@ -72,9 +67,6 @@ internal proof fn Outline.holds_edge(self, height: Int, edge: Int) {
   claim @is_edge_in(edge, box)
   claim ancestor(edge, height) < node_count(@count, height)
 
-  has_root(@chain(), @groups(), @count)
-  @has_edge_in_chain(edge)
-  trees.ancestor_is_real(edge, @count, height)
   trees.box_holds_edge(@chain(), @count, height, edge)
 }
 
@@ -97,8 +89,6 @@ internal proof fn Outline.leaves_room(self, moving: Bounds, edge: Int, t: Instan
 
   box = @box_of(0, edge / leaf_size)
   if @body is :tree(tree) and moving.meets_at(box, t) {
-    unfold is_clear(tree.clearing, tree.chain, @count)
-    prove not tree.clearing.shares_a_point(box.sweep())
     tree.clearing.shelters(moving, box, t, limit)
   }
 }
@@ -109,20 +99,7 @@ internal proof fn Outline.has_least_box(self, box: Rectangle) {
 
   claim box.includes(@bounds.from)
 
-  prove every k in 0..@chain().size { box.has(@chain()[k].motion().from) } by {
-    prove box.has(@corner(if k < @count { k } else { @after(@count - 1) }).from)
-  }
-
   trees.box_is_least(@chain(), @count, height_of(@count), 0, box)
-}
-
-// Only a hollow outline has a clearing.
-internal proof fn Outline.has_room_if_hollow(self, moving: Bounds, point: Motion, limit: Tick) {
-  require has_room_for(self, moving, limit), moving.has(point)
-
-  claim @form is :hollow
-
-  if @body is :tree(tree) { tree.clearing.holds_at_start(moving, limit) }
 }
 
 internal proof fn Outline.has_edge_in_leaf(self, edge: Size) {
@@ -131,7 +108,4 @@ internal proof fn Outline.has_edge_in_leaf(self, edge: Size) {
   claim leaf_of(self, edge / leaf_size).size == leaf_size + 1
   claim leaf_of(self, edge / leaf_size)[edge % leaf_size].motion() == @corner(edge)
   claim leaf_of(self, edge / leaf_size)[edge % leaf_size + 1].motion() == @edge_end(edge)
-
-  has_root(@chain(), @groups(), @count)
-  @has_edge_in_chain(edge)
 }

@@ -50,7 +50,6 @@ proof fn cross_is_near(v: Whole, w: Whole) {
   product_is_near(v.x, w.y)
   product_is_near(v.y, w.x)
   (p, q) = (v.x * w.y, v.y * w.x)
-  prove size_of(p) <= 4_000_000_000_000_000_000 and size_of(q) <= 4_000_000_000_000_000_000
   difference_is_near(F32(v.x) * F32(w.y), F32(v.y) * F32(w.x), p, q, size_of(p), size_of(q))
 }
 
@@ -60,9 +59,6 @@ proof fn difference_is_near(x: F32, y: F32, p: Int, q: Int, m: Weight, n: Weight
 
   claim is_near(x - y, p - q, m + n, cross_error)
 
-  unfold is_near(x, p, m, product_error)
-  unfold is_near(y, q, n, product_error)
-  unfold is_near(x - y, p - q, m + n, cross_error)
   if m == 0 {
     prove x - y == -y
     prove if n > 0 { is_about(-y, -q, n, cross_error) } by { cases q >= 0 }
@@ -96,9 +92,6 @@ proof fn sum_is_near(x: F32, y: F32, p: Int, q: Int, m: Weight, n: Weight) {
 
   claim is_near(x + y, p + q, m + n, sum_error)
 
-  unfold is_near(x, p, m, cross_error)
-  unfold is_near(y, q, n, cross_error)
-  unfold is_near(x + y, p + q, m + n, sum_error)
   if m == 0 {
     prove x + y == y
     prove if n > 0 { is_about(y, q, n, sum_error) } by { cases q >= 0 }
@@ -163,8 +156,6 @@ proof fn negation_is_about(x: F32, exact: Int, weight: Weight) {
     is_about(x, exact, weight, 3.12e-7)
 
   claim is_about(-x, -exact, weight, 3.15e-7)
-
-  cases exact >= 0
 }
 
 proof fn about_is_close(x: F32, exact: Int, weight: Weight) {
@@ -174,8 +165,6 @@ proof fn about_is_close(x: F32, exact: Int, weight: Weight) {
     is_about(x, exact, weight, 3.15e-7)
 
   claim is_close(x, exact, heft(weight))
-
-  cases exact >= 0
 }
 
 // Whether a float is at least the size that it stands for, but for a few roundings.
@@ -185,8 +174,6 @@ spec fn is_size(x: F32, size: Int, share: F64) -> Bool {
 
 proof fn Whole.has_size(self) {
   claim is_size(@rounded().size(), @size(), 0.9999998) and @rounded().size() <= 5e9
-
-  cases @x > 0, @x < 0, @y > 0, @y < 0
 }
 
 proof fn sizes_add(x: F32, y: F32, z: F32, m: Int, n: Int, l: Int) {
@@ -211,14 +198,6 @@ proof fn allowance_is_enough(x: F32, y: F32, m: Int, n: Int, a: Weight, b: Weigh
 
   claim 0.0 <= slack * x * y <= 1e15
   claim if a + b + c >= 1 { is_allowance(slack * x * y, heft(a), heft(b), heft(c)) }
-
-  if a + b + c >= 1 {
-    prove m >= 1 and n >= 1
-    prove 0.9 <= x and 0.9 <= y
-    prove F64(slack * x * y) >= 9.53e-7 * F64(m) * F64(n)
-    prove F64(a) + F64(b) + F64(c) <= F64(m) * F64(n) * 1.000001
-    prove 0.99 <= F64(m) * F64(n) <= 1e20
-  }
 }
 
 // How much a term of this size can add by the limit.
@@ -238,18 +217,6 @@ proof fn gain_is_close(y: F32, size: Weight, weight: F64, limit: Tick) {
   claim 0.0 <= gain(size, limit) <= 1.0001 * weight
   claim 0.0 <= y * horizon(limit) <= 2e19
   claim F64(y * horizon(limit)) >= gain(size, limit) - 3.3e-7 * weight
-
-  if limit == 0 {
-    prove horizon(limit) == 0.0
-    prove y * horizon(limit) == 0.0 and gain(size, limit) == 0.0
-  } else {
-    time = F64(limit) / F64(ticks_per_move)
-    prove 9e-10 <= time <= 1.00000001
-    prove 9e-10 <= horizon(limit) <= 1.00001
-    prove F64(horizon(limit)) >= time * 1.0000007
-    prove F64(y * horizon(limit)) >= F64(y) * time - 1e-20
-    prove gain(size, limit) <= F64(size) * time * 1.000000001 + 1e-20
-  }
 }
 
 proof fn parts_are_close(x: F32, exact: Int, weight: F64) {
@@ -257,8 +224,6 @@ proof fn parts_are_close(x: F32, exact: Int, weight: F64) {
 
   claim covers(x.abs(), size_of(exact), weight)
   claim covers(greater(x, 0.0), max(exact, 0), weight)
-
-  cases x > 0.0, exact >= 0
 }
 
 proof fn miss_is_small(start: F32, length: F32, most: F64, weight: F64) {

@@ -79,10 +79,8 @@ pub proof fn Search.is_still_open(self, event: Event) {
   claim @limit > 0 or @best_index() is not none
 
   t = event.at
-  unfold @has_seen(event)
   t.passes(1, 1, ticks_per_move, ticks_per_move)
   if @best is some(best) {
-    best.time.has_tick()
     if t.order(@limit, ticks_per_move) > 0 {
       best.time.instant().compares_at(t, @limit, ticks_per_move)
     }
@@ -117,10 +115,8 @@ proof fn Event.needs_no_room(self, first: Outline, second: Outline, limit: Tick)
       first.bounds_hold_edge(hit.first)
       second.holds_edge(0, hit.second)
       hit.joins_boxes(first, first.bounds, second, second.box_of(0, hit.second / leaf_size), @at)
-      second.leaves_room(first.bounds, hit.second, @at, limit)
     } else {
       first.bounds_hold_edge(0)
-      second.has_room_if_hollow(first.bounds, first.corner(0), limit)
       nested_boxes_meet(first, second, @at)
       second.leaves_room(first.bounds, 0, @at, limit)
     }
@@ -220,7 +216,6 @@ proof fn child_is_real(outline: Outline, node: Node, slot: Slot, other: Bounds, 
 
   claim group_size * node.index + slot < node_count(outline.corner_count(), node.height - 1)
 
-  outline.is_node_or_empty(node.height - 1, group_size * node.index + slot)
   other.never_enters_empty()
   late_key_is_beyond(other.earliest_entry(Bounds.empty()), slot, limit)
 }
@@ -266,7 +261,6 @@ proof fn Event.crosses_at_start(self, first: Outline, second: Outline) {
 
   claim if @is_crossing() { is_up_to(@at, 0) }
 
-  if @hit is some(hit) { unfold hit.happens(first, second, @at) }
   @at.passes(0, 1, 0, ticks_per_move)
 }
 
@@ -284,13 +278,10 @@ proof fn Event.is_in_tile(self, first: Outline, a: Size, second: Outline, b: Siz
   (one, other, slot) = (leaf_of(first, a), leaf_of(second, b), @tile_slot())
   if @hit is some(hit) {
     unfold hit.happens(first, second, @at)
-    first.has_edge_in_leaf(hit.first)
     second.has_edge_in_leaf(hit.second)
-    prove slot / 4 % 4 == hit.first % 4 and slot % 4 == hit.second % 4
     if hit.way is :crossing {
       tile.keeps_crossing(one, other, slot, @at)
     } else {
-      prove is_meeting(one, other, slot, @at)
       tile.keeps_meeting(one, other, slot, @at, limit, limit)
       prove every tick: Tick {
         if is_up_to(@at, tick) { is_within(tile.meetings(limit).keys[slot], tick) }
@@ -311,7 +302,6 @@ proof fn Event.starts_at_roots(self, first: Outline, second: Outline) {
   if @hit is some(hit) {
     first.bounds_hold_edge(hit.first)
     second.bounds_hold_edge(hit.second)
-    unfold hit.happens(first, second, @at)
     if @is_crossing() { first.bounds.meets_at_start(second.bounds, @at) }
   }
 }
@@ -329,16 +319,6 @@ proof fn Event.orders_times(self, time: Time, best: Best?) {
       and is_in_order(time.instant(), @at, other.instant())
       and is_in_order(@at, time.instant(), other.instant())
       and is_in_order(@at, other.instant(), time.instant())
-  }
-
-  if best is some(Best { time: other, .. }) {
-    (t, u) = (time.instant(), other.instant())
-    t.is_by_through(u, @at)
-    u.is_by_through(t, @at)
-    u.is_by_through(@at, t)
-    t.is_by_through(@at, u)
-    @at.is_by_through(t, u)
-    @at.is_by_through(u, t)
   }
 }
 
@@ -384,8 +364,6 @@ proof fn Search.beats_event(self, first: Outline, second: Outline, event: Event)
   require @is_for(first, second, event.index), @has_tried(event.index)
 
   claim if event.happens(first, second) { @beats(event.index, event.at) and @has_seen(event) }
-
-  unfold @has_seen(event)
 }
 
 proof fn starts_alike(first: Outline, second: Outline, time: Time) {
@@ -455,13 +433,7 @@ proof fn Search.comes_before_touch(
     if touch.is_true(first, second, t) { is_met_by(found, t) and @is_clear_at(found, index, t) }
   } by {
     @beats_touch(first, second, index, touch, t)
-    if found is some(contact) and @best is some(best) {
-      contact.time.instant().is_by_through(best.time.instant(), t)
-      t.is_by_through(contact.time.instant(), best.time.instant())
-      contact.time.instant().is_by_at(t, 0, 1)
-      contact.time.instant().is_by_at(t, contact.safe_time.numerator, contact.safe_time.denominator)
-      contact.time.has_tick()
-    }
+    if found is some(contact) and @best is some(best) { contact.time.has_tick() }
   }
 }
 
@@ -508,9 +480,7 @@ proof fn Search.lists_touch(self, first: Outline, second: Outline, touch: Touch)
   if @best is some(best) and touch.is_of_edges(first, second, best.time.instant()) {
     event = Event { index: 0, hit: touch.hit(), at: best.time.instant() }
     best.time.has_tick()
-    event.at.is_by_itself()
     touch.has_hit(first, second, event.at)
     @beats_event(first, second, event)
-    unfold @has_seen(event)
   }
 }

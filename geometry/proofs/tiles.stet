@@ -33,19 +33,9 @@ proof fn on_edge_meets(point: Motion, start: Motion, end: Motion, t: Instant) {
   claim course(start, point).meets(course(end, start), t)
 
   (u, edge) = (course(point, start), course(start, end))
-  (back, back_edge) = (course(start, point), course(end, start))
-  unfold is_on_edge(point, start, end, t)
-  unfold u.meets(edge, t)
-  unfold back.meets(back_edge, t)
   prove u.x() == gap_x(point, start) and u.x().plus(edge.x()) == gap_x(point, end)
   prove u.y() == gap_y(point, start) and u.y().plus(edge.y()) == gap_y(point, end)
-  prove back.x() == u.x().scaled(-1)
-    and back.x().plus(back_edge.x()) == gap_x(point, end).scaled(-1)
-  prove back.y() == u.y().scaled(-1)
-    and back.y().plus(back_edge.y()) == gap_y(point, end).scaled(-1)
   prove u.x().times(edge.y()).minus(u.y().times(edge.x())) == leftness(point, start, end)
-  prove back.x().times(back_edge.y()).minus(back.y().times(back_edge.x()))
-    == leftness(point, start, end)
   t.scales(gap_x(point, start), -1)
   t.scales(gap_y(point, start), -1)
   t.scales(gap_x(point, end), -1)
@@ -94,7 +84,6 @@ proof fn Course.meeting_spans_zero(self, edge: Course, t: Instant, limit: Tick) 
 
   claim spans_zero(q, l, a, limit)
 
-  unfold @meets(edge, t)
   crossed = @x().times(edge.y()).minus(@y().times(edge.x()))
   (end_x, end_y, far) = (@x().plus(edge.x()), @y().plus(edge.y()), line(a, q + l))
   t.multiplies(@x(), far)
@@ -103,7 +92,6 @@ proof fn Course.meeting_spans_zero(self, edge: Course, t: Instant, limit: Tick) 
   t.combines(1, @y().times(far), q, end_y, @speed.y, crossed)
   t.combines(1, line(0, q), @speed.x, @y(), -@speed.y, @x())
   t.constant(q)
-  prove product_sign(signum(q), t.sign_of(far)) <= 0
   t.shifts(1, far, a, line(1, 0), q + l)
   t.shifts(
     ticks_per_move,
@@ -112,8 +100,6 @@ proof fn Course.meeting_spans_zero(self, edge: Course, t: Instant, limit: Tick) 
     line(ticks_per_move, -limit),
     (q + l) * ticks_per_move + a * limit,
   )
-  prove size_of(a) * limit >= 0
-  cases a >= 0
 }
 
 proof fn Whole.weight_is_within(self, other: Whole) {
@@ -129,12 +115,7 @@ proof fn Whole.weight_is_within(self, other: Whole) {
   prove size_of(@x) * size_of(other.x) >= 0 and size_of(@y) * size_of(other.y) >= 0
 }
 
-proof fn sizes_multiply(a: Int, b: Int) {
-  claim size_of(a * b) == size_of(a) * size_of(b)
-
-  signs_multiply(a, b)
-  cases a < 0, b < 0
-}
+proof fn sizes_multiply(a: Int, b: Int) { claim size_of(a * b) == size_of(a) * size_of(b) }
 
 // All that the proofs need to know of one cross product's float.
 proof fn Whole.cross_is_close(self, other: Whole) {
@@ -145,7 +126,6 @@ proof fn Whole.cross_is_close(self, other: Whole) {
   claim is_close(x, @cross(other), heft(weight)) and is_close(-x, -@cross(other), heft(weight))
   claim if weight == 0 { x == 0.0 }
 
-  @weight_is_within(other)
   cross_is_near(self, other)
   near_is_close(x, @cross(other), weight, cross_error)
 }
@@ -175,13 +155,10 @@ proof fn Course.approach_passes(
   p.cross_is_close(e)
   v.cross_is_close(w)
   @allows_for_cross(edge, is_rigid)
-  unfold @meets(edge, t)
   f = Polynomial { a, b, c }
-  prove @x().times(edge.y()).minus(@y().times(edge.x())) == f
   t.scales(f, -1)
   root_is_gone_by(c, -b, -a, t, tick, limit)
   root_is_gone_by(-c, b, a, t, tick, limit)
-  prove not is_rigid or a == 0
   either_sign_is_in_reach(
     float_c, float_b, float_a, c, b, a, weight_c, weight_b, weight_a, allowance, is_rigid, tick,
     limit,
@@ -276,7 +253,6 @@ proof fn Course.rate_is_close(self, edge: Course, is_rigid: Bool) {
   v.weight_is_within(e)
   p.weight_is_within(w)
   if is_rigid {
-    prove p.weight(w) == 0 and p.cross(w) == 0
     v.cross_is_close(e)
   } else {
     cross_is_near(v, e)
@@ -302,10 +278,8 @@ proof fn Course.allows_for_cross(self, edge: Course, is_rigid: Bool) {
   claim allows_for(allowance, p.weight(e), v.weight(e) + p.weight(w), v.weight(w))
 
   @has_sizes(edge, is_rigid)
-  p.weight_is_within(e)
   p.weight_is_within(w)
   v.weight_is_within(e)
-  v.weight_is_within(w)
   allowance_is_enough(
     @rounded().size(),
     edge.rounded().size_if(is_rigid),
@@ -335,14 +309,6 @@ proof fn Course.has_sizes(self, edge: Course, is_rigid: Bool) {
   v.has_size()
   e.has_size()
   w.has_size()
-  sizes_add(
-    p.rounded().size(),
-    v.rounded().size(),
-    e.rounded().size(),
-    p.size(),
-    v.size(),
-    e.size(),
-  )
   sizes_add(
     v.rounded().size(),
     p.rounded().size(),
@@ -409,9 +375,6 @@ proof fn nothing_misses(start: F32, length: F32, drift: F32, allowance: F32, lim
 
   claim miss(start, length) - allowance <= 0.0
   claim miss(start, length) - (allowance + drift.abs() * horizon(limit)) <= 0.0
-
-  prove 0.0 <= horizon(limit) <= 1.00001 by { cases limit == 0 }
-  prove miss(start, length) == 0.0 and drift.abs() * horizon(limit) == 0.0
 }
 
 proof fn Course.meeting_passes(
@@ -494,12 +457,11 @@ pub proof fn Tile.keeps_meeting(
   k = slot % row_size
   (a, b) = (first[k / 4].motion(), first[k / 4 + 1].motion())
   (c, d) = (second[k % 4].motion(), second[k % 4 + 1].motion())
-  unfold @is_of(first, second)
-  unfold @meeting_in(slot, @is_rigid, limit)
   prove @has_lane(first, second, k)
   found = @meeting_in(slot, @is_rigid, limit)
   prove is_early(found.0, tick) and found.1 <= 0.0 by {
     if slot < row_size {
+      // The first leaf's corner is on the second's edge, and otherwise it's the other way around.
       on_edge_meets(a, c, d, t)
       course(a, c).meeting_passes(course(c, d), @is_rigid, t, tick, limit)
     } else {
@@ -509,7 +471,6 @@ pub proof fn Tile.keeps_meeting(
   }
 
   early_key_is_within(found.0, slot, tick)
-  prove @meetings(limit).has_slot(slot, found)
 }
 
 // And so are two edges that cross at the start.
@@ -522,8 +483,6 @@ pub proof fn Tile.keeps_crossing(self, first: Leaf, second: Leaf, k: Lane16, t: 
 
   claim has_bit(@possible_crossings(), k)
 
-  unfold @is_of(first, second)
-  prove @has_lane(first, second, k)
   (between, back, edge) = (course(a, c).from, course(b, a).from, course(c, d).from)
   crossing_spans_zero(a, b, c, d, t)
   crossing_passes(between, back, edge)
@@ -567,16 +526,12 @@ proof fn crossing_passes(between: Whole, first: Whole, second: Whole) {
   between.has_size()
   first.has_size()
   second.has_size()
-  sizes_add(b.size(), f.size(), s.size(), between.size(), first.size(), second.size())
   sizes_add(f.size(), b.size(), s.size(), first.size(), between.size(), second.size())
   sizes_add(s.size(), b.size(), f.size(), second.size(), between.size(), first.size())
   between.cross_is_close(first)
   between.cross_is_close(second)
   first.cross_is_close(second)
-  between.weight_is_within(first)
-  between.weight_is_within(second)
   first.weight_is_within(second)
-  prove first.size() * first.size() >= 0 and second.size() * second.size() >= 0
   allowance_is_enough(
     reach,
     s.size(),
@@ -595,7 +550,6 @@ proof fn crossing_passes(between: Whole, first: Whole, second: Whole) {
     turn_weight,
     0,
   )
-  prove is_close(0.0, 0, heft(0))
   hefts = (heft(between.weight(second)), heft(turn_weight), heft(0))
   span_passes(
     b.cross(s),

@@ -100,22 +100,9 @@ pub spec fn Node.is_in(self, edges: Count) -> Bool {
     and @below == level_start(edges, @height - 1)
 }
 
-proof fn ancestor_is_shift(edge: Size, height: Int) {
-  require 0 <= height <= 20
-  decreases height
-
-  claim ancestor(edge, height) == edge >> (2 + 3 * height)
-
-  if height > 0 { ancestor_is_shift(edge, height - 1) }
-  cases height
-}
-
 pub proof fn root_is_alone(edges: Count) {
   claim node_count(edges, height_of(edges)) == 1
   claim (height_of(edges) == 0) == (edges <= leaf_size)
-
-  ancestor_is_shift(edges - 1, height_of(edges))
-  cases height_of(edges)
 }
 
 pub proof fn ancestor_by_edges(edge: Int, height: Int, index: Int) {
@@ -145,16 +132,6 @@ proof fn levels_rise(edges: Count, low: Int, high: Int) {
   if low < high { levels_rise(edges, low, high - 1) }
 }
 
-// Each level has an eighth as many nodes as the one below, so all the groups can be counted.
-proof fn levels_are_few(edges: Count, height: Int) {
-  require height >= 0
-  decreases height
-
-  claim level_start(edges, height) + ancestor(edges - 1, height) <= (edges - 1) / leaf_size + height
-
-  if height > 0 { levels_are_few(edges, height - 1) }
-}
-
 proof fn skips_levels(chain: [Corner], edges: Count, height: Int, group: Int, slot: Int) {
   require height >= 0, group >= 0
   decreases height
@@ -164,7 +141,6 @@ proof fn skips_levels(chain: [Corner], edges: Count, height: Int, group: Int, sl
 
   if height > 0 {
     skips_levels(chain, edges, height - 1, node_count(edges, height) + group, slot)
-    unfold stored_box(chain, edges, height - 1, node_count(edges, height) + group, slot)
   }
 }
 
@@ -180,8 +156,6 @@ proof fn stores_node(chain: [Corner], edges: Count, height: Int, group: Int, slo
   }
 
   skips_levels(chain, edges, height, group, slot)
-  unfold stored_box(chain, edges, height, group, slot)
-  unfold node_box(chain, edges, height, index)
 }
 
 // Whether a group holds the boxes of a node's children.
@@ -213,8 +187,6 @@ proof fn unites_group(
   } by {
     stores_node(chain, edges, height - 1, index, slot)
   }
-
-  unfold node_box(chain, edges, height, index)
 }
 
 // The slots that are left over at the end of a level should be empty, as they are.
@@ -252,8 +224,6 @@ pub proof fn finds_node(
   claim at < groups.size
     and groups[at][slot] == node_box(chain, edges, height, group_size * group + slot)
 
-  unfold is_tree(chain, groups, edges)
-  levels_rise(edges, height + 1, height_of(edges))
   stores_node(chain, edges, height, group, slot)
 }
 
@@ -285,11 +255,6 @@ pub proof fn lone_leaf_is_tree(chain: [Corner], edges: Count) {
 
   claim is_tree(chain, [], edges)
   claim node_box(chain, edges, height_of(edges), 0) == bounds_of_leaf(chain)
-
-  root_is_alone(edges)
-  unfold is_tree(chain, [], edges)
-  unfold node_box(chain, edges, 0, 0)
-  prove chain[0..5] == chain
 }
 
 // Every box above an edge holds both of its ends.
@@ -301,7 +266,6 @@ pub proof fn box_holds_edge(chain: [Corner], edges: Count, height: Int, edge: In
 
   claim box.has(chain[edge].motion()) and box.has(chain[edge + 1].motion())
 
-  ancestor_is_real(edge, edges, height)
   if height > 0 {
     box_holds_edge(chain, edges, height - 1, edge)
     box_holds_child(
@@ -311,10 +275,6 @@ pub proof fn box_holds_edge(chain: [Corner], edges: Count, height: Int, edge: In
       ancestor(edge, height),
       ancestor(edge, height - 1) % group_size,
     )
-  } else {
-    unfold node_box(chain, edges, 0, edge / leaf_size)
-    leaf = chain[edge / leaf_size * leaf_size..edge / leaf_size * leaf_size + 5]
-    prove box.has(leaf[edge % leaf_size].motion()) and box.has(leaf[edge % leaf_size + 1].motion())
   }
 }
 
@@ -328,7 +288,6 @@ proof fn box_holds_child(chain: [Corner], edges: Count, height: Int, index: Int,
     .includes(node_box(chain, edges, height - 1, group_size * index + slot))
 
   unfold node_box(chain, edges, height, index)
-  cases slot
 }
 
 // Whether a box holds the corners from start to end, but for those that start an edge beneath the
@@ -372,14 +331,6 @@ proof fn holds_ends(chain: [Corner], start: Size, end: Size) {
   require start + 4 * leaf_size <= end < chain.size
 
   claim holds_all_but(bounds, chain, start, end, 0, leaf_count(start), end / leaf_size)
-
-  prove every k in start..start + leaf_size + 1 { bounds.has(chain[k].motion()) } by {
-    prove bounds_of_leaf(first).has(first[k - start].motion())
-  }
-
-  prove every k in end - leaf_size..end + 1 { bounds.has(chain[k].motion()) } by {
-    prove bounds_of_leaf(last).has(last[k - end + leaf_size].motion())
-  }
 }
 
 // Taking in the nodes at each end of a span leaves just those in its middle.
@@ -421,7 +372,6 @@ proof fn root_holds_all(chain: [Corner], groups: [Group], edges: Count) {
   prove every k in 0..edges {
     node_box(chain, edges, height_of(edges), 0).has(chain[k].motion())
   } by {
-    ancestor_is_real(k, edges, height_of(edges))
     box_holds_edge(chain, edges, height_of(edges), k)
   }
 }
@@ -432,16 +382,11 @@ pub proof fn box_is_least(chain: [Corner], edges: Count, height: Int, index: Int
 
   claim box.includes(node_box(chain, edges, height, index).from)
 
-  unfold node_box(chain, edges, height, index)
   if height > 0 {
     prove every child in group_size * index..group_size * (index + 1) {
       box.includes(node_box(chain, edges, height - 1, child).from)
     } by {
       box_is_least(chain, edges, height - 1, child, box)
     }
-  } else if fills_leaves(chain, edges) and 0 <= index < node_count(edges, height) {
-    leaf = chain[leaf_size * index..leaf_size * index + 5]
-    prove every k in 0..5 { box.has(leaf[k].motion().from) }
-    prove box.includes(bounds_of_leaf(leaf).from)
   }
 }

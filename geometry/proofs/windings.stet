@@ -52,12 +52,6 @@ proof fn turn_by_box(box: Rectangle, point: Position, start: Position, end: Posi
   claim if point.x < box.left() {
     turn(point, start, end) == Int(start.y <= point.y) - Int(end.y <= point.y)
   }
-
-  prove leftness_of(point, start, end)
-    == (start.x - point.x) * (end.y - point.y) - (start.y - point.y) * (end.x - point.x)
-
-  signs_multiply(start.x - point.x, end.y - point.y)
-  signs_multiply(start.y - point.y, end.x - point.x)
 }
 
 proof fn Outline.skips_node(self, point: Position, height: Int, index: Int) {
@@ -75,7 +69,6 @@ proof fn Outline.skips_node(self, point: Position, height: Int, index: Int) {
       if @has(edge) {
         @holds_edge(height, edge)
         turn_by_box(box, point, @corner(edge).from, @edge_end(edge).from)
-        unfold @turn_of(point, edge)
       }
     }
 
@@ -90,20 +83,15 @@ proof fn Outline.turn_in_chain(self, point: Position, edge: Int) {
 
   claim @turn_of(point, edge)
     == turn(point, @chain()[edge].motion().from, @chain()[edge + 1].motion().from)
-
-  unfold @turn_of(point, edge)
-  if edge < @count { @has_edge_in_chain(edge) }
 }
 
 proof fn Outline.turns_at_root(self, point: Position) {
   claim @turns_beneath(point, height_of(@count), 0, 1) == @winding(point)
 
   height = height_of(@count)
-  @bounds_hold_edge(0)
   @bounds_hold_edge(@count - 1)
   trees.ancestor_by_edges(0, height, 0)
   trees.ancestor_by_edges(@count - 1, height, 1)
-  @turns_are_few(point, first_edge(height, 1))
 }
 
 // A solid outline only winds around points that are in its box.
@@ -130,7 +118,6 @@ proof fn Outline.turns_cancel(self, point: Position, edges: Int) {
   if edges > 0 {
     @turns_cancel(point, edges - 1)
     @bounds_hold_edge(edges - 1)
-    unfold @turn_of(point, edges - 1)
     turn_by_box(@bounds.from, point, @corner(edges - 1).from, reached.from)
   }
 }
