@@ -108,9 +108,7 @@ fn features_of(shape: Shape) -> List<Feature> {
   features
 }
 
-test "the touches are just the pairs of features that touch" (seed: u64, grid: Grid) {
-  var rng = random.new(seed)
-  (a, b) = random_pair(edit rng, grid)
+fn expect_every_touch(a: Shape, b: Shape) {
   touches = first_touches(outline_of(a), outline_of(b))
   t = model.first_contact(a, b) else {
     expect touches.is_empty()
@@ -124,6 +122,12 @@ test "the touches are just the pairs of features that touch" (seed: u64, grid: G
   } else {
     expect touches == expected
   }
+}
+
+test "the touches are just the pairs of features that touch" (seed: u64, grid: Grid) {
+  var rng = random.new(seed)
+  (a, b) = random_pair(edit rng, grid)
+  expect_every_touch(a, b)
 }
 
 // Random shapes are seldom nested, so this puts a small one in the way of a large and tangled one.
@@ -143,6 +147,7 @@ test "a small shape starts out touching a large one just when the model says so"
       expect touches.all(touch => is_true_touch(touch, a, b, zero))
       expect (first_contact(outline_of(a), outline_of(b))?.time == Time.zero())
         != touches.is_empty()
+      expect_every_touch(a, b)
     }
   }
 }
