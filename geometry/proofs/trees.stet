@@ -241,7 +241,7 @@ pub proof fn Node.finds_children(self, chain: [Corner], groups: [Group], edges: 
 }
 
 pub proof fn has_root(chain: [Corner], groups: [Group], edges: Count) {
-  require is_tree(chain, groups, edges)
+  require is_tree(chain, groups, edges), groups.size <= 1 << 48
 
   claim fills_leaves(chain, edges) and root_of(edges, groups).is_in(edges)
   claim root_of(edges, groups).height == height_of(edges)
