@@ -55,26 +55,52 @@ demo/main.stet plans a crate's moves in a hold. Build it with `stet build demo/m
   Split a large turn into several moves.
 
 ## What's proved
-- A motion or an outline is refused exactly in the cases above, and otherwise keeps the corners that
-  it was given.
-- A contact's safe time is never later than its time, is strictly earlier unless that's 0, and is
-  within 1/2^30 of it. That the time is the first contact is only tested.
-- Products of up to 256 bits are compared correctly.
-- No arithmetic overflows, and no index is out of range, apart from these facts, which are checked
-  at run time: that the two parts of a reduced fraction and a count of windings each fit an Int,
-  that a node, a leaf or an edge is within its outline and an obstacle within its list, that the
-  touch chosen from a tie is one of the tie, and that the stack is deep enough to search a tree.
+Here two outlines *touch* when a corner of one is on a corner or an edge of the other, or when, at
+time 0, two of their edges cross or a corner of one is inside the other, which is solid.
+
+- **No touch is missed.** If `first_contact` gives none, the outlines never touch. That covers every
+  shortcut: the boxes, the trees, and the floats with their rounding.
+- **A contact is real, and is the first.** The features that it names touch at its time, and nothing
+  touches sooner. Outlines that touch at the start get time 0. An interior is only named if no edges
+  touch.
+- **The safe time** is strictly before every touch, unless the contact is at time 0, and then it's
+  0. It's within 1/2^30 of the contact.
+- **`first_touches`** lists just the pairs of corners and edges that touch at the first contact, or
+  if there are none, one that names an interior. It's empty only if the outlines never touch.
+- **`first_obstacle`** gives a real contact with the obstacle that it names, or none if the mover
+  touches none. No obstacle is touched sooner, and none that's earlier in the list is touched as
+  soon.
+- **`point_meets_edge`** gives the first time that the point is on the edge, or none if it never is.
+- **Times** are equal just when they're the same number, and otherwise compare in their true order.
+  `Time.of(n, d)` is n/d, and `t.exact()` is the same number as t.
+- **Refusals.** A motion or an outline is refused exactly in the cases above, and otherwise keeps
+  the corners that it was given.
+- **Every query ends, and nothing panics.** No arithmetic overflows, and no index is out of range.
+  None of this rests on a check at run time.
+
+The claims on the queries are in contact.stet. What they mean by a time and by a touch is defined in
+exact/instants.stet, geometry/touching.stet and geometry/hits.stet, in unbounded integers. The steps
+of the proofs are in exact/proofs/ and geometry/proofs/.
+
+### Where the proofs stop
+- They take it as given that outlines which start apart can't come to cross, or to lie one inside
+  the other, before a corner meets an edge. That's a fact of geometry, which no change to the code
+  can break. The tests look at snapshots of each move, which don't rely on it.
+- "Never" and "sooner" range over every fraction and every root of a quadratic, and not over all
+  real numbers. A point can only come to meet an edge at such a time.
+- "Inside" means that the edges' winding number, counted along a ray, isn't zero.
 
 ## What's only tested
-That no contact is missed, that the one reported is the first, that its features touch, that shapes
-which already touch are found, and that times compare and print correctly. The tests compare the
-package with a slow model in big integers (tests/), on tiny grids where grazes and ties are common,
-on those grids stretched to the limits and nudged by one unit, and across the whole range. They also
-look at snapshots of each move, which need no roots. test/largest.stet runs a million corners.
+- That `t.exact()` is in lowest terms, how a time prints, and how close `t.to_float()` is.
+- That `first_touches` is in order, and has no touch twice.
+- Which of several tied touches is named, and that an interior is named with corner 0.
+- Which reason, and which point, a refusal names.
 
-Floats rule out most of what can't touch, and the allowance for their rounding is argued in
-geometry/tiles.stet and tested, but not proved. tests/plain.tests keeps a plain search that does
-without them, and every answer is compared with its answer, down to which touch is named.
+The tests also check what's proved, in case a definition is wrong. They compare the package with a
+slow model in big integers (tests/), on tiny grids where grazes and ties are common, on those grids
+stretched to the limits and nudged by one unit, and across the whole range. tests/plain.tests keeps
+a plain search that does without floats, and every answer is compared with its answer, down to which
+touch is named. test/largest.stet runs a million corners.
 
 ## Speed
 `first_obstacle` passes over the obstacles' boxes in vectors, and searches the few that are in the
