@@ -74,3 +74,20 @@ test "a time is shown exactly, or as a float" {
   expect "{at(4, 6)} {earliest(1, 1, -1)}" == "2/3 (-1 + √5)/2"
   expect at(1, 4).to_float() == 0.25 and earliest(1, 1, 0).to_float().bits() == 0
 }
+
+test "a time's float is within 1/2^48 of it" (seed: u64, is_small: Bool) {
+  var rng = random.new(seed)
+  (limit, scale) = (if is_small { 5 } else { 1_000_000_000_000_000_000 }, 1 << 50)
+  for _ in 0..20 {
+    f = Quadratic {
+      a: rng.between(-limit, limit),
+      b: rng.between(-limit, limit),
+      c: rng.between(-limit, limit),
+    }
+
+    time = first_root(f, ticks_per_move, _ => true) else continue
+    near = Int((time.to_float() * F64(scale)).round())
+    expect time.compare(at(max(near - 3, 0), scale)) >= 0
+    expect time.compare(at(min(near + 3, scale), scale)) <= 0
+  }
+}
