@@ -57,6 +57,9 @@ pub spec fn is_met_by(found: Contact?, t: Instant) -> Bool {
     and if contact.time.is_zero() { past_safe >= 0 } else { past_safe > 0 and t.order(0, 1) > 0 }
 }
 
+// Every corner may meet every edge at once, so a search only keeps this many ties.
+const max_ties = 1024
+
 // Looks for the first contact between one outline and any of several obstacles.
 pub type Search {
   // Nothing that happens after this is of interest.
@@ -72,6 +75,8 @@ pub type Search {
   obstacles: ProofOnly<List<Outline>>,
 }
   claim @limit == if @best is some(best) { deadline(best.time) } else { ticks_per_move }
+  // Its memory doesn't grow with the outlines, unless the ties are the answer.
+  claim @needs_every_tie or @ties.size <= max_ties
   // The best and its ties really happen.
   claim @best is not none or @ties.is_empty()
   claim if @best is some(best) {

@@ -1,34 +1,71 @@
 // A query's memory shouldn't grow with how many pairs of edges meet at once.
 
 import math { tau }
+import random
 import tasks
-import ../contact { Outline, Point, Time, Touch, first_contact, first_obstacle, first_touches }
+import ../contact {
+  Form, Outline, Point, Time, Touch, first_contact, first_obstacle, first_touches,
+}
+import ./plain
 
-const corners = 400
-const limits = tasks.Limits { memory: 256 << 10 }
+const limits = tasks.Limits { memory: 64 << 10 }
 
-fn ring(radius: F64) -> List<Point> {
+fn ring(corners: Size, radius: F64) -> List<Point> {
   List.filled_by(corners, i => {
     angle = tau * F64(i) / F64(corners)
     Point { x: Int(radius * angle.cos()), y: Int(radius * angle.sin()) }
   })
 }
 
-// Halfway through such a turn, every corner is at the origin.
-fn half_turned(points: [Point]) -> List<Point> { points.map(p => Point { x: -p.x, y: -p.y }) }
+// Each corner passes through the origin, at time 1 / (1 + beyond).
+fn through_origin(points: [Point], beyond: Int) -> List<Point> {
+  points.map(p => Point { x: -beyond * p.x, y: -beyond * p.y })
+}
 
 test "a half turn of a drum and its load takes little memory" {
-  load = Outline(ring(1000.0), half_turned(ring(1000.0)))
-  drum = Outline(ring(2000.0), half_turned(ring(2000.0)), :hollow)
+  (inner, outer) = (ring(400, 1000.0), ring(400, 2000.0))
+  load = Outline(inner, through_origin(inner, 1))
+  drum = Outline(outer, through_origin(outer, 1), :hollow)
   expect tasks.isolated(limits, () => first_contact(load, drum)?.time) == Time.of(1, 2)
   expect tasks.isolated(limits, () => first_obstacle(load, [drum])?.1.time) == Time.of(1, 2)
 }
 
 test "ties that come after the first contact take little memory" {
-  var bent = half_turned(ring(1000.0))
-  bent[corners - 2] = Point { x: 3500, y: 0 }
-  load = Outline(ring(1000.0), bent)
-  drum = Outline(ring(2000.0), half_turned(ring(2000.0)), :hollow)
+  (inner, outer) = (ring(400, 1000.0), ring(400, 2000.0))
+  var bent = through_origin(inner, 1)
+  bent[398] = Point { x: 3500, y: 0 }
+  load = Outline(inner, bent)
+  drum = Outline(outer, through_origin(outer, 1), :hollow)
   expect tasks.isolated(limits, () => first_touches(load, drum))
-    == [Touch { first: :corner(corners - 2), second: :edge(corners - 2) }]
+    == [Touch { first: :corner(398), second: :edge(398) }]
+}
+
+// The rings may be so small that their corners repeat, or that they start out touching. One corner
+// may go astray, and make a contact before all the others meet.
+test "outlines that collapse together get the plain answers, in memory that fits the answer" (
+  seed: u64,
+) {
+  var rng = random.new(seed)
+  (radius, beyond) = ([0.0, 2.0, 1000.0, 1e7][rng.below(4)], rng.below(3))
+  inner = ring(rng.between(1, 100), radius)
+  outer = ring(rng.between(1, 100), 2.0 * radius + F64(rng.below(2)))
+  var inner_to = through_origin(inner, beyond)
+  if rng.chance(0.5) {
+    inner_to[rng.below(inner.size)] = Point { x: 4 * Int(radius), y: 0 }
+  }
+
+  (outer_to, form) = (through_origin(outer, beyond), Form.all[rng.between(1, 2)])
+  (load, drum) = (Outline(inner, inner_to), Outline(outer, outer_to, form))
+  plain_load = plain.Outline(inner, inner_to, :solid)
+  plain_drum = plain.Outline(outer, outer_to, form)
+
+  expected = plain.first_contact(plain_load, plain_drum)
+  found = tasks.isolated(limits, () => first_contact(load, drum))
+  expect found?.time == expected?.time and found?.touch == expected?.touch
+  expect tasks.isolated(limits, () => first_obstacle(load, [drum, drum, drum]))
+    == found.map(contact => (0, contact))
+
+  touches = plain.first_touches(plain_load, plain_drum)
+  room = tasks.Limits { memory: limits.memory + 512 * touches.size }
+  expect tasks.isolated(room, () => first_touches(load, drum)) == touches
 }
