@@ -20,6 +20,7 @@
    are apart until then, and at that time.
 5. Shapes that already touch are reported at time zero.
 6. Coordinates that are too large are refused, and all others get an exact answer, with no overflow.
+7. A query's memory doesn't grow with the outlines, beyond what its answer needs.
 
 ## Other rules
 - A solid outline that crosses itself includes every area that it winds around, even twice.

@@ -96,6 +96,7 @@ of the proofs are in exact/proofs/ and geometry/proofs/.
 - That `first_touches` is in order, and has no touch twice.
 - Which of several tied touches is named, and that an interior is named with corner 0.
 - Which reason, and which point, a refusal names.
+- How much memory a query takes.
 
 The tests also check what's proved, in case a definition is wrong. They compare the package with a
 slow model in big integers (tests/), on tiny grids where grazes and ties are common, on those grids
@@ -119,11 +120,13 @@ These are from bench/stowage.stet and bench/main.stet, on one core:
 | Making an outline | 2 to 3 ns a corner |
 | Two outlines of 4, 32, 1000 or 100,000 corners | 0.15 µs, 0.6 µs, 2 µs or 60 µs |
 | Two outlines of 4 or 100,000 corners that cross at the start | 0.2 µs or 3 µs |
-| Listing 200,000 touches that happen at once | 13 ms |
+| Listing 200,000 touches that happen at once | 25 ms |
 | 2000 edges that skim along 2000 others, on a slope | 70 ms |
+| 2000 corners that meet 2000 others at one point, as in a half turn of a drum and its load | 1 s |
 
-The last is the worst kind of move. Boxes don't help with it, so its time grows with the product of
-the two outlines' sizes.
+The last two are the worst kinds of move. Boxes don't help with them, so their time grows with the
+product of the two outlines' sizes.
 
 An outline takes 152 bytes. One with more than four corners also allocates about 25 bytes a corner,
-and at least 400.
+and at least 400. A query allocates less than 64 KB, however many edges meet at once, though
+`first_touches` also needs room in proportion to the list that it returns.

@@ -1,6 +1,6 @@
 // Times the package on small moves, on large outlines, and on the moves that suit it least.
 
-import contact { Motion, Outline, Point, max_coordinate }
+import contact { Form, Motion, Outline, Point, max_coordinate }
 import math { tau }
 import random
 
@@ -79,6 +79,10 @@ fn time_polygons(edit rng: random.Rng, corners: Size) {
   })
 }
 
+fn half_turn(corners: [Point], form: Form) -> Outline {
+  Outline(corners, corners.map(p => Point { x: -p.x, y: -p.y }), form)
+}
+
 fn time_hard_cases() {
   floor = Outline.still(rail(100_000, 0, 0, 0), :path)
   landing = Outline(rail(100_000, 500, 1, 0), rail(100_000, 500, -2, 0), :path)
@@ -98,6 +102,16 @@ fn time_hard_cases() {
     "2000 edges skimming 2000 on a slope",
     1,
     _ => contact.first_contact(sliding, ramp) is not none,
+  )
+
+  // Nor are floats any help here, since every corner really does meet every edge.
+  load = polygon(2000, Point { x: 0, y: 0 }, 0.0)
+  drum = load.map(p => Point { x: 2 * p.x, y: 2 * p.y })
+  (inner, outer) = (half_turn(load, :solid), half_turn(drum, :hollow))
+  report(
+    "2000 corners meeting 2000 at one point",
+    1,
+    _ => contact.first_contact(inner, outer) is not none,
   )
 }
 

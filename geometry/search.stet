@@ -67,9 +67,9 @@ pub type Search {
   // The obstacle that's being searched.
   index: Size = 0,
   best: Best? = none,
-  // All the best obstacle's hits at the best time, or none if the best cause is the only one.
+  // The best obstacle's hits at the best time, or none if the best cause is the only one.
   ties: List<Hit> = [],
-  // Without this, one hit at time zero is enough.
+  // Without this, one hit at time zero is enough, and ties that won't be named may be dropped.
   needs_every_tie: Bool = false,
   mover: ProofOnly<Outline>,
   obstacles: ProofOnly<List<Outline>>,
@@ -119,13 +119,14 @@ pub fn first_contact(first: Outline, second: Outline) -> Contact? {
 pub fn first_touches(first: Outline, second: Outline) -> List<Touch> {
   claim are_first_touches(result, first, second)
 
-  var search = Search {
-    needs_every_tie: true,
-    mover: proof_only(first),
-    obstacles: proof_only([second]),
+  // The time is found first, since a later one could have far more ties than the answer does.
+  var search = Search(proof_only(first), proof_only([second]))
+  search.try_obstacle(first, second, 0)
+  if search.best is not none {
+    search.needs_every_tie = true
+    search.try_obstacle(first, second, 0)
   }
 
-  search.try_obstacle(first, second, 0)
   proof search.has_first_time(first, second)
   best = search.best else return []
   spec t = best.time.instant()
@@ -237,7 +238,7 @@ pub simd fn Search.try_near_obstacle(edit self, first: Outline, second: Outline,
 
   nested = nesting(first, second)
   if nested is some(touch) {
-    @record(Time.zero(), :nested(touch))
+    @record(first, second, Time.zero(), :nested(touch))
     prove every event: Event {
       if event.index == index
           and event.happens(first, second)
@@ -519,7 +520,7 @@ inline fn Search.try_hit(edit self, first: Outline, second: Outline, hit: Hit) {
     (old self).is_still_open(event)
   }
 
-  if hit.time(first, second, @limit) is some(time) { @record(time, :edges(hit)) }
+  if hit.time(first, second, @limit) is some(time) { @record(first, second, time, :edges(hit)) }
 }
 
 // Whether nothing about this obstacle could change the answer.
@@ -527,8 +528,8 @@ fn Search.is_settled(self) -> Bool {
   @limit == 0 and not @needs_every_tie and @best is some(best) and best.index <= @index
 }
 
-fn Search.record(edit self, time: Time, cause: Cause) {
-  proved require @index < @obstacles.size, cause.is_true(@mover, @obstacles[@index], time.instant())
+fn Search.record(edit self, first: Outline, second: Outline, time: Time, cause: Cause) {
+  proved require @is_for(first, second, @index), cause.is_true(first, second, time.instant())
   claim every event: Event {
     if (old self).has_seen(event) or event.is_covered_by(@index, time, cause) { @has_seen(event) }
   } by {
@@ -542,7 +543,11 @@ fn Search.record(edit self, time: Time, cause: Cause) {
     if order > 0 or (order == 0 and @index > best.index) { return }
     if order == 0 and @index == best.index {
       proof if cause is :edges(hit) {
-        hit.happens_alike(@mover, @obstacles[@index], time.instant(), best.time.instant())
+        hit.happens_alike(first, second, time.instant(), best.time.instant())
+      }
+
+      if @ties.size == max_ties and not @needs_every_tie {
+        @ties = [first_of_ties(first, second, edit @ties, proof_only(best.time))]
       }
 
       if @ties.is_empty() and best.cause is :edges(earlier) { @ties.push(earlier) }

@@ -4,6 +4,9 @@
 // The rule halves the two outlines until one edge of each is left. Each step splits the run of
 // edges whose box is larger, and keeps the half whose box reaches the other outline's run sooner,
 // or the first half if neither does. A half with no hit in it is passed over.
+//
+// The halves and their order don't depend on the hits. So a search can choose among those that it
+// has so far, drop the rest, and still end with the same one.
 
 must only panic explicitly
 
