@@ -13,14 +13,20 @@ test written {
   5, -5, 0, :smaller   => "0"
   5, -5, 0, :larger    => "1"
   9, -6, 1, :smaller   => "1/3"
-  6, 0, -3, :larger    => "√8/4"
+  6, 0, -3, :larger    => "√2/2"
+  9, 0, -2, :larger    => "√2/3"
+  9, 116, -40, :larger => "(-58 + √3724)/9"
+  1, -4, 2, :smaller   => "2 - √2"
+  1, 2, -1, :larger    => "-1 + √2"
   1, 1, -1, :larger    => "(-1 + √5)/2"
   -7, 21, -7, :smaller => "(3 - √5)/2"
 }
 
 test "the largest discriminants are written out" {
   expect written(max_coefficient, max_coefficient, 1 - max_constant, :larger)
-    == "(-8000000000000000000 + √127999999999999999968000000000000000000)/16000000000000000000"
+    == "(-2000000000 + √7999999999999999998)/4000000000"
+  expect written(max_coefficient, max_coefficient - 1, 1 - max_constant, :larger)
+    == "(-7999999999999999999 + √127999999999999999952000000000000000001)/16000000000000000000"
   expect written(max_coefficient, 1 - max_coefficient, 0, :larger)
     == "7999999999999999999/8000000000000000000"
 }
