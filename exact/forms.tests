@@ -1,3 +1,4 @@
+import random
 import ./roots { Coefficient, Constant, Side, max_coefficient, max_constant }
 
 fn form_of(a: Coefficient, b: Coefficient, c: Constant, side: Side) -> ExactForm {
@@ -47,4 +48,42 @@ test "a quadratic that has factors gives fractions in lowest terms" (
 
 test "a common factor doesn't change the form" (a: Part, b: i16, c: Part, factor: Part) {
   expect form_of(-a * factor, -Int(b) * factor, c * factor, :larger) == form_of(a, b, -c, :larger)
+}
+
+test "nothing cancels from any form of a small quadratic's root" {
+  for a in 1..=72 {
+    for b in -12..=12 {
+      for c in -6..0 {
+        :surd(Surd { whole, radicand, denominator, .. }) = form_of(a, b, c, :larger) else continue
+        for k in 2..=Int(denominator) {
+          expect whole % k != 0 or radicand % (k * k) != 0 or denominator % k != 0
+        }
+      }
+    }
+  }
+}
+
+test "a number that's in lowest terms comes back from its quadratic as it was" (seed: u64) {
+  var rng = random.new(seed)
+  shared = rng.between(1, 1 << rng.below(30))
+  whole = shared * rng.between(-1_000_000_000 / shared, 1_000_000_000 / shared)
+  denominator = shared * rng.between(1, 1_000_000_000 / shared)
+  radicand = rng.between(2, 1 << rng.between(1, 59))
+  if whole.gcd(denominator).gcd(radicand) > 1 or radicand.isqrt().pow(2) == radicand { return }
+
+  // This is (denominator t - whole)² - radicand.
+  (a, b, c) = (denominator * denominator, -2 * whole * denominator, whole * whole - radicand)
+  for side in Side.all {
+    expect form_of(a, b, c, side) == :surd(Surd { whole, sign: side.sign, radicand, denominator })
+  }
+}
+
+// These are all primes, near the cube root and the square root of the largest coefficient.
+test "a large factor cancels just when the radicand has its square" {
+  (p, q, r) = (1_999_993, 1_999_979, 2_828_427_109)
+  expect written(p * p * q, 0, -1, :larger) == "√{q}/{p * q}"
+  expect written(p * q * q, 0, -1, :larger) == "√{p}/{p * q}"
+  expect written(p * p * p, 0, -1, :larger) == "√{p}/{p * p}"
+  expect written(p * r, 0, -1, :larger) == "√{p * r}/{p * r}"
+  expect written(r * r, 0, -2, :larger) == "√2/{r}"
 }
