@@ -30,4 +30,6 @@
 - Two edges are only named together if they cross at time zero. Edges that lie along each other are
   named by their corners.
 - An outline is never tested against itself, and obstacles aren't tested against each other.
+- A time with a square root is in lowest terms when no factor cancels, as in `√2/2` or `2 - √2`.
+  Nothing is written in front of the root, so 2√2/3 is `√8/3`.
 - `Time.of` gives none for a fraction outside 0 to 1, or a denominator outside 1 to 8 × 10^18.

@@ -127,6 +127,9 @@ These are from bench/stowage.stet and bench/main.stet, on one core:
 The last two are the worst kinds of move. Boxes don't help with them, so their time grows with the
 product of the two outlines' sizes.
 
+Writing a time out takes about a microsecond, and up to 10 ms if it has a huge factor to cancel.
+Comparing times never needs that.
+
 An outline takes 152 bytes. One with more than four corners also allocates about 25 bytes a corner,
 and at least 400. A query allocates less than 64 KB, however many edges meet at once, though
 `first_touches` also needs room in proportion to the list that it returns.

@@ -6,13 +6,13 @@ must only panic explicitly
 part proofs/forms
 
 import ./instants { Instant }
-import ./roots { Quadratic, Root }
+import ./roots { Quadratic, Root, Side }
 import ./signs { signs_multiply }
 
 pub data Fraction { numerator: Int, denominator: Int } where denominator > 0
 
 // (whole + sign √radicand) / denominator, where the sign is 1 or -1 and the radicand isn't a
-// square.
+// square. No factor cancels from all three, as a 2 would from (4 - √8) / 2.
 pub data Surd { whole: Int, sign: Int, radicand: i128, denominator: i128 }
 
 // A number has just one exact form, whichever quadratic it came from.
@@ -29,14 +29,17 @@ ExactForm is Shown {
     match self {
       :fraction(fraction) => "{fraction}"
       :surd(Surd { whole: 0, sign: 1, radicand, denominator }) => "√{radicand}/{denominator}"
-      :surd(Surd { whole, sign, radicand, denominator }) =>
-        "({whole} {if sign < 0 { "-" } else { "+" }} √{radicand})/{denominator}"
+      :surd(Surd { whole, sign, radicand, denominator }) => {
+        sum = "{whole} {if sign < 0 { "-" } else { "+" }} √{radicand}"
+        if denominator == 1 { sum } else { "({sum})/{denominator}" }
+      }
     }
   }
 }
 
 pub fn exact_form(root: Root) -> ExactForm {
   claim result.is_form_of(root.instant())
+  claim terminates
 
   // An irrational root has only one quadratic whose coefficients have no common factor.
   Quadratic { a, b, c } = root.of
@@ -46,8 +49,7 @@ pub fn exact_form(root: Root) -> ExactForm {
   radicand = reduced.discriminant()
   denominator = 2 * i128(reduced.a)
 
-  radical = whole_square_root(radicand)
-    else return :surd(Surd { whole: -reduced.b, sign: root.side.sign, radicand, denominator })
+  radical = whole_square_root(radicand) else return :surd(lowest_surd(reduced, root.side))
 
   numerator = i128(radical) * root.side.sign - reduced.b
   proof root.has_whole_radical(reduced, common, radical)
@@ -60,10 +62,80 @@ pub fn exact_form(root: Root) -> ExactForm {
 pub spec fn ExactForm.is_form_of(self, t: Instant) -> Bool {
   match self {
     :fraction(fraction) => t.order(fraction.numerator, fraction.denominator) == 0
-    :surd(Surd { whole, sign, radicand, denominator }) => radicand >= 0
-      and denominator > 0
-      and t.is_same(Instant { whole, times: sign, radicand, over: denominator })
+    :surd(surd) => surd.radicand >= 0 and surd.denominator > 0 and t.is_same(surd.instant())
   }
+}
+
+spec fn Surd.instant(self) -> Instant {
+  require @radicand >= 0, @denominator > 0
+
+  Instant { whole: @whole, times: @sign, radicand: @radicand, over: @denominator }
+}
+
+// Cancels all that it can from (-b ± √(b² - 4ac)) / 2a. If the coefficients have no common factor,
+// that's the largest divisor of b whose square divides 4a.
+fn lowest_surd(quadratic: Quadratic, side: Side) -> Surd {
+  spec school = Instant {
+    whole: -quadratic.b,
+    times: side.sign,
+    radicand: quadratic.discriminant(),
+    over: 2 * quadratic.a,
+  }
+
+  require quadratic.a > 0, quadratic.discriminant() >= 0
+  claim result.radicand >= 0 and result.denominator > 0 and school.is_same(result.instant())
+
+  // Only the part of a that divides b² has to be factored, and that's usually small.
+  Quadratic { a, b, c } = quadratic
+  shared = a.gcd(b)
+  part_of_a = shared * shared.gcd(a / shared)
+  square_root = square_divisor(part_of_a)
+  factor = b.gcd(2 * square_root)
+  proof {
+    divides_through(square_root * square_root, part_of_a, a)
+    cancels_evenly(a, b, c, square_root, factor)
+  }
+
+  surd = Surd {
+    whole: -(b / factor),
+    sign: side.sign,
+    radicand: quadratic.discriminant() / (i128(factor) * factor),
+    denominator: 2 * i128(a) / factor,
+  }
+
+  proof surd.instant().is_canceled_from(school, factor)
+  surd
+}
+
+// The largest number whose square divides n. It tries no more than two million divisors.
+fn square_divisor(n: Int) -> Int {
+  require n > 0
+  claim result > 0 and n % (result * result) == 0
+
+  var found = 1, rest = n, divisor = 2
+  spec var unpaired = 1
+  while i128(divisor * divisor) * divisor <= rest {
+    invariant found > 0 and rest > 0 and unpaired > 0 and n == found * found * rest * unpaired
+
+    if rest % divisor != 0 {
+      divisor += 1
+    } else if rest % (divisor * divisor) == 0 {
+      rest /= divisor * divisor
+      found *= divisor
+    } else {
+      rest /= divisor
+      spec unpaired *= divisor
+    }
+  }
+
+  // What's left has at most two prime factors, so it's a square or has none in it.
+  last = rest.isqrt()
+  proof {
+    is_multiple(n, found * found, rest * unpaired)
+    if last * last == rest { is_multiple(n, found * last * (found * last), unpaired) }
+  }
+
+  if last * last == rest { found * last } else { found }
 }
 
 // Returns none unless n is a square.

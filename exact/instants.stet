@@ -7,7 +7,7 @@ part proofs/instants
 
 import ./signs {
   adds_up, ceiling, multiple_reaches_one, product_sign, sign_by_squares, signs_multiply, signum,
-  surd_scales, surd_sign, surds_add, surds_multiply,
+  square_goes_under_root, surd_scales, surd_sign, surds_add, surds_multiply,
 }
 
 // (whole + times √radicand) / over

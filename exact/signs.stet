@@ -53,6 +53,15 @@ pub proof fn surd_scales(p: Int, q: Int, radicand: Int, factor: Int) {
   signs_multiply(signed_square(factor), sum)
 }
 
+pub proof fn square_goes_under_root(p: Int, q: Int, radicand: Int, factor: Int) {
+  require factor > 0
+
+  claim surd_sign(factor * p, q, factor * factor * radicand) == surd_sign(p, q, radicand)
+
+  signed_squares_multiply(factor, p)
+  signs_multiply(factor * factor, signed_square(p) + signed_square(q) * radicand)
+}
+
 proof fn signed_squares_multiply(a: Int, b: Int) {
   claim signed_square(a * b) == signed_square(a) * signed_square(b)
 }

@@ -94,6 +94,28 @@ pub proof fn Instant.passes(self, n: Int, d: Int, m: Int, e: Int) {
   @shifts(d, line(e, -m), e, line(d, -n), n * e - m * d)
 }
 
+// A number is the same with a factor in its whole and its denominator, and its square under the
+// root.
+pub proof fn Instant.is_canceled_from(self, larger: Instant, factor: Int) {
+  require factor > 0, larger.whole == factor * @whole, larger.over == factor * @over
+  require larger.times == @times, larger.radicand == factor * factor * @radicand
+
+  claim @is_same(larger)
+
+  prove every x: Ratio {
+    @order(x.numerator, x.denominator) == larger.order(x.numerator, x.denominator)
+  } by {
+    @sign_of_line(line(x.denominator, -x.numerator))
+    larger.sign_of_line(line(x.denominator, -x.numerator))
+    square_goes_under_root(
+      x.denominator * @whole - x.numerator * @over,
+      x.denominator * @times,
+      @radicand,
+      factor,
+    )
+  }
+}
+
 pub proof fn Instant.starts_with(self, f: Polynomial) {
   require @order(0, 1) == 0
 
