@@ -91,10 +91,7 @@ fn lowest_surd(quadratic: Quadratic, side: Side) -> Surd {
   part_of_a = shared * shared.gcd(a / shared)
   square_root = square_divisor(part_of_a)
   factor = b.gcd(2 * square_root)
-  proof {
-    divides_through(square_root * square_root, part_of_a, a)
-    cancels_evenly(a, b, c, square_root, factor)
-  }
+  proof cancels_evenly(a, b, c, square_root, factor)
 
   surd = Surd {
     whole: -(b / factor),
@@ -130,11 +127,6 @@ fn square_divisor(n: Int) -> Int {
 
   // What's left has at most two prime factors, so it's a square or has none in it.
   last = rest.isqrt()
-  proof {
-    is_multiple(n, found * found, rest * unpaired)
-    if last * last == rest { is_multiple(n, found * last * (found * last), unpaired) }
-  }
-
   if last * last == rest { found * last } else { found }
 }
 

@@ -59,7 +59,6 @@ pub proof fn square_goes_under_root(p: Int, q: Int, radicand: Int, factor: Int) 
   claim surd_sign(factor * p, q, factor * factor * radicand) == surd_sign(p, q, radicand)
 
   signed_squares_multiply(factor, p)
-  signs_multiply(factor * factor, signed_square(p) + signed_square(q) * radicand)
 }
 
 proof fn signed_squares_multiply(a: Int, b: Int) {

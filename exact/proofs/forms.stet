@@ -56,33 +56,10 @@ proof fn multiple_is_larger(n: Int, times: Int, product: Int) {
   claim product == 0 or size_of(n) <= size_of(product)
 }
 
-proof fn is_multiple(n: Int, divisor: Int, times: Int) {
-  require divisor > 0, n == divisor * times
-
-  claim n % divisor == 0 and n / divisor == times
-}
-
-proof fn divides_through(small: Int, middle: Int, large: Int) {
-  require small > 0, middle > 0, middle % small == 0, large % middle == 0
-
-  claim large % small == 0
-
-  is_multiple(large, small, middle / small * (large / middle))
-}
-
 // A divisor of b whose square divides 4a leaves no remainder in any part of the school formula.
 proof fn cancels_evenly(a: Int, b: Int, c: Int, square_root: Int, factor: Int) {
   require square_root > 0, a % (square_root * square_root) == 0
   require factor > 0, b % factor == 0, 2 * square_root % factor == 0
 
   claim 2 * a % factor == 0 and (b * b - 4 * a * c) % (factor * factor) == 0
-
-  (rest_of_a, rest_of_b, more) =
-    (a / (square_root * square_root), b / factor, 2 * square_root / factor)
-  is_multiple(2 * a, factor, more * square_root * rest_of_a)
-  is_multiple(
-    b * b - 4 * a * c,
-    factor * factor,
-    rest_of_b * rest_of_b - more * more * rest_of_a * c,
-  )
 }

@@ -105,6 +105,7 @@ pub proof fn Instant.is_canceled_from(self, larger: Instant, factor: Int) {
   prove every x: Ratio {
     @order(x.numerator, x.denominator) == larger.order(x.numerator, x.denominator)
   } by {
+    // Each side is the sign of one surd, and the larger's is the factor times this one's.
     @sign_of_line(line(x.denominator, -x.numerator))
     larger.sign_of_line(line(x.denominator, -x.numerator))
     square_goes_under_root(
