@@ -9,6 +9,15 @@
   contact. For shapes that already touch there's no such time, so it's 0, like the contact.
 - **Are shapes that touch at the start, and then part, in contact?** Yes, at time zero, as the spec
   says. So a planner can't ask this package to slide cargo along a wall that it already rests on.
+- **Should the package say where to stop, in whole positions?** It only gives a time. At the safe
+  time each corner is less than a unit from where it is at the contact, along each axis, so rounding
+  to the nearest whole position often makes the shapes touch, and every later move from there is
+  then stopped at time zero. The demo's first move is safe at x = 3799.999997, and touches at 3800.
+  The alternative is a call that gives the last whole position that's clear.
+- **How many corners must the worst moves cope with?** The spec sets no size. Their time grows with
+  the product of the outlines' sizes. Skimming along a slope takes 18 s with 30,000 corners each,
+  and a half turn of a drum and its load takes 45 s with 12,000. Either can also hold up the search
+  for an earlier contact elsewhere. Doing better would take tighter shapes than upright boxes.
 
 ## Rules that must always hold
 1. No contact is missed, even one that only grazes, slides in along an edge or comes at the very

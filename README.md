@@ -90,6 +90,7 @@ of the proofs are in exact/proofs/ and geometry/proofs/.
   real numbers. A point can only come to meet an edge at such a time.
 - "Inside" means that the edges' winding number, counted along a ray, isn't zero.
 - The caller has to leave enough memory, and enough stack for a search, whose depth is bounded.
+- They say that a query ends, and not how soon. The worst moves are under Speed, below.
 
 ## What's only tested
 - That `t.exact()` is in lowest terms, how a time prints, and how close `t.to_float()` is.
