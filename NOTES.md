@@ -1,23 +1,9 @@
 # Notes
 
 ## Open questions about the spec
-- **Is an outline filled?** The spec doesn't say. It's solid unless the caller says otherwise, so a
-  shape that starts wholly inside another is "already touching". A hold's wall is `:hollow`.
-- **How large is too large?** A coordinate may be from -500,000,000 to 500,000,000. That's about the
-  most for which a quadratic's coefficients fit one word, and its discriminant two.
-- **How close is the safe time?** It's the last multiple of 1/2^30 that's strictly before the
-  contact. For shapes that already touch there's no such time, so it's 0, like the contact.
-- **Are shapes that touch at the start, and then part, in contact?** Yes, at time zero, as the spec
-  says. So a planner can't ask this package to slide cargo along a wall that it already rests on.
-- **Should the package say where to stop, in whole positions?** It only gives a time. At the safe
-  time each corner is less than a unit from where it is at the contact, along each axis, so rounding
-  to the nearest whole position often makes the shapes touch, and every later move from there is
-  then stopped at time zero. The demo's first move is safe at x = 3799.999997, and touches at 3800.
-  The alternative is a call that gives the last whole position that's clear.
-- **How many corners must the worst moves cope with?** The spec sets no size. Their time grows with
-  the product of the outlines' sizes. Skimming along a slope takes 18 s with 30,000 corners each,
-  and a half turn of a drum and its load takes 45 s with 12,000. Either can also hold up the search
-  for an earlier contact elsewhere. Doing better would take tighter shapes than upright boxes.
+- **How much memory may the stop take?** Its answer is a list of the mover's corners, and it makes an
+  outline of each placing that it searches. So it takes a few times the room of its answer, as
+  `first_touches` does. That's taken to be within rule 7.
 
 ## Rules that must always hold
 1. No contact is missed, even one that only grazes, slides in along an edge or comes at the very
@@ -30,6 +16,10 @@
 5. Shapes that already touch are reported at time zero.
 6. Coordinates that are too large are refused, and all others get an exact answer, with no overflow.
 7. A query's memory doesn't grow with the outlines, beyond what its answer needs.
+8. An approach is real and is the first, and the features that it names are within the gap then.
+   None is missed, even one that only grazes the margin. Rules 3 to 7 cover approaches too.
+9. Unless the mover starts within the gap, the straight move to its stop is never within the gap of
+   anything, so the next move isn't stuck at time zero.
 
 ## Other rules
 - A solid outline that crosses itself includes every area that it winds around, even twice.
@@ -42,3 +32,9 @@
 - A time with a square root is in lowest terms when no factor cancels, as in `√2/2` or `2 - √2`.
   Nothing is written in front of the root, so 2√2/3 is `√8/3`.
 - `Time.of` gives none for a fraction outside 0 to 1, or a denominator outside 1 to 8 × 10^18.
+- Of several obstacles that come within the gap at once, the earliest in the list is named. Of
+  several pairs of features, any may be, and it's the same one on every run.
+- An approach only names an edge with a corner if neither end of the edge is within the gap of it.
+  It may name an interior although some edges are within the gap, so long as none touch.
+- The stop checks the gap before the obstacles, and its refusal names the first one that moves. An
+  obstacle moves if any of its corners does, even if it ends up covering the same ground.
