@@ -8,6 +8,9 @@ pub const max_coordinate = 500_000_000
 
 pub type Coordinate = Int where -max_coordinate <= it <= max_coordinate
 
+// A gap to keep, which can't be any wider and leave its margin in range.
+pub type Margin = Int where 0 <= it <= max_coordinate
+
 pub data Point { x: Int, y: Int }
 
 // A point that's known to be in range.
@@ -81,6 +84,22 @@ inline fn is_too_large(n: Int) -> Bool { (n < -max_coordinate) | (n > max_coordi
 
 pub inline fn Corner.motion(self) -> Motion {
   Motion { from: Position { x: @at[0], y: @at[1] }, to: Position { x: @at[2], y: @at[3] } }
+}
+
+// Whether a square margin around it stays in range.
+pub inline fn leaves_room(motion: Motion, gap: Margin) -> Bool {
+  Motion { from, to } = motion
+  max(max(from.x.abs(), from.y.abs()), max(to.x.abs(), to.y.abs())) + gap <= max_coordinate
+}
+
+pub inline fn shifted(motion: Motion, x: Coordinate, y: Coordinate) -> Motion {
+  proved require is_in_range(Point { x: motion.from.x + x, y: motion.from.y + y })
+  proved require is_in_range(Point { x: motion.to.x + x, y: motion.to.y + y })
+
+  Motion {
+    from: Position { x: motion.from.x + x, y: motion.from.y + y },
+    to: Position { x: motion.to.x + x, y: motion.to.y + y },
+  }
 }
 
 fn checked(point: Point) -> Position fails Refusal {

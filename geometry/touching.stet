@@ -34,6 +34,44 @@ pub spec fn are_together(p: Motion, q: Motion, t: Instant) -> Bool {
   t.sign_of(gap_x(p, q)) == 0 and t.sign_of(gap_y(p, q)) == 0
 }
 
+// Two points are no further apart than the gap, along both x and y.
+pub spec fn are_near(p: Motion, q: Motion, t: Instant, gap: Int) -> Bool {
+  spans_gap(gap_x(p, q), gap_x(p, q), t, gap) and spans_gap(gap_y(p, q), gap_y(p, q), t, gap)
+}
+
+// Some of the edge is in the square margin around the point. That's when they overlap along each
+// axis, and the square's corners aren't all to one side of the edge's line.
+pub spec fn is_near_edge(point: Motion, start: Motion, end: Motion, t: Instant, gap: Int) -> Bool {
+  opaque
+
+  a = t.sign_of(leftness_beside(point, -gap, -gap, start, end))
+  b = t.sign_of(leftness_beside(point, -gap, gap, start, end))
+  c = t.sign_of(leftness_beside(point, gap, -gap, start, end))
+  d = t.sign_of(leftness_beside(point, gap, gap, start, end))
+  spans_gap(gap_x(point, start), gap_x(point, end), t, gap)
+    and spans_gap(gap_y(point, start), gap_y(point, end), t, gap)
+    and min(min(a, b), min(c, d)) <= 0 <= max(max(a, b), max(c, d))
+}
+
+// Whether some number from one distance to the other is from -gap to gap.
+pub spec fn spans_gap(one: Polynomial, other: Polynomial, t: Instant, gap: Int) -> Bool {
+  (t.sign_of(less(one, gap)) <= 0 or t.sign_of(less(other, gap)) <= 0)
+    and (t.sign_of(less(one, -gap)) >= 0 or t.sign_of(less(other, -gap)) >= 0)
+}
+
+pub spec fn less(distance: Polynomial, n: Int) -> Polynomial { distance.plus(line(0, -n)) }
+
+// The leftness of the place that's x to the right of the point, and y above it.
+pub spec fn leftness_beside(
+  point: Motion,
+  x: Int,
+  y: Int,
+  start: Motion,
+  end: Motion,
+) -> Polynomial {
+  leftness(point, start, end).plus(gap_x(start, end).scaled(y)).minus(gap_y(start, end).scaled(x))
+}
+
 // Each edge has its ends on opposite sides of the other's line.
 pub spec fn are_crossed(a: Motion, b: Motion, c: Motion, d: Motion, t: Instant) -> Bool {
   product_sign(t.sign_of(leftness(c, a, b)), t.sign_of(leftness(d, a, b))) < 0

@@ -1,8 +1,9 @@
 // What the tests of several modules share.
 
+import arrays
 import random
 import ../exact/times { Time }
-import ../geometry/motions { Corner, Motion, Point, max_coordinate }
+import ../geometry/motions { Corner, Margin, Motion, Point, max_coordinate }
 import ./surds { Surd, integer, ratio }
 
 pub fn moving(x: Int, y: Int, to_x: Int, to_y: Int) -> Motion {
@@ -45,6 +46,26 @@ pub fn coordinate(edit rng: random.Rng, grid: Grid) -> Int {
     :nudged => rng.between(-2, 2) * (max_coordinate / 2 - 1) + rng.between(-1, 1)
     :anywhere => rng.between(-max_coordinate, max_coordinate)
   }
+}
+
+// A gap that's one step of the grid, or so.
+pub fn random_gap(edit rng: random.Rng, grid: Grid) -> Margin {
+  match grid {
+    :tiny => rng.between(0, 2)
+    :stretched => max_coordinate / 4
+    :nudged => max_coordinate / 4 - rng.between(0, 2)
+    :anywhere => rng.between(0, max_coordinate >> rng.between(1, 8))
+  }
+}
+
+// Draws a motion in toward the origin, if that's needed to keep the margin in range.
+pub fn motion_with_room(edit rng: random.Rng, grid: Grid, gap: Margin) -> Motion {
+  Motion { from, to } = random_motion(edit rng, grid)
+  [x, y, to_x, to_y] = arrays.map(
+    [from.x, from.y, to.x, to.y],
+    n => n.clamp(gap - max_coordinate, max_coordinate - gap),
+  )
+  moving(x, y, to_x, to_y)
 }
 
 pub fn random_motion(edit rng: random.Rng, grid: Grid) -> Motion {

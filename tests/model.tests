@@ -2,7 +2,7 @@
 // code.
 
 import big { Integer }
-import ../geometry/motions { Motion }
+import ../geometry/motions { Motion, Point }
 import ../geometry/outlines { Form }
 import ./surds { Surd, integer, ratio, roots_of }
 
@@ -112,6 +112,43 @@ fn Shape.corner_meetings(self, other: Shape) -> List<Surd> {
 pub fn first_contact(a: Shape, b: Shape) -> Surd? {
   if are_touching(a, b, start_of_move()) { return start_of_move() }
   earliest(a.corner_meetings(b) + b.corner_meetings(a))
+}
+
+fn beside(motion: Motion, x: Int, y: Int) -> Motion {
+  Motion { from, to } = motion
+  Motion(Point { x: from.x + x, y: from.y + y }, Point { x: to.x + x, y: to.y + y })
+}
+
+// Shapes that together cover just the points within the gap of this one: itself, a square around
+// each corner, and the ground that the square's diagonals cover on the way along each edge.
+pub fn Shape.margin(self, gap: Int) -> List<Shape> {
+  var pieces: List<Shape> = [self]
+  for corner in @corners {
+    square = [(-gap, -gap), (gap, -gap), (gap, gap), (-gap, gap)]
+    pieces.push(Shape { corners: square.map(((x, y)) => beside(corner, x, y)), form: :solid })
+  }
+
+  for (start, end) in @edges() {
+    for y in [-gap, gap] {
+      corners: List<Motion> = [
+        beside(start, gap, y),
+        beside(end, gap, y),
+        beside(end, -gap, -y),
+        beside(start, -gap, -y),
+      ]
+      pieces.push(Shape { corners, form: :solid })
+    }
+  }
+
+  pieces
+}
+
+pub fn are_near(a: Shape, b: Shape, gap: Int, t: Surd) -> Bool {
+  a.margin(gap).any(piece => are_touching(piece, b, t))
+}
+
+pub fn first_approach(a: Shape, b: Shape, gap: Int) -> Surd? {
+  earliest(a.margin(gap).filter_map(piece => first_contact(piece, b)))
 }
 
 fn earliest(times: [Surd]) -> Surd? {
