@@ -11,6 +11,7 @@ import ./exact/forms
 import ./exact/instants
 import ./exact/times
 import ./geometry/edges
+import ./geometry/gaps
 import ./geometry/hits
 import ./geometry/motions
 import ./geometry/obstacles as choice
@@ -36,12 +37,15 @@ pub type Feature = outlines.Feature
 pub type Contact = search.Contact
 pub type Touch = hits.Touch
 
+pub type GapRefusal = gaps.GapRefusal
+
 pub type Time = times.Time
 pub type ExactForm = forms.ExactForm
 pub type Fraction = forms.Fraction
 pub type Surd = forms.Surd
 
 // These are only for claims. An instant is any number that can be written with one square root.
+pub type Margin = motions.Margin
 pub type Instant = instants.Instant
 pub type Polynomial = instants.Polynomial
 
@@ -66,12 +70,12 @@ pub fn first_contact(first: Outline, second: Outline) -> Contact? {
   claim terminates
 
   // The contact is real, and the features that it names touch then.
-  claim if result is some(contact) { contact.is_real(first, second) }
+  claim if result is some(contact) { contact.is_real(first, second, 0) }
 
   // No touch is missed, or comes before the contact, or before its safe time.
   claim every touch: Touch {
     every t: Instant {
-      if touch.is_true(first, second, t) { search.is_met_by(result, t) }
+      if touch.is_true(first, second, t, 0) { search.is_met_by(result, t) }
     }
   }
 
@@ -98,13 +102,28 @@ pub fn first_obstacle(mover: Outline, obstacles: [Outline]) -> (Size, Contact)? 
 
   // The contact is real, and is with the obstacle that it names.
   claim if result is some((index, contact)) {
-    index < obstacles.size and contact.is_real(mover, obstacles[index])
+    index < obstacles.size and contact.is_real(mover, obstacles[index], 0)
   }
 
   // No touch with any obstacle is earlier, and none with one that's listed sooner is as early.
   claim every index in 0..obstacles.size {
-    choice.comes_first(result, mover, obstacles[index], index)
+    choice.comes_first(result, mover, obstacles[index], index, 0)
   }
 
   choice.first_obstacle(mover, obstacles)
+}
+
+// The position in the list of the obstacle that the mover first comes within the gap of, and that
+// approach. Two outlines are within the gap when some point of one is no further than that from
+// some point of the other, along both x and y. With a gap of 0, this is `first_obstacle`.
+pub fn first_approach(mover: Outline, obstacles: [Outline], gap: Int) -> (Size, Contact)?
+    fails GapRefusal {
+  claim terminates
+  claim succeeds == (gap >= 0 and mover.fits(gap))
+
+  // The approach is real, and no obstacle is within the gap sooner, or as soon if it's listed
+  // first.
+  claim if succeeds { gaps.is_first_approach(result, mover, obstacles, gap) }
+
+  choice.first_obstacle(mover, obstacles, gaps.checked_gap(mover, gap))
 }

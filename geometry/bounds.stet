@@ -10,7 +10,7 @@ part proofs/bounds, proofs/entries
 import ../exact/instants { Instant, Polynomial, line }
 import ../exact/signs { product_sign, signs_multiply, signum }
 import ../exact/times { Tick, is_up_to, ticks_per_move }
-import ./motions { Corner, Motion, Position, max_coordinate }
+import ./motions { Corner, Margin, Motion, Position, max_coordinate }
 import ./rows { greater, horizon, is_early, is_late, lesser, slack, too_late }
 import ./touching { are_crossed, gap_x, gap_y, is_in_move, is_on_edge, leftness }
 
@@ -79,6 +79,29 @@ pub inline fn Bounds.union(self, other: Bounds) -> Bounds {
 }
 
 pub inline fn Bounds.sweep(self) -> Rectangle { @from.union(@to) }
+
+// The box with a margin all around it. An empty one stays empty.
+pub inline fn Bounds.widened(self, gap: Margin) -> Bounds {
+  proved require @fits(gap)
+
+  Bounds { from: @from.widened(gap), to: @to.widened(gap) }
+}
+
+pub inline fn Rectangle.widened(self, gap: Margin) -> Rectangle {
+  proved require @leaves_room(gap)
+
+  var reaches = @reaches
+  for k in 0..4 {
+    reaches[k] = @reaches[k] + if @reaches[k] < -max_coordinate { 0 } else { i32(gap) }
+  }
+
+  Rectangle { reaches }
+}
+
+// Whether a margin around it stays in range.
+pub inline fn Rectangle.leaves_room(self, gap: Margin) -> Bool {
+  max(max(@reaches[0], @reaches[1]), max(@reaches[2], @reaches[3])) + gap <= max_coordinate
+}
 
 // The first time at which two boxes share a point, or none if they never do.
 pub fn Bounds.entry(self, other: Bounds) -> Crossing? {
@@ -334,6 +357,10 @@ pub spec fn Rectangle.shares_a_point(self, other: Rectangle) -> Bool {
 }
 
 pub spec fn Bounds.has(self, point: Motion) -> Bool { @from.has(point.from) and @to.has(point.to) }
+
+pub spec fn Bounds.fits(self, gap: Margin) -> Bool {
+  @from.leaves_room(gap) and @to.leaves_room(gap)
+}
 
 pub spec fn Bounds.includes(self, other: Bounds) -> Bool {
   @from.includes(other.from) and @to.includes(other.to)

@@ -116,3 +116,10 @@ pub spec fn is_in_range(point: Point) -> Bool {
 pub spec fn Motion.goes(self, from: Point, to: Point) -> Bool {
   @from.x == from.x and @from.y == from.y and @to.x == to.x and @to.y == to.y
 }
+
+// Whether each coordinate is in range with the gap added to it, and with the gap taken from it.
+pub spec fn fits(motion: Motion, gap: Int) -> Bool {
+  Motion { from, to } = motion
+  max(max(from.x, from.y), max(to.x, to.y)) + gap <= 500_000_000
+    and min(min(from.x, from.y), min(to.x, to.y)) - gap >= -500_000_000
+}

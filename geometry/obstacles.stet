@@ -8,7 +8,8 @@ import masks
 import ../exact/instants { Instant }
 import ./bounds { Approach, Lane8, Rectangle }
 import ./hits { Touch }
-import ./outlines { Outline }
+import ./motions { Margin }
+import ./outlines { Outline, widened_bounds }
 import ./rows {
   Key, Slot, count_rises, early_key_is_within, is_next, first_key, is_within, key_after, key_of,
   no_key, row, row_size, slot_of,
@@ -46,14 +47,17 @@ fn list_set_bits() -> [[Bit; 8]; 256] {
   lists
 }
 
-pub fn first_obstacle(mover: Outline, obstacles: [Outline]) -> (Size, Contact)? {
+pub fn first_obstacle(mover: Outline, obstacles: [Outline], gap: Margin = 0) -> (Size, Contact)? {
+  proved require mover.fits(gap)
   claim if result is some((index, contact)) {
-    index < obstacles.size and contact.is_real(mover, obstacles[index])
+    index < obstacles.size and contact.is_real(mover, obstacles[index], gap)
   }
 
-  claim every index in 0..obstacles.size { comes_first(result, mover, obstacles[index], index) }
+  claim every index in 0..obstacles.size {
+    comes_first(result, mover, obstacles[index], index, gap)
+  }
 
-  var search = Search(proof_only(mover), proof_only(obstacles))
+  var search = Search(proof_only(mover), proof_only(obstacles), gap)
   if obstacles.size <= few {
     for index, obstacle in obstacles { search.try_obstacle(mover, obstacle, index) }
   } else {
@@ -63,7 +67,7 @@ pub fn first_obstacle(mover: Outline, obstacles: [Outline]) -> (Size, Contact)? 
   spec searched = search
   index = search.best_index() else {
     prove every other in 0..obstacles.size {
-      comes_first(none, mover, obstacles[other], other)
+      comes_first(none, mover, obstacles[other], other, gap)
     } by {
       searched.comes_first(mover, obstacles[other], other, none)
     }
@@ -73,7 +77,7 @@ pub fn first_obstacle(mover: Outline, obstacles: [Outline]) -> (Size, Contact)? 
 
   contact = search.contact(mover, obstacles[index]) else never
   prove every other in 0..obstacles.size {
-    comes_first((index, contact), mover, obstacles[other], other)
+    comes_first((index, contact), mover, obstacles[other], other, gap)
   } by {
     searched.comes_first(mover, obstacles[other], other, contact)
   }
@@ -88,10 +92,11 @@ pub spec fn comes_first(
   mover: Outline,
   obstacle: Outline,
   index: Int,
+  gap: Margin,
 ) -> Bool {
   every touch: Touch {
     every t: Instant {
-      if touch.is_true(mover, obstacle, t) {
+      if touch.is_true(mover, obstacle, t, gap) {
         found is some((met, contact))
           and is_met_by(contact, t)
           and (met <= index or not t.is_by(contact.time.instant()))
@@ -104,7 +109,8 @@ simd fn try_many(edit search: Search, mover: Outline, obstacles: [Outline]) {
   proved require search.is_among(mover, obstacles), search.best_index() is none
   claim search.follows(old search) and every index in 0..obstacles.size { search.has_tried(index) }
 
-  approach = Approach(mover.bounds)
+  bounds = widened_bounds(mover, search.gap)
+  approach = Approach(bounds)
   for start in 0..obstacles.size by piece_size {
     // The pieces so far are done, and the best is in one of them.
     invariant search.follows(old search) and is_best_below(search, start)
@@ -112,7 +118,7 @@ simd fn try_many(edit search: Search, mover: Outline, obstacles: [Outline]) {
 
     piece = obstacles[start..min(start + piece_size, obstacles.size)]
     var near = Shortlist { positions: [0; piece_size + round_size], size: 0 }
-    near.choose(piece, mover.sweep)
+    near.choose(piece, bounds.sweep())
     for done in 0..near.size by round_size {
       invariant every index in 0..start { search.has_tried(index) }
       invariant every k in 0..done { search.has_tried(start + near.positions[k]) }
@@ -148,7 +154,7 @@ inline fn try_round(
 ) {
   require positions.size == round_size, 0 < count <= round_size
   proved require is_piece(search, mover, piece, start), is_best_below(search, start + piece.size)
-  proved require approach.is_of(mover.bounds),
+  proved require approach.is_of(widened_bounds(mover, search.gap)),
     every k in 0..round_size { positions[k] < piece.size }
   claim search.follows(old search) and is_best_below(search, start + piece.size)
   claim every k in 0..count { search.has_tried(start + positions[k]) }

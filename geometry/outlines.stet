@@ -9,7 +9,7 @@ import ../exact/signs { signs_multiply }
 import ../exact/times { Tick, is_up_to }
 import ./bounds { Bounds, Rectangle }
 import ./edges { side_of }
-import ./motions { Corner, Motion, Point, Position, Refusal, four_corners, is_in_range }
+import ./motions { Corner, Margin, Motion, Point, Position, Refusal, four_corners, is_in_range }
 import ./touching { leftness_of, turn }
 import ./trees {
   Count, Group, Leaf, Node, ancestor, bounds_of_leaf, clearing_in, clears_groups, first_edge,
@@ -149,6 +149,15 @@ pub spec fn Outline.after(self, edge: Int) -> Int {
 
 pub spec fn Outline.edge_end(self, edge: Int) -> Motion { @corner(@after(edge)) }
 
+// Whether every coordinate stays in range if the gap is added to it or taken from it.
+pub spec fn Outline.fits(self, gap: Int) -> Bool {
+  opaque
+
+  claim if gap == 0 { result }
+
+  every i in 0..@count { motions.fits(@corner(i), gap) }
+}
+
 // How many edges on from the start this one is, going on from the last edge to the first.
 internal spec fn Outline.steps(self, start: Int, edge: Int) -> Int {
   edge - start + if edge < start { @count } else { 0 }
@@ -204,6 +213,21 @@ inline fn Outline.bounds_of_edges(self, start: Size, end: Size) -> Bounds {
   proved require start <= end <= @count
 
   trees.bounds_of_edges(@chain(), @groups(), @count, start, end)
+}
+
+pub inline fn widened_bounds(outline: Outline, gap: Margin) -> Bounds {
+  proved require outline.fits(gap)
+
+  outline.bounds.widened(gap)
+}
+
+// The box around one edge, which may be one of those that fill the last leaf.
+pub inline fn bounds_of_edge(outline: Outline, edge: Size) -> Bounds {
+  proved require edge / leaf_size * leaf_size < outline.count
+  claim if edge < outline.count { outline.is_edge_in(edge, result) }
+
+  ends = outline.chain()[edge..edge + 2]
+  Bounds.of(ends[0]).union(Bounds.of(ends[1]))
 }
 
 // Whether a moving box surely stays clear of the edges until the limit, by staying in the

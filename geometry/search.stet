@@ -3,6 +3,8 @@
 // Edges that start apart can only come to touch when an end of one meets the other. So it's enough
 // to try corners against edges, and to look at the very start for edges that cross, or for one
 // outline inside the other.
+//
+// A search may keep a gap. It then widens the first outline's boxes, and finds the first approach.
 
 must only panic explicitly
 
@@ -13,18 +15,22 @@ import ../exact/forms { Fraction }
 import ../exact/instants { Instant }
 import ../exact/times { Tick, Time, deadline, is_up_to, ticks_per_move }
 import ./bounds { Bounds }
-import ./hits { Hit, Touch }
+import ./hits { Hit, Touch, Way }
+import ./motions { Margin }
 import ./nesting { are_nested, nested_boxes_meet, nested_or_hit, nesting }
-import ./outlines { Feature, Outline, children_of, has_room_for, leaf_of, root_of }
+import ./outlines {
+  Feature, Outline, bounds_of_edge, widened_bounds, children_of, has_room_for, leaf_of, root_of,
+}
 import ./rows {
   Key, Slot, count_rises, is_next, early_key_is_within, late_key_is_beyond, first_key, is_within,
   key_after, key_of, no_key, row_size, slot_of,
 }
 import ./tiles { Meetings, Tile, is_meeting, real_lanes }
 import ./touching { is_in_move }
-import ./trees { Node, ancestor, group_size, leaf_size, node_count }
+import ./trees { Group, Node, ancestor, group_size, leaf_size, node_count }
 import ./ties { first_at_start, first_of_ties }
 
+// A first contact, or a first approach, whose features are only within the gap.
 pub type Contact {
   pub readonly time: Time,
   // The last multiple of 1/2^30 that's strictly before the time, or 0 if the time is 0.
@@ -41,11 +47,11 @@ pub type Contact {
   claim @safe_time.denominator == 1 << 30 and @time.order(@safe_time.numerator + 1, 1 << 30) <= 0
 
 // Whether a contact's features touch at its time. It may only name an interior if no edges touch.
-pub spec fn Contact.is_real(self, first: Outline, second: Outline) -> Bool {
+pub spec fn Contact.is_real(self, first: Outline, second: Outline, gap: Margin) -> Bool {
   t = @time.instant()
-  @touch.is_true(first, second, t)
-    and (@touch.is_of_edges(first, second, t)
-      or every touch: Touch { not touch.is_of_edges(first, second, t) })
+  @touch.is_true(first, second, t, gap)
+    and (@touch.is_of_edges(first, second, t, gap)
+      or every touch: Touch { not touch.is_of_edges(first, second, t, 0) })
 }
 
 // Whether a contact was found that's no later than an instant. Its safe time is then earlier than
@@ -71,9 +77,13 @@ pub type Search {
   ties: List<Hit> = [],
   // Without this, one hit at time zero is enough, and ties that won't be named may be dropped.
   needs_every_tie: Bool = false,
+  pub readonly gap: Margin,
   mover: ProofOnly<Outline>,
   obstacles: ProofOnly<List<Outline>>,
 }
+  claim @mover.fits(@gap)
+  // Any pair of features will do for an approach, so it keeps no ties.
+  claim @gap == 0 or (@ties.is_empty() and not @needs_every_tie)
   claim @limit == if @best is some(best) { deadline(best.time) } else { ticks_per_move }
   // Its memory doesn't grow with the outlines, unless the ties are the answer.
   claim @needs_every_tie or @ties.size <= max_ties
@@ -81,9 +91,9 @@ pub type Search {
   claim @best is not none or @ties.is_empty()
   claim if @best is some(best) {
     best.index < @obstacles.size
-      and best.cause.is_true(@mover, @obstacles[best.index], best.time.instant())
+      and best.cause.is_true(@mover, @obstacles[best.index], best.time.instant(), @gap)
       and every hit in @ties {
-        hit.happens(@mover, @obstacles[best.index], best.time.instant())
+        hit.happens(@mover, @obstacles[best.index], best.time.instant(), 0)
       }
   }
 
@@ -92,19 +102,25 @@ data Best { index: Size, time: Time, cause: Cause }
 // Edges touch, or else one outline starts inside the other.
 type Cause = edges(Hit) | nested(Touch)
 
-pub fn Search.new(mover: ProofOnly<Outline>, obstacles: ProofOnly<List<Outline>>) -> Search {
+pub fn Search.new(
+  mover: ProofOnly<Outline>,
+  obstacles: ProofOnly<List<Outline>>,
+  gap: Margin = 0,
+) -> Search {
+  proved require mover.fits(gap)
   claim result.is_among(mover, obstacles)
+    and result.gap == gap
     and result.best_index() is none
     and not result.needs_every_tie
 
-  Search { mover, obstacles }
+  Search { gap, mover, obstacles }
 }
 
 pub fn first_contact(first: Outline, second: Outline) -> Contact? {
-  claim if result is some(contact) { contact.is_real(first, second) }
+  claim if result is some(contact) { contact.is_real(first, second, 0) }
   claim every touch: Touch {
     every t: Instant {
-      if touch.is_true(first, second, t) { is_met_by(result, t) }
+      if touch.is_true(first, second, t, 0) { is_met_by(result, t) }
     }
   }
 
@@ -131,20 +147,20 @@ pub fn first_touches(first: Outline, second: Outline) -> List<Touch> {
   best = search.best else return []
   spec t = best.time.instant()
   prove every touch: Touch {
-    if touch.is_of_edges(first, second, t) { search.lists(touch.hit()) }
+    if touch.is_of_edges(first, second, t, 0) { search.lists(touch.hit()) }
   } by {
     search.lists_touch(first, second, touch)
   }
 
   proof best.time.has_tick()
   if search.ties.is_empty() {
-    only = best.cause.touch(first, second, best.time)
+    only = best.cause.touch(first, second, best.time, 0)
     prove are_touches_at([only], first, second, t)
     return [only]
   }
 
   var touches = search.ties.map(hit => hit.touch(first, second, best.time))
-  prove every touch: Touch { touches.has(touch) == touch.is_of_edges(first, second, t) }
+  prove every touch: Touch { touches.has(touch) == touch.is_of_edges(first, second, t, 0) }
   put_in_order(edit touches)
   touches
 }
@@ -168,24 +184,24 @@ pub spec fn are_first_touches(touches: [Touch], first: Outline, second: Outline)
 
 spec fn stay_apart(first: Outline, second: Outline) -> Bool {
   every touch: Touch {
-    every t: Instant { not touch.is_true(first, second, t) }
+    every t: Instant { not touch.is_true(first, second, t, 0) }
   }
 }
 
 spec fn are_apart_before(first: Outline, second: Outline, end: Instant) -> Bool {
   every touch: Touch {
     every t: Instant {
-      if touch.is_true(first, second, t) { end.is_by(t) }
+      if touch.is_true(first, second, t, 0) { end.is_by(t) }
     }
   }
 }
 
 // It has just the touches between edges, or if there are none, one that names an interior.
 spec fn are_touches_at(touches: [Touch], first: Outline, second: Outline, t: Instant) -> Bool {
-  if any touch: Touch { touch.is_of_edges(first, second, t) } {
-    every touch: Touch { touches.has(touch) == touch.is_of_edges(first, second, t) }
+  if any touch: Touch { touch.is_of_edges(first, second, t, 0) } {
+    every touch: Touch { touches.has(touch) == touch.is_of_edges(first, second, t, 0) }
   } else {
-    touches.size == 1 and touches[0].is_true(first, second, t)
+    touches.size == 1 and touches[0].is_true(first, second, t, 0)
   }
 }
 
@@ -202,17 +218,18 @@ pub inline fn Search.try_obstacle(edit self, first: Outline, second: Outline, in
   proved require @is_for(first, second, index)
   claim @follows_with(old self, index) and @has_tried(index)
 
+  bounds = widened_bounds(first, @gap)
   prove every event: Event {
-    if event.happens(first, second) and not @has_seen(event) {
-      is_within(key_of(first.bounds.earliest_entry(second.bounds), 0), @limit)
+    if event.happens(first, second, @gap) and not @has_seen(event) {
+      is_within(key_of(bounds.earliest_entry(second.bounds), 0), @limit)
     }
   } by {
-    event.joins_bounds(first, second)
+    event.joins_bounds(first, second, @gap)
     @is_still_open(event)
-    entry_makes_key(first.bounds, second.bounds, 0, event.at)
+    entry_makes_key(bounds, second.bounds, 0, event.at)
   }
 
-  if is_within(key_of(first.bounds.earliest_entries([second.bounds])[0], 0), @limit) {
+  if is_within(key_of(bounds.earliest_entries([second.bounds])[0], 0), @limit) {
     @try_near_obstacle(first, second, index)
   }
 }
@@ -223,25 +240,26 @@ pub simd fn Search.try_near_obstacle(edit self, first: Outline, second: Outline,
   claim @follows_with(old self, index) and @has_tried(index)
 
   @index = index
+  bounds = widened_bounds(first, @gap)
   prove every event: Event { @has_seen(event) == (old self).has_seen(event) }
 
   prove every event: Event {
-    if event.index == index and event.happens(first, second) and not @has_seen(event) {
-      not @is_settled() and not has_room_for(second, first.bounds, @limit)
+    if event.index == index and event.happens(first, second, @gap) and not @has_seen(event) {
+      not @is_settled() and not has_room_for(second, bounds, @limit)
     }
   } by {
     @is_still_open(event)
-    event.needs_no_room(first, second, @limit)
+    event.needs_no_room(first, second, @limit, @gap)
   }
 
-  if @is_settled() or has_room_for(second, first.bounds, @limit) { return }
+  if @is_settled() or has_room_for(second, bounds, @limit) { return }
 
   nested = nesting(first, second)
   if nested is some(touch) {
     @record(first, second, Time.zero(), :nested(touch))
     prove every event: Event {
       if event.index == index
-          and event.happens(first, second)
+          and event.happens(first, second, @gap)
           and (event.hit is none or @is_settled()) {
         @has_seen(event)
       }
@@ -255,12 +273,12 @@ pub simd fn Search.try_near_obstacle(edit self, first: Outline, second: Outline,
 
   (a, b) = (root_of(first), root_of(second))
   prove every event: Event {
-    if event.index == index and event.happens(first, second) and event.hit is not none {
-      event.is_beneath(index, first, a, second, b)
+    if event.index == index and event.happens(first, second, @gap) and event.hit is not none {
+      event.is_beneath(index, first, a, second, b, @gap)
         and (not event.is_crossing() or first.bounds.from.meets(second.bounds.from))
     }
   } by {
-    event.starts_at_roots(first, second)
+    event.starts_at_roots(first, second, @gap)
   }
 
   if a.height + b.height == 0 {
@@ -276,7 +294,7 @@ pub fn Search.best_index(self) -> Size? { @best?.index }
 pub inline fn Search.contact(edit self, first: Outline, second: Outline) -> Contact? {
   proved require if @best_index() is some(index) { @is_for(first, second, index) }
   claim (old self).gives(result)
-  claim if result is some(contact) { contact.is_real(first, second) }
+  claim if result is some(contact) { contact.is_real(first, second, old @gap) }
 
   best = try @best
   proof { best.time.has_tick() }
@@ -293,14 +311,14 @@ pub inline fn Search.contact(edit self, first: Outline, second: Outline) -> Cont
     cause = :edges(hit)
   }
 
-  Contact { time, safe_time: time.safe_time(), touch: cause.touch(first, second, time) }
+  Contact { time, safe_time: time.safe_time(), touch: cause.touch(first, second, time, @gap) }
 }
 
-fn Cause.touch(self, first: Outline, second: Outline, time: Time) -> Touch {
-  proved require @is_true(first, second, time.instant())
+fn Cause.touch(self, first: Outline, second: Outline, time: Time, gap: Margin) -> Touch {
+  proved require @is_true(first, second, time.instant(), gap)
 
   match self {
-    :edges(hit) => hit.touch(first, second, time)
+    :edges(hit) => hit.touch(first, second, time, gap)
     :nested(touch) => touch
   }
 }
@@ -323,27 +341,32 @@ simd fn Search.split(
   decreases a.height + b.height
   claim @goes_on_from(old self)
   claim every event: Event {
-    if event.is_beneath(@index, first, a, second, b) { @has_seen(event) }
+    if event.is_beneath(@index, first, a, second, b, @gap) { @has_seen(event) }
   }
 
   // Splitting the larger box keeps the two alike in size, which is when they rule out the most.
   is_larger = a_bounds.from.extent() >= b_bounds.from.extent()
   splits_first = (b.height == 0) | ((a.height > 0) & is_larger)
   children = if splits_first { children_of(first, a) } else { children_of(second, b) }
-  other = if splits_first { b_bounds } else { a_bounds }
+  other = if splits_first { b_bounds } else { a_bounds.widened(@gap) }
   var keys = [no_key; group_size]
-  entries = other.earliest_entries(children)
+  entries = if @gap > 0 and splits_first {
+    other.earliest_entries(widened_group(children, @gap))
+  } else {
+    other.earliest_entries(children)
+  }
+
   for k in 0..group_size { keys[k] = key_of(entries[k], k) }
 
   spec (outline, node) = if splits_first { (first, a) } else { (second, b) }
   prove every k in 0..group_size { children[k] == child_box(outline, node, k) }
   prove every k in 0..group_size { keys[k] == key_of(other.earliest_entry(children[k]), k) }
   prove every event: Event {
-    if event.is_beneath(@index, first, a, second, b) {
+    if event.is_beneath(@index, first, a, second, b, @gap) {
       is_key_for(keys[event.child_slot(splits_first, a, b)], event.at)
     }
   } by {
-    event.has_child_key(first, a, second, b, splits_first)
+    event.has_child_key(first, a, second, b, splits_first, @gap)
   }
 
   // The child that's reached soonest goes first, since a contact there may rule out the others.
@@ -352,14 +375,14 @@ simd fn Search.split(
   for _taken in 0..group_size {
     invariant @goes_on_from(old self) and is_next(keys, group_size, _taken, done, key)
     invariant every event: Event {
-      if event.is_beneath(@index, first, a, second, b)
+      if event.is_beneath(@index, first, a, second, b, @gap)
           and keys[event.child_slot(splits_first, a, b)] < done {
         @has_seen(event)
       }
     }
 
     prove every event: Event {
-      if event.is_beneath(@index, first, a, second, b) and not @has_seen(event) {
+      if event.is_beneath(@index, first, a, second, b, @gap) and not @has_seen(event) {
         is_within(key, @limit) and not @is_settled()
       }
     } by {
@@ -372,12 +395,12 @@ simd fn Search.split(
     prove keys[slot] == key
     proof child_is_real(outline, node, slot, other, @limit)
     prove every event: Event {
-      if event.is_beneath(@index, first, a, second, b)
+      if event.is_beneath(@index, first, a, second, b, @gap)
           and event.child_slot(splits_first, a, b) == slot {
         may_cross or not event.is_crossing()
       }
     } by {
-      event.crosses_at_start(first, second)
+      event.crosses_at_start(first, second, @gap)
     }
 
     if splits_first {
@@ -402,6 +425,15 @@ simd fn Search.split(
   }
 }
 
+inline fn widened_group(group: Group, gap: Margin) -> Group {
+  proved require every k in 0..group_size { group[k].fits(gap) }
+  claim every k in 0..group_size { result[k] == group[k].widened(gap) }
+
+  var widened = group
+  for k in 0..group_size { widened[k] = group[k].widened(gap) }
+  widened
+}
+
 simd fn Search.try_leaves(
   edit self,
   first: Outline,
@@ -414,17 +446,20 @@ simd fn Search.try_leaves(
   proved require leaf_size * a < first.corner_count(), leaf_size * b < second.corner_count()
   claim @goes_on_from(old self)
   claim every event: Event {
-    if event.is_between(@index, first, a, second, b) and (may_cross or not event.is_crossing()) {
+    if event.is_between(@index, first, a, second, b, @gap)
+        and (may_cross or not event.is_crossing()) {
       @has_seen(event)
     }
   }
+
+  if @gap > 0 { return @try_leaves_with_gap(first, a, second, b) }
 
   (i, j) = (leaf_size * a, leaf_size * b)
   real = real_lanes(first.corner_count() - i, second.corner_count() - j)
   if may_cross {
     var lanes = u64(Tile(leaf_of(first, a), leaf_of(second, b)).possible_crossings() & real)
     prove every event: Event {
-      if event.is_between(@index, first, a, second, b) and event.is_crossing() {
+      if event.is_between(@index, first, a, second, b, @gap) and event.is_crossing() {
         has_bit(lanes, event.tile_slot())
       }
     } by {
@@ -437,7 +472,7 @@ simd fn Search.try_leaves(
       }
 
       invariant every event: Event {
-        if event.is_between(@index, first, a, second, b) and event.is_crossing() {
+        if event.is_between(@index, first, a, second, b, @gap) and event.is_crossing() {
           has_bit(lanes, event.tile_slot()) or @has_seen(event)
         }
       }
@@ -452,7 +487,7 @@ simd fn Search.try_leaves(
   Meetings { possible, keys } = Tile(leaf_of(first, a), leaf_of(second, b)).meetings(@limit)
   var slots = possible & (real | (real << row_size))
   prove every event: Event {
-    if event.is_between(@index, first, a, second, b)
+    if event.is_between(@index, first, a, second, b, @gap)
         and not event.is_crossing()
         and not @has_seen(event) {
       has_bit(slots, event.tile_slot()) and is_key_for(keys[event.tile_slot()], event.at)
@@ -479,7 +514,7 @@ simd fn Search.try_leaves(
     }
 
     invariant every event: Event {
-      if event.is_between(@index, first, a, second, b) and not @has_seen(event) {
+      if event.is_between(@index, first, a, second, b, @gap) and not @has_seen(event) {
         if event.is_crossing() {
           not may_cross
         } else {
@@ -494,7 +529,7 @@ simd fn Search.try_leaves(
     }
 
     prove every event: Event {
-      if event.is_between(@index, first, a, second, b)
+      if event.is_between(@index, first, a, second, b, @gap)
           and not event.is_crossing()
           and not @has_seen(event) {
         event.tile_slot() != slot and is_within(keys[event.tile_slot()], @limit)
@@ -509,18 +544,43 @@ simd fn Search.try_leaves(
   }
 }
 
+// A tile knows nothing of gaps, so this goes by the boxes around single edges.
+simd fn Search.try_leaves_with_gap(edit self, first: Outline, a: Size, second: Outline, b: Size) {
+  proved require @is_for(first, second, @index)
+  proved require leaf_size * a < first.corner_count(), leaf_size * b < second.corner_count()
+  claim @goes_on_from(old self)
+  claim every event: Event {
+    if event.is_between(@index, first, a, second, b, @gap) { @has_seen(event) }
+  }
+
+  var boxes = [Bounds.empty(); leaf_size]
+  for k in 0..leaf_size { boxes[k] = bounds_of_edge(second, leaf_size * b + k) }
+  for i in leaf_size * a..min(leaf_size * (a + 1), first.corner_count()) {
+    box = bounds_of_edge(first, i).widened(@gap)
+    entries = box.earliest_entries(boxes)
+    for k in 0..min(leaf_size, second.corner_count() - leaf_size * b) {
+      if not is_within(key_of(entries[k], 0), @limit) { continue }
+      for way in Way.all {
+        @try_hit(first, second, Hit { first: i, second: leaf_size * b + k, way })
+      }
+    }
+  }
+}
+
 inline fn Search.try_hit(edit self, first: Outline, second: Outline, hit: Hit) {
   proved require @is_for(first, second, @index), hit.is_in(first, second)
   claim @goes_on_from(old self)
   claim every event: Event {
-    if event.index == @index and event.hit == hit and hit.happens(first, second, event.at) {
+    if event.index == @index and event.hit == hit and hit.happens(first, second, event.at, @gap) {
       @has_seen(event)
     }
   } by {
     (old self).is_still_open(event)
   }
 
-  if hit.time(first, second, @limit) is some(time) { @record(first, second, time, :edges(hit)) }
+  if hit.time(first, second, @limit, @gap) is some(time) {
+    @record(first, second, time, :edges(hit))
+  }
 }
 
 // Whether nothing about this obstacle could change the answer.
@@ -529,7 +589,7 @@ fn Search.is_settled(self) -> Bool {
 }
 
 fn Search.record(edit self, first: Outline, second: Outline, time: Time, cause: Cause) {
-  proved require @is_for(first, second, @index), cause.is_true(first, second, time.instant())
+  proved require @is_for(first, second, @index), cause.is_true(first, second, time.instant(), @gap)
   claim every event: Event {
     if (old self).has_seen(event) or event.is_covered_by(@index, time, cause) { @has_seen(event) }
   } by {
@@ -542,6 +602,7 @@ fn Search.record(edit self, first: Outline, second: Outline, time: Time, cause: 
     order = time.compare(best.time)
     if order > 0 or (order == 0 and @index > best.index) { return }
     if order == 0 and @index == best.index {
+      if @gap > 0 { return }
       proof if cause is :edges(hit) {
         hit.happens_alike(first, second, time.instant(), best.time.instant())
       }

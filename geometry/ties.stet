@@ -27,16 +27,17 @@ pub fn first_of_ties(
   edit ties: List<Hit>,
   time: ProofOnly<Time>,
 ) -> Hit {
-  proved require ties.size > 0 and every hit in ties { hit.happens(first, second, time.instant()) }
-  claim result.happens(first, second, time.instant())
-  claim every hit in ties { hit.happens(first, second, time.instant()) }
+  proved require ties.size > 0
+    and every hit in ties { hit.happens(first, second, time.instant(), 0) }
+  claim result.happens(first, second, time.instant(), 0)
+  claim every hit in ties { hit.happens(first, second, time.instant(), 0) }
 
   var a = Run.whole(first), b = Run.whole(second)
   while ties.size > 1 and (a.count > 1 or b.count > 1) {
     // A tie is always left, and each that is has an edge in both runs.
     invariant ties.size > 0 and a.is_in(first) and b.is_in(second)
     invariant every hit in ties {
-      hit.happens(first, second, time.instant())
+      hit.happens(first, second, time.instant(), 0)
         and a.has(first, hit.first)
         and b.has(second, hit.second)
     }
@@ -64,9 +65,9 @@ pub fn first_of_ties(
 // The same choice among the hits at time zero. Outlines that cross can have a vast number of those,
 // so this looks for the first without listing them.
 pub fn first_at_start(first: Outline, second: Outline) -> Hit? {
-  claim if result is some(hit) { hit.happens(first, second, Time.zero().instant()) }
+  claim if result is some(hit) { hit.happens(first, second, Time.zero().instant(), 0) }
   claim every hit: Hit {
-    if hit.happens(first, second, Time.zero().instant()) { result is not none }
+    if hit.happens(first, second, Time.zero().instant(), 0) { result is not none }
   }
 
   first_between(first, Run.whole(first), second, Run.whole(second))
@@ -78,9 +79,11 @@ fn first_between(first: Outline, a: Run, second: Outline, b: Run) -> Hit? {
 
   proved require a.is_in(first), b.is_in(second)
   decreases a.depth() + b.depth()
-  claim if result is some(hit) { hit.happens(first, second, zero) }
+  claim if result is some(hit) { hit.happens(first, second, zero, 0) }
   claim every hit: Hit {
-    if hit.happens(first, second, zero) and a.has(first, hit.first) and b.has(second, hit.second) {
+    if hit.happens(first, second, zero, 0)
+        and a.has(first, hit.first)
+        and b.has(second, hit.second) {
       result is not none
     }
   } by {
@@ -225,7 +228,7 @@ spec fn Run.leads_to(self, outline: Outline, edge: Int, other: Bounds, t: Instan
 }
 
 proof fn halves_meet(hit: Hit, first: Outline, a: Run, second: Outline, b: Run, t: Instant) {
-  require hit.happens(first, second, t), a.is_in(first), b.is_in(second)
+  require hit.happens(first, second, t, 0), a.is_in(first), b.is_in(second)
   require a.has(first, hit.first), b.has(second, hit.second)
 
   claim a.leads_to(first, hit.first, b.bounds, t) and b.leads_to(second, hit.second, a.bounds, t)
@@ -244,7 +247,7 @@ proof fn halves_meet(hit: Hit, first: Outline, a: Run, second: Outline, b: Run, 
 }
 
 proof fn runs_meet(hit: Hit, first: Outline, a: Run, second: Outline, b: Run, t: Instant) {
-  require hit.happens(first, second, t), a.is_in(first), b.is_in(second)
+  require hit.happens(first, second, t, 0), a.is_in(first), b.is_in(second)
   require a.has(first, hit.first), b.has(second, hit.second)
 
   claim a.bounds.meets_at(b.bounds, t)
@@ -257,7 +260,7 @@ proof fn is_at_start(hit: Hit, first: Outline, second: Outline) {
 
   require hit.is_in(first, second)
 
-  claim (hit.time(first, second, 0) is not none) == hit.happens(first, second, zero)
+  claim (hit.time(first, second, 0) is not none) == hit.happens(first, second, zero, 0)
 
   if hit.time(first, second, 0) is some(time) {
     time.instant().compares_at(zero, 0, 1)

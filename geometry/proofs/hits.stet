@@ -11,7 +11,7 @@ pub proof fn Hit.joins_boxes(
   b: Bounds,
   t: Instant,
 ) {
-  require @happens(first, second, t), first.is_edge_in(@first, a), second.is_edge_in(@second, b)
+  require @happens(first, second, t, 0), first.is_edge_in(@first, a), second.is_edge_in(@second, b)
 
   claim a.meets_at(b, t) and b.meets_at(a, t)
 
@@ -24,13 +24,13 @@ pub proof fn Hit.joins_boxes(
 
 // It happens at the same instant, however that's written.
 pub proof fn Hit.happens_alike(self, first: Outline, second: Outline, t: Instant, same: Instant) {
-  require @happens(first, second, t), t.is_same(same)
+  require @happens(first, second, t, 0), t.is_same(same)
 
-  claim @happens(first, second, same)
+  claim @happens(first, second, same, 0)
 
   (a, b) = (first.corner(@first), first.edge_end(@first))
   (c, d) = (second.corner(@second), second.edge_end(@second))
-  unfold @happens(first, second, t)
+  unfold @happens(first, second, t, 0)
   t.shares_signs(same, line(1, -1))
   t.shares_signs(same, leftness(d, a, b))
   on_edge_alike(a, c, d, t, same)
@@ -85,9 +85,9 @@ spec fn number_of(feature: Feature) -> Size {
 }
 
 internal proof fn Touch.has_hit(self, first: Outline, second: Outline, t: Instant) {
-  require @is_of_edges(first, second, t), is_in_move(t)
+  require @is_of_edges(first, second, t, 0), is_in_move(t)
 
-  claim @hit().happens(first, second, t)
+  claim @hit().happens(first, second, t, 0)
 
   hit = @hit()
   together_is_on_edge(

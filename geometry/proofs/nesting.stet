@@ -36,9 +36,9 @@ pub proof fn nested_boxes_meet(first: Outline, second: Outline, t: Instant) {
 pub proof fn nested_or_hit(touch: Touch, first: Outline, second: Outline, t: Instant) {
   require touch.is_of_interior(first, second), t.order(0, 1) == 0
 
-  claim are_nested(first, second) or any hit: Hit { hit.happens(first, second, t) }
+  claim are_nested(first, second) or any hit: Hit { hit.happens(first, second, t, 0) }
 
-  if not any hit: Hit { hit.happens(first, second, t) } {
+  if not any hit: Hit { hit.happens(first, second, t, 0) } {
     prove every i in 0..first.corner_count() {
       is_clear_of(first, i, second)
         and every j in 0..second.corner_count() { are_apart(second, j, first, i) }
@@ -90,7 +90,7 @@ spec fn do_cross(p: Position, q: Position, a: Position, b: Position) -> Bool {
 }
 
 proof fn edge_is_clear(first: Outline, i: Int, second: Outline, t: Instant) {
-  require first.has(i), t.order(0, 1) == 0, not any hit: Hit { hit.happens(first, second, t) }
+  require first.has(i), t.order(0, 1) == 0, not any hit: Hit { hit.happens(first, second, t, 0) }
 
   claim every j in 0..second.corner_count() {
     are_apart(first, i, second, j) and are_apart(second, j, first, i)
@@ -105,15 +105,15 @@ proof fn has_no_hit(first: Outline, i: Int, second: Outline, j: Int, t: Instant)
   spec (p, q, a, b) = (first.corner(i), first.edge_end(i), second.corner(j), second.edge_end(j))
 
   require first.has(i), second.has(j), t.order(0, 1) == 0
-  require not any hit: Hit { hit.happens(first, second, t) }
+  require not any hit: Hit { hit.happens(first, second, t, 0) }
 
   claim not lies_on(p.from, a.from, b.from) and not lies_on(a.from, p.from, q.from)
   claim not do_cross(p.from, q.from, a.from, b.from)
 
   t.passes(0, 1, 1, 1)
-  unfold Hit { first: i, second: j, way: :crossing }.happens(first, second, t)
-  unfold Hit { first: i, second: j, way: :second_corner }.happens(first, second, t)
-  prove not Hit { first: i, second: j, way: :first_corner }.happens(first, second, t)
+  unfold Hit { first: i, second: j, way: :crossing }.happens(first, second, t, 0)
+  unfold Hit { first: i, second: j, way: :second_corner }.happens(first, second, t, 0)
+  prove not Hit { first: i, second: j, way: :first_corner }.happens(first, second, t, 0)
   starts_on_edge(p, a, b, t)
   starts_on_edge(q, a, b, t)
   starts_on_edge(a, p, q, t)

@@ -41,9 +41,9 @@ proof fn far_is_tried(search: Search, mover: Outline, obstacle: Outline, index: 
   claim mover.sweep.shares_a_point(obstacle.sweep) or search.has_tried(index)
 
   prove every event: Event {
-    if event.happens(mover, obstacle) { mover.sweep.shares_a_point(obstacle.sweep) }
+    if event.happens(mover, obstacle, search.gap) { mover.sweep.shares_a_point(obstacle.sweep) }
   } by {
-    event.joins_bounds(mover, obstacle)
+    event.joins_bounds(mover, obstacle, search.gap)
     mover.bounds.sweeps_meet(obstacle.bounds, event.at)
   }
 }
@@ -64,11 +64,11 @@ proof fn late_is_tried(
   claim is_within(key, search.limit) or search.has_tried(index)
 
   prove every event: Event {
-    if event.happens(mover, obstacle) and not search.has_seen(event) {
+    if event.happens(mover, obstacle, search.gap) and not search.has_seen(event) {
       is_within(key, search.limit)
     }
   } by {
-    event.joins_bounds(mover, obstacle)
+    event.joins_bounds(mover, obstacle, search.gap)
     search.is_still_open(event)
     mover.bounds.sweeps_meet(obstacle.bounds, event.at)
     approach.entry_is_early(mover.bounds, obstacle.sweep, event.at, search.limit)
@@ -83,11 +83,12 @@ proof fn rest_are_tried(search: Search, mover: Outline, obstacles: [Outline], st
   claim every index in start..obstacles.size { search.has_tried(index) }
 
   prove every event: Event {
-    if start <= event.index < obstacles.size and event.happens(mover, obstacles[event.index]) {
+    if start <= event.index < obstacles.size
+        and event.happens(mover, obstacles[event.index], search.gap) {
       search.has_seen(event)
     }
   } by {
-    event.joins_bounds(mover, obstacles[event.index])
+    event.joins_bounds(mover, obstacles[event.index], search.gap)
     search.is_still_open(event)
   }
 }

@@ -6,9 +6,9 @@ part of search
 // nested.
 pub spec data Event { index: Int, hit: Hit?, at: Instant }
 
-pub spec fn Event.happens(self, first: Outline, second: Outline) -> Bool {
+pub spec fn Event.happens(self, first: Outline, second: Outline, gap: Margin) -> Bool {
   hit = @hit else return @at.order(0, 1) == 0 and are_nested(first, second)
-  hit.happens(first, second, @at)
+  hit.happens(first, second, @at, gap)
 }
 
 // Whether nothing would be gained by finding an event: the best is earlier, or is at the same time
@@ -31,7 +31,7 @@ spec fn Search.lists(self, found: Hit?) -> Bool {
 // Whether it has seen all that happens with one of the obstacles.
 pub spec fn Search.has_tried(self, index: Int) -> Bool {
   0 <= index < @obstacles.size and every event: Event {
-    if event.index == index and event.happens(@mover, @obstacles[index]) { @has_seen(event) }
+    if event.index == index and event.happens(@mover, @obstacles[index], @gap) { @has_seen(event) }
   }
 }
 
@@ -39,6 +39,7 @@ pub spec fn Search.has_tried(self, index: Int) -> Bool {
 pub spec fn Search.follows(self, before: Search) -> Bool {
   identical(@mover, before.mover)
     and identical(@obstacles, before.obstacles)
+    and @gap == before.gap
     and @needs_every_tie == before.needs_every_tie
     and every event: Event {
       if before.has_seen(event) { @has_seen(event) }
@@ -62,9 +63,9 @@ pub spec fn Search.is_for(self, first: Outline, second: Outline, index: Int) -> 
   0 <= index < @obstacles.size and identical(first, @mover) and identical(second, @obstacles[index])
 }
 
-spec fn Cause.is_true(self, first: Outline, second: Outline, t: Instant) -> Bool {
+spec fn Cause.is_true(self, first: Outline, second: Outline, t: Instant, gap: Margin) -> Bool {
   match self {
-    :edges(hit) => hit.happens(first, second, t)
+    :edges(hit) => hit.happens(first, second, t, gap)
     :nested(touch) => touch.is_of_interior(first, second) and t.order(0, 1) == 0
   }
 }
@@ -89,8 +90,8 @@ pub proof fn Search.is_still_open(self, event: Event) {
   }
 }
 
-pub proof fn Event.joins_bounds(self, first: Outline, second: Outline) {
-  require @happens(first, second)
+pub proof fn Event.joins_bounds(self, first: Outline, second: Outline, gap: Margin) {
+  require @happens(first, second, gap)
 
   claim is_in_move(@at) and first.bounds.meets_at(second.bounds, @at)
 
@@ -105,8 +106,8 @@ pub proof fn Event.joins_bounds(self, first: Outline, second: Outline) {
 }
 
 // Nothing happens by the limit to a mover that has room.
-proof fn Event.needs_no_room(self, first: Outline, second: Outline, limit: Tick) {
-  require @happens(first, second), is_up_to(@at, limit)
+proof fn Event.needs_no_room(self, first: Outline, second: Outline, limit: Tick, gap: Margin) {
+  require @happens(first, second, gap), is_up_to(@at, limit)
 
   claim not has_room_for(second, first.bounds, limit)
 
@@ -131,10 +132,11 @@ spec fn Event.is_beneath(
   a: Node,
   second: Outline,
   b: Node,
+  gap: Margin,
 ) -> Bool {
   @index == index
     and @hit is some(hit)
-    and hit.happens(first, second, @at)
+    and hit.happens(first, second, @at, gap)
     and ancestor(hit.first, a.height) == a.index
     and ancestor(hit.second, b.height) == b.index
 }
@@ -178,6 +180,7 @@ proof fn Event.has_child_key(
   second: Outline,
   b: Node,
   splits_first: Bool,
+  gap: Margin,
 ) {
   spec slot = @child_slot(splits_first, a, b)
   spec other = if splits_first {
@@ -188,7 +191,7 @@ proof fn Event.has_child_key(
 
   spec child = if splits_first { child_box(first, a, slot) } else { child_box(second, b, slot) }
 
-  require @is_beneath(@index, first, a, second, b),
+  require @is_beneath(@index, first, a, second, b, gap),
     if splits_first { a.height > 0 } else { b.height > 0 }
 
   claim is_key_for(key_of(other.earliest_entry(child), slot), @at)
@@ -228,10 +231,11 @@ spec fn Event.is_between(
   a: Int,
   second: Outline,
   b: Int,
+  gap: Margin,
 ) -> Bool {
   @index == index
     and @hit is some(hit)
-    and hit.happens(first, second, @at)
+    and hit.happens(first, second, @at, gap)
     and hit.first / leaf_size == a
     and hit.second / leaf_size == b
 }
@@ -256,8 +260,8 @@ spec fn is_slot_after(slots: u32, soonest: Lane32, taken: Int, slot: Lane32) -> 
     and every k in 0..slot { not has_bit(slots, k) }
 }
 
-proof fn Event.crosses_at_start(self, first: Outline, second: Outline) {
-  require @happens(first, second)
+proof fn Event.crosses_at_start(self, first: Outline, second: Outline, gap: Margin) {
+  require @happens(first, second, gap)
 
   claim if @is_crossing() { is_up_to(@at, 0) }
 
@@ -267,7 +271,7 @@ proof fn Event.crosses_at_start(self, first: Outline, second: Outline) {
 proof fn Event.is_in_tile(self, first: Outline, a: Size, second: Outline, b: Size, limit: Tick) {
   spec tile = Tile(leaf_of(first, a), leaf_of(second, b))
 
-  require @is_between(@index, first, a, second, b), is_up_to(@at, limit)
+  require @is_between(@index, first, a, second, b, 0), is_up_to(@at, limit)
 
   claim if @is_crossing() { has_bit(tile.possible_crossings(), @tile_slot()) }
   claim if not @is_crossing() {
@@ -277,7 +281,7 @@ proof fn Event.is_in_tile(self, first: Outline, a: Size, second: Outline, b: Siz
 
   (one, other, slot) = (leaf_of(first, a), leaf_of(second, b), @tile_slot())
   if @hit is some(hit) {
-    unfold hit.happens(first, second, @at)
+    unfold hit.happens(first, second, @at, 0)
     second.has_edge_in_leaf(hit.second)
     if hit.way is :crossing {
       tile.keeps_crossing(one, other, slot, @at)
@@ -292,13 +296,13 @@ proof fn Event.is_in_tile(self, first: Outline, a: Size, second: Outline, b: Siz
   }
 }
 
-proof fn Event.starts_at_roots(self, first: Outline, second: Outline) {
-  require @happens(first, second), @hit is not none
+proof fn Event.starts_at_roots(self, first: Outline, second: Outline, gap: Margin) {
+  require @happens(first, second, gap), @hit is not none
 
-  claim @is_beneath(@index, first, root_of(first), second, root_of(second))
+  claim @is_beneath(@index, first, root_of(first), second, root_of(second), gap)
   claim if @is_crossing() { first.bounds.from.shares_a_point(second.bounds.from) }
 
-  @joins_bounds(first, second)
+  @joins_bounds(first, second, gap)
   if @hit is some(hit) {
     first.bounds_hold_edge(hit.first)
     second.bounds_hold_edge(hit.second)
@@ -336,18 +340,18 @@ proof fn Search.beats_touch(
   touch: Touch,
   t: Instant,
 ) {
-  require @is_for(first, second, index), @has_tried(index), touch.is_true(first, second, t)
+  require @is_for(first, second, index), @has_tried(index), touch.is_true(first, second, t, 0)
 
   claim @beats(index, t)
 
-  if touch.is_of_edges(first, second, t) {
+  if touch.is_of_edges(first, second, t, 0) {
     touch.has_hit(first, second, t)
     @beats_event(first, second, Event { index, hit: touch.hit(), at: t })
   } else {
     nested_or_hit(touch, first, second, t)
     @beats_event(first, second, Event { index, hit: none, at: t })
     prove every hit: Hit {
-      if hit.happens(first, second, t) { @beats(index, t) }
+      if hit.happens(first, second, t, 0) { @beats(index, t) }
     } by {
       @beats_event(first, second, Event { index, hit, at: t })
     }
@@ -363,7 +367,7 @@ spec fn Search.beats(self, index: Int, t: Instant) -> Bool {
 proof fn Search.beats_event(self, first: Outline, second: Outline, event: Event) {
   require @is_for(first, second, event.index), @has_tried(event.index)
 
-  claim if event.happens(first, second) { @beats(event.index, event.at) and @has_seen(event) }
+  claim if event.happens(first, second, @gap) { @beats(event.index, event.at) and @has_seen(event) }
 }
 
 proof fn starts_alike(first: Outline, second: Outline, time: Time) {
@@ -372,14 +376,16 @@ proof fn starts_alike(first: Outline, second: Outline, time: Time) {
   require time.is_zero()
 
   claim every hit: Hit {
-    if hit.happens(first, second, zero) { hit.happens(first, second, time.instant()) }
+    if hit.happens(first, second, zero, 0) { hit.happens(first, second, time.instant(), 0) }
   } by {
     zero.compares_at(time.instant(), 0, 1)
     hit.happens_alike(first, second, zero, time.instant())
   }
 
   claim every touch: Touch {
-    if touch.is_of_edges(first, second, time.instant()) { touch.hit().happens(first, second, zero) }
+    if touch.is_of_edges(first, second, time.instant(), 0) {
+      touch.hit().happens(first, second, zero, 0)
+    }
   } by {
     time.has_tick()
     zero.compares_at(time.instant(), 0, 1)
@@ -400,7 +406,9 @@ pub proof fn Search.comes_first(
 
   claim every touch: Touch {
     every t: Instant {
-      if touch.is_true(first, second, t) { is_met_by(found, t) and @is_clear_at(found, index, t) }
+      if touch.is_true(first, second, t, 0) {
+        is_met_by(found, t) and @is_clear_at(found, index, t)
+      }
     }
   } by {
     @comes_before_touch(first, second, index, found, touch)
@@ -430,7 +438,7 @@ proof fn Search.comes_before_touch(
   require @is_for(first, second, index), @has_tried(index), @gives(found)
 
   claim every t: Instant {
-    if touch.is_true(first, second, t) { is_met_by(found, t) and @is_clear_at(found, index, t) }
+    if touch.is_true(first, second, t, 0) { is_met_by(found, t) and @is_clear_at(found, index, t) }
   } by {
     @beats_touch(first, second, index, touch, t)
     if found is some(contact) and @best is some(best) { contact.time.has_tick() }
@@ -454,7 +462,7 @@ proof fn Search.has_first_time(self, first: Outline, second: Outline) {
 
 spec fn Search.beats_all_of(self, first: Outline, second: Outline, touch: Touch) -> Bool {
   every t: Instant {
-    if touch.is_true(first, second, t) { @beats(0, t) }
+    if touch.is_true(first, second, t, 0) { @beats(0, t) }
   }
 }
 
@@ -464,7 +472,7 @@ proof fn Search.beats_every_instant(self, first: Outline, second: Outline, touch
   claim @beats_all_of(first, second, touch)
 
   prove every t: Instant {
-    if touch.is_true(first, second, t) { @beats(0, t) }
+    if touch.is_true(first, second, t, 0) { @beats(0, t) }
   } by {
     @beats_touch(first, second, 0, touch, t)
   }
@@ -473,11 +481,11 @@ proof fn Search.beats_every_instant(self, first: Outline, second: Outline, touch
 proof fn Search.lists_touch(self, first: Outline, second: Outline, touch: Touch) {
   require @is_for(first, second, 0), @obstacles.size == 1, @has_tried(0), @needs_every_tie
 
-  claim if @best is some(best) and touch.is_of_edges(first, second, best.time.instant()) {
+  claim if @best is some(best) and touch.is_of_edges(first, second, best.time.instant(), 0) {
     @lists(touch.hit())
   }
 
-  if @best is some(best) and touch.is_of_edges(first, second, best.time.instant()) {
+  if @best is some(best) and touch.is_of_edges(first, second, best.time.instant(), 0) {
     event = Event { index: 0, hit: touch.hit(), at: best.time.instant() }
     best.time.has_tick()
     touch.has_hit(first, second, event.at)

@@ -1,0 +1,41 @@
+// The check that a gap can be kept, and what a first approach has to be.
+
+must only panic explicitly
+
+import ./motions { Margin, max_coordinate }
+import ./obstacles { comes_first }
+import ./outlines { Outline }
+import ./search { Contact }
+
+pub type GapRefusal = negative_gap(Int) | gap_too_large(Int)
+
+GapRefusal is Shown {
+  fn text(self) -> Text {
+    match self {
+      :negative_gap(gap) => "a gap of {gap} is negative"
+      :gap_too_large(gap) => "a gap of {gap} around the mover reaches beyond ±{max_coordinate}"
+    }
+  }
+}
+
+pub fn checked_gap(mover: Outline, gap: Int) -> Margin fails GapRefusal {
+  claim succeeds == (gap >= 0 and mover.fits(gap))
+  claim if succeeds { result == gap }
+
+  if gap < 0 { fail :negative_gap(gap) }
+  if gap > max_coordinate or not mover.sweep.leaves_room(gap) { fail :gap_too_large(gap) }
+  gap
+}
+
+// Whether what was found is real, and comes first among all the obstacles.
+pub spec fn is_first_approach(
+  found: (Size, Contact)?,
+  mover: Outline,
+  obstacles: [Outline],
+  gap: Margin,
+) -> Bool {
+  (if found is some((index, contact)) {
+    index < obstacles.size and contact.is_real(mover, obstacles[index], gap)
+  })
+    and every index in 0..obstacles.size { comes_first(found, mover, obstacles[index], index, gap) }
+}
