@@ -4,7 +4,7 @@ import math { tau }
 import random
 import tasks
 import ../contact {
-  Form, Outline, Point, Time, Touch, first_contact, first_obstacle, first_touches,
+  Form, Outline, Point, Time, Touch, first_approach, first_contact, first_obstacle, first_touches,
 }
 import ./plain
 
@@ -28,6 +28,18 @@ test "a half turn of a drum and its load takes little memory" {
   drum = Outline(outer, through_origin(outer, 1), :hollow)
   expect tasks.isolated(limits, () => first_contact(load, drum)?.time) == Time.of(1, 2)
   expect tasks.isolated(limits, () => first_obstacle(load, [drum])?.1.time) == Time.of(1, 2)
+}
+
+test "an approach takes little memory, however many corners there are, or meet at once" {
+  (inner, outer) = (ring(400, 1000.0), ring(400, 2000.0))
+  load = Outline(inner, through_origin(inner, 1))
+  drum = Outline(outer, through_origin(outer, 1), :hollow)
+  expect tasks.isolated(limits, () => first_approach(load, [drum], 1)) is not none
+
+  large = ring(20_000, 1e8)
+  (closing, point) = (Outline(large, through_origin(large, 0), :hollow), [Point { x: 0, y: 0 }])
+  obstacles = [Outline.still(point)]
+  expect tasks.isolated(limits, () => first_approach(closing, obstacles, 1000)) is not none
 }
 
 test "ties that come after the first contact take little memory" {

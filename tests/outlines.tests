@@ -2,11 +2,13 @@
 
 import random
 import ../contact {
-  Feature, Form, Outline, Point, Time, Touch, first_contact, first_obstacle, first_touches,
-  point_meets_edge,
+  Feature, Form, Outline, Point, Time, Touch, first_approach, first_contact, first_obstacle,
+  first_touches, point_meets_edge,
 }
 import ../geometry/motions { Motion }
-import ./helpers { Grid, is_same_time, moving, random_motion, still, surd_of }
+import ./helpers {
+  Grid, is_same_time, motion_with_room, moving, random_gap, random_motion, still, surd_of,
+}
 import ./model { Shape }
 import ./surds { Surd, integer, ratio }
 
@@ -194,4 +196,54 @@ test "deep trees find what trying every corner against every edge does" (seed: u
   }
 
   expect first_contact(outline_of(a), outline_of(b))?.time == best
+}
+
+// A mover with room for the gap, and an obstacle that doesn't usually start within it.
+fn pair_with_gap(edit rng: random.Rng, grid: Grid) -> (Shape, Shape, Int) {
+  loop {
+    gap = random_gap(edit rng, grid)
+    var corners = List<Motion>()
+    for _ in 0..rng.between(1, 3) { corners.push(motion_with_room(edit rng, grid, gap)) }
+    (a, b) = (Shape { corners, form: Form.all[rng.below(3)] }, random_shape(edit rng, grid))
+    if rng.chance(0.1) or not model.are_near(a, b, gap, model.start_of_move()) {
+      return (a, b, gap)
+    }
+  }
+}
+
+// The points of a feature, as a shape of its own.
+fn part_of(shape: Shape, feature: Feature) -> Shape {
+  match feature {
+    :corner(i) => Shape { corners: [shape.corners[i]], form: :path }
+    :edge(i) => Shape { corners: [shape.edges()[i].0, shape.edges()[i].1], form: :path }
+    :interior => shape
+  }
+}
+
+test "the first approach is the model's, and its features are near then" (seed: u64, grid: Grid) {
+  set_time_limit(120s)
+  var rng = random.new(seed)
+  (a, b, gap) = pair_with_gap(edit rng, grid)
+  found = first_approach(outline_of(a), [outline_of(b)], gap)?.1
+  expect is_same_time(found?.time, model.first_approach(a, b, gap))
+  if found is some(approach) {
+    (first, second) = (part_of(a, approach.touch.first), part_of(b, approach.touch.second))
+    expect model.are_near(first, second, gap, surd_of(approach.time))
+  }
+}
+
+test "no snapshot shows cargo within the gap before its approach" (seed: u64, grid: Grid) {
+  set_time_limit(120s)
+  var rng = random.new(seed)
+  (a, b, gap) = pair_with_gap(edit rng, grid)
+  found = first_approach(outline_of(a), [outline_of(b)], gap)?.1
+  for step in 0..=12 {
+    now = Time.of(step, 12) else panic("it's in the move")
+    if found is some(approach) and approach.time.compare(now) <= 0 { break }
+    expect not model.are_near(a, b, gap, surd_of(now))
+  }
+
+  approach = found else return
+  safe = ratio(integer(approach.safe_time.numerator), integer(approach.safe_time.denominator))
+  expect model.are_near(a, b, gap, safe) == approach.time.is_zero()
 }

@@ -1,12 +1,16 @@
-// Compares the package's answers with the plain search's.
+// Compares the package's answers with the plain search's, and its approaches with the first
+// contacts of the pieces of the model's margin.
 
 import math { tau }
 import random
 import ../bench/hold { Hold, Trial }
 import ../contact {
-  Contact, Form, Outline, Point, first_contact, first_obstacle, first_touches, max_coordinate,
+  Contact, Form, Outline, Point, Time, first_approach, first_contact, first_obstacle, first_touches,
+  max_coordinate,
 }
+import ../geometry/motions { Motion }
 import ./helpers { Grid, coordinate }
+import ./model { Shape }
 import ./plain
 
 data Move { from: List<Point>, to: List<Point>, form: Form }
@@ -149,5 +153,63 @@ test "lists of obstacles, short and long, get the plain answers" (seed: u64) {
 
   for _ in 0..4 {
     _ = check_obstacles(scene.move(edit rng, 9), obstacles, plain_obstacles)
+  }
+}
+
+fn outlines_of_margin(move: Move, gap: Int) -> List<Outline> {
+  corners = List.filled_by(move.from.size, i => Motion(move.from[i], move.to[i]))
+  Shape { corners, form: move.form }.margin(gap).map(
+    piece => Outline(
+      piece.corners.map(corner => Point { x: corner.from.x, y: corner.from.y }),
+      piece.corners.map(corner => Point { x: corner.to.x, y: corner.to.y }),
+      piece.form,
+    )
+  )
+}
+
+fn check_approach(move: Move, obstacles: [Outline], gap: Int) {
+  mover = Outline(move.from, move.to, move.form)
+  pieces = outlines_of_margin(move, gap) catch _ {
+    expect first_approach(mover, obstacles, gap) fails :gap_too_large(_)
+    return
+  }
+
+  var expected: (Size, Time)? = none
+  for piece in pieces {
+    (index, contact) = first_obstacle(piece, obstacles) else continue
+    if expected is some((best, time)) and (time.compare(contact.time), best) < (0, index) {
+      continue
+    }
+
+    expected = (index, contact.time)
+  }
+
+  expect first_approach(mover, obstacles, gap).map(((index, found)) => (index, found.time))
+    == expected
+}
+
+test "a planner's approaches are the first contacts of the margin" {
+  set_time_limit(120s)
+  var rng = random.new(2), trial = Trial { from: [], to: [] }
+  stowed = Hold(edit rng, 400)
+  for _ in 0..300 {
+    stowed.random_start(edit rng).random_move(edit rng, edit trial)
+    move = Move { from: trial.from, to: trial.to, form: :solid }
+    check_approach(move, stowed.obstacles, [0, 1, 50, 100, 3000][rng.below(5)])
+  }
+}
+
+test "approaches at any scale are the first contacts of the margin" (seed: u64) {
+  var rng = random.new(seed), obstacles = List<Outline>()
+  count = rng.between(1, [1, 4, 20, 600][rng.below(4)])
+  (scene, max_corners) = (Scene(edit rng, 20 + count), if count > 4 { 9 } else { 150 })
+  for _ in 0..count {
+    move = scene.move(edit rng, max_corners)
+    obstacles.push(Outline(move.from, move.to, move.form))
+  }
+
+  for _ in 0..6 {
+    gap = scene.scale * rng.between(0, 5) + rng.between(0, 2 * scene.nudge)
+    check_approach(scene.move(edit rng, max_corners), obstacles, gap)
   }
 }
