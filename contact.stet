@@ -17,6 +17,7 @@ import ./geometry/motions
 import ./geometry/obstacles as choice
 import ./geometry/outlines
 import ./geometry/search
+import ./geometry/stops
 import ./geometry/touching { is_found_by, is_in_move, is_on_edge }
 
 // A coordinate that's further from 0 than this is refused.
@@ -37,6 +38,7 @@ pub type Feature = outlines.Feature
 pub type Contact = search.Contact
 pub type Touch = hits.Touch
 
+pub type Stop = stops.Stop
 pub type GapRefusal = gaps.GapRefusal
 
 pub type Time = times.Time
@@ -126,4 +128,17 @@ pub fn first_approach(mover: Outline, obstacles: [Outline], gap: Int) -> (Size, 
   claim if succeeds { gaps.is_first_approach(result, mover, obstacles, gap) }
 
   choice.first_obstacle(mover, obstacles, gaps.checked_gap(mover, gap))
+}
+
+// Where to put the mover, in whole positions, so that it keeps the gap from obstacles that are all
+// still. That's the move's end if there's no approach, and otherwise the latest rounded position
+// before it that the mover can go straight to. README.md has the rule in full.
+pub fn find_stop(mover: Outline, obstacles: [Outline], gap: Int) -> Stop fails GapRefusal {
+  claim terminates
+  claim succeeds
+    == (gap >= 0 and mover.fits(gap) and every obstacle in obstacles { not obstacle.moves() })
+
+  margin = gaps.checked_gap(mover, gap)
+  gaps.check_still(obstacles)
+  stops.find_stop(mover, obstacles, margin)
 }

@@ -134,6 +134,22 @@ pub spec fn is_up_to(t: Instant, limit: Int) -> Bool {
 // The first tick that isn't before the time.
 pub fn deadline(time: Time) -> Tick { time.tick }
 
+// How many of the times 0, 1 / steps, 2 / steps and so on are strictly before this one.
+pub fn steps_before(time: Time, steps: Tick) -> Tick {
+  claim result <= steps
+  claim if steps > 0 {
+    time.order(result, steps) <= 0 and time.order(result - 1, steps) > 0
+  }
+
+  // No step is shorter than a tick, so only the last one before the time's tick is in doubt.
+  count = (time.tick * steps).ceil_div(ticks_per_move)
+  if count > 0 and sign_at(Quadratic { a: 0, b: steps, c: 1 - count }, time) <= 0 {
+    count - 1
+  } else {
+    count
+  }
+}
+
 // Returns the quadratic's first root from 0 to the limit that passes a test.
 pub inline fn first_root(quadratic: Quadratic, limit: Tick, accepts: fn(Time) -> Bool) -> Time? {
   claim if result is some(time) {

@@ -91,3 +91,13 @@ test "a time's float is within 1/2^48 of it" (seed: u64, is_small: Bool) {
     expect time.compare(at(min(near + 3, scale), scale)) <= 0
   }
 }
+
+test "the steps before a time leave out one that's at it" {
+  expect steps_before(Time.zero(), 7) == 0 and steps_before(at(1, 1), 7) == 7
+  expect steps_before(at(1, 3), 6) == 2 and steps_before(at(1, 3), 7) == 3
+
+  // These two times are within one tick, on each side of a step.
+  steps = 1_000_000_000
+  expect steps_before(at(333_333_333, steps), steps) == 333_333_333
+  expect steps_before(at(333_333_333 * steps + 1, steps * steps), steps) == 333_333_334
+}

@@ -7,13 +7,15 @@ import ./obstacles { comes_first }
 import ./outlines { Outline }
 import ./search { Contact }
 
-pub type GapRefusal = negative_gap(Int) | gap_too_large(Int)
+// Only a stop refuses an obstacle, which it names by its position in the list.
+pub type GapRefusal = negative_gap(Int) | gap_too_large(Int) | moving_obstacle(Size)
 
 GapRefusal is Shown {
   fn text(self) -> Text {
     match self {
       :negative_gap(gap) => "a gap of {gap} is negative"
       :gap_too_large(gap) => "a gap of {gap} around the mover reaches beyond ±{max_coordinate}"
+      :moving_obstacle(index) => "obstacle {index} moves, and a stop needs them all to be still"
     }
   }
 }
@@ -25,6 +27,14 @@ pub fn checked_gap(mover: Outline, gap: Int) -> Margin fails GapRefusal {
   if gap < 0 { fail :negative_gap(gap) }
   if gap > max_coordinate or not mover.sweep.leaves_room(gap) { fail :gap_too_large(gap) }
   gap
+}
+
+pub fn check_still(obstacles: [Outline]) fails GapRefusal {
+  claim succeeds == every obstacle in obstacles { not obstacle.moves() }
+
+  if obstacles.find_where(obstacle => not obstacle.is_still) is some(index) {
+    fail :moving_obstacle(index)
+  }
 }
 
 // Whether what was found is real, and comes first among all the obstacles.

@@ -28,9 +28,12 @@ pub type Outline {
   internal readonly sweep: Rectangle,
   internal readonly bounds: Bounds,
   pub readonly form: Form,
+  // Equal boxes don't show this, since corners can change places within one.
+  internal readonly is_still: Bool,
   count: Count,
   body: Body,
 }
+  claim @is_still == stays_put(@body.chain(), @count)
   // The chain and the tree have the sizes that the count calls for, and every box is the right one.
   claim is_closed(@body.chain(), @count, @form) and is_tree(@body.chain(), @body.groups(), @count)
   claim @bounds == node_box(@body.chain(), @count, height_of(@count), 0)
@@ -63,14 +66,14 @@ pub simd fn Outline.new(from: [Point], to: [Point], form: Form = :solid) -> Outl
   if from.size != to.size { fail :corner_counts_differ }
   if from.is_empty() { fail :no_corners }
 
-  count = from.size
+  (count, is_still) = (from.size, from == to)
   last = if form is :path { count - 1 } else { 0 }
   if count <= leaf_size {
     [a, b, c, d] = four_corners(from, to, 0, last)
     leaf = [a, b, c, d, if form is :path { d } else { a }]
     bounds = bounds_of_leaf(leaf)
     proof trees.lone_leaf_is_tree(leaf, count)
-    return Outline { sweep: bounds.sweep(), bounds, form, count, body: :leaf(leaf) }
+    return Outline { sweep: bounds.sweep(), bounds, form, is_still, count, body: :leaf(leaf) }
   }
 
   var chain = List<Corner>()
@@ -98,6 +101,7 @@ pub simd fn Outline.new(from: [Point], to: [Point], form: Form = :solid) -> Outl
     sweep: bounds.sweep(),
     bounds,
     form,
+    is_still,
     count,
     body: :tree(Tree { chain, groups, clearing }),
   }
@@ -148,6 +152,10 @@ pub spec fn Outline.after(self, edge: Int) -> Int {
 }
 
 pub spec fn Outline.edge_end(self, edge: Int) -> Motion { @corner(@after(edge)) }
+
+pub spec fn Outline.moves(self) -> Bool {
+  any i in 0..@count { @corner(i).from != @corner(i).to }
+}
 
 // Whether every coordinate stays in range if the gap is added to it or taken from it.
 pub spec fn Outline.fits(self, gap: Int) -> Bool {

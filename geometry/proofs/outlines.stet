@@ -8,6 +8,12 @@ spec fn is_closed(chain: [Corner], count: Count, form: Form) -> Bool {
   count < chain.size and every k in count..chain.size { chain[k].motion() == chain[last].motion() }
 }
 
+spec fn stays_put(chain: [Corner], count: Count) -> Bool {
+  opaque
+
+  every k in 0..min(count, chain.size) { chain[k].motion().from == chain[k].motion().to }
+}
+
 spec fn is_clear(clearing: Rectangle, chain: [Corner], count: Count) -> Bool {
   opaque
 
