@@ -4,7 +4,8 @@ import math { tau }
 import random
 import tasks
 import ../contact {
-  Form, Outline, Point, Time, Touch, first_approach, first_contact, first_obstacle, first_touches,
+  Form, Outline, Point, Time, Touch, find_stop, first_approach, first_contact, first_obstacle,
+  first_touches,
 }
 import ./plain
 
@@ -40,6 +41,14 @@ test "an approach takes little memory, however many corners there are, or meet a
   (closing, point) = (Outline(large, through_origin(large, 0), :hollow), [Point { x: 0, y: 0 }])
   obstacles = [Outline.still(point)]
   expect tasks.isolated(limits, () => first_approach(closing, obstacles, 1000)) is not none
+}
+
+test "a stop takes memory that fits its answer, however large the obstacles are" {
+  inner = ring(each(3, 10_000), 1e7)
+  load = Outline(inner, inner.map(p => Point { x: p.x + 30_000_000, y: p.y + 10_000_000 }))
+  obstacles = [Outline.still(ring(20_000, 2e7), :hollow)]
+  room = tasks.Limits { memory: limits.memory + 64 * inner.size }
+  expect tasks.isolated(room, () => find_stop(load, obstacles, 50)).approach is not none
 }
 
 test "ties that come after the first contact take little memory" {

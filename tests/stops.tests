@@ -1,6 +1,10 @@
-// Tries the stop on examples.
+// Tries the stop on examples, against a plain model, and for leaving cargo stuck.
 
-import ../contact { GapRefusal, Outline, Point, find_stop, first_approach }
+import random
+import ../bench/hold as ship { Hold, Trial }
+import ../contact {
+  Form, GapRefusal, Outline, Point, Time, find_stop, first_approach, max_coordinate,
+}
 import ./cargo { crate, crate_at, hold, path, rectangle }
 import ./helpers { points }
 
@@ -90,3 +94,95 @@ test "the stop refuses the gaps that the approach does" {
 
 expect "{GapRefusal.moving_obstacle(3)}"
   == "obstacle 3 moves, and a stop needs them all to be still"
+
+fn rounded(from: Int, to: Int, step: Int, steps: Int, up: Bool) -> Int {
+  exact = from * (steps - step) + to * step
+  if up { exact.ceil_div(steps) } else { exact.floor_div(steps) }
+}
+
+// The rule as it's written, with no shortcut. The steps are counted one by one.
+fn plain_stop(move: Trial, form: Form, obstacles: [Outline], gap: Int) -> List<Point> {
+  Trial { from, to } = move
+  (_, found) = first_approach(Outline(from, to, form), obstacles, gap) else return to
+  if found.time.is_zero() { return from }
+
+  var steps = 0
+  for i, p in from {
+    steps = max(steps, max((to[i].x - p.x).abs(), (to[i].y - p.y).abs()))
+  }
+
+  var count = max(Int(found.time.to_float() * F64(steps)) - 2, 0)
+  while Time.of(count, steps) is some(time) and time.compare(found.time) < 0 { count += 1 }
+
+  for step in reverse max(count - 1000, 0)..count {
+    for (x_up, y_up) in [(false, false), (false, true), (true, false), (true, true)] {
+      corners = List.filled_by(from.size, i => Point {
+        x: rounded(from[i].x, to[i].x, step, steps, x_up),
+        y: rounded(from[i].y, to[i].y, step, steps, y_up),
+      })
+
+      if first_approach(Outline(from, corners, form), obstacles, gap) is none { return corners }
+    }
+  }
+
+  from
+}
+
+// Also checks that the mover can stay at its stop, and go back from there, unless it started too
+// near.
+fn check_stop(move: Trial, form: Form, obstacles: [Outline], gap: Int) {
+  stop = find_stop(Outline(move.from, move.to, form), obstacles, gap)
+  expect stop.corners == plain_stop(move, form, obstacles, gap)
+  if stop.approach?.1.time == Time.zero() { return }
+
+  expect first_approach(Outline.still(stop.corners, form), obstacles, gap) is none
+  expect find_stop(Outline(stop.corners, move.from, form), obstacles, gap).corners == move.from
+}
+
+test "a crate that's pushed into stowed cargo 500 times can always back out" {
+  set_time_limit(120s)
+  var rng = random.new(1), trial = Trial { from: [], to: [] }
+  (stowed, gap) = (Hold(edit rng, 400), each(0, 50))
+  for _ in 0..500 {
+    stowed.random_start(edit rng).random_move(edit rng, edit trial)
+    check_stop(trial, :solid, stowed.obstacles, gap)
+  }
+}
+
+fn point_near(edit rng: random.Rng, x: Int, y: Int, reach: Int) -> Point {
+  Point { x: x + rng.between(-reach, reach), y: y + rng.between(-reach, reach) }
+}
+
+// A small shape slides or twists through specks that are strewn along its way, so that rounding
+// often clips one. Its move may be short, or cross nearly the whole range.
+test "stops among specks are the model's, and leave nothing stuck" (seed: u64, form: Form) {
+  var rng = random.new(seed)
+  for _ in 0..10 {
+    (reach, gap) = ([6, 40, 3000, max_coordinate - 20][rng.below(4)], rng.below(3))
+    (start, end) = (point_near(edit rng, 0, 0, reach), point_near(edit rng, 0, 0, reach))
+    var move = Trial { from: [], to: [] }, obstacles = List<Outline>()
+    twist = rng.below(3)
+    for _ in 0..rng.between(1, 6) {
+      offset = point_near(edit rng, 0, 0, 1)
+      move.from.push(Point { x: start.x + offset.x, y: start.y + offset.y })
+      move.to.push(point_near(edit rng, end.x + offset.x, end.y + offset.y, twist))
+    }
+
+    for _ in 0..rng.between(1, 40) {
+      share = rng.between(20, 100)
+      x = start.x + (end.x - start.x) * share / 100
+      y = start.y + (end.y - start.y) * share / 100
+      var speck = List<Point>()
+      for _ in 0..rng.between(1, 2) { speck.push(point_near(edit rng, x, y, 4 + gap)) }
+
+      // Most of those that the exact move would meet are left out.
+      obstacle = Outline.still(speck, :path)
+      if first_approach(Outline(move.from, move.to, form), [obstacle], gap) is none
+          or rng.chance(0.15) {
+        obstacles.push(obstacle)
+      }
+    }
+
+    check_stop(move, form, obstacles, gap)
+  }
+}
