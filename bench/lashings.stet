@@ -84,6 +84,6 @@ fn main() {
     100_000 * corner.x + corner.y
   })
 
-  for corners in [1000, 10_000] { time_landing(corners) }
+  time_landing(100_000)
   for corners in [4, 10_000] { time_squeeze(corners) }
 }

@@ -8,8 +8,9 @@ must only panic explicitly
 part proofs/bounds, proofs/entries
 
 import ../exact/instants { Instant, Polynomial, line }
+import ../exact/roots { Quadratic }
 import ../exact/signs { product_sign, signs_multiply, signum }
-import ../exact/times { Tick, is_up_to, ticks_per_move }
+import ../exact/times { Tick, Time, is_up_to, sign_at, ticks_per_move }
 import ./motions { Corner, Margin, Motion, Position, max_coordinate }
 import ./rows { greater, horizon, is_early, is_late, lesser, slack, too_late }
 import ./touching { are_crossed, gap_x, gap_y, is_in_move, is_on_edge, leftness }
@@ -193,6 +194,12 @@ inline fn side_times(before: Overlap, after: Overlap) -> (F32, F32) {
 inline fn entry_between(closes: F32, opens: F32) -> F32 {
   earliest = greater(closes * (1.0 - slack), 0.0)
   earliest + if opens < earliest { too_late } else { 0.0 }
+}
+
+pub fn Crossing.is_before_time(self, time: Time) -> Bool {
+  claim result == (time.order(@distance, @speed) > 0)
+
+  sign_at(Quadratic { a: 0, b: @speed, c: -@distance }, time) > 0
 }
 
 pub fn Crossing.is_before(self, other: Crossing) -> Bool {

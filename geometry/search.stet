@@ -344,6 +344,8 @@ simd fn Search.split(
     if event.is_beneath(@index, first, a, second, b, @gap) { @has_seen(event) }
   }
 
+  if @gap > 0 and not @may_gain(a_bounds.widened(@gap), b_bounds) { return }
+
   // Splitting the larger box keeps the two alike in size, which is when they rule out the most.
   is_larger = a_bounds.from.extent() >= b_bounds.from.extent()
   splits_first = (b.height == 0) | ((a.height > 0) & is_larger)
@@ -559,7 +561,7 @@ simd fn Search.try_leaves_with_gap(edit self, first: Outline, a: Size, second: O
     box = bounds_of_edge(first, i).widened(@gap)
     entries = box.earliest_entries(boxes)
     for k in 0..min(leaf_size, second.corner_count() - leaf_size * b) {
-      if not is_within(key_of(entries[k], 0), @limit) { continue }
+      if not is_within(key_of(entries[k], 0), @limit) or not @may_gain(box, boxes[k]) { continue }
       for way in Way.all {
         @try_hit(first, second, Hit { first: i, second: leaf_size * b + k, way })
       }
@@ -581,6 +583,21 @@ inline fn Search.try_hit(edit self, first: Outline, second: Outline, hit: Hit) {
   if hit.time(first, second, @limit, @gap) is some(time) {
     @record(first, second, time, :edges(hit))
   }
+}
+
+// Whether two boxes meet soon enough to change an approach. A wide gap brings many edges within it
+// at once, and floats can't tell those ties from a gain.
+fn Search.may_gain(self, box: Bounds, other: Bounds) -> Bool {
+  proved require not @needs_every_tie
+  claim every event: Event {
+    if event.index == @index and is_in_move(event.at) and box.meets_at(other, event.at) {
+      result or @has_seen(event)
+    }
+  }
+
+  entry = box.entry(other) else return false
+  best = @best else return true
+  best.index > @index or entry.is_before_time(best.time)
 }
 
 // Whether nothing about this obstacle could change the answer.

@@ -11,6 +11,11 @@ fn saw(base: Int, tip: Int) -> List<Point> {
   List.filled_by(corners, i => Point { x: 1000 * i - far, y: if i % 2 == 0 { base } else { tip } })
 }
 
+// A saw across the middle of the range, whose tips are 1000 below its base.
+fn narrow_saw(base: Int) -> List<Point> {
+  List.filled_by(corners, i => Point { x: 500 * i - far / 2, y: base - i % 2 * 1000 })
+}
+
 fn check(is_right: Bool, what: Str) {
   if not is_right { panic("wrong: {what}") }
 }
@@ -33,4 +38,15 @@ fn main() {
   short = Outline(saw(far, far - 1000), saw(2001 - far, 1001 - far))
   check(contact.first_contact(short, lower) is none, "a miss by one unit")
   check(contact.first_obstacle(lower, [short, upper]) is some((1, _)), "the first obstacle")
+
+  // With this gap, each tip comes near 100,000 others at once. The upper saw needs room for it.
+  gap = 100_000_000
+  falling = Outline(narrow_saw(far - gap), narrow_saw(gap + 1000 - far))
+  (_, near) = contact.first_approach(falling, [lower], gap) else panic("the tips come near")
+  check(near.time == Time.of(2 * far - 2 * gap - 2000, 2 * far - 2 * gap - 1000), "the approach")
+
+  stop = contact.find_stop(falling, [lower], gap)
+  check(stop.corners == narrow_saw(gap + 2001 - far), "the stop")
+  resting = Outline(narrow_saw(far - gap), stop.corners)
+  check(contact.first_approach(resting, [lower], gap) is none, "a miss of the margin by one unit")
 }
