@@ -85,7 +85,7 @@ pub inline fn Bounds.sweep(self) -> Rectangle { @from.union(@to) }
 pub inline fn Bounds.widened(self, gap: Margin) -> Bounds {
   proved require @fits(gap)
 
-  Bounds { from: @from.widened(gap), to: @to.widened(gap) }
+  if gap == 0 { self } else { Bounds { from: @from.widened(gap), to: @to.widened(gap) } }
 }
 
 pub inline fn Rectangle.widened(self, gap: Margin) -> Rectangle {

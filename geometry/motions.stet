@@ -2,6 +2,8 @@
 
 must only panic explicitly
 
+import masks
+
 // An offset between two points is then at most 10^9, and a quadratic that's made of offsets has
 // coefficients of at most 8 × 10^18, which is nearly all that an Int holds.
 pub const max_coordinate = 500_000_000
@@ -78,6 +80,12 @@ pub inline fn four_corners(from: [Point], to: [Point], start: Size, filler: Size
   }
 
   corners
+}
+
+pub inline fn are_still(corners: [Corner; 4]) -> Bool {
+  claim result == every k in 0..4 { corners[k].motion().from == corners[k].motion().to }
+
+  masks.bitmask_x16(k => corners[k / 4].at[k % 4] == corners[k / 4].at[(k % 4) ^ 2]) == 0xffff
 }
 
 inline fn is_too_large(n: Int) -> Bool { (n < -max_coordinate) | (n > max_coordinate) }

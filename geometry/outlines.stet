@@ -9,7 +9,9 @@ import ../exact/signs { signs_multiply }
 import ../exact/times { Tick, is_up_to }
 import ./bounds { Bounds, Rectangle }
 import ./edges { side_of }
-import ./motions { Corner, Margin, Motion, Point, Position, Refusal, four_corners, is_in_range }
+import ./motions {
+  Corner, Margin, Motion, Point, Position, Refusal, are_still, four_corners, is_in_range,
+}
 import ./touching { leftness_of, turn }
 import ./trees {
   Count, Group, Leaf, Node, ancestor, bounds_of_leaf, clearing_in, clears_groups, first_edge,
@@ -66,17 +68,17 @@ pub simd fn Outline.new(from: [Point], to: [Point], form: Form = :solid) -> Outl
   if from.size != to.size { fail :corner_counts_differ }
   if from.is_empty() { fail :no_corners }
 
-  (count, is_still) = (from.size, from == to)
+  count = from.size
   last = if form is :path { count - 1 } else { 0 }
   if count <= leaf_size {
     [a, b, c, d] = four_corners(from, to, 0, last)
     leaf = [a, b, c, d, if form is :path { d } else { a }]
-    bounds = bounds_of_leaf(leaf)
+    (bounds, is_still) = (bounds_of_leaf(leaf), are_still([a, b, c, d]))
     proof trees.lone_leaf_is_tree(leaf, count)
     return Outline { sweep: bounds.sweep(), bounds, form, is_still, count, body: :leaf(leaf) }
   }
 
-  var chain = List<Corner>()
+  var chain = List<Corner>(), is_still = true
   full = (count - 1) / leaf_size * leaf_size
   chain.reserve_exact(full + leaf_size + 1)
   for leaf in 0..full / leaf_size {
@@ -84,10 +86,14 @@ pub simd fn Outline.new(from: [Point], to: [Point], form: Form = :solid) -> Outl
     invariant every k in 0..chain.size { chain[k].motion().goes(from[k], to[k]) }
 
     i = leaf_size * leaf
-    for corner in four_corners(from[i..i + 4], to[i..i + 4], 0, 0) { chain.push(corner) }
+    four = four_corners(from[i..i + 4], to[i..i + 4], 0, 0)
+    is_still = is_still and are_still(four)
+    for corner in four { chain.push(corner) }
   }
 
-  for corner in four_corners(from, to, full, last) { chain.push(corner) }
+  rest = four_corners(from, to, full, last)
+  is_still = is_still and are_still(rest)
+  for corner in rest { chain.push(corner) }
   chain.push(chain[last])
   (groups, bounds) = tree_of(chain, count)
   clearing = if form is :hollow {
