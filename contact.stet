@@ -138,6 +138,17 @@ pub fn find_stop(mover: Outline, obstacles: [Outline], gap: Int) -> Stop fails G
   claim succeeds
     == (gap >= 0 and mover.fits(gap) and every obstacle in obstacles { not obstacle.moves() })
 
+  // Its approach is the first approach.
+  claim if succeeds {
+    gaps.is_first_approach(result.approach, mover, obstacles, gap)
+  }
+
+  // Unless the mover starts within the gap, its straight move to the stop is never within the gap.
+  claim if succeeds { result.keeps_gap(mover, obstacles, gap) }
+
+  // It's at the placing that the rule prefers, of those that are clear.
+  claim if succeeds { result.is_latest(mover, obstacles, gap) }
+
   margin = gaps.checked_gap(mover, gap)
   gaps.check_still(obstacles)
   stops.find_stop(mover, obstacles, margin)

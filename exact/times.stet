@@ -143,6 +143,12 @@ pub fn steps_before(time: Time, steps: Tick) -> Tick {
 
   // No step is shorter than a tick, so only the last one before the time's tick is in doubt.
   count = (time.tick * steps).ceil_div(ticks_per_move)
+  proof if steps > 0 {
+    time.has_tick()
+    time.instant().passes(time.tick, ticks_per_move, count, steps)
+    time.instant().passes(time.tick - 1, ticks_per_move, max(count - 2, -1), steps)
+  }
+
   if count > 0 and sign_at(Quadratic { a: 0, b: steps, c: 1 - count }, time) <= 0 {
     count - 1
   } else {

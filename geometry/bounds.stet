@@ -13,7 +13,7 @@ import ../exact/signs { product_sign, signs_multiply, signum }
 import ../exact/times { Tick, Time, is_up_to, sign_at, ticks_per_move }
 import ./motions { Corner, Margin, Motion, Position, max_coordinate }
 import ./rows { greater, horizon, is_early, is_late, lesser, slack, too_late }
-import ./touching { are_crossed, gap_x, gap_y, is_in_move, is_on_edge, leftness }
+import ./touching { are_crossed, gap_x, gap_y, is_in_move, is_near_edge, leftness, less }
 
 // A coordinate in half the space, so that a node of a tree takes 32 bytes. An empty box has the
 // least of these on every side.
@@ -84,6 +84,7 @@ pub inline fn Bounds.sweep(self) -> Rectangle { @from.union(@to) }
 // The box with a margin all around it. An empty one stays empty.
 pub inline fn Bounds.widened(self, gap: Margin) -> Bounds {
   proved require @fits(gap)
+  claim result.includes(self)
 
   if gap == 0 { self } else { Bounds { from: @from.widened(gap), to: @to.widened(gap) } }
 }

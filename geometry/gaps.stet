@@ -25,12 +25,17 @@ pub fn checked_gap(mover: Outline, gap: Int) -> Margin fails GapRefusal {
   claim if succeeds { result == gap }
 
   if gap < 0 { fail :negative_gap(gap) }
+  proof mover.fits_by_sweep(gap)
   if gap > max_coordinate or not mover.sweep.leaves_room(gap) { fail :gap_too_large(gap) }
   gap
 }
 
 pub fn check_still(obstacles: [Outline]) fails GapRefusal {
   claim succeeds == every obstacle in obstacles { not obstacle.moves() }
+
+  prove every obstacle in obstacles { obstacle.is_still != obstacle.moves() } by {
+    obstacle.is_still_or_moves()
+  }
 
   if obstacles.find_where(obstacle => not obstacle.is_still) is some(index) {
     fail :moving_obstacle(index)

@@ -16,7 +16,7 @@ import ./outlines { Feature, Outline, corner_after, ends_of }
 import ./squares { first_nearing, is_near_point }
 import ./touching {
   are_crossed, are_near, is_near_edge, are_together, gap_x, gap_y, is_found_by, is_in_move,
-  is_on_edge, leftness,
+  is_on_edge, leftness, less,
 }
 
 // The parts of the first and second outlines that touch.
@@ -118,6 +118,7 @@ pub fn Hit.time(self, first: Outline, second: Outline, limit: Tick, gap: Margin 
     }
   }
 
+  proof first.edge_fits(@first, gap)
   (a, b) = ends_of(first, @first)
   (c, d) = ends_of(second, @second)
   match @way {
@@ -135,6 +136,13 @@ inline fn first_within(
   gap: Margin,
 ) -> Time? {
   proved require fits(point, gap) or (fits(start, gap) and fits(end, gap))
+  claim if result is some(time) {
+    is_near_edge(point, start, end, time.instant(), gap) and deadline(time) <= limit
+  }
+
+  claim every t: Instant {
+    if is_up_to(t, limit) and is_near_edge(point, start, end, t, gap) { is_found_by(result, t) }
+  }
 
   if gap == 0 {
     first_meeting(point, start, end, limit)
@@ -154,7 +162,7 @@ pub fn Hit.touch(self, first: Outline, second: Outline, time: Time, gap: Margin 
   }
 
   proof {
-    together_both_ways(first.corner(@first), second.corner(@second), time.instant())
+    near_both_ways(first.corner(@first), second.corner(@second), time.instant(), gap)
   }
 
   match @way {

@@ -75,6 +75,7 @@ pub simd fn Outline.new(from: [Point], to: [Point], form: Form = :solid) -> Outl
     leaf = [a, b, c, d, if form is :path { d } else { a }]
     (bounds, is_still) = (bounds_of_leaf(leaf), are_still([a, b, c, d]))
     proof trees.lone_leaf_is_tree(leaf, count)
+    prove is_still == stays_put(leaf, count)
     return Outline { sweep: bounds.sweep(), bounds, form, is_still, count, body: :leaf(leaf) }
   }
 
@@ -84,6 +85,8 @@ pub simd fn Outline.new(from: [Point], to: [Point], form: Form = :solid) -> Outl
   for leaf in 0..full / leaf_size {
     invariant chain.size == leaf_size * leaf
     invariant every k in 0..chain.size { chain[k].motion().goes(from[k], to[k]) }
+    invariant is_still
+      == every k in 0..chain.size { chain[k].motion().from == chain[k].motion().to }
 
     i = leaf_size * leaf
     four = four_corners(from[i..i + 4], to[i..i + 4], 0, 0)
@@ -95,6 +98,7 @@ pub simd fn Outline.new(from: [Point], to: [Point], form: Form = :solid) -> Outl
   is_still = is_still and are_still(rest)
   for corner in rest { chain.push(corner) }
   chain.push(chain[last])
+  prove is_still == stays_put(chain, count)
   (groups, bounds) = tree_of(chain, count)
   clearing = if form is :hollow {
     clearing_in(bounds.from, groups, count)
@@ -231,7 +235,9 @@ inline fn Outline.bounds_of_edges(self, start: Size, end: Size) -> Bounds {
 
 pub inline fn widened_bounds(outline: Outline, gap: Margin) -> Bounds {
   proved require outline.fits(gap)
+  claim outline.bounds.fits(gap) and result == outline.bounds.widened(gap)
 
+  proof outline.box_fits(height_of(outline.count), 0, gap)
   outline.bounds.widened(gap)
 }
 
@@ -239,6 +245,13 @@ pub inline fn widened_bounds(outline: Outline, gap: Margin) -> Bounds {
 pub inline fn bounds_of_edge(outline: Outline, edge: Size) -> Bounds {
   proved require edge / leaf_size * leaf_size < outline.count
   claim if edge < outline.count { outline.is_edge_in(edge, result) }
+  claim every gap: Margin {
+    if edge < outline.count
+        and motions.fits(outline.corner(edge), gap)
+        and motions.fits(outline.edge_end(edge), gap) {
+      result.fits(gap)
+    }
+  }
 
   ends = outline.chain()[edge..edge + 2]
   Bounds.of(ends[0]).union(Bounds.of(ends[1]))

@@ -15,7 +15,7 @@ import ../exact/forms { Fraction }
 import ../exact/instants { Instant }
 import ../exact/times { Tick, Time, deadline, is_up_to, ticks_per_move }
 import ./bounds { Bounds }
-import ./hits { Hit, Touch, Way }
+import ./hits { Hit, Touch }
 import ./motions { Margin }
 import ./nesting { are_nested, nested_boxes_meet, nested_or_hit, nesting }
 import ./outlines {
@@ -302,7 +302,10 @@ pub inline fn Search.contact(edit self, first: Outline, second: Outline) -> Cont
   var time = best.time, cause = best.cause
   if time.is_zero() {
     proof starts_alike(first, second, time)
-    if first_at_start(first, second) is some(hit) { cause = :edges(hit) }
+    if first_at_start(first, second) is some(hit) {
+      proof hit.is_within_gap(first, second, time.instant(), @gap)
+      cause = :edges(hit)
+    }
   } else if not @ties.is_empty() {
     // An equal time from another quadratic may round to another float, so it's this hit's own.
     hit = first_of_ties(first, second, edit @ties, proof_only(time))
@@ -344,13 +347,35 @@ simd fn Search.split(
     if event.is_beneath(@index, first, a, second, b, @gap) { @has_seen(event) }
   }
 
-  if @gap > 0 and not @may_gain(a_bounds.widened(@gap), b_bounds) { return }
+  proof first.box_fits(a.height, a.index, @gap)
+  if @gap > 0 and not @may_gain(a_bounds.widened(@gap), b_bounds) {
+    prove every event: Event {
+      if event.is_beneath(@index, first, a, second, b, @gap) { @has_seen(event) }
+    } by {
+      if event.hit is some(hit) {
+        joins_nodes(hit, first, a.height, second, b.height, event.at, @gap)
+      }
+    }
+
+    return
+  }
 
   // Splitting the larger box keeps the two alike in size, which is when they rule out the most.
   is_larger = a_bounds.from.extent() >= b_bounds.from.extent()
   splits_first = (b.height == 0) | ((a.height > 0) & is_larger)
   children = if splits_first { children_of(first, a) } else { children_of(second, b) }
   other = if splits_first { b_bounds } else { a_bounds.widened(@gap) }
+  spec (outline, node, margin) = if splits_first {
+    (first, a, @gap)
+  } else {
+    (second, b, Margin(0))
+  }
+
+  prove every k in 0..group_size { children[k] == child_box(outline, node, k) }
+  prove every k in 0..group_size { children[k].fits(margin) } by {
+    outline.box_fits(node.height - 1, group_size * node.index + k, margin)
+  }
+
   var keys = [no_key; group_size]
   entries = if @gap > 0 and splits_first {
     other.earliest_entries(widened_group(children, @gap))
@@ -360,9 +385,11 @@ simd fn Search.split(
 
   for k in 0..group_size { keys[k] = key_of(entries[k], k) }
 
-  spec (outline, node) = if splits_first { (first, a) } else { (second, b) }
-  prove every k in 0..group_size { children[k] == child_box(outline, node, k) }
-  prove every k in 0..group_size { keys[k] == key_of(other.earliest_entry(children[k]), k) }
+  prove every k in 0..group_size {
+    identical(entries[k], other.earliest_entry(children[k].widened(margin)))
+  }
+
+  prove every k in 0..group_size { keys[k] == child_key(outline, node, k, margin, other) }
   prove every event: Event {
     if event.is_beneath(@index, first, a, second, b, @gap) {
       is_key_for(keys[event.child_slot(splits_first, a, b)], event.at)
@@ -395,7 +422,7 @@ simd fn Search.split(
     slot = slot_of(key) % group_size
     may_cross = is_within(key, 0)
     prove keys[slot] == key
-    proof child_is_real(outline, node, slot, other, @limit)
+    proof child_is_real(outline, node, slot, margin, other, @limit)
     prove every event: Event {
       if event.is_beneath(@index, first, a, second, b, @gap)
           and event.child_slot(splits_first, a, b) == slot {
@@ -548,7 +575,7 @@ simd fn Search.try_leaves(
 
 // A tile knows nothing of gaps, so this goes by the boxes around single edges.
 simd fn Search.try_leaves_with_gap(edit self, first: Outline, a: Size, second: Outline, b: Size) {
-  proved require @is_for(first, second, @index)
+  proved require @is_for(first, second, @index), @gap > 0
   proved require leaf_size * a < first.corner_count(), leaf_size * b < second.corner_count()
   claim @goes_on_from(old self)
   claim every event: Event {
@@ -557,16 +584,54 @@ simd fn Search.try_leaves_with_gap(edit self, first: Outline, a: Size, second: O
 
   var boxes = [Bounds.empty(); leaf_size]
   for k in 0..leaf_size { boxes[k] = bounds_of_edge(second, leaf_size * b + k) }
+  prove every k in 0..leaf_size { boxes[k] == bounds_of_edge(second, leaf_size * b + k) }
   for i in leaf_size * a..min(leaf_size * (a + 1), first.corner_count()) {
+    invariant @goes_on_from(old self)
+    invariant every event: Event {
+      if event.is_between(@index, first, a, second, b, @gap) and event.is_before_edges(i, 0) {
+        @has_seen(event)
+      }
+    }
+
+    proof first.edge_fits(i, @gap)
     box = bounds_of_edge(first, i).widened(@gap)
     entries = box.earliest_entries(boxes)
     for k in 0..min(leaf_size, second.corner_count() - leaf_size * b) {
-      if not is_within(key_of(entries[k], 0), @limit) or not @may_gain(box, boxes[k]) { continue }
-      for way in Way.all {
-        @try_hit(first, second, Hit { first: i, second: leaf_size * b + k, way })
+      invariant @goes_on_from(old self)
+      invariant every event: Event {
+        if event.is_between(@index, first, a, second, b, @gap)
+            and event.is_before_edges(i, leaf_size * b + k) {
+          @has_seen(event)
+        }
+      }
+
+      j = leaf_size * b + k
+      prove every event: Event {
+        if event.is_of_edges(@index, first, i, second, j, @gap) and not @has_seen(event) {
+          box.meets_at(boxes[k], event.at) and is_within(key_of(entries[k], 0), @limit)
+        }
+      } by {
+        @is_still_open(event)
+        event.joins_edges(first, bounds_of_edge(first, i), second, boxes[k], @gap)
+      }
+
+      if is_within(key_of(entries[k], 0), @limit) and @may_gain(box, boxes[k]) {
+        @try_edges(first, i, second, j)
       }
     }
   }
+}
+
+inline fn Search.try_edges(edit self, first: Outline, i: Size, second: Outline, j: Size) {
+  proved require @is_for(first, second, @index), i < first.corner_count(), j < second.corner_count()
+  claim @goes_on_from(old self)
+  claim every event: Event {
+    if event.is_of_edges(@index, first, i, second, j, @gap) { @has_seen(event) }
+  }
+
+  @try_hit(first, second, Hit { first: i, second: j, way: :crossing })
+  @try_hit(first, second, Hit { first: i, second: j, way: :first_corner })
+  @try_hit(first, second, Hit { first: i, second: j, way: :second_corner })
 }
 
 inline fn Search.try_hit(edit self, first: Outline, second: Outline, hit: Hit) {
@@ -592,6 +657,10 @@ fn Search.may_gain(self, box: Bounds, other: Bounds) -> Bool {
   claim every event: Event {
     if event.index == @index and is_in_move(event.at) and box.meets_at(other, event.at) {
       result or @has_seen(event)
+    }
+  } by {
+    if box.entry(other) is some(entry) and @best is some(best) {
+      entry.lies_between(best.time, event.at)
     }
   }
 

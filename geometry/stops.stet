@@ -5,11 +5,18 @@
 
 must only panic explicitly
 
-import ../exact/times { steps_before }
-import ./motions { Margin, Motion, Point, Position, max_coordinate }
-import ./obstacles { first_obstacle }
+part proofs/stops
+
+import ../exact/instants { Instant }
+import ../exact/times { Time, steps_before }
+import ./gaps { is_first_approach }
+import ./hits { Hit, Touch }
+import ./motions { Coordinate, Margin, Motion, Point, Position, fits, is_in_range, max_coordinate }
+import ./obstacles { comes_first, first_obstacle }
 import ./outlines { Outline, ends_of }
 import ./search { Contact }
+import ./squares { is_near_at_start }
+import ./touching { are_crossed, are_near, gap_x, gap_y, is_near_edge, leftness, less }
 
 // Only this many of the steps before an approach count.
 const max_steps_back = 1000
@@ -31,28 +38,89 @@ table Rounding | x_up: Bool | y_up: Bool {
 data Placing { step: Steps, steps: Steps, rounding: Rounding } where step < steps
 
 pub fn find_stop(mover: Outline, obstacles: [Outline], gap: Margin) -> Stop {
-  proved require mover.fits(gap)
+  proved require mover.fits(gap), every obstacle in obstacles { not obstacle.moves() }
+  claim is_first_approach(result.approach, mover, obstacles, gap)
+  claim result.keeps_gap(mover, obstacles, gap)
+  claim result.is_latest(mover, obstacles, gap)
 
   approach = first_obstacle(mover, obstacles, gap)
-  (_, contact) = approach
-    else return Stop { corners: corners_of(mover, corner => point_at(corner.to)), approach }
+  (_, contact) = approach else {
+    corners = corners_of(mover, corner => point_at(corner.to))
+    proof shows_clear(mover, mover, corners, obstacles, gap)
+    return Stop { corners, approach }
+  }
 
   starts = corners_of(mover, corner => point_at(corner.from))
   steps = furthest_travel(mover)
   before = steps_before(contact.time, steps)
+  prove every placing: Placing {
+    placing.counts(mover, contact.time)
+      == (placing.steps == steps and before - max_steps_back <= placing.step < before)
+  } by {
+    if placing.steps == steps { counts_by_step(contact.time, placing.step, steps, before) }
+  }
+
   for step in reverse max(before - max_steps_back, 0)..before {
-    for rounding in Rounding.all {
+    invariant every later: Placing {
+      if later.steps == steps and step <= later.step < before {
+        later.is_blocked(mover, obstacles, gap)
+      }
+    }
+
+    for tried, rounding in Rounding.all {
+      invariant every other: Placing {
+        if other.steps == steps and other.step == step and Int(other.rounding) < tried {
+          other.is_blocked(mover, obstacles, gap)
+        }
+      }
+
       placing = Placing { step, steps, rounding }
       corners = corners_of(mover, corner => placing.of(corner))
-      move = Outline(starts, corners, mover.form) catch _ { never }
-      if first_obstacle(move, obstacles, gap) is none { return Stop { corners, approach } }
+      if is_clear(mover, starts, corners, proof_only(placing), obstacles, gap) {
+        prove placing.counts(mover, contact.time)
+          and placing.gives(mover, corners)
+          and placing.beats_the_rest(mover, obstacles, gap, contact.time)
+        return Stop { corners, approach }
+      }
     }
   }
 
+  proof if not contact.time.is_zero() { start_is_clear(mover, starts, obstacles, gap, approach) }
   Stop { corners: starts, approach }
 }
 
+fn is_clear(
+  mover: Outline,
+  starts: [Point],
+  corners: [Point],
+  placing: ProofOnly<Placing>,
+  obstacles: [Outline],
+  gap: Margin,
+) -> Bool {
+  proved require mover.fits(gap), are_starts(starts, mover), placing.gives(mover, corners)
+  claim if result {
+    is_clear_to(corners, mover, obstacles, gap)
+  } else {
+    placing.is_blocked(mover, obstacles, gap)
+  }
+
+  proof placing.stays_between(mover, corners)
+  move = Outline(starts, corners, mover.form) catch _ { never }
+  proof fits_between(move, mover, corners, gap)
+  found = first_obstacle(move, obstacles, gap)
+  proof if found is some((index, contact)) {
+    placing.shows_blocked(move, mover, corners, obstacles, gap, index, contact)
+  } else {
+    shows_clear(move, mover, corners, obstacles, gap)
+  }
+
+  found is none
+}
+
 inline fn corners_of(mover: Outline, place: fn(Motion) -> Point) -> List<Point> {
+  claim result.size == mover.corner_count()
+  claim every i in 0..result.size { result[i] == place(mover.corner(i)) }
+
   List.filled_by(mover.corner_count(), i => place(ends_of(mover, i).0))
 }
 
@@ -60,8 +128,13 @@ fn point_at(position: Position) -> Point { Point { x: position.x, y: position.y 
 
 // The furthest that any corner goes along x or along y.
 fn furthest_travel(mover: Outline) -> Steps {
+  claim is_furthest(result, mover)
+
   var furthest: Steps = 0
   for i in 0..mover.corner_count() {
+    invariant every k in 0..i { travel(mover.corner(k)) <= furthest }
+    invariant (i == 0 and furthest == 0) or any k in 0..i { travel(mover.corner(k)) == furthest }
+
     Motion { from, to } = ends_of(mover, i).0
     furthest = max(furthest, max((to.x - from.x).abs(), (to.y - from.y).abs()))
   }
@@ -70,14 +143,141 @@ fn furthest_travel(mover: Outline) -> Steps {
 }
 
 fn Placing.of(self, corner: Motion) -> Point {
+  claim @puts(corner, result)
+
   Point {
-    x: corner.from.x + @part_of(corner.to.x - corner.from.x, @rounding.x_up),
-    y: corner.from.y + @part_of(corner.to.y - corner.from.y, @rounding.y_up),
+    x: @between(corner.from.x, corner.to.x, @rounding.x_up),
+    y: @between(corner.from.y, corner.to.y, @rounding.y_up),
   }
 }
 
-fn Placing.part_of(self, travel: Int, rounds_up: Bool) -> Int {
-  proved require travel.abs() <= 2 * max_coordinate
+fn Placing.between(self, from: Coordinate, to: Coordinate, rounds_up: Bool) -> Int {
+  claim @rounds_to(result, from, to, rounds_up)
 
-  (travel * @step + if rounds_up { @steps - 1 } else { 0 }).floor_div(@steps)
+  from + ((to - from) * @step + if rounds_up { @steps - 1 } else { 0 }).floor_div(@steps)
+}
+
+// The rest is what the claims mean by a stop.
+
+// Unless the mover starts within the gap, its straight move to the stop is clear.
+pub spec fn Stop.keeps_gap(self, mover: Outline, obstacles: [Outline], gap: Margin) -> Bool {
+  (@approach is some((_, contact)) and contact.time.is_zero())
+    or is_clear_to(@corners, mover, obstacles, gap)
+}
+
+// It's at the end if there's no approach. Otherwise it's at a placing that counts, and all that
+// would be preferred are blocked, or it's at the start, and all that count are blocked.
+pub spec fn Stop.is_latest(self, mover: Outline, obstacles: [Outline], gap: Margin) -> Bool {
+  (_, contact) = @approach else return is_move_to(mover, @corners, mover)
+  (any placing: Placing {
+    placing.counts(mover, contact.time)
+      and placing.gives(mover, @corners)
+      and placing.beats_the_rest(mover, obstacles, gap, contact.time)
+  })
+    or (are_starts(@corners, mover) and every placing: Placing {
+      if placing.counts(mover, contact.time) { placing.is_blocked(mover, obstacles, gap) }
+    })
+}
+
+spec fn Placing.beats_the_rest(
+  self,
+  mover: Outline,
+  obstacles: [Outline],
+  gap: Margin,
+  approach: Time,
+) -> Bool {
+  every other: Placing {
+    if other.counts(mover, approach) and other.is_preferred_to(self) {
+      other.is_blocked(mover, obstacles, gap)
+    }
+  }
+}
+
+spec fn Placing.is_preferred_to(self, other: Placing) -> Bool {
+  if @step != other.step { return @step > other.step }
+  if @rounding.x_up != other.rounding.x_up { return other.rounding.x_up }
+  other.rounding.y_up and not @rounding.y_up
+}
+
+// Whether it's at one of the last 1000 steps that are strictly before the approach.
+spec fn Placing.counts(self, mover: Outline, approach: Time) -> Bool {
+  is_furthest(@steps, mover)
+    and approach.order(@step, @steps) > 0
+    and approach.order(@step + 1000, @steps) <= 0
+}
+
+spec fn is_furthest(distance: Int, mover: Outline) -> Bool {
+  (every i in 0..mover.corner_count() { travel(mover.corner(i)) <= distance })
+    and any i in 0..mover.corner_count() { travel(mover.corner(i)) == distance }
+}
+
+spec fn travel(corner: Motion) -> Int {
+  max((corner.to.x - corner.from.x).abs(), (corner.to.y - corner.from.y).abs())
+}
+
+spec fn Placing.gives(self, mover: Outline, corners: [Point]) -> Bool {
+  corners.size == mover.corner_count()
+    and every i in 0..corners.size { @puts(mover.corner(i), corners[i]) }
+}
+
+spec fn Placing.puts(self, corner: Motion, point: Point) -> Bool {
+  opaque
+
+  @rounds_to(point.x, corner.from.x, corner.to.x, @rounding.x_up)
+    and @rounds_to(point.y, corner.from.y, corner.to.y, @rounding.y_up)
+}
+
+// Whether a whole number is less than one unit from the exact position, and on the right side of
+// it.
+spec fn Placing.rounds_to(self, whole: Int, from: Int, to: Int, rounds_up: Bool) -> Bool {
+  error = whole * @steps - (from * (@steps - @step) + to * @step)
+  if rounds_up { 0 <= error < @steps } else { -@steps < error <= 0 }
+}
+
+// Whether the straight move to it comes within the gap of an obstacle.
+spec fn Placing.is_blocked(self, mover: Outline, obstacles: [Outline], gap: Margin) -> Bool {
+  opaque
+
+  any move: Outline {
+    @is_end_of(move, mover) and not stays_clear(move, obstacles, gap)
+  }
+}
+
+spec fn Placing.is_end_of(self, move: Outline, mover: Outline) -> Bool {
+  starts_like(move, mover)
+    and every i in 0..mover.corner_count() { @puts(mover.corner(i), point_at(move.corner(i).to)) }
+}
+
+// Whether the straight move to some corners is never within the gap of any obstacle.
+spec fn is_clear_to(corners: [Point], mover: Outline, obstacles: [Outline], gap: Margin) -> Bool {
+  opaque
+
+  every move: Outline {
+    if is_move_to(move, corners, mover) { stays_clear(move, obstacles, gap) }
+  }
+}
+
+spec fn stays_clear(move: Outline, obstacles: [Outline], gap: Margin) -> Bool {
+  every index in 0..obstacles.size {
+    every touch: Touch {
+      every t: Instant { not touch.is_true(move, obstacles[index], t, gap) }
+    }
+  }
+}
+
+spec fn is_move_to(move: Outline, corners: [Point], mover: Outline) -> Bool {
+  starts_like(move, mover)
+    and corners.size == mover.corner_count()
+    and every i in 0..corners.size { corners[i] == point_at(move.corner(i).to) }
+}
+
+spec fn starts_like(move: Outline, mover: Outline) -> Bool {
+  move.form == mover.form
+    and move.corner_count() == mover.corner_count()
+    and every i in 0..mover.corner_count() { move.corner(i).from == mover.corner(i).from }
+}
+
+spec fn are_starts(corners: [Point], mover: Outline) -> Bool {
+  corners.size == mover.corner_count()
+    and every i in 0..corners.size { corners[i] == point_at(mover.corner(i).from) }
 }

@@ -236,13 +236,13 @@ proof fn halves_meet(hit: Hit, first: Outline, a: Run, second: Outline, b: Run, 
   prove every box: Bounds {
     if first.is_edge_in(hit.first, box) { box.meets_at(b.bounds, t) }
   } by {
-    hit.joins_boxes(first, box, second, b.bounds, t)
+    hit.joins_boxes(first, box, second, b.bounds, t, 0)
   }
 
   prove every box: Bounds {
     if second.is_edge_in(hit.second, box) { box.meets_at(a.bounds, t) }
   } by {
-    hit.joins_boxes(first, a.bounds, second, box, t)
+    hit.joins_boxes(first, a.bounds, second, box, t, 0)
   }
 }
 
@@ -252,7 +252,7 @@ proof fn runs_meet(hit: Hit, first: Outline, a: Run, second: Outline, b: Run, t:
 
   claim a.bounds.meets_at(b.bounds, t)
 
-  hit.joins_boxes(first, a.bounds, second, b.bounds, t)
+  hit.joins_boxes(first, a.bounds, second, b.bounds, t, 0)
 }
 
 proof fn is_at_start(hit: Hit, first: Outline, second: Outline) {

@@ -44,6 +44,8 @@ pub spec fn are_near(p: Motion, q: Motion, t: Instant, gap: Int) -> Bool {
 pub spec fn is_near_edge(point: Motion, start: Motion, end: Motion, t: Instant, gap: Int) -> Bool {
   opaque
 
+  claim if gap == 0 { result == is_on_edge(point, start, end, t) }
+
   a = t.sign_of(leftness_beside(point, -gap, -gap, start, end))
   b = t.sign_of(leftness_beside(point, -gap, gap, start, end))
   c = t.sign_of(leftness_beside(point, gap, -gap, start, end))

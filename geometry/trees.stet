@@ -6,7 +6,7 @@ must only panic explicitly
 part proofs/trees
 
 import ./bounds { Bounds, Rectangle }
-import ./motions { Corner }
+import ./motions { Corner, Margin, fits }
 
 pub const leaf_size = 4
 pub const group_size = 8
@@ -67,6 +67,10 @@ pub inline fn bounds_of_leaf(leaf: Leaf) -> Bounds {
   claim every k in 0..leaf_size + 1 { result.has(leaf[k].motion()) }
   claim every box: Rectangle {
     if every k in 0..leaf_size + 1 { box.has(leaf[k].motion().from) } { box.includes(result.from) }
+  }
+
+  claim every gap: Margin {
+    if every k in 0..leaf_size + 1 { fits(leaf[k].motion(), gap) } { result.fits(gap) }
   }
 
   var least = leaf[0], greatest = leaf[0]

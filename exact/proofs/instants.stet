@@ -126,6 +126,14 @@ pub proof fn Instant.starts_with(self, f: Polynomial) {
   @shifts(1, f, 1, line(1, 0).times(line(f.a, f.b)), f.c)
 }
 
+pub proof fn Instant.keeps_start(self, f: Polynomial) {
+  require @order(0, 1) == 0 or (f.a == 0 and f.b == 0)
+
+  claim @sign_of(f) == signum(f.c)
+
+  if @order(0, 1) == 0 { @starts_with(f) } else { @constant(f.c) }
+}
+
 // During the move, a line is between its values at the two ends.
 pub proof fn Instant.stays_above(self, f: Polynomial) {
   require f.a == 0, @order(0, 1) >= 0, @order(1, 1) <= 0

@@ -264,3 +264,89 @@ pub proof fn Root.has_whole_radical(self, reduced: Quadratic, factor: Int, radic
   same.order_by_signs(n, d)
   @instant().shares_signs(same.instant(), line(d, -n))
 }
+
+// Whether a polynomial's coefficients are small enough for a quadratic.
+pub spec fn is_small(f: Polynomial) -> Bool {
+  max(max(f.a, -f.a), max(f.b, -f.b)) <= max_coefficient and max(f.c, -f.c) <= max_constant
+}
+
+// One of a polynomial's roots, if it's strictly between two instants.
+pub spec fn root_between(f: Polynomial, side: Side, early: Instant, late: Instant) -> Instant? {
+  if not is_small(f) { return none }
+  root = try Quadratic { a: f.a, b: f.b, c: f.c }.root(side)
+  if root.instant().is_by(early) or late.is_by(root.instant()) { none } else { root.instant() }
+}
+
+pub proof fn root_is_between(f: Polynomial, side: Side, early: Instant, late: Instant) {
+  claim if root_between(f, side, early, late) is some(t) { early.is_by(t) and t.is_by(late) }
+
+  if is_small(f) and Quadratic { a: f.a, b: f.b, c: f.c }.root(side) is some(root) {
+    root.places(early)
+    root.places(late)
+  }
+}
+
+// A polynomial can only go from one sign to the other by way of a root.
+pub proof fn keeps_sign(f: Polynomial, early: Instant, late: Instant) {
+  require is_small(f), early.is_by(late)
+  require root_between(f, :smaller, early, late) is none,
+    root_between(f, :larger, early, late) is none
+
+  claim product_sign(early.sign_of(f), late.sign_of(f)) >= 0
+
+  quadratic = Quadratic { a: f.a, b: f.b, c: f.c }
+  quadratic.places_by_sign(early)
+  quadratic.places_by_sign(late)
+  if quadratic.root(:smaller) is some(root) { root.lies_in_order(early, late) }
+  if quadratic.root(:larger) is some(root) { root.lies_in_order(early, late) }
+}
+
+proof fn Root.lies_in_order(self, early: Instant, late: Instant) {
+  require early.is_by(late)
+
+  claim if @instant().is_by(early) { @instant().is_by(late) }
+  claim if late.is_by(@instant()) { early.is_by(@instant()) }
+  claim early.is_by(@instant()) or @instant().is_by(early)
+  claim late.is_by(@instant()) or @instant().is_by(late)
+
+  @places(early)
+  @places(late)
+}
+
+// Where a quadratic isn't zero, its sign is settled by which of its roots are earlier.
+proof fn Quadratic.places_by_sign(self, t: Instant) {
+  spec sign = t.sign_of(@polynomial())
+
+  claim if sign != 0 {
+    match (@root(:smaller), @root(:larger)) {
+      (some(smaller), some(larger)) => not t.is_same(smaller.instant())
+        and not t.is_same(larger.instant())
+        and (t.is_by(larger.instant()) or smaller.instant().is_by(t))
+        and (sign == -signum(@a)) == (smaller.instant().is_by(t) and t.is_by(larger.instant()))
+      (some(only), _) => not t.is_same(only.instant())
+        and sign
+          == if @a != 0 {
+            signum(@a)
+          } else if only.instant().is_by(t) {
+            signum(@b)
+          } else {
+            -signum(@b)
+          }
+      else => sign == if @a != 0 { signum(@a) } else { signum(@c) }
+    }
+  }
+
+  t.constant(@c)
+  t.scales(@polynomial(), -1)
+  t.scales(@polynomial().slope(), -1)
+  @completes_square(t)
+  if @root(:smaller) is some(smaller) {
+    if @a == 0 {
+      (n, d) = if @b > 0 { (-@c, @b) } else { (@c, -@b) }
+      t.compares_at(smaller.instant(), n, d)
+    } else {
+      smaller.places(t)
+      if @root(:larger) is some(larger) { larger.places(t) }
+    }
+  }
+}

@@ -2,58 +2,76 @@
 
 part of bounds
 
-// A box that holds an edge's ends at both ends of the move holds all of it, all the way.
-pub proof fn Bounds.holds_edge(self, point: Motion, start: Motion, end: Motion, t: Instant) {
-  require @has(start), @has(end), is_in_move(t), is_on_edge(point, start, end, t)
-
-  claim @has_at(point, t)
-
-  @has_all_the_way(start, t)
-  @has_all_the_way(end, t)
-  t.adds(@room(start, 0), gap_x(point, start), @room(point, 0))
-  t.adds(@room(end, 0), gap_x(point, end), @room(point, 0))
-  t.adds(@room(start, 1), gap_y(point, start), @room(point, 1))
-  t.adds(@room(end, 1), gap_y(point, end), @room(point, 1))
-  t.combines(1, @room(point, 2), 1, @room(start, 2), -1, gap_x(point, start))
-  t.combines(1, @room(point, 2), 1, @room(end, 2), -1, gap_x(point, end))
-  t.combines(1, @room(point, 3), 1, @room(start, 3), -1, gap_y(point, start))
-  t.combines(1, @room(point, 3), 1, @room(end, 3), -1, gap_y(point, end))
+// Whether one of its sides is no more than the gap short of the other box.
+spec fn Bounds.nearly_reaches(self, other: Bounds, side: Side, t: Instant, gap: Margin) -> Bool {
+  t.sign_of(less(@overlap(other, side), -gap)) >= 0
 }
 
-proof fn Bounds.has_all_the_way(self, point: Motion, t: Instant) {
-  require @has(point), is_in_move(t)
-
-  claim @has_at(point, t)
-
-  t.stays_above(@room(point, 0))
-  t.stays_above(@room(point, 1))
-  t.stays_above(@room(point, 2))
-  t.stays_above(@room(point, 3))
+pub spec fn Bounds.is_near(self, other: Bounds, t: Instant, gap: Margin) -> Bool {
+  @nearly_reaches(other, 0, t, gap)
+    and @nearly_reaches(other, 1, t, gap)
+    and @nearly_reaches(other, 2, t, gap)
+    and @nearly_reaches(other, 3, t, gap)
 }
 
-// So if a corner in this box is on an edge in the other, the boxes meet.
-pub proof fn Bounds.meets_at_corner(
+// If a corner in this box is within the gap of an edge in the other, the boxes are too.
+pub proof fn Bounds.nears_at_corner(
   self,
   other: Bounds,
   point: Motion,
   start: Motion,
   end: Motion,
   t: Instant,
+  gap: Margin,
 ) {
   require @has(point), other.has(start), other.has(end)
-  require is_in_move(t), is_on_edge(point, start, end, t)
+  require is_in_move(t), is_near_edge(point, start, end, t, gap)
 
-  claim @meets_at(other, t) and other.meets_at(self, t)
+  claim @is_near(other, t, gap) and other.is_near(self, t, gap)
 
-  @has_all_the_way(point, t)
-  other.holds_edge(point, start, end, t)
-  t.adds(@room(point, 0), other.room(point, 2), @overlap(other, 0))
-  t.adds(@room(point, 1), other.room(point, 3), @overlap(other, 1))
-  t.adds(@room(point, 2), other.room(point, 0), @overlap(other, 2))
-  t.adds(@room(point, 3), other.room(point, 1), @overlap(other, 3))
+  unfold is_near_edge(point, start, end, t, gap)
+  @nears_by_sides(other, point, start, t, gap)
+  @nears_by_sides(other, point, end, t, gap)
 }
 
-// The same goes for two edges that cross at the start.
+proof fn Bounds.nears_by_sides(self, other: Bounds, p: Motion, q: Motion, t: Instant, gap: Margin) {
+  require @has(p), other.has(q), is_in_move(t)
+
+  claim t.sign_of(less(gap_x(p, q), gap)) > 0 or @nearly_reaches(other, 0, t, gap)
+  claim t.sign_of(less(gap_y(p, q), gap)) > 0 or @nearly_reaches(other, 1, t, gap)
+  claim t.sign_of(less(gap_x(p, q), -gap)) < 0 or @nearly_reaches(other, 2, t, gap)
+  claim t.sign_of(less(gap_y(p, q), -gap)) < 0 or @nearly_reaches(other, 3, t, gap)
+
+  t.scales(less(gap_x(p, q), gap), -1)
+  t.scales(less(gap_y(p, q), gap), -1)
+  rises(less(gap_x(p, q), gap).scaled(-1), less(@overlap(other, 0), -gap), t)
+  rises(less(gap_y(p, q), gap).scaled(-1), less(@overlap(other, 1), -gap), t)
+  rises(less(gap_x(p, q), -gap), less(@overlap(other, 2), -gap), t)
+  rises(less(gap_y(p, q), -gap), less(@overlap(other, 3), -gap), t)
+}
+
+// And then they meet once one is widened, unless it's empty.
+pub proof fn Bounds.meets_if_widened(self, other: Bounds, point: Motion, t: Instant, gap: Margin) {
+  require @has(point), @fits(gap), @is_near(other, t, gap)
+
+  claim @widened(gap).meets_at(other, t) and other.meets_at(@widened(gap), t)
+
+  wide = @widened(gap)
+  prove every side in 0..4 {
+    wide.overlap(other, side) == less(@overlap(other, side), -gap)
+  }
+}
+
+// Boxes that meet still do if one is widened.
+pub proof fn Bounds.meets_widened(self, other: Bounds, t: Instant, gap: Margin) {
+  require is_in_move(t), @meets_at(other, t), @fits(gap)
+
+  claim @widened(gap).meets_at(other, t) and other.meets_at(@widened(gap), t)
+
+  other.meets_within(self, @widened(gap), t)
+}
+
+// Boxes meet if edges in them cross at the start.
 pub proof fn Bounds.meets_at_crossing(
   self,
   other: Bounds,
@@ -167,4 +185,12 @@ proof fn Bounds.side_has_span(self, other: Bounds, i: Int, t: Instant) {
   claim is_in_span(t, before, after)
 
   overlap_has_span(@overlap(other, [2, 0, 3, 1][i]), t)
+}
+
+pub proof fn Crossing.lies_between(self, time: Time, t: Instant) {
+  claim if not @is_before_time(time) and t.order(@distance, @speed) >= 0 { time.instant().is_by(t) }
+
+  if not @is_before_time(time) and t.order(@distance, @speed) >= 0 {
+    time.instant().is_by_across(t, @distance, @speed)
+  }
 }

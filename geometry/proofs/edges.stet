@@ -157,3 +157,11 @@ pub proof fn crossing_at_start(a: Motion, b: Motion, c: Motion, d: Motion, t: In
 
   side_at_start(c, a, b, t)
 }
+
+pub proof fn leftness_is_small(point: Motion, start: Motion, end: Motion) {
+  claim roots.is_small(leftness(point, start, end))
+
+  (u, v) = (arm(point, start), arm(point, end))
+  prove leftness(point, start, end) == crossed(u, v)
+  prove cross_product(u, v).quadratic().polynomial() == crossed(u, v)
+}

@@ -2,7 +2,7 @@
 
 part of hits
 
-// Any two boxes that hold its edges meet.
+// Any two boxes that hold its edges meet, once the first is widened.
 pub proof fn Hit.joins_boxes(
   self,
   first: Outline,
@@ -10,16 +10,40 @@ pub proof fn Hit.joins_boxes(
   second: Outline,
   b: Bounds,
   t: Instant,
+  gap: Margin,
 ) {
-  require @happens(first, second, t, 0), first.is_edge_in(@first, a), second.is_edge_in(@second, b)
+  require @happens(first, second, t, gap),
+    first.is_edge_in(@first, a),
+    second.is_edge_in(@second, b)
+  require a.fits(gap)
 
-  claim a.meets_at(b, t) and b.meets_at(a, t)
+  claim a.widened(gap).meets_at(b, t) and b.meets_at(a.widened(gap), t)
 
   (p, q) = (first.corner(@first), first.edge_end(@first))
   (r, s) = (second.corner(@second), second.edge_end(@second))
-  if @way is :crossing { a.meets_at_crossing(b, p, q, r, s, t) }
-  if @way is :first_corner { a.meets_at_corner(b, p, r, s, t) }
-  if @way is :second_corner { b.meets_at_corner(a, r, p, q, t) }
+  unfold @happens(first, second, t, gap)
+  if @way is :crossing {
+    a.meets_at_crossing(b, p, q, r, s, t)
+    a.meets_widened(b, t, gap)
+  } else {
+    if @way is :first_corner { a.nears_at_corner(b, p, r, s, t, gap) }
+    if @way is :second_corner { b.nears_at_corner(a, r, p, q, t, gap) }
+    a.meets_if_widened(b, p, t, gap)
+  }
+}
+
+// Edges that touch are within any gap.
+pub proof fn Hit.is_within_gap(self, first: Outline, second: Outline, t: Instant, gap: Margin) {
+  require @happens(first, second, t, 0)
+
+  claim @happens(first, second, t, gap)
+
+  (a, b) = (first.corner(@first), first.edge_end(@first))
+  (c, d) = (second.corner(@second), second.edge_end(@second))
+  unfold @happens(first, second, t, 0)
+  unfold @happens(first, second, t, gap)
+  squares.on_edge_is_near(a, c, d, t, gap)
+  squares.on_edge_is_near(c, a, b, t, gap)
 }
 
 // It happens at the same instant, however that's written.
@@ -57,11 +81,13 @@ proof fn Hit.crosses_at_start(self, first: Outline, second: Outline, t: Instant)
   if t.order(0, 1) == 0 { edges.crossing_at_start(a, b, c, d, t) }
 }
 
-proof fn together_both_ways(p: Motion, q: Motion, t: Instant) {
-  claim are_together(p, q, t) == are_together(q, p, t)
+proof fn near_both_ways(p: Motion, q: Motion, t: Instant, gap: Margin) {
+  claim are_near(p, q, t, gap) == are_near(q, p, t, gap)
 
-  t.scales(gap_x(p, q), -1)
-  t.scales(gap_y(p, q), -1)
+  t.scales(less(gap_x(p, q), gap), -1)
+  t.scales(less(gap_y(p, q), gap), -1)
+  t.scales(less(gap_x(p, q), -gap), -1)
+  t.scales(less(gap_y(p, q), -gap), -1)
 }
 
 // The hit that answers for a touch between edges.
@@ -84,33 +110,17 @@ spec fn number_of(feature: Feature) -> Size {
   }
 }
 
-internal proof fn Touch.has_hit(self, first: Outline, second: Outline, t: Instant) {
-  require @is_of_edges(first, second, t, 0), is_in_move(t)
+internal proof fn Touch.has_hit(self, first: Outline, second: Outline, t: Instant, gap: Margin) {
+  require @is_of_edges(first, second, t, gap), is_in_move(t)
 
-  claim @hit().happens(first, second, t, 0)
+  claim @hit().happens(first, second, t, gap)
 
   hit = @hit()
-  together_is_on_edge(
+  squares.near_corner_is_near_edge(
     first.corner(hit.first),
     second.corner(hit.second),
     second.edge_end(hit.second),
     t,
-  )
-}
-
-proof fn together_is_on_edge(point: Motion, start: Motion, end: Motion, t: Instant) {
-  claim if are_together(point, start, t) { is_on_edge(point, start, end, t) }
-
-  (x, y) = (gap_x(start, end), gap_y(start, end))
-  together_both_ways(point, start, t)
-  t.multiplies(x, gap_y(start, point))
-  t.multiplies(y, gap_x(start, point))
-  t.combines(
-    1,
-    leftness(point, start, end),
-    1,
-    x.times(gap_y(start, point)),
-    -1,
-    y.times(gap_x(start, point)),
+    gap,
   )
 }

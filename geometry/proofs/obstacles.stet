@@ -38,13 +38,16 @@ spec fn has_slots(keys: [Key], count: Int) -> Bool {
 proof fn far_is_tried(search: Search, mover: Outline, obstacle: Outline, index: Int) {
   require search.is_for(mover, obstacle, index)
 
-  claim mover.sweep.shares_a_point(obstacle.sweep) or search.has_tried(index)
+  claim widened_bounds(mover, search.gap).sweep().shares_a_point(obstacle.sweep)
+    or search.has_tried(index)
 
   prove every event: Event {
-    if event.happens(mover, obstacle, search.gap) { mover.sweep.shares_a_point(obstacle.sweep) }
+    if event.happens(mover, obstacle, search.gap) {
+      widened_bounds(mover, search.gap).sweep().shares_a_point(obstacle.sweep)
+    }
   } by {
     event.joins_bounds(mover, obstacle, search.gap)
-    mover.bounds.sweeps_meet(obstacle.bounds, event.at)
+    widened_bounds(mover, search.gap).sweeps_meet(obstacle.bounds, event.at)
   }
 }
 
@@ -59,7 +62,7 @@ proof fn late_is_tried(
 ) {
   spec key = key_of(approach.earliest_entry(obstacle.sweep), slot)
 
-  require search.is_for(mover, obstacle, index), approach.is_of(mover.bounds)
+  require search.is_for(mover, obstacle, index), approach.is_of(widened_bounds(mover, search.gap))
 
   claim is_within(key, search.limit) or search.has_tried(index)
 
@@ -70,8 +73,13 @@ proof fn late_is_tried(
   } by {
     event.joins_bounds(mover, obstacle, search.gap)
     search.is_still_open(event)
-    mover.bounds.sweeps_meet(obstacle.bounds, event.at)
-    approach.entry_is_early(mover.bounds, obstacle.sweep, event.at, search.limit)
+    widened_bounds(mover, search.gap).sweeps_meet(obstacle.bounds, event.at)
+    approach.entry_is_early(
+      widened_bounds(mover, search.gap),
+      obstacle.sweep,
+      event.at,
+      search.limit,
+    )
     early_key_is_within(approach.earliest_entry(obstacle.sweep), slot, search.limit)
   }
 }

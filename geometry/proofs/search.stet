@@ -91,35 +91,49 @@ pub proof fn Search.is_still_open(self, event: Event) {
 }
 
 pub proof fn Event.joins_bounds(self, first: Outline, second: Outline, gap: Margin) {
-  require @happens(first, second, gap)
+  require @happens(first, second, gap), first.fits(gap)
 
-  claim is_in_move(@at) and first.bounds.meets_at(second.bounds, @at)
+  claim is_in_move(@at) and widened_bounds(first, gap).meets_at(second.bounds, @at)
+
+  first.box_fits(trees.height_of(first.corner_count()), 0, gap)
 
   if @hit is some(hit) {
     first.bounds_hold_edge(hit.first)
     second.bounds_hold_edge(hit.second)
-    hit.joins_boxes(first, first.bounds, second, second.bounds, @at)
+    hit.joins_boxes(first, first.bounds, second, second.bounds, @at, gap)
   } else {
     @at.passes(0, 1, 1, 1)
     nested_boxes_meet(first, second, @at)
+    first.bounds.meets_widened(second.bounds, @at, gap)
   }
 }
 
 // Nothing happens by the limit to a mover that has room.
 proof fn Event.needs_no_room(self, first: Outline, second: Outline, limit: Tick, gap: Margin) {
-  require @happens(first, second, gap), is_up_to(@at, limit)
+  require @happens(first, second, gap), first.fits(gap), is_up_to(@at, limit)
 
-  claim not has_room_for(second, first.bounds, limit)
+  claim not has_room_for(second, widened_bounds(first, gap), limit)
 
-  if has_room_for(second, first.bounds, limit) {
+  bounds = widened_bounds(first, gap)
+  if has_room_for(second, bounds, limit) {
     if @hit is some(hit) {
       first.bounds_hold_edge(hit.first)
       second.holds_edge(0, hit.second)
-      hit.joins_boxes(first, first.bounds, second, second.box_of(0, hit.second / leaf_size), @at)
+      hit.joins_boxes(
+        first,
+        first.bounds,
+        second,
+        second.box_of(0, hit.second / leaf_size),
+        @at,
+        gap,
+      )
+      second.leaves_room(bounds, hit.second, @at, limit)
     } else {
-      first.bounds_hold_edge(0)
+      @at.passes(0, 1, 1, 1)
       nested_boxes_meet(first, second, @at)
-      second.leaves_room(first.bounds, 0, @at, limit)
+      first.bounds_hold_edge(0)
+      if second.form is not :solid { first.bounds.meets_widened(second.box_of(0, 0), @at, gap) }
+      second.leaves_room(bounds, 0, @at, limit)
     }
   }
 }
@@ -183,42 +197,85 @@ proof fn Event.has_child_key(
   gap: Margin,
 ) {
   spec slot = @child_slot(splits_first, a, b)
-  spec other = if splits_first {
-    second.box_of(b.height, b.index)
-  } else {
-    first.box_of(a.height, a.index)
-  }
-
-  spec child = if splits_first { child_box(first, a, slot) } else { child_box(second, b, slot) }
 
   require @is_beneath(@index, first, a, second, b, gap),
+    first.fits(gap),
     if splits_first { a.height > 0 } else { b.height > 0 }
 
-  claim is_key_for(key_of(other.earliest_entry(child), slot), @at)
+  claim if splits_first {
+    is_key_for(child_key(first, a, slot, gap, second.box_of(b.height, b.index)), @at)
+  } else {
+    is_key_for(child_key(second, b, slot, 0, first.wide_box(a.height, a.index, gap)), @at)
+  }
 
   if @hit is some(hit) {
-    first.holds_edge(a.height - Int(splits_first), hit.first)
-    second.holds_edge(b.height - Int(not splits_first), hit.second)
+    (i, j) = (a.height - Int(splits_first), b.height - Int(not splits_first))
+    one = first.wide_box(i, ancestor(hit.first, i), gap)
+    other = second.box_of(j, ancestor(hit.second, j))
+    joins_nodes(hit, first, i, second, j, @at, gap)
     if splits_first {
-      hit.joins_boxes(first, child, second, other, @at)
+      prove group_size * a.index + slot == ancestor(hit.first, i)
+      entry_makes_key(other, one, slot, @at)
     } else {
-      hit.joins_boxes(first, other, second, child, @at)
+      prove group_size * b.index + slot == ancestor(hit.second, j)
+      entry_makes_key(one, other, slot, @at)
     }
-
-    entry_makes_key(other, child, slot, @at)
   }
+}
+
+// The boxes above a hit's edges meet, at any two heights.
+proof fn joins_nodes(
+  hit: Hit,
+  first: Outline,
+  i: Int,
+  second: Outline,
+  j: Int,
+  t: Instant,
+  gap: Margin,
+) {
+  spec a = ancestor(hit.first, i)
+  spec other = second.box_of(j, ancestor(hit.second, j))
+
+  require hit.happens(first, second, t, gap), first.fits(gap), i >= 0, j >= 0
+
+  claim first.wide_box(i, a, gap).meets_at(other, t)
+    and other.meets_at(first.wide_box(i, a, gap), t)
+
+  first.holds_edge(i, hit.first)
+  second.holds_edge(j, hit.second)
+  first.box_fits(i, a, gap)
+  hit.joins_boxes(first, first.box_of(i, a), second, other, t, gap)
 }
 
 spec fn child_box(outline: Outline, node: Node, slot: Int) -> Bounds {
   outline.box_of(node.height - 1, group_size * node.index + slot)
 }
 
+// The key for when another box reaches the margin around a child.
+spec fn child_key(outline: Outline, node: Node, slot: Slot, gap: Margin, other: Bounds) -> Key {
+  require outline.fits(gap)
+
+  key_of(
+    other.earliest_entry(outline.wide_box(node.height - 1, group_size * node.index + slot, gap)),
+    slot,
+  )
+}
+
 // The key of an empty slot is beyond any limit.
-proof fn child_is_real(outline: Outline, node: Node, slot: Slot, other: Bounds, limit: Tick) {
-  require is_within(key_of(other.earliest_entry(child_box(outline, node, slot)), slot), limit)
+proof fn child_is_real(
+  outline: Outline,
+  node: Node,
+  slot: Slot,
+  gap: Margin,
+  other: Bounds,
+  limit: Tick,
+) {
+  require outline.fits(gap), is_within(child_key(outline, node, slot, gap, other), limit)
 
   claim group_size * node.index + slot < node_count(outline.corner_count(), node.height - 1)
 
+  outline.is_node_or_empty(node.height - 1, group_size * node.index + slot)
+  prove Bounds.empty().widened(gap) == Bounds.empty()
   other.never_enters_empty()
   late_key_is_beyond(other.earliest_entry(Bounds.empty()), slot, limit)
 }
@@ -238,6 +295,28 @@ spec fn Event.is_between(
     and hit.happens(first, second, @at, gap)
     and hit.first / leaf_size == a
     and hit.second / leaf_size == b
+}
+
+// The same, for two edges.
+spec fn Event.is_of_edges(
+  self,
+  index: Int,
+  first: Outline,
+  i: Int,
+  second: Outline,
+  j: Int,
+  gap: Margin,
+) -> Bool {
+  @index == index
+    and @hit is some(hit)
+    and hit.happens(first, second, @at, gap)
+    and hit.first == i
+    and hit.second == j
+}
+
+// Whether its edges come before these two, going by the first outline's and then by the second's.
+spec fn Event.is_before_edges(self, i: Int, j: Int) -> Bool {
+  @hit is some(hit) and (hit.first < i or (hit.first == i and hit.second < j))
 }
 
 spec fn Event.is_crossing(self) -> Bool { @hit is some(hit) and hit.way is :crossing }
@@ -302,11 +381,15 @@ proof fn Event.starts_at_roots(self, first: Outline, second: Outline, gap: Margi
   claim @is_beneath(@index, first, root_of(first), second, root_of(second), gap)
   claim if @is_crossing() { first.bounds.from.shares_a_point(second.bounds.from) }
 
-  @joins_bounds(first, second, gap)
   if @hit is some(hit) {
     first.bounds_hold_edge(hit.first)
     second.bounds_hold_edge(hit.second)
-    if @is_crossing() { first.bounds.meets_at_start(second.bounds, @at) }
+    if @is_crossing() {
+      unfold hit.happens(first, second, @at, gap)
+      unfold hit.happens(first, second, @at, 0)
+      hit.joins_boxes(first, first.bounds, second, second.bounds, @at, 0)
+      first.bounds.meets_at_start(second.bounds, @at)
+    }
   }
 }
 
@@ -340,12 +423,12 @@ proof fn Search.beats_touch(
   touch: Touch,
   t: Instant,
 ) {
-  require @is_for(first, second, index), @has_tried(index), touch.is_true(first, second, t, 0)
+  require @is_for(first, second, index), @has_tried(index), touch.is_true(first, second, t, @gap)
 
   claim @beats(index, t)
 
-  if touch.is_of_edges(first, second, t, 0) {
-    touch.has_hit(first, second, t)
+  if touch.is_of_edges(first, second, t, @gap) {
+    touch.has_hit(first, second, t, @gap)
     @beats_event(first, second, Event { index, hit: touch.hit(), at: t })
   } else {
     nested_or_hit(touch, first, second, t)
@@ -353,6 +436,7 @@ proof fn Search.beats_touch(
     prove every hit: Hit {
       if hit.happens(first, second, t, 0) { @beats(index, t) }
     } by {
+      hit.is_within_gap(first, second, t, @gap)
       @beats_event(first, second, Event { index, hit, at: t })
     }
   }
@@ -389,7 +473,7 @@ proof fn starts_alike(first: Outline, second: Outline, time: Time) {
   } by {
     time.has_tick()
     zero.compares_at(time.instant(), 0, 1)
-    touch.has_hit(first, second, time.instant())
+    touch.has_hit(first, second, time.instant(), 0)
     touch.hit().happens_alike(first, second, time.instant(), zero)
   }
 }
@@ -406,7 +490,7 @@ pub proof fn Search.comes_first(
 
   claim every touch: Touch {
     every t: Instant {
-      if touch.is_true(first, second, t, 0) {
+      if touch.is_true(first, second, t, @gap) {
         is_met_by(found, t) and @is_clear_at(found, index, t)
       }
     }
@@ -438,7 +522,9 @@ proof fn Search.comes_before_touch(
   require @is_for(first, second, index), @has_tried(index), @gives(found)
 
   claim every t: Instant {
-    if touch.is_true(first, second, t, 0) { is_met_by(found, t) and @is_clear_at(found, index, t) }
+    if touch.is_true(first, second, t, @gap) {
+      is_met_by(found, t) and @is_clear_at(found, index, t)
+    }
   } by {
     @beats_touch(first, second, index, touch, t)
     if found is some(contact) and @best is some(best) { contact.time.has_tick() }
@@ -447,7 +533,7 @@ proof fn Search.comes_before_touch(
 
 // Once the one obstacle has been tried, no touch is before the best, or there's none at all.
 proof fn Search.has_first_time(self, first: Outline, second: Outline) {
-  require @is_for(first, second, 0), @has_tried(0)
+  require @is_for(first, second, 0), @has_tried(0), @gap == 0
 
   claim if @best is some(best) {
     are_apart_before(first, second, best.time.instant())
@@ -467,7 +553,7 @@ spec fn Search.beats_all_of(self, first: Outline, second: Outline, touch: Touch)
 }
 
 proof fn Search.beats_every_instant(self, first: Outline, second: Outline, touch: Touch) {
-  require @is_for(first, second, 0), @has_tried(0)
+  require @is_for(first, second, 0), @has_tried(0), @gap == 0
 
   claim @beats_all_of(first, second, touch)
 
@@ -488,7 +574,29 @@ proof fn Search.lists_touch(self, first: Outline, second: Outline, touch: Touch)
   if @best is some(best) and touch.is_of_edges(first, second, best.time.instant(), 0) {
     event = Event { index: 0, hit: touch.hit(), at: best.time.instant() }
     best.time.has_tick()
-    touch.has_hit(first, second, event.at)
+    touch.has_hit(first, second, event.at, 0)
     @beats_event(first, second, event)
   }
+}
+
+// A hit between two edges can only be news if their boxes pass both tests.
+proof fn Event.joins_edges(
+  self,
+  first: Outline,
+  a: Bounds,
+  second: Outline,
+  b: Bounds,
+  gap: Margin,
+) {
+  require @hit is some(hit)
+    and hit.happens(first, second, @at, gap)
+    and first.is_edge_in(hit.first, a)
+    and second.is_edge_in(hit.second, b)
+  require a.fits(gap)
+
+  claim a.widened(gap).meets_at(b, @at)
+    and is_key_for(key_of(a.widened(gap).earliest_entry(b), 0), @at)
+
+  if @hit is some(hit) { hit.joins_boxes(first, a, second, b, @at, gap) }
+  entry_makes_key(a.widened(gap), b, 0, @at)
 }

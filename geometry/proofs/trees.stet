@@ -390,3 +390,20 @@ pub proof fn box_is_least(chain: [Corner], edges: Count, height: Int, index: Int
     }
   }
 }
+
+// If every corner has room for a margin, so has every box.
+pub proof fn box_fits(chain: [Corner], edges: Count, height: Int, index: Int, gap: Margin) {
+  require every k in 0..chain.size { fits(chain[k].motion(), gap) }
+  decreases max(height, 0)
+
+  claim node_box(chain, edges, height, index).fits(gap)
+
+  unfold node_box(chain, edges, height, index)
+  if height > 0 {
+    prove every child in group_size * index..group_size * (index + 1) {
+      node_box(chain, edges, height - 1, child).fits(gap)
+    } by {
+      box_fits(chain, edges, height - 1, child, gap)
+    }
+  }
+}

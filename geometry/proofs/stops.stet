@@ -1,0 +1,295 @@
+// Proofs that a placing can be searched as a move, and that the start is a safe place to stay.
+
+part of stops
+
+proof fn counts_by_step(time: Time, step: Int, steps: Int, before: Int) {
+  require steps > 0, time.order(before, steps) <= 0, time.order(before - 1, steps) > 0
+
+  claim (time.order(step, steps) > 0) == (step < before)
+  claim (time.order(step + max_steps_back, steps) > 0) == (step + max_steps_back < before)
+
+  is_before_by_step(time.instant(), step, steps, before)
+  is_before_by_step(time.instant(), step + max_steps_back, steps, before)
+}
+
+proof fn is_before_by_step(t: Instant, step: Int, steps: Int, before: Int) {
+  require steps > 0, t.order(before, steps) <= 0, t.order(before - 1, steps) > 0
+
+  claim (t.order(step, steps) > 0) == (step < before)
+
+  t.passes(if step < before { before - 1 } else { before }, steps, step, steps)
+}
+
+// Whether each point is between where its corner starts and ends, along each axis.
+spec fn are_between(corners: [Point], mover: Outline) -> Bool {
+  every i in 0..corners.size { is_between(corners[i], mover.corner(i)) }
+}
+
+spec fn is_between(point: Point, corner: Motion) -> Bool {
+  Motion { from, to } = corner
+  min(from.x, to.x) <= point.x <= max(from.x, to.x)
+    and min(from.y, to.y) <= point.y <= max(from.y, to.y)
+}
+
+proof fn Placing.stays_between(self, mover: Outline, corners: [Point]) {
+  require @gives(mover, corners)
+
+  claim are_between(corners, mover) and every i in 0..corners.size { is_in_range(corners[i]) }
+
+  prove every i in 0..corners.size { is_between(corners[i], mover.corner(i)) } by {
+    Motion { from, to } = mover.corner(i)
+    unfold @puts(mover.corner(i), corners[i])
+    @rounds_between(corners[i].x, from.x, to.x, @rounding.x_up)
+    @rounds_between(corners[i].y, from.y, to.y, @rounding.y_up)
+  }
+}
+
+proof fn Placing.rounds_between(self, whole: Int, from: Int, to: Int, rounds_up: Bool) {
+  require @rounds_to(whole, from, to, rounds_up)
+
+  claim min(from, to) <= whole <= max(from, to)
+
+  prove min(from, to) * @steps <= from * (@steps - @step) + to * @step <= max(from, to) * @steps
+}
+
+// So the move to a placing has room for any margin that the whole move has.
+proof fn fits_between(move: Outline, mover: Outline, corners: [Point], gap: Margin) {
+  require is_move_to(move, corners, mover), are_between(corners, mover), mover.fits(gap)
+
+  claim move.fits(gap)
+
+  prove every i in 0..corners.size { fits(move.corner(i), gap) } by { mover.edge_fits(i, gap) }
+
+  unfold move.fits(gap)
+}
+
+proof fn shows_clear(
+  move: Outline,
+  mover: Outline,
+  corners: [Point],
+  obstacles: [Outline],
+  gap: Margin,
+) {
+  require is_move_to(move, corners, mover)
+  require every index in 0..obstacles.size { comes_first(none, move, obstacles[index], index, gap) }
+
+  claim is_clear_to(corners, mover, obstacles, gap)
+
+  prove every same: Outline {
+    if is_move_to(same, corners, mover) { stays_clear(same, obstacles, gap) }
+  } by {
+    clears_alike(move, same, obstacles, gap)
+  }
+
+  unfold is_clear_to(corners, mover, obstacles, gap)
+}
+
+// All that matters of an outline is its form and its corners.
+spec fn moves_like(same: Outline, move: Outline) -> Bool {
+  starts_like(same, move)
+    and every i in 0..move.corner_count() { same.corner(i).to == move.corner(i).to }
+}
+
+proof fn clears_alike(move: Outline, same: Outline, obstacles: [Outline], gap: Margin) {
+  require moves_like(same, move)
+  require every index in 0..obstacles.size { comes_first(none, move, obstacles[index], index, gap) }
+
+  claim stays_clear(same, obstacles, gap)
+
+  prove every index in 0..obstacles.size {
+    comes_first(none, same, obstacles[index], index, gap)
+  } by {
+    misses_alike(move, same, obstacles[index], index, gap)
+  }
+}
+
+proof fn misses_alike(move: Outline, same: Outline, obstacle: Outline, index: Int, gap: Margin) {
+  require moves_like(same, move), comes_first(none, move, obstacle, index, gap)
+
+  claim comes_first(none, same, obstacle, index, gap)
+
+  prove every touch: Touch {
+    every t: Instant {
+      touch.is_true(same, obstacle, t, gap) == touch.is_true(move, obstacle, t, gap)
+    }
+  } by {
+    i = touch.hit().first
+    prove if move.has(i) {
+      same.corner(i) == move.corner(i) and same.edge_end(i) == move.edge_end(i)
+    }
+
+    winds_alike(same, move, obstacle.corner(touch.hit().second).from, move.corner_count())
+  }
+}
+
+proof fn Placing.shows_blocked(
+  self,
+  move: Outline,
+  mover: Outline,
+  corners: [Point],
+  obstacles: [Outline],
+  gap: Margin,
+  index: Size,
+  contact: Contact,
+) {
+  require is_move_to(move, corners, mover), @gives(mover, corners)
+  require index < obstacles.size, contact.is_real(move, obstacles[index], gap)
+
+  claim @is_blocked(mover, obstacles, gap)
+
+  prove @is_end_of(move, mover) and not stays_clear(move, obstacles, gap)
+
+  unfold @is_blocked(mover, obstacles, gap)
+}
+
+// If the first approach is after time zero, nothing is near the start, and nothing comes to be.
+proof fn start_is_clear(
+  mover: Outline,
+  starts: [Point],
+  obstacles: [Outline],
+  gap: Margin,
+  approach: (Size, Contact)?,
+) {
+  require are_starts(starts, mover), every obstacle in obstacles { not obstacle.moves() }
+  require is_first_approach(approach, mover, obstacles, gap)
+  require approach is some((_, contact)) and not contact.time.is_zero()
+
+  claim is_clear_to(starts, mover, obstacles, gap)
+
+  prove every still: Outline {
+    if is_move_to(still, starts, mover) { stays_clear(still, obstacles, gap) }
+  } by {
+    prove not still.moves()
+    prove every index in 0..obstacles.size {
+      comes_first(none, still, obstacles[index], index, gap)
+    } by {
+      stays_apart(still, mover, obstacles[index], gap, index, approach)
+    }
+  }
+
+  unfold is_clear_to(starts, mover, obstacles, gap)
+}
+
+proof fn stays_apart(
+  still: Outline,
+  mover: Outline,
+  obstacle: Outline,
+  gap: Margin,
+  index: Int,
+  approach: (Size, Contact)?,
+) {
+  require starts_like(still, mover), not still.moves(), not obstacle.moves()
+  require comes_first(approach, mover, obstacle, index, gap)
+  require approach is some((_, contact)) and not contact.time.is_zero()
+
+  claim comes_first(none, still, obstacle, index, gap)
+
+  zero = Time.zero().instant()
+  prove every touch: Touch { not touch.is_true(mover, obstacle, zero, gap) }
+  prove every touch: Touch {
+    every t: Instant { not touch.is_true(still, obstacle, t, gap) }
+  } by {
+    never_happens(touch, still, mover, obstacle, zero, gap)
+  }
+}
+
+proof fn never_happens(
+  touch: Touch,
+  still: Outline,
+  mover: Outline,
+  obstacle: Outline,
+  zero: Instant,
+  gap: Margin,
+) {
+  require starts_like(still, mover), not still.moves(), not obstacle.moves(), zero.order(0, 1) == 0
+  require not touch.is_true(mover, obstacle, zero, gap)
+
+  claim every t: Instant { not touch.is_true(still, obstacle, t, gap) } by {
+    zero.passes(0, 1, 1, 1)
+    if touch.is_of_edges(still, obstacle, t, gap) {
+      edges_start_alike(touch, still, mover, obstacle, t, zero, gap)
+    }
+
+    if touch.second is :corner(j) {
+      winds_alike(still, mover, obstacle.corner(j).from, mover.corner_count())
+    }
+  }
+}
+
+proof fn edges_start_alike(
+  touch: Touch,
+  still: Outline,
+  mover: Outline,
+  obstacle: Outline,
+  t: Instant,
+  zero: Instant,
+  gap: Margin,
+) {
+  require starts_like(still, mover), not still.moves(), not obstacle.moves(), zero.order(0, 1) == 0
+  require touch.is_of_edges(still, obstacle, t, gap)
+
+  claim touch.is_of_edges(mover, obstacle, zero, gap)
+
+  Hit { first: i, second: j, .. } = touch.hit()
+  (a, b, c, d) = (still.corner(i), still.edge_end(i), obstacle.corner(j), obstacle.edge_end(j))
+  (p, q) = (mover.corner(i), mover.edge_end(i))
+  prove still.has(i) and obstacle.has(j)
+  corner_starts_alike(a, c, d, t, p, c, d, zero, gap)
+  corner_starts_alike(b, c, d, t, q, c, d, zero, gap)
+  corner_starts_alike(c, a, b, t, c, p, q, zero, gap)
+  corner_starts_alike(d, a, b, t, d, p, q, zero, gap)
+}
+
+// A still corner and edge are always as they'd be at the start of any move from there.
+proof fn corner_starts_alike(
+  point: Motion,
+  start: Motion,
+  end: Motion,
+  t: Instant,
+  p: Motion,
+  a: Motion,
+  b: Motion,
+  zero: Instant,
+  gap: Margin,
+) {
+  require point.from == point.to, start.from == start.to, end.from == end.to, zero.order(0, 1) == 0
+  require p.from == point.from, a.from == start.from, b.from == end.from
+
+  claim is_near_edge(point, start, end, t, gap) == is_near_edge(p, a, b, zero, gap)
+  claim are_near(point, start, t, gap) == are_near(p, a, zero, gap)
+  claim are_near(point, end, t, gap) == are_near(p, b, zero, gap)
+  claim t.sign_of(leftness(point, start, end)) == zero.sign_of(leftness(p, a, b))
+
+  is_near_at_start(point, start, end, t, p, a, b, zero, gap)
+  near_at_start(point, start, t, gap)
+  near_at_start(point, end, t, gap)
+  near_at_start(p, a, zero, gap)
+  near_at_start(p, b, zero, gap)
+  t.keeps_start(leftness(point, start, end))
+  zero.keeps_start(leftness(p, a, b))
+}
+
+proof fn near_at_start(p: Motion, q: Motion, t: Instant, gap: Margin) {
+  require t.order(0, 1) == 0 or (p.from == p.to and q.from == q.to)
+
+  claim are_near(p, q, t, gap)
+    == (max((q.from.x - p.from.x).abs(), (q.from.y - p.from.y).abs()) <= gap)
+
+  t.keeps_start(less(gap_x(p, q), gap))
+  t.keeps_start(less(gap_x(p, q), -gap))
+  t.keeps_start(less(gap_y(p, q), gap))
+  t.keeps_start(less(gap_y(p, q), -gap))
+}
+
+proof fn winds_alike(still: Outline, mover: Outline, point: Position, edges: Int) {
+  require starts_like(still, mover), 0 <= edges <= mover.corner_count()
+  decreases edges
+
+  claim still.turns_before(point, edges) == mover.turns_before(point, edges)
+
+  if edges > 0 {
+    winds_alike(still, mover, point, edges - 1)
+    unfold still.turn_of(point, edges - 1)
+    unfold mover.turn_of(point, edges - 1)
+  }
+}
