@@ -84,12 +84,12 @@ pub inline fn Bounds.sweep(self) -> Rectangle { @from.union(@to) }
 // The box with a margin all around it. An empty one stays empty.
 pub inline fn Bounds.widened(self, gap: Margin) -> Bounds {
   proved require @fits(gap)
-  claim result.includes(self)
+  claim result.includes(self) and result == @with_margin(gap)
 
   if gap == 0 { self } else { Bounds { from: @from.widened(gap), to: @to.widened(gap) } }
 }
 
-pub inline fn Rectangle.widened(self, gap: Margin) -> Rectangle {
+inline fn Rectangle.widened(self, gap: Margin) -> Rectangle {
   proved require @leaves_room(gap)
 
   var reaches = @reaches
@@ -368,6 +368,27 @@ pub spec fn Bounds.has(self, point: Motion) -> Bool { @from.has(point.from) and 
 
 pub spec fn Bounds.fits(self, gap: Margin) -> Bool {
   @from.leaves_room(gap) and @to.leaves_room(gap)
+}
+
+pub spec fn Bounds.with_margin(self, gap: Margin) -> Bounds {
+  if @fits(gap) {
+    Bounds { from: @from.with_margin(gap), to: @to.with_margin(gap) }
+  } else {
+    self
+  }
+}
+
+spec fn Rectangle.with_margin(self, gap: Margin) -> Rectangle {
+  require @leaves_room(gap)
+
+  [a, b, c, d] = @reaches
+  Rectangle { reaches: [further(a, gap), further(b, gap), further(c, gap), further(d, gap)] }
+}
+
+spec fn further(reach: Reach, gap: Margin) -> Reach {
+  require reach + gap <= max_coordinate
+
+  if reach < -max_coordinate { reach } else { reach + i32(gap) }
 }
 
 pub spec fn Bounds.includes(self, other: Bounds) -> Bool {

@@ -154,7 +154,7 @@ inline fn try_round(
 ) {
   require positions.size == round_size, 0 < count <= round_size
   proved require is_piece(search, mover, piece, start), is_best_below(search, start + piece.size)
-  proved require approach.is_of(widened_bounds(mover, search.gap)),
+  proved require approach.is_of(mover.bounds.with_margin(search.gap)),
     every k in 0..round_size { positions[k] < piece.size }
   claim search.follows(old search) and is_best_below(search, start + piece.size)
   claim every k in 0..count { search.has_tried(start + positions[k]) }

@@ -13,7 +13,7 @@ import ../exact/roots { Quadratic, Side, is_small, keeps_sign, root_between, roo
 import ../exact/signs { adds_up, product_sign, signs_multiply, signum }
 import ../exact/times { Tick, Time, deadline, fraction_time, is_up_to, sign_at, ticks_per_move }
 import ./edges { first_meeting, leftness_is_small }
-import ./motions { Margin, Motion, Position, leaves_room, max_coordinate, shifted }
+import ./motions { Coordinate, Margin, Motion, Position, leaves_room, max_coordinate, shifted }
 import ./touching {
   are_near, gap_x, gap_y, is_found_by, is_in_move, is_near_edge, is_on_edge, leftness,
   leftness_beside, less,
@@ -132,8 +132,8 @@ fn corner_meeting(
   end: Motion,
   limit: Tick,
   gap: Margin,
-  x: Int,
-  y: Int,
+  x: Coordinate,
+  y: Coordinate,
 ) -> Time? {
   spec pair = Pair { point, start, end, gap }
 
