@@ -33,10 +33,6 @@ pub fn checked_gap(mover: Outline, gap: Int) -> Margin fails GapRefusal {
 pub fn check_still(obstacles: [Outline]) fails GapRefusal {
   claim succeeds == every obstacle in obstacles { not obstacle.moves() }
 
-  prove every obstacle in obstacles { obstacle.is_still != obstacle.moves() } by {
-    obstacle.is_still_or_moves()
-  }
-
   if obstacles.find_where(obstacle => not obstacle.is_still) is some(index) {
     fail :moving_obstacle(index)
   }

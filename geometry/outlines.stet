@@ -75,7 +75,6 @@ pub simd fn Outline.new(from: [Point], to: [Point], form: Form = :solid) -> Outl
     leaf = [a, b, c, d, if form is :path { d } else { a }]
     (bounds, is_still) = (bounds_of_leaf(leaf), are_still([a, b, c, d]))
     proof trees.lone_leaf_is_tree(leaf, count)
-    prove is_still == stays_put(leaf, count)
     return Outline { sweep: bounds.sweep(), bounds, form, is_still, count, body: :leaf(leaf) }
   }
 
@@ -98,7 +97,6 @@ pub simd fn Outline.new(from: [Point], to: [Point], form: Form = :solid) -> Outl
   is_still = is_still and are_still(rest)
   for corner in rest { chain.push(corner) }
   chain.push(chain[last])
-  prove is_still == stays_put(chain, count)
   (groups, bounds) = tree_of(chain, count)
   clearing = if form is :hollow {
     clearing_in(bounds.from, groups, count)

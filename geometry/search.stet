@@ -371,7 +371,6 @@ simd fn Search.split(
     (second, b, Margin(0))
   }
 
-  prove every k in 0..group_size { children[k] == child_box(outline, node, k) }
   prove every k in 0..group_size { children[k].fits(margin) } by {
     outline.box_fits(node.height - 1, group_size * node.index + k, margin)
   }
@@ -384,10 +383,6 @@ simd fn Search.split(
   }
 
   for k in 0..group_size { keys[k] = key_of(entries[k], k) }
-
-  prove every k in 0..group_size {
-    identical(entries[k], other.earliest_entry(children[k].widened(margin)))
-  }
 
   prove every k in 0..group_size { keys[k] == child_key(outline, node, k, margin, other) }
   prove every event: Event {
@@ -586,18 +581,10 @@ simd fn Search.try_leaves_with_gap(edit self, first: Outline, a: Size, second: O
   for k in 0..leaf_size { boxes[k] = bounds_of_edge(second, leaf_size * b + k) }
   prove every k in 0..leaf_size { boxes[k] == bounds_of_edge(second, leaf_size * b + k) }
   for i in leaf_size * a..min(leaf_size * (a + 1), first.corner_count()) {
-    invariant @goes_on_from(old self)
-    invariant every event: Event {
-      if event.is_between(@index, first, a, second, b, @gap) and event.is_before_edges(i, 0) {
-        @has_seen(event)
-      }
-    }
-
     proof first.edge_fits(i, @gap)
     box = bounds_of_edge(first, i).widened(@gap)
     entries = box.earliest_entries(boxes)
     for k in 0..min(leaf_size, second.corner_count() - leaf_size * b) {
-      invariant @goes_on_from(old self)
       invariant every event: Event {
         if event.is_between(@index, first, a, second, b, @gap)
             and event.is_before_edges(i, leaf_size * b + k) {

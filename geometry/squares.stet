@@ -87,7 +87,6 @@ inline fn first_arrival(
 
   var first = sooner(first_entry(point, start, limit, gap), first_entry(point, end, limit, gap))
   for k in 0..4 {
-    invariant if first is some(time) { pair.arrives(time.instant()) and deadline(time) <= limit }
     invariant every t: Instant {
       if is_up_to(t, limit) and pair.arrives_by_corners(k, t) { is_found_by(first, t) }
     }
@@ -218,7 +217,6 @@ fn first_entry(center: Motion, point: Motion, limit: Tick, gap: Margin) -> Time?
     }
   } by {
     time.instant().is_by_across(t, distance, speed)
-    time.instant().is_by_at(t, limit, ticks_per_move)
     time.orders_by_tick(limit)
   }
 
@@ -257,18 +255,10 @@ inline fn Outside.entry(self) -> (Int, Int)? {
     }
 
     if after > 0 { return none }
-    if @excess_at(side, distance, speed) > 0 {
-      prove every k in 0..side { @from[k] <= 0 or @excess_at(k, before, before - after) <= 0 } by {
-        stays_passed(@from[k], @to[k], distance, speed, before, before - after)
-      }
-
-      (distance, speed) = (before, before - after)
-    }
+    if @excess_at(side, distance, speed) > 0 { (distance, speed) = (before, before - after) }
   }
 
   for side in 0..4 {
-    invariant every k in 0..side { @excess_at(k, distance, speed) <= 0 }
-
     if @excess_at(side, distance, speed) > 0 {
       prove every t: Instant { not (is_in_move(t) and @is_inside(t)) } by {
         @has_left(side, distance, speed, t)

@@ -77,9 +77,6 @@ pub fn find_stop(mover: Outline, obstacles: [Outline], gap: Margin) -> Stop {
       placing = Placing { step, steps, rounding }
       corners = corners_of(mover, corner => placing.of(corner))
       if is_clear(mover, starts, corners, proof_only(placing), obstacles, gap) {
-        prove placing.counts(mover, contact.time)
-          and placing.gives(mover, corners)
-          and placing.beats_the_rest(mover, obstacles, gap, contact.time)
         return Stop { corners, approach }
       }
     }
@@ -108,11 +105,7 @@ fn is_clear(
   move = Outline(starts, corners, mover.form) catch _ { never }
   proof fits_between(move, mover, corners, gap)
   found = first_obstacle(move, obstacles, gap)
-  proof if found is some((index, contact)) {
-    placing.shows_blocked(move, mover, corners, obstacles, gap, index, contact)
-  } else {
-    shows_clear(move, mover, corners, obstacles, gap)
-  }
+  proof if found is none { shows_clear(move, mover, corners, obstacles, gap) }
 
   found is none
 }
@@ -132,7 +125,6 @@ fn furthest_travel(mover: Outline) -> Steps {
 
   var furthest: Steps = 0
   for i in 0..mover.corner_count() {
-    invariant every k in 0..i { travel(mover.corner(k)) <= furthest }
     invariant (i == 0 and furthest == 0) or any k in 0..i { travel(mover.corner(k)) == furthest }
 
     Motion { from, to } = ends_of(mover, i).0

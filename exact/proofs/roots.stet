@@ -297,20 +297,6 @@ pub proof fn keeps_sign(f: Polynomial, early: Instant, late: Instant) {
   quadratic = Quadratic { a: f.a, b: f.b, c: f.c }
   quadratic.places_by_sign(early)
   quadratic.places_by_sign(late)
-  if quadratic.root(:smaller) is some(root) { root.lies_in_order(early, late) }
-  if quadratic.root(:larger) is some(root) { root.lies_in_order(early, late) }
-}
-
-proof fn Root.lies_in_order(self, early: Instant, late: Instant) {
-  require early.is_by(late)
-
-  claim if @instant().is_by(early) { @instant().is_by(late) }
-  claim if late.is_by(@instant()) { early.is_by(@instant()) }
-  claim early.is_by(@instant()) or @instant().is_by(early)
-  claim late.is_by(@instant()) or @instant().is_by(late)
-
-  @places(early)
-  @places(late)
 }
 
 // Where a quadratic isn't zero, its sign is settled by which of its roots are earlier.
@@ -336,7 +322,6 @@ proof fn Quadratic.places_by_sign(self, t: Instant) {
     }
   }
 
-  t.constant(@c)
   t.scales(@polynomial(), -1)
   t.scales(@polynomial().slope(), -1)
   @completes_square(t)

@@ -29,7 +29,6 @@ pub proof fn Bounds.nears_at_corner(
 
   claim @is_near(other, t, gap) and other.is_near(self, t, gap)
 
-  unfold is_near_edge(point, start, end, t, gap)
   @nears_by_sides(other, point, start, t, gap)
   @nears_by_sides(other, point, end, t, gap)
 }
@@ -55,11 +54,6 @@ pub proof fn Bounds.meets_if_widened(self, other: Bounds, point: Motion, t: Inst
   require @has(point), @fits(gap), @is_near(other, t, gap)
 
   claim @widened(gap).meets_at(other, t) and other.meets_at(@widened(gap), t)
-
-  wide = @widened(gap)
-  prove every side in 0..4 {
-    wide.overlap(other, side) == less(@overlap(other, side), -gap)
-  }
 }
 
 // Boxes that meet still do if one is widened.

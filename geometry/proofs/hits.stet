@@ -21,7 +21,6 @@ pub proof fn Hit.joins_boxes(
 
   (p, q) = (first.corner(@first), first.edge_end(@first))
   (r, s) = (second.corner(@second), second.edge_end(@second))
-  unfold @happens(first, second, t, gap)
   if @way is :crossing {
     a.meets_at_crossing(b, p, q, r, s, t)
     a.meets_widened(b, t, gap)
@@ -40,10 +39,7 @@ pub proof fn Hit.is_within_gap(self, first: Outline, second: Outline, t: Instant
 
   (a, b) = (first.corner(@first), first.edge_end(@first))
   (c, d) = (second.corner(@second), second.edge_end(@second))
-  unfold @happens(first, second, t, 0)
-  unfold @happens(first, second, t, gap)
   squares.on_edge_is_near(a, c, d, t, gap)
-  squares.on_edge_is_near(c, a, b, t, gap)
 }
 
 // It happens at the same instant, however that's written.

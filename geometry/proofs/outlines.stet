@@ -120,18 +120,12 @@ internal proof fn Outline.edge_fits(self, edge: Int, gap: Margin) {
   require @fits(gap), 0 <= edge < @count
 
   claim motions.fits(@corner(edge), gap) and motions.fits(@edge_end(edge), gap)
-
-  unfold @fits(gap)
 }
 
 internal proof fn Outline.box_fits(self, height: Int, index: Int, gap: Margin) {
   require @fits(gap)
 
   claim @box_of(height, index).fits(gap)
-
-  prove every k in 0..@chain().size { motions.fits(@chain()[k].motion(), gap) } by {
-    @edge_fits(if k < @count { k } else if @form is :path { @count - 1 } else { 0 }, gap)
-  }
 
   trees.box_fits(@chain(), @count, height, index, gap)
 }
@@ -150,18 +144,9 @@ internal proof fn Outline.fits_by_sweep(self, gap: Int) {
 
   claim @fits(gap) == (gap <= motions.max_coordinate and @sweep.leaves_room(gap))
 
-  unfold @fits(gap)
   if @fits(gap) {
-    prove motions.fits(@corner(0), gap)
     @box_fits(height_of(@count), 0, gap)
   } else if gap <= motions.max_coordinate and @sweep.leaves_room(gap) {
     prove every i in 0..@count { motions.fits(@corner(i), gap) } by { @bounds_hold_edge(i) }
   }
-}
-
-internal proof fn Outline.is_still_or_moves(self) {
-  claim @is_still != @moves()
-
-  unfold stays_put(@chain(), @count)
-  prove every i in 0..@count { @corner(i) == @chain()[i].motion() }
 }

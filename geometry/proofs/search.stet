@@ -127,7 +127,6 @@ proof fn Event.needs_no_room(self, first: Outline, second: Outline, limit: Tick,
         @at,
         gap,
       )
-      second.leaves_room(bounds, hit.second, @at, limit)
     } else {
       @at.passes(0, 1, 1, 1)
       nested_boxes_meet(first, second, @at)
@@ -242,13 +241,8 @@ proof fn joins_nodes(
     and other.meets_at(first.wide_box(i, a, gap), t)
 
   first.holds_edge(i, hit.first)
-  second.holds_edge(j, hit.second)
   first.box_fits(i, a, gap)
   hit.joins_boxes(first, first.box_of(i, a), second, other, t, gap)
-}
-
-spec fn child_box(outline: Outline, node: Node, slot: Int) -> Bounds {
-  outline.box_of(node.height - 1, group_size * node.index + slot)
 }
 
 // The key for when another box reaches the margin around a child.
@@ -275,7 +269,6 @@ proof fn child_is_real(
   claim group_size * node.index + slot < node_count(outline.corner_count(), node.height - 1)
 
   outline.is_node_or_empty(node.height - 1, group_size * node.index + slot)
-  prove Bounds.empty().widened(gap) == Bounds.empty()
   other.never_enters_empty()
   late_key_is_beyond(other.earliest_entry(Bounds.empty()), slot, limit)
 }
@@ -385,8 +378,6 @@ proof fn Event.starts_at_roots(self, first: Outline, second: Outline, gap: Margi
     first.bounds_hold_edge(hit.first)
     second.bounds_hold_edge(hit.second)
     if @is_crossing() {
-      unfold hit.happens(first, second, @at, gap)
-      unfold hit.happens(first, second, @at, 0)
       hit.joins_boxes(first, first.bounds, second, second.bounds, @at, 0)
       first.bounds.meets_at_start(second.bounds, @at)
     }

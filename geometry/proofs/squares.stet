@@ -78,8 +78,6 @@ proof fn Pair.is_like(self, x: Int, y: Int, point: Motion, start: Motion, end: M
 
   Pair { point, start, end, gap: 0 }.multiplies_out(0, 0)
   @multiplies_out(x, y)
-  prove leftness(point, start, end) == @leftness(x, y)
-  unfold is_on_edge(point, start, end, t)
   leftness_is_small(point, start, end)
 }
 
@@ -127,11 +125,7 @@ spec fn Signs.depth(self) -> Int {
   min(min(along_x, along_y), min(leftmost, -rightmost))
 }
 
-proof fn Pair.is_near_by_depth(self, t: Instant) {
-  claim @is_near(t) == (@signs(t).depth() >= 0)
-
-  unfold is_near_edge(@point, @start, @end, t, @gap)
-}
+proof fn Pair.is_near_by_depth(self, t: Instant) { claim @is_near(t) == (@signs(t).depth() >= 0) }
 
 // How the signs at one corner of the square follow from each other.
 proof fn Pair.relates_corner(self, x: Int, y: Int, t: Instant) {
@@ -319,10 +313,9 @@ proof fn Pair.arrives_by(self, t: Instant, limit: Tick, found: Time?) {
   @starts(zero)
   zero.is_by_across(t, 0, 1)
   @finds_arrival(zero, t, 24)
-  arrival = @arrival(zero, t, 24)
-  zero.is_by_at(arrival, 0, 1)
-  arrival.is_by_at(t, limit, ticks_per_move)
-  prove is_found_by(found, arrival)
+
+  // That arrival is from 0 to t, so it's within the limit.
+  prove is_found_by(found, @arrival(zero, t, 24))
 }
 
 // Whether all is as it was at the start, because no time has passed or because nothing moves.
@@ -336,7 +329,6 @@ proof fn Pair.starts(self, t: Instant) {
 
   claim @is_near(t) == starts_near_edge(@point, @start, @end, @gap)
 
-  @is_near_by_depth(t)
   @starts_at(-@gap, -@gap, t)
   @starts_at(-@gap, @gap, t)
   @starts_at(@gap, -@gap, t)
@@ -366,8 +358,6 @@ proof fn straddles(middle: Int, x: Int, y: Int, gap: Int, a: Int, b: Int, c: Int
 
   claim (middle.abs() <= gap * (x.abs() + y.abs()))
     == (min(min(a, b), min(c, d)) <= 0 <= max(max(a, b), max(c, d)))
-
-  prove gap * (x.abs() + y.abs()) == (gap * x).abs() + (gap * y).abs()
 }
 
 proof fn Pair.starts_at(self, x: Int, y: Int, t: Instant) {
@@ -380,10 +370,6 @@ proof fn Pair.starts_at(self, x: Int, y: Int, t: Instant) {
   claim t.sign_of(@leftness(x, y)) == signum(@leftness(x, y).c)
 
   t.keeps_start(@start_x(x))
-  t.keeps_start(@start_y(y))
-  t.keeps_start(@end_x(x))
-  t.keeps_start(@end_y(y))
-  t.keeps_start(@leftness(x, y))
 }
 
 // What's near while it stays still is also near at the start of any move from there.
@@ -445,7 +431,6 @@ proof fn Pair.stays_beyond(self, t: Instant) {
   claim not (is_in_move(t) and @is_near(t))
 
   if is_in_move(t) {
-    @is_near_by_depth(t)
     near_by_sides(@point, @start, t, @gap)
     near_by_sides(@point, @end, t, @gap)
     prove any side in 0..4 { not one.is_within(side, t) and not other.is_within(side, t) } by {
@@ -470,13 +455,6 @@ proof fn Outside.passes_side(self, side: Int, t: Instant) {
   claim @to[side] <= 0 and t.order(@from[side], @from[side] - @to[side]) >= 0
 
   t.stays_above(@excess(side))
-  t.scales(@excess(side), -1)
-}
-
-proof fn stays_passed(from: Int, to: Int, n: Int, d: Int, later: Int, e: Int) {
-  require 0 <= n <= d, d > 0, e > 0, n * e <= later * d
-
-  claim if from > 0 and from * (d - n) + to * n <= 0 { from * (e - later) + to * later <= 0 }
 }
 
 // A point that starts within a side, and has gone beyond it, doesn't come back.
@@ -487,7 +465,6 @@ proof fn Outside.has_left(self, side: Size, distance: Int, speed: Int, t: Instan
   claim t.order(distance, speed) < 0 or not @is_within(side, t)
 
   slope = @to[side] - @from[side]
-  prove slope > 0
   t.shifts(speed, @excess(side), slope, line(speed, -distance), @excess_at(side, distance, speed))
 }
 
@@ -522,7 +499,6 @@ pub proof fn on_edge_is_near(point: Motion, start: Motion, end: Motion, t: Insta
 
   pair = Pair { point, start, end, gap }
   pair.is_like(0, 0, point, start, end, t)
-  pair.is_near_by_depth(t)
   pair.relates_places(-gap, 0, 0, t)
   pair.relates_places(0, gap, 0, t)
   pair.relates_places(-gap, 0, -gap, t)

@@ -38,7 +38,8 @@ proof fn Placing.stays_between(self, mover: Outline, corners: [Point]) {
 
   prove every i in 0..corners.size { is_between(corners[i], mover.corner(i)) } by {
     Motion { from, to } = mover.corner(i)
-    unfold @puts(mover.corner(i), corners[i])
+
+    // Each axis is rounded by itself.
     @rounds_between(corners[i].x, from.x, to.x, @rounding.x_up)
     @rounds_between(corners[i].y, from.y, to.y, @rounding.y_up)
   }
@@ -48,8 +49,6 @@ proof fn Placing.rounds_between(self, whole: Int, from: Int, to: Int, rounds_up:
   require @rounds_to(whole, from, to, rounds_up)
 
   claim min(from, to) <= whole <= max(from, to)
-
-  prove min(from, to) * @steps <= from * (@steps - @step) + to * @step <= max(from, to) * @steps
 }
 
 // So the move to a placing has room for any margin that the whole move has.
@@ -57,10 +56,6 @@ proof fn fits_between(move: Outline, mover: Outline, corners: [Point], gap: Marg
   require is_move_to(move, corners, mover), are_between(corners, mover), mover.fits(gap)
 
   claim move.fits(gap)
-
-  prove every i in 0..corners.size { fits(move.corner(i), gap) } by { mover.edge_fits(i, gap) }
-
-  unfold move.fits(gap)
 }
 
 proof fn shows_clear(
@@ -80,8 +75,6 @@ proof fn shows_clear(
   } by {
     clears_alike(move, same, obstacles, gap)
   }
-
-  unfold is_clear_to(corners, mover, obstacles, gap)
 }
 
 // All that matters of an outline is its form and its corners.
@@ -113,33 +106,8 @@ proof fn misses_alike(move: Outline, same: Outline, obstacle: Outline, index: In
       touch.is_true(same, obstacle, t, gap) == touch.is_true(move, obstacle, t, gap)
     }
   } by {
-    i = touch.hit().first
-    prove if move.has(i) {
-      same.corner(i) == move.corner(i) and same.edge_end(i) == move.edge_end(i)
-    }
-
     winds_alike(same, move, obstacle.corner(touch.hit().second).from, move.corner_count())
   }
-}
-
-proof fn Placing.shows_blocked(
-  self,
-  move: Outline,
-  mover: Outline,
-  corners: [Point],
-  obstacles: [Outline],
-  gap: Margin,
-  index: Size,
-  contact: Contact,
-) {
-  require is_move_to(move, corners, mover), @gives(mover, corners)
-  require index < obstacles.size, contact.is_real(move, obstacles[index], gap)
-
-  claim @is_blocked(mover, obstacles, gap)
-
-  prove @is_end_of(move, mover) and not stays_clear(move, obstacles, gap)
-
-  unfold @is_blocked(mover, obstacles, gap)
 }
 
 // If the first approach is after time zero, nothing is near the start, and nothing comes to be.
@@ -159,15 +127,12 @@ proof fn start_is_clear(
   prove every still: Outline {
     if is_move_to(still, starts, mover) { stays_clear(still, obstacles, gap) }
   } by {
-    prove not still.moves()
     prove every index in 0..obstacles.size {
       comes_first(none, still, obstacles[index], index, gap)
     } by {
       stays_apart(still, mover, obstacles[index], gap, index, approach)
     }
   }
-
-  unfold is_clear_to(starts, mover, obstacles, gap)
 }
 
 proof fn stays_apart(
@@ -185,7 +150,6 @@ proof fn stays_apart(
   claim comes_first(none, still, obstacle, index, gap)
 
   zero = Time.zero().instant()
-  prove every touch: Touch { not touch.is_true(mover, obstacle, zero, gap) }
   prove every touch: Touch {
     every t: Instant { not touch.is_true(still, obstacle, t, gap) }
   } by {
@@ -263,10 +227,7 @@ proof fn corner_starts_alike(
   is_near_at_start(point, start, end, t, p, a, b, zero, gap)
   near_at_start(point, start, t, gap)
   near_at_start(point, end, t, gap)
-  near_at_start(p, a, zero, gap)
-  near_at_start(p, b, zero, gap)
   t.keeps_start(leftness(point, start, end))
-  zero.keeps_start(leftness(p, a, b))
 }
 
 proof fn near_at_start(p: Motion, q: Motion, t: Instant, gap: Margin) {
@@ -276,9 +237,6 @@ proof fn near_at_start(p: Motion, q: Motion, t: Instant, gap: Margin) {
     == (max((q.from.x - p.from.x).abs(), (q.from.y - p.from.y).abs()) <= gap)
 
   t.keeps_start(less(gap_x(p, q), gap))
-  t.keeps_start(less(gap_x(p, q), -gap))
-  t.keeps_start(less(gap_y(p, q), gap))
-  t.keeps_start(less(gap_y(p, q), -gap))
 }
 
 proof fn winds_alike(still: Outline, mover: Outline, point: Position, edges: Int) {
