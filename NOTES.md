@@ -1,8 +1,8 @@
 # Notes
 
 ## Open questions about the spec
-- **How much memory may the stop take?** Its answer is a list of the mover's corners, and it makes an
-  outline of each placing that it searches. So it takes a few times the room of its answer, as
+- **How much memory may the stop take?** Its answer is a list of the mover's corners, and it makes
+  an outline of each placing that it searches. So it takes a few times the room of its answer, as
   `first_touches` does. That's taken to be within rule 7.
 
 ## Rules that must always hold
@@ -34,7 +34,7 @@
 - `Time.of` gives none for a fraction outside 0 to 1, or a denominator outside 1 to 8 × 10^18.
 - Of several obstacles that come within the gap at once, the earliest in the list is named. Of
   several pairs of features, any may be, and it's the same one on every run.
-- An approach only names an edge with a corner if neither end of the edge is within the gap of it.
-  It may name an interior although some edges are within the gap, so long as none touch.
+- An approach only names an edge with a corner if neither of the edge's ends is within the gap of
+  that corner. It may name an interior although some edges are within the gap, if none touch.
 - The stop checks the gap before the obstacles, and its refusal names the first one that moves. An
   obstacle moves if any of its corners does, even if it ends up covering the same ground.

@@ -1,5 +1,6 @@
 # contact
-A Stet package that decides exactly when moving points, edges and outlines first touch.
+A Stet package that decides exactly when moving points, edges and outlines first touch, or first
+come within a gap, and says where to stop in whole positions.
 
 A move runs from time 0 to time 1. Each corner goes in a straight line, at a steady speed, from one
 whole position to another, so an outline may slide, turn or change shape. A point then meets an edge
@@ -7,7 +8,9 @@ at the root of a quadratic. The package keeps that root as it is, and compares r
 up to 256 bits. So a graze counts, a miss by the smallest amount doesn't, and ties are exact.
 
 ## Using it
-Add it to your project with `stet add DIR cargo/contact`, where DIR is this folder.
+Add it to your project with `stet add DIR cargo/contact`, where DIR is this folder. An importer's
+first build takes about a minute, since the package's proofs are checked then. That wait may come in
+`stet add`, and later builds don't repeat it.
 
 ```stet
 import cargo/contact { Outline, Point }
@@ -40,23 +43,73 @@ demo/main.stet plans a crate's moves in a hold. Build it with `stet build demo/m
 | `first_contact(a, b)` | The `time`, the `safe_time` and one `touch`, or none if they stay apart |
 | `first_touches(a, b)` | Every pair of features that touch at that time |
 | `first_obstacle(mover, obstacles)` | Which obstacle is met first, and that contact |
+| `first_approach(mover, obstacles, gap)` | Which obstacle is first within the gap, and that approach: its `time`, `safe_time` and one `touch` |
+| `find_stop(mover, obstacles, gap)` | The `corners` at which to stop, and the first `approach`, if any |
 | `point_meets_edge(point, start, end)` | The first time for one point and one edge, each a `Motion(from, to)` |
 | `t == u`, `t.compare(u)`, `t.is_zero()` | Exact comparisons of times. `Time.of(n, d)` makes one from a fraction. |
 | `t.exact()`, `"{t}"`, `t.to_float()` | A time in lowest terms, such as `1/3` or `(-1 + √5)/2`, or as a close float |
 
 - **Refusals.** Making an outline or a motion fails with a `Refusal` if a coordinate is beyond
-  ±500,000,000, or if the lists of corners are empty or differ in size. The queries can't fail.
+  ±500,000,000, or if the lists of corners are empty or differ in size. The queries that take no
+  gap can't fail.
 - **Features.** A feature is `:corner(i)`, `:edge(i)`, which runs from corner i to the next, or a
   solid outline's `:interior`. Outlines may be concave, and may cross themselves.
 - **The safe time** is the last multiple of 1/2^30 that's strictly before the contact. The shapes are
-  apart at their exact positions then, so if you round those to whole numbers, ask again about the
-  rounded move. Shapes that start out touching, crossing or nested have a time and a safe time of 0.
+  apart at their exact positions then, but rounding those often leaves them touching. Use
+  `find_stop` for whole positions. Shapes that start out touching, crossing or nested have a time
+  and a safe time of 0.
 - **A turn isn't an arc.** Corners go in straight lines, so a turning outline shrinks on the way.
   Split a large turn into several moves.
 
+## Keeping a gap, and where to stop
+Two outlines are *within the gap* when some point of one is no further than the gap from some point
+of the other, along both x and y. So the margin is square, and includes its border. A solid
+outline's interior counts.
+
+This pushes a crate toward the pillar above, and then makes a second move from its stop:
+
+```stet
+fn main() {
+  obstacles = [Outline.still(square(14, 4))]
+
+  push = contact.find_stop(Outline(square(0, 0), square(30, 0)), obstacles, 2)
+  if push.approach is some((index, found)) {
+    Console.print("within 2 of obstacle {index} at {found.time}")
+  }
+
+  Console.print("stop at ({push.corners[0].x}, {push.corners[0].y})")
+
+  aside = contact.find_stop(Outline(push.corners, square(7, 20)), obstacles, 2)
+  Console.print("then on to ({aside.corners[0].x}, {aside.corners[0].y})")
+}
+```
+```text
+within 2 of obstacle 0 at 4/15
+stop at (7, 0)
+then on to (7, 20)
+```
+
+- **The first approach** is a `Contact`, whose features are within the gap at its time. Obstacles
+  may move. Starting within the gap gives time 0, and a gap of 0 gives the first contact.
+- **The stop** is the move's end if there's no approach, and its start if there's one at time 0.
+  Otherwise the move is cut into N equal steps, where N is the furthest that any corner goes along x
+  or y. Each step offers up to four *placings*: the corners' positions then, with every x rounded
+  down or every x up, and likewise every y. A placing is *clear* if the straight move to it from the
+  start is never within the gap of anything. Of the last 1,000 steps that are strictly before the
+  approach, the stop is at the latest with a clear placing, preferring x rounded down and then y. If
+  none has one, it's the start.
+- **A turning outline's stop is shrunken,** since it's part of the way along its corners' straight
+  lines. The real cargo is larger than those corners, and may not fit there. An outline that only
+  slides keeps its shape.
+- **Refusals.** Both fail with a `GapRefusal` if the gap is negative, or if adding it to or taking
+  it from any of the mover's coordinates goes beyond ±500,000,000. `find_stop` also refuses a list
+  that has a moving obstacle anywhere in it.
+
 ## What's proved
 Here two outlines *touch* when a corner of one is on a corner or an edge of the other, or when, at
-time 0, two of their edges cross or a corner of one is inside the other, which is solid.
+time 0, two of their edges cross or a corner of one is inside the other, which is solid. They're
+*within the gap* in the same cases, with a corner's square margin in place of the corner that's on a
+corner or an edge.
 
 - **No touch is missed.** If `first_contact` gives none, the outlines never touch. That covers every
   shortcut: the boxes, the trees, and the floats with their rounding.
@@ -70,22 +123,29 @@ time 0, two of their edges cross or a corner of one is inside the other, which i
 - **`first_obstacle`** gives a real contact with the obstacle that it names, or none if the mover
   touches none. No obstacle is touched sooner, and none that's earlier in the list is touched as
   soon.
+- **`first_approach`** gives features that are within the gap at its time, or none if the mover is
+  never within the gap of any obstacle. No obstacle is within it sooner, and none that's earlier in
+  the list is as soon. Its safe time is as a contact's.
+- **`find_stop`** gives that first approach too. Unless it's at time 0, the straight move to the
+  stop is never within the gap of any obstacle. The stop is the one that the rule above chooses.
 - **`point_meets_edge`** gives the first time that the point is on the edge, or none if it never is.
 - **Times** are equal just when they're the same number, and otherwise compare in their true order.
   `Time.of(n, d)` is n/d, and `t.exact()` is the same number as t.
 - **Refusals.** A motion or an outline is refused exactly in the cases above, and otherwise keeps
-  the corners that it was given.
+  the corners that it was given. A gap or a list of obstacles is refused exactly in the cases above.
 - **Every query ends, and nothing panics.** No arithmetic overflows, and no index is out of range.
   None of this rests on a check at run time.
 
 The claims on the queries are in contact.stet. What they mean by a time and by a touch is defined in
-exact/instants.stet, geometry/touching.stet and geometry/hits.stet, in unbounded integers. The steps
-of the proofs are in exact/proofs/ and geometry/proofs/.
+exact/instants.stet, geometry/touching.stet and geometry/hits.stet, in unbounded integers, and what
+they mean by a stop is in geometry/stops.stet. The steps of the proofs are in exact/proofs/ and
+geometry/proofs/.
 
 ### Where the proofs stop
 - They take it as given that outlines which start apart can't come to cross, or to lie one inside
   the other, before a corner meets an edge. That's a fact of geometry, which no change to the code
   can break. The tests look at snapshots of each move, which don't rely on it.
+  That a move from a stop isn't stuck at time 0 rests on the same fact, so it's only tested.
 - "Never" and "sooner" range over every fraction and every root of a quadratic, and not over all
   real numbers. A point can only come to meet an edge at such a time.
 - "Inside" means that the edges' winding number, counted along a ray, isn't zero.
@@ -96,14 +156,15 @@ of the proofs are in exact/proofs/ and geometry/proofs/.
 - That `t.exact()` is in lowest terms, how a time prints, and how close `t.to_float()` is.
 - That `first_touches` is in order, and has no touch twice.
 - Which of several tied touches is named, and that an interior is named with corner 0.
-- Which reason, and which point, a refusal names.
+- Which reason, and which point, gap or obstacle, a refusal names.
 - How much memory a query takes.
 
 The tests also check what's proved, in case a definition is wrong. They compare the package with a
 slow model in big integers (tests/), on tiny grids where grazes and ties are common, on those grids
 stretched to the limits and nudged by one unit, and across the whole range. tests/plain.tests keeps
 a plain search that does without floats, and every answer is compared with its answer, down to which
-touch is named. test/largest.stet runs a million corners.
+touch is named. Approaches are compared with the first contacts of shapes that make up the margin,
+and stops with a plain reading of the rule. test/largest.stet runs a million corners.
 
 ## Speed
 `first_obstacle` passes over the obstacles' boxes in vectors, and searches the few that are in the
@@ -112,11 +173,17 @@ search, moving boxes rule out most edges, and floats rule out most of the rest, 
 Integers decide what's left. Each time lies between two known multiples of 1/2^30, so wide products
 are only needed for ties and near ties.
 
-These are from bench/stowage.stet and bench/main.stet, on one core:
+With a gap, the mover's boxes are widened, and integers try all the edges that those don't rule out.
+`find_stop` then searches the move to each placing in turn, and seldom needs more than a few.
+
+These are from bench/stowage.stet, bench/lashings.stet and bench/main.stet, on one core:
 
 | Job | Time |
 |-|-|
 | A planner's trial move: making an outline, and finding the first of 401 obstacles | 0.7 µs |
+| The same with `first_approach`, and a gap of 50 | 3 µs |
+| The same with `find_stop` | 5 µs |
+| A stop that passes over all 4000 placings, of 4 or 10,000 corners, between two walls | 3 ms or 0.3 s |
 | A point and an edge | 60 ns |
 | Making an outline | 2 to 3 ns a corner |
 | Two outlines of 4, 32, 1000 or 100,000 corners | 0.15 µs, 0.6 µs, 2 µs or 60 µs |
@@ -126,11 +193,13 @@ These are from bench/stowage.stet and bench/main.stet, on one core:
 | 2000 corners that meet 2000 others at one point, as in a half turn of a drum and its load | 1 s |
 
 The last two are the worst kinds of move. Boxes don't help with them, so their time grows with the
-product of the two outlines' sizes.
+product of the two outlines' sizes. A stop may search 4001 moves, if the mover is squeezed so
+tightly that any rounding brings it within the gap.
 
 Writing a time out takes about a microsecond, and up to 10 ms if it has a huge factor to cancel.
 Comparing times never needs that.
 
 An outline takes 152 bytes. One with more than four corners also allocates about 25 bytes a corner,
 and at least 400. A query allocates less than 64 KB, however many edges meet at once, though
-`first_touches` also needs room in proportion to the list that it returns.
+`first_touches` also needs room in proportion to the list that it returns, and `find_stop` up to 64
+bytes for each corner that it returns.

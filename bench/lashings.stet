@@ -9,7 +9,7 @@ const trials = 1_000_000
 const batch_size = 50
 const gap = 50
 
-// Prints the mean and the worst batch, leaving out the time spent making up the moves.
+// Prints the mean time, leaving out the time spent making up the moves.
 fn time_trials<E>(title: Str, starts: [Start], query: fn(Trial) -> Int fails E) fails E {
   var rng = random.new(2), batch = List.filled(batch_size, Trial { from: [], to: [] })
   var spent = 0ms, digest: u64 = 0

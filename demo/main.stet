@@ -16,12 +16,22 @@ fn crate_at(x: Int, y: Int) -> List<Point> { rectangle(x, y, 1200, 800) }
 
 const obstacle_names: List<Text> = ["the hold's wall", "the pillar"]
 
-fn try_move(title: Str, from: [Point], to: [Point]) {
-  obstacles = [
+fn hold() -> List<Outline> {
+  [
     Outline.still(rectangle(0, 0, 12_000, 6000), :hollow),
     Outline.still(rectangle(5000, 2000, 500, 500)),
   ]
+}
 
+// Returns where the crate stops, with 50 mm left for its lashings.
+fn push(title: Str, from: [Point], to: [Point]) -> List<Point> {
+  stop = contact.find_stop(Outline(from, to), hold(), 50)
+  Console.print("{title}: stops at ({stop.corners[0].x}, {stop.corners[0].y})")
+  stop.corners
+}
+
+fn try_move(title: Str, from: [Point], to: [Point]) {
+  obstacles = hold()
   crate = Outline(from, to) catch refusal {
     Console.print("{title}: refused, since {refusal}")
     return
@@ -55,4 +65,7 @@ fn main() {
   try_move("Into the wall", crate_at(9000, 4000), crate_at(12_000, 4500))
   try_move("From against the wall", crate_at(0, 4000), crate_at(3000, 4000))
   try_move("Far overboard", crate_at(1000, 1000), crate_at(1_000_000_000, 1000))
+
+  stowed = push("Pushed up to the pillar", crate_at(1000, 1800), crate_at(9000, 1800))
+  _ = push("And on from there", stowed, crate_at(3749, 4000))
 }

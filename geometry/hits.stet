@@ -28,7 +28,7 @@ pub type Way = crossing | first_corner | second_corner
 // An edge of each outline, and a way in which they may touch.
 pub data Hit { first: Size, second: Size, way: Way }
 
-// Whether the edges touch in that way at an instant of the move.
+// Whether the edges touch, or are within the gap, in that way at an instant of the move.
 pub spec fn Hit.happens(self, first: Outline, second: Outline, t: Instant, gap: Margin) -> Bool {
   opaque
 

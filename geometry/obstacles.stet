@@ -1,4 +1,5 @@
 // Finds the first of many obstacles, by searching only those near the mover's way, nearest first.
+// With a gap, it finds the first that the mover comes within the gap of.
 
 must only panic explicitly
 

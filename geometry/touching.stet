@@ -1,4 +1,5 @@
-// What the claims mean by touching. None of this is built, and it shares nothing with the code.
+// What the claims mean by touching, and by being within a gap. None of this is built, and it shares
+// nothing with the code.
 
 import ../exact/instants { Instant, Polynomial, line }
 import ../exact/signs { product_sign }
