@@ -1,6 +1,5 @@
 // What the tests of several modules share.
 
-import arrays
 import random
 import ../exact/times { Time }
 import ../geometry/motions { Corner, Margin, Motion, Point, max_coordinate }
@@ -61,11 +60,13 @@ pub fn random_gap(edit rng: random.Rng, grid: Grid) -> Margin {
 // Draws a motion in toward the origin, if that's needed to keep the margin in range.
 pub fn motion_with_room(edit rng: random.Rng, grid: Grid, gap: Margin) -> Motion {
   Motion { from, to } = random_motion(edit rng, grid)
-  [x, y, to_x, to_y] = arrays.map(
-    [from.x, from.y, to.x, to.y],
-    n => n.clamp(gap - max_coordinate, max_coordinate - gap),
+  far = max_coordinate - gap
+  moving(
+    from.x.clamp(-far, far),
+    from.y.clamp(-far, far),
+    to.x.clamp(-far, far),
+    to.y.clamp(-far, far),
   )
-  moving(x, y, to_x, to_y)
 }
 
 pub fn random_motion(edit rng: random.Rng, grid: Grid) -> Motion {
