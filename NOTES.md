@@ -1,9 +1,11 @@
 # Notes
 
 ## Open questions about the spec
-- **How much memory may the stop take?** Its answer is a list of the mover's corners, and it makes
-  an outline of each placing that it searches. So it takes a few times the room of its answer, as
-  `first_touches` does. That's taken to be within rule 7.
+- **May a pitch put the mover within the gap?** The ticket on sockets only passes over one that's
+  out of range, but the nearest may be within the gap of an obstacle, or inside it. Rule 9 forbids
+  that, so a socket is also passed over unless the straight move to it is clear. With a gap of 10
+  and a pitch of 100, a crate that stops at x = 3789, short of a pillar, goes back to 3700. At 3800
+  it would touch the pillar.
 
 ## Rules that must always hold
 1. No contact is missed, even one that only grazes, slides in along an edge or comes at the very
@@ -15,11 +17,16 @@
    are apart until then, and at that time.
 5. Shapes that already touch are reported at time zero.
 6. Coordinates that are too large are refused, and all others get an exact answer, with no overflow.
-7. A query's memory doesn't grow with the outlines, beyond what its answer needs.
+7. A query's memory doesn't grow with the outlines, beyond what its answer needs. A stop may take
+   64 bytes for each corner that it returns, with or without a pitch.
 8. An approach is real and is the first, and the features that it names are within the gap then.
    None is missed, even one that only grazes the margin. Rules 3 to 7 cover approaches too.
 9. Unless the mover starts within the gap, the straight move to its stop is never within the gap of
-   anything, so the next move isn't stuck at time zero.
+   anything, so the next move isn't stuck at time zero. That holds with a pitch too.
+10. A pitch only slides the stop, by less than one pitch along x and along y. It never changes its
+    shape.
+11. With a pitch of 1, the corners and the approach are those of the stop with no pitch.
+12. Programs that give no pitch work unchanged, with the same answers, as fast as before.
 
 ## Other rules
 - A solid outline that crosses itself includes every area that it winds around, even twice.
@@ -38,3 +45,6 @@
   that corner. It may name an interior although some edges are within the gap, if none touch.
 - The stop checks the gap before the obstacles, and its refusal names the first one that moves. An
   obstacle moves if any of its corners does, even if it ends up covering the same ground.
+- A pitch is checked last, after the gap and the obstacles.
+- A socket may be beyond the move's end, or behind its start. It's the straight move from the start
+  that has to be clear, and not the slide from the stop with no pitch.
