@@ -17,6 +17,7 @@ import ./geometry/motions
 import ./geometry/obstacles as choice
 import ./geometry/outlines
 import ./geometry/search
+import ./geometry/sockets
 import ./geometry/stops
 import ./geometry/touching { is_found_by, is_in_move, is_on_edge }
 
@@ -40,6 +41,9 @@ pub type Touch = hits.Touch
 
 pub type Stop = stops.Stop
 pub type GapRefusal = gaps.GapRefusal
+
+pub type SocketStop = sockets.SocketStop
+pub type PitchRefusal = sockets.PitchRefusal
 
 pub type Time = times.Time
 pub type ExactForm = forms.ExactForm
@@ -152,4 +156,14 @@ pub fn find_stop(mover: Outline, obstacles: [Outline], gap: Int) -> Stop fails G
   margin = gaps.checked_gap(mover, gap)
   gaps.check_still(obstacles)
   stops.find_stop(mover, obstacles, margin)
+}
+
+// The stop of `find_stop`, slid so that its corner 0 is on a socket, which is a point whose x and y
+// are multiples of the pitch. It takes the nearest of the sockets around corner 0 that the mover
+// can go straight to, keeping the gap, and stays where it is if there's none.
+pub fn find_socket_stop(mover: Outline, obstacles: [Outline], gap: Int, pitch: Int) -> SocketStop
+    fails GapRefusal | PitchRefusal {
+  margin = gaps.checked_gap(mover, gap)
+  gaps.check_still(obstacles)
+  sockets.find_socket_stop(mover, obstacles, margin, sockets.checked_pitch(pitch))
 }

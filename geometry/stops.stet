@@ -50,7 +50,7 @@ pub fn find_stop(mover: Outline, obstacles: [Outline], gap: Margin) -> Stop {
     return Stop { corners, approach }
   }
 
-  starts = corners_of(mover, corner => point_at(corner.from))
+  starts = starts_of(mover)
   steps = furthest_travel(mover)
   before = steps_before(contact.time, steps)
   prove every placing: Placing {
@@ -76,9 +76,8 @@ pub fn find_stop(mover: Outline, obstacles: [Outline], gap: Margin) -> Stop {
 
       placing = Placing { step, steps, rounding }
       corners = corners_of(mover, corner => placing.of(corner))
-      if is_clear(mover, starts, corners, proof_only(placing), obstacles, gap) {
-        return Stop { corners, approach }
-      }
+      proof placing.stays_between(mover, corners)
+      if is_clear(mover, starts, corners, obstacles, gap) { return Stop { corners, approach } }
     }
   }
 
@@ -86,28 +85,31 @@ pub fn find_stop(mover: Outline, obstacles: [Outline], gap: Margin) -> Stop {
   Stop { corners: starts, approach }
 }
 
-fn is_clear(
+// Whether the straight move from the start to some corners is never within the gap.
+pub fn is_clear(
   mover: Outline,
   starts: [Point],
   corners: [Point],
-  placing: ProofOnly<Placing>,
   obstacles: [Outline],
   gap: Margin,
 ) -> Bool {
-  proved require mover.fits(gap), are_starts(starts, mover), placing.gives(mover, corners)
+  proved require mover.fits(gap), are_starts(starts, mover)
+  proved require corners.size == starts.size, have_room(corners, gap)
   claim if result {
     is_clear_to(corners, mover, obstacles, gap)
   } else {
-    placing.is_blocked(mover, obstacles, gap)
+    is_blocked_to(corners, mover, obstacles, gap)
   }
 
-  proof placing.stays_between(mover, corners)
   move = Outline(starts, corners, mover.form) catch _ { never }
-  proof fits_between(move, mover, corners, gap)
   found = first_obstacle(move, obstacles, gap)
   proof if found is none { shows_clear(move, mover, corners, obstacles, gap) }
 
   found is none
+}
+
+pub inline fn starts_of(mover: Outline) -> List<Point> {
+  corners_of(mover, corner => point_at(corner.from))
 }
 
 inline fn corners_of(mover: Outline, place: fn(Motion) -> Point) -> List<Point> {
@@ -246,6 +248,24 @@ spec fn is_clear_to(corners: [Point], mover: Outline, obstacles: [Outline], gap:
 
   every move: Outline {
     if is_move_to(move, corners, mover) { stays_clear(move, obstacles, gap) }
+  }
+}
+
+pub spec fn is_blocked_to(
+  corners: [Point],
+  mover: Outline,
+  obstacles: [Outline],
+  gap: Margin,
+) -> Bool {
+  any move: Outline {
+    is_move_to(move, corners, mover) and not stays_clear(move, obstacles, gap)
+  }
+}
+
+// Whether every coordinate stays in range if the gap is added to it or taken from it.
+pub spec fn have_room(corners: [Point], gap: Int) -> Bool {
+  every corner in corners {
+    max(corner.x, corner.y) + gap <= 500_000_000 and min(corner.x, corner.y) - gap >= -500_000_000
   }
 }
 
