@@ -49,4 +49,8 @@ fn main() {
   check(stop.corners == narrow_saw(gap + 2001 - far), "the stop")
   resting = Outline(narrow_saw(far - gap), stop.corners)
   check(contact.first_approach(resting, [lower], gap) is none, "a miss of the margin by one unit")
+
+  // The nearest socket is a unit lower, which is within the gap.
+  lashed = contact.find_socket_stop(falling, [lower], gap, 1000)
+  check(lashed.is_on_socket and lashed.corners == narrow_saw(gap + 3000 - far), "the socket")
 }

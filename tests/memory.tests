@@ -4,8 +4,8 @@ import math { tau }
 import random
 import tasks
 import ../contact {
-  Form, Outline, Point, Time, Touch, find_stop, first_approach, first_contact, first_obstacle,
-  first_touches,
+  Form, Outline, Point, Time, Touch, find_socket_stop, find_stop, first_approach, first_contact,
+  first_obstacle, first_touches,
 }
 import ./plain
 
@@ -49,6 +49,14 @@ test "a stop takes memory that fits its answer, however large the obstacles are"
   obstacles = [Outline.still(ring(20_000, 2e7), :hollow)]
   room = tasks.Limits { memory: limits.memory + 64 * inner.size }
   expect tasks.isolated(room, () => find_stop(load, obstacles, 50)).approach is not none
+}
+
+test "a stop on a socket takes no more memory than a stop may" {
+  (inner, pitch) = (ring(each(3, 100_000), 1e7), each(1000, 1_000_000))
+  load = Outline(inner, inner.map(p => Point { x: p.x + 30_000_000, y: p.y + 10_000_000 }))
+  obstacles = [Outline.still(ring(20_000, 2e7), :hollow)]
+  room = tasks.Limits { memory: limits.memory + 64 * inner.size }
+  expect tasks.isolated(room, () => find_socket_stop(load, obstacles, 50, pitch)).is_on_socket
 }
 
 test "ties that come after the first contact take little memory" {

@@ -1,7 +1,10 @@
-// Tries the stop with a pitch on examples.
+// Tries the stop with a pitch on examples, against a plain model, and for leaving cargo stuck.
 
+import random
+import ../bench/hold as ship { Hold, Trial }
 import ../contact {
-  Outline, PitchRefusal, Point, SocketStop, find_socket_stop, find_stop, first_approach,
+  Form, Outline, PitchRefusal, Point, SocketStop, find_socket_stop, find_stop, first_approach,
+  max_coordinate,
 }
 import ./cargo { crate, crate_at, hold, path }
 import ./helpers { points }
@@ -102,3 +105,92 @@ test "the gap and the obstacles are refused before the pitch" {
 }
 
 expect "{PitchRefusal.pitch_out_of_range(-100)}" == "a pitch of -100 isn't from 1 to 1000000"
+
+fn multiples_around(n: Int, pitch: Int) -> List<Int> {
+  below = n - n.floor_mod(pitch)
+  if below == n { [n] } else { [below, below + pitch] }
+}
+
+// The rule as it's written, with no shortcut. Every socket is tried, and the package's own
+// refusals say whether it's in range.
+fn plain_corners(
+  move: Trial,
+  form: Form,
+  obstacles: [Outline],
+  gap: Int,
+  pitch: Int,
+) -> List<Point> {
+  stop = find_stop(Outline(move.from, move.to, form), obstacles, gap)
+  if stop.approach is some((_, found)) and found.time.is_zero() { return stop.corners }
+
+  origin = stop.corners[0]
+  var best = copy stop.corners, least = Int.max_value()
+  for x in multiples_around(origin.x, pitch) {
+    for y in multiples_around(origin.y, pitch) {
+      slid = stop.corners.map(p => Point { x: p.x - origin.x + x, y: p.y - origin.y + y })
+      found = first_approach(Outline(move.from, slid, form), obstacles, gap) catch _ { continue }
+      distance = (x - origin.x).pow(2) + (y - origin.y).pow(2)
+      if found is none and distance < least { (best, least) = (slid, distance) }
+    }
+  }
+
+  best
+}
+
+// Also checks that the mover can stay at its stop, and go back from there, unless it started too
+// near.
+fn check_stop(move: Trial, form: Form, obstacles: [Outline], gap: Int, pitch: Int) {
+  mover = Outline(move.from, move.to, form)
+  stop = find_socket_stop(mover, obstacles, gap, pitch)
+  expect stop.corners == plain_corners(move, form, obstacles, gap, pitch)
+  expect stop.approach == first_approach(mover, obstacles, gap)
+
+  Point { x, y } = stop.corners[0]
+  expect stop.is_on_socket == (x.floor_mod(pitch) == 0 and y.floor_mod(pitch) == 0)
+  if pitch == 1 {
+    expect stop.corners == find_stop(mover, obstacles, gap).corners
+  }
+
+  if stop.approach is some((_, found)) and found.time.is_zero() { return }
+
+  expect first_approach(Outline.still(stop.corners, form), obstacles, gap) is none
+  expect find_stop(Outline(stop.corners, move.from, form), obstacles, gap).corners == move.from
+}
+
+test "a crate that's pushed onto a socket among stowed cargo can always back out" {
+  set_time_limit(120s)
+  var rng = random.new(1), trial = Trial { from: [], to: [] }
+  stowed = Hold(edit rng, 400)
+  for _ in 0..1000 {
+    stowed.random_start(edit rng).random_move(edit rng, edit trial)
+    check_stop(trial, :solid, stowed.obstacles, 50 * rng.below(2), [1, 100, 750][rng.below(3)])
+  }
+}
+
+// A shape moves among specks, within a few pitches of the origin or of a corner of the
+// range. So sockets are often tied, blocked or out of range.
+test "stops on sockets are the model's, and leave nothing stuck" (seed: u64, form: Form) {
+  var rng = random.new(seed)
+  for _ in 0..20 {
+    (pitch, gap) = ([1, 2, 4, 7, 10, 999_983, 1_000_000][rng.below(7)], rng.below(3))
+    reach = 2 * pitch + 6
+    far = max_coordinate - gap - reach
+    center = Point { x: far * rng.between(-1, 1), y: far * rng.between(-1, 1) }
+    count = [1, 1, 2, 3, 6][rng.below(5)]
+    from = points_near(edit rng, center, reach, count)
+    to = points_near(edit rng, center, reach, count)
+    var obstacles = List<Outline>()
+    for _ in 0..rng.below(6) {
+      obstacles.push(Outline.still(points_near(edit rng, center, reach, rng.between(1, 2)), :path))
+    }
+
+    check_stop(Trial { from, to }, form, obstacles, gap, pitch)
+  }
+}
+
+fn points_near(edit rng: random.Rng, center: Point, reach: Int, count: Size) -> List<Point> {
+  List.filled_by(count, _ => Point {
+    x: center.x + rng.between(-reach, reach),
+    y: center.y + rng.between(-reach, reach),
+  })
+}
