@@ -8,6 +8,7 @@ import ./hold { Hold, Start, Trial }
 const trials = 1_000_000
 const batch_size = 50
 const gap = 50
+const pitch = 100
 
 // Prints the mean time, leaving out the time spent making up the moves.
 fn time_trials<E>(title: Str, starts: [Start], query: fn(Trial) -> Int fails E) fails E {
@@ -82,6 +83,11 @@ fn main() {
   time_trials("the stop", starts, trial => {
     corner = contact.find_stop(Outline(trial.from, trial.to), stowed.obstacles, gap).corners[0]
     100_000 * corner.x + corner.y
+  })
+
+  time_trials("the stop on a socket", starts, trial => {
+    stop = contact.find_socket_stop(Outline(trial.from, trial.to), stowed.obstacles, gap, pitch)
+    100_000 * stop.corners[0].x + stop.corners[0].y
   })
 
   time_landing(100_000)
