@@ -52,6 +52,7 @@ pub type Surd = forms.Surd
 
 // These are only for claims. An instant is any number that can be written with one square root.
 pub type Margin = motions.Margin
+pub type Pitch = sockets.Pitch
 pub type Instant = instants.Instant
 pub type Polynomial = instants.Polynomial
 
@@ -163,6 +164,32 @@ pub fn find_stop(mover: Outline, obstacles: [Outline], gap: Int) -> Stop fails G
 // can go straight to, keeping the gap, and stays where it is if there's none.
 pub fn find_socket_stop(mover: Outline, obstacles: [Outline], gap: Int, pitch: Int) -> SocketStop
     fails GapRefusal | PitchRefusal {
+  claim terminates
+  claim succeeds
+    == (gap >= 0
+      and mover.fits(gap)
+      and (every obstacle in obstacles { not obstacle.moves() })
+      and 1 <= pitch <= 1_000_000)
+
+  // Unless the mover starts within the gap, its straight move to the stop is never within the gap.
+  claim if succeeds { result.stop().keeps_gap(mover, obstacles, gap) }
+
+  // It has room for the gap, so a move from there isn't refused for where it starts.
+  claim if succeeds { stops.have_room(result.corners, gap) }
+
+  // It's the stop with no pitch, slid by less than a pitch, and with the same approach.
+  claim if succeeds { result.slides(stops.find_stop(mover, obstacles, gap), pitch) }
+  claim if succeeds and pitch == 1 { result.stop() == stops.find_stop(mover, obstacles, gap) }
+
+  // It's on the socket that the rule prefers, of those that are free, and says if it's on one.
+  claim if succeeds {
+    result.is_nearest(stops.find_stop(mover, obstacles, gap), mover, obstacles, gap, pitch)
+  }
+
+  claim if succeeds {
+    result.is_on_socket == sockets.is_on_grid(result.corners[0], pitch)
+  }
+
   margin = gaps.checked_gap(mover, gap)
   gaps.check_still(obstacles)
   sockets.find_socket_stop(mover, obstacles, margin, sockets.checked_pitch(pitch))

@@ -42,6 +42,7 @@ pub fn find_stop(mover: Outline, obstacles: [Outline], gap: Margin) -> Stop {
   claim is_first_approach(result.approach, mover, obstacles, gap)
   claim result.keeps_gap(mover, obstacles, gap)
   claim result.is_latest(mover, obstacles, gap)
+  claim result.corners.size == mover.corner_count() and have_room(result.corners, gap)
 
   approach = first_obstacle(mover, obstacles, gap)
   (_, contact) = approach else {
@@ -76,8 +77,9 @@ pub fn find_stop(mover: Outline, obstacles: [Outline], gap: Margin) -> Stop {
 
       placing = Placing { step, steps, rounding }
       corners = corners_of(mover, corner => placing.of(corner))
-      proof placing.stays_between(mover, corners)
+      proof placing.has_room(mover, corners, gap)
       if is_clear(mover, starts, corners, obstacles, gap) { return Stop { corners, approach } }
+      proof placing.shows_blocked(mover, corners, obstacles, gap)
     }
   }
 
@@ -102,6 +104,7 @@ pub fn is_clear(
   }
 
   move = Outline(starts, corners, mover.form) catch _ { never }
+  proof fits_with_room(move, mover, corners, gap)
   found = first_obstacle(move, obstacles, gap)
   proof if found is none { shows_clear(move, mover, corners, obstacles, gap) }
 
@@ -243,7 +246,12 @@ spec fn Placing.is_end_of(self, move: Outline, mover: Outline) -> Bool {
 }
 
 // Whether the straight move to some corners is never within the gap of any obstacle.
-spec fn is_clear_to(corners: [Point], mover: Outline, obstacles: [Outline], gap: Margin) -> Bool {
+pub spec fn is_clear_to(
+  corners: [Point],
+  mover: Outline,
+  obstacles: [Outline],
+  gap: Margin,
+) -> Bool {
   opaque
 
   every move: Outline {
@@ -257,6 +265,8 @@ pub spec fn is_blocked_to(
   obstacles: [Outline],
   gap: Margin,
 ) -> Bool {
+  opaque
+
   any move: Outline {
     is_move_to(move, corners, mover) and not stays_clear(move, obstacles, gap)
   }
@@ -289,7 +299,7 @@ spec fn starts_like(move: Outline, mover: Outline) -> Bool {
     and every i in 0..mover.corner_count() { move.corner(i).from == mover.corner(i).from }
 }
 
-spec fn are_starts(corners: [Point], mover: Outline) -> Bool {
+pub spec fn are_starts(corners: [Point], mover: Outline) -> Bool {
   corners.size == mover.corner_count()
     and every i in 0..corners.size { corners[i] == point_at(mover.corner(i).from) }
 }

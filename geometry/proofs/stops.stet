@@ -20,21 +20,18 @@ proof fn is_before_by_step(t: Instant, step: Int, steps: Int, before: Int) {
   t.passes(if step < before { before - 1 } else { before }, steps, step, steps)
 }
 
-// Whether each point is between where its corner starts and ends, along each axis.
-spec fn are_between(corners: [Point], mover: Outline) -> Bool {
-  every i in 0..corners.size { is_between(corners[i], mover.corner(i)) }
-}
-
+// Whether a point is between where its corner starts and ends, along each axis.
 spec fn is_between(point: Point, corner: Motion) -> Bool {
   Motion { from, to } = corner
   min(from.x, to.x) <= point.x <= max(from.x, to.x)
     and min(from.y, to.y) <= point.y <= max(from.y, to.y)
 }
 
-proof fn Placing.stays_between(self, mover: Outline, corners: [Point]) {
-  require @gives(mover, corners)
+// A placing has room for any margin that the whole move has.
+proof fn Placing.has_room(self, mover: Outline, corners: [Point], gap: Margin) {
+  require @gives(mover, corners), mover.fits(gap)
 
-  claim are_between(corners, mover) and every i in 0..corners.size { is_in_range(corners[i]) }
+  claim have_room(corners, gap)
 
   prove every i in 0..corners.size { is_between(corners[i], mover.corner(i)) } by {
     Motion { from, to } = mover.corner(i)
@@ -51,11 +48,22 @@ proof fn Placing.rounds_between(self, whole: Int, from: Int, to: Int, rounds_up:
   claim min(from, to) <= whole <= max(from, to)
 }
 
-// So the move to a placing has room for any margin that the whole move has.
-proof fn fits_between(move: Outline, mover: Outline, corners: [Point], gap: Margin) {
-  require is_move_to(move, corners, mover), are_between(corners, mover), mover.fits(gap)
+proof fn fits_with_room(move: Outline, mover: Outline, corners: [Point], gap: Margin) {
+  require is_move_to(move, corners, mover), have_room(corners, gap), mover.fits(gap)
 
   claim move.fits(gap)
+}
+
+proof fn Placing.shows_blocked(
+  self,
+  mover: Outline,
+  corners: [Point],
+  obstacles: [Outline],
+  gap: Margin,
+) {
+  require @gives(mover, corners), is_blocked_to(corners, mover, obstacles, gap)
+
+  claim @is_blocked(mover, obstacles, gap)
 }
 
 proof fn shows_clear(
