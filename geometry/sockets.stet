@@ -251,6 +251,7 @@ spec fn is_slide(corners: [Point], plain: [Point]) -> Bool {
   }
 }
 
+// A slide may take a corner this far out of range, before it's passed over.
 spec fn is_near_range(point: Point) -> Bool {
   max(point.x.abs(), point.y.abs()) <= max_coordinate + max_pitch
 }

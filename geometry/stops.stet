@@ -104,7 +104,6 @@ pub fn is_clear(
   }
 
   move = Outline(starts, corners, mover.form) catch _ { never }
-  proof fits_with_room(move, mover, corners, gap)
   found = first_obstacle(move, obstacles, gap)
   proof if found is none { shows_clear(move, mover, corners, obstacles, gap) }
 

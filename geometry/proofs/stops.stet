@@ -48,12 +48,6 @@ proof fn Placing.rounds_between(self, whole: Int, from: Int, to: Int, rounds_up:
   claim min(from, to) <= whole <= max(from, to)
 }
 
-proof fn fits_with_room(move: Outline, mover: Outline, corners: [Point], gap: Margin) {
-  require is_move_to(move, corners, mover), have_room(corners, gap), mover.fits(gap)
-
-  claim move.fits(gap)
-}
-
 proof fn Placing.shows_blocked(
   self,
   mover: Outline,
