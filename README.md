@@ -1,6 +1,6 @@
 # contact
 A Stet package that decides exactly when moving points, edges and outlines first touch, or first
-come within a gap, and says where to stop in whole positions.
+come within a gap, and says where to stop, in whole positions or on a grid of sockets.
 
 A move runs from time 0 to time 1. Each corner goes in a straight line, at a steady speed, from one
 whole position to another, so an outline may slide, turn or change shape. A point then meets an edge
@@ -45,6 +45,7 @@ demo/main.stet plans a crate's moves in a hold. Build it with `stet build demo/m
 | `first_obstacle(mover, obstacles)` | Which obstacle is met first, and that contact |
 | `first_approach(mover, obstacles, gap)` | Which obstacle is first within the gap, and that approach: its `time`, `safe_time` and one `touch` |
 | `find_stop(mover, obstacles, gap)` | The `corners` at which to stop, and the first `approach`, if any |
+| `find_socket_stop(mover, obstacles, gap, pitch)` | The same, slid onto a socket if it can be, and whether corner 0 `is_on_socket` |
 | `point_meets_edge(point, start, end)` | The first time for one point and one edge, each a `Motion(from, to)` |
 | `t == u`, `t.compare(u)`, `t.is_zero()` | Exact comparisons of times. `Time.of(n, d)` makes one from a fraction. |
 | `t.exact()`, `"{t}"`, `t.to_float()` | A time in lowest terms, such as `1/3` or `(-1 + √5)/2`, or as a close float |
@@ -105,6 +106,38 @@ then on to (7, 20)
   it from any of the mover's coordinates goes beyond ±500,000,000. `find_stop` also refuses a list
   that has a moving obstacle anywhere in it.
 
+## Stopping on a socket
+A *socket* is a point whose x and y are both multiples of a *pitch*. `find_socket_stop` takes the
+stop above, and slides the whole outline so that its corner 0 is on one. Here's the same push, with
+a gap of 2 and a pitch of 4:
+
+```stet
+fn main() {
+  obstacles = [Outline.still(square(14, 4))]
+
+  push = contact.find_socket_stop(Outline(square(0, 0), square(30, 0)), obstacles, 2, 4)
+  place = if push.is_on_socket { "on a socket" } else { "between sockets" }
+  Console.print("stop at ({push.corners[0].x}, {push.corners[0].y}), {place}")
+}
+```
+```text
+stop at (4, 0), on a socket
+```
+
+With no pitch it stops at (7, 0). The socket at (8, 0) is nearer to that, but is within the gap of
+the pillar.
+
+- **The choice** is among up to four sockets: corner 0's x rounded down or up to a multiple of the
+  pitch, and likewise its y. The nearest in a straight line is preferred, then the lower x, and then
+  the lower y. That holds whether or not there's an approach.
+- **A socket is passed over** if the straight move to it from the start ever comes within the gap of
+  an obstacle, or if the gap around the outline there would go beyond ±500,000,000.
+- **The mover stays at the stop with no pitch** if all are passed over, or if it starts within the
+  gap. So look at `is_on_socket`, which says whether corner 0 is on one, however it got there.
+- **The approach** is still that of the move that you asked for.
+- **Refusals.** It fails with a `GapRefusal` as `find_stop` does, and otherwise with a
+  `PitchRefusal` unless the pitch is from 1 to 1,000,000.
+
 ## What's proved
 Here two outlines *touch* when a corner of one is on a corner or an edge of the other, or when, at
 time 0, two of their edges cross or a corner of one is inside the other, which is solid. They're
@@ -128,18 +161,23 @@ corner or an edge.
   the list is as soon. Its safe time is as a contact's.
 - **`find_stop`** gives that first approach too. Unless it's at time 0, the straight move to the
   stop is never within the gap of any obstacle. The stop is the one that the rule above chooses.
+- **`find_socket_stop`** gives that stop's approach, and its shape, slid by less than one pitch
+  along x and along y, and so not at all with a pitch of 1. Unless the mover starts within the gap,
+  the straight move there is never within the gap of any obstacle. The gap around it is in range.
+  The socket is the one that the rule above chooses, and `is_on_socket` is right.
 - **`point_meets_edge`** gives the first time that the point is on the edge, or none if it never is.
 - **Times** are equal just when they're the same number, and otherwise compare in their true order.
   `Time.of(n, d)` is n/d, and `t.exact()` is the same number as t.
 - **Refusals.** A motion or an outline is refused exactly in the cases above, and otherwise keeps
-  the corners that it was given. A gap or a list of obstacles is refused exactly in the cases above.
+  the corners that it was given. A gap, a pitch or a list of obstacles is refused exactly in the
+  cases above.
 - **Every query ends, and nothing panics.** No arithmetic overflows, and no index is out of range.
   None of this rests on a check at run time.
 
 The claims on the queries are in contact.stet. What they mean by a time and by a touch is defined in
 exact/instants.stet, geometry/touching.stet and geometry/hits.stet, in unbounded integers, and what
-they mean by a stop is in geometry/stops.stet. The steps of the proofs are in exact/proofs/ and
-geometry/proofs/.
+they mean by a stop is in geometry/stops.stet and geometry/sockets.stet. The steps of the proofs are
+in exact/proofs/ and geometry/proofs/.
 
 ### Where the proofs stop
 - They take it as given that outlines which start apart can't come to cross, or to lie one inside
@@ -156,7 +194,7 @@ geometry/proofs/.
 - That `t.exact()` is in lowest terms, how a time prints, and how close `t.to_float()` is.
 - That `first_touches` is in order, and has no touch twice.
 - Which of several tied touches is named, and that an interior is named with corner 0.
-- Which reason, and which point, gap or obstacle, a refusal names.
+- Which reason, and which point, gap, pitch or obstacle, a refusal names.
 - How much memory a query takes.
 
 The tests also check what's proved, in case a definition is wrong. They compare the package with a
@@ -164,7 +202,8 @@ slow model in big integers (tests/), on tiny grids where grazes and ties are com
 stretched to the limits and nudged by one unit, and across the whole range. tests/plain.tests keeps
 a plain search that does without floats, and every answer is compared with its answer, down to which
 touch is named. Approaches are compared with the first contacts of shapes that make up the margin,
-and stops with a plain reading of the rule. test/largest.stet runs a million corners.
+and stops, with and without a pitch, with a plain reading of the rules. test/largest.stet runs a
+million corners.
 
 ## Speed
 `first_obstacle` passes over the obstacles' boxes in vectors, and searches the few that are in the
@@ -175,6 +214,7 @@ are only needed for ties and near ties.
 
 With a gap, the mover's boxes are widened, and integers try all the edges that those don't rule out.
 `find_stop` then searches the move to each placing in turn, and seldom needs more than a few.
+A pitch adds up to four more searches, one for each socket that it tries.
 
 These are from bench/stowage.stet, bench/lashings.stet and bench/main.stet, on one core:
 
@@ -183,6 +223,7 @@ These are from bench/stowage.stet, bench/lashings.stet and bench/main.stet, on o
 | A planner's trial move: making an outline, and finding the first of 401 obstacles | 0.7 µs |
 | The same with `first_approach`, and a gap of 50 | 3 µs |
 | The same with `find_stop` | 5 µs |
+| The same with `find_socket_stop`, and a pitch of 100 | 7 µs |
 | A stop that passes over all 4000 placings, of 4 or 10,000 corners, between two walls | 3 ms or 0.3 s |
 | A point and an edge | 60 ns |
 | Making an outline | 2 to 3 ns a corner |
@@ -201,5 +242,5 @@ Comparing times never needs that.
 
 An outline takes 152 bytes. One with more than four corners also allocates about 25 bytes a corner,
 and at least 400. A query allocates less than 64 KB, however many edges meet at once, though
-`first_touches` also needs room in proportion to the list that it returns, and `find_stop` up to 64
-bytes for each corner that it returns.
+`first_touches` also needs room in proportion to the list that it returns, and a stop up to 64
+bytes for each corner that it returns, with or without a pitch.

@@ -30,6 +30,13 @@ fn push(title: Str, from: [Point], to: [Point]) -> List<Point> {
   stop.corners
 }
 
+// The deck has a lashing socket every 100 mm.
+fn push_to_socket(title: Str, from: [Point], to: [Point]) {
+  stop = contact.find_socket_stop(Outline(from, to), hold(), 50, 100)
+  place = if stop.is_on_socket { "on a socket" } else { "between sockets" }
+  Console.print("{title}: stops at ({stop.corners[0].x}, {stop.corners[0].y}), {place}")
+}
+
 fn try_move(title: Str, from: [Point], to: [Point]) {
   obstacles = hold()
   crate = Outline(from, to) catch refusal {
@@ -68,4 +75,9 @@ fn main() {
 
   stowed = push("Pushed up to the pillar", crate_at(1000, 1800), crate_at(9000, 1800))
   _ = push("And on from there", stowed, crate_at(3749, 4000))
+  push_to_socket(
+    "Pushed up to the pillar, to be lashed",
+    crate_at(1000, 1800),
+    crate_at(9000, 1800),
+  )
 }
