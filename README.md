@@ -139,10 +139,10 @@ the pillar.
   `PitchRefusal` unless the pitch is from 1 to 1,000,000.
 
 ## What's proved
-Here two outlines *touch* when a corner of one is on a corner or an edge of the other, or when, at
-time 0, two of their edges cross or a corner of one is inside the other, which is solid. They're
-*within the gap* in the same cases, with a corner's square margin in place of the corner that's on a
-corner or an edge.
+Here two outlines *touch* when a corner of one is on a corner or an edge of the other. At time 0,
+they also touch if two of their edges cross, or if a corner of one is inside the other and that one
+is solid. They're *within the gap* when they touch, or when the square margin around a corner of one
+reaches a corner or an edge of the other.
 
 - **No touch is missed.** If `first_contact` gives none, the outlines never touch. That covers every
   shortcut: the boxes, the trees, and the floats with their rounding.
@@ -151,20 +151,22 @@ corner or an edge.
   touch.
 - **The safe time** is strictly before every touch, unless the contact is at time 0, and then it's
   0. It's within 1/2^30 of the contact.
-- **`first_touches`** lists just the pairs of corners and edges that touch at the first contact, or
-  if there are none, one that names an interior. It's empty only if the outlines never touch.
+- **`first_touches`** lists all the pairs of corners and edges that touch at the first contact, and
+  no others. If one outline starts inside the other and no edges touch, it lists one touch, which
+  names the interior. It's empty only if the outlines never touch.
 - **`first_obstacle`** gives a real contact with the obstacle that it names, or none if the mover
   touches none. No obstacle is touched sooner, and none that's earlier in the list is touched as
   soon.
 - **`first_approach`** gives features that are within the gap at its time, or none if the mover is
   never within the gap of any obstacle. No obstacle is within it sooner, and none that's earlier in
-  the list is as soon. Its safe time is as a contact's.
+  the list is as soon. Its safe time follows the same rule as a contact's.
 - **`find_stop`** gives that first approach too. Unless it's at time 0, the straight move to the
   stop is never within the gap of any obstacle. The stop is the one that the rule above chooses.
-- **`find_socket_stop`** gives that stop's approach, and its shape, slid by less than one pitch
-  along x and along y, and so not at all with a pitch of 1. Unless the mover starts within the gap,
-  the straight move there is never within the gap of any obstacle. The gap around it is in range.
-  The socket is the one that the rule above chooses, and `is_on_socket` is right.
+- **`find_socket_stop`** only slides that stop, by less than one pitch along x and along y, so a
+  pitch of 1 leaves it where it is. The shape and the approach don't change. Unless the mover starts
+  within the gap, the straight move to the new stop is never within the gap of any obstacle. The gap
+  around it stays within ±500,000,000. The socket is the one that the rule above chooses, and
+  `is_on_socket` is right.
 - **`point_meets_edge`** gives the first time that the point is on the edge, or none if it never is.
 - **Times** are equal just when they're the same number, and otherwise compare in their true order.
   `Time.of(n, d)` is n/d, and `t.exact()` is the same number as t.
@@ -180,6 +182,9 @@ they mean by a stop is in geometry/stops.stet and geometry/sockets.stet. The ste
 in exact/proofs/ and geometry/proofs/.
 
 ### Where the proofs stop
+- They're about corners that go in straight lines, and real cargo turns in arcs. So a turn that's
+  proved clear may still hit something, and real cargo may not fit at a stop that's part of the way
+  through a turn, even on a socket. An outline that only slides has neither problem.
 - They take it as given that outlines which start apart can't come to cross, or to lie one inside
   the other, before a corner meets an edge. That's a fact of geometry, which no change to the code
   can break. The tests look at snapshots of each move, which don't rely on it.
@@ -188,7 +193,8 @@ in exact/proofs/ and geometry/proofs/.
   real numbers. A point can only come to meet an edge at such a time.
 - "Inside" means that the edges' winding number, counted along a ray, isn't zero.
 - The caller has to leave enough memory, and enough stack for a search, whose depth is bounded.
-- They say that a query ends, and not how soon. The worst moves are under Speed, below.
+- They say that a query ends, and not how soon. The worst moves are under Speed, below, and a
+  stop on one of those can take minutes.
 
 ## What's only tested
 - That `t.exact()` is in lowest terms, how a time prints, and how close `t.to_float()` is.
