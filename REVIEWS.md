@@ -43,3 +43,46 @@ rectangle's corners go counterclockwise from its bottom left.
 
 README.md also says that an importer first waits about a minute. `stet add` took two and a half
 minutes here, on four cores.
+
+## 2027-01-09, a second review of the same code
+**No bug found.** I looked where the review above didn't, again from a project that imports the
+package:
+
+- 120,000 pairs of times from `point_meets_edge` and `Time.of`, against a 250-digit model. They had
+  the same root from different quadratics, fractions as close to a root as a denominator of
+  8 × 10^18 allows, points that slide along an edge, and large square factors. Order, equality,
+  lowest terms and safe times all agreed, and no float was off by more than 4 parts in 10^16.
+- 18,000 slides by a planner that starts each from its last stop, with and without a socket, some at
+  the limits of the range. The model sweeps whole edges, so it doesn't assume that a corner meets an
+  edge first, as the proofs do. Every approach, stop and socket agreed, and no move was stuck.
+- 800 lists of 63 to 1,600 obstacles, still or moving, with many ties and many walls around the
+  mover. The right obstacle and time were named in each.
+- The commits from before the gap and before the pitch. On the benchmarks' millions of trial moves,
+  they give the same digests as today's code, at about the same speed.
+- A development build, a plain build and an importer's release, which gave the same answers. So did
+  20,000 stops run in parallel on one list. The package's own `stet release` passes.
+- Misuse of times. Sorting them, comparing them by `<` or keeping them in a Set doesn't compile, so
+  none of those gives a wrong answer.
+- The speed of 22 kinds of scene with 20,000 and 300,000 corners, such as noisy scans, tilted faces
+  and drums that turn or swell, with gaps of up to a drum's radius. No query took much over a
+  second, except in item 2 below.
+
+I didn't try a build for JavaScript, Wasm or another processor.
+
+### For the owner to decide
+The four gaps above are still open. Here are two more.
+
+1. **A crate can be left off its socket on open floor, for something that it passed long before.**
+   The crate goes from (1000, 1050) to (8000, 1050), with a gap of 50 and a pitch of 100. It goes
+   through a doorway between solid posts from (5000, 0) to (5100, 990) and from (5000, 1910) to
+   (5100, 3000). There's no approach, and it stays at (8000, 1050), not on a socket, though it's
+   2900 past the posts. The straight move to either socket would come within the gap in the doorway.
+   That follows README.md and rule 9, but the ticket's list alone gives (8000, 1000), so it bears on
+   the open question in NOTES.md. Asking again with a still crate at the stop gives (8000, 1000), on
+   a socket. Should README.md tell callers to do that?
+2. **A solid comb among many posts is slow, and README.md doesn't name that case.** A comb has n
+   teeth, 250 wide and 100,000 high, one every 1000 along x. A post of 100 by 100 stands after each
+   tooth, and the comb slides 1000 along y without touching any. `first_obstacle` takes 39 ms with
+   n = 2,500, 3 s with 25,000 and 24 s with 75,000. If the comb is hollow, the last takes 29 ms. I
+   haven't counted it as a bug, since no real cargo is likely to have so many teeth, and the ticket
+   on gaps lets the worst moves take time in proportion to the product of the sizes.
