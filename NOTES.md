@@ -1,11 +1,7 @@
 # Notes
 
 ## Open questions about the spec
-- **May a pitch put the mover within the gap?** The ticket on sockets only passes over one that's
-  out of range, but the nearest may be within the gap of an obstacle, or inside it. Rule 9 forbids
-  that, so a socket is also passed over unless the straight move to it is clear. With a gap of 10
-  and a pitch of 100, a crate that stops at x = 3789, short of a pillar, goes back to 3700. At 3800
-  it would touch the pillar.
+None.
 
 ## Rules that must always hold
 1. No contact is missed, even one that only grazes, slides in along an edge or comes at the very
@@ -26,7 +22,10 @@
 10. A pitch only slides the stop, by less than one pitch along x and along y. It never changes its
     shape.
 11. With a pitch of 1, the corners and the approach are those of the stop with no pitch.
-12. Programs that give no pitch work unchanged, with the same answers, as fast as before.
+12. Existing programs work unchanged, with the same answers, down to the features that are named.
+    Ordinary moves are as fast as before.
+13. A stop that isn't reshaped has exactly the shape of the move's start or end. A mover that only
+    slides never has a reshaped stop.
 
 ## Other rules
 - A solid outline that crosses itself includes every area that it winds around, even twice.
@@ -48,3 +47,5 @@
 - A pitch is checked last, after the gap and the obstacles.
 - A socket may be beyond the move's end, or behind its start. It's the straight move from the start
   that has to be clear, and not the slide from the stop with no pitch.
+- `is_reshaped` goes by the mover that it's given, and says yes if that has more or fewer corners
+  than the stop.
