@@ -46,6 +46,7 @@ demo/main.stet plans a crate's moves in a hold. Build it with `stet build demo/m
 | `first_approach(mover, obstacles, gap)` | Which obstacle is first within the gap, and that approach: its `time`, `safe_time` and one `touch` |
 | `find_stop(mover, obstacles, gap)` | The `corners` at which to stop, and the first `approach`, if any |
 | `find_socket_stop(mover, obstacles, gap, pitch)` | The same, slid onto a socket if it can be, and whether corner 0 `is_on_socket` |
+| `stop.is_reshaped(mover)` | Whether either kind of stop has lost the cargo's shape, as one that's part of the way through a turn does |
 | `point_meets_edge(point, start, end)` | The first time for one point and one edge, each a `Motion(from, to)` |
 | `t == u`, `t.compare(u)`, `t.is_zero()` | Exact comparisons of times. `Time.of(n, d)` makes one from a fraction. |
 | `t.exact()`, `"{t}"`, `t.to_float()` | A time in lowest terms, such as `1/3` or `(-1 + √5)/2`, or as a close float |
@@ -99,9 +100,7 @@ then on to (7, 20)
   start is never within the gap of anything. Of the last 1,000 steps that are strictly before the
   approach, the stop is at the latest with a clear placing, preferring x rounded down and then y. If
   none has one, it's the start.
-- **A turning outline's stop is shrunken,** since it's part of the way along its corners' straight
-  lines. The real cargo is larger than those corners, and may not fit there. An outline that only
-  slides keeps its shape.
+- **A turning outline's stop may be shrunken.** See "Cargo that turns", below.
 - **Refusals.** Both fail with a `GapRefusal` if the gap is negative, or if adding it to or taking
   it from any of the mover's coordinates goes beyond ±500,000,000. `find_stop` also refuses a list
   that has a moving obstacle anywhere in it.
@@ -137,6 +136,34 @@ the pillar.
 - **The approach** is still that of the move that you asked for.
 - **Refusals.** It fails with a `GapRefusal` as `find_stop` does, and otherwise with a
   `PitchRefusal` unless the pitch is from 1 to 1,000,000.
+
+## Cargo that turns
+Corners go in straight lines, so a turning outline shrinks on the way, and real cargo doesn't.
+
+### Reshaped stops
+**Don't lash rigid cargo at a reshaped stop,** even if it's on a socket. The real cargo may be larger
+than those corners, and overlap an obstacle there. Here the crate makes a quarter turn on its way to
+the pillar:
+
+```stet
+fn main() {
+  obstacles = [Outline.still(square(14, 4))]
+  [a, b, c, d] = square(30, 0) else return
+  turn = Outline(square(0, 0), [b, c, d, a])
+
+  stop = contact.find_socket_stop(turn, obstacles, 2, 4)
+  Console.print(stop.corners.map(p => "({p.x}, {p.y})").join(", "))
+  if stop.is_reshaped(turn) { Console.print("reshaped, so don't lash it there") }
+}
+```
+```text
+(8, 0), (10, 1), (9, 4), (6, 2)
+reshaped, so don't lash it there
+```
+
+A stop is *reshaped* unless its corners are those of the move's start, all slid alike, or those of
+the move's end, all slid alike. A slide by nothing counts. So a mover that only slides never has a
+reshaped stop. You can ask with or without a pitch. Pass the mover that the stop was found for.
 
 ## What's proved
 Here two outlines *touch* when a corner of one is on a corner or an edge of the other. At time 0,

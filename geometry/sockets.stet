@@ -8,6 +8,7 @@ must only panic explicitly
 import ./motions { Coordinate, Margin, Point, max_coordinate }
 import ./outlines { Outline }
 import ./search { Contact }
+import ./shapes
 import ./stops { Stop, find_stop, have_room, is_blocked_to, is_clear, is_clear_to, starts_of }
 
 const max_pitch = 1_000_000
@@ -17,6 +18,9 @@ pub type Pitch = Int where 1 <= it <= max_pitch
 // These are apart from GapRefusal and Stop, so that callers' patterns for those still cover them.
 pub type PitchRefusal = pitch_out_of_range(Int)
 pub data SocketStop { corners: List<Point>, approach: (Size, Contact)?, is_on_socket: Bool }
+
+// The same as `Stop.is_reshaped`. Being on a socket doesn't mean that rigid cargo fits there.
+pub fn SocketStop.is_reshaped(self, mover: Outline) -> Bool { shapes.is_reshaped(@corners, mover) }
 
 PitchRefusal is Shown {
   fn text(self) -> Text {

@@ -15,6 +15,7 @@ import ./motions { Coordinate, Margin, Motion, Point, Position, fits, is_in_rang
 import ./obstacles { comes_first, first_obstacle }
 import ./outlines { Outline, ends_of }
 import ./search { Contact }
+import ./shapes
 import ./squares { is_near_at_start }
 import ./touching { are_crossed, are_near, gap_x, gap_y, is_near_edge, leftness, less }
 
@@ -23,6 +24,10 @@ const max_steps_back = 1000
 
 // The mover's corners at the stop, and the first approach of its whole move.
 pub data Stop { corners: List<Point>, approach: (Size, Contact)? }
+
+// Whether its corners are neither those of the move's start, all slid alike, nor those of its end.
+// Rigid cargo may not fit at such a stop. The mover is the one that the stop was found for.
+pub fn Stop.is_reshaped(self, mover: Outline) -> Bool { shapes.is_reshaped(@corners, mover) }
 
 type Steps = Int where 0 <= it <= 2 * max_coordinate
 

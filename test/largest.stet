@@ -53,4 +53,5 @@ fn main() {
   // The nearest socket is a unit lower, which is within the gap.
   lashed = contact.find_socket_stop(falling, [lower], gap, 1000)
   check(lashed.is_on_socket and lashed.corners == narrow_saw(gap + 3000 - far), "the socket")
+  check(not stop.is_reshaped(falling) and not lashed.is_reshaped(falling), "the shape of a slide")
 }
