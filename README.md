@@ -60,8 +60,8 @@ demo/main.stet plans a crate's moves in a hold. Build it with `stet build demo/m
   apart at their exact positions then, but rounding those often leaves them touching. Use
   `find_stop` for whole positions. Shapes that start out touching, crossing or nested have a time
   and a safe time of 0.
-- **A turn isn't an arc.** Corners go in straight lines, so a turning outline shrinks on the way.
-  Split a large turn into several moves.
+- **A turn isn't an arc,** so real cargo may hit something in a turn that's called clear. "Cargo
+  that turns", below, says what's safe.
 
 ## Keeping a gap, and where to stop
 Two outlines are *within the gap* when some point of one is no further than the gap from some point
@@ -165,6 +165,46 @@ A stop is *reshaped* unless its corners are those of the move's start, all slid 
 the move's end, all slid alike. A slide by nothing counts. So a mover that only slides never has a
 reshaped stop. You can ask with or without a pitch. Pass the mover that the stop was found for.
 
+### A gap that allows for a turn
+Say that rigid cargo turns steadily by θ radians about a pivot that's still or slides steadily, and
+that its furthest corner is R from the pivot. Round its corners at the start and at the end to the
+nearest whole positions. Then **add Rθ²/8 + 2, rounded up, to the gap.** If that move has no
+approach, the real cargo stays outside the gap that you wanted throughout.
+
+Here a beam of 1000 makes a quarter turn about one end, and really swings through a post. R is 1000
+and θ is π/2, so the rule adds 311 to a gap of 50:
+
+```stet
+fn main() {
+  pivot = Point { x: 0, y: 0 }
+  beam = Outline([pivot, Point { x: 1000, y: 0 }], [pivot, Point { x: 0, y: 1000 }], :path)
+  post = Outline.still([
+    Point { x: 600, y: 600 },
+    Point { x: 650, y: 600 },
+    Point { x: 650, y: 650 },
+    Point { x: 600, y: 650 },
+  ])
+
+  (radius, angle) = (1000.0, 90.0.to_radians())
+  allowance = Int((radius * angle * angle / 8.0 + 2.0).ceil())
+  for gap in [50, 50 + allowance] {
+    if contact.first_approach(beam, [post], gap) is some((_, found)) {
+      Console.print("with a gap of {gap}, an approach at {found.time}")
+    } else {
+      Console.print("with a gap of {gap}, no approach")
+    }
+  }
+}
+```
+```text
+with a gap of 50, no approach
+with a gap of 361, an approach at 239/1000
+```
+
+The rule is only for the move that you asked about, and not for one to a stop that cuts it short or
+slides it to a socket. If it adds more than you have room for, split the turn into several moves.
+Half the angle needs about a quarter as much.
+
 ## What's proved
 Here two outlines *touch* when a corner of one is on a corner or an edge of the other. At time 0,
 they also touch if two of their edges cross, or if a corner of one is inside the other and that one
@@ -229,6 +269,8 @@ in exact/proofs/ and geometry/proofs/.
 - Which of several tied touches is named, and that an interior is named with corner 0.
 - Which reason, and which point, gap, pitch or obstacle, a refusal names.
 - How much memory a query takes.
+- That adding Rθ²/8 + 2 to the gap allows for a real turn. tests/turns.tests puts obstacles just
+  within the gap of cargo that goes in arcs, and expects an approach.
 
 The tests also check what's proved, in case a definition is wrong. They compare the package with a
 slow model in big integers (tests/), on tiny grids where grazes and ties are common, on those grids
