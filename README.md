@@ -137,6 +137,34 @@ the pillar.
 - **Refusals.** It fails with a `GapRefusal` as `find_stop` does, and otherwise with a
   `PitchRefusal` unless the pitch is from 1 to 1,000,000.
 
+### If it's left off its socket
+That can happen on open floor, since the straight move to a socket may come too near something that
+the mover passed long before, such as a narrow doorway. Then make a second move: ask again, with the
+cargo still at its stop.
+
+```stet
+fn main() {
+  doorway = [Outline.still(square(14, -5)), Outline.still(square(14, 9))]
+
+  push = contact.find_socket_stop(Outline(square(0, 2), square(24, 2)), doorway, 2, 4)
+  again = contact.find_socket_stop(Outline.still(push.corners), doorway, 2, 4)
+  for stop in [push, again] {
+    place = if stop.is_on_socket { "on a socket" } else { "between sockets" }
+    Console.print("stop at ({stop.corners[0].x}, {stop.corners[0].y}), {place}")
+  }
+}
+```
+```text
+stop at (24, 2), between sockets
+stop at (24, 0), on a socket
+```
+
+- **Make both moves,** to the first stop and then to the second. The straight move from the start to
+  the second stop isn't clear.
+- **This too may find no socket,** as it would if the cargo had stopped in the doorway. So look at
+  `is_on_socket` again.
+- **Ask whether the first stop is reshaped,** if the cargo turned. The second only keeps its shape.
+
 ## Cargo that turns
 Corners go in straight lines, so a turning outline shrinks on the way, and real cargo doesn't.
 

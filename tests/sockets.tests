@@ -6,7 +6,7 @@ import ../contact {
   Form, Outline, PitchRefusal, Point, SocketStop, find_socket_stop, find_stop, first_approach,
   max_coordinate,
 }
-import ./cargo { crate, crate_at, hold, path }
+import ./cargo { crate, crate_at, hold, path, rectangle }
 import ./helpers { points }
 
 // Where a crate's corner 0 stops, whether that's on a socket, and the approach.
@@ -90,6 +90,20 @@ test among_specks {
 
 test "a free socket is passed over if the straight move to it would clip something" {
   expect among_specks(180, 130, [(100, -450)]) == (200, 200)
+}
+
+// A crate goes toward (x, 1050), by a doorway that it can only pass between two rows of sockets.
+// Returns its stop, and then the one that it gets by asking again from there.
+fn by_doorway(x: Int) -> (Text, Text) {
+  posts =
+    [rectangle(5000, 0, 100, 990), rectangle(5000, 1910, 100, 1090)].map(p => Outline.still(p))
+  stop = find_socket_stop(crate(1000, 1050, x, 1050), posts, 50, 100)
+  (described(stop), described(find_socket_stop(Outline.still(stop.corners), posts, 50, 100)))
+}
+
+test by_doorway {
+  8000 => ("off (8000, 1050)", "on (8000, 1000)")
+  4500 => ("off (4500, 1050)", "off (4500, 1050)")
 }
 
 test "a pitch is refused unless it's from 1 to 1,000,000" {
