@@ -2,6 +2,7 @@
 // on CPU time, so that a busy machine doesn't break them.
 
 import contact { Outline, Point, Time }
+import random
 import tasks
 
 fn check(is_right: Bool, what: Str) {
@@ -57,4 +58,74 @@ fn check_slot() {
   }
 }
 
-fn main() { check_slot() }
+// Scenes are drawn along a line that goes one up for every few across. That may then be mirrored,
+// or have its axes swapped.
+data Slope { run: Int, x_sign: Int, y_sign: Int, is_steep: Bool }
+
+fn Slope.new(edit rng: random.Rng) -> Slope {
+  Slope {
+    run: rng.between(1, 4),
+    x_sign: 2 * rng.below(2) - 1,
+    y_sign: 2 * rng.below(2) - 1,
+    is_steep: rng.chance(0.5),
+  }
+}
+
+// The point that's so far up the line, and then so far across from it.
+fn Slope.point(self, up: Int, across: Int) -> Point {
+  (x, y) = (@x_sign * (@run * up + across), @y_sign * up)
+  if @is_steep { Point { x: y, y: x } } else { Point { x, y } }
+}
+
+fn Slope.line(self, corners: Size, start: Int, spacing: Int, across: Int) -> List<Point> {
+  List.filled_by(corners, i => @point(start + spacing * i, across))
+}
+
+// How far across from the line a gap reaches.
+fn Slope.reach(self, gap: Int) -> Int { gap * (@run + 1) }
+
+// The best of three, since the machine's other work comes and goes.
+fn time_of_approach(mover: Outline, obstacles: [Outline], gap: Int) -> Duration {
+  var best = forever
+  for _ in 0..3 {
+    began = Clock.monotonic()
+    _ = contact.first_approach(mover, obstacles, gap)
+    best = min(best, Clock.monotonic() - began)
+  }
+
+  best
+}
+
+// A mover drifts across by one unit, along a rail and into a slot that no whole position fits. It
+// may stretch, the slot's sides may have many edges, and all the obstacles may be one outline. Its
+// stop passes over 4000 placings, and mustn't take as long as a search of each would.
+fn check_squeeze(seed: u64) {
+  var rng = random.new(seed)
+  (slope, gap, stretch) = (Slope(edit rng), [0, 1, 50][rng.below(3)], rng.below(2))
+  from = slope.line(1000, 0, 1000, 0)
+  mover = Outline(from, slope.line(1000, 1_000_000, 1000 + stretch, 1), :path)
+
+  (mouth, spacing, reach) = (1_994_000, [10, 500, 3000][rng.below(3)], slope.reach(gap))
+  pieces = [
+    slope.line(mouth / 1000, 0, 1000, reach + 100),
+    slope.line(3000 / spacing + 1, mouth, spacing, reach + 1),
+    slope.line(3000 / spacing + 1, mouth + 3000, -spacing, -reach),
+  ]
+
+  var obstacles: List<Outline> = [Outline.still(pieces.flat_map(piece => piece), :path)]
+  if rng.chance(0.5) {
+    lid = [slope.point(mouth + 3000, reach + 1), slope.point(mouth + 3000, -reach)]
+    obstacles = pieces.map(piece => Outline.still(piece, :path)) + [Outline.still(lid, :path)]
+    rng.shuffle(edit obstacles)
+  }
+
+  check_time("squeeze {seed}", 1s + time_of_approach(mover, obstacles, gap) * 100, () => {
+    stop = contact.find_stop(mover, obstacles, gap)
+    stop.corners == from and stop.approach is some((_, found)) and found.time.to_float() > 0.99
+  })
+}
+
+fn main() {
+  check_slot()
+  for seed in 0..20 { check_squeeze(u64(seed)) }
+}
