@@ -110,6 +110,8 @@ pub inline fn shifted(motion: Motion, x: Coordinate, y: Coordinate) -> Motion {
   }
 }
 
+pub fn point_at(position: Position) -> Point { Point { x: position.x, y: position.y } }
+
 fn checked(point: Point) -> Position fails Refusal {
   Position {
     x: Coordinate.of(point.x) else fail :too_large(point),

@@ -106,6 +106,15 @@ pub spec fn comes_first(
   }
 }
 
+// Whether a move is never within the gap of any obstacle.
+pub spec fn stays_clear(move: Outline, obstacles: [Outline], gap: Margin) -> Bool {
+  every index in 0..obstacles.size {
+    every touch: Touch {
+      every t: Instant { not touch.is_true(move, obstacles[index], t, gap) }
+    }
+  }
+}
+
 simd fn try_many(edit search: Search, mover: Outline, obstacles: [Outline]) {
   proved require search.is_among(mover, obstacles), search.best_index() is none
   claim search.follows(old search) and every index in 0..obstacles.size { search.has_tried(index) }

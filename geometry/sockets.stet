@@ -5,6 +5,7 @@
 
 must only panic explicitly
 
+import ./blockers { Blockers }
 import ./motions { Coordinate, Margin, Point, max_coordinate }
 import ./outlines { Outline }
 import ./search { Contact }
@@ -71,12 +72,17 @@ fn slide_to_socket(
   spec plain = corners
   (origin, starts) = (corners[0], starts_of(mover))
   sockets = sockets_around(origin, pitch)
+  var blockers = Blockers()
   for tried, socket in sockets {
+    invariant blockers.are_within(mover.corner_count(), obstacles.size)
     invariant is_slide(corners, plain) and is_within_pitch(corners[0], origin, pitch)
     invariant every k in 0..tried { is_ruled_out(sockets[k], plain, mover, obstacles, gap) }
 
     slide(edit corners, socket)
-    if leave_room(corners, gap) and is_clear(mover, starts, corners, obstacles, gap) { return }
+    if leave_room(corners, gap)
+        and is_clear(mover, starts, corners, obstacles, gap, edit blockers) {
+      return
+    }
   }
 
   slide(edit corners, origin)

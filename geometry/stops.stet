@@ -9,10 +9,13 @@ part proofs/stops
 
 import ../exact/instants { Instant }
 import ../exact/times { Time, steps_before }
+import ./blockers { Blockers }
 import ./gaps { is_first_approach }
 import ./hits { Hit, Touch }
-import ./motions { Coordinate, Margin, Motion, Point, Position, fits, is_in_range, max_coordinate }
-import ./obstacles { comes_first, first_obstacle }
+import ./motions {
+  Coordinate, Margin, Motion, Point, Position, fits, is_in_range, max_coordinate, point_at,
+}
+import ./obstacles { comes_first, first_obstacle, stays_clear }
 import ./outlines { Outline, ends_of }
 import ./search { Contact }
 import ./shapes
@@ -66,7 +69,9 @@ pub fn find_stop(mover: Outline, obstacles: [Outline], gap: Margin) -> Stop {
     if placing.steps == steps { counts_by_step(contact.time, placing.step, steps, before) }
   }
 
+  var blockers = Blockers()
   for step in reverse max(before - max_steps_back, 0)..before {
+    invariant blockers.are_within(mover.corner_count(), obstacles.size)
     invariant every later: Placing {
       if later.steps == steps and step <= later.step < before {
         later.is_blocked(mover, obstacles, gap)
@@ -74,6 +79,7 @@ pub fn find_stop(mover: Outline, obstacles: [Outline], gap: Margin) -> Stop {
     }
 
     for tried, rounding in Rounding.all {
+      invariant blockers.are_within(mover.corner_count(), obstacles.size)
       invariant every other: Placing {
         if other.steps == steps and other.step == step and Int(other.rounding) < tried {
           other.is_blocked(mover, obstacles, gap)
@@ -83,7 +89,10 @@ pub fn find_stop(mover: Outline, obstacles: [Outline], gap: Margin) -> Stop {
       placing = Placing { step, steps, rounding }
       corners = corners_of(mover, corner => placing.of(corner))
       proof placing.has_room(mover, corners, gap)
-      if is_clear(mover, starts, corners, obstacles, gap) { return Stop { corners, approach } }
+      if is_clear(mover, starts, corners, obstacles, gap, edit blockers) {
+        return Stop { corners, approach }
+      }
+
       proof placing.shows_blocked(mover, corners, obstacles, gap)
     }
   }
@@ -99,9 +108,12 @@ pub fn is_clear(
   corners: [Point],
   obstacles: [Outline],
   gap: Margin,
+  edit blockers: Blockers,
 ) -> Bool {
   proved require mover.fits(gap), are_starts(starts, mover)
   proved require corners.size == starts.size, have_room(corners, gap)
+  proved require blockers.are_within(mover.corner_count(), obstacles.size)
+  claim blockers.are_within(mover.corner_count(), obstacles.size)
   claim if result {
     is_clear_to(corners, mover, obstacles, gap)
   } else {
@@ -109,10 +121,15 @@ pub fn is_clear(
   }
 
   move = Outline(starts, corners, mover.form) catch _ { never }
-  found = first_obstacle(move, obstacles, gap)
-  proof if found is none { shows_clear(move, mover, corners, obstacles, gap) }
+  if blockers.block(move, obstacles, gap) { return false }
 
-  found is none
+  (index, contact) = first_obstacle(move, obstacles, gap) else {
+    proof shows_clear(move, mover, corners, obstacles, gap)
+    return true
+  }
+
+  blockers.add(contact.touch.first, index)
+  false
 }
 
 pub inline fn starts_of(mover: Outline) -> List<Point> {
@@ -125,8 +142,6 @@ inline fn corners_of(mover: Outline, place: fn(Motion) -> Point) -> List<Point> 
 
   List.filled_by(mover.corner_count(), i => place(ends_of(mover, i).0))
 }
-
-fn point_at(position: Position) -> Point { Point { x: position.x, y: position.y } }
 
 // The furthest that any corner goes along x or along y.
 fn furthest_travel(mover: Outline) -> Steps {
@@ -280,14 +295,6 @@ pub spec fn is_blocked_to(
 pub spec fn have_room(corners: [Point], gap: Int) -> Bool {
   every corner in corners {
     max(corner.x, corner.y) + gap <= 500_000_000 and min(corner.x, corner.y) - gap >= -500_000_000
-  }
-}
-
-spec fn stays_clear(move: Outline, obstacles: [Outline], gap: Margin) -> Bool {
-  every index in 0..obstacles.size {
-    every touch: Touch {
-      every t: Instant { not touch.is_true(move, obstacles[index], t, gap) }
-    }
   }
 }
 

@@ -105,11 +105,13 @@ fn check_squeeze(seed: u64) {
   from = slope.line(1000, 0, 1000, 0)
   mover = Outline(from, slope.line(1000, 1_000_000, 1000 + stretch, 1), :path)
 
+  // The mouth has a lip on each side, so that no placing passes outside the slot.
   (mouth, spacing, reach) = (1_994_000, [10, 500, 3000][rng.below(3)], slope.reach(gap))
   pieces = [
-    slope.line(mouth / 1000, 0, 1000, reach + 100),
-    slope.line(3000 / spacing + 1, mouth, spacing, reach + 1),
-    slope.line(3000 / spacing + 1, mouth + 3000, -spacing, -reach),
+    slope.line(mouth / 1000 + 1, 0, 1000, reach + 100),
+    [slope.point(mouth, reach + 100)] + slope.line(3000 / spacing + 1, mouth, spacing, reach + 1),
+    slope.line(3000 / spacing + 1, mouth + 3000, -spacing, -reach)
+      + [slope.point(mouth, -reach - 100)],
   ]
 
   var obstacles: List<Outline> = [Outline.still(pieces.flat_map(piece => piece), :path)]
