@@ -1,7 +1,7 @@
 // Checks that moves along a sloping rail, where boxes don't help, end in good time. The limits are
 // on CPU time, so that a busy machine doesn't break them.
 
-import contact { Outline, Point, Time }
+import contact { Outline, Point, Stop, Time }
 import random
 import tasks
 
@@ -22,6 +22,18 @@ fn check_time(
 
   Console.print("{what}: {Clock.monotonic() - began} of {limit}")
   check(answer, what)
+}
+
+// The best of three, since the machine's other work comes and goes.
+fn time_of_approach(mover: Outline, obstacles: [Outline], gap: Int) -> Duration {
+  var best = forever
+  for _ in 0..3 {
+    began = Clock.monotonic()
+    _ = contact.first_approach(mover, obstacles, gap)
+    best = min(best, Clock.monotonic() - began)
+  }
+
+  best
 }
 
 fn rail(corners: Size, x: Int, y: Int) -> List<Point> {
@@ -58,6 +70,23 @@ fn check_slot() {
   }
 }
 
+// The rails are just within a gap of 100.
+fn check_skim() {
+  end = rail(6000, 6_000_000, 6_000_200)
+  mover = Outline(rail(6000, 0, 200), end, :path)
+  obstacles = [Outline.still(rail(12_000, 0, 0), :path)]
+  limit = time_of_approach(mover, obstacles, 0) * 10
+  for gap in [0, 50, 99] {
+    check_time("a skim, with a gap of {gap}", limit, () => {
+      contact.find_stop(mover, obstacles, gap) == Stop { corners: end, approach: none }
+    })
+  }
+
+  check_time("a skim, with a gap of 100", limit, () => {
+    contact.first_approach(mover, obstacles, 100)?.1.time == Time.zero()
+  })
+}
+
 // Scenes are drawn along a line that goes one up for every few across. That may then be mirrored,
 // or have its axes swapped.
 data Slope { run: Int, x_sign: Int, y_sign: Int, is_steep: Bool }
@@ -83,18 +112,6 @@ fn Slope.line(self, corners: Size, start: Int, spacing: Int, across: Int) -> Lis
 
 // How far across from the line a gap reaches.
 fn Slope.reach(self, gap: Int) -> Int { gap * (@run + 1) }
-
-// The best of three, since the machine's other work comes and goes.
-fn time_of_approach(mover: Outline, obstacles: [Outline], gap: Int) -> Duration {
-  var best = forever
-  for _ in 0..3 {
-    began = Clock.monotonic()
-    _ = contact.first_approach(mover, obstacles, gap)
-    best = min(best, Clock.monotonic() - began)
-  }
-
-  best
-}
 
 // A mover drifts across by one unit, along a rail and into a slot that no whole position fits. It
 // may stretch, the slot's sides may have many edges, and all the obstacles may be one outline. Its
@@ -128,6 +145,7 @@ fn check_squeeze(seed: u64) {
 }
 
 fn main() {
+  check_skim()
   check_slot()
   for seed in 0..20 { check_squeeze(u64(seed)) }
 }
