@@ -1,7 +1,7 @@
 // Checks that moves along a sloping rail, where boxes don't help, end in good time. The limits are
 // on CPU time, so that a busy machine doesn't break them.
 
-import contact { Outline, Point, Stop, Time }
+import contact { Form, Outline, Point, Refusal, Stop, Time }
 import random
 import tasks
 
@@ -144,8 +144,71 @@ fn check_squeeze(seed: u64) {
   })
 }
 
+// Puts each corner up to so much further across.
+fn Slope.roughened(self, edit rng: random.Rng, corners: [Point], across: Int) -> List<Point> {
+  corners.map(corner => {
+    offset = @point(0, across * rng.below(101) / 100)
+    Point { x: corner.x + offset.x, y: corner.y + offset.y }
+  })
+}
+
+// A row of long teeth that lie along the line, one every 10,000 across it.
+fn Slope.comb(self, teeth: Size, root: Int, tip: Int, across: Int) -> List<Point> {
+  List.filled_by(4 * teeth, i => {
+    @point(if i % 4 == 1 or i % 4 == 2 { tip } else { root }, across + i / 4 * 10_000 + i % 4 / 2)
+  })
+}
+
+// A mover, and an obstacle that it may pass just one unit outside a gap.
+data Skim { mover: Outline, obstacle: Outline }
+
+// Either rail may be rough or closed, the mover may stretch and wobble, and the obstacle may come
+// the other way.
+fn rails(seed: u64, gap: Int) -> Skim {
+  var rng = random.new(seed)
+  slope = Slope(edit rng)
+  (across, stretch) = (slope.reach(gap) + 1, rng.below(2))
+  (wobble, roughness) = (300 * rng.below(2), -300 * rng.below(2))
+  from = slope.roughened(edit rng, slope.line(3000, 0, 1000, across), wobble)
+  to = slope.roughened(edit rng, slope.line(3000, 3_000_000, 1000 + stretch, across), wobble)
+  ground = slope.roughened(edit rng, slope.line(6000, 0, 1000, 0), roughness)
+  back = slope.point(-1_000_000 * rng.below(2), 0)
+  moved = ground.map(corner => Point { x: corner.x + back.x, y: corner.y + back.y })
+  Skim {
+    mover: Outline(from, to, Form.all[rng.below(3)]),
+    obstacle: Outline(ground, moved, Form.all[rng.below(3)]),
+  }
+}
+
+// One comb's teeth are between another's. They drift toward them, and may slide along them.
+fn combs(seed: u64, gap: Int) -> Skim {
+  var rng = random.new(seed)
+  (slope, length, slide) = (Slope(edit rng), 20_000_000, 10_000 * rng.below(2))
+  from = slope.comb(1000, length + 100_000, 100_000, 5000)
+  to = slope.comb(1000, length + 100_000 - slide, 100_000 - slide, slope.reach(gap) + 2)
+  Skim {
+    mover: Outline(from, to, :path),
+    obstacle: Outline.still(slope.comb(1000, 0, length, 0), :path),
+  }
+}
+
+// A skim that keeps a gap mustn't take ten times as long as one with no gap. That one always passes
+// 50 away, since it would be no skim from much further, and floats can't rule out a nearer miss.
+fn check_skims(what: Str, draw: fn(u64, Int) -> Skim fails Refusal, count: Size, gaps: [Int]) {
+  for seed in 0..count {
+    gap = gaps[seed % gaps.size]
+    (bare, kept) = (draw(u64(seed), 50), draw(u64(seed), gap))
+    obstacles = [kept.obstacle]
+    check_time("{what} {seed}", time_of_approach(bare.mover, obstacles, 0) * 10, () => {
+      contact.first_approach(kept.mover, obstacles, gap) is none
+    })
+  }
+}
+
 fn main() {
   check_skim()
   check_slot()
   for seed in 0..20 { check_squeeze(u64(seed)) }
+  check_skims("rails", rails, 24, [1, 50, 20_000])
+  check_skims("combs", combs, 6, [1, 50, 500])
 }
