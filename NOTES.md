@@ -47,5 +47,7 @@ None.
 - A pitch is checked last, after the gap and the obstacles.
 - A socket may be beyond the move's end, or behind its start. It's the straight move from the start
   that has to be clear, and not the slide from the stop with no pitch.
+- The slot in README.md's table has to take under 5 s, with its obstacles in any order. The skim of
+  6,000 corners may take no more than ten times as long with a gap as without.
 - `is_reshaped` goes by the mover that it's given, and says yes if that has more or fewer corners
   than the stop.

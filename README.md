@@ -288,8 +288,7 @@ in exact/proofs/ and geometry/proofs/.
   real numbers. A point can only come to meet an edge at such a time.
 - "Inside" means that the edges' winding number, counted along a ray, isn't zero.
 - The caller has to leave enough memory, and enough stack for a search, whose depth is bounded.
-- They say that a query ends, and not how soon. The worst moves are under Speed, below, and a
-  stop on one of those can take minutes.
+- They say that a query ends, and not how soon. The worst moves are under Speed, below.
 
 ## What's only tested
 - That `t.exact()` is in lowest terms, how a time prints, and how close `t.to_float()` is.
@@ -297,6 +296,8 @@ in exact/proofs/ and geometry/proofs/.
 - Which of several tied touches is named, and that an interior is named with corner 0.
 - Which reason, and which point, gap, pitch or obstacle, a refusal names.
 - How much memory a query takes.
+- That a squeezed stop is quick, and that skimming a gap's margin takes less than ten times as long
+  as a skim with no gap. test/speed.stet times both.
 - That adding Rθ²/8 + 2 to the gap allows for a real turn. tests/turns.tests puts obstacles just
   within the gap of cargo that goes in arcs, and expects an approach.
 
@@ -315,11 +316,13 @@ search, moving boxes rule out most edges, and floats rule out most of the rest, 
 Integers decide what's left. Each time lies between two known multiples of 1/2^30, so wide products
 are only needed for ties and near ties.
 
-With a gap, the mover's boxes are widened, and integers try all the edges that those don't rule out.
-`find_stop` then searches the move to each placing in turn, and seldom needs more than a few.
-A pitch adds up to four more searches, one for each socket that it tries.
+With a gap, the mover's boxes are widened. Integers then rule out the edges that stay to one side of
+each other, as they do in a skim, and try the rest. `find_stop` searches the move to each placing in
+turn, and seldom needs more than a few. A pitch adds up to four more, one for each socket that it
+tries. Before each search, it tries just the edges and obstacles that blocked the last few.
 
-These are from bench/stowage.stet, bench/lashings.stet and bench/main.stet, on one core:
+These are from bench/stowage.stet, bench/lashings.stet, bench/main.stet and test/speed.stet, on one
+core:
 
 | Job | Time |
 |-|-|
@@ -328,17 +331,21 @@ These are from bench/stowage.stet, bench/lashings.stet and bench/main.stet, on o
 | The same with `find_stop` | 5 µs |
 | The same with `find_socket_stop`, and a pitch of 100 | 7 µs |
 | A stop that passes over all 4000 placings, of 4 or 10,000 corners, between two walls | 3 ms or 0.3 s |
+| One of 500 corners that skims a rail of 1,000 into a tight slot, with a gap of 50 and the four obstacles in any order | 30 ms |
 | A point and an edge | 60 ns |
 | Making an outline | 2 to 3 ns a corner |
 | Two outlines of 4, 32, 1000 or 100,000 corners | 0.15 µs, 0.6 µs, 2 µs or 60 µs |
 | Two outlines of 4 or 100,000 corners that cross at the start | 0.2 µs or 3 µs |
 | Listing 200,000 touches that happen at once | 25 ms |
 | 2000 edges that skim along 2000 others, on a slope | 70 ms |
+| The stop of a rail of 6,000 corners that skims one of 12,000 on a slope, with a gap of 0, 50 or 99 | 0.11 s for each |
 | 2000 corners that meet 2000 others at one point, as in a half turn of a drum and its load | 1 s |
 
-The last two are the worst kinds of move. Boxes don't help with them, so their time grows with the
-product of the two outlines' sizes. A stop may search 4001 moves, if the mover is squeezed so
-tightly that any rounding brings it within the gap.
+The last three are the worst kinds of move. Boxes don't help with them, so their time grows with the
+product of the two outlines' sizes. It's the margin that skims, so a wide gap can make a skim of a
+move that keeps well away from a slope. A stop may try 4000 placings, if the mover is squeezed so
+tightly that any rounding brings it within the gap. Each only takes a whole search if something new
+blocks it.
 
 Writing a time out takes about a microsecond, and up to 10 ms if it has a huge factor to cancel.
 Comparing times never needs that.

@@ -25,9 +25,10 @@ import ./rows {
   Key, Slot, count_rises, is_next, early_key_is_within, late_key_is_beyond, first_key, is_within,
   key_after, key_of, no_key, row_size, slot_of,
 }
+import ./shadows { are_parted, are_surely_apart, parts_edges }
 import ./tiles { Meetings, Tile, is_meeting, real_lanes }
 import ./touching { is_in_move }
-import ./trees { Group, Node, ancestor, group_size, leaf_size, node_count }
+import ./trees { Group, Node, ancestor, edge_of, group_size, leaf_size, node_count }
 import ./ties { first_at_start, first_of_ties }
 
 // A first contact, or a first approach, whose features are only within the gap.
@@ -568,7 +569,7 @@ simd fn Search.try_leaves(
   }
 }
 
-// A tile knows nothing of gaps, so this goes by the boxes around single edges.
+// A tile knows nothing of gaps, so this goes by shadows, and by the boxes around single edges.
 simd fn Search.try_leaves_with_gap(edit self, first: Outline, a: Size, second: Outline, b: Size) {
   proved require @is_for(first, second, @index), @gap > 0
   proved require leaf_size * a < first.corner_count(), leaf_size * b < second.corner_count()
@@ -577,12 +578,21 @@ simd fn Search.try_leaves_with_gap(edit self, first: Outline, a: Size, second: O
     if event.is_between(@index, first, a, second, b, @gap) { @has_seen(event) }
   }
 
+  (one, other) = (leaf_of(first, a), leaf_of(second, b))
+  prove every event: Event {
+    if event.is_between(@index, first, a, second, b, @gap) { not are_parted(one, other, @gap) }
+  } by {
+    event.joins_shadows(first, a, second, b, @gap)
+  }
+
+  if are_surely_apart(one, other, @gap) { return }
+
   var boxes = [Bounds.empty(); leaf_size]
   for k in 0..leaf_size { boxes[k] = bounds_of_edge(second, leaf_size * b + k) }
   prove every k in 0..leaf_size { boxes[k] == bounds_of_edge(second, leaf_size * b + k) }
   for i in leaf_size * a..min(leaf_size * (a + 1), first.corner_count()) {
     proof first.edge_fits(i, @gap)
-    box = bounds_of_edge(first, i).widened(@gap)
+    (edge, box) = (edge_of(one, i % leaf_size), bounds_of_edge(first, i).widened(@gap))
     entries = box.earliest_entries(boxes)
     for k in 0..min(leaf_size, second.corner_count() - leaf_size * b) {
       invariant every event: Event {
@@ -595,14 +605,19 @@ simd fn Search.try_leaves_with_gap(edit self, first: Outline, a: Size, second: O
       j = leaf_size * b + k
       prove every event: Event {
         if event.is_of_edges(@index, first, i, second, j, @gap) and not @has_seen(event) {
-          box.meets_at(boxes[k], event.at) and is_within(key_of(entries[k], 0), @limit)
+          box.meets_at(boxes[k], event.at)
+            and is_within(key_of(entries[k], 0), @limit)
+            and not are_parted(edge, edge_of(other, k), @gap)
         }
       } by {
         @is_still_open(event)
         event.joins_edges(first, bounds_of_edge(first, i), second, boxes[k], @gap)
+        event.joins_shadows(first, a, second, b, @gap)
       }
 
-      if is_within(key_of(entries[k], 0), @limit) and @may_gain(box, boxes[k]) {
+      if is_within(key_of(entries[k], 0), @limit)
+          and not are_surely_apart(edge, edge_of(other, k), @gap)
+          and @may_gain(box, boxes[k]) {
         @try_edges(first, i, second, j)
       }
     }

@@ -62,6 +62,13 @@ pub inline fn leaf_of(chain: [Corner], index: Size) -> Leaf {
   chain[leaf_size * index..leaf_size * (index + 1) + 1]
 }
 
+// The two ends of one of a leaf's edges.
+pub inline fn edge_of(leaf: Leaf, slot: Size) -> [Corner] {
+  proved require slot + 1 < leaf.size
+
+  leaf[slot..slot + 2]
+}
+
 pub inline fn bounds_of_leaf(leaf: Leaf) -> Bounds {
   require leaf.size == leaf_size + 1
   claim every k in 0..leaf_size + 1 { result.has(leaf[k].motion()) }

@@ -94,7 +94,7 @@ pub proof fn Bounds.meets_at_crossing(
   @meets_at_start(other, t)
 }
 
-proof fn means_overlap(p: Int, q: Int, r: Int, s: Int, a: Int, b: Int, c: Int, d: Int) {
+pub proof fn means_overlap(p: Int, q: Int, r: Int, s: Int, a: Int, b: Int, c: Int, d: Int) {
   require product_sign(signum(p), signum(q)) < 0, product_sign(signum(r), signum(s)) < 0
   require p - q == s - r, p * b - q * a == s * c - r * d
 

@@ -591,3 +591,26 @@ proof fn Event.joins_edges(
   if @hit is some(hit) { hit.joins_boxes(first, a, second, b, @at, gap) }
   entry_makes_key(a.widened(gap), b, 0, @at)
 }
+
+// Nothing happens between two leaves, or two of their edges, whose shadows stay apart.
+proof fn Event.joins_shadows(self, first: Outline, a: Size, second: Outline, b: Size, gap: Margin) {
+  spec (one, other) = (leaf_of(first, a), leaf_of(second, b))
+
+  require @is_between(@index, first, a, second, b, gap)
+
+  claim not are_parted(one, other, gap)
+  claim if @hit is some(hit) {
+    not are_parted(edge_of(one, hit.first % leaf_size), edge_of(other, hit.second % leaf_size), gap)
+  }
+
+  if @hit is some(hit) {
+    (i, j) = (hit.first % leaf_size, hit.second % leaf_size)
+    unfold hit.happens(first, second, @at, gap)
+    first.has_edge_in_leaf(hit.first)
+    second.has_edge_in_leaf(hit.second)
+    if are_parted(one, other, gap) { parts_edges(one, i, other, j, @at, gap) }
+    if are_parted(edge_of(one, i), edge_of(other, j), gap) {
+      parts_edges(edge_of(one, i), 0, edge_of(other, j), 0, @at, gap)
+    }
+  }
+}

@@ -506,3 +506,39 @@ pub proof fn on_edge_is_near(point: Motion, start: Motion, end: Motion, t: Insta
   pair.relates_places(-gap, 0, gap, t)
   pair.relates_places(0, gap, gap, t)
 }
+
+// An edge misses the square if both its ends are beyond a line through the corner at x and y, which
+// is the corner that's furthest in the direction of u and v.
+pub proof fn misses_beyond_corner(
+  point: Motion,
+  start: Motion,
+  end: Motion,
+  t: Instant,
+  gap: Margin,
+  x: Int,
+  y: Int,
+  u: Int,
+  v: Int,
+) {
+  spec pair = Pair { point, start, end, gap }
+  spec one = pair.start_x(x).scaled(u).plus(pair.start_y(y).scaled(v))
+  spec other = pair.end_x(x).scaled(u).plus(pair.end_y(y).scaled(v))
+
+  require x == if u < 0 { -gap } else { gap }, y == if v < 0 { -gap } else { gap }
+  require t.sign_of(one) > 0, t.sign_of(other) > 0
+
+  claim not is_near_edge(point, start, end, t, gap)
+
+  t.combines(1, one, u, pair.start_x(x), v, pair.start_y(y))
+  t.combines(1, other, u, pair.end_x(x), v, pair.end_y(y))
+
+  // If its ends are beyond different sides, this says that it goes round the outside of the corner.
+  pair.multiplies_out(x, y)
+  t.scales(pair.leftness(x, y), v)
+  crosses(pair.leftness(x, y).scaled(v), other, pair.start_x(x), one, pair.end_x(x), t)
+
+  pair.is_near_by_depth(t)
+  pair.relates_corner(x, y, t)
+  pair.relates_places(-gap, gap, -gap, t)
+  pair.relates_places(-gap, gap, gap, t)
+}
