@@ -213,3 +213,20 @@ test "approaches at any scale are the first contacts of the margin" (seed: u64) 
     check_approach(scene.move(edit rng, max_corners), obstacles, gap)
   }
 }
+
+// Any of several tied features would be right, but callers rely on getting the same one as ever.
+test "a planner's approaches name the features that they always have" {
+  set_time_limit(120s)
+  var rng = random.new(4), trial = Trial { from: [], to: [] }, digest: u64 = 0
+  stowed = Hold(edit rng, 400)
+  for _ in 0..2000 {
+    stowed.random_start(edit rng).random_move(edit rng, edit trial)
+    gap = [1, 50, 100, 700][rng.below(4)]
+    (_, found) = first_approach(Outline(trial.from, trial.to), stowed.obstacles, gap) else continue
+    for byte in "{found.touch.first} {found.touch.second}".bytes {
+      digest = (digest ^ byte) *% 0x100_0000_01b3
+    }
+  }
+
+  expect digest == 10_452_894_210_859_957_109
+}
