@@ -1,5 +1,5 @@
-// Checks that moves along a sloping rail, where boxes don't help, end in good time. The limits are
-// on CPU time, so that a busy machine doesn't break them.
+// Checks that moves along a sloping rail, where boxes don't help, end in good time. Each limit is
+// on CPU time, or on a ratio of two times, so that a busy machine doesn't break it.
 
 import contact { Form, Outline, Point, Refusal, Stop, Time }
 import random
@@ -199,9 +199,17 @@ fn check_skims(what: Str, draw: fn(u64, Int) -> Skim fails Refusal, count: Size,
     gap = gaps[seed % gaps.size]
     (bare, kept) = (draw(u64(seed), 50), draw(u64(seed), gap))
     obstacles = [kept.obstacle]
-    check_time("{what} {seed}", time_of_approach(bare.mover, obstacles, 0) * 10, () => {
-      contact.first_approach(kept.mover, obstacles, gap) is none
+    check(contact.first_approach(kept.mover, obstacles, gap) is none, "{what} {seed}")
+
+    // The machine may slow down between the two timings, so it gets three tries.
+    is_quick = [1, 2, 3].any(_ => {
+      limit = time_of_approach(bare.mover, obstacles, 0) * 10
+      spent = time_of_approach(kept.mover, obstacles, gap)
+      Console.print("{what} {seed}: {spent} of {limit}")
+      spent <= limit
     })
+
+    check(is_quick, "the time that it took")
   }
 }
 
