@@ -262,6 +262,8 @@ reaches a corner or an edge of the other.
   within the gap, the straight move to the new stop is never within the gap of any obstacle. The gap
   around it stays within ±500,000,000. The socket is the one that the rule above chooses, and
   `is_on_socket` is right.
+- **`is_reshaped`** says no just when the stop has exactly the shape of the move's start or end. It
+  always says no for the stop of a mover that only slides, with or without a pitch.
 - **`point_meets_edge`** gives the first time that the point is on the edge, or none if it never is.
 - **Times** are equal just when they're the same number, and otherwise compare in their true order.
   `Time.of(n, d)` is n/d, and `t.exact()` is the same number as t.
@@ -273,13 +275,13 @@ reaches a corner or an edge of the other.
 
 The claims on the queries are in contact.stet. What they mean by a time and by a touch is defined in
 exact/instants.stet, geometry/touching.stet and geometry/hits.stet, in unbounded integers, and what
-they mean by a stop is in geometry/stops.stet and geometry/sockets.stet. The steps of the proofs are
-in exact/proofs/ and geometry/proofs/.
+they mean by a stop is in geometry/stops.stet, geometry/sockets.stet and geometry/shapes.stet. The
+steps of the proofs are in exact/proofs/ and geometry/proofs/.
 
 ### Where the proofs stop
 - They're about corners that go in straight lines, and real cargo turns in arcs. So a turn that's
-  proved clear may still hit something, and real cargo may not fit at a stop that's part of the way
-  through a turn, even on a socket. An outline that only slides has neither problem.
+  proved clear may still hit something, unless the gap allows for it, and real cargo may not fit at
+  a reshaped stop, even on a socket. An outline that only slides has neither problem.
 - They take it as given that outlines which start apart can't come to cross, or to lie one inside
   the other, before a corner meets an edge. That's a fact of geometry, which no change to the code
   can break. The tests look at snapshots of each move, which don't rely on it.

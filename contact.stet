@@ -17,6 +17,7 @@ import ./geometry/motions
 import ./geometry/obstacles as choice
 import ./geometry/outlines
 import ./geometry/search
+import ./geometry/shapes { keeps_shape, only_slides }
 import ./geometry/sockets
 import ./geometry/stops
 import ./geometry/touching { is_found_by, is_in_move, is_on_edge }
@@ -137,7 +138,8 @@ pub fn first_approach(mover: Outline, obstacles: [Outline], gap: Int) -> (Size, 
 
 // Where to put the mover, in whole positions, so that it keeps the gap from obstacles that are all
 // still. That's the move's end if there's no approach, and otherwise the latest rounded position
-// before it that the mover can go straight to. README.md has the rule in full.
+// before it that the mover can go straight to. README.md has the rule in full. Before you lash
+// rigid cargo there, ask whether the stop `is_reshaped`.
 pub fn find_stop(mover: Outline, obstacles: [Outline], gap: Int) -> Stop fails GapRefusal {
   claim terminates
   claim succeeds
@@ -153,6 +155,9 @@ pub fn find_stop(mover: Outline, obstacles: [Outline], gap: Int) -> Stop fails G
 
   // It's at the placing that the rule prefers, of those that are clear.
   claim if succeeds { result.is_latest(mover, obstacles, gap) }
+
+  // A mover that only slides keeps its shape, so its stop is never reshaped.
+  claim if succeeds and only_slides(mover) { keeps_shape(result.corners, mover) }
 
   margin = gaps.checked_gap(mover, gap)
   gaps.check_still(obstacles)
@@ -189,6 +194,9 @@ pub fn find_socket_stop(mover: Outline, obstacles: [Outline], gap: Int, pitch: I
   claim if succeeds {
     result.is_on_socket == sockets.is_on_grid(result.corners[0], pitch)
   }
+
+  // A mover that only slides keeps its shape, so its stop is never reshaped.
+  claim if succeeds and only_slides(mover) { keeps_shape(result.corners, mover) }
 
   margin = gaps.checked_gap(mover, gap)
   gaps.check_still(obstacles)

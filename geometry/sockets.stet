@@ -9,7 +9,7 @@ import ./blockers { Blockers }
 import ./motions { Coordinate, Margin, Point, max_coordinate }
 import ./outlines { Outline }
 import ./search { Contact }
-import ./shapes
+import ./shapes { keeps_shape, only_slides }
 import ./stops { Stop, find_stop, have_room, is_blocked_to, is_clear, is_clear_to, starts_of }
 
 const max_pitch = 1_000_000
@@ -21,7 +21,12 @@ pub type PitchRefusal = pitch_out_of_range(Int)
 pub data SocketStop { corners: List<Point>, approach: (Size, Contact)?, is_on_socket: Bool }
 
 // The same as `Stop.is_reshaped`. Being on a socket doesn't mean that rigid cargo fits there.
-pub fn SocketStop.is_reshaped(self, mover: Outline) -> Bool { shapes.is_reshaped(@corners, mover) }
+pub fn SocketStop.is_reshaped(self, mover: Outline) -> Bool {
+  claim terminates
+  claim result == not keeps_shape(@corners, mover)
+
+  shapes.is_reshaped(@corners, mover)
+}
 
 PitchRefusal is Shown {
   fn text(self) -> Text {
@@ -46,6 +51,7 @@ pub fn find_socket_stop(
   claim result.slides(find_stop(mover, obstacles, gap), pitch)
   claim result.is_nearest(find_stop(mover, obstacles, gap), mover, obstacles, gap, pitch)
   claim result.is_on_socket == is_on_grid(result.corners[0], pitch)
+  claim if only_slides(mover) { keeps_shape(result.corners, mover) }
 
   var stop = find_stop(mover, obstacles, gap)
   starts_near = stop.approach is some((_, contact)) and contact.time.is_zero()

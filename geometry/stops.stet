@@ -18,7 +18,7 @@ import ./motions {
 import ./obstacles { comes_first, first_obstacle, stays_clear }
 import ./outlines { Outline, ends_of }
 import ./search { Contact }
-import ./shapes
+import ./shapes { keeps_shape, only_slides }
 import ./squares { is_near_at_start }
 import ./touching { are_crossed, are_near, gap_x, gap_y, is_near_edge, leftness, less }
 
@@ -30,7 +30,12 @@ pub data Stop { corners: List<Point>, approach: (Size, Contact)? }
 
 // Whether its corners are neither those of the move's start, all slid alike, nor those of its end.
 // Rigid cargo may not fit at such a stop. The mover is the one that the stop was found for.
-pub fn Stop.is_reshaped(self, mover: Outline) -> Bool { shapes.is_reshaped(@corners, mover) }
+pub fn Stop.is_reshaped(self, mover: Outline) -> Bool {
+  claim terminates
+  claim result == not keeps_shape(@corners, mover)
+
+  shapes.is_reshaped(@corners, mover)
+}
 
 type Steps = Int where 0 <= it <= 2 * max_coordinate
 
@@ -51,6 +56,7 @@ pub fn find_stop(mover: Outline, obstacles: [Outline], gap: Margin) -> Stop {
   claim result.keeps_gap(mover, obstacles, gap)
   claim result.is_latest(mover, obstacles, gap)
   claim result.corners.size == mover.corner_count() and have_room(result.corners, gap)
+  claim if only_slides(mover) { keeps_shape(result.corners, mover) }
 
   approach = first_obstacle(mover, obstacles, gap)
   (_, contact) = approach else {
@@ -89,6 +95,7 @@ pub fn find_stop(mover: Outline, obstacles: [Outline], gap: Margin) -> Stop {
       placing = Placing { step, steps, rounding }
       corners = corners_of(mover, corner => placing.of(corner))
       proof placing.has_room(mover, corners, gap)
+      proof if only_slides(mover) { placing.slides_alike(mover, corners) }
       if is_clear(mover, starts, corners, obstacles, gap, edit blockers) {
         return Stop { corners, approach }
       }
