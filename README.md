@@ -299,7 +299,7 @@ steps of the proofs are in exact/proofs/ and geometry/proofs/.
 - Which reason, and which point, gap, pitch or obstacle, a refusal names.
 - How much memory a query takes.
 - That a squeezed stop is quick, and that skimming a gap's margin takes less than ten times as long
-  as a skim with no gap. test/speed.stet times both.
+  as a skim with no gap. test/speed.sh times both.
 - That adding Rθ²/8 + 2 to the gap allows for a real turn. tests/turns.tests puts obstacles just
   within the gap of cargo that goes in arcs, and expects an approach.
 
@@ -323,7 +323,7 @@ each other, as they do in a skim, and try the rest. `find_stop` searches the mov
 turn, and seldom needs more than a few. A pitch adds up to four more, one for each socket that it
 tries. Before each search, it tries just the edges and obstacles that blocked the last few.
 
-These are from bench/stowage.stet, bench/lashings.stet, bench/main.stet and test/speed.stet, on one
+These are from bench/stowage.stet, bench/lashings.stet, bench/main.stet and bench/slopes.stet, on one
 core:
 
 | Job | Time |
