@@ -49,7 +49,6 @@ fn is_edge_blocked(
   proved require move.fits(gap), edge < move.corner_count(), index < obstacles.size
   claim if result { not stays_clear(move, obstacles, gap) }
 
-  proof move.edge_fits(edge, gap)
   (start, end) = ends_of(move, edge)
   from = [point_at(start.from), point_at(end.from)]
   to = [point_at(start.to), point_at(end.to)]

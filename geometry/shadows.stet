@@ -85,8 +85,6 @@ inline fn Direction.shadow(self, run: [Corner], when: When) -> Shadow {
 
   var least = @across(run[0].motion(), when), greatest = least
   for k in 1..run.size {
-    invariant every j in 0..k { least <= @across(run[j].motion(), when) <= greatest }
-
     next = @across(run[k].motion(), when)
     (least, greatest) = (min(least, next), max(greatest, next))
   }

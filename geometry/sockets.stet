@@ -80,7 +80,6 @@ fn slide_to_socket(
   sockets = sockets_around(origin, pitch)
   var blockers = Blockers()
   for tried, socket in sockets {
-    invariant blockers.are_within(mover.corner_count(), obstacles.size)
     invariant is_slide(corners, plain) and is_within_pitch(corners[0], origin, pitch)
     invariant every k in 0..tried { is_ruled_out(sockets[k], plain, mover, obstacles, gap) }
 

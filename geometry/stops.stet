@@ -85,7 +85,6 @@ pub fn find_stop(mover: Outline, obstacles: [Outline], gap: Margin) -> Stop {
     }
 
     for tried, rounding in Rounding.all {
-      invariant blockers.are_within(mover.corner_count(), obstacles.size)
       invariant every other: Placing {
         if other.steps == steps and other.step == step and Int(other.rounding) < tried {
           other.is_blocked(mover, obstacles, gap)

@@ -605,9 +605,8 @@ proof fn Event.joins_shadows(self, first: Outline, a: Size, second: Outline, b: 
 
   if @hit is some(hit) {
     (i, j) = (hit.first % leaf_size, hit.second % leaf_size)
-    unfold hit.happens(first, second, @at, gap)
-    first.has_edge_in_leaf(hit.first)
-    second.has_edge_in_leaf(hit.second)
+
+    // The hit's two edges are in both pairs of runs.
     if are_parted(one, other, gap) { parts_edges(one, i, other, j, @at, gap) }
     if are_parted(edge_of(one, i), edge_of(other, j), gap) {
       parts_edges(edge_of(one, i), 0, edge_of(other, j), 0, @at, gap)

@@ -58,43 +58,7 @@ proof fn Placing.slides_alike(self, mover: Outline, corners: [Point]) {
   prove every i in 0..corners.size {
     corners[i].x - mover.corner(i).from.x == corners[0].x - first.from.x
       and corners[i].y - mover.corner(i).from.y == corners[0].y - first.from.y
-  } by {
-    Motion { from, to } = mover.corner(i)
-    @rounds_alike(
-      corners[i].x,
-      from.x,
-      to.x,
-      corners[0].x,
-      first.from.x,
-      first.to.x,
-      @rounding.x_up,
-    )
-    @rounds_alike(
-      corners[i].y,
-      from.y,
-      to.y,
-      corners[0].y,
-      first.from.y,
-      first.to.y,
-      @rounding.y_up,
-    )
   }
-}
-
-proof fn Placing.rounds_alike(
-  self,
-  whole: Int,
-  from: Int,
-  to: Int,
-  other: Int,
-  start: Int,
-  end: Int,
-  rounds_up: Bool,
-) {
-  require @rounds_to(whole, from, to, rounds_up), @rounds_to(other, start, end, rounds_up)
-  require to - from == end - start
-
-  claim whole - from == other - start
 }
 
 proof fn Placing.shows_blocked(
