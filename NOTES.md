@@ -1,7 +1,10 @@
 # Notes
 
 ## Open questions about the spec
-None.
+- **Does "no more than ten times as long with a gap" cover every move?** It's taken to cover the
+  ticket's skim, and others that pass near the obstacle with or without the gap. A wide gap can make
+  a skim of a move that keeps well away from a slope. That then takes about as long as any skim,
+  which may be far more than ten times as long as it took with no gap.
 
 ## Rules that must always hold
 1. No contact is missed, even one that only grazes, slides in along an edge or comes at the very

@@ -333,7 +333,7 @@ core:
 | The same with `find_stop` | 5 µs |
 | The same with `find_socket_stop`, and a pitch of 100 | 7 µs |
 | A stop that passes over all 4000 placings, of 4 or 10,000 corners, between two walls | 3 ms or 0.3 s |
-| One of 500 corners that skims a rail of 1,000 into a tight slot, with a gap of 50 and the four obstacles in any order | 30 ms |
+| The stop of a rail of 500 corners that skims one of 1,000 into a tight slot, with a gap of 50 and the four obstacles in any order | 30 ms |
 | A point and an edge | 60 ns |
 | Making an outline | 2 to 3 ns a corner |
 | Two outlines of 4, 32, 1000 or 100,000 corners | 0.15 µs, 0.6 µs, 2 µs or 60 µs |

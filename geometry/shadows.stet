@@ -8,14 +8,11 @@ must only panic explicitly
 
 part proofs/shadows
 
-import ../exact/instants { Instant, Polynomial, line }
-import ../exact/signs { adds_up, product_sign, signum }
+import ../exact/instants { Instant, Polynomial }
 import ./bounds
 import ./motions { Corner, Margin, Motion, Position, max_coordinate }
 import ./squares
-import ./touching {
-  are_crossed, gap_x, gap_y, is_in_move, is_near_edge, leftness, leftness_beside, less,
-}
+import ./touching { are_crossed, gap_x, gap_y, is_in_move, is_near_edge, leftness, less }
 
 // This is wide enough for the difference between two corners' moves.
 type Step = Int where -4 * max_coordinate <= it <= 4 * max_coordinate
