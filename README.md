@@ -169,9 +169,9 @@ stop at (24, 0), on a socket
 Corners go in straight lines, so a turning outline shrinks on the way, and real cargo doesn't.
 
 ### Reshaped stops
-**Don't lash rigid cargo at a reshaped stop,** even if it's on a socket. The real cargo may be larger
-than those corners, and overlap an obstacle there. Here the crate makes a quarter turn on its way to
-the pillar:
+**Don't lash rigid cargo at a reshaped stop,** even if it's on a socket. The real cargo may be
+larger than those corners, and overlap an obstacle there. Here the crate makes a quarter turn on its
+way to the pillar:
 
 ```stet
 fn main() {
@@ -323,8 +323,8 @@ each other, as they do in a skim, and try the rest. `find_stop` searches the mov
 turn, and seldom needs more than a few. A pitch adds up to four more, one for each socket that it
 tries. Before each search, it tries just the edges and obstacles that blocked the last few.
 
-These are from bench/stowage.stet, bench/lashings.stet, bench/main.stet and bench/slopes.stet, on one
-core:
+These are from bench/stowage.stet, bench/lashings.stet, bench/main.stet and bench/slopes.stet, on
+one core:
 
 | Job | Time |
 |-|-|
