@@ -39,6 +39,13 @@ test "edges that already cross are reported at time zero" {
   expect described(contact) == "edge(0) and edge(0) at 0" and contact.safe_time.numerator == 0
 }
 
+test "squares that start out crossed have two touches, and the contact names one" {
+  (lower, upper) = (Outline.still(box(0, 0, 10)), Outline.still(box(5, 5, 10)))
+  expect first_touches(lower, upper)
+    == [Touch { first: :edge(1), second: :edge(0) }, Touch { first: :edge(2), second: :edge(3) }]
+  expect described(first_contact(lower, upper)) == "edge(1) and edge(0) at 0"
+}
+
 test "a shape inside a solid one already touches it, and is free inside a hollow one" {
   crate = Outline(box(4, 4, 2), box(12, 5, 2))
   solid = Outline.still(each(box(0, 0, 10), box(0, 0, 10).reversed()))
@@ -51,6 +58,14 @@ test "a notch isn't inside, even level with the corners" {
   notched = Outline.still(points([(0, 0), (9, 0), (9, 9), (6, 9), (5, 4), (4, 9), (0, 9)]))
   expect first_contact(Outline.still(points([(5, each(5..11))])), notched) is none
   expect first_contact(Outline.still(points([(2, 4)])), notched)?.touch.second == :interior
+}
+
+test "a star's middle is wound twice, and is inside it" {
+  star = points([(0, 100), (59, -81), (-95, 31), (95, 31), (-59, -81)])
+  rising = Outline(points([(0, 0)]), points([(0, 62)]))
+  expect described(first_contact(rising, Outline.still(star))) == "corner(0) and interior at 0"
+  expect described(first_contact(rising, Outline.still(star, :hollow)))
+    == "corner(0) and edge(2) at 1/2"
 }
 
 test "a path has no closing edge, and its last corner counts" {

@@ -24,6 +24,14 @@ test "a stop that's part of the way through a turn is reshaped, even on a socket
   expect lashed.is_on_socket and lashed.is_reshaped(mover)
 }
 
+test "asking again from a reshaped stop only keeps its shape" {
+  still = Outline.still(points([(3214, 1000), (3749, 1664), (3307, 2021), (2771, 1357)]))
+  again = find_socket_stop(still, wall(), 50, 100)
+  expect again.approach is none and again.is_on_socket
+  expect again.corners == points([(3200, 1000), (3735, 1664), (3293, 2021), (2757, 1357)])
+  expect not again.is_reshaped(still) and again.is_reshaped(quarter_turn())
+}
+
 test "a turn that gets to its end isn't reshaped, even if it's slid to a socket" {
   mover = quarter_turn()
   stop = find_stop(mover, [], 50)

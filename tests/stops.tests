@@ -3,7 +3,7 @@
 import random
 import ../bench/hold as ship { Hold, Trial }
 import ../contact {
-  Form, GapRefusal, Outline, Point, Time, find_stop, first_approach, max_coordinate,
+  Form, GapRefusal, Outline, Point, Time, Touch, find_stop, first_approach, max_coordinate,
 }
 import ./cargo { crate, crate_at, hold, path, rectangle }
 import ./helpers { points }
@@ -39,6 +39,37 @@ test "a mover that starts within the gap stays at the start" {
   (mover, obstacles) = (crate(1000, 1000, 1000, 3000), [path([(1600, 980)])])
   expect stop_of(mover, obstacles, 50) == crate_at(1000, 1000)
   expect stop_of(mover, obstacles, 19) == crate_at(1000, 3000)
+}
+
+test "a mover that starts within the gap needs a smaller one to back out" {
+  (mover, pillar) =
+    (crate(3750, 1800, 1750, 1800), [Outline.still(rectangle(5000, 2000, 500, 500))])
+  expect first_approach(mover, pillar, 50)?.1.time == Time.zero()
+  expect stop_of(mover, pillar, 50) == crate_at(3750, 1800)
+  expect first_approach(mover, pillar, 49) is none
+  expect stop_of(mover, pillar, 49) == crate_at(1750, 1800)
+}
+
+test "a crate stops for the first listed of two posts that it approaches at once" {
+  (upper, lower) = (rectangle(5000, 1850, 100, 100), rectangle(5000, 850, 100, 100))
+  posts = each([upper, lower], [lower, upper]).map(post => Outline.still(post))
+  mover = crate(1000, 1000, 9000, 1000)
+  expect first_approach(mover, posts, 50) is some((0, found)) and "{found.time}" == "11/32"
+  expect stop_of(mover, posts, 50) == crate_at(3749, 1000)
+  expect first_approach(mover, posts, 49) is none
+  expect stop_of(mover, posts, 49) == crate_at(9000, 1000)
+}
+
+test "a frame around a post moves up to it, and a solid square stays at its start" {
+  (from, to) = (rectangle(0, 0, 1000, 1000), rectangle(2000, 0, 1000, 1000))
+  (frame, solid) = (Outline(from, to, :hollow), Outline(from, to))
+  post = [Outline.still(rectangle(600, 400, 100, 100))]
+  expect first_approach(frame, post, 50) is some((0, found)) and "{found.time}" == "11/40"
+  expect stop_of(frame, post, 50) == rectangle(549, 0, 1000, 1000)
+
+  (_, inside) = first_approach(solid, post, 50) else panic("the post is inside it")
+  expect inside.time.is_zero() and inside.touch == Touch { first: :interior, second: :corner(0) }
+  expect stop_of(solid, post, 50) == from
 }
 
 test "a turning outline's corners are all rounded at one step" {
