@@ -13,14 +13,16 @@ import ../exact/signs { product_sign, signs_multiply, signum }
 import ../exact/times { Tick, Time, is_up_to, sign_at, ticks_per_move }
 import ./motions { Corner, Margin, Motion, Position, max_coordinate }
 import ./rows { greater, horizon, is_early, is_late, lesser, slack, too_late }
-import ./touching { are_crossed, gap_x, gap_y, is_in_move, is_near_edge, leftness, less }
+import ./touching { are_crossed, offset_x, offset_y, is_in_move, is_near_edge, leftness, less }
 
 // A coordinate in half the space, so that a node of a tree takes 32 bytes. An empty box has the
 // least of these on every side.
 type Reach = i32 where -empty_distance <= it <= max_coordinate
 type Limit = i32 where -max_coordinate <= it <= empty_distance
-type Overlap = i32 where -max_gap <= it <= 2 * max_coordinate
-type Gap = Int where -max_gap <= it <= max_gap
+type Overlap = i32 where -max_separation <= it <= 2 * max_coordinate
+
+// How far a side of one box is short of the side of another that faces it.
+type Separation = Int where -max_separation <= it <= max_separation
 
 // Right, up, left or down.
 type Side = Int where 0 <= it < 4
@@ -28,7 +30,7 @@ pub type Lane8 = Int where 0 <= it < 8
 
 // An empty box's sides are so far out of range that no float's rounding can bring a box to them.
 const empty_distance = max_coordinate + max_coordinate / 100
-const max_gap = 2 * empty_distance
+const max_separation = 2 * empty_distance
 
 // How far it reaches right, up, left and down, so the last two are negated coordinates. That makes
 // a union one vector instruction.
@@ -39,18 +41,19 @@ pub data Bounds { from: Rectangle, to: Rectangle }
 pub type Approach {
   // Where its sides are, as reaches of the sides that would just meet them.
   sides: [Limit; 4],
-  // A gap times the first is the time at which it closes. For a side that moves away, a gap times
-  // the second is the time at which it opens, and for any other the third is too late to matter.
+  // A separation times the first is the time at which it closes. For a side that moves away, a
+  // separation times the second is the time at which it opens, and for any other the third is too
+  // late to matter.
   closing: [F32; 4],
   opening: [F32; 4],
   lasting: [F32; 4],
 }
 
-// The time at which a gap closes or opens: distance / speed.
+// The time at which a separation closes or opens: distance / speed.
 pub type Crossing { distance: Distance, speed: Speed }
 
-type Distance = Int where 0 <= it <= max_gap
-type Speed = Int where 0 < it <= 2 * max_gap
+type Distance = Int where 0 <= it <= max_separation
+type Speed = Int where 0 < it <= 2 * max_separation
 
 pub inline fn Bounds.of(corner: Corner) -> Bounds {
   claim result.has(corner.motion())
@@ -113,10 +116,10 @@ pub fn Bounds.entry(self, other: Bounds) -> Crossing? {
     }
   }
 
-  before = gaps(@from, other.from)
-  after = gaps(@to, other.to)
+  before = separations(@from, other.from)
+  after = separations(@to, other.to)
 
-  // The boxes overlap from when the last gap closes until the first one opens.
+  // The boxes overlap from when the last separation closes until the first one opens.
   var entry = Crossing { distance: 0, speed: 1 }, exit = Crossing { distance: 1, speed: 1 }
   for i in 0..4 {
     invariant every t: Instant {
@@ -183,15 +186,15 @@ inline fn overlap_of(box: Rectangle, other: Rectangle, side: Side) -> Overlap {
   other.reaches[side] + box.reaches[side ^ 2]
 }
 
-// About when the gap between two sides closes, and when it opens.
+// About when the separation of two sides closes, and when it opens.
 inline fn side_times(before: Overlap, after: Overlap) -> (F32, F32) {
-  // A gap that stays the same counts as closing too slowly to matter.
+  // A separation that stays the same counts as closing too slowly to matter.
   speed = F32(before - after) - 1e-9
   time = F32(before) / speed
   (if after < before { 0.0 } else { time }, time + if after < before { 0.0 } else { 1e30 })
 }
 
-// The boxes overlap from when the last gap closes until the first one opens.
+// The boxes overlap from when the last separation closes until the first one opens.
 inline fn entry_between(closes: F32, opens: F32) -> F32 {
   earliest = greater(closes * (1.0 - slack), 0.0)
   earliest + if opens < earliest { too_late } else { 0.0 }
@@ -222,7 +225,7 @@ pub inline fn Rectangle.union(self, other: Rectangle) -> Rectangle {
 }
 
 // Two rectangles are apart if any of these is positive.
-fn gaps(a: Rectangle, b: Rectangle) -> [Gap; 4] {
+fn separations(a: Rectangle, b: Rectangle) -> [Separation; 4] {
   [a.left() - b.right(), b.left() - a.right(), a.bottom() - b.top(), b.bottom() - a.top()]
 }
 
@@ -277,8 +280,8 @@ pub inline fn Rectangle.holds(self, other: Rectangle) -> Bool {
     & (@reaches[3] >= other.reaches[3])
 }
 
-// A bit for each of eight boxes that meets this one. Their gaps are narrowed to bytes, which keeps
-// their signs, so that one instruction tests all four of each.
+// A bit for each of eight boxes that meets this one. Their overlaps are narrowed to bytes, which
+// keeps their signs, so that one instruction tests all four of each.
 pub inline fn Rectangle.meets_each(self, box_at: fn(Lane8) -> read Rectangle) -> u8 {
   claim every k in 0..8 { has_bit(result, k) == @shares_a_point(box_at(k)) }
 
@@ -320,7 +323,7 @@ pub inline fn Approach.new(bounds: Bounds) -> Approach {
 
 // An approach's three floats for a side that moves outward at this speed.
 inline fn paces(speed: i32) -> (F32, F32, F32) {
-  // A side that stays put counts as too slow to close a gap of one unit.
+  // A side that stays put counts as too slow to close a separation of one unit.
   pace = 1.0 / (F32(speed) + if F32(speed) == 0.0 { 0.5 } else { 0.0 })
   (greater(pace, 0.0) * (1.0 - slack), lesser(pace, 0.0), if pace > 0.0 { too_late } else { 0.0 })
 }

@@ -22,8 +22,8 @@ test "a union holds both of its parts" {
   expect square(0, 0, 0, 0).union(square(5, -1, 5, -1)) == around(still(0, 2), still(7, -1))
 }
 
-// Where a side is after some of 840 steps, times 840. A gap on the tiny grid changes by at most 8,
-// so it can only close or open at a whole step.
+// Where a side is after some of 840 steps, times 840. A separation on the tiny grid changes by at
+// most 8, so it can only close or open at a whole step.
 fn at_step(from: Int, to: Int, step: Int) -> Int { from * (840 - step) + to * step }
 
 fn is_clear_of(a: Bounds, b: Bounds, step: Int) -> Bool {

@@ -16,7 +16,7 @@ import ../exact/times {
 }
 import ./motions { Motion, Position, max_coordinate }
 import ./touching {
-  are_crossed, are_together, gap_x, gap_y, is_found_by, is_on_edge, leftness, leftness_of,
+  are_crossed, are_together, offset_x, offset_y, is_found_by, is_on_edge, leftness, leftness_of,
 }
 
 type Distance = Int where -2 * max_coordinate <= it <= 2 * max_coordinate

@@ -15,7 +15,7 @@ import ./motions { Margin, Motion, fits }
 import ./outlines { Feature, Outline, corner_after, ends_of }
 import ./squares { first_nearing, is_near_point }
 import ./touching {
-  are_crossed, are_near, is_near_edge, are_together, gap_x, gap_y, is_found_by, is_in_move,
+  are_crossed, are_near, is_near_edge, are_together, offset_x, offset_y, is_found_by, is_in_move,
   is_on_edge, leftness, less,
 }
 

@@ -10,7 +10,7 @@ import ./bounds { Bounds }
 import ./hits { Hit, Touch }
 import ./motions { Motion, Position }
 import ./outlines { Outline, encloses, ends_of }
-import ./touching { are_crossed, gap_x, gap_y, is_on_edge, leftness, leftness_of, turn }
+import ./touching { are_crossed, offset_x, offset_y, is_on_edge, leftness, leftness_of, turn }
 
 // If no edges touch, an outline is wholly inside the other or wholly outside it, so one corner
 // tells which. If some do touch, the search finds them, and this answer isn't used.

@@ -12,7 +12,7 @@ import ../exact/instants { Instant, Polynomial }
 import ./bounds
 import ./motions { Corner, Margin, Motion, Position, max_coordinate }
 import ./squares
-import ./touching { are_crossed, gap_x, gap_y, is_in_move, is_near_edge, leftness, less }
+import ./touching { are_crossed, offset_x, offset_y, is_in_move, is_near_edge, leftness, less }
 
 // This is wide enough for the difference between two corners' moves.
 type Step = Int where -4 * max_coordinate <= it <= 4 * max_coordinate

@@ -15,7 +15,7 @@ import ../exact/times { Tick, Time, deadline, fraction_time, is_up_to, sign_at, 
 import ./edges { first_meeting, leftness_is_small }
 import ./motions { Coordinate, Margin, Motion, Position, leaves_room, max_coordinate, shifted }
 import ./touching {
-  are_near, gap_x, gap_y, is_found_by, is_in_move, is_near_edge, is_on_edge, leftness,
+  are_near, offset_x, offset_y, is_found_by, is_in_move, is_near_edge, is_on_edge, leftness,
   leftness_beside, less,
 }
 

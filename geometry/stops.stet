@@ -20,7 +20,7 @@ import ./outlines { Outline, ends_of }
 import ./search { Contact }
 import ./shapes { keeps_shape, only_slides }
 import ./squares { is_near_at_start }
-import ./touching { are_crossed, are_near, gap_x, gap_y, is_near_edge, leftness, less }
+import ./touching { are_crossed, are_near, offset_x, offset_y, is_near_edge, leftness, less }
 
 // Only this many of the steps before an approach count.
 const max_steps_back = 1000

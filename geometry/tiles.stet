@@ -19,7 +19,7 @@ import ./rows {
   Key, early_key_is_within, is_within, greater, horizon, is_early, key_of, no_key, row, row_size,
   slack,
 }
-import ./touching { are_crossed, gap_x, gap_y, is_on_edge, leftness }
+import ./touching { are_crossed, offset_x, offset_y, is_on_edge, leftness }
 import ./trees { Leaf, leaf_size }
 
 pub type Tile {

@@ -9,17 +9,19 @@ import ./motions { Motion, Position }
 pub spec fn is_in_move(t: Instant) -> Bool { t.order(0, 1) >= 0 and t.order(1, 1) <= 0 }
 
 // How far the second point is to the right of the first, and how far above it, at each time.
-pub spec fn gap_x(from: Motion, to: Motion) -> Polynomial {
+pub spec fn offset_x(from: Motion, to: Motion) -> Polynomial {
   line((to.to.x - from.to.x) - (to.from.x - from.from.x), to.from.x - from.from.x)
 }
 
-pub spec fn gap_y(from: Motion, to: Motion) -> Polynomial {
+pub spec fn offset_y(from: Motion, to: Motion) -> Polynomial {
   line((to.to.y - from.to.y) - (to.from.y - from.from.y), to.from.y - from.from.y)
 }
 
 // This is positive while the point is to the left of the line from start to end, and zero on it.
 pub spec fn leftness(point: Motion, start: Motion, end: Motion) -> Polynomial {
-  gap_x(start, end).times(gap_y(start, point)).minus(gap_y(start, end).times(gap_x(start, point)))
+  offset_x(start, end)
+    .times(offset_y(start, point))
+    .minus(offset_y(start, end).times(offset_x(start, point)))
 }
 
 // The point is on the edge's line, and between its ends along each axis.
@@ -27,17 +29,18 @@ pub spec fn is_on_edge(point: Motion, start: Motion, end: Motion, t: Instant) ->
   opaque
 
   t.sign_of(leftness(point, start, end)) == 0
-    and product_sign(t.sign_of(gap_x(point, start)), t.sign_of(gap_x(point, end))) <= 0
-    and product_sign(t.sign_of(gap_y(point, start)), t.sign_of(gap_y(point, end))) <= 0
+    and product_sign(t.sign_of(offset_x(point, start)), t.sign_of(offset_x(point, end))) <= 0
+    and product_sign(t.sign_of(offset_y(point, start)), t.sign_of(offset_y(point, end))) <= 0
 }
 
 pub spec fn are_together(p: Motion, q: Motion, t: Instant) -> Bool {
-  t.sign_of(gap_x(p, q)) == 0 and t.sign_of(gap_y(p, q)) == 0
+  t.sign_of(offset_x(p, q)) == 0 and t.sign_of(offset_y(p, q)) == 0
 }
 
 // Two points are no further apart than the gap, along both x and y.
 pub spec fn are_near(p: Motion, q: Motion, t: Instant, gap: Int) -> Bool {
-  spans_gap(gap_x(p, q), gap_x(p, q), t, gap) and spans_gap(gap_y(p, q), gap_y(p, q), t, gap)
+  spans_gap(offset_x(p, q), offset_x(p, q), t, gap)
+    and spans_gap(offset_y(p, q), offset_y(p, q), t, gap)
 }
 
 // Some of the edge is in the square margin around the point. That's when they overlap along each
@@ -51,8 +54,8 @@ pub spec fn is_near_edge(point: Motion, start: Motion, end: Motion, t: Instant, 
   b = t.sign_of(leftness_beside(point, -gap, gap, start, end))
   c = t.sign_of(leftness_beside(point, gap, -gap, start, end))
   d = t.sign_of(leftness_beside(point, gap, gap, start, end))
-  spans_gap(gap_x(point, start), gap_x(point, end), t, gap)
-    and spans_gap(gap_y(point, start), gap_y(point, end), t, gap)
+  spans_gap(offset_x(point, start), offset_x(point, end), t, gap)
+    and spans_gap(offset_y(point, start), offset_y(point, end), t, gap)
     and min(min(a, b), min(c, d)) <= 0 <= max(max(a, b), max(c, d))
 }
 
@@ -72,7 +75,9 @@ pub spec fn leftness_beside(
   start: Motion,
   end: Motion,
 ) -> Polynomial {
-  leftness(point, start, end).plus(gap_x(start, end).scaled(y)).minus(gap_y(start, end).scaled(x))
+  leftness(point, start, end)
+    .plus(offset_x(start, end).scaled(y))
+    .minus(offset_y(start, end).scaled(x))
 }
 
 // Each edge has its ends on opposite sides of the other's line.

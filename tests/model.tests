@@ -16,7 +16,7 @@ fn line(first: Int, last: Int) -> Line {
 fn Line.at(self, t: Surd) -> Surd { t.scaled(@speed).plus(@start) }
 
 // How far q is from p along each axis.
-fn gaps(p: Motion, q: Motion) -> (Line, Line) {
+fn offsets(p: Motion, q: Motion) -> (Line, Line) {
   (line(q.from.x - p.from.x, q.to.x - p.to.x), line(q.from.y - p.from.y, q.to.y - p.to.y))
 }
 
@@ -24,14 +24,14 @@ pub fn start_of_move() -> Surd { ratio(integer(0), integer(1)) }
 
 // Which side of the line from start to end the point is on.
 fn side(point: Motion, start: Motion, end: Motion, t: Surd) -> Int {
-  (edge_x, edge_y) = gaps(start, end)
-  (point_x, point_y) = gaps(start, point)
+  (edge_x, edge_y) = offsets(start, end)
+  (point_x, point_y) = offsets(start, point)
   edge_x.at(t).mul(point_y.at(t)).sub(edge_y.at(t).mul(point_x.at(t))).sign()
 }
 
 pub fn is_on_edge(point: Motion, start: Motion, end: Motion, t: Surd) -> Bool {
-  (start_x, start_y) = gaps(point, start)
-  (end_x, end_y) = gaps(point, end)
+  (start_x, start_y) = offsets(point, start)
+  (end_x, end_y) = offsets(point, end)
   start_x.at(t).sign() * end_x.at(t).sign() <= 0
     and start_y.at(t).sign() * end_y.at(t).sign() <= 0
     and side(point, start, end, t) == 0
@@ -39,9 +39,9 @@ pub fn is_on_edge(point: Motion, start: Motion, end: Motion, t: Surd) -> Bool {
 
 // A point can only arrive on an edge as it reaches its line, or comes level with one of its ends.
 pub fn first_meeting(point: Motion, start: Motion, end: Motion) -> Surd? {
-  (edge_x, edge_y) = gaps(start, end)
-  (start_x, start_y) = gaps(start, point)
-  (end_x, end_y) = gaps(end, point)
+  (edge_x, edge_y) = offsets(start, end)
+  (start_x, start_y) = offsets(start, point)
+  (end_x, end_y) = offsets(end, point)
   var candidates = roots_of(
     edge_x.speed.mul(start_y.speed).sub(edge_y.speed.mul(start_x.speed)),
     edge_x.speed.mul(start_y.start)
@@ -52,8 +52,8 @@ pub fn first_meeting(point: Motion, start: Motion, end: Motion) -> Surd? {
   )
 
   candidates.push(start_of_move())
-  for gap in [start_x, start_y, end_x, end_y] {
-    candidates.append(roots_of(integer(0), gap.speed, gap.start))
+  for offset in [start_x, start_y, end_x, end_y] {
+    candidates.append(roots_of(integer(0), offset.speed, offset.start))
   }
 
   earliest(candidates.filter(t => {
@@ -80,8 +80,8 @@ pub fn edges_cross(one: (Motion, Motion), other: (Motion, Motion), t: Surd) -> B
 pub fn Shape.encloses(self, point: Motion, t: Surd) -> Bool {
   var turns = 0
   for (start, end) in @edges() {
-    starts_right = gaps(point, start).0.at(t).sign() > 0
-    ends_right = gaps(point, end).0.at(t).sign() > 0
+    starts_right = offsets(point, start).0.at(t).sign() > 0
+    ends_right = offsets(point, end).0.at(t).sign() > 0
     if starts_right and not ends_right and side(point, start, end, t) > 0 { turns += 1 }
     if ends_right and not starts_right and side(point, start, end, t) < 0 { turns -= 1 }
   }

@@ -10,7 +10,7 @@ import ../geometry/motions { Motion, Position }
 // How far a box reaches right, up, left and down, at the start and at the end.
 data Bounds { from: [Int; 4], to: [Int; 4] }
 
-// The time at which a gap closes or opens.
+// The time at which a separation closes or opens.
 data Crossing { distance: Int, speed: Int }
 
 // Node i of the tree has the children 2i + 1 and 2i + 2, and the leaves come last.

@@ -36,17 +36,17 @@ pub proof fn Bounds.nears_at_corner(
 proof fn Bounds.nears_by_sides(self, other: Bounds, p: Motion, q: Motion, t: Instant, gap: Margin) {
   require @has(p), other.has(q), is_in_move(t)
 
-  claim t.sign_of(less(gap_x(p, q), gap)) > 0 or @nearly_reaches(other, 0, t, gap)
-  claim t.sign_of(less(gap_y(p, q), gap)) > 0 or @nearly_reaches(other, 1, t, gap)
-  claim t.sign_of(less(gap_x(p, q), -gap)) < 0 or @nearly_reaches(other, 2, t, gap)
-  claim t.sign_of(less(gap_y(p, q), -gap)) < 0 or @nearly_reaches(other, 3, t, gap)
+  claim t.sign_of(less(offset_x(p, q), gap)) > 0 or @nearly_reaches(other, 0, t, gap)
+  claim t.sign_of(less(offset_y(p, q), gap)) > 0 or @nearly_reaches(other, 1, t, gap)
+  claim t.sign_of(less(offset_x(p, q), -gap)) < 0 or @nearly_reaches(other, 2, t, gap)
+  claim t.sign_of(less(offset_y(p, q), -gap)) < 0 or @nearly_reaches(other, 3, t, gap)
 
-  t.scales(less(gap_x(p, q), gap), -1)
-  t.scales(less(gap_y(p, q), gap), -1)
-  rises(less(gap_x(p, q), gap).scaled(-1), less(@overlap(other, 0), -gap), t)
-  rises(less(gap_y(p, q), gap).scaled(-1), less(@overlap(other, 1), -gap), t)
-  rises(less(gap_x(p, q), -gap), less(@overlap(other, 2), -gap), t)
-  rises(less(gap_y(p, q), -gap), less(@overlap(other, 3), -gap), t)
+  t.scales(less(offset_x(p, q), gap), -1)
+  t.scales(less(offset_y(p, q), gap), -1)
+  rises(less(offset_x(p, q), gap).scaled(-1), less(@overlap(other, 0), -gap), t)
+  rises(less(offset_y(p, q), gap).scaled(-1), less(@overlap(other, 1), -gap), t)
+  rises(less(offset_x(p, q), -gap), less(@overlap(other, 2), -gap), t)
+  rises(less(offset_y(p, q), -gap), less(@overlap(other, 3), -gap), t)
 }
 
 // And then they meet once one is widened, unless it's empty.
@@ -149,7 +149,7 @@ pub proof fn Bounds.sweeps_meet(self, other: Bounds, t: Instant) {
   t.constant(other_ground.overlap(ground, 3).c)
 }
 
-// Whether an instant is from when a gap closes until it opens, given its size at each end.
+// Whether an instant is from when a separation closes until it opens, given its size at each end.
 spec fn is_in_span(t: Instant, first: Int, last: Int) -> Bool {
   (first <= 0 or (last <= 0 and t.order(first, first - last) >= 0))
     and (last <= 0 or t.order(-first, last - first) <= 0)
@@ -172,7 +172,7 @@ spec fn is_from_to(t: Instant, entry: Crossing, exit: Crossing) -> Bool {
 }
 
 proof fn Bounds.side_has_span(self, other: Bounds, i: Int, t: Instant) {
-  spec (before, after) = (gaps(@from, other.from)[i], gaps(@to, other.to)[i])
+  spec (before, after) = (separations(@from, other.from)[i], separations(@to, other.to)[i])
 
   require 0 <= i < 4, is_in_move(t), @meets_at(other, t)
 

@@ -83,8 +83,24 @@ proof fn meets_sliding_edge(
   prove leftness(point, start, end) == line(whole, -distance).scaled(-flip)
   t.scales(line(whole, -distance), -flip)
   if t.order(distance, whole) == 0 {
-    is_between_ends(gap_x(point, start), gap_x(point, end), edge.from.x, distance, along, whole, t)
-    is_between_ends(gap_y(point, start), gap_y(point, end), edge.from.y, distance, along, whole, t)
+    is_between_ends(
+      offset_x(point, start),
+      offset_x(point, end),
+      edge.from.x,
+      distance,
+      along,
+      whole,
+      t,
+    )
+    is_between_ends(
+      offset_y(point, start),
+      offset_y(point, end),
+      edge.from.y,
+      distance,
+      along,
+      whole,
+      t,
+    )
   }
 }
 
@@ -117,16 +133,18 @@ proof fn side_at_start(point: Motion, start: Motion, end: Motion, t: Instant) {
 }
 
 // A distance that's zero at a time is within one tick's worth of zero at that time's tick.
-proof fn zero_is_near(gap: Polynomial, time: Time) {
-  require gap.a == 0, time.instant().sign_of(gap) == 0
+proof fn zero_is_near(offset: Polynomial, time: Time) {
+  require offset.a == 0, time.instant().sign_of(offset) == 0
 
-  claim -max(gap.b, -gap.b) <= gap.c * ticks_per_move + gap.b * deadline(time) <= max(gap.b, -gap.b)
+  claim -max(offset.b, -offset.b)
+    <= offset.c * ticks_per_move + offset.b * deadline(time)
+    <= max(offset.b, -offset.b)
 
   (t, tick) = (time.instant(), deadline(time))
-  value = gap.c * ticks_per_move + gap.b * tick
+  value = offset.c * ticks_per_move + offset.b * tick
   time.orders_by_tick(tick - 1)
-  t.shifts(ticks_per_move, gap, gap.b, line(ticks_per_move, -tick), value)
-  t.shifts(ticks_per_move, gap, gap.b, line(ticks_per_move, 1 - tick), value - gap.b)
+  t.shifts(ticks_per_move, offset, offset.b, line(ticks_per_move, -tick), value)
+  t.shifts(ticks_per_move, offset, offset.b, line(ticks_per_move, 1 - tick), value - offset.b)
 }
 
 proof fn together_by_length(p: Motion, q: Motion, time: Time) {
@@ -139,7 +157,7 @@ proof fn together_by_length(p: Motion, q: Motion, time: Time) {
       and is_near_zero(between.from.y, between.to.y, deadline(time))
   }
 
-  (t, x, y) = (time.instant(), gap_x(p, q), gap_y(p, q))
+  (t, x, y) = (time.instant(), offset_x(p, q), offset_y(p, q))
   t.multiplies(x, x)
   t.multiplies(y, y)
   t.adds(x.times(x), y.times(y), dot_product(between, between).quadratic().polynomial())

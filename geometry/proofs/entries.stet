@@ -90,7 +90,7 @@ proof fn closes_in_time(p: Int, q: Int, r: Int, s: Int, t: Instant, limit: Tick)
   }
 }
 
-// Whether a float is a little before an overlap's gap closes, and whether it's about when it opens.
+// Whether a float is a little before a separation closes, and whether it's about when it opens.
 spec fn is_closing(time: F32, p: Overlap, q: Overlap) -> Bool {
   if p >= 0 { time == 0.0 } else { q < 0 or is_short_of(time, -p, q - p) }
 }
@@ -117,7 +117,7 @@ proof fn times_are_early(
   }
 }
 
-// A gap, or the change in one over the move.
+// A separation, or the change in one over the move.
 type Length = Int where 1 <= it <= 2_100_000_000
 
 spec fn quotient(distance: Length, speed: Length) -> F64 { F64(distance) / F64(speed) }
@@ -309,22 +309,25 @@ proof fn Approach.side_is_close(self, bounds: Bounds, other: Rectangle, side: Si
   claim is_closing(greater(@closes(other, side), 0.0), p, q)
   claim is_opening(@opens(other, side), p, q)
 
-  gap = @sides[side] - other.reaches[side]
+  separation = @sides[side] - other.reaches[side]
   speed = bounds.to.reaches[side ^ 2] - bounds.from.reaches[side ^ 2]
-  paced_times_are_close(gap, speed)
+  paced_times_are_close(separation, speed)
 }
 
-proof fn paced_times_are_close(gap: i32, speed: i32) {
+proof fn paced_times_are_close(separation: i32, speed: i32) {
   spec (closing, opening, lasting) = (paces(speed).0, paces(speed).1, paces(speed).2)
-  spec (closes, opens) = (F32(gap) * closing, F32(gap) * opening + lasting)
+  spec (closes, opens) = (F32(separation) * closing, F32(separation) * opening + lasting)
 
-  require -2_100_000_000 <= gap <= 2_100_000_000, -2_100_000_000 <= speed <= 2_100_000_000
+  require -2_100_000_000 <= separation <= 2_100_000_000, -2_100_000_000 <= speed <= 2_100_000_000
 
-  claim if gap <= 0 { closes <= 0.0 }
-  claim if gap >= 1 and speed >= 1 { closes > 0.0 and is_short_of(closes, gap, speed) }
+  claim if separation <= 0 { closes <= 0.0 }
+  claim if separation >= 1 and speed >= 1 {
+    closes > 0.0 and is_short_of(closes, separation, speed)
+  }
+
   claim if speed >= 0 { opens >= 2.0 }
-  claim if speed <= -1 and gap == 0 { opens == 0.0 }
-  claim if speed <= -1 and gap <= -1 { is_about(opens, -gap, -speed) }
+  claim if speed <= -1 and separation == 0 { opens == 0.0 }
+  claim if speed <= -1 and separation <= -1 { is_about(opens, -separation, -speed) }
 }
 
 // A box that stays within a rectangle meets nothing that keeps clear of it.

@@ -80,10 +80,10 @@ proof fn Hit.crosses_at_start(self, first: Outline, second: Outline, t: Instant)
 proof fn near_both_ways(p: Motion, q: Motion, t: Instant, gap: Margin) {
   claim are_near(p, q, t, gap) == are_near(q, p, t, gap)
 
-  t.scales(less(gap_x(p, q), gap), -1)
-  t.scales(less(gap_y(p, q), gap), -1)
-  t.scales(less(gap_x(p, q), -gap), -1)
-  t.scales(less(gap_y(p, q), -gap), -1)
+  t.scales(less(offset_x(p, q), gap), -1)
+  t.scales(less(offset_y(p, q), gap), -1)
+  t.scales(less(offset_x(p, q), -gap), -1)
+  t.scales(less(offset_y(p, q), -gap), -1)
 }
 
 // The hit that answers for a touch between edges.

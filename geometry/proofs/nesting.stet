@@ -128,9 +128,9 @@ proof fn starts_on_edge(point: Motion, start: Motion, end: Motion, t: Instant) {
   claim is_on_edge(point, start, end, t) == lies_on(point.from, start.from, end.from)
 
   unfold is_on_edge(point, start, end, t)
-  t.starts_with(gap_x(point, start))
-  t.starts_with(gap_y(point, start))
-  t.starts_with(gap_y(point, end))
+  t.starts_with(offset_x(point, start))
+  t.starts_with(offset_y(point, start))
+  t.starts_with(offset_y(point, end))
 }
 
 proof fn all_follow(inner: Outline, corner: Int, outer: Outline) {

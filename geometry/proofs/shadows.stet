@@ -84,7 +84,7 @@ proof fn Direction.parts_edges(
 
 // How far the second point is to the left of the place that's x and y from the first, at each time.
 spec fn Direction.lead(self, point: Motion, x: Int, y: Int, other: Motion) -> Polynomial {
-  less(gap_y(point, other), y).scaled(@x).minus(less(gap_x(point, other), x).scaled(@y))
+  less(offset_y(point, other), y).scaled(@x).minus(less(offset_x(point, other), x).scaled(@y))
 }
 
 // An edge that's to the left of a square's leftmost corner doesn't meet the square.

@@ -16,10 +16,10 @@ spec fn Pair.leftness(self, x: Int, y: Int) -> Polynomial {
 }
 
 // How far the edge's ends are to the right of a place beside the point, and how far above it.
-spec fn Pair.start_x(self, x: Int) -> Polynomial { less(gap_x(@point, @start), x) }
-spec fn Pair.start_y(self, y: Int) -> Polynomial { less(gap_y(@point, @start), y) }
-spec fn Pair.end_x(self, x: Int) -> Polynomial { less(gap_x(@point, @end), x) }
-spec fn Pair.end_y(self, y: Int) -> Polynomial { less(gap_y(@point, @end), y) }
+spec fn Pair.start_x(self, x: Int) -> Polynomial { less(offset_x(@point, @start), x) }
+spec fn Pair.start_y(self, y: Int) -> Polynomial { less(offset_y(@point, @start), y) }
+spec fn Pair.end_x(self, x: Int) -> Polynomial { less(offset_x(@point, @end), x) }
+spec fn Pair.end_y(self, y: Int) -> Polynomial { less(offset_y(@point, @end), y) }
 
 // Whether the place that's x and y from the point is on the edge.
 spec fn Pair.has_on_edge(self, x: Int, y: Int, t: Instant) -> Bool {
@@ -70,8 +70,8 @@ proof fn Pair.shifts_alike(self, x: Int, y: Int, t: Instant) {
 }
 
 proof fn Pair.is_like(self, x: Int, y: Int, point: Motion, start: Motion, end: Motion, t: Instant) {
-  require gap_x(point, start) == @start_x(x), gap_y(point, start) == @start_y(y)
-  require gap_x(point, end) == @end_x(x), gap_y(point, end) == @end_y(y)
+  require offset_x(point, start) == @start_x(x), offset_y(point, start) == @start_y(y)
+  require offset_x(point, end) == @end_x(x), offset_y(point, end) == @end_y(y)
 
   claim @has_on_edge(x, y, t) == is_on_edge(point, start, end, t)
   claim is_small(@leftness(x, y))
@@ -82,8 +82,8 @@ proof fn Pair.is_like(self, x: Int, y: Int, point: Motion, start: Motion, end: M
 }
 
 proof fn Pair.multiplies_out(self, x: Int, y: Int) {
-  spec across = gap_x(@start, @end)
-  spec up = gap_y(@start, @end)
+  spec across = offset_x(@start, @end)
+  spec up = offset_y(@start, @end)
 
   claim @leftness(x, y) == @start_x(x).times(@end_y(y)).minus(@start_y(y).times(@end_x(x)))
   claim @leftness(x, y) == up.times(@start_x(x)).minus(across.times(@start_y(y)))
@@ -104,8 +104,8 @@ spec data Signs {
 
 spec fn Pair.signs(self, t: Instant) -> Signs {
   Signs {
-    across: t.sign_of(gap_x(@start, @end)),
-    up: t.sign_of(gap_y(@start, @end)),
+    across: t.sign_of(offset_x(@start, @end)),
+    up: t.sign_of(offset_y(@start, @end)),
     start_x: (t.sign_of(@start_x(-@gap)), t.sign_of(@start_x(@gap))),
     start_y: (t.sign_of(@start_y(-@gap)), t.sign_of(@start_y(@gap))),
     end_x: (t.sign_of(@end_x(-@gap)), t.sign_of(@end_x(@gap))),
@@ -129,8 +129,8 @@ proof fn Pair.is_near_by_depth(self, t: Instant) { claim @is_near(t) == (@signs(
 
 // How the signs at one corner of the square follow from each other.
 proof fn Pair.relates_corner(self, x: Int, y: Int, t: Instant) {
-  spec across = gap_x(@start, @end)
-  spec up = gap_y(@start, @end)
+  spec across = offset_x(@start, @end)
+  spec up = offset_y(@start, @end)
 
   claim adds_up(t.sign_of(@start_x(x)), t.sign_of(across), t.sign_of(@end_x(x)))
   claim adds_up(t.sign_of(@start_y(y)), t.sign_of(up), t.sign_of(@end_y(y)))
@@ -187,12 +187,12 @@ proof fn Pair.relates_places(self, low: Int, high: Int, other: Int, t: Instant) 
   claim adds_up(t.sign_of(@end_y(high)), step, t.sign_of(@end_y(low)))
   claim adds_up(
     t.sign_of(@leftness(high, other)),
-    product_sign(step, t.sign_of(gap_y(@start, @end))),
+    product_sign(step, t.sign_of(offset_y(@start, @end))),
     t.sign_of(@leftness(low, other)),
   )
   claim adds_up(
     t.sign_of(@leftness(other, low)),
-    product_sign(step, t.sign_of(gap_x(@start, @end))),
+    product_sign(step, t.sign_of(offset_x(@start, @end))),
     t.sign_of(@leftness(other, high)),
   )
 
@@ -200,8 +200,22 @@ proof fn Pair.relates_places(self, low: Int, high: Int, other: Int, t: Instant) 
   t.shifts(1, @start_y(low), 1, @start_y(high), high - low)
   t.shifts(1, @end_x(low), 1, @end_x(high), high - low)
   t.shifts(1, @end_y(low), 1, @end_y(high), high - low)
-  t.combines(1, @leftness(low, other), 1, @leftness(high, other), high - low, gap_y(@start, @end))
-  t.combines(1, @leftness(other, high), 1, @leftness(other, low), high - low, gap_x(@start, @end))
+  t.combines(
+    1,
+    @leftness(low, other),
+    1,
+    @leftness(high, other),
+    high - low,
+    offset_y(@start, @end),
+  )
+  t.combines(
+    1,
+    @leftness(other, high),
+    1,
+    @leftness(other, low),
+    high - low,
+    offset_x(@start, @end),
+  )
 }
 
 // An edge that has arrived is near, and one that's only just near has arrived.
@@ -413,10 +427,10 @@ spec fn Outside.is_inside(self, t: Instant) -> Bool {
 proof fn near_by_sides(center: Motion, point: Motion, t: Instant, gap: Margin) {
   spec outside = Outside(center, point, gap)
 
-  claim outside.is_within(0, t) == (t.sign_of(less(gap_x(center, point), gap)) <= 0)
-  claim outside.is_within(1, t) == (t.sign_of(less(gap_y(center, point), gap)) <= 0)
-  claim outside.is_within(2, t) == (t.sign_of(less(gap_x(center, point), -gap)) >= 0)
-  claim outside.is_within(3, t) == (t.sign_of(less(gap_y(center, point), -gap)) >= 0)
+  claim outside.is_within(0, t) == (t.sign_of(less(offset_x(center, point), gap)) <= 0)
+  claim outside.is_within(1, t) == (t.sign_of(less(offset_y(center, point), gap)) <= 0)
+  claim outside.is_within(2, t) == (t.sign_of(less(offset_x(center, point), -gap)) >= 0)
+  claim outside.is_within(3, t) == (t.sign_of(less(offset_y(center, point), -gap)) >= 0)
 
   t.scales(outside.excess(2), -1)
   t.scales(outside.excess(3), -1)

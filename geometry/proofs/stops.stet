@@ -251,7 +251,7 @@ proof fn near_at_start(p: Motion, q: Motion, t: Instant, gap: Margin) {
   claim are_near(p, q, t, gap)
     == (max((q.from.x - p.from.x).abs(), (q.from.y - p.from.y).abs()) <= gap)
 
-  t.keeps_start(less(gap_x(p, q), gap))
+  t.keeps_start(less(offset_x(p, q), gap))
 }
 
 proof fn winds_alike(still: Outline, mover: Outline, point: Position, edges: Int) {

@@ -7,7 +7,7 @@ spec data Course { from: Whole, speed: Whole }
   where size_of(from.x) <= 1_000_000_000 and size_of(from.y) <= 1_000_000_000
 
 spec fn course(base: Motion, tip: Motion) -> Course {
-  (x, y) = (gap_x(base, tip), gap_y(base, tip))
+  (x, y) = (offset_x(base, tip), offset_y(base, tip))
   Course { from: Whole { x: i32(x.c), y: i32(y.c) }, speed: Whole { x: i32(x.b), y: i32(y.b) } }
 }
 
@@ -33,13 +33,13 @@ proof fn on_edge_meets(point: Motion, start: Motion, end: Motion, t: Instant) {
   claim course(start, point).meets(course(end, start), t)
 
   (u, edge) = (course(point, start), course(start, end))
-  prove u.x() == gap_x(point, start) and u.x().plus(edge.x()) == gap_x(point, end)
-  prove u.y() == gap_y(point, start) and u.y().plus(edge.y()) == gap_y(point, end)
+  prove u.x() == offset_x(point, start) and u.x().plus(edge.x()) == offset_x(point, end)
+  prove u.y() == offset_y(point, start) and u.y().plus(edge.y()) == offset_y(point, end)
   prove u.x().times(edge.y()).minus(u.y().times(edge.x())) == leftness(point, start, end)
-  t.scales(gap_x(point, start), -1)
-  t.scales(gap_y(point, start), -1)
-  t.scales(gap_x(point, end), -1)
-  t.scales(gap_y(point, end), -1)
+  t.scales(offset_x(point, start), -1)
+  t.scales(offset_y(point, start), -1)
+  t.scales(offset_x(point, end), -1)
+  t.scales(offset_y(point, end), -1)
 }
 
 proof fn root_is_gone_by(c: Int, b: Int, a: Int, t: Instant, tick: Tick, limit: Tick) {
