@@ -51,8 +51,9 @@ pub type ExactForm = forms.ExactForm
 pub type Fraction = forms.Fraction
 pub type Surd = forms.Surd
 
-// These are only for claims. An instant is any number that can be written with one square root.
-pub type Margin = motions.Margin
+// These are only for claims. A Margin is a gap that's in range, and an Instant is any number that
+// can be written with one square root.
+pub type Margin = motions.Gap
 pub type Pitch = sockets.Pitch
 pub type Instant = instants.Instant
 pub type Polynomial = instants.Polynomial
@@ -159,9 +160,9 @@ pub fn find_stop(mover: Outline, obstacles: [Outline], gap: Int) -> Stop fails G
   // A mover that only slides keeps its shape, so its stop is never reshaped.
   claim if succeeds and only_slides(mover) { keeps_shape(result.corners, mover) }
 
-  margin = gaps.checked_gap(mover, gap)
+  valid_gap = gaps.checked_gap(mover, gap)
   gaps.check_still(obstacles)
-  stops.find_stop(mover, obstacles, margin)
+  stops.find_stop(mover, obstacles, valid_gap)
 }
 
 // The stop of `find_stop`, slid so that its corner 0 is on a socket, which is a point whose x and y
@@ -198,7 +199,7 @@ pub fn find_socket_stop(mover: Outline, obstacles: [Outline], gap: Int, pitch: I
   // A mover that only slides keeps its shape, so its stop is never reshaped.
   claim if succeeds and only_slides(mover) { keeps_shape(result.corners, mover) }
 
-  margin = gaps.checked_gap(mover, gap)
+  valid_gap = gaps.checked_gap(mover, gap)
   gaps.check_still(obstacles)
-  sockets.find_socket_stop(mover, obstacles, margin, sockets.checked_pitch(pitch))
+  sockets.find_socket_stop(mover, obstacles, valid_gap, sockets.checked_pitch(pitch))
 }

@@ -8,7 +8,7 @@ must only panic explicitly
 
 import ../exact/instants { Instant }
 import ./hits { Touch }
-import ./motions { Margin, point_at }
+import ./motions { Gap, point_at }
 import ./obstacles { first_obstacle, stays_clear }
 import ./outlines { Feature, Outline, ends_of }
 
@@ -27,7 +27,7 @@ pub fn Blockers.add(edit self, feature: Feature, index: Size) {
 }
 
 // Whether any of them blocks this move too.
-pub fn Blockers.block(self, move: Outline, obstacles: [Outline], gap: Margin) -> Bool {
+pub fn Blockers.block(self, move: Outline, obstacles: [Outline], gap: Gap) -> Bool {
   proved require move.fits(gap), @are_within(move.corner_count(), obstacles.size)
   claim if result { not stays_clear(move, obstacles, gap) }
 
@@ -39,13 +39,7 @@ pub fn Blockers.block(self, move: Outline, obstacles: [Outline], gap: Margin) ->
   false
 }
 
-fn is_edge_blocked(
-  move: Outline,
-  edge: Size,
-  obstacles: [Outline],
-  index: Size,
-  gap: Margin,
-) -> Bool {
+fn is_edge_blocked(move: Outline, edge: Size, obstacles: [Outline], index: Size, gap: Gap) -> Bool {
   proved require move.fits(gap), edge < move.corner_count(), index < obstacles.size
   claim if result { not stays_clear(move, obstacles, gap) }
 
@@ -73,7 +67,7 @@ proof fn shares_touch(
   obstacle: Outline,
   touch: Touch,
   t: Instant,
-  gap: Margin,
+  gap: Gap,
 ) {
   spec feature = match touch.first {
     :corner(i) => Feature.corner(if i == 0 { edge } else { whole.after(edge) })

@@ -11,7 +11,7 @@ import ../exact/instants { Instant, Polynomial, line }
 import ../exact/roots { Quadratic }
 import ../exact/signs { product_sign, signs_multiply, signum }
 import ../exact/times { Tick, Time, is_up_to, sign_at, ticks_per_move }
-import ./motions { Corner, Margin, Motion, Position, max_coordinate }
+import ./motions { Corner, Gap, Motion, Position, max_coordinate }
 import ./rows { greater, horizon, is_early, is_late, lesser, slack, too_late }
 import ./touching { are_crossed, offset_x, offset_y, is_in_move, is_near_edge, leftness, less }
 
@@ -85,14 +85,14 @@ pub inline fn Bounds.union(self, other: Bounds) -> Bounds {
 pub inline fn Bounds.sweep(self) -> Rectangle { @from.union(@to) }
 
 // The box with a margin all around it. An empty one stays empty.
-pub inline fn Bounds.widened(self, gap: Margin) -> Bounds {
+pub inline fn Bounds.widened(self, gap: Gap) -> Bounds {
   proved require @fits(gap)
   claim result.includes(self) and result == @with_margin(gap)
 
   if gap == 0 { self } else { Bounds { from: @from.widened(gap), to: @to.widened(gap) } }
 }
 
-inline fn Rectangle.widened(self, gap: Margin) -> Rectangle {
+inline fn Rectangle.widened(self, gap: Gap) -> Rectangle {
   proved require @leaves_room(gap)
 
   var reaches = @reaches
@@ -104,7 +104,7 @@ inline fn Rectangle.widened(self, gap: Margin) -> Rectangle {
 }
 
 // Whether a margin around it stays in range.
-pub inline fn Rectangle.leaves_room(self, gap: Margin) -> Bool {
+pub inline fn Rectangle.leaves_room(self, gap: Gap) -> Bool {
   max(max(@reaches[0], @reaches[1]), max(@reaches[2], @reaches[3])) + gap <= max_coordinate
 }
 
@@ -369,11 +369,9 @@ pub spec fn Rectangle.shares_a_point(self, other: Rectangle) -> Bool {
 
 pub spec fn Bounds.has(self, point: Motion) -> Bool { @from.has(point.from) and @to.has(point.to) }
 
-pub spec fn Bounds.fits(self, gap: Margin) -> Bool {
-  @from.leaves_room(gap) and @to.leaves_room(gap)
-}
+pub spec fn Bounds.fits(self, gap: Gap) -> Bool { @from.leaves_room(gap) and @to.leaves_room(gap) }
 
-pub spec fn Bounds.with_margin(self, gap: Margin) -> Bounds {
+pub spec fn Bounds.with_margin(self, gap: Gap) -> Bounds {
   if @fits(gap) {
     Bounds { from: @from.with_margin(gap), to: @to.with_margin(gap) }
   } else {
@@ -381,14 +379,14 @@ pub spec fn Bounds.with_margin(self, gap: Margin) -> Bounds {
   }
 }
 
-spec fn Rectangle.with_margin(self, gap: Margin) -> Rectangle {
+spec fn Rectangle.with_margin(self, gap: Gap) -> Rectangle {
   require @leaves_room(gap)
 
   [a, b, c, d] = @reaches
   Rectangle { reaches: [further(a, gap), further(b, gap), further(c, gap), further(d, gap)] }
 }
 
-spec fn further(reach: Reach, gap: Margin) -> Reach {
+spec fn further(reach: Reach, gap: Gap) -> Reach {
   require reach + gap <= max_coordinate
 
   if reach < -max_coordinate { reach } else { reach + i32(gap) }

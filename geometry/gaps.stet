@@ -2,7 +2,7 @@
 
 must only panic explicitly
 
-import ./motions { Margin, max_coordinate }
+import ./motions { Gap, max_coordinate }
 import ./obstacles { comes_first }
 import ./outlines { Outline }
 import ./search { Contact }
@@ -20,7 +20,7 @@ GapRefusal is Shown {
   }
 }
 
-pub fn checked_gap(mover: Outline, gap: Int) -> Margin fails GapRefusal {
+pub fn checked_gap(mover: Outline, gap: Int) -> Gap fails GapRefusal {
   claim succeeds == (gap >= 0 and mover.fits(gap))
   claim if succeeds { result == gap }
 
@@ -43,7 +43,7 @@ pub spec fn is_first_approach(
   found: (Size, Contact)?,
   mover: Outline,
   obstacles: [Outline],
-  gap: Margin,
+  gap: Gap,
 ) -> Bool {
   (if found is some((index, contact)) {
     index < obstacles.size and contact.is_real(mover, obstacles[index], gap)

@@ -11,7 +11,7 @@ import ../exact/instants { Instant, line }
 import ../exact/times { Tick, Time, deadline, is_up_to, ticks_per_move }
 import ./bounds { Bounds }
 import ./edges { coincide, edges_cross, first_meeting }
-import ./motions { Margin, Motion, fits }
+import ./motions { Gap, Motion, fits }
 import ./outlines { Feature, Outline, corner_after, ends_of }
 import ./squares { first_nearing, is_near_point }
 import ./touching {
@@ -29,7 +29,7 @@ pub type Way = crossing | first_corner | second_corner
 pub data Hit { first: Size, second: Size, way: Way }
 
 // Whether the edges touch, or are within the gap, in that way at an instant of the move.
-pub spec fn Hit.happens(self, first: Outline, second: Outline, t: Instant, gap: Margin) -> Bool {
+pub spec fn Hit.happens(self, first: Outline, second: Outline, t: Instant, gap: Gap) -> Bool {
   opaque
 
   claim if result { @is_in(first, second) and is_in_move(t) }
@@ -48,7 +48,7 @@ pub spec fn Hit.is_in(self, first: Outline, second: Outline) -> Bool {
 }
 
 // Whether the features touch, or are within the gap, at an instant of the move.
-pub spec fn Touch.is_true(self, first: Outline, second: Outline, t: Instant, gap: Margin) -> Bool {
+pub spec fn Touch.is_true(self, first: Outline, second: Outline, t: Instant, gap: Gap) -> Bool {
   is_in_move(t)
     and (@is_of_edges(first, second, t, gap)
       or (t.order(0, 1) == 0 and @is_of_interior(first, second)))
@@ -56,13 +56,7 @@ pub spec fn Touch.is_true(self, first: Outline, second: Outline, t: Instant, gap
 
 // Whether a touch names a corner and the corner or edge that it's at, or two edges that cross at
 // the start.
-pub spec fn Touch.is_of_edges(
-  self,
-  first: Outline,
-  second: Outline,
-  t: Instant,
-  gap: Margin,
-) -> Bool {
+pub spec fn Touch.is_of_edges(self, first: Outline, second: Outline, t: Instant, gap: Gap) -> Bool {
   match (@first, @second) {
     (:corner(i), :corner(j)) =>
       first.has(i) and second.has(j) and are_near(first.corner(i), second.corner(j), t, gap)
@@ -86,13 +80,7 @@ pub spec fn Touch.is_of_interior(self, first: Outline, second: Outline) -> Bool 
 }
 
 // Whether a point is within the gap of an edge, and of neither of its ends.
-spec fn is_within_edge(
-  point: Motion,
-  outline: Outline,
-  edge: Int,
-  t: Instant,
-  gap: Margin,
-) -> Bool {
+spec fn is_within_edge(point: Motion, outline: Outline, edge: Int, t: Instant, gap: Gap) -> Bool {
   (start, end) = (outline.corner(edge), outline.edge_end(edge))
   outline.has(edge)
     and is_near_edge(point, start, end, t, gap)
@@ -101,7 +89,7 @@ spec fn is_within_edge(
 }
 
 // The first time, up to the limit, at which they do.
-pub fn Hit.time(self, first: Outline, second: Outline, limit: Tick, gap: Margin = 0) -> Time? {
+pub fn Hit.time(self, first: Outline, second: Outline, limit: Tick, gap: Gap = 0) -> Time? {
   proved require @is_in(first, second), first.fits(gap)
   claim if result is some(time) {
     @happens(first, second, time.instant(), gap) and deadline(time) <= limit
@@ -128,13 +116,7 @@ pub fn Hit.time(self, first: Outline, second: Outline, limit: Tick, gap: Margin 
   }
 }
 
-inline fn first_within(
-  point: Motion,
-  start: Motion,
-  end: Motion,
-  limit: Tick,
-  gap: Margin,
-) -> Time? {
+inline fn first_within(point: Motion, start: Motion, end: Motion, limit: Tick, gap: Gap) -> Time? {
   proved require fits(point, gap) or (fits(start, gap) and fits(end, gap))
   claim if result is some(time) {
     is_near_edge(point, start, end, time.instant(), gap) and deadline(time) <= limit
@@ -152,7 +134,7 @@ inline fn first_within(
 }
 
 // What touches at the hit's time.
-pub fn Hit.touch(self, first: Outline, second: Outline, time: Time, gap: Margin = 0) -> Touch {
+pub fn Hit.touch(self, first: Outline, second: Outline, time: Time, gap: Gap = 0) -> Touch {
   proved require @happens(first, second, time.instant(), gap)
   claim result.is_of_edges(first, second, time.instant(), gap)
   claim every touch: Touch {
@@ -179,7 +161,7 @@ pub fn Hit.touch(self, first: Outline, second: Outline, time: Time, gap: Margin 
 }
 
 // Names the place where a point is on an edge.
-fn feature_at(point: Motion, outline: Outline, edge: Size, time: Time, gap: Margin) -> Feature {
+fn feature_at(point: Motion, outline: Outline, edge: Size, time: Time, gap: Gap) -> Feature {
   proved require edge < outline.corner_count()
 
   (start, end) = ends_of(outline, edge)
@@ -187,7 +169,7 @@ fn feature_at(point: Motion, outline: Outline, edge: Size, time: Time, gap: Marg
   if is_at(point, end, time, gap) { :corner(corner_after(outline, edge)) } else { :edge(edge) }
 }
 
-inline fn is_at(p: Motion, q: Motion, time: Time, gap: Margin) -> Bool {
+inline fn is_at(p: Motion, q: Motion, time: Time, gap: Gap) -> Bool {
   claim result == are_near(p, q, time.instant(), gap)
 
   if gap == 0 { coincide(p, q, time) } else { is_near_point(p, q, time, gap) }

@@ -10,8 +10,9 @@ pub const max_coordinate = 500_000_000
 
 pub type Coordinate = Int where -max_coordinate <= it <= max_coordinate
 
-// A gap to keep, which can't be any wider and leave its margin in range.
-pub type Margin = Int where 0 <= it <= max_coordinate
+// A gap to keep. The ground that's within it of an outline is that outline's margin, which couldn't
+// stay in range if the gap were any wider.
+pub type Gap = Int where 0 <= it <= max_coordinate
 
 pub data Point { x: Int, y: Int }
 
@@ -95,7 +96,7 @@ pub inline fn Corner.motion(self) -> Motion {
 }
 
 // Whether a square margin around it stays in range.
-pub inline fn leaves_room(motion: Motion, gap: Margin) -> Bool {
+pub inline fn leaves_room(motion: Motion, gap: Gap) -> Bool {
   Motion { from, to } = motion
   max(max(from.x.abs(), from.y.abs()), max(to.x.abs(), to.y.abs())) + gap <= max_coordinate
 }

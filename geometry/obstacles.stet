@@ -9,7 +9,7 @@ import masks
 import ../exact/instants { Instant }
 import ./bounds { Approach, Lane8, Rectangle }
 import ./hits { Touch }
-import ./motions { Margin }
+import ./motions { Gap }
 import ./outlines { Outline, widened_bounds }
 import ./rows {
   Key, Slot, count_rises, early_key_is_within, is_next, first_key, is_within, key_after, key_of,
@@ -48,7 +48,7 @@ fn list_set_bits() -> [[Bit; 8]; 256] {
   lists
 }
 
-pub fn first_obstacle(mover: Outline, obstacles: [Outline], gap: Margin = 0) -> (Size, Contact)? {
+pub fn first_obstacle(mover: Outline, obstacles: [Outline], gap: Gap = 0) -> (Size, Contact)? {
   proved require mover.fits(gap)
   claim if result is some((index, contact)) {
     index < obstacles.size and contact.is_real(mover, obstacles[index], gap)
@@ -93,7 +93,7 @@ pub spec fn comes_first(
   mover: Outline,
   obstacle: Outline,
   index: Int,
-  gap: Margin,
+  gap: Gap,
 ) -> Bool {
   every touch: Touch {
     every t: Instant {
@@ -107,7 +107,7 @@ pub spec fn comes_first(
 }
 
 // Whether a move is never within the gap of any obstacle.
-pub spec fn stays_clear(move: Outline, obstacles: [Outline], gap: Margin) -> Bool {
+pub spec fn stays_clear(move: Outline, obstacles: [Outline], gap: Gap) -> Bool {
   every index in 0..obstacles.size {
     every touch: Touch {
       every t: Instant { not touch.is_true(move, obstacles[index], t, gap) }

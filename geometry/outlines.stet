@@ -10,7 +10,7 @@ import ../exact/times { Tick, is_up_to }
 import ./bounds { Bounds, Rectangle }
 import ./edges { side_of }
 import ./motions {
-  Corner, Margin, Motion, Point, Position, Refusal, are_still, four_corners, is_in_range,
+  Corner, Gap, Motion, Point, Position, Refusal, are_still, four_corners, is_in_range,
 }
 import ./touching { leftness_of, turn }
 import ./trees {
@@ -231,7 +231,7 @@ inline fn Outline.bounds_of_edges(self, start: Size, end: Size) -> Bounds {
   trees.bounds_of_edges(@chain(), @groups(), @count, start, end)
 }
 
-pub inline fn widened_bounds(outline: Outline, gap: Margin) -> Bounds {
+pub inline fn widened_bounds(outline: Outline, gap: Gap) -> Bounds {
   proved require outline.fits(gap)
   claim outline.bounds.fits(gap) and result == outline.bounds.widened(gap)
 
@@ -243,7 +243,7 @@ pub inline fn widened_bounds(outline: Outline, gap: Margin) -> Bounds {
 pub inline fn bounds_of_edge(outline: Outline, edge: Size) -> Bounds {
   proved require edge / leaf_size * leaf_size < outline.count
   claim if edge < outline.count { outline.is_edge_in(edge, result) }
-  claim every gap: Margin {
+  claim every gap: Gap {
     if edge < outline.count
         and motions.fits(outline.corner(edge), gap)
         and motions.fits(outline.edge_end(edge), gap) {

@@ -16,7 +16,7 @@ import ../exact/instants { Instant }
 import ../exact/times { Tick, Time, deadline, is_up_to, ticks_per_move }
 import ./bounds { Bounds }
 import ./hits { Hit, Touch }
-import ./motions { Margin }
+import ./motions { Gap }
 import ./nesting { are_nested, nested_boxes_meet, nested_or_hit, nesting }
 import ./outlines {
   Feature, Outline, bounds_of_edge, widened_bounds, children_of, has_room_for, leaf_of, root_of,
@@ -48,7 +48,7 @@ pub type Contact {
   claim @safe_time.denominator == 1 << 30 and @time.order(@safe_time.numerator + 1, 1 << 30) <= 0
 
 // Whether a contact's features touch at its time. It may only name an interior if no edges touch.
-pub spec fn Contact.is_real(self, first: Outline, second: Outline, gap: Margin) -> Bool {
+pub spec fn Contact.is_real(self, first: Outline, second: Outline, gap: Gap) -> Bool {
   t = @time.instant()
   @touch.is_true(first, second, t, gap)
     and (@touch.is_of_edges(first, second, t, gap)
@@ -78,7 +78,7 @@ pub type Search {
   ties: List<Hit> = [],
   // Without this, one hit at time zero is enough, and ties that won't be named may be dropped.
   needs_every_tie: Bool = false,
-  pub readonly gap: Margin,
+  pub readonly gap: Gap,
   mover: ProofOnly<Outline>,
   obstacles: ProofOnly<List<Outline>>,
 }
@@ -106,7 +106,7 @@ type Cause = edges(Hit) | nested(Touch)
 pub fn Search.new(
   mover: ProofOnly<Outline>,
   obstacles: ProofOnly<List<Outline>>,
-  gap: Margin = 0,
+  gap: Gap = 0,
 ) -> Search {
   proved require mover.fits(gap)
   claim result.is_among(mover, obstacles)
@@ -318,7 +318,7 @@ pub inline fn Search.contact(edit self, first: Outline, second: Outline) -> Cont
   Contact { time, safe_time: time.safe_time(), touch: cause.touch(first, second, time, @gap) }
 }
 
-fn Cause.touch(self, first: Outline, second: Outline, time: Time, gap: Margin) -> Touch {
+fn Cause.touch(self, first: Outline, second: Outline, time: Time, gap: Gap) -> Touch {
   proved require @is_true(first, second, time.instant(), gap)
 
   match self {
@@ -366,11 +366,7 @@ simd fn Search.split(
   splits_first = (b.height == 0) | ((a.height > 0) & is_larger)
   children = if splits_first { children_of(first, a) } else { children_of(second, b) }
   other = if splits_first { b_bounds } else { a_bounds.widened(@gap) }
-  spec (outline, node, margin) = if splits_first {
-    (first, a, @gap)
-  } else {
-    (second, b, Margin(0))
-  }
+  spec (outline, node, margin) = if splits_first { (first, a, @gap) } else { (second, b, Gap(0)) }
 
   prove every k in 0..group_size { children[k].fits(margin) } by {
     outline.box_fits(node.height - 1, group_size * node.index + k, margin)
@@ -450,7 +446,7 @@ simd fn Search.split(
   }
 }
 
-inline fn widened_group(group: Group, gap: Margin) -> Group {
+inline fn widened_group(group: Group, gap: Gap) -> Group {
   proved require every k in 0..group_size { group[k].fits(gap) }
   claim every k in 0..group_size { result[k] == group[k].widened(gap) }
 

@@ -10,7 +10,7 @@ part proofs/shadows
 
 import ../exact/instants { Instant, Polynomial }
 import ./bounds
-import ./motions { Corner, Margin, Motion, Position, max_coordinate }
+import ./motions { Corner, Gap, Motion, Position, max_coordinate }
 import ./squares
 import ./touching { are_crossed, offset_x, offset_y, is_in_move, is_near_edge, leftness, less }
 
@@ -28,7 +28,7 @@ type When = start | end
 
 // Whether the edges along one run of corners are surely never within the gap of those along
 // another.
-pub inline fn are_surely_apart(first: [Corner], second: [Corner], gap: Margin) -> Bool {
+pub inline fn are_surely_apart(first: [Corner], second: [Corner], gap: Gap) -> Bool {
   proved require first.size > 0, second.size > 0
   claim if result { are_parted(first, second, gap) }
 
@@ -53,7 +53,7 @@ inline fn chord(run: [Corner]) -> Direction {
   Direction { x: end.x - start.x, y: end.y - start.y }
 }
 
-inline fn Direction.parts(self, first: [Corner], second: [Corner], gap: Margin) -> Bool {
+inline fn Direction.parts(self, first: [Corner], second: [Corner], gap: Gap) -> Bool {
   proved require first.size > 0, second.size > 0
   claim if result {
     @keeps_left(first, second, gap) or @keeps_left(second, first, gap)
@@ -64,7 +64,7 @@ inline fn Direction.parts(self, first: [Corner], second: [Corner], gap: Margin) 
 }
 
 // This is 1 if the first shadow is clear of the second on its left, -1 if on its right, and else 0.
-inline fn Direction.side(self, first: [Corner], second: [Corner], gap: Margin, when: When) -> Int {
+inline fn Direction.side(self, first: [Corner], second: [Corner], gap: Gap, when: When) -> Int {
   proved require first.size > 0, second.size > 0
 
   (a, b) = (@shadow(first, when), @shadow(second, when))
@@ -72,7 +72,7 @@ inline fn Direction.side(self, first: [Corner], second: [Corner], gap: Margin, w
 }
 
 // How far the shadow of a square margin reaches beyond that of its center.
-inline fn Direction.reach(self, gap: Margin) -> Int { gap * (@x.abs() + @y.abs()) }
+inline fn Direction.reach(self, gap: Gap) -> Int { gap * (@x.abs() + @y.abs()) }
 
 inline fn Direction.shadow(self, run: [Corner], when: When) -> Shadow {
   proved require run.size > 0

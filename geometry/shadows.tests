@@ -6,7 +6,7 @@ import ../tests/helpers {
 import ./edges { edges_cross }
 import ./squares { first_nearing }
 
-fn are_apart(first: [Motion], second: [Motion], gap: Margin) -> Bool {
+fn are_apart(first: [Motion], second: [Motion], gap: Gap) -> Bool {
   are_surely_apart(first.map(corner_of), second.map(corner_of), gap)
 }
 

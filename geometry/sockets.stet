@@ -6,7 +6,7 @@
 must only panic explicitly
 
 import ./blockers { Blockers }
-import ./motions { Coordinate, Margin, Point, max_coordinate }
+import ./motions { Coordinate, Gap, Point, max_coordinate }
 import ./outlines { Outline }
 import ./search { Contact }
 import ./shapes { keeps_shape, only_slides }
@@ -43,7 +43,7 @@ pub fn checked_pitch(pitch: Int) -> Pitch fails PitchRefusal {
 pub fn find_socket_stop(
   mover: Outline,
   obstacles: [Outline],
-  gap: Margin,
+  gap: Gap,
   pitch: Pitch,
 ) -> SocketStop {
   proved require mover.fits(gap), every obstacle in obstacles { not obstacle.moves() }
@@ -69,7 +69,7 @@ fn slide_to_socket(
   edit corners: List<Point>,
   mover: Outline,
   obstacles: [Outline],
-  gap: Margin,
+  gap: Gap,
   pitch: Pitch,
 ) {
   proved require mover.fits(gap), corners.size == mover.corner_count(), have_room(corners, gap)
@@ -151,7 +151,7 @@ fn slide(edit corners: List<Point>, target: Point) {
   for edit corner in corners { corner = Point { x: corner.x + x, y: corner.y + y } }
 }
 
-fn leave_room(corners: [Point], gap: Margin) -> Bool {
+fn leave_room(corners: [Point], gap: Gap) -> Bool {
   proved require every corner in corners { is_near_range(corner) }
   claim result == have_room(corners, gap)
 
@@ -177,7 +177,7 @@ pub spec fn SocketStop.is_nearest(
   plain: Stop,
   mover: Outline,
   obstacles: [Outline],
-  gap: Margin,
+  gap: Gap,
   pitch: Pitch,
 ) -> Bool {
   if plain.approach is some((_, contact)) and contact.time.is_zero() {
@@ -194,7 +194,7 @@ spec fn is_best_slide(
   plain: [Point],
   mover: Outline,
   obstacles: [Outline],
-  gap: Margin,
+  gap: Gap,
   pitch: Pitch,
 ) -> Bool {
   is_slide(corners, plain)
@@ -217,7 +217,7 @@ spec fn is_ruled_out(
   plain: [Point],
   mover: Outline,
   obstacles: [Outline],
-  gap: Margin,
+  gap: Gap,
 ) -> Bool {
   any slid: List<Point> {
     is_slide(slid, plain)

@@ -13,7 +13,7 @@ import ../exact/roots { Quadratic, Side, is_small, keeps_sign, root_between, roo
 import ../exact/signs { adds_up, product_sign, signs_multiply, signum }
 import ../exact/times { Tick, Time, deadline, fraction_time, is_up_to, sign_at, ticks_per_move }
 import ./edges { first_meeting, leftness_is_small }
-import ./motions { Coordinate, Margin, Motion, Position, leaves_room, max_coordinate, shifted }
+import ./motions { Coordinate, Gap, Motion, Position, leaves_room, max_coordinate, shifted }
 import ./touching {
   are_near, offset_x, offset_y, is_found_by, is_in_move, is_near_edge, is_on_edge, leftness,
   leftness_beside, less,
@@ -27,7 +27,7 @@ data Outside { from: [Excess; 4], to: [Excess; 4] }
 
 // The first time, up to the limit, at which the point is within the gap of the edge from start to
 // end. Either the point or the edge has to have room for its margin.
-pub fn first_nearing(point: Motion, start: Motion, end: Motion, limit: Tick, gap: Margin) -> Time? {
+pub fn first_nearing(point: Motion, start: Motion, end: Motion, limit: Tick, gap: Gap) -> Time? {
   proved require leaves_room(point, gap) or (leaves_room(start, gap) and leaves_room(end, gap))
   claim if result is some(time) {
     is_near_edge(point, start, end, time.instant(), gap) and deadline(time) <= limit
@@ -72,13 +72,7 @@ pub fn first_nearing(point: Motion, start: Motion, end: Motion, limit: Tick, gap
 
 // The first time that an end of the edge is in the square, or a corner of the square is on the
 // edge.
-inline fn first_arrival(
-  point: Motion,
-  start: Motion,
-  end: Motion,
-  limit: Tick,
-  gap: Margin,
-) -> Time? {
+inline fn first_arrival(point: Motion, start: Motion, end: Motion, limit: Tick, gap: Gap) -> Time? {
   spec pair = Pair { point, start, end, gap }
 
   proved require pair.has_room()
@@ -99,7 +93,7 @@ inline fn first_arrival(
 }
 
 // Whether two points are within the gap of each other at a time.
-pub fn is_near_point(p: Motion, q: Motion, time: Time, gap: Margin) -> Bool {
+pub fn is_near_point(p: Motion, q: Motion, time: Time, gap: Gap) -> Bool {
   claim result == are_near(p, q, time.instant(), gap)
 
   proof near_by_sides(p, q, time.instant(), gap)
@@ -115,7 +109,7 @@ pub fn is_near_point(p: Motion, q: Motion, time: Time, gap: Margin) -> Bool {
   true
 }
 
-fn starts_near_edge(point: Motion, start: Motion, end: Motion, gap: Margin) -> Bool {
+fn starts_near_edge(point: Motion, start: Motion, end: Motion, gap: Gap) -> Bool {
   (p, a, b) = (point.from, start.from, end.from)
   (x, y) = (b.x - a.x, b.y - a.y)
   min(a.x, b.x) - gap <= p.x <= max(a.x, b.x) + gap
@@ -130,7 +124,7 @@ fn corner_meeting(
   start: Motion,
   end: Motion,
   limit: Tick,
-  gap: Margin,
+  gap: Gap,
   x: Coordinate,
   y: Coordinate,
 ) -> Time? {
@@ -169,11 +163,11 @@ inline fn sooner(one: Time?, other: Time?) -> Time? {
   if one is some(time) and time.compare(later) <= 0 { one } else { other }
 }
 
-inline fn Outside.new(center: Motion, point: Motion, gap: Margin) -> Outside {
+inline fn Outside.new(center: Motion, point: Motion, gap: Gap) -> Outside {
   Outside { from: excesses(center.from, point.from, gap), to: excesses(center.to, point.to, gap) }
 }
 
-inline fn excesses(center: Position, point: Position, gap: Margin) -> [Excess; 4] {
+inline fn excesses(center: Position, point: Position, gap: Gap) -> [Excess; 4] {
   (x, y) = (point.x - center.x, point.y - center.y)
   [x - gap, y - gap, -x - gap, -y - gap]
 }
@@ -188,7 +182,7 @@ inline fn Outside.stays_beyond_with(self, other: Outside) -> Bool {
 }
 
 // The first time, up to the limit, at which a point is in the square around the center.
-fn first_entry(center: Motion, point: Motion, limit: Tick, gap: Margin) -> Time? {
+fn first_entry(center: Motion, point: Motion, limit: Tick, gap: Gap) -> Time? {
   claim if result is some(time) {
     are_near(center, point, time.instant(), gap) and deadline(time) <= limit
   }

@@ -5,7 +5,7 @@ import ../tests/helpers {
 }
 import ../tests/model { Shape }
 
-fn nearing(point: Motion, start: Motion, end: Motion, gap: Margin) -> Text {
+fn nearing(point: Motion, start: Motion, end: Motion, gap: Gap) -> Text {
   time = first_nearing(point, start, end, ticks_per_move, gap) else return "never"
   "{time}"
 }

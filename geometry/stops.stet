@@ -13,7 +13,7 @@ import ./blockers { Blockers }
 import ./gaps { is_first_approach }
 import ./hits { Hit, Touch }
 import ./motions {
-  Coordinate, Margin, Motion, Point, Position, fits, is_in_range, max_coordinate, point_at,
+  Coordinate, Gap, Motion, Point, Position, fits, is_in_range, max_coordinate, point_at,
 }
 import ./obstacles { comes_first, first_obstacle, stays_clear }
 import ./outlines { Outline, ends_of }
@@ -50,7 +50,7 @@ table Rounding | x_up: Bool | y_up: Bool {
 // The corners' positions at the time step / steps, all rounded in one way.
 data Placing { step: Steps, steps: Steps, rounding: Rounding } where step < steps
 
-pub fn find_stop(mover: Outline, obstacles: [Outline], gap: Margin) -> Stop {
+pub fn find_stop(mover: Outline, obstacles: [Outline], gap: Gap) -> Stop {
   proved require mover.fits(gap), every obstacle in obstacles { not obstacle.moves() }
   claim is_first_approach(result.approach, mover, obstacles, gap)
   claim result.keeps_gap(mover, obstacles, gap)
@@ -113,7 +113,7 @@ pub fn is_clear(
   starts: [Point],
   corners: [Point],
   obstacles: [Outline],
-  gap: Margin,
+  gap: Gap,
   edit blockers: Blockers,
 ) -> Bool {
   proved require mover.fits(gap), are_starts(starts, mover)
@@ -182,14 +182,14 @@ fn Placing.between(self, from: Coordinate, to: Coordinate, rounds_up: Bool) -> I
 // The rest is what the claims mean by a stop.
 
 // Unless the mover starts within the gap, its straight move to the stop is clear.
-pub spec fn Stop.keeps_gap(self, mover: Outline, obstacles: [Outline], gap: Margin) -> Bool {
+pub spec fn Stop.keeps_gap(self, mover: Outline, obstacles: [Outline], gap: Gap) -> Bool {
   (@approach is some((_, contact)) and contact.time.is_zero())
     or is_clear_to(@corners, mover, obstacles, gap)
 }
 
 // It's at the end if there's no approach. Otherwise it's at a placing that counts, and all that
 // would be preferred are blocked, or it's at the start, and all that count are blocked.
-pub spec fn Stop.is_latest(self, mover: Outline, obstacles: [Outline], gap: Margin) -> Bool {
+pub spec fn Stop.is_latest(self, mover: Outline, obstacles: [Outline], gap: Gap) -> Bool {
   (_, contact) = @approach else return is_move_to(mover, @corners, mover)
   (any placing: Placing {
     placing.counts(mover, contact.time)
@@ -205,7 +205,7 @@ spec fn Placing.beats_the_rest(
   self,
   mover: Outline,
   obstacles: [Outline],
-  gap: Margin,
+  gap: Gap,
   approach: Time,
 ) -> Bool {
   every other: Placing {
@@ -257,7 +257,7 @@ spec fn Placing.rounds_to(self, whole: Int, from: Int, to: Int, rounds_up: Bool)
 }
 
 // Whether the straight move to it comes within the gap of an obstacle.
-spec fn Placing.is_blocked(self, mover: Outline, obstacles: [Outline], gap: Margin) -> Bool {
+spec fn Placing.is_blocked(self, mover: Outline, obstacles: [Outline], gap: Gap) -> Bool {
   opaque
 
   any move: Outline {
@@ -271,12 +271,7 @@ spec fn Placing.is_end_of(self, move: Outline, mover: Outline) -> Bool {
 }
 
 // Whether the straight move to some corners is never within the gap of any obstacle.
-pub spec fn is_clear_to(
-  corners: [Point],
-  mover: Outline,
-  obstacles: [Outline],
-  gap: Margin,
-) -> Bool {
+pub spec fn is_clear_to(corners: [Point], mover: Outline, obstacles: [Outline], gap: Gap) -> Bool {
   opaque
 
   every move: Outline {
@@ -288,7 +283,7 @@ pub spec fn is_blocked_to(
   corners: [Point],
   mover: Outline,
   obstacles: [Outline],
-  gap: Margin,
+  gap: Gap,
 ) -> Bool {
   opaque
 

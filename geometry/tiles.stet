@@ -8,7 +8,7 @@
 
 must only panic explicitly
 
-part proofs/rounding, proofs/margins, proofs/tiles
+part proofs/rounding, proofs/slack, proofs/tiles
 
 import masks { Lane16, Lane32, bitmask_x16 }
 import ../exact/instants { Instant, Polynomial, line }

@@ -6,7 +6,7 @@ must only panic explicitly
 part proofs/trees
 
 import ./bounds { Bounds, Rectangle }
-import ./motions { Corner, Margin, fits }
+import ./motions { Corner, Gap, fits }
 
 pub const leaf_size = 4
 pub const group_size = 8
@@ -76,7 +76,7 @@ pub inline fn bounds_of_leaf(leaf: Leaf) -> Bounds {
     if every k in 0..leaf_size + 1 { box.has(leaf[k].motion().from) } { box.includes(result.from) }
   }
 
-  claim every gap: Margin {
+  claim every gap: Gap {
     if every k in 0..leaf_size + 1 { fits(leaf[k].motion(), gap) } { result.fits(gap) }
   }
 

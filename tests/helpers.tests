@@ -2,7 +2,7 @@
 
 import random
 import ../exact/times { Time }
-import ../geometry/motions { Corner, Margin, Motion, Point, max_coordinate }
+import ../geometry/motions { Corner, Gap, Motion, Point, max_coordinate }
 import ./surds { Surd, integer, ratio }
 
 pub fn moving(x: Int, y: Int, to_x: Int, to_y: Int) -> Motion {
@@ -48,7 +48,7 @@ pub fn coordinate(edit rng: random.Rng, grid: Grid) -> Int {
 }
 
 // A gap that's one step of the grid, or so.
-pub fn random_gap(edit rng: random.Rng, grid: Grid) -> Margin {
+pub fn random_gap(edit rng: random.Rng, grid: Grid) -> Gap {
   match grid {
     :tiny => rng.between(0, 2)
     :stretched => max_coordinate / 4
@@ -58,7 +58,7 @@ pub fn random_gap(edit rng: random.Rng, grid: Grid) -> Margin {
 }
 
 // Draws a motion in toward the origin, if that's needed to keep the margin in range.
-pub fn motion_with_room(edit rng: random.Rng, grid: Grid, gap: Margin) -> Motion {
+pub fn motion_with_room(edit rng: random.Rng, grid: Grid, gap: Gap) -> Motion {
   Motion { from, to } = random_motion(edit rng, grid)
   far = max_coordinate - gap
   moving(

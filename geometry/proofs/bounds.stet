@@ -3,11 +3,11 @@
 part of bounds
 
 // Whether one of its sides is no more than the gap short of the other box.
-spec fn Bounds.nearly_reaches(self, other: Bounds, side: Side, t: Instant, gap: Margin) -> Bool {
+spec fn Bounds.nearly_reaches(self, other: Bounds, side: Side, t: Instant, gap: Gap) -> Bool {
   t.sign_of(less(@overlap(other, side), -gap)) >= 0
 }
 
-pub spec fn Bounds.is_near(self, other: Bounds, t: Instant, gap: Margin) -> Bool {
+pub spec fn Bounds.is_near(self, other: Bounds, t: Instant, gap: Gap) -> Bool {
   @nearly_reaches(other, 0, t, gap)
     and @nearly_reaches(other, 1, t, gap)
     and @nearly_reaches(other, 2, t, gap)
@@ -22,7 +22,7 @@ pub proof fn Bounds.nears_at_corner(
   start: Motion,
   end: Motion,
   t: Instant,
-  gap: Margin,
+  gap: Gap,
 ) {
   require @has(point), other.has(start), other.has(end)
   require is_in_move(t), is_near_edge(point, start, end, t, gap)
@@ -33,7 +33,7 @@ pub proof fn Bounds.nears_at_corner(
   @nears_by_sides(other, point, end, t, gap)
 }
 
-proof fn Bounds.nears_by_sides(self, other: Bounds, p: Motion, q: Motion, t: Instant, gap: Margin) {
+proof fn Bounds.nears_by_sides(self, other: Bounds, p: Motion, q: Motion, t: Instant, gap: Gap) {
   require @has(p), other.has(q), is_in_move(t)
 
   claim t.sign_of(less(offset_x(p, q), gap)) > 0 or @nearly_reaches(other, 0, t, gap)
@@ -50,14 +50,14 @@ proof fn Bounds.nears_by_sides(self, other: Bounds, p: Motion, q: Motion, t: Ins
 }
 
 // And then they meet once one is widened, unless it's empty.
-pub proof fn Bounds.meets_if_widened(self, other: Bounds, point: Motion, t: Instant, gap: Margin) {
+pub proof fn Bounds.meets_if_widened(self, other: Bounds, point: Motion, t: Instant, gap: Gap) {
   require @has(point), @fits(gap), @is_near(other, t, gap)
 
   claim @widened(gap).meets_at(other, t) and other.meets_at(@widened(gap), t)
 }
 
 // Boxes that meet still do if one is widened.
-pub proof fn Bounds.meets_widened(self, other: Bounds, t: Instant, gap: Margin) {
+pub proof fn Bounds.meets_widened(self, other: Bounds, t: Instant, gap: Gap) {
   require is_in_move(t), @meets_at(other, t), @fits(gap)
 
   claim @widened(gap).meets_at(other, t) and other.meets_at(@widened(gap), t)

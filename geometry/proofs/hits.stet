@@ -10,7 +10,7 @@ pub proof fn Hit.joins_boxes(
   second: Outline,
   b: Bounds,
   t: Instant,
-  gap: Margin,
+  gap: Gap,
 ) {
   require @happens(first, second, t, gap),
     first.is_edge_in(@first, a),
@@ -32,7 +32,7 @@ pub proof fn Hit.joins_boxes(
 }
 
 // Edges that touch are within any gap.
-pub proof fn Hit.is_within_gap(self, first: Outline, second: Outline, t: Instant, gap: Margin) {
+pub proof fn Hit.is_within_gap(self, first: Outline, second: Outline, t: Instant, gap: Gap) {
   require @happens(first, second, t, 0)
 
   claim @happens(first, second, t, gap)
@@ -77,7 +77,7 @@ proof fn Hit.crosses_at_start(self, first: Outline, second: Outline, t: Instant)
   if t.order(0, 1) == 0 { edges.crossing_at_start(a, b, c, d, t) }
 }
 
-proof fn near_both_ways(p: Motion, q: Motion, t: Instant, gap: Margin) {
+proof fn near_both_ways(p: Motion, q: Motion, t: Instant, gap: Gap) {
   claim are_near(p, q, t, gap) == are_near(q, p, t, gap)
 
   t.scales(less(offset_x(p, q), gap), -1)
@@ -106,7 +106,7 @@ spec fn number_of(feature: Feature) -> Size {
   }
 }
 
-internal proof fn Touch.has_hit(self, first: Outline, second: Outline, t: Instant, gap: Margin) {
+internal proof fn Touch.has_hit(self, first: Outline, second: Outline, t: Instant, gap: Gap) {
   require @is_of_edges(first, second, t, gap), is_in_move(t)
 
   claim @hit().happens(first, second, t, gap)

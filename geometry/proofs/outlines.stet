@@ -116,13 +116,13 @@ internal proof fn Outline.has_edge_in_leaf(self, edge: Size) {
   claim leaf_of(self, edge / leaf_size)[edge % leaf_size + 1].motion() == @edge_end(edge)
 }
 
-internal proof fn Outline.edge_fits(self, edge: Int, gap: Margin) {
+internal proof fn Outline.edge_fits(self, edge: Int, gap: Gap) {
   require @fits(gap), 0 <= edge < @count
 
   claim motions.fits(@corner(edge), gap) and motions.fits(@edge_end(edge), gap)
 }
 
-internal proof fn Outline.box_fits(self, height: Int, index: Int, gap: Margin) {
+internal proof fn Outline.box_fits(self, height: Int, index: Int, gap: Gap) {
   require @fits(gap)
 
   claim @box_of(height, index).fits(gap)
@@ -131,7 +131,7 @@ internal proof fn Outline.box_fits(self, height: Int, index: Int, gap: Margin) {
 }
 
 // A node's box with the margin around it.
-internal spec fn Outline.wide_box(self, height: Int, index: Int, gap: Margin) -> Bounds {
+internal spec fn Outline.wide_box(self, height: Int, index: Int, gap: Gap) -> Bounds {
   require @fits(gap)
 
   @box_fits(height, index, gap)

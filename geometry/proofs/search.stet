@@ -6,7 +6,7 @@ part of search
 // nested.
 pub spec data Event { index: Int, hit: Hit?, at: Instant }
 
-pub spec fn Event.happens(self, first: Outline, second: Outline, gap: Margin) -> Bool {
+pub spec fn Event.happens(self, first: Outline, second: Outline, gap: Gap) -> Bool {
   hit = @hit else return @at.order(0, 1) == 0 and are_nested(first, second)
   hit.happens(first, second, @at, gap)
 }
@@ -63,7 +63,7 @@ pub spec fn Search.is_for(self, first: Outline, second: Outline, index: Int) -> 
   0 <= index < @obstacles.size and identical(first, @mover) and identical(second, @obstacles[index])
 }
 
-spec fn Cause.is_true(self, first: Outline, second: Outline, t: Instant, gap: Margin) -> Bool {
+spec fn Cause.is_true(self, first: Outline, second: Outline, t: Instant, gap: Gap) -> Bool {
   match self {
     :edges(hit) => hit.happens(first, second, t, gap)
     :nested(touch) => touch.is_of_interior(first, second) and t.order(0, 1) == 0
@@ -90,7 +90,7 @@ pub proof fn Search.is_still_open(self, event: Event) {
   }
 }
 
-pub proof fn Event.joins_bounds(self, first: Outline, second: Outline, gap: Margin) {
+pub proof fn Event.joins_bounds(self, first: Outline, second: Outline, gap: Gap) {
   require @happens(first, second, gap), first.fits(gap)
 
   claim is_in_move(@at) and widened_bounds(first, gap).meets_at(second.bounds, @at)
@@ -109,7 +109,7 @@ pub proof fn Event.joins_bounds(self, first: Outline, second: Outline, gap: Marg
 }
 
 // Nothing happens by the limit to a mover that has room.
-proof fn Event.needs_no_room(self, first: Outline, second: Outline, limit: Tick, gap: Margin) {
+proof fn Event.needs_no_room(self, first: Outline, second: Outline, limit: Tick, gap: Gap) {
   require @happens(first, second, gap), first.fits(gap), is_up_to(@at, limit)
 
   claim not has_room_for(second, widened_bounds(first, gap), limit)
@@ -145,7 +145,7 @@ spec fn Event.is_beneath(
   a: Node,
   second: Outline,
   b: Node,
-  gap: Margin,
+  gap: Gap,
 ) -> Bool {
   @index == index
     and @hit is some(hit)
@@ -193,7 +193,7 @@ proof fn Event.has_child_key(
   second: Outline,
   b: Node,
   splits_first: Bool,
-  gap: Margin,
+  gap: Gap,
 ) {
   spec slot = @child_slot(splits_first, a, b)
 
@@ -230,7 +230,7 @@ proof fn joins_nodes(
   second: Outline,
   j: Int,
   t: Instant,
-  gap: Margin,
+  gap: Gap,
 ) {
   spec a = ancestor(hit.first, i)
   spec other = second.box_of(j, ancestor(hit.second, j))
@@ -246,7 +246,7 @@ proof fn joins_nodes(
 }
 
 // The key for when another box reaches the margin around a child.
-spec fn child_key(outline: Outline, node: Node, slot: Slot, gap: Margin, other: Bounds) -> Key {
+spec fn child_key(outline: Outline, node: Node, slot: Slot, gap: Gap, other: Bounds) -> Key {
   require outline.fits(gap)
 
   key_of(
@@ -260,7 +260,7 @@ proof fn child_is_real(
   outline: Outline,
   node: Node,
   slot: Slot,
-  gap: Margin,
+  gap: Gap,
   other: Bounds,
   limit: Tick,
 ) {
@@ -281,7 +281,7 @@ spec fn Event.is_between(
   a: Int,
   second: Outline,
   b: Int,
-  gap: Margin,
+  gap: Gap,
 ) -> Bool {
   @index == index
     and @hit is some(hit)
@@ -298,7 +298,7 @@ spec fn Event.is_of_edges(
   i: Int,
   second: Outline,
   j: Int,
-  gap: Margin,
+  gap: Gap,
 ) -> Bool {
   @index == index
     and @hit is some(hit)
@@ -332,7 +332,7 @@ spec fn is_slot_after(slots: u32, soonest: Lane32, taken: Int, slot: Lane32) -> 
     and every k in 0..slot { not has_bit(slots, k) }
 }
 
-proof fn Event.crosses_at_start(self, first: Outline, second: Outline, gap: Margin) {
+proof fn Event.crosses_at_start(self, first: Outline, second: Outline, gap: Gap) {
   require @happens(first, second, gap)
 
   claim if @is_crossing() { is_up_to(@at, 0) }
@@ -368,7 +368,7 @@ proof fn Event.is_in_tile(self, first: Outline, a: Size, second: Outline, b: Siz
   }
 }
 
-proof fn Event.starts_at_roots(self, first: Outline, second: Outline, gap: Margin) {
+proof fn Event.starts_at_roots(self, first: Outline, second: Outline, gap: Gap) {
   require @happens(first, second, gap), @hit is not none
 
   claim @is_beneath(@index, first, root_of(first), second, root_of(second), gap)
@@ -571,14 +571,7 @@ proof fn Search.lists_touch(self, first: Outline, second: Outline, touch: Touch)
 }
 
 // A hit between two edges can only be news if their boxes pass both tests.
-proof fn Event.joins_edges(
-  self,
-  first: Outline,
-  a: Bounds,
-  second: Outline,
-  b: Bounds,
-  gap: Margin,
-) {
+proof fn Event.joins_edges(self, first: Outline, a: Bounds, second: Outline, b: Bounds, gap: Gap) {
   require @hit is some(hit)
     and hit.happens(first, second, @at, gap)
     and first.is_edge_in(hit.first, a)
@@ -593,7 +586,7 @@ proof fn Event.joins_edges(
 }
 
 // Nothing happens between two leaves, or two of their edges, whose shadows stay apart.
-proof fn Event.joins_shadows(self, first: Outline, a: Size, second: Outline, b: Size, gap: Margin) {
+proof fn Event.joins_shadows(self, first: Outline, a: Size, second: Outline, b: Size, gap: Gap) {
   spec (one, other) = (leaf_of(first, a), leaf_of(second, b))
 
   require @is_between(@index, first, a, second, b, gap)

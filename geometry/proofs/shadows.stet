@@ -2,46 +2,32 @@
 
 part of shadows
 
-pub spec fn are_parted(first: [Corner], second: [Corner], gap: Margin) -> Bool {
+pub spec fn are_parted(first: [Corner], second: [Corner], gap: Gap) -> Bool {
   any direction: Direction {
     direction.keeps_left(first, second, gap) or direction.keeps_left(second, first, gap)
   }
 }
 
-spec fn Direction.keeps_left(self, left: [Corner], right: [Corner], gap: Margin) -> Bool {
+spec fn Direction.keeps_left(self, left: [Corner], right: [Corner], gap: Gap) -> Bool {
   every i in 0..left.size {
     every j in 0..right.size { @is_left(left[i].motion(), right[j].motion(), gap) }
   }
 }
 
 // Whether one corner is to the left of the margin around another, at both ends of the move.
-spec fn Direction.is_left(self, left: Motion, right: Motion, gap: Margin) -> Bool {
+spec fn Direction.is_left(self, left: Motion, right: Motion, gap: Gap) -> Bool {
   @across(left, :start) - @across(right, :start) > @reach(gap)
     and @across(left, :end) - @across(right, :end) > @reach(gap)
 }
 
 // Whether either edge's start is within the gap of the other edge, or they cross at the start.
-pub spec fn edges_meet(
-  a: Motion,
-  b: Motion,
-  c: Motion,
-  d: Motion,
-  t: Instant,
-  gap: Margin,
-) -> Bool {
+pub spec fn edges_meet(a: Motion, b: Motion, c: Motion, d: Motion, t: Instant, gap: Gap) -> Bool {
   is_near_edge(a, c, d, t, gap)
     or is_near_edge(c, a, b, t, gap)
     or (t.order(0, 1) == 0 and are_crossed(a, b, c, d, t))
 }
 
-pub proof fn parts_edges(
-  first: [Corner],
-  i: Int,
-  second: [Corner],
-  j: Int,
-  t: Instant,
-  gap: Margin,
-) {
+pub proof fn parts_edges(first: [Corner], i: Int, second: [Corner], j: Int, t: Instant, gap: Gap) {
   spec (a, b) = (first[i].motion(), first[i + 1].motion())
   spec (c, d) = (second[j].motion(), second[j + 1].motion())
 
@@ -70,7 +56,7 @@ proof fn Direction.parts_edges(
   c: Motion,
   d: Motion,
   t: Instant,
-  gap: Margin,
+  gap: Gap,
 ) {
   require @is_left(a, c, gap), @is_left(a, d, gap), @is_left(b, c, gap), @is_left(b, d, gap)
   require is_in_move(t)
@@ -94,7 +80,7 @@ proof fn Direction.misses_margin(
   start: Motion,
   end: Motion,
   t: Instant,
-  gap: Margin,
+  gap: Gap,
 ) {
   require @is_left(start, point, gap), @is_left(end, point, gap), is_in_move(t)
 
@@ -113,7 +99,7 @@ proof fn Direction.stays_left(
   y: Int,
   other: Motion,
   t: Instant,
-  gap: Margin,
+  gap: Gap,
 ) {
   require @is_left(other, point, gap), is_in_move(t), @x * y - @y * x == @reach(gap)
 

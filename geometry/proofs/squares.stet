@@ -3,7 +3,7 @@
 part of squares
 
 // A point with a square margin around it, and an edge.
-spec data Pair { point: Motion, start: Motion, end: Motion, gap: Margin }
+spec data Pair { point: Motion, start: Motion, end: Motion, gap: Gap }
 
 spec fn Pair.has_room(self) -> Bool {
   leaves_room(@point, @gap) or (leaves_room(@start, @gap) and leaves_room(@end, @gap))
@@ -396,7 +396,7 @@ pub proof fn is_near_at_start(
   a: Motion,
   b: Motion,
   zero: Instant,
-  gap: Margin,
+  gap: Gap,
 ) {
   require point.from == point.to, start.from == start.to, end.from == end.to, zero.order(0, 1) == 0
   require p.from == point.from, a.from == start.from, b.from == end.from
@@ -424,7 +424,7 @@ spec fn Outside.is_inside(self, t: Instant) -> Bool {
   @is_within(0, t) and @is_within(1, t) and @is_within(2, t) and @is_within(3, t)
 }
 
-proof fn near_by_sides(center: Motion, point: Motion, t: Instant, gap: Margin) {
+proof fn near_by_sides(center: Motion, point: Motion, t: Instant, gap: Gap) {
   spec outside = Outside(center, point, gap)
 
   claim outside.is_within(0, t) == (t.sign_of(less(offset_x(center, point), gap)) <= 0)
@@ -500,7 +500,7 @@ pub proof fn near_corner_is_near_edge(
   start: Motion,
   end: Motion,
   t: Instant,
-  gap: Margin,
+  gap: Gap,
 ) {
   claim if are_near(point, start, t, gap) { is_near_edge(point, start, end, t, gap) }
 
@@ -508,7 +508,7 @@ pub proof fn near_corner_is_near_edge(
 }
 
 // A point that's on an edge is within any gap of it.
-pub proof fn on_edge_is_near(point: Motion, start: Motion, end: Motion, t: Instant, gap: Margin) {
+pub proof fn on_edge_is_near(point: Motion, start: Motion, end: Motion, t: Instant, gap: Gap) {
   claim if is_on_edge(point, start, end, t) { is_near_edge(point, start, end, t, gap) }
 
   pair = Pair { point, start, end, gap }
@@ -528,7 +528,7 @@ pub proof fn misses_beyond_corner(
   start: Motion,
   end: Motion,
   t: Instant,
-  gap: Margin,
+  gap: Gap,
   x: Int,
   y: Int,
   u: Int,

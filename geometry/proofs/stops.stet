@@ -28,7 +28,7 @@ spec fn is_between(point: Point, corner: Motion) -> Bool {
 }
 
 // A placing has room for any margin that the whole move has.
-proof fn Placing.has_room(self, mover: Outline, corners: [Point], gap: Margin) {
+proof fn Placing.has_room(self, mover: Outline, corners: [Point], gap: Gap) {
   require @gives(mover, corners), mover.fits(gap)
 
   claim have_room(corners, gap)
@@ -66,7 +66,7 @@ proof fn Placing.shows_blocked(
   mover: Outline,
   corners: [Point],
   obstacles: [Outline],
-  gap: Margin,
+  gap: Gap,
 ) {
   require @gives(mover, corners), is_blocked_to(corners, mover, obstacles, gap)
 
@@ -78,7 +78,7 @@ proof fn shows_clear(
   mover: Outline,
   corners: [Point],
   obstacles: [Outline],
-  gap: Margin,
+  gap: Gap,
 ) {
   require is_move_to(move, corners, mover)
   require every index in 0..obstacles.size { comes_first(none, move, obstacles[index], index, gap) }
@@ -98,7 +98,7 @@ spec fn moves_like(same: Outline, move: Outline) -> Bool {
     and every i in 0..move.corner_count() { same.corner(i).to == move.corner(i).to }
 }
 
-proof fn clears_alike(move: Outline, same: Outline, obstacles: [Outline], gap: Margin) {
+proof fn clears_alike(move: Outline, same: Outline, obstacles: [Outline], gap: Gap) {
   require moves_like(same, move)
   require every index in 0..obstacles.size { comes_first(none, move, obstacles[index], index, gap) }
 
@@ -111,7 +111,7 @@ proof fn clears_alike(move: Outline, same: Outline, obstacles: [Outline], gap: M
   }
 }
 
-proof fn misses_alike(move: Outline, same: Outline, obstacle: Outline, index: Int, gap: Margin) {
+proof fn misses_alike(move: Outline, same: Outline, obstacle: Outline, index: Int, gap: Gap) {
   require moves_like(same, move), comes_first(none, move, obstacle, index, gap)
 
   claim comes_first(none, same, obstacle, index, gap)
@@ -130,7 +130,7 @@ proof fn start_is_clear(
   mover: Outline,
   starts: [Point],
   obstacles: [Outline],
-  gap: Margin,
+  gap: Gap,
   approach: (Size, Contact)?,
 ) {
   require are_starts(starts, mover), every obstacle in obstacles { not obstacle.moves() }
@@ -154,7 +154,7 @@ proof fn stays_apart(
   still: Outline,
   mover: Outline,
   obstacle: Outline,
-  gap: Margin,
+  gap: Gap,
   index: Int,
   approach: (Size, Contact)?,
 ) {
@@ -178,7 +178,7 @@ proof fn never_happens(
   mover: Outline,
   obstacle: Outline,
   zero: Instant,
-  gap: Margin,
+  gap: Gap,
 ) {
   require starts_like(still, mover), not still.moves(), not obstacle.moves(), zero.order(0, 1) == 0
   require not touch.is_true(mover, obstacle, zero, gap)
@@ -202,7 +202,7 @@ proof fn edges_start_alike(
   obstacle: Outline,
   t: Instant,
   zero: Instant,
-  gap: Margin,
+  gap: Gap,
 ) {
   require starts_like(still, mover), not still.moves(), not obstacle.moves(), zero.order(0, 1) == 0
   require touch.is_of_edges(still, obstacle, t, gap)
@@ -229,7 +229,7 @@ proof fn corner_starts_alike(
   a: Motion,
   b: Motion,
   zero: Instant,
-  gap: Margin,
+  gap: Gap,
 ) {
   require point.from == point.to, start.from == start.to, end.from == end.to, zero.order(0, 1) == 0
   require p.from == point.from, a.from == start.from, b.from == end.from
@@ -245,7 +245,7 @@ proof fn corner_starts_alike(
   t.keeps_start(leftness(point, start, end))
 }
 
-proof fn near_at_start(p: Motion, q: Motion, t: Instant, gap: Margin) {
+proof fn near_at_start(p: Motion, q: Motion, t: Instant, gap: Gap) {
   require t.order(0, 1) == 0 or (p.from == p.to and q.from == q.to)
 
   claim are_near(p, q, t, gap)

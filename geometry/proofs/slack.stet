@@ -57,7 +57,7 @@ proof fn distance_is_in_reach(
   most = F64(b) + gain(a, limit) + 1e-9 * weight
   rate_is_enough(c, b, a, weight, tick, limit)
 
-  margin_is_enough(distance, rate, F64(c), most, weight, tick)
+  slack_is_enough(distance, rate, F64(c), most, weight, tick)
 }
 
 proof fn rate_is_enough(c: Weight, b: Int, a: Weight, weight: F64, tick: Tick, limit: Tick) {
@@ -101,7 +101,7 @@ proof fn rest_is_enough(c: F64, b: F64, loss: F64, gained: F64, weight: F64, tic
   claim c * F64(ticks_per_move) <= (b + gained + 1e-9 * weight) * tick * 1.000000001
 }
 
-proof fn margin_is_enough(distance: F32, rate: F32, c: F64, most: F64, weight: F64, tick: Tick) {
+proof fn slack_is_enough(distance: F32, rate: F32, c: F64, most: F64, weight: F64, tick: Tick) {
   require 0.0 < distance <= 1e20, 0.5 <= rate <= 1e20, 1e-3 <= weight <= 1e21, tick >= 1
   require 0.0 <= c <= weight, 0.0 <= most <= 1.002 * weight
   require F64(distance) <= c - 5.5e-7 * weight, F64(rate) >= most - 4e-7 * weight
@@ -213,9 +213,9 @@ proof fn span_misses_little(
   within_gain(q + l, drift, limit)
   start_is_within(start, q, hefts.0, hefts.1, gained, weight)
   end_is_within(start, length, q, l, hefts.0, hefts.1, gained, weight)
-  span_has_room(start, length, hefts.0, hefts.1, gained, weight)
+  span_is_bounded(start, length, hefts.0, hefts.1, gained, weight)
   miss_is_small(start, length, most, 1.00001 * weight)
-  margins_add(miss(start, length), gained, weight)
+  errors_add(miss(start, length), gained, weight)
 }
 
 proof fn within_gain(n: Int, drift: Weight, limit: Tick) {
@@ -266,7 +266,7 @@ proof fn end_is_within(
   }
 }
 
-proof fn span_has_room(
+proof fn span_is_bounded(
   start: F32,
   length: F32,
   heft_q: F64,
@@ -282,7 +282,7 @@ proof fn span_has_room(
   claim 1e-3 <= 1.00001 * weight <= 2e21
 }
 
-proof fn margins_add(missed: F32, gained: F64, weight: F64) {
+proof fn errors_add(missed: F32, gained: F64, weight: F64) {
   require 1e-3 <= weight <= 1e21, 0.0 <= gained <= 1.0001 * weight, missed.abs() <= 1e20
   require F64(missed) <= gained + 3.3e-7 * weight + 2e-7 * (1.00001 * weight)
 
