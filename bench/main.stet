@@ -25,7 +25,7 @@ fn polygon(corners: Size, center: Point, turns: F64) -> List<Point> {
 }
 
 // Each polygon turns a little as it heads for the origin, and about half of them meet one there.
-fn approaches(edit rng: random.Rng, corners: Size, count: Size) -> List<Outline> {
+fn incoming_polygons(edit rng: random.Rng, corners: Size, count: Size) -> List<Outline> {
   var movers = List<Outline>()
   for _ in 0..count {
     from = Point { x: -3 * radius, y: rng.between(-3 * radius, 3 * radius) }
@@ -68,7 +68,7 @@ fn time_points(edit rng: random.Rng) {
 fn time_polygons(edit rng: random.Rng, corners: Size) {
   points = polygon(corners, Point { x: 0, y: 0 }, 0.0)
   target = Outline.still(points)
-  movers = approaches(edit rng, corners, (100_000 / corners).clamp(10, 5000))
+  movers = incoming_polygons(edit rng, corners, (100_000 / corners).clamp(10, 5000))
   report(
     "making an outline of {corners} corners",
     movers.size,

@@ -38,7 +38,7 @@ pub type Rectangle { reaches: [Reach; 4] }
 pub data Bounds { from: Rectangle, to: Rectangle }
 
 // A moving box, made ready for finding when it enters many still ones, with no division.
-pub type Approach {
+pub type Probe {
   // Where its sides are, as reaches of the sides that would just meet them.
   sides: [Limit; 4],
   // A separation times the first is the time at which it closes. For a side that moves away, a
@@ -305,7 +305,7 @@ pub inline fn Rectangle.meets_each(self, box_at: fn(Lane8) -> read Rectangle) ->
   bits
 }
 
-pub inline fn Approach.new(bounds: Bounds) -> Approach {
+pub inline fn Probe.new(bounds: Bounds) -> Probe {
   claim result.is_of(bounds)
 
   var sides: [Limit; 4] = [0; 4]
@@ -318,10 +318,10 @@ pub inline fn Approach.new(bounds: Bounds) -> Approach {
       paces(bounds.to.reaches[k ^ 2] - bounds.from.reaches[k ^ 2])
   }
 
-  Approach { sides, closing, opening, lasting }
+  Probe { sides, closing, opening, lasting }
 }
 
-// An approach's three floats for a side that moves outward at this speed.
+// A probe's three floats for a side that moves outward at this speed.
 inline fn paces(speed: i32) -> (F32, F32, F32) {
   // A side that stays put counts as too slow to close a separation of one unit.
   pace = 1.0 / (F32(speed) + if F32(speed) == 0.0 { 0.5 } else { 0.0 })
@@ -329,7 +329,7 @@ inline fn paces(speed: i32) -> (F32, F32, F32) {
 }
 
 // A float that isn't after the moving box's entry into a still one.
-pub inline fn Approach.earliest_entry(self, other: Rectangle) -> F32 {
+pub inline fn Probe.earliest_entry(self, other: Rectangle) -> F32 {
   var entry: F32 = 0.0, exit = too_late
   for k in 0..4 {
     entry = greater(@closes(other, k), entry)
@@ -339,11 +339,11 @@ pub inline fn Approach.earliest_entry(self, other: Rectangle) -> F32 {
   entry + if entry > exit { too_late } else { 0.0 }
 }
 
-inline fn Approach.closes(self, other: Rectangle, side: Side) -> F32 {
+inline fn Probe.closes(self, other: Rectangle, side: Side) -> F32 {
   F32(@sides[side] - other.reaches[side]) * @closing[side]
 }
 
-inline fn Approach.opens(self, other: Rectangle, side: Side) -> F32 {
+inline fn Probe.opens(self, other: Rectangle, side: Side) -> F32 {
   F32(@sides[side] - other.reaches[side]) * @opening[side] + @lasting[side]
 }
 
@@ -446,13 +446,13 @@ spec fn Rectangle.has_room(self, moving: Bounds, side: Side, limit: Tick) -> Boo
   (@reaches[side] - from) * ticks_per_move >= max(to - from, 0) * limit
 }
 
-pub spec fn Approach.is_of(self, bounds: Bounds) -> Bool {
+pub spec fn Probe.is_of(self, bounds: Bounds) -> Bool {
   opaque
 
   @has_side(bounds, 0) and @has_side(bounds, 1) and @has_side(bounds, 2) and @has_side(bounds, 3)
 }
 
-spec fn Approach.has_side(self, bounds: Bounds, side: Side) -> Bool {
+spec fn Probe.has_side(self, bounds: Bounds, side: Side) -> Bool {
   speed = bounds.to.reaches[side ^ 2] - bounds.from.reaches[side ^ 2]
   @sides[side] == -bounds.from.reaches[side ^ 2]
     and identical((@closing[side], @opening[side], @lasting[side]), paces(speed))

@@ -69,12 +69,12 @@ test "nothing meets an empty box, even as it grows to the limits" {
   expect around(still(-far, -far), still(far, far)).earliest_entries([Bounds.empty()])[0] > 1.5
 }
 
-test "an approach to a still box is just before its exact entry" (seed: u64, grid: Grid) {
+test "a probe's entry into a still box is just before the exact one" (seed: u64, grid: Grid) {
   var rng = random.new(seed)
   for _ in 0..50 {
     a = around(random_motion(edit rng, grid), random_motion(edit rng, grid))
     b = around(random_motion(edit rng, grid), random_motion(edit rng, grid)).from
-    earliest = F64(Approach(a).earliest_entry(b))
+    earliest = F64(Probe(a).earliest_entry(b))
     if a.entry(Bounds.still(b)) is some(entry) {
       exact = F64(entry.distance) / F64(entry.speed)
       expect exact * 0.99999 <= earliest <= exact

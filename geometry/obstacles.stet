@@ -7,7 +7,7 @@ part proofs/obstacles
 
 import masks
 import ../exact/instants { Instant }
-import ./bounds { Approach, Lane8, Rectangle }
+import ./bounds { Probe, Lane8, Rectangle }
 import ./hits { Touch }
 import ./motions { Gap }
 import ./outlines { Outline, widened_bounds }
@@ -120,7 +120,7 @@ simd fn try_many(edit search: Search, mover: Outline, obstacles: [Outline]) {
   claim search.follows(old search) and every index in 0..obstacles.size { search.has_tried(index) }
 
   bounds = widened_bounds(mover, search.gap)
-  approach = Approach(bounds)
+  probe = Probe(bounds)
   for start in 0..obstacles.size by piece_size {
     // The pieces so far are done, and the best is in one of them.
     invariant search.follows(old search) and is_best_below(search, start)
@@ -135,7 +135,7 @@ simd fn try_many(edit search: Search, mover: Outline, obstacles: [Outline]) {
 
       positions = near.positions[done..done + round_size]
       count = min(near.size - done, round_size)
-      try_round(piece, positions, count, mover, approach, edit search, start)
+      try_round(piece, positions, count, mover, probe, edit search, start)
     }
 
     prove every index in start..start + piece.size { search.has_tried(index) } by {
@@ -158,13 +158,13 @@ inline fn try_round(
   positions: [u16],
   count: Size,
   mover: Outline,
-  approach: Approach,
+  probe: Probe,
   edit search: Search,
   start: Size,
 ) {
   require positions.size == round_size, 0 < count <= round_size
   proved require is_piece(search, mover, piece, start), is_best_below(search, start + piece.size)
-  proved require approach.is_of(mover.bounds.with_margin(search.gap)),
+  proved require probe.is_of(mover.bounds.with_margin(search.gap)),
     every k in 0..round_size { positions[k] < piece.size }
   claim search.follows(old search) and is_best_below(search, start + piece.size)
   claim every k in 0..count { search.has_tried(start + positions[k]) }
@@ -175,7 +175,7 @@ inline fn try_round(
   for at in 0..count by row_size {
     invariant every k in 0..at {
       has_bit(surrounding, k)
-        or keys[k] == key_of(approach.earliest_entry(piece[positions[k]].sweep), k)
+        or keys[k] == key_of(probe.earliest_entry(piece[positions[k]].sweep), k)
     }
 
     sweeps = row(mover.sweep, k => listed(piece, positions[at + k]).sweep)
@@ -185,11 +185,11 @@ inline fn try_round(
       invariant has_slots(keys, count)
       invariant every j in 0..min(at + k, count) {
         has_bit(surrounding, j)
-          or keys[j] == key_of(approach.earliest_entry(piece[positions[j]].sweep), j)
+          or keys[j] == key_of(probe.earliest_entry(piece[positions[j]].sweep), j)
       }
 
       is_left_out = (i32(k) >= i32(count - at)) | sweeps[k].holds(mover.bounds.from)
-      key = key_of(approach.earliest_entry(sweeps[k]), at + k)
+      key = key_of(probe.earliest_entry(sweeps[k]), at + k)
       keys[at + k] = key | if is_left_out { no_key } else { 0 }
     }
   }
@@ -207,7 +207,7 @@ inline fn try_round(
         has_bit(surrounding, k) or search.has_tried(start + positions[k])
       } by {
         if keys[k] >= done {
-          late_is_tried(search, mover, approach, piece[positions[k]], start + positions[k], k)
+          late_is_tried(search, mover, probe, piece[positions[k]], start + positions[k], k)
         }
       }
 

@@ -148,14 +148,14 @@ inline fn Tile.meetings_if(self, is_rigid: Bool, limit: Tick) -> Meetings {
 // positive if they don't meet by the limit. They meet when `to_start + s edge` is zero, for some
 // s from 0 to 1.
 inline fn meeting(to_start: Arm, edge: Arm, is_rigid: Bool, limit: Tick) -> (F32, F32) {
-  (distance, rate) = approach(to_start, edge, is_rigid, limit)
+  (distance, rate) = way_to_line(to_start, edge, is_rigid, limit)
   missed = greater(sideways(to_start, edge, is_rigid, limit), distance - rate * horizon(limit))
   (distance / rate, missed)
 }
 
 // At a meeting their cross product, a t² + b t + c, is zero. It has at least this distance to go,
 // and can't get there faster than this rate.
-inline fn approach(to_start: Arm, edge: Arm, is_rigid: Bool, limit: Tick) -> (F32, F32) {
+inline fn way_to_line(to_start: Arm, edge: Arm, is_rigid: Bool, limit: Tick) -> (F32, F32) {
   across = to_start.speed.cross(edge.from)
   a = to_start.speed.cross(edge.speed)
   b = if is_rigid { across } else { across + to_start.from.cross(edge.speed) }

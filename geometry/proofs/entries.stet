@@ -238,14 +238,8 @@ proof fn entry_is_late(entry: F32, exit: F32) {
   claim is_late(entry_between(entry, exit))
 }
 
-// The same goes for an approach to a still box.
-pub proof fn Approach.entry_is_early(
-  self,
-  bounds: Bounds,
-  other: Rectangle,
-  t: Instant,
-  limit: Tick,
-) {
+// The same goes for a probe's entry into a still box.
+pub proof fn Probe.entry_is_early(self, bounds: Bounds, other: Rectangle, t: Instant, limit: Tick) {
   require @is_of(bounds), is_up_to(t, limit), bounds.meets_at(Bounds.still(other), t)
 
   claim is_early(@earliest_entry(other), limit)
@@ -267,7 +261,7 @@ pub proof fn Approach.entry_is_early(
   prove entry <= exit and is_early(entry + 0.0, limit)
 }
 
-spec fn Approach.is_side_early(self, other: Rectangle, side: Side, limit: Tick) -> Bool {
+spec fn Probe.is_side_early(self, other: Rectangle, side: Side, limit: Tick) -> Bool {
   entry = greater(@closes(other, side), 0.0)
   is_early(entry + 0.0, limit)
     and entry <= too_late
@@ -277,7 +271,7 @@ spec fn Approach.is_side_early(self, other: Rectangle, side: Side, limit: Tick) 
     and entry <= @opens(other, 3)
 }
 
-proof fn Approach.sides_are_early(
+proof fn Probe.sides_are_early(
   self,
   bounds: Bounds,
   other: Rectangle,
@@ -301,7 +295,7 @@ proof fn Approach.sides_are_early(
   times_are_early(entry, @opens(other, j), p, q, r, s, limit)
 }
 
-proof fn Approach.side_is_close(self, bounds: Bounds, other: Rectangle, side: Side) {
+proof fn Probe.side_is_close(self, bounds: Bounds, other: Rectangle, side: Side) {
   spec (p, q) = (overlap_of(bounds.from, other, side), overlap_of(bounds.to, other, side))
 
   require @has_side(bounds, side)

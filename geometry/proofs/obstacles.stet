@@ -55,14 +55,14 @@ proof fn far_is_tried(search: Search, mover: Outline, obstacle: Outline, index: 
 proof fn late_is_tried(
   search: Search,
   mover: Outline,
-  approach: Approach,
+  probe: Probe,
   obstacle: Outline,
   index: Int,
   slot: Slot,
 ) {
-  spec key = key_of(approach.earliest_entry(obstacle.sweep), slot)
+  spec key = key_of(probe.earliest_entry(obstacle.sweep), slot)
 
-  require search.is_for(mover, obstacle, index), approach.is_of(widened_bounds(mover, search.gap))
+  require search.is_for(mover, obstacle, index), probe.is_of(widened_bounds(mover, search.gap))
 
   claim is_within(key, search.limit) or search.has_tried(index)
 
@@ -74,13 +74,8 @@ proof fn late_is_tried(
     event.joins_bounds(mover, obstacle, search.gap)
     search.is_still_open(event)
     widened_bounds(mover, search.gap).sweeps_meet(obstacle.bounds, event.at)
-    approach.entry_is_early(
-      widened_bounds(mover, search.gap),
-      obstacle.sweep,
-      event.at,
-      search.limit,
-    )
-    early_key_is_within(approach.earliest_entry(obstacle.sweep), slot, search.limit)
+    probe.entry_is_early(widened_bounds(mover, search.gap), obstacle.sweep, event.at, search.limit)
+    early_key_is_within(probe.earliest_entry(obstacle.sweep), slot, search.limit)
   }
 }
 

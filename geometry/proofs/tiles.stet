@@ -130,7 +130,7 @@ proof fn Whole.cross_is_close(self, other: Whole) {
   near_is_close(x, @cross(other), weight, cross_error)
 }
 
-proof fn Course.approach_passes(
+proof fn Course.way_to_line_passes(
   self,
   edge: Course,
   is_rigid: Bool,
@@ -138,7 +138,7 @@ proof fn Course.approach_passes(
   tick: Tick,
   limit: Tick,
 ) {
-  spec found = approach(@rounded(), edge.rounded(), is_rigid, limit)
+  spec found = way_to_line(@rounded(), edge.rounded(), is_rigid, limit)
 
   require @meets(edge, t), is_up_to(t, tick), tick <= limit, not is_rigid or edge.is_still()
 
@@ -391,9 +391,9 @@ proof fn Course.meeting_passes(
 
   claim is_early(found.0, tick) and found.1 <= 0.0
 
-  (distance, rate) = approach(@rounded(), edge.rounded(), is_rigid, limit)
+  (distance, rate) = way_to_line(@rounded(), edge.rounded(), is_rigid, limit)
   t.passes(tick, ticks_per_move, limit, ticks_per_move)
-  @approach_passes(edge, is_rigid, t, tick, limit)
+  @way_to_line_passes(edge, is_rigid, t, tick, limit)
   @sideways_passes(edge, is_rigid, t, limit)
   reach_passes(distance, rate, tick, limit)
 }
