@@ -180,8 +180,8 @@ pub fn find_socket_stop(mover: Outline, obstacles: [Outline], gap: Int, pitch: I
   // Unless the mover starts within the gap, its straight move to the stop is never within the gap.
   claim if succeeds { result.stop().keeps_gap(mover, obstacles, gap) }
 
-  // It has room for the gap, so a move from there isn't refused for where it starts.
-  claim if succeeds { stops.have_room(result.corners, gap) }
+  // Its margin stays in range, so a move from there isn't refused for where it starts.
+  claim if succeeds { stops.all_fit(result.corners, gap) }
 
   // It's the stop with no pitch, slid by less than a pitch, and with the same approach.
   claim if succeeds { result.slides(stops.find_stop(mover, obstacles, gap), pitch) }

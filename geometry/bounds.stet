@@ -93,7 +93,7 @@ pub inline fn Bounds.widened(self, gap: Gap) -> Bounds {
 }
 
 inline fn Rectangle.widened(self, gap: Gap) -> Rectangle {
-  proved require @leaves_room(gap)
+  proved require @margin_fits(gap)
 
   var reaches = @reaches
   for k in 0..4 {
@@ -104,7 +104,7 @@ inline fn Rectangle.widened(self, gap: Gap) -> Rectangle {
 }
 
 // Whether a margin around it stays in range.
-pub inline fn Rectangle.leaves_room(self, gap: Gap) -> Bool {
+pub inline fn Rectangle.margin_fits(self, gap: Gap) -> Bool {
   max(max(@reaches[0], @reaches[1]), max(@reaches[2], @reaches[3])) + gap <= max_coordinate
 }
 
@@ -258,14 +258,14 @@ pub fn Rectangle.clear_of(self, other: Rectangle) -> Rectangle {
 // Whether a moving box surely stays within this one until the limit.
 pub inline fn Rectangle.holds_until(self, moving: Bounds, limit: Tick) -> Bool {
   claim if result {
-    every side in 0..4 { @has_room(moving, side, limit) }
+    every side in 0..4 { @holds_side_until(moving, side, limit) }
   }
 
   var does = true
   for k in 0..4 {
-    room = @reaches[k] - moving.from.reaches[k]
+    distance = @reaches[k] - moving.from.reaches[k]
     speed = max(moving.to.reaches[k] - moving.from.reaches[k], 0)
-    does = does & (F32(room) >= F32(speed) * horizon(limit))
+    does = does & (F32(distance) >= F32(speed) * horizon(limit))
   }
 
   does
@@ -369,7 +369,7 @@ pub spec fn Rectangle.shares_a_point(self, other: Rectangle) -> Bool {
 
 pub spec fn Bounds.has(self, point: Motion) -> Bool { @from.has(point.from) and @to.has(point.to) }
 
-pub spec fn Bounds.fits(self, gap: Gap) -> Bool { @from.leaves_room(gap) and @to.leaves_room(gap) }
+pub spec fn Bounds.fits(self, gap: Gap) -> Bool { @from.margin_fits(gap) and @to.margin_fits(gap) }
 
 pub spec fn Bounds.with_margin(self, gap: Gap) -> Bounds {
   if @fits(gap) {
@@ -380,7 +380,7 @@ pub spec fn Bounds.with_margin(self, gap: Gap) -> Bounds {
 }
 
 spec fn Rectangle.with_margin(self, gap: Gap) -> Rectangle {
-  require @leaves_room(gap)
+  require @margin_fits(gap)
 
   [a, b, c, d] = @reaches
   Rectangle { reaches: [further(a, gap), further(b, gap), further(c, gap), further(d, gap)] }
@@ -397,10 +397,10 @@ pub spec fn Bounds.includes(self, other: Bounds) -> Bool {
 }
 
 pub spec fn Bounds.has_at(self, point: Motion, t: Instant) -> Bool {
-  t.sign_of(@room(point, 0)) >= 0
-    and t.sign_of(@room(point, 1)) >= 0
-    and t.sign_of(@room(point, 2)) >= 0
-    and t.sign_of(@room(point, 3)) >= 0
+  t.sign_of(@beyond(point, 0)) >= 0
+    and t.sign_of(@beyond(point, 1)) >= 0
+    and t.sign_of(@beyond(point, 2)) >= 0
+    and t.sign_of(@beyond(point, 3)) >= 0
 }
 
 pub spec fn Bounds.meets_at(self, other: Bounds, t: Instant) -> Bool {
@@ -413,7 +413,7 @@ pub spec fn Bounds.meets_at(self, other: Bounds, t: Instant) -> Bool {
 }
 
 // How far a side is beyond a point, at each time.
-spec fn Bounds.room(self, point: Motion, side: Side) -> Polynomial {
+spec fn Bounds.beyond(self, point: Motion, side: Side) -> Polynomial {
   steady(
     @from.reaches[side] - reach_of(point.from, side),
     @to.reaches[side] - reach_of(point.to, side),
@@ -441,7 +441,7 @@ spec fn Bounds.overlap(self, other: Bounds, side: Side) -> Polynomial {
 spec fn steady(from: Int, to: Int) -> Polynomial { line(to - from, from) }
 
 // Whether a side of the moving box is still within this one's at the limit.
-spec fn Rectangle.has_room(self, moving: Bounds, side: Side, limit: Tick) -> Bool {
+spec fn Rectangle.holds_side_until(self, moving: Bounds, side: Side, limit: Tick) -> Bool {
   (from, to) = (moving.from.reaches[side], moving.to.reaches[side])
   (@reaches[side] - from) * ticks_per_move >= max(to - from, 0) * limit
 }

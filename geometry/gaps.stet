@@ -26,7 +26,7 @@ pub fn checked_gap(mover: Outline, gap: Int) -> Gap fails GapRefusal {
 
   if gap < 0 { fail :negative_gap(gap) }
   proof mover.fits_by_sweep(gap)
-  if gap > max_coordinate or not mover.sweep.leaves_room(gap) { fail :gap_too_large(gap) }
+  if gap > max_coordinate or not mover.sweep.margin_fits(gap) { fail :gap_too_large(gap) }
   gap
 }
 

@@ -95,8 +95,8 @@ pub inline fn Corner.motion(self) -> Motion {
   Motion { from: Position { x: @at[0], y: @at[1] }, to: Position { x: @at[2], y: @at[3] } }
 }
 
-// Whether a square margin around it stays in range.
-pub inline fn leaves_room(motion: Motion, gap: Gap) -> Bool {
+// A margin fits if it stays in range. The claims have their own definition, which is `fits`.
+pub inline fn margin_fits(motion: Motion, gap: Gap) -> Bool {
   Motion { from, to } = motion
   max(max(from.x.abs(), from.y.abs()), max(to.x.abs(), to.y.abs())) + gap <= max_coordinate
 }

@@ -257,7 +257,7 @@ pub inline fn bounds_of_edge(outline: Outline, edge: Size) -> Bounds {
 
 // Whether a moving box surely stays clear of the edges until the limit, by staying in the
 // clearing.
-pub inline fn has_room_for(outline: Outline, moving: Bounds, limit: Tick) -> Bool {
+pub inline fn stays_in_clearing(outline: Outline, moving: Bounds, limit: Tick) -> Bool {
   outline.body is :tree(tree) and tree.clearing.holds_until(moving, limit)
 }
 

@@ -110,12 +110,12 @@ test "no edge ever enters the clearing" (seed: u64) {
   }
 }
 
-test "a box has room in a hold until it gets to the wall" {
+test "a box stays in a hold's clearing until it gets to the wall" {
   side = List.filled_by(20, i => Point { x: 100 * i, y: 0 })
   corners = side + side.map(p => Point { x: 1900 - p.x, y: 1000 })
   hold = Outline.still(corners, :hollow)
   rising = Bounds.of(corner_of(moving(900, 500, 900, 1500)))
-  expect has_room_for(hold, rising, ticks_per_move * 49 / 100)
-  expect not has_room_for(hold, rising, ticks_per_move / 2)
-  expect not has_room_for(Outline.still(corners), rising, 0)
+  expect stays_in_clearing(hold, rising, ticks_per_move * 49 / 100)
+  expect not stays_in_clearing(hold, rising, ticks_per_move / 2)
+  expect not stays_in_clearing(Outline.still(corners), rising, 0)
 }

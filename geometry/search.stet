@@ -19,7 +19,8 @@ import ./hits { Hit, Touch }
 import ./motions { Gap }
 import ./nesting { are_nested, nested_boxes_meet, nested_or_hit, nesting }
 import ./outlines {
-  Feature, Outline, bounds_of_edge, widened_bounds, children_of, has_room_for, leaf_of, root_of,
+  Feature, Outline, bounds_of_edge, widened_bounds, children_of, stays_in_clearing, leaf_of,
+  root_of,
 }
 import ./rows {
   Key, Slot, count_rises, is_next, early_key_is_within, late_key_is_beyond, first_key, is_within,
@@ -246,14 +247,14 @@ pub simd fn Search.try_near_obstacle(edit self, first: Outline, second: Outline,
 
   prove every event: Event {
     if event.index == index and event.happens(first, second, @gap) and not @has_seen(event) {
-      not @is_settled() and not has_room_for(second, bounds, @limit)
+      not @is_settled() and not stays_in_clearing(second, bounds, @limit)
     }
   } by {
     @is_still_open(event)
-    event.needs_no_room(first, second, @limit, @gap)
+    event.is_outside_clearing(first, second, @limit, @gap)
   }
 
-  if @is_settled() or has_room_for(second, bounds, @limit) { return }
+  if @is_settled() or stays_in_clearing(second, bounds, @limit) { return }
 
   nested = nesting(first, second)
   if nested is some(touch) {

@@ -1,7 +1,7 @@
 import random
 import ../exact/times { ticks_per_move }
 import ../tests/helpers {
-  Grid, corner_of, motion_with_room, moving, random_gap, random_motion, still,
+  Grid, corner_of, motion_that_fits, moving, random_gap, random_motion, still,
 }
 import ./edges { edges_cross }
 import ./squares { first_nearing }
@@ -28,7 +28,7 @@ test "edges that are ruled out never cross, or come within the gap" (seed: u64, 
   var rng = random.new(seed)
   for _ in 0..50 {
     gap = random_gap(edit rng, grid)
-    (a, b) = (motion_with_room(edit rng, grid, gap), motion_with_room(edit rng, grid, gap))
+    (a, b) = (motion_that_fits(edit rng, grid, gap), motion_that_fits(edit rng, grid, gap))
     (c, d) = (random_motion(edit rng, grid), random_motion(edit rng, grid))
     if not are_apart([a, b], [c, d], gap) { continue }
 

@@ -10,7 +10,7 @@ import ./motions { Coordinate, Gap, Point, max_coordinate }
 import ./outlines { Outline }
 import ./search { Contact }
 import ./shapes { keeps_shape, only_slides }
-import ./stops { Stop, find_stop, have_room, is_blocked_to, is_clear, is_clear_to, starts_of }
+import ./stops { Stop, find_stop, all_fit, is_blocked_to, is_clear, is_clear_to, starts_of }
 
 const max_pitch = 1_000_000
 
@@ -47,7 +47,7 @@ pub fn find_socket_stop(
   pitch: Pitch,
 ) -> SocketStop {
   proved require mover.fits(gap), every obstacle in obstacles { not obstacle.moves() }
-  claim result.stop().keeps_gap(mover, obstacles, gap) and have_room(result.corners, gap)
+  claim result.stop().keeps_gap(mover, obstacles, gap) and all_fit(result.corners, gap)
   claim result.slides(find_stop(mover, obstacles, gap), pitch)
   claim result.is_nearest(find_stop(mover, obstacles, gap), mover, obstacles, gap, pitch)
   claim result.is_on_socket == is_on_grid(result.corners[0], pitch)
@@ -72,7 +72,7 @@ fn slide_to_socket(
   gap: Gap,
   pitch: Pitch,
 ) {
-  proved require mover.fits(gap), corners.size == mover.corner_count(), have_room(corners, gap)
+  proved require mover.fits(gap), corners.size == mover.corner_count(), all_fit(corners, gap)
   claim is_best_slide(corners, old corners, mover, obstacles, gap, pitch)
 
   spec plain = corners
@@ -84,7 +84,7 @@ fn slide_to_socket(
     invariant every k in 0..tried { is_ruled_out(sockets[k], plain, mover, obstacles, gap) }
 
     slide(edit corners, socket)
-    if leave_room(corners, gap)
+    if margins_fit(corners, gap)
         and is_clear(mover, starts, corners, obstacles, gap, edit blockers) {
       return
     }
@@ -151,9 +151,9 @@ fn slide(edit corners: List<Point>, target: Point) {
   for edit corner in corners { corner = Point { x: corner.x + x, y: corner.y + y } }
 }
 
-fn leave_room(corners: [Point], gap: Gap) -> Bool {
+fn margins_fit(corners: [Point], gap: Gap) -> Bool {
   proved require every corner in corners { is_near_range(corner) }
-  claim result == have_room(corners, gap)
+  claim result == all_fit(corners, gap)
 
   corners.all(corner => max(corner.x.abs(), corner.y.abs()) + gap <= max_coordinate)
 }
@@ -199,7 +199,7 @@ spec fn is_best_slide(
 ) -> Bool {
   is_slide(corners, plain)
     and ((is_choice(corners[0], plain[0], pitch)
-        and have_room(corners, gap)
+        and all_fit(corners, gap)
         and is_clear_to(corners, mover, obstacles, gap)
         and every other: Point {
           if is_choice(other, plain[0], pitch) and is_preferred(other, corners[0], plain[0]) {
@@ -211,7 +211,7 @@ spec fn is_best_slide(
       }))
 }
 
-// Whether the outline, slid to a socket, has no room for the gap or can't go straight there.
+// Whether the outline's margin doesn't fit at a socket, or it can't go straight there.
 spec fn is_ruled_out(
   socket: Point,
   plain: [Point],
@@ -222,7 +222,7 @@ spec fn is_ruled_out(
   any slid: List<Point> {
     is_slide(slid, plain)
       and slid[0] == socket
-      and (not have_room(slid, gap) or is_blocked_to(slid, mover, obstacles, gap))
+      and (not all_fit(slid, gap) or is_blocked_to(slid, mover, obstacles, gap))
   }
 }
 

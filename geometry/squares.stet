@@ -13,7 +13,7 @@ import ../exact/roots { Quadratic, Side, is_small, keeps_sign, root_between, roo
 import ../exact/signs { adds_up, product_sign, signs_multiply, signum }
 import ../exact/times { Tick, Time, deadline, fraction_time, is_up_to, sign_at, ticks_per_move }
 import ./edges { first_meeting, leftness_is_small }
-import ./motions { Coordinate, Gap, Motion, Position, leaves_room, max_coordinate, shifted }
+import ./motions { Coordinate, Gap, Motion, Position, margin_fits, max_coordinate, shifted }
 import ./touching {
   are_near, offset_x, offset_y, is_found_by, is_in_move, is_near_edge, is_on_edge, leftness,
   leftness_beside, less,
@@ -26,9 +26,9 @@ type Excess = Int where -3 * max_coordinate <= it <= 2 * max_coordinate
 data Outside { from: [Excess; 4], to: [Excess; 4] }
 
 // The first time, up to the limit, at which the point is within the gap of the edge from start to
-// end. Either the point or the edge has to have room for its margin.
+// end. Either the point's margin or the edge's has to fit.
 pub fn first_nearing(point: Motion, start: Motion, end: Motion, limit: Tick, gap: Gap) -> Time? {
-  proved require leaves_room(point, gap) or (leaves_room(start, gap) and leaves_room(end, gap))
+  proved require margin_fits(point, gap) or (margin_fits(start, gap) and margin_fits(end, gap))
   claim if result is some(time) {
     is_near_edge(point, start, end, time.instant(), gap) and deadline(time) <= limit
   }
@@ -75,7 +75,7 @@ pub fn first_nearing(point: Motion, start: Motion, end: Motion, limit: Tick, gap
 inline fn first_arrival(point: Motion, start: Motion, end: Motion, limit: Tick, gap: Gap) -> Time? {
   spec pair = Pair { point, start, end, gap }
 
-  proved require pair.has_room()
+  proved require pair.fits()
   claim if result is some(time) { pair.arrives(time.instant()) and deadline(time) <= limit }
   claim pair.has_arrivals_found(limit, result)
 
@@ -130,7 +130,7 @@ fn corner_meeting(
 ) -> Time? {
   spec pair = Pair { point, start, end, gap }
 
-  proved require pair.has_room()
+  proved require pair.fits()
   proved require -gap <= x <= gap, -gap <= y <= gap
   claim if result is some(time) {
     pair.has_on_edge(x, y, time.instant()) and deadline(time) <= limit
@@ -146,7 +146,7 @@ fn corner_meeting(
     pair.shifts_alike(x, y, t)
   }
 
-  if leaves_room(point, gap) {
+  if margin_fits(point, gap) {
     first_meeting(shifted(point, x, y), start, end, limit)
   } else {
     first_meeting(point, shifted(start, -x, -y), shifted(end, -x, -y), limit)

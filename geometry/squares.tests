@@ -1,7 +1,7 @@
 import random
 import ../exact/times { ticks_per_move }
 import ../tests/helpers {
-  Grid, is_same_time, motion_with_room, moving, random_gap, random_motion, still,
+  Grid, is_same_time, motion_that_fits, moving, random_gap, random_motion, still,
 }
 import ../tests/model { Shape }
 
@@ -41,11 +41,11 @@ test "the widest gap reaches a point in the corner of the range" {
   expect nearing(moving(far, -far, -far, far), origin, origin, far - 1) == "1/1000000000"
 }
 
-test "nearings agree with the model, whichever has room for the margin" (seed: u64, grid: Grid) {
+test "nearings agree with the model, whichever margin fits" (seed: u64, grid: Grid) {
   var rng = random.new(seed)
   for _ in 0..4 {
     gap = random_gap(edit rng, grid)
-    (a, b) = (motion_with_room(edit rng, grid, gap), motion_with_room(edit rng, grid, gap))
+    (a, b) = (motion_that_fits(edit rng, grid, gap), motion_that_fits(edit rng, grid, gap))
     (c, d) = (random_motion(edit rng, grid), random_motion(edit rng, grid))
     expect is_same_time(
       first_nearing(a, c, d, ticks_per_move, gap),

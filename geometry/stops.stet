@@ -55,7 +55,7 @@ pub fn find_stop(mover: Outline, obstacles: [Outline], gap: Gap) -> Stop {
   claim is_first_approach(result.approach, mover, obstacles, gap)
   claim result.keeps_gap(mover, obstacles, gap)
   claim result.is_latest(mover, obstacles, gap)
-  claim result.corners.size == mover.corner_count() and have_room(result.corners, gap)
+  claim result.corners.size == mover.corner_count() and all_fit(result.corners, gap)
   claim if only_slides(mover) { keeps_shape(result.corners, mover) }
 
   approach = first_obstacle(mover, obstacles, gap)
@@ -93,7 +93,7 @@ pub fn find_stop(mover: Outline, obstacles: [Outline], gap: Gap) -> Stop {
 
       placing = Placing { step, steps, rounding }
       corners = corners_of(mover, corner => placing.of(corner))
-      proof placing.has_room(mover, corners, gap)
+      proof placing.corners_fit(mover, corners, gap)
       proof if only_slides(mover) { placing.slides_alike(mover, corners) }
       if is_clear(mover, starts, corners, obstacles, gap, edit blockers) {
         return Stop { corners, approach }
@@ -117,7 +117,7 @@ pub fn is_clear(
   edit blockers: Blockers,
 ) -> Bool {
   proved require mover.fits(gap), are_starts(starts, mover)
-  proved require corners.size == starts.size, have_room(corners, gap)
+  proved require corners.size == starts.size, all_fit(corners, gap)
   proved require blockers.are_within(mover.corner_count(), obstacles.size)
   claim blockers.are_within(mover.corner_count(), obstacles.size)
   claim if result {
@@ -293,7 +293,7 @@ pub spec fn is_blocked_to(
 }
 
 // Whether every coordinate stays in range if the gap is added to it or taken from it.
-pub spec fn have_room(corners: [Point], gap: Int) -> Bool {
+pub spec fn all_fit(corners: [Point], gap: Int) -> Bool {
   every corner in corners {
     max(corner.x, corner.y) + gap <= 500_000_000 and min(corner.x, corner.y) - gap >= -500_000_000
   }

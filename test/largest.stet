@@ -39,7 +39,7 @@ fn main() {
   check(contact.first_contact(short, lower) is none, "a miss by one unit")
   check(contact.first_obstacle(lower, [short, upper]) is some((1, _)), "the first obstacle")
 
-  // With this gap, each tip comes near 100,000 others at once. The upper saw needs room for it.
+  // With this gap, each tip comes near 100,000 others at once. The upper saw's margin has to fit.
   gap = 100_000_000
   falling = Outline(narrow_saw(far - gap), narrow_saw(gap + 1000 - far))
   (_, near) = contact.first_approach(falling, [lower], gap) else panic("the tips come near")

@@ -58,7 +58,7 @@ pub fn random_gap(edit rng: random.Rng, grid: Grid) -> Gap {
 }
 
 // Draws a motion in toward the origin, if that's needed to keep the margin in range.
-pub fn motion_with_room(edit rng: random.Rng, grid: Grid, gap: Gap) -> Motion {
+pub fn motion_that_fits(edit rng: random.Rng, grid: Grid, gap: Gap) -> Motion {
   Motion { from, to } = random_motion(edit rng, grid)
   far = max_coordinate - gap
   moving(

@@ -7,7 +7,7 @@ import ../contact {
 }
 import ../geometry/motions { Motion }
 import ./helpers {
-  Grid, is_same_time, motion_with_room, moving, random_gap, random_motion, still, surd_of,
+  Grid, is_same_time, motion_that_fits, moving, random_gap, random_motion, still, surd_of,
 }
 import ./model { Shape }
 import ./surds { Surd, integer, ratio }
@@ -198,12 +198,12 @@ test "deep trees find what trying every corner against every edge does" (seed: u
   expect first_contact(outline_of(a), outline_of(b))?.time == best
 }
 
-// A mover with room for the gap, and an obstacle that doesn't usually start within it.
+// A mover whose margin fits, and an obstacle that doesn't usually start within the gap.
 fn pair_with_gap(edit rng: random.Rng, grid: Grid) -> (Shape, Shape, Int) {
   loop {
     gap = random_gap(edit rng, grid)
     var corners = List<Motion>()
-    for _ in 0..rng.between(1, 3) { corners.push(motion_with_room(edit rng, grid, gap)) }
+    for _ in 0..rng.between(1, 3) { corners.push(motion_that_fits(edit rng, grid, gap)) }
     (a, b) = (Shape { corners, form: Form.all[rng.below(3)] }, random_shape(edit rng, grid))
     if rng.chance(0.1) or not model.are_near(a, b, gap, model.start_of_move()) {
       return (a, b, gap)

@@ -55,7 +55,7 @@ test "a turning outline keeps the shape that it has at its stop" {
   expect stop.approach is some((0, found)) and "{found.time}" == "(41 - √1321)/8"
 }
 
-test "an outline that has no room at any socket stays at its stop" {
+test "an outline whose margin fits at no socket stays at its stop" {
   to = points([(-499_999_950, 500), (499_999_950, 500)])
   mover = Outline(points([(-499_999_950, 0), (499_999_950, 0)]), to, :path)
   expect find_socket_stop(mover, [], 10, 100)

@@ -349,7 +349,7 @@ proof fn Rectangle.side_shelters(
 ) {
   spec overlap = moving.overlap(Bounds.still(other), side)
 
-  require @has_room(moving, side, limit), is_up_to(t, limit), t.sign_of(overlap) >= 0
+  require @holds_side_until(moving, side, limit), is_up_to(t, limit), t.sign_of(overlap) >= 0
 
   claim Bounds.still(self).overlap(Bounds.still(other), side).c >= 0
 

@@ -88,8 +88,14 @@ internal proof fn Outline.bounds_hold_edge(self, edge: Int) {
 }
 
 // No edge ever enters the clearing, so a box that stays in there meets no leaf's box.
-internal proof fn Outline.leaves_room(self, moving: Bounds, edge: Int, t: Instant, limit: Tick) {
-  require has_room_for(self, moving, limit), 0 <= edge < @count, is_up_to(t, limit)
+internal proof fn Outline.clearing_shelters(
+  self,
+  moving: Bounds,
+  edge: Int,
+  t: Instant,
+  limit: Tick,
+) {
+  require stays_in_clearing(self, moving, limit), 0 <= edge < @count, is_up_to(t, limit)
 
   claim not moving.meets_at(@box_of(0, edge / leaf_size), t)
 
@@ -138,15 +144,15 @@ internal spec fn Outline.wide_box(self, height: Int, index: Int, gap: Gap) -> Bo
   @box_of(height, index).widened(gap)
 }
 
-// Its sweep has room for a margin just if its corners have.
+// Its sweep's margin fits just if its corners' margins do.
 internal proof fn Outline.fits_by_sweep(self, gap: Int) {
   require gap >= 0
 
-  claim @fits(gap) == (gap <= motions.max_coordinate and @sweep.leaves_room(gap))
+  claim @fits(gap) == (gap <= motions.max_coordinate and @sweep.margin_fits(gap))
 
   if @fits(gap) {
     @box_fits(height_of(@count), 0, gap)
-  } else if gap <= motions.max_coordinate and @sweep.leaves_room(gap) {
+  } else if gap <= motions.max_coordinate and @sweep.margin_fits(gap) {
     prove every i in 0..@count { motions.fits(@corner(i), gap) } by { @bounds_hold_edge(i) }
   }
 }

@@ -108,14 +108,14 @@ pub proof fn Event.joins_bounds(self, first: Outline, second: Outline, gap: Gap)
   }
 }
 
-// Nothing happens by the limit to a mover that has room.
-proof fn Event.needs_no_room(self, first: Outline, second: Outline, limit: Tick, gap: Gap) {
+// Nothing happens by the limit to a mover that stays in the clearing.
+proof fn Event.is_outside_clearing(self, first: Outline, second: Outline, limit: Tick, gap: Gap) {
   require @happens(first, second, gap), first.fits(gap), is_up_to(@at, limit)
 
-  claim not has_room_for(second, widened_bounds(first, gap), limit)
+  claim not stays_in_clearing(second, widened_bounds(first, gap), limit)
 
   bounds = widened_bounds(first, gap)
-  if has_room_for(second, bounds, limit) {
+  if stays_in_clearing(second, bounds, limit) {
     if @hit is some(hit) {
       first.bounds_hold_edge(hit.first)
       second.holds_edge(0, hit.second)
@@ -132,7 +132,7 @@ proof fn Event.needs_no_room(self, first: Outline, second: Outline, limit: Tick,
       nested_boxes_meet(first, second, @at)
       first.bounds_hold_edge(0)
       if second.form is not :solid { first.bounds.meets_widened(second.box_of(0, 0), @at, gap) }
-      second.leaves_room(bounds, 0, @at, limit)
+      second.clearing_shelters(bounds, 0, @at, limit)
     }
   }
 }

@@ -5,8 +5,8 @@ part of squares
 // A point with a square margin around it, and an edge.
 spec data Pair { point: Motion, start: Motion, end: Motion, gap: Gap }
 
-spec fn Pair.has_room(self) -> Bool {
-  leaves_room(@point, @gap) or (leaves_room(@start, @gap) and leaves_room(@end, @gap))
+spec fn Pair.fits(self) -> Bool {
+  margin_fits(@point, @gap) or (margin_fits(@start, @gap) and margin_fits(@end, @gap))
 }
 
 spec fn Pair.is_near(self, t: Instant) -> Bool { is_near_edge(@point, @start, @end, t, @gap) }
@@ -47,9 +47,9 @@ spec fn Pair.has_arrivals_found(self, limit: Tick, found: Time?) -> Bool {
 }
 
 spec fn Pair.is_on_shifted_edge(self, x: Int, y: Int, t: Instant) -> Bool {
-  require @has_room(), -@gap <= x <= @gap, -@gap <= y <= @gap
+  require @fits(), -@gap <= x <= @gap, -@gap <= y <= @gap
 
-  if leaves_room(@point, @gap) {
+  if margin_fits(@point, @gap) {
     is_on_edge(shifted(@point, x, y), @start, @end, t)
   } else {
     is_on_edge(@point, shifted(@start, -x, -y), shifted(@end, -x, -y), t)
@@ -57,12 +57,12 @@ spec fn Pair.is_on_shifted_edge(self, x: Int, y: Int, t: Instant) -> Bool {
 }
 
 proof fn Pair.shifts_alike(self, x: Int, y: Int, t: Instant) {
-  require @has_room(), -@gap <= x <= @gap, -@gap <= y <= @gap
+  require @fits(), -@gap <= x <= @gap, -@gap <= y <= @gap
 
   claim @has_on_edge(x, y, t) == @is_on_shifted_edge(x, y, t)
   claim is_small(@leftness(x, y))
 
-  if leaves_room(@point, @gap) {
+  if margin_fits(@point, @gap) {
     @is_like(x, y, shifted(@point, x, y), @start, @end, t)
   } else {
     @is_like(x, y, @point, shifted(@start, -x, -y), shifted(@end, -x, -y), t)
@@ -256,7 +256,7 @@ spec fn side_of(n: Int) -> Side {
 
 // With no root between two instants, an edge can't go from outside the square to well into it.
 proof fn Pair.keeps_depth(self, early: Instant, late: Instant) {
-  require @has_room(), early.is_by(late), every n in 0..24 { @root(n, early, late) is none }
+  require @fits(), early.is_by(late), every n in 0..24 { @root(n, early, late) is none }
 
   claim @signs(early).depth() >= 0 or @signs(late).depth() <= 0
 
@@ -295,7 +295,7 @@ spec fn Pair.arrival(self, early: Instant, late: Instant, roots: Int) -> Instant
 proof fn Pair.finds_arrival(self, early: Instant, late: Instant, roots: Int) {
   spec t = @arrival(early, late, roots)
 
-  require @has_room(), 0 <= roots <= 24, early.is_by(late), not @is_near(early), @is_near(late)
+  require @fits(), 0 <= roots <= 24, early.is_by(late), not @is_near(early), @is_near(late)
   require every n in roots..24 { @root(n, early, late) is none }
   decreases roots
 
@@ -318,7 +318,7 @@ proof fn Pair.finds_arrival(self, early: Instant, late: Instant, roots: Int) {
 
 // So if the edge doesn't start near, its first arrival is no later than any instant that it's near.
 proof fn Pair.arrives_by(self, t: Instant, limit: Tick, found: Time?) {
-  require @has_room(), not starts_near_edge(@point, @start, @end, @gap)
+  require @fits(), not starts_near_edge(@point, @start, @end, @gap)
   require @has_arrivals_found(limit, found), is_up_to(t, limit), @is_near(t)
 
   claim is_found_by(found, t)

@@ -27,11 +27,11 @@ spec fn is_between(point: Point, corner: Motion) -> Bool {
     and min(from.y, to.y) <= point.y <= max(from.y, to.y)
 }
 
-// A placing has room for any margin that the whole move has.
-proof fn Placing.has_room(self, mover: Outline, corners: [Point], gap: Gap) {
+// A placing's margin fits if the whole move's does.
+proof fn Placing.corners_fit(self, mover: Outline, corners: [Point], gap: Gap) {
   require @gives(mover, corners), mover.fits(gap)
 
-  claim have_room(corners, gap)
+  claim all_fit(corners, gap)
 
   prove every i in 0..corners.size { is_between(corners[i], mover.corner(i)) } by {
     Motion { from, to } = mover.corner(i)

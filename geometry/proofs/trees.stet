@@ -391,7 +391,7 @@ pub proof fn box_is_least(chain: [Corner], edges: Count, height: Int, index: Int
   }
 }
 
-// If every corner has room for a margin, so has every box.
+// If every corner's margin fits, so does every box's.
 pub proof fn box_fits(chain: [Corner], edges: Count, height: Int, index: Int, gap: Gap) {
   require every k in 0..chain.size { fits(chain[k].motion(), gap) }
   decreases max(height, 0)
