@@ -10,13 +10,14 @@ must not panic
 import ./exact/forms
 import ./exact/instants
 import ./exact/times
+import ./geometry/contacts
 import ./geometry/edges
 import ./geometry/gaps
 import ./geometry/hits
 import ./geometry/motions
 import ./geometry/obstacles as choice
 import ./geometry/outlines
-import ./geometry/search
+import ./geometry/pairs
 import ./geometry/shapes { keeps_shape, only_slides }
 import ./geometry/sockets
 import ./geometry/stops
@@ -37,7 +38,7 @@ pub type Outline = outlines.Outline
 pub type Form = outlines.Form
 pub type Feature = outlines.Feature
 
-pub type Contact = search.Contact
+pub type Contact = contacts.Contact
 pub type Touch = hits.Touch
 
 pub type Stop = stops.Stop
@@ -84,11 +85,11 @@ pub fn first_contact(first: Outline, second: Outline) -> Contact? {
   // No touch is missed, or comes before the contact, or before its safe time.
   claim every touch: Touch {
     every t: Instant {
-      if touch.is_true(first, second, t, 0) { search.is_met_by(result, t) }
+      if touch.is_true(first, second, t, 0) { contacts.is_met_by(result, t) }
     }
   }
 
-  search.first_contact(first, second)
+  pairs.first_contact(first, second)
 }
 
 // Every pair of features that touch at the first contact, in order around the first outline and
@@ -98,9 +99,9 @@ pub fn first_touches(first: Outline, second: Outline) -> List<Touch> {
   claim terminates
 
   // These are the touches at the first instant that has any, or there's no such instant.
-  claim search.are_first_touches(result, first, second)
+  claim pairs.are_first_touches(result, first, second)
 
-  search.first_touches(first, second)
+  pairs.first_touches(first, second)
 }
 
 // The position in the list of the obstacle that the mover meets first, and that contact. Of several

@@ -2,10 +2,10 @@
 
 must only panic explicitly
 
+import ./contacts { Contact }
 import ./motions { Gap, max_coordinate }
 import ./obstacles { comes_first }
 import ./outlines { Outline }
-import ./search { Contact }
 
 // Only a stop refuses an obstacle, which it names by its position in the list.
 pub type GapRefusal = negative_gap(Int) | gap_too_large(Int) | moving_obstacle(Size)

@@ -8,6 +8,7 @@ part proofs/obstacles
 import masks
 import ../exact/instants { Instant }
 import ./bounds { Probe, Lane8, Rectangle }
+import ./contacts { Contact, is_met_by }
 import ./hits { Touch }
 import ./motions { Gap }
 import ./outlines { Outline, widened_bounds }
@@ -15,7 +16,7 @@ import ./rows {
   Key, Slot, count_rises, early_key_is_within, is_next, first_key, is_within, key_after, key_of,
   no_key, row, row_size, slot_of,
 }
-import ./search { Contact, Event, Search, is_met_by }
+import ./search { Event, Search }
 
 // So few obstacles aren't worth putting in order.
 const few = 2

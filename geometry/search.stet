@@ -11,16 +11,15 @@ must only panic explicitly
 part proofs/search
 
 import masks { Lane32 }
-import ../exact/forms { Fraction }
 import ../exact/instants { Instant }
 import ../exact/times { Tick, Time, deadline, is_up_to, ticks_per_move }
 import ./bounds { Bounds }
+import ./contacts { Contact, are_touches_at, is_met_by }
 import ./hits { Hit, Touch }
 import ./motions { Gap }
 import ./nesting { are_nested, nested_boxes_meet, nested_or_hit, nesting }
 import ./outlines {
-  Feature, Outline, bounds_of_edge, widened_bounds, children_of, stays_in_clearing, leaf_of,
-  root_of,
+  Outline, bounds_of_edge, widened_bounds, children_of, stays_in_clearing, leaf_of, root_of,
 }
 import ./rows {
   Key, Slot, count_rises, is_next, early_key_is_within, late_key_is_beyond, first_key, is_within,
@@ -31,39 +30,6 @@ import ./tiles { Meetings, Tile, is_meeting, real_lanes }
 import ./touching { is_in_move }
 import ./trees { Group, Node, ancestor, edge_of, group_size, leaf_size, node_count }
 import ./ties { first_at_start, first_of_ties }
-
-// A first contact, or a first approach, whose features are only within the gap.
-pub type Contact {
-  pub readonly time: Time,
-  // The last multiple of 1/2^30 that's strictly before the time, or 0 if the time is 0.
-  pub readonly safe_time: Fraction,
-  // If several pairs of features touch at that time, this is one of them.
-  pub readonly touch: Touch,
-}
-  // Stopping at the safe time never goes past the contact, and stops short of it if it can.
-  claim @safe_time.numerator >= 0 and @time.order(@safe_time.numerator, @safe_time.denominator) >= 0
-  claim if @time.order(0, 1) != 0 {
-    @time.order(@safe_time.numerator, @safe_time.denominator) > 0
-  }
-  // It gives up no more than 1/2^30 of the move.
-  claim @safe_time.denominator == 1 << 30 and @time.order(@safe_time.numerator + 1, 1 << 30) <= 0
-
-// Whether a contact's features touch at its time. It may only name an interior if no edges touch.
-pub spec fn Contact.is_real(self, first: Outline, second: Outline, gap: Gap) -> Bool {
-  t = @time.instant()
-  @touch.is_true(first, second, t, gap)
-    and (@touch.is_of_edges(first, second, t, gap)
-      or every touch: Touch { not touch.is_of_edges(first, second, t, 0) })
-}
-
-// Whether a contact was found that's no later than an instant. Its safe time is then earlier than
-// the instant, unless the contact is at time zero, as it is if the instant is.
-pub spec fn is_met_by(found: Contact?, t: Instant) -> Bool {
-  contact = found else return false
-  past_safe = t.order(contact.safe_time.numerator, contact.safe_time.denominator)
-  contact.time.instant().is_by(t)
-    and if contact.time.is_zero() { past_safe >= 0 } else { past_safe > 0 and t.order(0, 1) > 0 }
-}
 
 // Every corner may meet every edge at once, so a search only keeps this many ties.
 const max_ties = 1024
@@ -116,104 +82,6 @@ pub fn Search.new(
     and not result.needs_every_tie
 
   Search { gap, mover, obstacles }
-}
-
-pub fn first_contact(first: Outline, second: Outline) -> Contact? {
-  claim if result is some(contact) { contact.is_real(first, second, 0) }
-  claim every touch: Touch {
-    every t: Instant {
-      if touch.is_true(first, second, t, 0) { is_met_by(result, t) }
-    }
-  }
-
-  var search = Search(proof_only(first), proof_only([second]))
-  search.try_obstacle(first, second, 0)
-  spec searched = search
-  found = search.contact(first, second)
-  proof searched.comes_first(first, second, 0, found)
-  found
-}
-
-pub fn first_touches(first: Outline, second: Outline) -> List<Touch> {
-  claim are_first_touches(result, first, second)
-
-  // The time is found first, since a later one could have far more ties than the answer does.
-  var search = Search(proof_only(first), proof_only([second]))
-  search.try_obstacle(first, second, 0)
-  if search.best is not none {
-    search.needs_every_tie = true
-    search.try_obstacle(first, second, 0)
-  }
-
-  proof search.has_first_time(first, second)
-  best = search.best else return []
-  spec t = best.time.instant()
-  prove every touch: Touch {
-    if touch.is_of_edges(first, second, t, 0) { search.lists(touch.hit()) }
-  } by {
-    search.lists_touch(first, second, touch)
-  }
-
-  proof best.time.has_tick()
-  if search.ties.is_empty() {
-    only = best.cause.touch(first, second, best.time, 0)
-    prove are_touches_at([only], first, second, t)
-    return [only]
-  }
-
-  var touches = search.ties.map(hit => hit.touch(first, second, best.time))
-  prove every touch: Touch { touches.has(touch) == touch.is_of_edges(first, second, t, 0) }
-  put_in_order(edit touches)
-  touches
-}
-
-fn put_in_order(edit touches: List<Touch>) {
-  claim every touch: Touch { touches.has(touch) == (old touches).has(touch) }
-
-  touches.sort_by(touch => (rank(touch.first), rank(touch.second)))
-  touches.dedup()
-}
-
-// Whether a list has the touches at the first instant that has any, or is empty if there's none.
-pub spec fn are_first_touches(touches: [Touch], first: Outline, second: Outline) -> Bool {
-  if touches.is_empty() { return stay_apart(first, second) }
-  any t: Instant {
-    is_in_move(t)
-      and are_apart_before(first, second, t)
-      and are_touches_at(touches, first, second, t)
-  }
-}
-
-spec fn stay_apart(first: Outline, second: Outline) -> Bool {
-  every touch: Touch {
-    every t: Instant { not touch.is_true(first, second, t, 0) }
-  }
-}
-
-spec fn are_apart_before(first: Outline, second: Outline, end: Instant) -> Bool {
-  every touch: Touch {
-    every t: Instant {
-      if touch.is_true(first, second, t, 0) { end.is_by(t) }
-    }
-  }
-}
-
-// It has just the touches between edges, or if there are none, one that names an interior.
-spec fn are_touches_at(touches: [Touch], first: Outline, second: Outline, t: Instant) -> Bool {
-  if any touch: Touch { touch.is_of_edges(first, second, t, 0) } {
-    every touch: Touch { touches.has(touch) == touch.is_of_edges(first, second, t, 0) }
-  } else {
-    touches.size == 1 and touches[0].is_true(first, second, t, 0)
-  }
-}
-
-// A feature's place on the way around its outline.
-fn rank(feature: Feature) -> (Int, Int) {
-  match feature {
-    :corner(i) => (i, 0)
-    :edge(i) => (i, 1)
-    :interior => (-1, 0)
-  }
 }
 
 pub inline fn Search.try_obstacle(edit self, first: Outline, second: Outline, index: Size) {
@@ -316,7 +184,46 @@ pub inline fn Search.contact(edit self, first: Outline, second: Outline) -> Cont
     cause = :edges(hit)
   }
 
-  Contact { time, safe_time: time.safe_time(), touch: cause.touch(first, second, time, @gap) }
+  Contact(time, cause.touch(first, second, time, @gap))
+}
+
+// Searches the one obstacle again, now that the time is known, and keeps every hit at that time.
+pub inline fn Search.find_every_tie(edit self, first: Outline, second: Outline) {
+  proved require @is_for(first, second, 0), @gap == 0
+  claim @is_among(old @mover, old @obstacles) and @gap == 0 and @has_tried(0) and @needs_every_tie
+
+  @needs_every_tie = true
+  @try_obstacle(first, second, 0)
+}
+
+// The touches at the best time, in no order, and perhaps with some repeated.
+pub inline fn Search.touches(self, first: Outline, second: Outline) -> List<Touch> {
+  proved require @is_for(first, second, 0), @obstacles.size == 1, @gap == 0, @has_tried(0)
+  proved require @needs_every_tie or @best_index() is none
+  claim result.is_empty() == (@best_time() is none)
+  claim if @best_time() is some(time) {
+    is_in_move(time.instant()) and are_touches_at(result, first, second, time.instant())
+  }
+
+  best = @best else return []
+  spec t = best.time.instant()
+  prove every touch: Touch {
+    if touch.is_of_edges(first, second, t, 0) { @lists(touch.hit()) }
+  } by {
+    @lists_touch(first, second, touch)
+  }
+
+  proof best.time.has_tick()
+  if @ties.is_empty() {
+    only = best.cause.touch(first, second, best.time, 0)
+    prove are_touches_at([only], first, second, t)
+    return [only]
+  }
+
+  touches = @ties.map(hit => hit.touch(first, second, best.time))
+  prove every touch: Touch { touches.has(touch) == touch.is_of_edges(first, second, t, 0) }
+  prove touches.has(touches[0]) and touches[0].is_of_edges(first, second, t, 0)
+  touches
 }
 
 fn Cause.touch(self, first: Outline, second: Outline, time: Time, gap: Gap) -> Touch {

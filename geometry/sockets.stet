@@ -6,9 +6,9 @@
 must only panic explicitly
 
 import ./blockers { Blockers }
+import ./contacts { Contact }
 import ./motions { Coordinate, Gap, Point, max_coordinate }
 import ./outlines { Outline }
-import ./search { Contact }
 import ./shapes { keeps_shape, only_slides }
 import ./stops { Stop, find_stop, all_fit, is_blocked_to, is_clear, is_clear_to, starts_of }
 

@@ -10,6 +10,7 @@ part proofs/stops
 import ../exact/instants { Instant }
 import ../exact/times { Time, steps_before }
 import ./blockers { Blockers }
+import ./contacts { Contact }
 import ./gaps { is_first_approach }
 import ./hits { Hit, Touch }
 import ./motions {
@@ -17,7 +18,6 @@ import ./motions {
 }
 import ./obstacles { comes_first, first_obstacle, stays_clear }
 import ./outlines { Outline, ends_of }
-import ./search { Contact }
 import ./shapes { keeps_shape, only_slides }
 import ./squares { is_near_at_start }
 import ./touching { are_crossed, are_near, offset_x, offset_y, is_near_edge, leftness, less }

@@ -23,6 +23,8 @@ pub spec fn Search.has_seen(self, event: Event) -> Bool {
       or (best.index == event.index and (not @needs_every_tie or @lists(event.hit))))
 }
 
+pub spec fn Search.best_time(self) -> Time? { @best?.time }
+
 spec fn Search.lists(self, found: Hit?) -> Bool {
   hit = found else return true
   @ties.has(hit) or (@ties.is_empty() and @best is some(best) and best.cause == :edges(hit))
@@ -406,7 +408,7 @@ spec fn is_in_order(first: Instant, middle: Instant, last: Instant) -> Bool {
 
 // Once an obstacle has been tried, the best is no later than any touch with it, and only ties with
 // one if it's listed no later.
-proof fn Search.beats_touch(
+pub proof fn Search.beats_touch(
   self,
   first: Outline,
   second: Outline,
@@ -433,7 +435,7 @@ proof fn Search.beats_touch(
   }
 }
 
-spec fn Search.beats(self, index: Int, t: Instant) -> Bool {
+pub spec fn Search.beats(self, index: Int, t: Instant) -> Bool {
   @best is some(best)
     and best.time.instant().is_by(t)
     and (best.index <= index or not t.is_by(best.time.instant()))
@@ -519,39 +521,6 @@ proof fn Search.comes_before_touch(
   } by {
     @beats_touch(first, second, index, touch, t)
     if found is some(contact) and @best is some(best) { contact.time.has_tick() }
-  }
-}
-
-// Once the one obstacle has been tried, no touch is before the best, or there's none at all.
-proof fn Search.has_first_time(self, first: Outline, second: Outline) {
-  require @is_for(first, second, 0), @has_tried(0), @gap == 0
-
-  claim if @best is some(best) {
-    are_apart_before(first, second, best.time.instant())
-  } else {
-    stay_apart(first, second)
-  }
-
-  prove every touch: Touch { @beats_all_of(first, second, touch) } by {
-    @beats_every_instant(first, second, touch)
-  }
-}
-
-spec fn Search.beats_all_of(self, first: Outline, second: Outline, touch: Touch) -> Bool {
-  every t: Instant {
-    if touch.is_true(first, second, t, 0) { @beats(0, t) }
-  }
-}
-
-proof fn Search.beats_every_instant(self, first: Outline, second: Outline, touch: Touch) {
-  require @is_for(first, second, 0), @has_tried(0), @gap == 0
-
-  claim @beats_all_of(first, second, touch)
-
-  prove every t: Instant {
-    if touch.is_true(first, second, t, 0) { @beats(0, t) }
-  } by {
-    @beats_touch(first, second, 0, touch, t)
   }
 }
 
