@@ -1,14 +1,15 @@
-// Searches two outlines' trees for their first contact.
+// A search for a mover's first contact or first approach, among one or more obstacles.
 //
 // Edges that start apart can only come to touch when an end of one meets the other. So it's enough
 // to try corners against edges, and to look at the very start for edges that cross, or for one
 // outline inside the other.
 //
-// A search may keep a gap. It then widens the first outline's boxes, and finds the first approach.
+// search/walk.stet finds the pairs of leaves that are worth trying, and search/leaves.stet finds
+// their hits. This file keeps the best of those, and any that tie with it.
 
 must only panic explicitly
 
-part proofs/search
+part search/walk, search/leaves, proofs/search, proofs/walk, proofs/leaves
 
 import masks { Lane32 }
 import ../exact/instants { Instant }
@@ -82,80 +83,6 @@ pub fn Search.new(
     and not result.needs_every_tie
 
   Search { gap, mover, obstacles }
-}
-
-pub inline fn Search.try_obstacle(edit self, first: Outline, second: Outline, index: Size) {
-  proved require @is_for(first, second, index)
-  claim @follows_with(old self, index) and @has_tried(index)
-
-  bounds = widened_bounds(first, @gap)
-  prove every event: Event {
-    if event.happens(first, second, @gap) and not @has_seen(event) {
-      is_within(key_of(bounds.earliest_entry(second.bounds), 0), @limit)
-    }
-  } by {
-    event.joins_bounds(first, second, @gap)
-    @is_still_open(event)
-    entry_makes_key(bounds, second.bounds, 0, event.at)
-  }
-
-  if is_within(key_of(bounds.earliest_entries([second.bounds])[0], 0), @limit) {
-    @try_near_obstacle(first, second, index)
-  }
-}
-
-// The same, for a caller that has already found that their boxes may meet by the limit.
-pub simd fn Search.try_near_obstacle(edit self, first: Outline, second: Outline, index: Size) {
-  proved require @is_for(first, second, index)
-  claim @follows_with(old self, index) and @has_tried(index)
-
-  @index = index
-  bounds = widened_bounds(first, @gap)
-  prove every event: Event { @has_seen(event) == (old self).has_seen(event) }
-
-  prove every event: Event {
-    if event.index == index and event.happens(first, second, @gap) and not @has_seen(event) {
-      not @is_settled() and not stays_in_clearing(second, bounds, @limit)
-    }
-  } by {
-    @is_still_open(event)
-    event.is_outside_clearing(first, second, @limit, @gap)
-  }
-
-  if @is_settled() or stays_in_clearing(second, bounds, @limit) { return }
-
-  nested = nesting(first, second)
-  if nested is some(touch) {
-    @record(first, second, Time.zero(), :nested(touch))
-    prove every event: Event {
-      if event.index == index
-          and event.happens(first, second, @gap)
-          and (event.hit is none or @is_settled()) {
-        @has_seen(event)
-      }
-    } by {
-      @is_still_open(event)
-      Time.zero().instant().is_by_across(event.at, 0, 1)
-    }
-
-    if @is_settled() { return }
-  }
-
-  (a, b) = (root_of(first), root_of(second))
-  prove every event: Event {
-    if event.index == index and event.happens(first, second, @gap) and event.hit is not none {
-      event.is_beneath(index, first, a, second, b, @gap)
-        and (not event.is_crossing() or first.bounds.from.meets(second.bounds.from))
-    }
-  } by {
-    event.starts_at_roots(first, second, @gap)
-  }
-
-  if a.height + b.height == 0 {
-    @try_leaves(first, 0, second, 0, may_cross: first.bounds.from.meets(second.bounds.from))
-  } else {
-    @split(first, a, first.bounds, second, b, second.bounds)
-  }
 }
 
 pub fn Search.best_index(self) -> Size? { @best?.index }
@@ -233,311 +160,6 @@ fn Cause.touch(self, first: Outline, second: Outline, time: Time, gap: Gap) -> T
     :edges(hit) => hit.touch(first, second, time, gap)
     :nested(touch) => touch
   }
-}
-
-// Searches beneath two nodes, which aren't both leaves.
-// allow(deep-input): each call goes one level down a balanced tree.
-simd fn Search.split(
-  edit self,
-  first: Outline,
-  a: Node,
-  a_bounds: Bounds,
-  second: Outline,
-  b: Node,
-  b_bounds: Bounds,
-) {
-  require a.height + b.height > 0
-  proved require @is_for(first, second, @index),
-    first.has_node(a, a_bounds),
-    second.has_node(b, b_bounds)
-  decreases a.height + b.height
-  claim @goes_on_from(old self)
-  claim every event: Event {
-    if event.is_beneath(@index, first, a, second, b, @gap) { @has_seen(event) }
-  }
-
-  proof first.box_fits(a.height, a.index, @gap)
-  if @gap > 0 and not @may_gain(a_bounds.widened(@gap), b_bounds) {
-    prove every event: Event {
-      if event.is_beneath(@index, first, a, second, b, @gap) { @has_seen(event) }
-    } by {
-      if event.hit is some(hit) {
-        joins_nodes(hit, first, a.height, second, b.height, event.at, @gap)
-      }
-    }
-
-    return
-  }
-
-  // Splitting the larger box keeps the two alike in size, which is when they rule out the most.
-  is_larger = a_bounds.from.extent() >= b_bounds.from.extent()
-  splits_first = (b.height == 0) | ((a.height > 0) & is_larger)
-  children = if splits_first { children_of(first, a) } else { children_of(second, b) }
-  other = if splits_first { b_bounds } else { a_bounds.widened(@gap) }
-  spec (outline, node, margin) = if splits_first { (first, a, @gap) } else { (second, b, Gap(0)) }
-
-  prove every k in 0..group_size { children[k].fits(margin) } by {
-    outline.box_fits(node.height - 1, group_size * node.index + k, margin)
-  }
-
-  var keys = [no_key; group_size]
-  entries = if @gap > 0 and splits_first {
-    other.earliest_entries(widened_group(children, @gap))
-  } else {
-    other.earliest_entries(children)
-  }
-
-  for k in 0..group_size { keys[k] = key_of(entries[k], k) }
-
-  prove every k in 0..group_size { keys[k] == child_key(outline, node, k, margin, other) }
-  prove every event: Event {
-    if event.is_beneath(@index, first, a, second, b, @gap) {
-      is_key_for(keys[event.child_slot(splits_first, a, b)], event.at)
-    }
-  } by {
-    event.has_child_key(first, a, second, b, splits_first, @gap)
-  }
-
-  // The child that's reached soonest goes first, since a contact there may rule out the others.
-  var key = first_key(keys)
-  spec var done = 0
-  for _taken in 0..group_size {
-    invariant @goes_on_from(old self) and is_next(keys, group_size, _taken, done, key)
-    invariant every event: Event {
-      if event.is_beneath(@index, first, a, second, b, @gap)
-          and keys[event.child_slot(splits_first, a, b)] < done {
-        @has_seen(event)
-      }
-    }
-
-    prove every event: Event {
-      if event.is_beneath(@index, first, a, second, b, @gap) and not @has_seen(event) {
-        is_within(key, @limit) and not @is_settled()
-      }
-    } by {
-      @is_still_open(event)
-    }
-
-    if not is_within(key, @limit) or @is_settled() { break }
-    slot = slot_of(key) % group_size
-    may_cross = is_within(key, 0)
-    prove keys[slot] == key
-    proof child_is_real(outline, node, slot, margin, other, @limit)
-    prove every event: Event {
-      if event.is_beneath(@index, first, a, second, b, @gap)
-          and event.child_slot(splits_first, a, b) == slot {
-        may_cross or not event.is_crossing()
-      }
-    } by {
-      event.crosses_at_start(first, second, @gap)
-    }
-
-    if splits_first {
-      child = a.child(slot, first.corner_count())
-      if child.height + b.height == 0 {
-        @try_leaves(first, child.index, second, b.index, may_cross)
-      } else {
-        @split(first, child, children[slot], second, b, b_bounds)
-      }
-    } else {
-      child = b.child(slot, second.corner_count())
-      if a.height + child.height == 0 {
-        @try_leaves(first, a.index, second, child.index, may_cross)
-      } else {
-        @split(first, a, a_bounds, second, child, children[slot])
-      }
-    }
-
-    proof count_rises(keys, group_size, done, max(done, key + 1), slot)
-    spec done = max(done, key + 1)
-    key = key_after(keys, key)
-  }
-}
-
-inline fn widened_group(group: Group, gap: Gap) -> Group {
-  proved require every k in 0..group_size { group[k].fits(gap) }
-  claim every k in 0..group_size { result[k] == group[k].widened(gap) }
-
-  var widened = group
-  for k in 0..group_size { widened[k] = group[k].widened(gap) }
-  widened
-}
-
-simd fn Search.try_leaves(
-  edit self,
-  first: Outline,
-  a: Size,
-  second: Outline,
-  b: Size,
-  may_cross: Bool,
-) {
-  proved require @is_for(first, second, @index)
-  proved require leaf_size * a < first.corner_count(), leaf_size * b < second.corner_count()
-  claim @goes_on_from(old self)
-  claim every event: Event {
-    if event.is_between(@index, first, a, second, b, @gap)
-        and (may_cross or not event.is_crossing()) {
-      @has_seen(event)
-    }
-  }
-
-  if @gap > 0 { return @try_leaves_with_gap(first, a, second, b) }
-
-  (i, j) = (leaf_size * a, leaf_size * b)
-  real = real_lanes(first.corner_count() - i, second.corner_count() - j)
-  if may_cross {
-    var lanes = u64(Tile(leaf_of(first, a), leaf_of(second, b)).possible_crossings() & real)
-    prove every event: Event {
-      if event.is_between(@index, first, a, second, b, @gap) and event.is_crossing() {
-        has_bit(lanes, event.tile_slot())
-      }
-    } by {
-      event.is_in_tile(first, a, second, b, 0)
-    }
-
-    while lanes != 0 {
-      invariant every k in 0..64 {
-        if has_bit(lanes, k) { k < row_size and has_bit(real, k) }
-      }
-
-      invariant every event: Event {
-        if event.is_between(@index, first, a, second, b, @gap) and event.is_crossing() {
-          has_bit(lanes, event.tile_slot()) or @has_seen(event)
-        }
-      }
-
-      lane = masks.first_set_bit(lanes)
-      @try_hit(first, second, Hit { first: i + lane / 4, second: j + lane % 4, way: :crossing })
-      lanes = masks.clear_first_set_bit(lanes)
-    }
-  }
-
-  // The soonest is nearly always a real hit, and then rules out all but its ties.
-  Meetings { possible, keys } = Tile(leaf_of(first, a), leaf_of(second, b)).meetings(@limit)
-  var slots = possible & (real | (real << row_size))
-  prove every event: Event {
-    if event.is_between(@index, first, a, second, b, @gap)
-        and not event.is_crossing()
-        and not @has_seen(event) {
-      has_bit(slots, event.tile_slot()) and is_key_for(keys[event.tile_slot()], event.at)
-    }
-  } by {
-    @is_still_open(event)
-    event.is_in_tile(first, a, second, b, @limit)
-  }
-
-  if slots == 0 { return }
-
-  var slot = slot_of(first_key(keys)) % 32
-  spec soonest = slot
-  for _taken in 0..keys.size {
-    invariant @goes_on_from(old self) and 0 <= slot < 32
-    invariant if _taken == 0 {
-      slot == soonest
-    } else {
-      is_slot_after(slots, soonest, _taken, slot)
-    }
-
-    invariant every k in 0..32 {
-      if has_bit(slots, k) { has_bit(real, k % row_size) }
-    }
-
-    invariant every event: Event {
-      if event.is_between(@index, first, a, second, b, @gap) and not @has_seen(event) {
-        if event.is_crossing() {
-          not may_cross
-        } else {
-          has_bit(slots, event.tile_slot()) and is_key_for(keys[event.tile_slot()], event.at)
-        }
-      }
-    }
-
-    if ((slots >> slot) & 1) == 1 {
-      way: hits.Way = if slot < row_size { :first_corner } else { :second_corner }
-      @try_hit(first, second, Hit { first: i + slot / 4 % 4, second: j + slot % 4, way })
-    }
-
-    prove every event: Event {
-      if event.is_between(@index, first, a, second, b, @gap)
-          and not event.is_crossing()
-          and not @has_seen(event) {
-        event.tile_slot() != slot and is_within(keys[event.tile_slot()], @limit)
-      }
-    } by {
-      @is_still_open(event)
-    }
-
-    slots &= ~(u32(1) << slot) & masks.bitmask_x32(k => is_within(keys[k], @limit))
-    if slots == 0 { break }
-    slot = masks.first_set_bit(slots)
-  }
-}
-
-// A tile knows nothing of gaps, so this goes by shadows, and by the boxes around single edges.
-simd fn Search.try_leaves_with_gap(edit self, first: Outline, a: Size, second: Outline, b: Size) {
-  proved require @is_for(first, second, @index), @gap > 0
-  proved require leaf_size * a < first.corner_count(), leaf_size * b < second.corner_count()
-  claim @goes_on_from(old self)
-  claim every event: Event {
-    if event.is_between(@index, first, a, second, b, @gap) { @has_seen(event) }
-  }
-
-  (one, other) = (leaf_of(first, a), leaf_of(second, b))
-  prove every event: Event {
-    if event.is_between(@index, first, a, second, b, @gap) { not are_parted(one, other, @gap) }
-  } by {
-    event.joins_shadows(first, a, second, b, @gap)
-  }
-
-  if are_surely_apart(one, other, @gap) { return }
-
-  var boxes = [Bounds.empty(); leaf_size]
-  for k in 0..leaf_size { boxes[k] = bounds_of_edge(second, leaf_size * b + k) }
-  prove every k in 0..leaf_size { boxes[k] == bounds_of_edge(second, leaf_size * b + k) }
-  for i in leaf_size * a..min(leaf_size * (a + 1), first.corner_count()) {
-    proof first.edge_fits(i, @gap)
-    (edge, box) = (edge_of(one, i % leaf_size), bounds_of_edge(first, i).widened(@gap))
-    entries = box.earliest_entries(boxes)
-    for k in 0..min(leaf_size, second.corner_count() - leaf_size * b) {
-      invariant every event: Event {
-        if event.is_between(@index, first, a, second, b, @gap)
-            and event.is_before_edges(i, leaf_size * b + k) {
-          @has_seen(event)
-        }
-      }
-
-      j = leaf_size * b + k
-      prove every event: Event {
-        if event.is_of_edges(@index, first, i, second, j, @gap) and not @has_seen(event) {
-          box.meets_at(boxes[k], event.at)
-            and is_within(key_of(entries[k], 0), @limit)
-            and not are_parted(edge, edge_of(other, k), @gap)
-        }
-      } by {
-        @is_still_open(event)
-        event.joins_edges(first, bounds_of_edge(first, i), second, boxes[k], @gap)
-        event.joins_shadows(first, a, second, b, @gap)
-      }
-
-      if is_within(key_of(entries[k], 0), @limit)
-          and not are_surely_apart(edge, edge_of(other, k), @gap)
-          and @may_gain(box, boxes[k]) {
-        @try_edges(first, i, second, j)
-      }
-    }
-  }
-}
-
-inline fn Search.try_edges(edit self, first: Outline, i: Size, second: Outline, j: Size) {
-  proved require @is_for(first, second, @index), i < first.corner_count(), j < second.corner_count()
-  claim @goes_on_from(old self)
-  claim every event: Event {
-    if event.is_of_edges(@index, first, i, second, j, @gap) { @has_seen(event) }
-  }
-
-  @try_hit(first, second, Hit { first: i, second: j, way: :crossing })
-  @try_hit(first, second, Hit { first: i, second: j, way: :first_corner })
-  @try_hit(first, second, Hit { first: i, second: j, way: :second_corner })
 }
 
 inline fn Search.try_hit(edit self, first: Outline, second: Outline, hit: Hit) {

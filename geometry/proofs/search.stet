@@ -1,4 +1,4 @@
-// What a search has to account for, and proofs that what it passes over can't matter.
+// What a search has to account for, and proofs that its best comes first once it has.
 
 part of search
 
@@ -110,64 +110,6 @@ pub proof fn Event.joins_bounds(self, first: Outline, second: Outline, gap: Gap)
   }
 }
 
-// Nothing happens by the limit to a mover that stays in the clearing.
-proof fn Event.is_outside_clearing(self, first: Outline, second: Outline, limit: Tick, gap: Gap) {
-  require @happens(first, second, gap), first.fits(gap), is_up_to(@at, limit)
-
-  claim not stays_in_clearing(second, widened_bounds(first, gap), limit)
-
-  bounds = widened_bounds(first, gap)
-  if stays_in_clearing(second, bounds, limit) {
-    if @hit is some(hit) {
-      first.bounds_hold_edge(hit.first)
-      second.holds_edge(0, hit.second)
-      hit.joins_boxes(
-        first,
-        first.bounds,
-        second,
-        second.box_of(0, hit.second / leaf_size),
-        @at,
-        gap,
-      )
-    } else {
-      @at.passes(0, 1, 1, 1)
-      nested_boxes_meet(first, second, @at)
-      first.bounds_hold_edge(0)
-      if second.form is not :solid { first.bounds.meets_widened(second.box_of(0, 0), @at, gap) }
-      second.clearing_shelters(bounds, 0, @at, limit)
-    }
-  }
-}
-
-// Whether an event is a hit that happens beneath two nodes of the obstacle that's being searched.
-spec fn Event.is_beneath(
-  self,
-  index: Int,
-  first: Outline,
-  a: Node,
-  second: Outline,
-  b: Node,
-  gap: Gap,
-) -> Bool {
-  @index == index
-    and @hit is some(hit)
-    and hit.happens(first, second, @at, gap)
-    and ancestor(hit.first, a.height) == a.index
-    and ancestor(hit.second, b.height) == b.index
-}
-
-// Which child it's beneath, of the node that's split.
-spec fn Event.child_slot(self, splits_first: Bool, a: Node, b: Node) -> Int {
-  claim 0 <= result < group_size
-
-  hit = @hit else return 0
-  if splits_first {
-    ancestor(hit.first, a.height - 1) % group_size
-  } else {
-    ancestor(hit.second, b.height - 1) % group_size
-  }
-}
-
 // Whether a key is within every limit that the instant is.
 pub spec fn is_key_for(key: Key, t: Instant) -> Bool {
   every tick: Tick {
@@ -188,203 +130,7 @@ pub proof fn entry_makes_key(box: Bounds, other: Bounds, slot: Slot, t: Instant)
   }
 }
 
-proof fn Event.has_child_key(
-  self,
-  first: Outline,
-  a: Node,
-  second: Outline,
-  b: Node,
-  splits_first: Bool,
-  gap: Gap,
-) {
-  spec slot = @child_slot(splits_first, a, b)
-
-  require @is_beneath(@index, first, a, second, b, gap),
-    first.fits(gap),
-    if splits_first { a.height > 0 } else { b.height > 0 }
-
-  claim if splits_first {
-    is_key_for(child_key(first, a, slot, gap, second.box_of(b.height, b.index)), @at)
-  } else {
-    is_key_for(child_key(second, b, slot, 0, first.wide_box(a.height, a.index, gap)), @at)
-  }
-
-  if @hit is some(hit) {
-    (i, j) = (a.height - Int(splits_first), b.height - Int(not splits_first))
-    one = first.wide_box(i, ancestor(hit.first, i), gap)
-    other = second.box_of(j, ancestor(hit.second, j))
-    joins_nodes(hit, first, i, second, j, @at, gap)
-    if splits_first {
-      prove group_size * a.index + slot == ancestor(hit.first, i)
-      entry_makes_key(other, one, slot, @at)
-    } else {
-      prove group_size * b.index + slot == ancestor(hit.second, j)
-      entry_makes_key(one, other, slot, @at)
-    }
-  }
-}
-
-// The boxes above a hit's edges meet, at any two heights.
-proof fn joins_nodes(
-  hit: Hit,
-  first: Outline,
-  i: Int,
-  second: Outline,
-  j: Int,
-  t: Instant,
-  gap: Gap,
-) {
-  spec a = ancestor(hit.first, i)
-  spec other = second.box_of(j, ancestor(hit.second, j))
-
-  require hit.happens(first, second, t, gap), first.fits(gap), i >= 0, j >= 0
-
-  claim first.wide_box(i, a, gap).meets_at(other, t)
-    and other.meets_at(first.wide_box(i, a, gap), t)
-
-  first.holds_edge(i, hit.first)
-  first.box_fits(i, a, gap)
-  hit.joins_boxes(first, first.box_of(i, a), second, other, t, gap)
-}
-
-// The key for when another box reaches the margin around a child.
-spec fn child_key(outline: Outline, node: Node, slot: Slot, gap: Gap, other: Bounds) -> Key {
-  require outline.fits(gap)
-
-  key_of(
-    other.earliest_entry(outline.wide_box(node.height - 1, group_size * node.index + slot, gap)),
-    slot,
-  )
-}
-
-// The key of an empty slot is beyond any limit.
-proof fn child_is_real(
-  outline: Outline,
-  node: Node,
-  slot: Slot,
-  gap: Gap,
-  other: Bounds,
-  limit: Tick,
-) {
-  require outline.fits(gap), is_within(child_key(outline, node, slot, gap, other), limit)
-
-  claim group_size * node.index + slot < node_count(outline.corner_count(), node.height - 1)
-
-  outline.is_node_or_empty(node.height - 1, group_size * node.index + slot)
-  other.never_enters_empty()
-  late_key_is_beyond(other.earliest_entry(Bounds.empty()), slot, limit)
-}
-
-// Whether an event is a hit that happens between two leaves of the obstacle that's being searched.
-spec fn Event.is_between(
-  self,
-  index: Int,
-  first: Outline,
-  a: Int,
-  second: Outline,
-  b: Int,
-  gap: Gap,
-) -> Bool {
-  @index == index
-    and @hit is some(hit)
-    and hit.happens(first, second, @at, gap)
-    and hit.first / leaf_size == a
-    and hit.second / leaf_size == b
-}
-
-// The same, for two edges.
-spec fn Event.is_of_edges(
-  self,
-  index: Int,
-  first: Outline,
-  i: Int,
-  second: Outline,
-  j: Int,
-  gap: Gap,
-) -> Bool {
-  @index == index
-    and @hit is some(hit)
-    and hit.happens(first, second, @at, gap)
-    and hit.first == i
-    and hit.second == j
-}
-
-// Whether its edges come before these two, going by the first outline's and then by the second's.
-spec fn Event.is_before_edges(self, i: Int, j: Int) -> Bool {
-  @hit is some(hit) and (hit.first < i or (hit.first == i and hit.second < j))
-}
-
 spec fn Event.is_crossing(self) -> Bool { @hit is some(hit) and hit.way is :crossing }
-
-// Its place in a tile.
-spec fn Event.tile_slot(self) -> Int {
-  claim 0 <= result < 32
-
-  hit = @hit else return 0
-  hit.first % leaf_size * 4
-    + hit.second % leaf_size
-    + if hit.way is :second_corner { row_size } else { 0 }
-}
-
-// After the soonest, a tile's slots are taken in rising order, so no more than 32 ever are.
-spec fn is_slot_after(slots: u32, soonest: Lane32, taken: Int, slot: Lane32) -> Bool {
-  not has_bit(slots, soonest)
-    and slot != soonest
-    and slot + Int(slot < soonest) >= taken
-    and every k in 0..slot { not has_bit(slots, k) }
-}
-
-proof fn Event.crosses_at_start(self, first: Outline, second: Outline, gap: Gap) {
-  require @happens(first, second, gap)
-
-  claim if @is_crossing() { is_up_to(@at, 0) }
-
-  @at.passes(0, 1, 0, ticks_per_move)
-}
-
-proof fn Event.is_in_tile(self, first: Outline, a: Size, second: Outline, b: Size, limit: Tick) {
-  spec tile = Tile(leaf_of(first, a), leaf_of(second, b))
-
-  require @is_between(@index, first, a, second, b, 0), is_up_to(@at, limit)
-
-  claim if @is_crossing() { has_bit(tile.possible_crossings(), @tile_slot()) }
-  claim if not @is_crossing() {
-    has_bit(tile.meetings(limit).possible, @tile_slot())
-      and is_key_for(tile.meetings(limit).keys[@tile_slot()], @at)
-  }
-
-  (one, other, slot) = (leaf_of(first, a), leaf_of(second, b), @tile_slot())
-  if @hit is some(hit) {
-    unfold hit.happens(first, second, @at, 0)
-    second.has_edge_in_leaf(hit.second)
-    if hit.way is :crossing {
-      tile.keeps_crossing(one, other, slot, @at)
-    } else {
-      tile.keeps_meeting(one, other, slot, @at, limit, limit)
-      prove every tick: Tick {
-        if is_up_to(@at, tick) { is_within(tile.meetings(limit).keys[slot], tick) }
-      } by {
-        tile.keeps_meeting(one, other, slot, @at, min(tick, limit), limit)
-      }
-    }
-  }
-}
-
-proof fn Event.starts_at_roots(self, first: Outline, second: Outline, gap: Gap) {
-  require @happens(first, second, gap), @hit is not none
-
-  claim @is_beneath(@index, first, root_of(first), second, root_of(second), gap)
-  claim if @is_crossing() { first.bounds.from.shares_a_point(second.bounds.from) }
-
-  if @hit is some(hit) {
-    first.bounds_hold_edge(hit.first)
-    second.bounds_hold_edge(hit.second)
-    if @is_crossing() {
-      hit.joins_boxes(first, first.bounds, second, second.bounds, @at, 0)
-      first.bounds.meets_at_start(second.bounds, @at)
-    }
-  }
-}
 
 // Whether a search has listed an event, once it records this cause at this time.
 spec fn Event.is_covered_by(self, index: Int, time: Time, cause: Cause) -> Bool {
@@ -536,42 +282,5 @@ proof fn Search.lists_touch(self, first: Outline, second: Outline, touch: Touch)
     best.time.has_tick()
     touch.has_hit(first, second, event.at, 0)
     @beats_event(first, second, event)
-  }
-}
-
-// A hit between two edges can only be news if their boxes pass both tests.
-proof fn Event.joins_edges(self, first: Outline, a: Bounds, second: Outline, b: Bounds, gap: Gap) {
-  require @hit is some(hit)
-    and hit.happens(first, second, @at, gap)
-    and first.is_edge_in(hit.first, a)
-    and second.is_edge_in(hit.second, b)
-  require a.fits(gap)
-
-  claim a.widened(gap).meets_at(b, @at)
-    and is_key_for(key_of(a.widened(gap).earliest_entry(b), 0), @at)
-
-  if @hit is some(hit) { hit.joins_boxes(first, a, second, b, @at, gap) }
-  entry_makes_key(a.widened(gap), b, 0, @at)
-}
-
-// Nothing happens between two leaves, or two of their edges, whose shadows stay apart.
-proof fn Event.joins_shadows(self, first: Outline, a: Size, second: Outline, b: Size, gap: Gap) {
-  spec (one, other) = (leaf_of(first, a), leaf_of(second, b))
-
-  require @is_between(@index, first, a, second, b, gap)
-
-  claim not are_parted(one, other, gap)
-  claim if @hit is some(hit) {
-    not are_parted(edge_of(one, hit.first % leaf_size), edge_of(other, hit.second % leaf_size), gap)
-  }
-
-  if @hit is some(hit) {
-    (i, j) = (hit.first % leaf_size, hit.second % leaf_size)
-
-    // The hit's two edges are in both pairs of runs.
-    if are_parted(one, other, gap) { parts_edges(one, i, other, j, @at, gap) }
-    if are_parted(edge_of(one, i), edge_of(other, j), gap) {
-      parts_edges(edge_of(one, i), 0, edge_of(other, j), 0, @at, gap)
-    }
   }
 }
