@@ -35,7 +35,12 @@ import ./ties { first_at_start, first_of_ties }
 // Every corner may meet every edge at once, so a search only keeps this many ties.
 const max_ties = 1024
 
-// Looks for the first contact between one outline and any of several obstacles.
+// What a search is for, which decides what it does with the hits that tie with its best.
+// - `:approach` keeps none, and names the first that it finds. It's the only goal that has a gap.
+// - `:contact` keeps enough to name the one that ties.stet chooses.
+// - `:touches` keeps them all, since they're its answer.
+type Goal = approach | contact | touches
+
 pub type Search {
   // Nothing that happens after this is of interest.
   pub readonly limit: Tick = ticks_per_move,
@@ -44,18 +49,16 @@ pub type Search {
   best: Best? = none,
   // The best obstacle's hits at the best time, or none if the best cause is the only one.
   ties: List<Hit> = [],
-  // Without this, one hit at time zero is enough, and ties that won't be named may be dropped.
-  needs_every_tie: Bool = false,
+  goal: Goal,
   pub readonly gap: Gap,
   mover: ProofOnly<Outline>,
   obstacles: ProofOnly<List<Outline>>,
 }
   claim @mover.fits(@gap)
-  // Any pair of features will do for an approach, so it keeps no ties.
-  claim @gap == 0 or (@ties.is_empty() and not @needs_every_tie)
+  claim if @goal is :approach { @gap > 0 and @ties.is_empty() } else { @gap == 0 }
   claim @limit == if @best is some(best) { deadline(best.time) } else { ticks_per_move }
   // Its memory doesn't grow with the outlines, unless the ties are the answer.
-  claim @needs_every_tie or @ties.size <= max_ties
+  claim @goal is :touches or @ties.size <= max_ties
   // The best and its ties really happen.
   claim @best is not none or @ties.is_empty()
   claim if @best is some(best) {
@@ -80,9 +83,9 @@ pub fn Search.new(
   claim result.is_among(mover, obstacles)
     and result.gap == gap
     and result.best_index() is none
-    and not result.needs_every_tie
+    and result.goal is not :touches
 
-  Search { gap, mover, obstacles }
+  Search { goal: if gap > 0 { :approach } else { :contact }, gap, mover, obstacles }
 }
 
 pub fn Search.best_index(self) -> Size? { @best?.index }
@@ -117,16 +120,16 @@ pub inline fn Search.contact(edit self, first: Outline, second: Outline) -> Cont
 // Searches the one obstacle again, now that the time is known, and keeps every hit at that time.
 pub inline fn Search.find_every_tie(edit self, first: Outline, second: Outline) {
   proved require @is_for(first, second, 0), @gap == 0
-  claim @is_among(old @mover, old @obstacles) and @gap == 0 and @has_tried(0) and @needs_every_tie
+  claim @is_among(old @mover, old @obstacles) and @gap == 0 and @has_tried(0) and @goal is :touches
 
-  @needs_every_tie = true
+  @goal = :touches
   @try_obstacle(first, second, 0)
 }
 
 // The touches at the best time, in no order, and perhaps with some repeated.
 pub inline fn Search.touches(self, first: Outline, second: Outline) -> List<Touch> {
   proved require @is_for(first, second, 0), @obstacles.size == 1, @gap == 0, @has_tried(0)
-  proved require @needs_every_tie or @best_index() is none
+  proved require @goal is :touches or @best_index() is none
   claim result.is_empty() == (@best_time() is none)
   claim if @best_time() is some(time) {
     is_in_move(time.instant()) and are_touches_at(result, first, second, time.instant())
@@ -178,10 +181,15 @@ inline fn Search.try_hit(edit self, first: Outline, second: Outline, hit: Hit) {
   }
 }
 
-// Whether two boxes meet soon enough to change an approach. A wide gap brings many edges within it
-// at once, and floats can't tell those ties from a gain.
-fn Search.may_gain(self, box: Bounds, other: Bounds) -> Bool {
-  proved require not @needs_every_tie
+// Whether two boxes that floats haven't ruled out may hold something new. Floats can't tell a tie
+// from a gain, and a wide gap makes a great many ties, which an approach has no use for.
+inline fn Search.may_gain(self, box: Bounds, other: Bounds) -> Bool {
+  @goal is not :approach or @may_beat_best(box, other)
+}
+
+// Whether two boxes meet before the best, or at all if the best is with an obstacle listed later.
+fn Search.may_beat_best(self, box: Bounds, other: Bounds) -> Bool {
+  proved require @goal is not :touches
   claim every event: Event {
     if event.index == @index and is_in_move(event.at) and box.meets_at(other, event.at) {
       result or @has_seen(event)
@@ -197,9 +205,10 @@ fn Search.may_gain(self, box: Bounds, other: Bounds) -> Bool {
   best.index > @index or entry.is_before_time(best.time)
 }
 
-// Whether nothing about this obstacle could change the answer.
+// Whether nothing about this obstacle could change the answer. One hit at time zero is enough for a
+// contact, since `first_at_start` then finds the one to name.
 fn Search.is_settled(self) -> Bool {
-  @limit == 0 and not @needs_every_tie and @best is some(best) and best.index <= @index
+  @limit == 0 and @goal is not :touches and @best is some(best) and best.index <= @index
 }
 
 fn Search.record(edit self, first: Outline, second: Outline, time: Time, cause: Cause) {
@@ -216,22 +225,36 @@ fn Search.record(edit self, first: Outline, second: Outline, time: Time, cause: 
     order = time.compare(best.time)
     if order > 0 or (order == 0 and @index > best.index) { return }
     if order == 0 and @index == best.index {
-      if @gap > 0 { return }
-      proof if cause is :edges(hit) {
+      proof if cause is :edges(hit) and @goal is not :approach {
         hit.happens_alike(first, second, time.instant(), best.time.instant())
       }
 
-      if @ties.size == max_ties and not @needs_every_tie {
-        @ties = [first_of_ties(first, second, edit @ties, proof_only(best.time))]
-      }
-
-      if @ties.is_empty() and best.cause is :edges(earlier) { @ties.push(earlier) }
-      if cause is :edges(later) { @ties.push(later) }
-      return
+      return @keep_tie(first, second, cause)
     }
   }
 
   @best = Best { index: @index, time, cause }
   @ties.clear()
   @limit = deadline(time)
+}
+
+// Takes another cause at the best time, with the best obstacle, and keeps it if the goal needs it.
+inline fn Search.keep_tie(edit self, first: Outline, second: Outline, cause: Cause) {
+  proved require @is_for(first, second, @index)
+  proved require @best is some(best)
+    and best.index == @index
+    and if @goal is not :approach and cause is :edges(hit) {
+      hit.happens(first, second, best.time.instant(), 0)
+    }
+
+  best = @best else never
+  match @goal {
+    :approach => return
+    :contact if @ties.size == max_ties =>
+      @ties = [first_of_ties(first, second, edit @ties, proof_only(best.time))]
+    :contact | :touches => {}
+  }
+
+  if @ties.is_empty() and best.cause is :edges(earlier) { @ties.push(earlier) }
+  if cause is :edges(later) { @ties.push(later) }
 }

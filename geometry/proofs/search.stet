@@ -20,7 +20,7 @@ pub spec fn Search.has_seen(self, event: Event) -> Bool {
   best.time.instant().is_by(event.at)
     and (not event.at.is_by(best.time.instant())
       or best.index < event.index
-      or (best.index == event.index and (not @needs_every_tie or @lists(event.hit))))
+      or (best.index == event.index and (@goal is not :touches or @lists(event.hit))))
 }
 
 pub spec fn Search.best_time(self) -> Time? { @best?.time }
@@ -42,7 +42,7 @@ pub spec fn Search.follows(self, before: Search) -> Bool {
   identical(@mover, before.mover)
     and identical(@obstacles, before.obstacles)
     and @gap == before.gap
-    and @needs_every_tie == before.needs_every_tie
+    and @goal == before.goal
     and every event: Event {
       if before.has_seen(event) { @has_seen(event) }
     }
@@ -271,7 +271,7 @@ proof fn Search.comes_before_touch(
 }
 
 proof fn Search.lists_touch(self, first: Outline, second: Outline, touch: Touch) {
-  require @is_for(first, second, 0), @obstacles.size == 1, @has_tried(0), @needs_every_tie
+  require @is_for(first, second, 0), @obstacles.size == 1, @has_tried(0), @goal is :touches
 
   claim if @best is some(best) and touch.is_of_edges(first, second, best.time.instant(), 0) {
     @lists(touch.hit())

@@ -3,7 +3,7 @@
 
 part of search
 
-simd fn Search.try_leaves(
+inline fn Search.try_leaves(
   edit self,
   first: Outline,
   a: Size,
@@ -21,7 +21,29 @@ simd fn Search.try_leaves(
     }
   }
 
-  if @gap > 0 { return @try_leaves_with_gap(first, a, second, b) }
+  match @goal {
+    :approach => @try_edge_by_edge(first, a, second, b)
+    :contact | :touches => @try_as_tile(first, a, second, b, may_cross)
+  }
+}
+
+simd fn Search.try_as_tile(
+  edit self,
+  first: Outline,
+  a: Size,
+  second: Outline,
+  b: Size,
+  may_cross: Bool,
+) {
+  proved require @is_for(first, second, @index), @gap == 0
+  proved require leaf_size * a < first.corner_count(), leaf_size * b < second.corner_count()
+  claim @goes_on_from(old self)
+  claim every event: Event {
+    if event.is_between(@index, first, a, second, b, @gap)
+        and (may_cross or not event.is_crossing()) {
+      @has_seen(event)
+    }
+  }
 
   (i, j) = (leaf_size * a, leaf_size * b)
   real = real_lanes(first.corner_count() - i, second.corner_count() - j)
@@ -114,8 +136,8 @@ simd fn Search.try_leaves(
 }
 
 // A tile knows nothing of gaps, so this goes by shadows, and by the boxes around single edges.
-simd fn Search.try_leaves_with_gap(edit self, first: Outline, a: Size, second: Outline, b: Size) {
-  proved require @is_for(first, second, @index), @gap > 0
+simd fn Search.try_edge_by_edge(edit self, first: Outline, a: Size, second: Outline, b: Size) {
+  proved require @is_for(first, second, @index)
   proved require leaf_size * a < first.corner_count(), leaf_size * b < second.corner_count()
   claim @goes_on_from(old self)
   claim every event: Event {

@@ -99,7 +99,7 @@ simd fn Search.split(
   }
 
   proof first.box_fits(a.height, a.index, @gap)
-  if @gap > 0 and not @may_gain(a_bounds.widened(@gap), b_bounds) {
+  if not @may_gain(a_bounds.widened(@gap), b_bounds) {
     prove every event: Event {
       if event.is_beneath(@index, first, a, second, b, @gap) { @has_seen(event) }
     } by {
