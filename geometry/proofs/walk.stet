@@ -129,6 +129,59 @@ spec fn child_key(outline: Outline, node: Node, slot: Slot, gap: Gap, other: Bou
   )
 }
 
+// Whether a key is for a slot, and is beyond any limit if there's no child there.
+spec fn is_key_of_child(key: Key, outline: Outline, node: Node, slot: Int) -> Bool {
+  key % 64 == slot
+    and if is_within(key, ticks_per_move) {
+      group_size * node.index + slot < node_count(outline.corner_count(), node.height - 1)
+    }
+}
+
+// Whether there's a key for each child of the node that's split, and nothing happens before it.
+spec fn are_child_keys(
+  keys: [Key; group_size],
+  first: Outline,
+  a: Node,
+  second: Outline,
+  b: Node,
+  splits_first: Bool,
+  gap: Gap,
+) -> Bool {
+  (outline, node) = if splits_first { (first, a) } else { (second, b) }
+  (every k in 0..group_size { is_key_of_child(keys[k], outline, node, k) }) and every event: Event {
+    if event.is_beneath(event.index, first, a, second, b, gap) {
+      is_key_for(keys[event.child_slot(splits_first, a, b)], event.at)
+    }
+  }
+}
+
+// An event that a search hasn't seen has a key within its limit, and a crossing's is within tick 0.
+proof fn Search.has_open_keys(
+  self,
+  first: Outline,
+  a: Node,
+  second: Outline,
+  b: Node,
+  splits_first: Bool,
+  keys: [Key; group_size],
+) {
+  require are_child_keys(keys, first, a, second, b, splits_first, @gap)
+
+  claim every event: Event {
+    if event.is_beneath(@index, first, a, second, b, @gap) and not @has_seen(event) {
+      key = keys[event.child_slot(splits_first, a, b)]
+      is_within(key, @limit)
+        and not @is_settled()
+        and (is_within(key, 0) or not event.is_crossing())
+    }
+  } by {
+    if event.is_beneath(@index, first, a, second, b, @gap) {
+      @is_still_open(event)
+      event.crosses_at_start(first, second, @gap)
+    }
+  }
+}
+
 // The key of an empty slot is beyond any limit.
 proof fn child_is_real(
   outline: Outline,
