@@ -27,7 +27,7 @@ import ./rows {
   key_after, key_of, no_key, row_size, slot_of,
 }
 import ./shadows { are_parted, are_surely_apart, parts_edges }
-import ./tiles { Meetings, Tile, is_meeting, real_lanes }
+import ./tiles { Meetings, Tile, edges_in, real_lanes, real_slots, slot_count, way_in }
 import ./touching { is_in_move }
 import ./trees { Group, Node, ancestor, edge_of, group_size, leaf_size, node_count }
 import ./ties { first_at_start, first_of_ties }

@@ -14,6 +14,7 @@ import masks { Lane16, Lane32, bitmask_x16 }
 import ../exact/instants { Instant, Polynomial, line }
 import ../exact/signs { product_sign, signs_multiply, signum }
 import ../exact/times { Tick, is_up_to, ticks_per_move }
+import ./hits { Way }
 import ./motions { Motion, SmallCoordinate }
 import ./rows {
   Key, early_key_is_within, is_within, greater, horizon, is_early, key_of, no_key, row, row_size,
@@ -35,11 +36,13 @@ pub type Tile {
   is_rigid: Bool,
 }
 
-// The first leaf's corners against the second's edges, and then the other way around. Each has a
-// key, and a bit that's set if it may happen.
-pub data Meetings { possible: u32, keys: [Key; 2 * row_size] }
+// A row of slots for the first leaf's corners against the second's edges, and then a row for the
+// other way around. Each slot has a key, and a bit that's set if it may happen.
+pub data Meetings { possible: u32, keys: [Key; slot_count] }
 
-type Lane4 = Int where 0 <= it < leaf_size
+pub const slot_count = 2 * row_size
+
+pub type Lane4 = Int where 0 <= it < leaf_size
 type Corners = [SmallCoordinate; row_size]
 type Row = [F32; row_size]
 
@@ -84,6 +87,23 @@ pub inline fn real_lanes(first_edges: Size, second_edges: Size) -> u32 {
   (columns * 0x1111) & ((u32(1) << (4 * min(first_edges, leaf_size))) - 1)
 }
 
+// The same for the slots of Meetings.
+pub inline fn real_slots(lanes: u32) -> u32 {
+  proved require lanes < 1 << row_size
+
+  lanes | (lanes << row_size)
+}
+
+// Which edge of each leaf a lane is for, or a slot in either row.
+pub inline fn edges_in(slot: Size) -> (Lane4, Lane4) {
+  (slot / leaf_size % leaf_size, slot % leaf_size)
+}
+
+// Whose corner a slot is for.
+pub inline fn way_in(slot: Size) -> Way {
+  if slot < row_size { :first_corner } else { :second_corner }
+}
+
 // A bit for each pair of edges that may cross at the start.
 pub inline fn Tile.possible_crossings(self) -> u16 {
   claim every k in 0..row_size { has_bit(result, k) == @may_cross(k) }
@@ -104,19 +124,19 @@ inline fn may_cross(between: Vector, first: Vector, second: Vector) -> Bool {
 
 // The corners that may meet edges by the limit.
 pub inline fn Tile.meetings(self, limit: Tick) -> Meetings {
-  claim every k in 0..32 { result.has_slot(k, @meeting_in(k, @is_rigid, limit)) }
+  claim every k in 0..slot_count { result.has_slot(k, @meeting_in(k, @is_rigid, limit)) }
 
   // With a literal for is_rigid, the terms that are zero drop out of the code.
   if @is_rigid { @meetings_if(true, limit) } else { @meetings_if(false, limit) }
 }
 
 inline fn Tile.meetings_if(self, is_rigid: Bool, limit: Tick) -> Meetings {
-  claim every k in 0..32 { result.has_slot(k, @meeting_in(k, is_rigid, limit)) }
+  claim every k in 0..slot_count { result.has_slot(k, @meeting_in(k, is_rigid, limit)) }
 
-  var times = [F32(0); 2 * row_size], misses = [F32(0); 2 * row_size], keys = [no_key; 2 * row_size]
+  var times = [F32(0); slot_count], misses = [F32(0); slot_count], keys = [no_key; slot_count]
   for k in 0..row_size {
-    invariant every j in 0..32 {
-      if j % 16 < k {
+    invariant every j in 0..slot_count {
+      if j % row_size < k {
         identical((times[j], misses[j]), @meeting_in(j, is_rigid, limit))
       }
     }

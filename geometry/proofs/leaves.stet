@@ -43,15 +43,15 @@ spec fn Event.is_before_edges(self, i: Int, j: Int) -> Bool {
 
 // Its place in a tile.
 spec fn Event.tile_slot(self) -> Int {
-  claim 0 <= result < 32
+  claim 0 <= result < slot_count
 
   hit = @hit else return 0
-  hit.first % leaf_size * 4
+  hit.first % leaf_size * leaf_size
     + hit.second % leaf_size
     + if hit.way is :second_corner { row_size } else { 0 }
 }
 
-// After the soonest, a tile's slots are taken in rising order, so no more than 32 ever are.
+// After the soonest, a tile's slots are taken in rising order, so none is taken twice.
 spec fn is_slot_after(slots: u32, soonest: Lane32, taken: Int, slot: Lane32) -> Bool {
   not has_bit(slots, soonest)
     and slot != soonest

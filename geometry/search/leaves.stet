@@ -27,6 +27,7 @@ inline fn Search.try_leaves(
   }
 }
 
+// With no gap, floats try all of the leaves' hits at once.
 simd fn Search.try_as_tile(
   edit self,
   first: Outline,
@@ -45,38 +46,63 @@ simd fn Search.try_as_tile(
     }
   }
 
-  (i, j) = (leaf_size * a, leaf_size * b)
-  real = real_lanes(first.corner_count() - i, second.corner_count() - j)
-  if may_cross {
-    var lanes = u64(Tile(leaf_of(first, a), leaf_of(second, b)).possible_crossings() & real)
-    prove every event: Event {
-      if event.is_between(@index, first, a, second, b, @gap) and event.is_crossing() {
-        has_bit(lanes, event.tile_slot())
-      }
-    } by {
-      event.is_in_tile(first, a, second, b, 0)
-    }
+  if may_cross { @try_crossings(first, a, second, b) }
+  @try_meetings(first, a, second, b)
+}
 
-    while lanes != 0 {
-      invariant every k in 0..64 {
-        if has_bit(lanes, k) { k < row_size and has_bit(real, k) }
-      }
-
-      invariant every event: Event {
-        if event.is_between(@index, first, a, second, b, @gap) and event.is_crossing() {
-          has_bit(lanes, event.tile_slot()) or @has_seen(event)
-        }
-      }
-
-      lane = masks.first_set_bit(lanes)
-      @try_hit(first, second, Hit { first: i + lane / 4, second: j + lane % 4, way: :crossing })
-      lanes = masks.clear_first_set_bit(lanes)
+inline fn Search.try_crossings(edit self, first: Outline, a: Size, second: Outline, b: Size) {
+  proved require @is_for(first, second, @index), @gap == 0
+  proved require leaf_size * a < first.corner_count(), leaf_size * b < second.corner_count()
+  claim @goes_on_from(old self)
+  claim every event: Event {
+    if event.is_between(@index, first, a, second, b, @gap) and event.is_crossing() {
+      @has_seen(event)
     }
   }
 
-  // The soonest is nearly always a real hit, and then rules out all but its ties.
+  (i, j) = (leaf_size * a, leaf_size * b)
+  real = real_lanes(first.corner_count() - i, second.corner_count() - j)
+  var lanes = u64(Tile(leaf_of(first, a), leaf_of(second, b)).possible_crossings() & real)
+  prove every event: Event {
+    if event.is_between(@index, first, a, second, b, @gap) and event.is_crossing() {
+      has_bit(lanes, event.tile_slot())
+    }
+  } by {
+    event.is_in_tile(first, a, second, b, 0)
+  }
+
+  while lanes != 0 {
+    invariant every k in 0..64 {
+      if has_bit(lanes, k) { k < row_size and has_bit(real, k) }
+    }
+
+    invariant every event: Event {
+      if event.is_between(@index, first, a, second, b, @gap) and event.is_crossing() {
+        has_bit(lanes, event.tile_slot()) or @has_seen(event)
+      }
+    }
+
+    (one, other) = edges_in(masks.first_set_bit(lanes))
+    @try_hit(first, second, Hit { first: i + one, second: j + other, way: :crossing })
+    lanes = masks.clear_first_set_bit(lanes)
+  }
+}
+
+// The soonest is nearly always a real hit, and then rules out all but its ties.
+inline fn Search.try_meetings(edit self, first: Outline, a: Size, second: Outline, b: Size) {
+  proved require @is_for(first, second, @index), @gap == 0
+  proved require leaf_size * a < first.corner_count(), leaf_size * b < second.corner_count()
+  claim @goes_on_from(old self)
+  claim every event: Event {
+    if event.is_between(@index, first, a, second, b, @gap) and not event.is_crossing() {
+      @has_seen(event)
+    }
+  }
+
+  (i, j) = (leaf_size * a, leaf_size * b)
+  real = real_lanes(first.corner_count() - i, second.corner_count() - j)
   Meetings { possible, keys } = Tile(leaf_of(first, a), leaf_of(second, b)).meetings(@limit)
-  var slots = possible & (real | (real << row_size))
+  var slots = possible & real_slots(real)
   prove every event: Event {
     if event.is_between(@index, first, a, second, b, @gap)
         and not event.is_crossing()
@@ -90,33 +116,31 @@ simd fn Search.try_as_tile(
 
   if slots == 0 { return }
 
-  var slot = slot_of(first_key(keys)) % 32
+  var slot = slot_of(first_key(keys)) % slot_count
   spec soonest = slot
-  for _taken in 0..keys.size {
-    invariant @goes_on_from(old self) and 0 <= slot < 32
+  for _taken in 0..slot_count {
+    invariant @goes_on_from(old self) and 0 <= slot < slot_count
     invariant if _taken == 0 {
       slot == soonest
     } else {
       is_slot_after(slots, soonest, _taken, slot)
     }
 
-    invariant every k in 0..32 {
+    invariant every k in 0..slot_count {
       if has_bit(slots, k) { has_bit(real, k % row_size) }
     }
 
     invariant every event: Event {
-      if event.is_between(@index, first, a, second, b, @gap) and not @has_seen(event) {
-        if event.is_crossing() {
-          not may_cross
-        } else {
-          has_bit(slots, event.tile_slot()) and is_key_for(keys[event.tile_slot()], event.at)
-        }
+      if event.is_between(@index, first, a, second, b, @gap)
+          and not event.is_crossing()
+          and not @has_seen(event) {
+        has_bit(slots, event.tile_slot()) and is_key_for(keys[event.tile_slot()], event.at)
       }
     }
 
     if ((slots >> slot) & 1) == 1 {
-      way: hits.Way = if slot < row_size { :first_corner } else { :second_corner }
-      @try_hit(first, second, Hit { first: i + slot / 4 % 4, second: j + slot % 4, way })
+      (one, other) = edges_in(slot)
+      @try_hit(first, second, Hit { first: i + one, second: j + other, way: way_in(slot) })
     }
 
     prove every event: Event {
