@@ -93,6 +93,8 @@ pub inline fn Bounds.widened(self, gap: Gap) -> Bounds {
 }
 
 inline fn Rectangle.widened(self, gap: Gap) -> Rectangle {
+  // With only a `proved require`, each sum would keep a guard, and they wouldn't be one vector.
+  require @margin_fits(gap)
   proved require @margin_fits(gap)
 
   var reaches = @reaches

@@ -11,7 +11,7 @@ must only panic explicitly
 
 part search/walk, search/leaves, proofs/search, proofs/walk, proofs/leaves
 
-import masks { Lane32 }
+import masks { Lane16, Lane32 }
 import ../exact/instants { Instant }
 import ../exact/times { Tick, Time, deadline, is_up_to, ticks_per_move }
 import ./bounds { Bounds }

@@ -36,11 +36,6 @@ spec fn Event.is_of_edges(
     and hit.second == j
 }
 
-// Whether its edges come before these two, going by the first outline's and then by the second's.
-spec fn Event.is_before_edges(self, i: Int, j: Int) -> Bool {
-  @hit is some(hit) and (hit.first < i or (hit.first == i and hit.second < j))
-}
-
 // Its place in a tile.
 spec fn Event.tile_slot(self) -> Int {
   claim 0 <= result < slot_count
@@ -49,6 +44,12 @@ spec fn Event.tile_slot(self) -> Int {
   hit.first % leaf_size * leaf_size
     + hit.second % leaf_size
     + if hit.way is :second_corner { row_size } else { 0 }
+}
+
+// The lane of its two edges.
+spec fn Event.lane(self) -> Lane16 {
+  hit = @hit else return 0
+  hit.first % leaf_size * leaf_size + hit.second % leaf_size
 }
 
 // After the soonest, a tile's slots are taken in rising order, so none is taken twice.
@@ -87,19 +88,43 @@ proof fn Event.is_in_tile(self, first: Outline, a: Size, second: Outline, b: Siz
   }
 }
 
-// A hit between two edges can only be news if their boxes pass both tests.
-proof fn Event.joins_edges(self, first: Outline, a: Bounds, second: Outline, b: Bounds, gap: Gap) {
-  require @hit is some(hit)
-    and hit.happens(first, second, @at, gap)
-    and first.is_edge_in(hit.first, a)
-    and second.is_edge_in(hit.second, b)
-  require a.fits(gap)
+spec fn are_edge_boxes(boxes: [Bounds; leaf_size], outline: Outline, leaf: Size, gap: Gap) -> Bool {
+  every k in 0..leaf_size { is_edge_box(boxes[k], outline, leaf_size * leaf + k, gap) }
+}
 
-  claim a.widened(gap).meets_at(b, @at)
-    and is_key_for(key_of(a.widened(gap).earliest_entry(b), 0), @at)
+spec fn is_edge_box(box: Bounds, outline: Outline, edge: Int, gap: Gap) -> Bool {
+  if outline.has(edge) {
+    bounds_of_edge(outline, edge).fits(gap) and box == bounds_of_edge(outline, edge).widened(gap)
+  }
+}
 
-  if @hit is some(hit) { hit.joins_boxes(first, a, second, b, @at, gap) }
-  entry_makes_key(a.widened(gap), b, 0, @at)
+spec fn lane_key(boxes: [Bounds; leaf_size], others: [Bounds; leaf_size], lane: Lane16) -> Key {
+  key_of(boxes[lane / leaf_size].earliest_entry(others[lane % leaf_size]), 0)
+}
+
+// The boxes around a hit's edges meet when it happens, so its lane's key is no later than that.
+proof fn Event.is_in_lane(
+  self,
+  first: Outline,
+  a: Size,
+  boxes: [Bounds; leaf_size],
+  second: Outline,
+  b: Size,
+  others: [Bounds; leaf_size],
+  gap: Gap,
+) {
+  spec (box, other) = (boxes[@lane() / leaf_size], others[@lane() % leaf_size])
+
+  require @is_between(@index, first, a, second, b, gap)
+  require are_edge_boxes(boxes, first, a, gap), are_edge_boxes(others, second, b, 0)
+
+  claim box.meets_at(other, @at) and is_key_for(lane_key(boxes, others, @lane()), @at)
+
+  if @hit is some(hit) {
+    hit.joins_boxes(first, bounds_of_edge(first, hit.first), second, other, @at, gap)
+  }
+
+  entry_makes_key(box, other, 0, @at)
 }
 
 // Nothing happens between two leaves, or two of their edges, whose shadows stay apart.

@@ -159,7 +159,8 @@ inline fn Search.try_meetings(edit self, first: Outline, a: Size, second: Outlin
   }
 }
 
-// A tile knows nothing of gaps, so this goes by shadows, and by the boxes around single edges.
+// A tile knows nothing of gaps, so this goes by shadows, and by the boxes around single edges. An
+// approach names the first of its ties that's found, so the order of the lanes has to stay.
 simd fn Search.try_edge_by_edge(edit self, first: Outline, a: Size, second: Outline, b: Size) {
   proved require @is_for(first, second, @index)
   proved require leaf_size * a < first.corner_count(), leaf_size * b < second.corner_count()
@@ -177,51 +178,115 @@ simd fn Search.try_edge_by_edge(edit self, first: Outline, a: Size, second: Outl
 
   if are_surely_apart(one, other, @gap) { return }
 
-  var boxes = [Bounds.empty(); leaf_size]
-  for k in 0..leaf_size { boxes[k] = bounds_of_edge(second, leaf_size * b + k) }
-  prove every k in 0..leaf_size { boxes[k] == bounds_of_edge(second, leaf_size * b + k) }
-  for i in leaf_size * a..min(leaf_size * (a + 1), first.corner_count()) {
-    proof first.edge_fits(i, @gap)
-    (edge, box) = (edge_of(one, i % leaf_size), bounds_of_edge(first, i).widened(@gap))
-    entries = box.earliest_entries(boxes)
-    for k in 0..min(leaf_size, second.corner_count() - leaf_size * b) {
-      invariant every event: Event {
-        if event.is_between(@index, first, a, second, b, @gap)
-            and event.is_before_edges(i, leaf_size * b + k) {
-          @has_seen(event)
-        }
-      }
+  (boxes, others) = (edge_boxes(first, a, @gap), edge_boxes(second, b, 0))
+  keys = lane_keys(boxes, others)
+  (i, j) = (leaf_size * a, leaf_size * b)
+  real = real_lanes(first.corner_count() - i, second.corner_count() - j)
+  var lanes = u64(real & masks.bitmask_x16(k => is_within(keys[k], @limit)))
+  prove every event: Event {
+    if event.is_between(@index, first, a, second, b, @gap) and not @has_seen(event) {
+      has_bit(lanes, event.lane())
+    }
+  } by {
+    @is_still_open(event)
+    event.is_in_lane(first, a, boxes, second, b, others, @gap)
+  }
 
-      j = leaf_size * b + k
-      prove every event: Event {
-        if event.is_of_edges(@index, first, i, second, j, @gap) and not @has_seen(event) {
-          box.meets_at(boxes[k], event.at)
-            and is_within(key_of(entries[k], 0), @limit)
-            and not are_parted(edge, edge_of(other, k), @gap)
-        }
-      } by {
-        @is_still_open(event)
-        event.joins_edges(first, bounds_of_edge(first, i), second, boxes[k], @gap)
-        event.joins_shadows(first, a, second, b, @gap)
-      }
+  while lanes != 0 {
+    invariant @goes_on_from(old self) and every k in 0..64 {
+      if has_bit(lanes, k) { k < row_size and has_bit(real, k) }
+    }
 
-      if is_within(key_of(entries[k], 0), @limit)
-          and not are_surely_apart(edge, edge_of(other, k), @gap)
-          and @may_gain(box, boxes[k]) {
-        @try_edges(first, i, second, j)
+    invariant every event: Event {
+      if event.is_between(@index, first, a, second, b, @gap) {
+        has_bit(lanes, event.lane()) or @has_seen(event)
       }
     }
+
+    lane = masks.first_set_bit(lanes)
+    (p, q) = edges_in(lane)
+    prove every event: Event {
+      if event.is_between(@index, first, a, second, b, @gap)
+          and event.lane() == lane
+          and not @has_seen(event) {
+        event.is_of_edges(@index, first, i + p, second, j + q, @gap)
+          and is_within(keys[lane], @limit)
+          and not are_parted(edge_of(one, p), edge_of(other, q), @gap)
+          and boxes[p].meets_at(others[q], event.at)
+          and (is_within(keys[lane], 0) or not event.is_crossing())
+      }
+    } by {
+      @is_still_open(event)
+      event.is_in_lane(first, a, boxes, second, b, others, @gap)
+      event.joins_shadows(first, a, second, b, @gap)
+      event.crosses_at_start(first, second, @gap)
+    }
+
+    if is_within(keys[lane], @limit)
+        and not are_surely_apart(edge_of(one, p), edge_of(other, q), @gap)
+        and @may_gain(boxes[p], others[q]) {
+      @try_edges(first, i + p, second, j + q, may_cross: is_within(keys[lane], 0))
+    }
+
+    lanes = masks.clear_first_set_bit(lanes)
   }
 }
 
-inline fn Search.try_edges(edit self, first: Outline, i: Size, second: Outline, j: Size) {
+// The box around the margin of each of a leaf's edges. The outline's last edge fills up the leaf.
+inline fn edge_boxes(outline: Outline, leaf: Size, gap: Gap) -> [Bounds; leaf_size] {
+  proved require outline.fits(gap), leaf_size * leaf < outline.corner_count()
+  claim are_edge_boxes(result, outline, leaf, gap)
+
+  var boxes = [Bounds.empty(); leaf_size]
+  for k in 0..leaf_size {
+    invariant every done in 0..k {
+      is_edge_box(boxes[done], outline, leaf_size * leaf + done, gap)
+    }
+
+    edge = min(leaf_size * leaf + k, outline.corner_count() - 1)
+    proof outline.edge_fits(edge, gap)
+    boxes[k] = bounds_of_edge(outline, edge).widened(gap)
+  }
+
+  boxes
+}
+
+// The key for when each box meets each of the others, in the order of a tile's lanes.
+inline fn lane_keys(boxes: [Bounds; leaf_size], others: [Bounds; leaf_size]) -> [Key; row_size] {
+  claim every lane in 0..row_size { result[lane] == lane_key(boxes, others, lane) }
+
+  var keys = [no_key; row_size]
+  for p in 0..leaf_size {
+    invariant every lane in 0..leaf_size * p { keys[lane] == lane_key(boxes, others, lane) }
+
+    entries = boxes[p].earliest_entries(others)
+    for q in 0..leaf_size { keys[leaf_size * p + q] = key_of(entries[q], 0) }
+  }
+
+  keys
+}
+
+inline fn Search.try_edges(
+  edit self,
+  first: Outline,
+  i: Size,
+  second: Outline,
+  j: Size,
+  may_cross: Bool,
+) {
   proved require @is_for(first, second, @index), i < first.corner_count(), j < second.corner_count()
   claim @goes_on_from(old self)
   claim every event: Event {
-    if event.is_of_edges(@index, first, i, second, j, @gap) { @has_seen(event) }
+    if event.is_of_edges(@index, first, i, second, j, @gap)
+        and (may_cross or not event.is_crossing()) {
+      @has_seen(event)
+    }
   }
 
-  @try_hit(first, second, Hit { first: i, second: j, way: :crossing })
+  if may_cross {
+    @try_hit(first, second, Hit { first: i, second: j, way: :crossing })
+  }
+
   @try_hit(first, second, Hit { first: i, second: j, way: :first_corner })
   @try_hit(first, second, Hit { first: i, second: j, way: :second_corner })
 }
