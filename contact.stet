@@ -15,6 +15,7 @@ import ./geometry/edges
 import ./geometry/gaps
 import ./geometry/hits
 import ./geometry/motions
+import ./geometry/moves
 import ./geometry/obstacles as choice
 import ./geometry/outlines
 import ./geometry/pairs
@@ -182,7 +183,7 @@ pub fn find_socket_stop(mover: Outline, obstacles: [Outline], gap: Int, pitch: I
   claim if succeeds { result.stop().keeps_gap(mover, obstacles, gap) }
 
   // Its margin stays in range, so a move from there isn't refused for where it starts.
-  claim if succeeds { stops.all_fit(result.corners, gap) }
+  claim if succeeds { moves.all_fit(result.corners, gap) }
 
   // It's the stop with no pitch, slid by less than a pitch, and with the same approach.
   claim if succeeds { result.slides(stops.find_stop(mover, obstacles, gap), pitch) }

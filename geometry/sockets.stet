@@ -5,12 +5,12 @@
 
 must only panic explicitly
 
-import ./blockers { Blockers }
 import ./contacts { Contact }
 import ./motions { Coordinate, Gap, Point, max_coordinate }
+import ./moves { MoveChecker, all_fit, is_blocked_to, is_clear_to }
 import ./outlines { Outline }
 import ./shapes { keeps_shape, only_slides }
-import ./stops { Stop, find_stop, all_fit, is_blocked_to, is_clear, is_clear_to, starts_of }
+import ./stops { Stop, find_stop }
 
 const max_pitch = 1_000_000
 
@@ -76,18 +76,16 @@ fn slide_to_socket(
   claim is_best_slide(corners, old corners, mover, obstacles, gap, pitch)
 
   spec plain = corners
-  (origin, starts) = (corners[0], starts_of(mover))
+  origin = corners[0]
   sockets = sockets_around(origin, pitch)
-  var blockers = Blockers()
+  var checker = MoveChecker(mover, obstacles, gap)
   for tried, socket in sockets {
+    invariant checker.is_for(mover, obstacles, gap)
     invariant is_slide(corners, plain) and is_within_pitch(corners[0], origin, pitch)
     invariant every k in 0..tried { is_ruled_out(sockets[k], plain, mover, obstacles, gap) }
 
     slide(edit corners, socket)
-    if margins_fit(corners, gap)
-        and is_clear(mover, starts, corners, obstacles, gap, edit blockers) {
-      return
-    }
+    if margins_fit(corners, gap) and checker.is_clear(corners) { return }
   }
 
   slide(edit corners, origin)

@@ -9,12 +9,15 @@ part proofs/stops
 
 import ../exact/instants { Instant }
 import ../exact/times { Time, steps_before }
-import ./blockers { Blockers }
 import ./contacts { Contact }
 import ./gaps { is_first_approach }
 import ./hits { Hit, Touch }
 import ./motions {
   Coordinate, Gap, Motion, Point, Position, fits, is_in_range, max_coordinate, point_at,
+}
+import ./moves {
+  MoveChecker, all_fit, are_starts, is_blocked_to, is_clear_to, is_move_to, shows_clear,
+  starts_like, winds_alike,
 }
 import ./obstacles { comes_first, first_obstacle, stays_clear }
 import ./outlines { Outline, ends_of }
@@ -65,7 +68,6 @@ pub fn find_stop(mover: Outline, obstacles: [Outline], gap: Gap) -> Stop {
     return Stop { corners, approach }
   }
 
-  starts = starts_of(mover)
   steps = furthest_travel(mover)
   before = steps_before(contact.time, steps)
   prove every placing: Placing {
@@ -75,9 +77,9 @@ pub fn find_stop(mover: Outline, obstacles: [Outline], gap: Gap) -> Stop {
     if placing.steps == steps { counts_by_step(contact.time, placing.step, steps, before) }
   }
 
-  var blockers = Blockers()
+  var checker = MoveChecker(mover, obstacles, gap)
   for step in reverse max(before - max_steps_back, 0)..before {
-    invariant blockers.are_within(mover.corner_count(), obstacles.size)
+    invariant checker.is_for(mover, obstacles, gap)
     invariant every later: Placing {
       if later.steps == steps and step <= later.step < before {
         later.is_blocked(mover, obstacles, gap)
@@ -95,51 +97,15 @@ pub fn find_stop(mover: Outline, obstacles: [Outline], gap: Gap) -> Stop {
       corners = corners_of(mover, corner => placing.of(corner))
       proof placing.corners_fit(mover, corners, gap)
       proof if only_slides(mover) { placing.slides_alike(mover, corners) }
-      if is_clear(mover, starts, corners, obstacles, gap, edit blockers) {
-        return Stop { corners, approach }
-      }
+      if checker.is_clear(corners) { return Stop { corners, approach } }
 
       proof placing.shows_blocked(mover, corners, obstacles, gap)
     }
   }
 
+  starts = checker.into_starts()
   proof if not contact.time.is_zero() { start_is_clear(mover, starts, obstacles, gap, approach) }
   Stop { corners: starts, approach }
-}
-
-// Whether the straight move from the start to some corners is never within the gap.
-pub fn is_clear(
-  mover: Outline,
-  starts: [Point],
-  corners: [Point],
-  obstacles: [Outline],
-  gap: Gap,
-  edit blockers: Blockers,
-) -> Bool {
-  proved require mover.fits(gap), are_starts(starts, mover)
-  proved require corners.size == starts.size, all_fit(corners, gap)
-  proved require blockers.are_within(mover.corner_count(), obstacles.size)
-  claim blockers.are_within(mover.corner_count(), obstacles.size)
-  claim if result {
-    is_clear_to(corners, mover, obstacles, gap)
-  } else {
-    is_blocked_to(corners, mover, obstacles, gap)
-  }
-
-  move = Outline(starts, corners, mover.form) catch _ { never }
-  if blockers.block(move, obstacles, gap) { return false }
-
-  (index, contact) = first_obstacle(move, obstacles, gap) else {
-    proof shows_clear(move, mover, corners, obstacles, gap)
-    return true
-  }
-
-  blockers.add(contact.touch.first, index)
-  false
-}
-
-pub inline fn starts_of(mover: Outline) -> List<Point> {
-  corners_of(mover, corner => point_at(corner.from))
 }
 
 inline fn corners_of(mover: Outline, place: fn(Motion) -> Point) -> List<Point> {
@@ -268,50 +234,4 @@ spec fn Placing.is_blocked(self, mover: Outline, obstacles: [Outline], gap: Gap)
 spec fn Placing.is_end_of(self, move: Outline, mover: Outline) -> Bool {
   starts_like(move, mover)
     and every i in 0..mover.corner_count() { @puts(mover.corner(i), point_at(move.corner(i).to)) }
-}
-
-// Whether the straight move to some corners is never within the gap of any obstacle.
-pub spec fn is_clear_to(corners: [Point], mover: Outline, obstacles: [Outline], gap: Gap) -> Bool {
-  opaque
-
-  every move: Outline {
-    if is_move_to(move, corners, mover) { stays_clear(move, obstacles, gap) }
-  }
-}
-
-pub spec fn is_blocked_to(
-  corners: [Point],
-  mover: Outline,
-  obstacles: [Outline],
-  gap: Gap,
-) -> Bool {
-  opaque
-
-  any move: Outline {
-    is_move_to(move, corners, mover) and not stays_clear(move, obstacles, gap)
-  }
-}
-
-// Whether every coordinate stays in range if the gap is added to it or taken from it.
-pub spec fn all_fit(corners: [Point], gap: Int) -> Bool {
-  every corner in corners {
-    max(corner.x, corner.y) + gap <= 500_000_000 and min(corner.x, corner.y) - gap >= -500_000_000
-  }
-}
-
-spec fn is_move_to(move: Outline, corners: [Point], mover: Outline) -> Bool {
-  starts_like(move, mover)
-    and corners.size == mover.corner_count()
-    and every i in 0..corners.size { corners[i] == point_at(move.corner(i).to) }
-}
-
-spec fn starts_like(move: Outline, mover: Outline) -> Bool {
-  move.form == mover.form
-    and move.corner_count() == mover.corner_count()
-    and every i in 0..mover.corner_count() { move.corner(i).from == mover.corner(i).from }
-}
-
-pub spec fn are_starts(corners: [Point], mover: Outline) -> Bool {
-  corners.size == mover.corner_count()
-    and every i in 0..corners.size { corners[i] == point_at(mover.corner(i).from) }
 }
