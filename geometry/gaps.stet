@@ -50,3 +50,8 @@ pub spec fn is_first_approach(
   })
     and every index in 0..obstacles.size { comes_first(found, mover, obstacles[index], index, gap) }
 }
+
+// Whether the mover with this first approach starts within the gap.
+pub spec fn starts_within_gap(approach: (Size, Contact)?) -> Bool {
+  approach is some((_, contact)) and contact.time.is_zero()
+}

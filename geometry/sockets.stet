@@ -6,6 +6,7 @@
 must only panic explicitly
 
 import ./contacts { Contact }
+import ./gaps { starts_within_gap }
 import ./motions { Coordinate, Gap, Point, max_coordinate }
 import ./moves { MoveChecker, all_fit, is_blocked_to, is_clear_to }
 import ./outlines { Outline }
@@ -54,14 +55,21 @@ pub fn find_socket_stop(
   claim if only_slides(mover) { keeps_shape(result.corners, mover) }
 
   var stop = find_stop(mover, obstacles, gap)
-  starts_near = stop.approach is some((_, contact)) and contact.time.is_zero()
-  if not starts_near and not is_socket(stop.corners[0], pitch) {
+  if not is_held_at_start(stop) and not is_socket(stop.corners[0], pitch) {
     slide_to_socket(edit stop.corners, mover, obstacles, gap, pitch)
   }
 
   Stop { corners, approach } = take stop
   is_on_socket = is_socket(corners[0], pitch)
   SocketStop { corners, approach, is_on_socket }
+}
+
+// A mover that starts within the gap stays there, even if that's off a socket.
+fn is_held_at_start(stop: Stop) -> Bool {
+  claim result == starts_within_gap(stop.approach)
+
+  (_, contact) = stop.approach else return false
+  contact.time.is_zero()
 }
 
 // The corners are slid in place, since a copy would take more than a stop's 64 bytes for each.
@@ -178,7 +186,7 @@ pub spec fn SocketStop.is_nearest(
   gap: Gap,
   pitch: Pitch,
 ) -> Bool {
-  if plain.approach is some((_, contact)) and contact.time.is_zero() {
+  if starts_within_gap(plain.approach) {
     @corners == plain.corners
   } else {
     is_best_slide(@corners, plain.corners, mover, obstacles, gap, pitch)

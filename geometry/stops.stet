@@ -10,7 +10,7 @@ part proofs/stops
 import ../exact/instants { Instant }
 import ../exact/times { Time, steps_before }
 import ./contacts { Contact }
-import ./gaps { is_first_approach }
+import ./gaps { is_first_approach, starts_within_gap }
 import ./hits { Hit, Touch }
 import ./motions {
   Coordinate, Gap, Motion, Point, Position, fits, is_in_range, max_coordinate, point_at,
@@ -104,7 +104,10 @@ pub fn find_stop(mover: Outline, obstacles: [Outline], gap: Gap) -> Stop {
   }
 
   starts = checker.into_starts()
-  proof if not contact.time.is_zero() { start_is_clear(mover, starts, obstacles, gap, approach) }
+  proof if not starts_within_gap(approach) {
+    start_is_clear(mover, starts, obstacles, gap, approach)
+  }
+
   Stop { corners: starts, approach }
 }
 
@@ -149,8 +152,7 @@ fn Placing.between(self, from: Coordinate, to: Coordinate, rounds_up: Bool) -> I
 
 // Unless the mover starts within the gap, its straight move to the stop is clear.
 pub spec fn Stop.keeps_gap(self, mover: Outline, obstacles: [Outline], gap: Gap) -> Bool {
-  (@approach is some((_, contact)) and contact.time.is_zero())
-    or is_clear_to(@corners, mover, obstacles, gap)
+  starts_within_gap(@approach) or is_clear_to(@corners, mover, obstacles, gap)
 }
 
 // It's at the end if there's no approach. Otherwise it's at a placing that counts, and all that

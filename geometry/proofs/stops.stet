@@ -83,7 +83,7 @@ proof fn start_is_clear(
 ) {
   require are_starts(starts, mover), every obstacle in obstacles { not obstacle.moves() }
   require is_first_approach(approach, mover, obstacles, gap)
-  require approach is some((_, contact)) and not contact.time.is_zero()
+  require approach is not none, not starts_within_gap(approach)
 
   claim is_clear_to(starts, mover, obstacles, gap)
 
@@ -108,7 +108,7 @@ proof fn stays_apart(
 ) {
   require starts_like(still, mover), not still.moves(), not obstacle.moves()
   require comes_first(approach, mover, obstacle, index, gap)
-  require approach is some((_, contact)) and not contact.time.is_zero()
+  require approach is not none, not starts_within_gap(approach)
 
   claim comes_first(none, still, obstacle, index, gap)
 
