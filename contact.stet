@@ -1,4 +1,5 @@
-// Decides exactly when moving points, edges and outlines first touch.
+// Decides exactly when moving points, edges and outlines first touch, or first come within a gap,
+// and finds where to stop before that, in whole positions or on a grid of sockets.
 //
 // A move runs from time 0 to time 1, and includes both. Each corner goes in a straight line, at a
 // steady speed, from one whole position to another.

@@ -88,7 +88,7 @@ spec fn is_within_edge(point: Motion, outline: Outline, edge: Int, t: Instant, g
     and not are_near(point, end, t, gap)
 }
 
-// The first time, up to the limit, at which they do.
+// The first time, up to the limit, at which its edges touch in its way, or are within the gap.
 pub fn Hit.time(self, first: Outline, second: Outline, limit: Tick, gap: Gap = 0) -> Time? {
   proved require @is_in(first, second), first.fits(gap)
   claim if result is some(time) {

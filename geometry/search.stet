@@ -211,6 +211,7 @@ fn Search.is_settled(self) -> Bool {
   @limit == 0 and @goal is not :touches and @best is some(best) and best.index <= @index
 }
 
+// Takes a cause that's been found, which may be better than the best, or tie with it.
 fn Search.record(edit self, first: Outline, second: Outline, time: Time, cause: Cause) {
   proved require @is_for(first, second, @index), cause.is_true(first, second, time.instant(), @gap)
   claim every event: Event {

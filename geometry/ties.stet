@@ -1,6 +1,11 @@
 // Chooses which of several hits at one time a contact names, so that the answer doesn't depend on
 // the order in which a search came upon them.
 //
+// Any of them would be right, but callers rely on getting the one that they always have, which is
+// the one that the plain search in tests/plain.tests comes upon first. That search walks a heap of
+// boxes for each outline, so this rule retraces its walk, without building the heaps. A simpler
+// rule, such as the lowest edges, would change callers' answers.
+//
 // The rule halves the two outlines until one edge of each is left. Each step splits the run of
 // edges whose box is larger, and keeps the half whose box reaches the other outline's run sooner,
 // or the first half if neither does. A half with no hit in it is passed over.
@@ -146,8 +151,8 @@ inline fn Run.narrowed(
   if keeps_first { one } else { two }
 }
 
-// The halves are those of a heap with an edge in each leaf. Its deepest leaves come first, and they
-// hold the outline's last edges.
+// The halves have to be those of the plain search's heap, which has an edge in each leaf. Its
+// deepest leaves come first, and they hold the outline's last edges, so the run may not start at 0.
 fn Run.whole(outline: Outline) -> Run {
   claim result.is_in(outline) and result.count == outline.corner_count()
 
@@ -162,6 +167,7 @@ fn Run.whole(outline: Outline) -> Run {
 // How many times it can be halved.
 fn Run.depth(self) -> Int { max(@count - 1, 0).bit_width() }
 
+// A heap fills its last row from the left, so the halves may differ by more than one edge.
 fn Run.first_half_count(self) -> Size {
   require @count > 1
   claim 0 < result < @count

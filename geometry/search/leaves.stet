@@ -1,8 +1,9 @@
-// Tries the edges of one leaf against those of another. There's a way for each kind of search to
-// rule out most of their hits, and what's left is worked out exactly.
+// Tries the edges of one leaf against those of another. Most of their hits are ruled out, in one
+// way for a contact and in another for an approach, and what's left is worked out exactly.
 
 part of search
 
+// Edges can only cross at the start, so `may_cross` is false if their boxes are apart then.
 inline fn Search.try_leaves(
   edit self,
   first: Outline,

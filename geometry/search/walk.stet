@@ -3,6 +3,7 @@
 
 part of search
 
+// Searches one obstacle, which has this position in the list.
 pub inline fn Search.try_obstacle(edit self, first: Outline, second: Outline, index: Size) {
   proved require @is_for(first, second, index)
   claim @follows_with(old self, index) and @has_tried(index)
@@ -74,7 +75,7 @@ pub simd fn Search.try_near_obstacle(edit self, first: Outline, second: Outline,
   @try_nodes(first, a, first.bounds, second, b, second.bounds, may_cross)
 }
 
-// Searches beneath a node of each tree. Edges can only cross at the start if their boxes meet then.
+// Searches beneath a node of each tree.
 inline fn Search.try_nodes(
   edit self,
   first: Outline,
