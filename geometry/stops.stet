@@ -12,9 +12,7 @@ import ../exact/times { Time, steps_before }
 import ./contacts { Contact }
 import ./gaps { is_first_approach, starts_within_gap }
 import ./hits { Hit, Touch }
-import ./motions {
-  Coordinate, Gap, Motion, Point, Position, fits, is_in_range, max_coordinate, point_at,
-}
+import ./motions { Coordinate, Gap, Motion, Point, fits, max_coordinate, point_at }
 import ./moves {
   MoveChecker, all_fit, are_starts, is_blocked_to, is_clear_to, is_move_to, shows_clear,
   starts_like, winds_alike,
@@ -23,7 +21,7 @@ import ./obstacles { comes_first, first_obstacle, stays_clear }
 import ./outlines { Outline, ends_of }
 import ./shapes { keeps_shape, only_slides }
 import ./squares { is_near_at_start }
-import ./touching { are_crossed, are_near, offset_x, offset_y, is_near_edge, leftness, less }
+import ./touching { are_near, offset_x, is_near_edge, leftness, less }
 
 // Only this many of the steps before an approach count.
 const max_steps_back = 1000
