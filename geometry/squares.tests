@@ -3,7 +3,8 @@ import ../exact/times { ticks_per_move }
 import ../tests/helpers {
   Grid, is_same_time, motion_that_fits, moving, random_gap, random_motion, still,
 }
-import ../tests/model { Shape }
+import ../tests/model
+import ../tests/movers { Move }
 
 fn nearing(point: Motion, start: Motion, end: Motion, gap: Gap) -> Text {
   time = first_nearing(point, start, end, ticks_per_move, gap) else return "never"
@@ -58,4 +59,4 @@ test "nearings agree with the model, whichever margin fits" (seed: u64, grid: Gr
   }
 }
 
-fn path(corners: [Motion]) -> Shape { Shape { corners, form: :path } }
+fn path(corners: [Motion]) -> Move { Move { corners, form: :path } }

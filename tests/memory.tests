@@ -7,6 +7,7 @@ import ../contact {
   Form, Outline, Point, Time, Touch, find_socket_stop, find_stop, first_approach, first_contact,
   first_obstacle, first_touches,
 }
+import ./movers { Move }
 import ./plain
 
 const limits = tasks.Limits { memory: 64 << 10 }
@@ -84,9 +85,9 @@ test "outlines that collapse together get the plain answers, in memory that fits
   }
 
   (outer_to, form) = (through_origin(outer, beyond), Form.all[rng.between(1, 2)])
-  (load, drum) = (Outline(inner, inner_to), Outline(outer, outer_to, form))
-  plain_load = plain.Outline(inner, inner_to, :solid)
-  plain_drum = plain.Outline(outer, outer_to, form)
+  (a, b) = (Move(inner, inner_to, :solid), Move(outer, outer_to, form))
+  (load, drum) = (a.outline(), b.outline())
+  (plain_load, plain_drum) = (plain.Outline(a), plain.Outline(b))
 
   expected = plain.first_contact(plain_load, plain_drum)
   found = tasks.isolated(limits, () => first_contact(load, drum))

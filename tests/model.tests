@@ -3,7 +3,7 @@
 
 import big { Integer }
 import ../geometry/motions { Motion, Point }
-import ../geometry/outlines { Form }
+import ./movers { Move }
 import ./surds { Surd, integer, ratio, roots_of }
 
 // start + speed t
@@ -61,15 +61,6 @@ pub fn first_meeting(point: Motion, start: Motion, end: Motion) -> Surd? {
   }))
 }
 
-pub data Shape { corners: List<Motion>, form: Form }
-
-// A lone corner counts as an edge of no length.
-pub fn Shape.edges(self) -> List<(Motion, Motion)> {
-  count = @corners.size
-  edge_count = if @form is :path and count > 1 { count - 1 } else { count }
-  List.filled_by(edge_count, i => (@corners[i], @corners[(i + 1) % count]))
-}
-
 pub fn edges_cross(one: (Motion, Motion), other: (Motion, Motion), t: Surd) -> Bool {
   (a, b) = one
   (c, d) = other
@@ -77,39 +68,39 @@ pub fn edges_cross(one: (Motion, Motion), other: (Motion, Motion), t: Surd) -> B
 }
 
 // Counts how often the edges wind around the point, by where they pass above it.
-pub fn Shape.encloses(self, point: Motion, t: Surd) -> Bool {
+pub fn encloses(move: Move, point: Motion, t: Surd) -> Bool {
   var turns = 0
-  for (start, end) in @edges() {
+  for (start, end) in move.edges() {
     starts_right = offsets(point, start).0.at(t).sign() > 0
     ends_right = offsets(point, end).0.at(t).sign() > 0
     if starts_right and not ends_right and side(point, start, end, t) > 0 { turns += 1 }
     if ends_right and not starts_right and side(point, start, end, t) < 0 { turns -= 1 }
   }
 
-  @form is :solid and turns != 0
+  move.form is :solid and turns != 0
 }
 
-fn Shape.has_corner_on(self, other: Shape, t: Surd) -> Bool {
+fn Move.has_corner_on(self, other: Move, t: Surd) -> Bool {
   @corners.any(corner => {
-    other.encloses(corner, t)
+    encloses(other, corner, t)
       or other.edges().any(((start, end)) => is_on_edge(corner, start, end, t))
   })
 }
 
 // Looks at one moment alone, and so needs no roots.
-pub fn are_touching(a: Shape, b: Shape, t: Surd) -> Bool {
+pub fn are_touching(a: Move, b: Move, t: Surd) -> Bool {
   a.has_corner_on(b, t)
     or b.has_corner_on(a, t)
     or a.edges().any(one => b.edges().any(other => edges_cross(one, other, t)))
 }
 
-fn Shape.corner_meetings(self, other: Shape) -> List<Surd> {
+fn Move.corner_meetings(self, other: Move) -> List<Surd> {
   @corners.flat_map(
     corner => other.edges().filter_map(((start, end)) => first_meeting(corner, start, end))
   )
 }
 
-pub fn first_contact(a: Shape, b: Shape) -> Surd? {
+pub fn first_contact(a: Move, b: Move) -> Surd? {
   if are_touching(a, b, start_of_move()) { return start_of_move() }
   earliest(a.corner_meetings(b) + b.corner_meetings(a))
 }
@@ -119,16 +110,16 @@ fn beside(motion: Motion, x: Int, y: Int) -> Motion {
   Motion(Point { x: from.x + x, y: from.y + y }, Point { x: to.x + x, y: to.y + y })
 }
 
-// Shapes that together cover just the points within the gap of this one: itself, a square around
+// Outlines that together cover just the points within the gap of one: itself, a square around
 // each corner, and the ground that the square's diagonals cover on the way along each edge.
-pub fn Shape.margin(self, gap: Int) -> List<Shape> {
-  var pieces: List<Shape> = [self]
-  for corner in @corners {
+pub fn margin_of(move: Move, gap: Int) -> List<Move> {
+  var pieces: List<Move> = [move]
+  for corner in move.corners {
     square = [(-gap, -gap), (gap, -gap), (gap, gap), (-gap, gap)]
-    pieces.push(Shape { corners: square.map(((x, y)) => beside(corner, x, y)), form: :solid })
+    pieces.push(Move { corners: square.map(((x, y)) => beside(corner, x, y)), form: :solid })
   }
 
-  for (start, end) in @edges() {
+  for (start, end) in move.edges() {
     for y in [-gap, gap] {
       corners: List<Motion> = [
         beside(start, gap, y),
@@ -136,19 +127,19 @@ pub fn Shape.margin(self, gap: Int) -> List<Shape> {
         beside(end, -gap, -y),
         beside(start, -gap, -y),
       ]
-      pieces.push(Shape { corners, form: :solid })
+      pieces.push(Move { corners, form: :solid })
     }
   }
 
   pieces
 }
 
-pub fn are_near(a: Shape, b: Shape, gap: Int, t: Surd) -> Bool {
-  a.margin(gap).any(piece => are_touching(piece, b, t))
+pub fn are_near(a: Move, b: Move, gap: Int, t: Surd) -> Bool {
+  margin_of(a, gap).any(piece => are_touching(piece, b, t))
 }
 
-pub fn first_approach(a: Shape, b: Shape, gap: Int) -> Surd? {
-  earliest(a.margin(gap).filter_map(piece => first_contact(piece, b)))
+pub fn first_approach(a: Move, b: Move, gap: Int) -> Surd? {
+  earliest(margin_of(a, gap).filter_map(piece => first_contact(piece, b)))
 }
 
 fn earliest(times: [Surd]) -> Surd? {

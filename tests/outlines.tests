@@ -2,38 +2,33 @@
 
 import random
 import ../contact {
-  Feature, Form, Outline, Point, Time, Touch, first_approach, first_contact, first_obstacle,
-  first_touches, point_meets_edge,
+  Feature, Form, Outline, Time, Touch, first_approach, first_contact, first_obstacle, first_touches,
+  point_meets_edge,
 }
 import ../geometry/motions { Motion }
 import ./helpers {
   Grid, is_same_time, motion_that_fits, moving, random_gap, random_motion, still, surd_of,
 }
-import ./model { Shape }
+import ./model
+import ./movers { Move }
 import ./surds { Surd, integer, ratio }
 
-fn outline_of(shape: Shape) -> Outline {
-  from = shape.corners.map(corner => Point { x: corner.from.x, y: corner.from.y })
-  to = shape.corners.map(corner => Point { x: corner.to.x, y: corner.to.y })
-  Outline(from, to, shape.form)
-}
-
-fn random_shape(edit rng: random.Rng, grid: Grid) -> Shape {
+fn random_move(edit rng: random.Rng, grid: Grid) -> Move {
   var corners = List<Motion>()
   for _ in 0..rng.between(1, 6) { corners.push(random_motion(edit rng, grid)) }
-  Shape { corners, form: Form.all[rng.below(3)] }
+  Move { corners, form: Form.all[rng.below(3)] }
 }
 
 // Most random shapes start out touching, so this usually tries again until they don't.
-fn random_pair(edit rng: random.Rng, grid: Grid) -> (Shape, Shape) {
+fn random_pair(edit rng: random.Rng, grid: Grid) -> (Move, Move) {
   loop {
-    a = random_shape(edit rng, grid)
-    b = random_shape(edit rng, grid)
+    a = random_move(edit rng, grid)
+    b = random_move(edit rng, grid)
     if rng.chance(0.2) or not model.are_touching(a, b, model.start_of_move()) { return (a, b) }
   }
 }
 
-fn is_true_touch(touch: Touch, a: Shape, b: Shape, t: Surd) -> Bool {
+fn is_true_touch(touch: Touch, a: Move, b: Move, t: Surd) -> Bool {
   match (touch.first, touch.second) {
     (:corner(i), feature) => is_at(a.corners[i], b, feature, t)
     (feature, :corner(j)) => is_at(b.corners[j], a, feature, t)
@@ -42,17 +37,17 @@ fn is_true_touch(touch: Touch, a: Shape, b: Shape, t: Surd) -> Bool {
   }
 }
 
-fn is_at(point: Motion, shape: Shape, feature: Feature, t: Surd) -> Bool {
+fn is_at(point: Motion, move: Move, feature: Feature, t: Surd) -> Bool {
   match feature {
-    :corner(i) => model.is_on_edge(point, shape.corners[i], shape.corners[i], t)
+    :corner(i) => model.is_on_edge(point, move.corners[i], move.corners[i], t)
     :edge(i) => {
-      (start, end) = shape.edges()[i]
+      (start, end) = move.edges()[i]
       model.is_on_edge(point, start, end, t)
         and not model.is_on_edge(point, start, start, t)
         and not model.is_on_edge(point, end, end, t)
     }
-    :interior => shape.encloses(point, t)
-      and not shape.edges().any(((start, end)) => model.is_on_edge(point, start, end, t))
+    :interior => model.encloses(move, point, t)
+      and not move.edges().any(((start, end)) => model.is_on_edge(point, start, end, t))
   }
 }
 
@@ -60,9 +55,9 @@ test "the first contact is the model's, and its features touch then" (seed: u64,
   var rng = random.new(seed)
   for _ in 0..4 {
     (a, b) = random_pair(edit rng, grid)
-    found = first_contact(outline_of(a), outline_of(b))
+    found = first_contact(a.outline(), b.outline())
     expect is_same_time(found?.time, model.first_contact(a, b))
-    expect first_contact(outline_of(b), outline_of(a))?.time == found?.time
+    expect first_contact(b.outline(), a.outline())?.time == found?.time
     if found is some(contact) {
       expect is_true_touch(contact.touch, a, b, surd_of(contact.time))
     }
@@ -72,7 +67,7 @@ test "the first contact is the model's, and its features touch then" (seed: u64,
 test "no snapshot shows cargo touching on its way to the safe time" (seed: u64, grid: Grid) {
   var rng = random.new(seed)
   (a, b) = random_pair(edit rng, grid)
-  found = first_contact(outline_of(a), outline_of(b))
+  found = first_contact(a.outline(), b.outline())
   for step in 0..=24 {
     if model.are_touching(a, b, ratio(integer(step), integer(24))) {
       expect found is some(contact)
@@ -88,30 +83,30 @@ test "no snapshot shows cargo touching on its way to the safe time" (seed: u64, 
 
 test "a point starts inside a tangled outline just when the model says so" (seed: u64, grid: Grid) {
   var rng = random.new(seed)
-  shape = Shape { ..random_shape(edit rng, grid), form: :solid }
+  move = Move { ..random_move(edit rng, grid), form: :solid }
   for _ in 0..10 {
-    point = Shape { corners: [random_motion(edit rng, grid)], form: :path }
-    found = first_contact(outline_of(point), outline_of(shape))
-    expect (found?.time == Time.zero()) == model.are_touching(point, shape, model.start_of_move())
+    point = Move { corners: [random_motion(edit rng, grid)], form: :path }
+    found = first_contact(point.outline(), move.outline())
+    expect (found?.time == Time.zero()) == model.are_touching(point, move, model.start_of_move())
     if found is some(contact) {
-      expect is_true_touch(contact.touch, point, shape, surd_of(contact.time))
+      expect is_true_touch(contact.touch, point, move, surd_of(contact.time))
     }
   }
 }
 
 // The corners and edges, in order around the shape.
-fn features_of(shape: Shape) -> List<Feature> {
+fn features_of(move: Move) -> List<Feature> {
   var features = List<Feature>()
-  for i in 0..shape.corners.size {
+  for i in 0..move.corners.size {
     features.push(:corner(i))
-    if i < shape.edges().size { features.push(:edge(i)) }
+    if i < move.edges().size { features.push(:edge(i)) }
   }
 
   features
 }
 
-fn expect_every_touch(a: Shape, b: Shape) {
-  touches = first_touches(outline_of(a), outline_of(b))
+fn expect_every_touch(a: Move, b: Move) {
+  touches = first_touches(a.outline(), b.outline())
   t = model.first_contact(a, b) else {
     expect touches.is_empty()
     return
@@ -139,16 +134,15 @@ test "a small shape starts out touching a large one just when the model says so"
     corners.push(still(6 * rng.between(-2, 2), 6 * rng.between(-2, 2)))
   }
 
-  (large, zero) = (Shape { corners, form: :solid }, model.start_of_move())
+  (large, zero) = (Move { corners, form: :solid }, model.start_of_move())
   for _ in 0..5 {
-    (x, y, small) = (rng.between(-8, 8), rng.between(-8, 8), random_shape(edit rng, :tiny))
-    shifted = Shape { ..small, corners: small.corners.map(p => still(x + p.from.x, y + p.from.y)) }
+    (x, y, small) = (rng.between(-8, 8), rng.between(-8, 8), random_move(edit rng, :tiny))
+    shifted = Move { ..small, corners: small.corners.map(p => still(x + p.from.x, y + p.from.y)) }
     for (a, b) in [(shifted, large), (large, shifted)] {
-      touches = first_touches(outline_of(a), outline_of(b))
+      touches = first_touches(a.outline(), b.outline())
       expect touches.is_empty() != model.are_touching(a, b, zero)
       expect touches.all(touch => is_true_touch(touch, a, b, zero))
-      expect (first_contact(outline_of(a), outline_of(b))?.time == Time.zero())
-        != touches.is_empty()
+      expect (first_contact(a.outline(), b.outline())?.time == Time.zero()) != touches.is_empty()
       expect_every_touch(a, b)
     }
   }
@@ -156,9 +150,9 @@ test "a small shape starts out touching a large one just when the model says so"
 
 test "the first obstacle is the one with the least contact time" (seed: u64, grid: Grid) {
   var rng = random.new(seed)
-  mover = outline_of(Shape { corners: [random_motion(edit rng, grid)], form: :path })
+  mover = Move { corners: [random_motion(edit rng, grid)], form: :path }.outline()
   var obstacles = List<Outline>()
-  for _ in 0..5 { obstacles.push(outline_of(random_shape(edit rng, grid))) }
+  for _ in 0..5 { obstacles.push(random_move(edit rng, grid).outline()) }
 
   times = obstacles.map(obstacle => first_contact(mover, obstacle)?.time)
   (index, contact) = first_obstacle(mover, obstacles) else {
@@ -171,20 +165,20 @@ test "the first obstacle is the one with the least contact time" (seed: u64, gri
 }
 
 // A tangled outline in a tall strip, which moves sideways by the shift.
-fn tall_shape(edit rng: random.Rng, left: Int, shift: Int) -> Shape {
+fn tall_move(edit rng: random.Rng, left: Int, shift: Int) -> Move {
   var corners = List<Motion>()
   for i in 0..rng.between(20, 70) {
     x = left + rng.below(20)
     corners.push(moving(x, 3 * i, x + shift + rng.below(5), 3 * i + rng.between(-9, 9)))
   }
 
-  Shape { corners, form: Form.all[rng.below(3)] }
+  Move { corners, form: Form.all[rng.below(3)] }
 }
 
 test "deep trees find what trying every corner against every edge does" (seed: u64) {
   var rng = random.new(seed)
-  a = tall_shape(edit rng, 0, rng.below(30))
-  b = tall_shape(edit rng, 25, 0)
+  a = tall_move(edit rng, 0, rng.below(30))
+  b = tall_move(edit rng, 25, 0)
   var best: Time? = none
   for (one, other) in [(a, b), (b, a)] {
     for (start, end) in other.edges() {
@@ -195,16 +189,16 @@ test "deep trees find what trying every corner against every edge does" (seed: u
     }
   }
 
-  expect first_contact(outline_of(a), outline_of(b))?.time == best
+  expect first_contact(a.outline(), b.outline())?.time == best
 }
 
 // A mover whose margin fits, and an obstacle that doesn't usually start within the gap.
-fn pair_with_gap(edit rng: random.Rng, grid: Grid) -> (Shape, Shape, Int) {
+fn pair_with_gap(edit rng: random.Rng, grid: Grid) -> (Move, Move, Int) {
   loop {
     gap = random_gap(edit rng, grid)
     var corners = List<Motion>()
     for _ in 0..rng.between(1, 3) { corners.push(motion_that_fits(edit rng, grid, gap)) }
-    (a, b) = (Shape { corners, form: Form.all[rng.below(3)] }, random_shape(edit rng, grid))
+    (a, b) = (Move { corners, form: Form.all[rng.below(3)] }, random_move(edit rng, grid))
     if rng.chance(0.1) or not model.are_near(a, b, gap, model.start_of_move()) {
       return (a, b, gap)
     }
@@ -212,11 +206,11 @@ fn pair_with_gap(edit rng: random.Rng, grid: Grid) -> (Shape, Shape, Int) {
 }
 
 // The points of a feature, as a shape of its own.
-fn part_of(shape: Shape, feature: Feature) -> Shape {
+fn part_of(move: Move, feature: Feature) -> Move {
   match feature {
-    :corner(i) => Shape { corners: [shape.corners[i]], form: :path }
-    :edge(i) => Shape { corners: [shape.edges()[i].0, shape.edges()[i].1], form: :path }
-    :interior => shape
+    :corner(i) => Move { corners: [move.corners[i]], form: :path }
+    :edge(i) => Move { corners: [move.edges()[i].0, move.edges()[i].1], form: :path }
+    :interior => move
   }
 }
 
@@ -224,7 +218,7 @@ test "the first approach is the model's, and its features are near then" (seed: 
   set_time_limit(120s)
   var rng = random.new(seed)
   (a, b, gap) = pair_with_gap(edit rng, grid)
-  found = first_approach(outline_of(a), [outline_of(b)], gap)?.1
+  found = first_approach(a.outline(), [b.outline()], gap)?.1
   expect is_same_time(found?.time, model.first_approach(a, b, gap))
   if found is some(approach) {
     (first, second) = (part_of(a, approach.touch.first), part_of(b, approach.touch.second))
@@ -236,7 +230,7 @@ test "no snapshot shows cargo within the gap before its approach" (seed: u64, gr
   set_time_limit(120s)
   var rng = random.new(seed)
   (a, b, gap) = pair_with_gap(edit rng, grid)
-  found = first_approach(outline_of(a), [outline_of(b)], gap)?.1
+  found = first_approach(a.outline(), [b.outline()], gap)?.1
   for step in 0..=12 {
     now = Time.of(step, 12) else panic("it's in the move")
     if found is some(approach) and approach.time.compare(now) <= 0 { break }

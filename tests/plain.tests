@@ -6,6 +6,7 @@ import ../contact { Feature, Form, Point, Touch }
 import ../exact/roots { Quadratic }
 import ../exact/times { Tick, Time, deadline, first_root, sign_at, ticks_per_move }
 import ../geometry/motions { Motion, Position }
+import ./movers { Move }
 
 // How far a box reaches right, up, left and down, at the start and at the end.
 data Bounds { from: [Int; 4], to: [Int; 4] }
@@ -20,14 +21,14 @@ pub data Contact { time: Time, touch: Touch }
 
 type Search { limit: Tick = ticks_per_move, best: Contact? = none, ties: List<Touch>? = none }
 
-pub fn Outline.new(from: [Point], to: [Point], form: Form) -> Outline {
-  var chain = List<Motion>()
-  for i, point in from { chain.push(Motion(point, to[i])) }
-  chain.push(chain[if form is :path { from.size - 1 } else { 0 }])
+pub fn Outline.new(move: Move) -> Outline {
+  Move { corners, form } = move
+  var chain = copy corners
+  chain.push(chain[if form is :path { corners.size - 1 } else { 0 }])
 
-  first_leaf = from.size - 1
+  first_leaf = corners.size - 1
   var tree = List.filled(2 * first_leaf + 1, bounds_of(chain[0]))
-  for edge in 0..from.size {
+  for edge in 0..corners.size {
     tree[first_leaf + edge] = bounds_of(chain[edge]).union(bounds_of(chain[edge + 1]))
   }
 

@@ -8,6 +8,7 @@ import ../contact {
 }
 import ./cargo { crate, crate_at, hold, path, rectangle }
 import ./helpers { points }
+import ./movers { Move }
 
 // Where a crate's corner 0 stops, whether that's on a socket, and the approach.
 fn described(stop: SocketStop) -> Text {
@@ -127,14 +128,8 @@ fn multiples_around(n: Int, pitch: Int) -> List<Int> {
 
 // The rule as it's written, with no shortcut. Every socket is tried, and the package's own
 // refusals say whether it's in range.
-fn plain_corners(
-  move: Trial,
-  form: Form,
-  obstacles: [Outline],
-  gap: Int,
-  pitch: Int,
-) -> List<Point> {
-  stop = find_stop(Outline(move.from, move.to, form), obstacles, gap)
+fn plain_corners(move: Move, obstacles: [Outline], gap: Int, pitch: Int) -> List<Point> {
+  stop = find_stop(move.outline(), obstacles, gap)
   if stop.approach is some((_, found)) and found.time.is_zero() { return stop.corners }
 
   origin = stop.corners[0]
@@ -142,7 +137,10 @@ fn plain_corners(
   for x in multiples_around(origin.x, pitch) {
     for y in multiples_around(origin.y, pitch) {
       slid = stop.corners.map(p => Point { x: p.x - origin.x + x, y: p.y - origin.y + y })
-      found = first_approach(Outline(move.from, slid, form), obstacles, gap) catch _ { continue }
+      found = first_approach(Outline(move.starts(), slid, move.form), obstacles, gap) catch _ {
+        continue
+      }
+
       distance = (x - origin.x).pow(2) + (y - origin.y).pow(2)
       if found is none and distance < least { (best, least) = (slid, distance) }
     }
@@ -153,10 +151,10 @@ fn plain_corners(
 
 // Also checks that the mover can stay at its stop, and go back from there, unless it started too
 // near.
-fn check_stop(move: Trial, form: Form, obstacles: [Outline], gap: Int, pitch: Int) {
-  mover = Outline(move.from, move.to, form)
+fn check_stop(move: Move, obstacles: [Outline], gap: Int, pitch: Int) {
+  mover = move.outline()
   stop = find_socket_stop(mover, obstacles, gap, pitch)
-  expect stop.corners == plain_corners(move, form, obstacles, gap, pitch)
+  expect stop.corners == plain_corners(move, obstacles, gap, pitch)
   expect stop.approach == first_approach(mover, obstacles, gap)
 
   Point { x, y } = stop.corners[0]
@@ -167,8 +165,9 @@ fn check_stop(move: Trial, form: Form, obstacles: [Outline], gap: Int, pitch: In
 
   if stop.approach is some((_, found)) and found.time.is_zero() { return }
 
-  expect first_approach(Outline.still(stop.corners, form), obstacles, gap) is none
-  expect find_stop(Outline(stop.corners, move.from, form), obstacles, gap).corners == move.from
+  expect first_approach(Outline.still(stop.corners, move.form), obstacles, gap) is none
+  expect find_stop(Outline(stop.corners, move.starts(), move.form), obstacles, gap).corners
+    == move.starts()
 }
 
 test "a crate that's pushed onto a socket among stowed cargo can always back out" {
@@ -177,7 +176,12 @@ test "a crate that's pushed onto a socket among stowed cargo can always back out
   stowed = Hold(edit rng, 400)
   for _ in 0..1000 {
     stowed.random_start(edit rng).random_move(edit rng, edit trial)
-    check_stop(trial, :solid, stowed.obstacles, 50 * rng.below(2), [1, 100, 750][rng.below(3)])
+    check_stop(
+      Move(trial.from, trial.to, :solid),
+      stowed.obstacles,
+      50 * rng.below(2),
+      [1, 100, 750][rng.below(3)],
+    )
   }
 }
 
@@ -198,7 +202,7 @@ test "stops on sockets are the model's, and leave nothing stuck" (seed: u64, for
       obstacles.push(Outline.still(points_near(edit rng, center, reach, rng.between(1, 2)), :path))
     }
 
-    check_stop(Trial { from, to }, form, obstacles, gap, pitch)
+    check_stop(Move(from, to, form), obstacles, gap, pitch)
   }
 }
 

@@ -3,10 +3,11 @@
 import random
 import ../bench/hold as ship { Hold, Trial }
 import ../contact {
-  Form, GapRefusal, Outline, Point, Time, Touch, find_stop, first_approach, max_coordinate,
+  Form, GapRefusal, Motion, Outline, Point, Time, Touch, find_stop, first_approach, max_coordinate,
 }
 import ./cargo { crate, crate_at, hold, path, rectangle }
 import ./helpers { points }
+import ./movers { Move }
 
 // Returns the corners, once it has seen that the approach is the first approach.
 fn stop_of(mover: Outline, obstacles: [Outline], gap: Int) -> List<Point> {
@@ -132,9 +133,9 @@ fn rounded(from: Int, to: Int, step: Int, steps: Int, up: Bool) -> Int {
 }
 
 // The rule as it's written, with no shortcut. The steps are counted one by one.
-fn plain_stop(move: Trial, form: Form, obstacles: [Outline], gap: Int) -> List<Point> {
-  Trial { from, to } = move
-  (_, found) = first_approach(Outline(from, to, form), obstacles, gap) else return to
+fn plain_stop(move: Move, obstacles: [Outline], gap: Int) -> List<Point> {
+  (from, to) = (move.starts(), move.ends())
+  (_, found) = first_approach(move.outline(), obstacles, gap) else return to
   if found.time.is_zero() { return from }
 
   var steps = 0
@@ -152,7 +153,9 @@ fn plain_stop(move: Trial, form: Form, obstacles: [Outline], gap: Int) -> List<P
         y: rounded(from[i].y, to[i].y, step, steps, y_up),
       })
 
-      if first_approach(Outline(from, corners, form), obstacles, gap) is none { return corners }
+      if first_approach(Outline(from, corners, move.form), obstacles, gap) is none {
+        return corners
+      }
     }
   }
 
@@ -161,13 +164,14 @@ fn plain_stop(move: Trial, form: Form, obstacles: [Outline], gap: Int) -> List<P
 
 // Also checks that the mover can stay at its stop, and go back from there, unless it started too
 // near.
-fn check_stop(move: Trial, form: Form, obstacles: [Outline], gap: Int) {
-  stop = find_stop(Outline(move.from, move.to, form), obstacles, gap)
-  expect stop.corners == plain_stop(move, form, obstacles, gap)
+fn check_stop(move: Move, obstacles: [Outline], gap: Int) {
+  stop = find_stop(move.outline(), obstacles, gap)
+  expect stop.corners == plain_stop(move, obstacles, gap)
   if stop.approach?.1.time == Time.zero() { return }
 
-  expect first_approach(Outline.still(stop.corners, form), obstacles, gap) is none
-  expect find_stop(Outline(stop.corners, move.from, form), obstacles, gap).corners == move.from
+  expect first_approach(Outline.still(stop.corners, move.form), obstacles, gap) is none
+  expect find_stop(Outline(stop.corners, move.starts(), move.form), obstacles, gap).corners
+    == move.starts()
 }
 
 test "a crate that's pushed into stowed cargo 500 times can always back out" {
@@ -176,7 +180,7 @@ test "a crate that's pushed into stowed cargo 500 times can always back out" {
   (stowed, gap) = (Hold(edit rng, 400), each(0, 50))
   for _ in 0..500 {
     stowed.random_start(edit rng).random_move(edit rng, edit trial)
-    check_stop(trial, :solid, stowed.obstacles, gap)
+    check_stop(Move(trial.from, trial.to, :solid), stowed.obstacles, gap)
   }
 }
 
@@ -191,12 +195,13 @@ test "stops among specks are the model's, and leave nothing stuck" (seed: u64, f
   for _ in 0..10 {
     (reach, gap) = ([6, 40, 3000, max_coordinate - 20][rng.below(4)], rng.below(3))
     (start, end) = (point_near(edit rng, 0, 0, reach), point_near(edit rng, 0, 0, reach))
-    var move = Trial { from: [], to: [] }, obstacles = List<Outline>()
+    var move = Move { corners: [], form }, obstacles = List<Outline>()
     twist = rng.below(3)
     for _ in 0..rng.between(1, 6) {
       offset = point_near(edit rng, 0, 0, 1)
-      move.from.push(Point { x: start.x + offset.x, y: start.y + offset.y })
-      move.to.push(point_near(edit rng, end.x + offset.x, end.y + offset.y, twist))
+      from = Point { x: start.x + offset.x, y: start.y + offset.y }
+      to = point_near(edit rng, end.x + offset.x, end.y + offset.y, twist)
+      move.corners.push(Motion(from, to))
     }
 
     for _ in 0..rng.between(1, 40) {
@@ -208,12 +213,11 @@ test "stops among specks are the model's, and leave nothing stuck" (seed: u64, f
 
       // Most of those that the exact move would meet are left out.
       obstacle = Outline.still(speck, :path)
-      if first_approach(Outline(move.from, move.to, form), [obstacle], gap) is none
-          or rng.chance(0.15) {
+      if first_approach(move.outline(), [obstacle], gap) is none or rng.chance(0.15) {
         obstacles.push(obstacle)
       }
     }
 
-    check_stop(move, form, obstacles, gap)
+    check_stop(move, obstacles, gap)
   }
 }

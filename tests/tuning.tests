@@ -10,10 +10,9 @@ import ../contact {
 }
 import ../geometry/motions { Motion }
 import ./helpers { Grid, coordinate }
-import ./model { Shape }
+import ./model
+import ./movers { Move }
 import ./plain
-
-data Move { from: List<Point>, to: List<Point>, form: Form }
 
 // Times that are equal may round differently if they come from different quadratics.
 fn is_same(found: Contact?, expected: plain.Contact?) -> Bool {
@@ -26,9 +25,9 @@ fn is_same(found: Contact?, expected: plain.Contact?) -> Bool {
 }
 
 fn check_pair(a: Move, b: Move) {
-  (first, second) = (Outline(a.from, a.to, a.form), Outline(b.from, b.to, b.form))
-  plain_first = plain.Outline(a.from, a.to, a.form)
-  plain_second = plain.Outline(b.from, b.to, b.form)
+  (first, second) = (a.outline(), b.outline())
+  plain_first = plain.Outline(a)
+  plain_second = plain.Outline(b)
   expect is_same(first_contact(first, second), plain.first_contact(plain_first, plain_second))
   expect is_same(first_contact(second, first), plain.first_contact(plain_second, plain_first))
   expect first_touches(first, second) == plain.first_touches(plain_first, plain_second)
@@ -36,8 +35,8 @@ fn check_pair(a: Move, b: Move) {
 
 // Returns which obstacle is met.
 fn check_obstacles(move: Move, obstacles: [Outline], plain_obstacles: [plain.Outline]) -> Size? {
-  found = first_obstacle(Outline(move.from, move.to, move.form), obstacles)
-  expected = plain.first_obstacle(plain.Outline(move.from, move.to, move.form), plain_obstacles)
+  found = first_obstacle(move.outline(), obstacles)
+  expected = plain.first_obstacle(plain.Outline(move), plain_obstacles)
   expect found?.0 == expected?.0 and is_same(found?.1, expected?.1)
   found?.0
 }
@@ -46,24 +45,22 @@ test "a planner's moves get the plain answers" {
   set_time_limit(120s)
   var rng = random.new(1), trial = Trial { from: [], to: [] }
   stowed = Hold(edit rng, 400)
-  moves =
-    stowed.pieces.map(piece => Move { from: piece.corners, to: piece.corners, form: piece.form })
-  plain_obstacles = moves.map(move => plain.Outline(move.from, move.to, move.form))
+  moves = stowed.pieces.map(piece => Move(piece.corners, piece.corners, piece.form))
+  plain_obstacles = moves.map(move => plain.Outline(move))
   for _ in 0..300 {
     stowed.random_start(edit rng).random_move(edit rng, edit trial)
-    move = Move { from: trial.from, to: trial.to, form: :solid }
+    move = Move(trial.from, trial.to, :solid)
     index = check_obstacles(move, stowed.obstacles, plain_obstacles) else continue
     check_pair(move, moves[index])
   }
 }
 
 fn scattered(edit rng: random.Rng, grid: Grid) -> Move {
-  var move = Move { from: [], to: [], form: Form.all[rng.below(3)] }
+  var move = Move { corners: [], form: Form.all[rng.below(3)] }
   for _ in 0..rng.between(1, if rng.chance(0.7) { 3 } else { 9 }) {
     from = Point { x: coordinate(edit rng, grid), y: coordinate(edit rng, grid) }
     to = Point { x: coordinate(edit rng, grid), y: coordinate(edit rng, grid) }
-    move.from.push(from)
-    move.to.push(if rng.chance(0.25) { from } else { to })
+    move.corners.push(Motion(from, if rng.chance(0.25) { from } else { to }))
   }
 
   move
@@ -105,14 +102,15 @@ fn Scene.move(self, edit rng: random.Rng, max_corners: Int) -> Move {
   turn = if rng.chance(0.25) { rng.float() - 0.5 } else { 0.0 }
   wobble = Int(rng.chance(0.15))
 
-  var move = Move { from: [], to: [], form: Form.all[rng.below(3)] }
+  var move = Move { corners: [], form: Form.all[rng.below(3)] }
   for i in 0..count {
     angle = tau * (F64(i) + 0.5) / F64(count)
     radius = F64(size - rng.between(0, dents))
     (dx, dy) = on_circle(radius, angle)
     (to_dx, to_dy) = on_circle(radius, angle + turn)
-    move.from.push(@point(edit rng, x + dx, y + dy))
-    move.to.push(@point(edit rng, to_x + to_dx + rng.between(-wobble, wobble), to_y + to_dy))
+    from = @point(edit rng, x + dx, y + dy)
+    to = @point(edit rng, to_x + to_dx + rng.between(-wobble, wobble), to_y + to_dy)
+    move.corners.push(Motion(from, to))
   }
 
   move
@@ -145,10 +143,10 @@ test "lists of obstacles, short and long, get the plain answers" (seed: u64) {
   scene = Scene(edit rng, 20 + count / rng.between(1, 5))
   is_still = rng.chance(0.5)
   for _ in 0..count {
-    move = scene.move(edit rng, 9)
-    to = if is_still { move.from } else { move.to }
-    obstacles.push(Outline(move.from, to, move.form))
-    plain_obstacles.push(plain.Outline(move.from, to, move.form))
+    drawn = scene.move(edit rng, 9)
+    move = if is_still { Move(drawn.starts(), drawn.starts(), drawn.form) } else { drawn }
+    obstacles.push(move.outline())
+    plain_obstacles.push(plain.Outline(move))
   }
 
   for _ in 0..4 {
@@ -156,27 +154,16 @@ test "lists of obstacles, short and long, get the plain answers" (seed: u64) {
   }
 }
 
-fn outlines_of_margin(move: Move, gap: Int) -> List<Outline> {
-  corners = List.filled_by(move.from.size, i => Motion(move.from[i], move.to[i]))
-  Shape { corners, form: move.form }.margin(gap).map(
-    piece => Outline(
-      piece.corners.map(corner => Point { x: corner.from.x, y: corner.from.y }),
-      piece.corners.map(corner => Point { x: corner.to.x, y: corner.to.y }),
-      piece.form,
-    )
-  )
-}
-
 fn check_approach(move: Move, obstacles: [Outline], gap: Int) {
-  mover = Outline(move.from, move.to, move.form)
-  pieces = outlines_of_margin(move, gap) catch _ {
+  mover = move.outline()
+  pieces = model.margin_of(move, gap) catch _ {
     expect first_approach(mover, obstacles, gap) fails :gap_too_large(_)
     return
   }
 
   var expected: (Size, Time)? = none
   for piece in pieces {
-    (index, contact) = first_obstacle(piece, obstacles) else continue
+    (index, contact) = first_obstacle(piece.outline(), obstacles) else continue
     if expected is some((best, time)) and (time.compare(contact.time), best) < (0, index) {
       continue
     }
@@ -194,7 +181,7 @@ test "a planner's approaches are the first contacts of the margin" {
   stowed = Hold(edit rng, 400)
   for _ in 0..300 {
     stowed.random_start(edit rng).random_move(edit rng, edit trial)
-    move = Move { from: trial.from, to: trial.to, form: :solid }
+    move = Move(trial.from, trial.to, :solid)
     check_approach(move, stowed.obstacles, [0, 1, 50, 100, 3000][rng.below(5)])
   }
 }
@@ -205,7 +192,7 @@ test "approaches at any scale are the first contacts of the margin" (seed: u64) 
   (scene, max_corners) = (Scene(edit rng, 20 + count), if count > 4 { 9 } else { 150 })
   for _ in 0..count {
     move = scene.move(edit rng, max_corners)
-    obstacles.push(Outline(move.from, move.to, move.form))
+    obstacles.push(move.outline())
   }
 
   for _ in 0..6 {
