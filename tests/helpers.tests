@@ -17,6 +17,10 @@ pub fn corner_of(motion: Motion) -> Corner {
 
 pub fn points(pairs: [(Int, Int)]) -> List<Point> { pairs.map(((x, y)) => Point { x, y }) }
 
+pub fn point_near(edit rng: random.Rng, x: Int, y: Int, reach: Int) -> Point {
+  Point { x: x + rng.between(-reach, reach), y: y + rng.between(-reach, reach) }
+}
+
 pub fn surd_of(time: Time) -> Surd {
   match time.exact() {
     :fraction(f) => ratio(integer(f.numerator), integer(f.denominator))

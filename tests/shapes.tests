@@ -1,10 +1,9 @@
 // Tries asking whether a stop is reshaped, on examples and against a plain reading of the rule.
 
-import random
-import ../bench/hold as ship { Hold, Trial }
 import ../contact { Outline, Point, Stop, find_socket_stop, find_stop }
 import ./cargo { crate, crate_at, path, rectangle }
 import ./helpers { points }
+import ./planner { Planner }
 
 fn quarter_turn() -> Outline {
   Outline(crate_at(1000, 1000), points([(5000, 1000), (5000, 2200), (4200, 2200), (4200, 1000)]))
@@ -101,20 +100,19 @@ fn slid_to_origin(corners: [Point]) -> List<Point> {
 
 test "a planner's stops are reshaped just when they have neither shape, so never on a slide" {
   set_time_limit(120s)
-  var rng = random.new(3), trial = Trial { from: [], to: [] }, reshaped = 0
-  stowed = Hold(edit rng, 400)
-  for _ in 0..500 {
-    stowed.random_start(edit rng).random_move(edit rng, edit trial)
-    mover = Outline(trial.from, trial.to)
-    shapes = [slid_to_origin(trial.from), slid_to_origin(trial.to)]
-    stop = find_stop(mover, stowed.obstacles, 50)
+  planner = Planner(3)
+  var reshaped = 0
+  planner.try_moves(500, (edit _rng, move) => {
+    mover = move.outline()
+    shapes = [slid_to_origin(move.starts()), slid_to_origin(move.ends())]
+    stop = find_stop(mover, planner.hold.obstacles, 50)
     expect stop.is_reshaped(mover) == not shapes.has(slid_to_origin(stop.corners))
     expect shapes[0] != shapes[1] or not stop.is_reshaped(mover)
-    expect find_socket_stop(mover, stowed.obstacles, 50, 100).is_reshaped(mover)
+    expect find_socket_stop(mover, planner.hold.obstacles, 50, 100).is_reshaped(mover)
       == stop.is_reshaped(mover)
 
     reshaped += Int(stop.is_reshaped(mover))
-  }
+  })
 
   expect reshaped > 20
 }

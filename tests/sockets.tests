@@ -1,14 +1,14 @@
 // Tries the stop with a pitch on examples, against a plain model, and for leaving cargo stuck.
 
 import random
-import ../bench/hold as ship { Hold, Trial }
 import ../contact {
   Form, Outline, PitchRefusal, Point, SocketStop, find_socket_stop, find_stop, first_approach,
   max_coordinate,
 }
 import ./cargo { crate, crate_at, hold, path, rectangle }
-import ./helpers { points }
+import ./helpers { point_near, points }
 import ./movers { Move }
+import ./planner { Planner, expect_can_back_out }
 
 // Where a crate's corner 0 stops, whether that's on a socket, and the approach.
 fn described(stop: SocketStop) -> Text {
@@ -149,8 +149,6 @@ fn plain_corners(move: Move, obstacles: [Outline], gap: Int, pitch: Int) -> List
   best
 }
 
-// Also checks that the mover can stay at its stop, and go back from there, unless it started too
-// near.
 fn check_stop(move: Move, obstacles: [Outline], gap: Int, pitch: Int) {
   mover = move.outline()
   stop = find_socket_stop(mover, obstacles, gap, pitch)
@@ -163,26 +161,15 @@ fn check_stop(move: Move, obstacles: [Outline], gap: Int, pitch: Int) {
     expect stop.corners == find_stop(mover, obstacles, gap).corners
   }
 
-  if stop.approach is some((_, found)) and found.time.is_zero() { return }
-
-  expect first_approach(Outline.still(stop.corners, move.form), obstacles, gap) is none
-  expect find_stop(Outline(stop.corners, move.starts(), move.form), obstacles, gap).corners
-    == move.starts()
+  expect_can_back_out(move, stop.corners, stop.approach, obstacles, gap)
 }
 
 test "a crate that's pushed onto a socket among stowed cargo can always back out" {
   set_time_limit(120s)
-  var rng = random.new(1), trial = Trial { from: [], to: [] }
-  stowed = Hold(edit rng, 400)
-  for _ in 0..1000 {
-    stowed.random_start(edit rng).random_move(edit rng, edit trial)
-    check_stop(
-      Move(trial.from, trial.to, :solid),
-      stowed.obstacles,
-      50 * rng.below(2),
-      [1, 100, 750][rng.below(3)],
-    )
-  }
+  planner = Planner(1)
+  planner.try_moves(1000, (edit rng, move) => {
+    check_stop(move, planner.hold.obstacles, 50 * rng.below(2), [1, 100, 750][rng.below(3)])
+  })
 }
 
 // A shape moves among specks, within a few pitches of the origin or of a corner of the
@@ -193,22 +180,17 @@ test "stops on sockets are the model's, and leave nothing stuck" (seed: u64, for
     (pitch, gap) = ([1, 2, 4, 7, 10, 999_983, 1_000_000][rng.below(7)], rng.below(3))
     reach = 2 * pitch + 6
     far = max_coordinate - gap - reach
-    center = Point { x: far * rng.between(-1, 1), y: far * rng.between(-1, 1) }
+    (x, y) = (far * rng.between(-1, 1), far * rng.between(-1, 1))
     count = [1, 1, 2, 3, 6][rng.below(5)]
-    from = points_near(edit rng, center, reach, count)
-    to = points_near(edit rng, center, reach, count)
+    from = List.filled_by(count, _ => point_near(edit rng, x, y, reach))
+    to = List.filled_by(count, _ => point_near(edit rng, x, y, reach))
     var obstacles = List<Outline>()
     for _ in 0..rng.below(6) {
-      obstacles.push(Outline.still(points_near(edit rng, center, reach, rng.between(1, 2)), :path))
+      size = rng.between(1, 2)
+      speck = List.filled_by(size, _ => point_near(edit rng, x, y, reach))
+      obstacles.push(Outline.still(speck, :path))
     }
 
     check_stop(Move(from, to, form), obstacles, gap, pitch)
   }
-}
-
-fn points_near(edit rng: random.Rng, center: Point, reach: Int, count: Size) -> List<Point> {
-  List.filled_by(count, _ => Point {
-    x: center.x + rng.between(-reach, reach),
-    y: center.y + rng.between(-reach, reach),
-  })
 }

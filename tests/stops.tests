@@ -1,13 +1,13 @@
 // Tries the stop on examples, against a plain model, and for leaving cargo stuck.
 
 import random
-import ../bench/hold as ship { Hold, Trial }
 import ../contact {
   Form, GapRefusal, Motion, Outline, Point, Time, Touch, find_stop, first_approach, max_coordinate,
 }
 import ./cargo { crate, crate_at, hold, path, rectangle }
-import ./helpers { points }
+import ./helpers { point_near, points }
 import ./movers { Move }
+import ./planner { Planner, expect_can_back_out }
 
 // Returns the corners, once it has seen that the approach is the first approach.
 fn stop_of(mover: Outline, obstacles: [Outline], gap: Int) -> List<Point> {
@@ -162,30 +162,16 @@ fn plain_stop(move: Move, obstacles: [Outline], gap: Int) -> List<Point> {
   from
 }
 
-// Also checks that the mover can stay at its stop, and go back from there, unless it started too
-// near.
 fn check_stop(move: Move, obstacles: [Outline], gap: Int) {
   stop = find_stop(move.outline(), obstacles, gap)
   expect stop.corners == plain_stop(move, obstacles, gap)
-  if stop.approach?.1.time == Time.zero() { return }
-
-  expect first_approach(Outline.still(stop.corners, move.form), obstacles, gap) is none
-  expect find_stop(Outline(stop.corners, move.starts(), move.form), obstacles, gap).corners
-    == move.starts()
+  expect_can_back_out(move, stop.corners, stop.approach, obstacles, gap)
 }
 
 test "a crate that's pushed into stowed cargo 500 times can always back out" {
   set_time_limit(120s)
-  var rng = random.new(1), trial = Trial { from: [], to: [] }
-  (stowed, gap) = (Hold(edit rng, 400), each(0, 50))
-  for _ in 0..500 {
-    stowed.random_start(edit rng).random_move(edit rng, edit trial)
-    check_stop(Move(trial.from, trial.to, :solid), stowed.obstacles, gap)
-  }
-}
-
-fn point_near(edit rng: random.Rng, x: Int, y: Int, reach: Int) -> Point {
-  Point { x: x + rng.between(-reach, reach), y: y + rng.between(-reach, reach) }
+  (planner, gap) = (Planner(1), each(0, 50))
+  planner.try_moves(500, (edit _rng, move) => { check_stop(move, planner.hold.obstacles, gap) })
 }
 
 // A small shape slides or twists through specks that are strewn along its way, so that rounding

@@ -3,7 +3,6 @@
 
 import math { tau }
 import random
-import ../bench/hold { Hold, Trial }
 import ../contact {
   Contact, Form, Outline, Point, Time, first_approach, first_contact, first_obstacle, first_touches,
   max_coordinate,
@@ -13,6 +12,7 @@ import ./helpers { Grid, coordinate }
 import ./model
 import ./movers { Move }
 import ./plain
+import ./planner { Planner }
 
 // Times that are equal may round differently if they come from different quadratics.
 fn is_same(found: Contact?, expected: plain.Contact?) -> Bool {
@@ -43,16 +43,13 @@ fn check_obstacles(move: Move, obstacles: [Outline], plain_obstacles: [plain.Out
 
 test "a planner's moves get the plain answers" {
   set_time_limit(120s)
-  var rng = random.new(1), trial = Trial { from: [], to: [] }
-  stowed = Hold(edit rng, 400)
-  moves = stowed.pieces.map(piece => Move(piece.corners, piece.corners, piece.form))
+  planner = Planner(1)
+  moves = planner.hold.pieces.map(piece => Move(piece.corners, piece.corners, piece.form))
   plain_obstacles = moves.map(move => plain.Outline(move))
-  for _ in 0..300 {
-    stowed.random_start(edit rng).random_move(edit rng, edit trial)
-    move = Move(trial.from, trial.to, :solid)
-    index = check_obstacles(move, stowed.obstacles, plain_obstacles) else continue
+  planner.try_moves(300, (edit _rng, move) => {
+    index = check_obstacles(move, planner.hold.obstacles, plain_obstacles) else return
     check_pair(move, moves[index])
-  }
+  })
 }
 
 fn scattered(edit rng: random.Rng, grid: Grid) -> Move {
@@ -177,13 +174,10 @@ fn check_approach(move: Move, obstacles: [Outline], gap: Int) {
 
 test "a planner's approaches are the first contacts of the margin" {
   set_time_limit(120s)
-  var rng = random.new(2), trial = Trial { from: [], to: [] }
-  stowed = Hold(edit rng, 400)
-  for _ in 0..300 {
-    stowed.random_start(edit rng).random_move(edit rng, edit trial)
-    move = Move(trial.from, trial.to, :solid)
-    check_approach(move, stowed.obstacles, [0, 1, 50, 100, 3000][rng.below(5)])
-  }
+  planner = Planner(2)
+  planner.try_moves(300, (edit rng, move) => {
+    check_approach(move, planner.hold.obstacles, [0, 1, 50, 100, 3000][rng.below(5)])
+  })
 }
 
 test "approaches at any scale are the first contacts of the margin" (seed: u64) {
@@ -204,16 +198,15 @@ test "approaches at any scale are the first contacts of the margin" (seed: u64) 
 // Any of several tied features would be right, but callers rely on getting the same one as ever.
 test "a planner's approaches name the features that they always have" {
   set_time_limit(120s)
-  var rng = random.new(4), trial = Trial { from: [], to: [] }, digest: u64 = 0
-  stowed = Hold(edit rng, 400)
-  for _ in 0..2000 {
-    stowed.random_start(edit rng).random_move(edit rng, edit trial)
+  planner = Planner(4)
+  var digest: u64 = 0
+  planner.try_moves(2000, (edit rng, move) => {
     gap = [1, 50, 100, 700][rng.below(4)]
-    (_, found) = first_approach(Outline(trial.from, trial.to), stowed.obstacles, gap) else continue
+    (_, found) = first_approach(move.outline(), planner.hold.obstacles, gap) else return
     for byte in "{found.touch.first} {found.touch.second}".bytes {
       digest = (digest ^ byte) *% 0x100_0000_01b3
     }
-  }
+  })
 
   expect digest == 10_452_894_210_859_957_109
 }
