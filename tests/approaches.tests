@@ -1,10 +1,18 @@
-// Tries the first approach on examples.
+// Tries the first approach on examples, against the model, against snapshots of the move, and
+// against the first contacts of the pieces of the model's margin.
 
+import random
 import ../contact {
-  GapRefusal, Outline, Time, Touch, first_approach, first_obstacle, max_coordinate,
+  Feature, Form, GapRefusal, Motion, Outline, Time, Touch, first_approach, first_obstacle,
+  max_coordinate,
 }
 import ./cargo { crate, hold, path, rectangle }
-import ./helpers { points }
+import ./helpers { Grid, is_same_time, motion_that_fits, points, random_gap, surd_of }
+import ./model
+import ./movers { Move }
+import ./planner { Planner }
+import ./scenes { Scene, random_move }
+import ./surds { integer, ratio }
 
 fn approach(mover: Outline, obstacles: [Outline], gap: Int) -> Text {
   (index, found) = first_approach(mover, obstacles, gap) else return "none"
@@ -73,3 +81,113 @@ test "a gap is refused if it's negative, or if its margin leaves the range" {
 
 expect "{GapRefusal.negative_gap(-1)}" == "a gap of -1 is negative"
 expect "{GapRefusal.gap_too_large(9)}" == "a gap of 9 around the mover reaches beyond ±500000000"
+
+// A mover whose margin fits, and an obstacle that doesn't usually start within the gap.
+fn pair_with_gap(edit rng: random.Rng, grid: Grid) -> (Move, Move, Int) {
+  loop {
+    gap = random_gap(edit rng, grid)
+    var corners = List<Motion>()
+    for _ in 0..rng.between(1, 3) { corners.push(motion_that_fits(edit rng, grid, gap)) }
+    (a, b) = (Move { corners, form: Form.all[rng.below(3)] }, random_move(edit rng, grid))
+    if rng.chance(0.1) or not model.are_near(a, b, gap, model.start_of_move()) {
+      return (a, b, gap)
+    }
+  }
+}
+
+// The points of a feature, as a shape of its own.
+fn part_of(move: Move, feature: Feature) -> Move {
+  match feature {
+    :corner(i) => Move { corners: [move.corners[i]], form: :path }
+    :edge(i) => Move { corners: [move.edges()[i].0, move.edges()[i].1], form: :path }
+    :interior => move
+  }
+}
+
+test "the first approach is the model's, and its features are near then" (seed: u64, grid: Grid) {
+  set_time_limit(120s)
+  var rng = random.new(seed)
+  (a, b, gap) = pair_with_gap(edit rng, grid)
+  found = first_approach(a.outline(), [b.outline()], gap)?.1
+  expect is_same_time(found?.time, model.first_approach(a, b, gap))
+  if found is some(approach) {
+    (first, second) = (part_of(a, approach.touch.first), part_of(b, approach.touch.second))
+    expect model.are_near(first, second, gap, surd_of(approach.time))
+  }
+}
+
+test "no snapshot shows cargo within the gap before its approach" (seed: u64, grid: Grid) {
+  set_time_limit(120s)
+  var rng = random.new(seed)
+  (a, b, gap) = pair_with_gap(edit rng, grid)
+  found = first_approach(a.outline(), [b.outline()], gap)?.1
+  for step in 0..=12 {
+    now = Time.of(step, 12) else panic("it's in the move")
+    if found is some(approach) and approach.time.compare(now) <= 0 { break }
+    expect not model.are_near(a, b, gap, surd_of(now))
+  }
+
+  approach = found else return
+  safe = ratio(integer(approach.safe_time.numerator), integer(approach.safe_time.denominator))
+  expect model.are_near(a, b, gap, safe) == approach.time.is_zero()
+}
+
+fn check_approach(move: Move, obstacles: [Outline], gap: Int) {
+  mover = move.outline()
+  pieces = model.margin_of(move, gap) catch _ {
+    expect first_approach(mover, obstacles, gap) fails :gap_too_large(_)
+    return
+  }
+
+  var expected: (Size, Time)? = none
+  for piece in pieces {
+    (index, contact) = first_obstacle(piece.outline(), obstacles) else continue
+    if expected is some((best, time)) and (time.compare(contact.time), best) < (0, index) {
+      continue
+    }
+
+    expected = (index, contact.time)
+  }
+
+  expect first_approach(mover, obstacles, gap).map(((index, found)) => (index, found.time))
+    == expected
+}
+
+test "a planner's approaches are the first contacts of the margin" {
+  set_time_limit(120s)
+  planner = Planner(2)
+  planner.try_moves(300, (edit rng, move) => {
+    check_approach(move, planner.hold.obstacles, [0, 1, 50, 100, 3000][rng.below(5)])
+  })
+}
+
+test "approaches at any scale are the first contacts of the margin" (seed: u64) {
+  var rng = random.new(seed), obstacles = List<Outline>()
+  count = rng.between(1, [1, 4, 20, 600][rng.below(4)])
+  (scene, max_corners) = (Scene(edit rng, 20 + count), if count > 4 { 9 } else { 150 })
+  for _ in 0..count {
+    move = scene.move(edit rng, max_corners)
+    obstacles.push(move.outline())
+  }
+
+  for _ in 0..6 {
+    gap = scene.scale * rng.between(0, 5) + rng.between(0, 2 * scene.nudge)
+    check_approach(scene.move(edit rng, max_corners), obstacles, gap)
+  }
+}
+
+// Any of several tied features would be right, but callers rely on getting the same one as ever.
+test "a planner's approaches name the features that they always have" {
+  set_time_limit(120s)
+  planner = Planner(4)
+  var digest: u64 = 0
+  planner.try_moves(2000, (edit rng, move) => {
+    gap = [1, 50, 100, 700][rng.below(4)]
+    (_, found) = first_approach(move.outline(), planner.hold.obstacles, gap) else return
+    for byte in "{found.touch.first} {found.touch.second}".bytes {
+      digest = (digest ^ byte) *% 0x100_0000_01b3
+    }
+  })
+
+  expect digest == 10_452_894_210_859_957_109
+}

@@ -1,23 +1,19 @@
-// Tries random outlines against the model, and against snapshots of the move.
+// Tries the first contact, its touches and the first obstacle on random outlines: against the
+// model, against snapshots of the move, and against the plain search. The examples are in
+// contact.tests.
 
 import random
 import ../contact {
-  Feature, Form, Outline, Time, Touch, first_approach, first_contact, first_obstacle, first_touches,
-  point_meets_edge,
+  Contact, Feature, Form, Motion, Outline, Point, Time, Touch, first_contact, first_obstacle,
+  first_touches, point_meets_edge,
 }
-import ../geometry/motions { Motion }
-import ./helpers {
-  Grid, is_same_time, motion_that_fits, moving, random_gap, random_motion, still, surd_of,
-}
+import ./helpers { Grid, coordinate, is_same_time, moving, random_motion, still, surd_of }
 import ./model
 import ./movers { Move }
+import ./plain
+import ./planner { Planner }
+import ./scenes { Scene, random_move }
 import ./surds { Surd, integer, ratio }
-
-fn random_move(edit rng: random.Rng, grid: Grid) -> Move {
-  var corners = List<Motion>()
-  for _ in 0..rng.between(1, 6) { corners.push(random_motion(edit rng, grid)) }
-  Move { corners, form: Form.all[rng.below(3)] }
-}
 
 // Most random shapes start out touching, so this usually tries again until they don't.
 fn random_pair(edit rng: random.Rng, grid: Grid) -> (Move, Move) {
@@ -192,52 +188,92 @@ test "deep trees find what trying every corner against every edge does" (seed: u
   expect first_contact(a.outline(), b.outline())?.time == best
 }
 
-// A mover whose margin fits, and an obstacle that doesn't usually start within the gap.
-fn pair_with_gap(edit rng: random.Rng, grid: Grid) -> (Move, Move, Int) {
-  loop {
-    gap = random_gap(edit rng, grid)
-    var corners = List<Motion>()
-    for _ in 0..rng.between(1, 3) { corners.push(motion_that_fits(edit rng, grid, gap)) }
-    (a, b) = (Move { corners, form: Form.all[rng.below(3)] }, random_move(edit rng, grid))
-    if rng.chance(0.1) or not model.are_near(a, b, gap, model.start_of_move()) {
-      return (a, b, gap)
-    }
-  }
+// Times that are equal may round differently if they come from different quadratics.
+fn is_same(found: Contact?, expected: plain.Contact?) -> Bool {
+  contact = found else return expected is none
+  expected is some(other)
+    and contact.time == other.time
+    and contact.time.to_float() == other.time.to_float()
+    and contact.safe_time == other.time.safe_time()
+    and contact.touch == other.touch
 }
 
-// The points of a feature, as a shape of its own.
-fn part_of(move: Move, feature: Feature) -> Move {
-  match feature {
-    :corner(i) => Move { corners: [move.corners[i]], form: :path }
-    :edge(i) => Move { corners: [move.edges()[i].0, move.edges()[i].1], form: :path }
-    :interior => move
-  }
+fn check_pair(a: Move, b: Move) {
+  (first, second) = (a.outline(), b.outline())
+  plain_first = plain.Outline(a)
+  plain_second = plain.Outline(b)
+  expect is_same(first_contact(first, second), plain.first_contact(plain_first, plain_second))
+  expect is_same(first_contact(second, first), plain.first_contact(plain_second, plain_first))
+  expect first_touches(first, second) == plain.first_touches(plain_first, plain_second)
 }
 
-test "the first approach is the model's, and its features are near then" (seed: u64, grid: Grid) {
+// Returns which obstacle is met.
+fn check_obstacles(move: Move, obstacles: [Outline], plain_obstacles: [plain.Outline]) -> Size? {
+  found = first_obstacle(move.outline(), obstacles)
+  expected = plain.first_obstacle(plain.Outline(move), plain_obstacles)
+  expect found?.0 == expected?.0 and is_same(found?.1, expected?.1)
+  found?.0
+}
+
+test "a planner's moves get the plain answers" {
   set_time_limit(120s)
+  planner = Planner(1)
+  moves = planner.hold.pieces.map(piece => Move(piece.corners, piece.corners, piece.form))
+  plain_obstacles = moves.map(move => plain.Outline(move))
+  planner.try_moves(300, (edit _rng, move) => {
+    index = check_obstacles(move, planner.hold.obstacles, plain_obstacles) else return
+    check_pair(move, moves[index])
+  })
+}
+
+fn scattered(edit rng: random.Rng, grid: Grid) -> Move {
+  var move = Move { corners: [], form: Form.all[rng.below(3)] }
+  for _ in 0..rng.between(1, if rng.chance(0.7) { 3 } else { 9 }) {
+    from = Point { x: coordinate(edit rng, grid), y: coordinate(edit rng, grid) }
+    to = Point { x: coordinate(edit rng, grid), y: coordinate(edit rng, grid) }
+    move.corners.push(Motion(from, if rng.chance(0.25) { from } else { to }))
+  }
+
+  move
+}
+
+test "outlines whose corners go anywhere get the plain answers" (seed: u64, grid: Grid) {
   var rng = random.new(seed)
-  (a, b, gap) = pair_with_gap(edit rng, grid)
-  found = first_approach(a.outline(), [b.outline()], gap)?.1
-  expect is_same_time(found?.time, model.first_approach(a, b, gap))
-  if found is some(approach) {
-    (first, second) = (part_of(a, approach.touch.first), part_of(b, approach.touch.second))
-    expect model.are_near(first, second, gap, surd_of(approach.time))
+  for _ in 0..30 {
+    check_pair(scattered(edit rng, grid), scattered(edit rng, grid))
   }
 }
 
-test "no snapshot shows cargo within the gap before its approach" (seed: u64, grid: Grid) {
-  set_time_limit(120s)
+test "outlines of many sizes, at any scale, get the plain answers" (seed: u64) {
   var rng = random.new(seed)
-  (a, b, gap) = pair_with_gap(edit rng, grid)
-  found = first_approach(a.outline(), [b.outline()], gap)?.1
-  for step in 0..=12 {
-    now = Time.of(step, 12) else panic("it's in the move")
-    if found is some(approach) and approach.time.compare(now) <= 0 { break }
-    expect not model.are_near(a, b, gap, surd_of(now))
+  for max_corners in [8, 8, 8, 8, 20, 20, 20, 70, 150] {
+    scene = Scene(edit rng, 14)
+    check_pair(scene.move(edit rng, max_corners), scene.move(edit rng, max_corners))
+  }
+}
+
+test "outlines of thousands of corners get the plain answers" {
+  set_time_limit(120s)
+  var rng = random.new(1)
+  for _ in 0..12 {
+    scene = Scene(edit rng, 14)
+    check_pair(scene.move(edit rng, 2500), scene.move(edit rng, 40))
+  }
+}
+
+test "lists of obstacles, short and long, get the plain answers" (seed: u64) {
+  var rng = random.new(seed), obstacles = List<Outline>(), plain_obstacles = List<plain.Outline>()
+  count = rng.below([4, 20, 80, 1200][rng.below(4)])
+  scene = Scene(edit rng, 20 + count / rng.between(1, 5))
+  is_still = rng.chance(0.5)
+  for _ in 0..count {
+    drawn = scene.move(edit rng, 9)
+    move = if is_still { Move(drawn.starts(), drawn.starts(), drawn.form) } else { drawn }
+    obstacles.push(move.outline())
+    plain_obstacles.push(plain.Outline(move))
   }
 
-  approach = found else return
-  safe = ratio(integer(approach.safe_time.numerator), integer(approach.safe_time.denominator))
-  expect model.are_near(a, b, gap, safe) == approach.time.is_zero()
+  for _ in 0..4 {
+    _ = check_obstacles(scene.move(edit rng, 9), obstacles, plain_obstacles)
+  }
 }
