@@ -323,7 +323,7 @@ each other, as they do in a skim, and try the rest. `find_stop` searches the mov
 turn, and seldom needs more than a few. A pitch adds up to four more, one for each socket that it
 tries. Before each search, it tries just the edges and obstacles that blocked the last few.
 
-These are from bench/stowage.stet, bench/lashings.stet, bench/main.stet and bench/slopes.stet, on
+These are from bench/stowage.stet, bench/lashings.stet, bench/main.stet and tests/speed.stet, on
 one core:
 
 | Job | Time |

@@ -4,6 +4,7 @@
 import contact { Outline, Point }
 import random
 import ./hold { Hold, Start, Trial }
+import ./rails { level, rail }
 
 const trials = 1_000_000
 const batch_size = 50
@@ -36,14 +37,10 @@ fn time_once<E>(title: Str, query: fn() -> Int fails E) fails E {
   Console.print("{title}: {(Clock.monotonic() - began).micros()} µs, answer {answer}")
 }
 
-fn rail(corners: Size, x: Int, y: Int, spacing: Int) -> List<Point> {
-  List.filled_by(corners, i => Point { x: x + spacing * i, y })
-}
-
 // Every corner comes within the gap of a tenth of the floor's edges at once.
 fn time_landing(corners: Size) {
-  floor = [Outline.still(rail(corners, 0, 0, 1000), :path)]
-  landing = Outline(rail(corners, 0, 200 * corners, 1000), rail(corners, 0, -7, 1000), :path)
+  floor = [Outline.still(rail(corners, 0, 0, level), :path)]
+  landing = Outline(rail(corners, 0, 200 * corners, level), rail(corners, 0, -7, level), :path)
   time_once("a flat landing of {corners} corners, with a wide gap", () => {
     contact.first_approach(landing, floor, 50 * corners)?.1.safe_time.numerator else 0
   })
@@ -51,11 +48,11 @@ fn time_landing(corners: Size) {
 
 // A rod rises by one unit between two walls, and any rounding takes it onto one of them.
 fn time_squeeze(corners: Size) {
-  (x, length) = (-corners, 30_000)
-  rod = Outline(rail(corners, x, 0, 1), rail(corners, x + length, 1, 1), :path)
+  (x, length, unit) = (-corners, 30_000, Point { x: 1, y: 0 })
+  rod = Outline(rail(corners, x, 0, unit), rail(corners, x + length, 1, unit), :path)
   obstacles = [
-    Outline.still(rail(2, 1, 0, length), :path),
-    Outline.still(rail(2, 1, 1, length - corners), :path),
+    Outline.still(rail(2, 1, 0, Point { x: length, y: 0 }), :path),
+    Outline.still(rail(2, 1, 1, Point { x: length - corners, y: 0 }), :path),
   ]
 
   time_once("a stop that passes over 4000 placings of {corners} corners", () => {

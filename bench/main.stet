@@ -3,6 +3,7 @@
 import contact { Form, Motion, Outline, Point, max_coordinate }
 import math { tau }
 import random
+import ./rails { level, rail, sloping }
 
 const radius = 100_000_000
 
@@ -34,11 +35,6 @@ fn incoming_polygons(edit rng: random.Rng, corners: Size, count: Size) -> List<O
   }
 
   movers
-}
-
-// A straight path with the given slope, which is 0 or 1.
-fn rail(corners: Size, x: Int, y: Int, slope: Int) -> List<Point> {
-  List.filled_by(corners, i => Point { x: x + 1000 * i, y: y + 1000 * i * slope })
 }
 
 // Runs the calls for a fifth of a second, and prints the mean time of one and how many found
@@ -84,8 +80,8 @@ fn half_turn(corners: [Point], form: Form) -> Outline {
 }
 
 fn time_hard_cases() {
-  floor = Outline.still(rail(100_000, 0, 0, 0), :path)
-  landing = Outline(rail(100_000, 500, 1, 0), rail(100_000, 500, -2, 0), :path)
+  floor = Outline.still(rail(100_000, 0, 0, level), :path)
+  landing = Outline(rail(100_000, 500, 1, level), rail(100_000, 500, -2, level), :path)
   report("200,000 touches at once", 1, _ => not contact.first_touches(landing, floor).is_empty())
 
   crate = Outline(square(49_151_995, 20), square(49_151_995, -20))
@@ -96,8 +92,8 @@ fn time_hard_cases() {
   )
 
   // Boxes are no help here, since each edge passes through those of half the others.
-  ramp = Outline.still(rail(2000, 0, 0, 1), :path)
-  sliding = Outline(rail(2000, 0, 1, 1), rail(2000, 2_000_000, 2_000_001, 1), :path)
+  ramp = Outline.still(rail(2000, 0, 0, sloping), :path)
+  sliding = Outline(rail(2000, 0, 1, sloping), rail(2000, 2_000_000, 2_000_001, sloping), :path)
   report(
     "2000 edges skimming 2000 on a slope",
     1,

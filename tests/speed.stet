@@ -1,9 +1,11 @@
 // Checks that moves along a sloping rail, where boxes don't help, end in good time. Each limit is
 // on CPU time, or on a ratio of two times, so that a busy machine doesn't break it.
+// test/speed.sh builds this and runs it.
 
 import contact { Form, Outline, Point, Refusal, Stop, Time }
 import random
 import tasks
+import ../bench/rails { rail, sloping }
 
 fn check(is_right: Bool, what: Str) {
   if not is_right { panic("wrong: {what}") }
@@ -36,19 +38,15 @@ fn time_of_approach(mover: Outline, obstacles: [Outline], gap: Int) -> Duration 
   best
 }
 
-fn rail(corners: Size, x: Int, y: Int) -> List<Point> {
-  List.filled_by(corners, i => Point { x: x + 1000 * i, y: y + 1000 * i })
-}
-
 fn wall(x: Int, y: Int, to_x: Int, to_y: Int) -> Outline {
   Outline.still([Point { x, y }, Point { x: to_x, y: to_y }], :path)
 }
 
 // The exact move fits the slot, but every placing is within the gap of one of its sides.
 fn check_slot() {
-  mover = Outline(rail(500, 0, 0), rail(500, 500_001, 500_000), :path)
+  mover = Outline(rail(500, 0, 0, sloping), rail(500, 500_001, 500_000, sloping), :path)
   scene = [
-    Outline.still(rail(1000, 200, 0), :path),
+    Outline.still(rail(1000, 200, 0, sloping), :path),
     wall(994_000, 994_100, 997_000, 997_100),
     wall(994_101, 994_000, 997_101, 997_000),
     wall(996_800, 997_200, 997_200, 996_800),
@@ -64,7 +62,7 @@ fn check_slot() {
       (index, found) = stop.approach else return false
       order[index] == 3
         and found.time == Time.of(995_900, 1_000_001)
-        and stop.corners == rail(500, 0, 0)
+        and stop.corners == rail(500, 0, 0, sloping)
         and not stop.is_reshaped(mover)
     })
   }
@@ -72,9 +70,9 @@ fn check_slot() {
 
 // The rails are just within a gap of 100.
 fn check_skim() {
-  end = rail(6000, 6_000_000, 6_000_200)
-  mover = Outline(rail(6000, 0, 200), end, :path)
-  obstacles = [Outline.still(rail(12_000, 0, 0), :path)]
+  end = rail(6000, 6_000_000, 6_000_200, sloping)
+  mover = Outline(rail(6000, 0, 200, sloping), end, :path)
+  obstacles = [Outline.still(rail(12_000, 0, 0, sloping), :path)]
   limit = time_of_approach(mover, obstacles, 0) * 10
   for gap in [0, 50, 99] {
     check_time("a skim, with a gap of {gap}", limit, () => {
