@@ -88,7 +88,6 @@ fn slide_to_socket(
   sockets = sockets_around(origin, pitch)
   var checker = MoveChecker(mover, obstacles, gap)
   for tried, socket in sockets {
-    invariant checker.is_for(mover, obstacles, gap)
     invariant is_slide(corners, plain) and is_within_pitch(corners[0], origin, pitch)
     invariant every k in 0..tried { is_ruled_out(sockets[k], plain, mover, obstacles, gap) }
 

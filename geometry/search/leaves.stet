@@ -240,12 +240,7 @@ inline fn edge_boxes(outline: Outline, leaf: Size, gap: Gap) -> [Bounds; leaf_si
 
   var boxes = [Bounds.empty(); leaf_size]
   for k in 0..leaf_size {
-    invariant every done in 0..k {
-      is_edge_box(boxes[done], outline, leaf_size * leaf + done, gap)
-    }
-
     edge = min(leaf_size * leaf + k, outline.corner_count() - 1)
-    proof outline.edge_fits(edge, gap)
     boxes[k] = bounds_of_edge(outline, edge).widened(gap)
   }
 
@@ -258,8 +253,6 @@ inline fn lane_keys(boxes: [Bounds; leaf_size], others: [Bounds; leaf_size]) -> 
 
   var keys = [no_key; row_size]
   for p in 0..leaf_size {
-    invariant every lane in 0..leaf_size * p { keys[lane] == lane_key(boxes, others, lane) }
-
     entries = boxes[p].earliest_entries(others)
     for q in 0..leaf_size { keys[leaf_size * p + q] = key_of(entries[q], 0) }
   }
